@@ -1,0 +1,123 @@
+// The shape of a chart: which states are inside which.
+//
+// States are numbered in post-order, so each comes straight after everything inside it, and
+// siblings keep the order in which they were declared. Two things follow, and the machine relies on
+// both. A state and its contents are one run of numbers, and counting upward visits inner states
+// before outer ones.
+
+// A state's number in post-order.
+pub type Position = Size
+
+// An exclusive state has one active child at a time, and a parallel one has them all active.
+pub type Kind = exclusive | parallel
+
+// A state as it was declared. Its parent is an index among the declarations.
+pub data Declared { parent: Size?, kind: Kind }
+
+// The states from `first` up to `end`, which isn't included.
+pub data Scope { first: Position, end: Position }
+
+pub data Node {
+  kind: Kind,
+  parent: Position?,
+
+  // The lowest position inside this state, or its own if it has no children.
+  first: Position,
+
+  // The state to enter once this one and its contents have been entered. That's the next region of
+  // the nearest parallel state that has one left, or else a position past the end of the tree.
+  after: Position,
+
+  // The state to enter straight after this one: its first child, or `after` if it has none.
+  next: Position,
+}
+
+pub data Tree { nodes: List<Node>, positions: List<Position> }
+
+// Numbers the states. The first declaration is the top, and each other one follows its parent. None
+// of this recurses, so states can be nested to any depth.
+pub fn Tree.new(states: [Declared]) -> Tree {
+  count = states.size
+  var sizes = List.filled(count, 1)
+  var first_child = List<Size?>.filled(count, none), next_sibling = List<Size?>.filled(count, none)
+  for index, state in reverse states {
+    parent = state.parent else continue
+    sizes[parent] += sizes[index]
+    next_sibling[index] = first_child[parent]
+    first_child[parent] = index
+  }
+
+  var firsts = List<Position>.filled(count, 0), positions = List<Position>()
+  for index in 0..count {
+    position = firsts[index] + sizes[index] - 1
+    positions.push(position)
+    if first_child[index] is some(child) { firsts[child] = firsts[index] }
+    if next_sibling[index] is some(sibling) { firsts[sibling] = position + 1 }
+  }
+
+  blank = Node { kind: :exclusive, parent: none, first: 0, after: count, next: count }
+  var nodes = List.filled(count, blank)
+  for index, state in states {
+    var after = count
+    if state.parent is some(parent) {
+      after = nodes[positions[parent]].after
+      if states[parent].kind is :parallel and next_sibling[index] is some(region) {
+        after = positions[region]
+      }
+    }
+
+    nodes[positions[index]] = Node {
+      kind: state.kind,
+      parent: state.parent.map(parent => positions[parent]),
+      first: firsts[index],
+      after,
+      next: first_child[index].map(child => positions[child]) else after,
+    }
+  }
+
+  Tree { nodes, positions }
+}
+
+pub fn Tree.top(self) -> Position { @nodes.size - 1 }
+
+// Whether `inner` is `outer` or is somewhere inside it.
+pub fn Tree.holds(self, outer: Position, inner: Position) -> Bool {
+  @nodes[outer].first <= inner <= outer
+}
+
+// Returns the innermost state that holds both.
+pub fn Tree.common_ancestor(self, a: Position, b: Position) -> Position {
+  var state = a
+  while not @holds(state, b) {
+    state = @nodes[state].parent else panic("the top holds every state")
+  }
+
+  state
+}
+
+// Returns the states that a move leaves, if they're active.
+pub fn Tree.scope(self, source: Position, target: Position) -> Scope {
+  ancestor = @common_ancestor(source, target)
+
+  // An exclusive state can swap one child for another and stay active. A parallel one can't.
+  stays = ancestor != target and @nodes[ancestor].kind is :exclusive
+  Scope { first: @nodes[ancestor].first, end: if stays { ancestor } else { ancestor + 1 } }
+}
+
+// Returns the states that a move enters once it has left its scope, from the outside in.
+pub fn Tree.entry_path(self, scope: Scope, target: Position) -> List<Position> {
+  // The target's ancestors in the scope each have to choose the child that leads to it.
+  var choices = Map<Position, Position>(), outermost = target
+  while @nodes[outermost].parent is some(parent) and parent < scope.end {
+    if @nodes[parent].kind is :exclusive { choices[parent] = outermost }
+    outermost = parent
+  }
+
+  var path = List<Position>(), state = outermost
+  while state <= outermost {
+    path.push(state)
+    state = choices.get(state) else @nodes[state].next
+  }
+
+  path
+}
