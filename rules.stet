@@ -1,0 +1,59 @@
+// A table's rules as they're written, one call at a time.
+import ./bytecode { Op }
+import ./commands { Lamp, Light }
+import ./tree { Kind }
+
+// One of the states of a Rules. Use it only with those rules, and with what's built from them.
+pub type State { internal index: Size }
+
+pub State is Equal
+
+internal data StateRule {
+  name: Text,
+  parent: State?,
+  kind: Kind,
+  entry: List<Op> = [],
+  exit: List<Op> = [],
+}
+
+pub type Rules { internal readonly states: List<StateRule> }
+
+// Returns rules that have just the top state, which holds all the others.
+pub fn Rules.new() -> Rules {
+  Rules { states: [StateRule { name: "top", parent: none, kind: :exclusive }] }
+}
+
+pub fn Rules.top(self) -> State { State { index: 0 } }
+
+// Adds a state that has one active child at a time, if it has any. It starts in its first.
+pub fn Rules.state(edit self, parent: State, name: Str) -> State {
+  @add(StateRule { name, parent, kind: :exclusive })
+}
+
+// Adds a state whose children, or regions, are all active side by side.
+pub fn Rules.parallel(edit self, parent: State, name: Str) -> State {
+  @add(StateRule { name, parent, kind: :parallel })
+}
+
+fn Rules.add(edit self, take state: StateRule) -> State {
+  require state.parent is some(parent) and parent.index < @states.size
+
+  @states.push(state)
+  State { index: @states.size - 1 }
+}
+
+// Adds to what a state does when it's entered.
+pub fn Rules.on_entry(edit self, state: State, action: [Op]) {
+  @states[state.index].entry.extend(action)
+}
+
+// Adds to what a state does when it's left.
+pub fn Rules.on_exit(edit self, state: State, action: [Op]) {
+  @states[state.index].exit.extend(action)
+}
+
+// Lights a lamp whenever a state is entered, and turns it off when the state is left.
+pub fn Rules.light(edit self, state: State, lamp: Lamp, light: Light = :on) {
+  @on_entry(state, [:lamp(lamp, light)])
+  @on_exit(state, [:lamp(lamp, :off)])
+}
