@@ -1,9 +1,66 @@
 // Sets of states, kept as one bit for each position.
 
+pub type Offset = Int where 0 <= it < 64
+
+// The part of a set that falls in one word.
+pub data Mask { word: u32, bits: u64 }
+
 pub fn words_for(bit_count: Size) -> Size { bit_count.ceil_div(64) }
 
 pub fn has(words: [u64], position: Size) -> Bool { words[position / 64] & bit(position) != 0 }
 pub fn add(edit words: [u64], position: Size) { words[position / 64] |= bit(position) }
+pub fn remove(edit words: [u64], position: Size) { words[position / 64] &= ~bit(position) }
 
 // Returns a position's bit within its word.
-pub fn bit(position: Size) -> u64 { u64(1) << (position % 64) }
+pub fn bit(position: Size) -> u64 {
+  claim every offset in 0..64 { is_set(result, offset) == (offset == position % 64) }
+
+  u64(1) << (position % 64)
+}
+
+// Returns the word that has the bits from `low` to `high`, including both.
+pub fn between(low: Offset, high: Offset) -> u64 {
+  claim every offset in 0..64 { is_set(result, offset) == (low <= offset <= high) }
+
+  (u64.max_value() <<% low) & (u64.max_value() >> (63 - high))
+}
+
+// Removes the lowest bit of a word, and returns its offset.
+pub fn pop_lowest(edit word: u64) -> Offset {
+  require word != 0
+
+  claim is_set(old word, result)
+  claim every offset in 0..64 {
+    if offset < result { not is_set(old word, offset) }
+  }
+
+  claim every offset in 0..64 {
+    is_set(word, offset) == (is_set(old word, offset) and offset != result)
+  }
+
+  lowest = word.trailing_zeros()
+  word &= word - 1
+  lowest
+}
+
+// Returns how many of a word's bits are below an offset.
+pub fn rank(word: u64, offset: Offset) -> Int { (word & ((u64(1) << offset) - 1)).count_ones() }
+
+// Adds the positions from `first` up to `end` to a set whose positions are all lower.
+pub fn append_run(edit masks: List<Mask>, first: Size, end: Size) {
+  var position = first
+  while position < end {
+    word = position / 64
+    last = min(end - 1, word * 64 + 63)
+    run = between(position % 64, last % 64)
+    if edit masks.last() is some(mask) and mask.word == word {
+      mask.bits |= run
+    } else {
+      masks.push(Mask { word: u32(word), bits: run })
+    }
+
+    position = last + 1
+  }
+}
+
+spec fn is_set(word: u64, offset: Offset) -> Bool { (word >> offset) & 1 == 1 }

@@ -104,6 +104,23 @@ pub fn Tree.scope(self, source: Position, target: Position) -> Scope {
   Scope { first: @nodes[ancestor].first, end: if stays { ancestor } else { ancestor + 1 } }
 }
 
+// Returns the runs of states in a scope that can be active while `source` is, from the inside out.
+// These are all that a move from it has to look at, however many others the scope has.
+pub fn Tree.exit_path(self, source: Position, scope: Scope) -> List<Scope> {
+  var runs: List<Scope> = [Scope { first: @nodes[source].first, end: min(source + 1, scope.end) }]
+  var state = source
+  while @nodes[state].parent is some(parent) and parent < scope.end {
+    match @nodes[parent].kind {
+      :exclusive => runs.push(Scope { first: parent, end: parent + 1 })
+      :parallel => runs = [Scope { first: @nodes[parent].first, end: parent + 1 }]
+    }
+
+    state = parent
+  }
+
+  runs
+}
+
 // Returns the states that a move enters once it has left its scope, from the outside in.
 pub fn Tree.entry_path(self, scope: Scope, target: Position) -> List<Position> {
   // The target's ancestors in the scope each have to choose the child that leads to it.

@@ -57,6 +57,15 @@ test "a move from one region to another restarts their parallel state" {
   expect entered(dark, full) == [game, lock, full, ramp, dark]
 }
 
+test "an exit path leaves out the siblings that can't be active" {
+  tree = sample()
+  expect tree.exit_path(full, tree.scope(full, lock))
+    == [Scope { first: full, end: full + 1 }, Scope { first: lock, end: lock + 1 }]
+
+  expect tree.exit_path(lit, tree.scope(lit, attract)) == [Scope { first: open, end: game + 1 }]
+  expect tree.exit_path(lock, tree.scope(lock, full)) == [Scope { first: open, end: lock }]
+}
+
 test "a state holds exactly its descendants" (picks: List<u8>) {
   var states: List<Declared> = [Declared { parent: none, kind: :exclusive }]
   for pick in picks.first_items(30) {
