@@ -6,7 +6,9 @@ pub type Op = lamp(Lamp, Light) | pulse(Coil, u16) | hold(Coil) | release(Coil)
 pub type Instruction = send(Command)
 
 // A run of items in one of a chart's tables. `end` isn't included.
-pub data Span { start: u32, end: u32 }
+pub data Span { start: u32 = 0, end: u32 = 0 }
+
+pub fn Span.is_empty(self) -> Bool { @start == @end }
 
 // Collects all of a chart's instructions in one list.
 pub type Compiler { pub readonly code: List<Instruction> = [] }

@@ -1,10 +1,27 @@
 // Compiles rules to flat tables, so that a hit has no searching left to do.
+import ./bits { Mask }
 import ./bytecode { Compiler, Instruction, Span }
-import ./rules { Rules }
-import ./tree { Declared, Position, Tree }
+import ./rules { Rules, TransitionRule }
+import ./tree { Declared, Position, Scope, Tree }
 
 // What a machine needs to enter or leave a state.
 pub data StateRow { entry: Span, exit: Span }
+
+// The states of one word that have transitions for an event. Their handlers are in a row from
+// `first_handler`, so a bit's rank in the mask finds its handler.
+pub data Listeners { mask: Mask, first_handler: u32 }
+
+// One state's transitions for one event. `first_inside` is the lowest position in that state.
+pub data Handler { first_inside: u32, transitions: Span }
+
+// `scope` is a run of positions, and the paths are in `exits` and `steps`. A reaction has none of
+// the three.
+pub data Transition {
+  action: Span,
+  scope: Span = Span {},
+  exit_path: Span = Span {},
+  entry_path: Span = Span {},
+}
 
 // A state on an entry path.
 pub data Step { state: u32, entry: Span }
@@ -12,27 +29,110 @@ pub data Step { state: u32, entry: Span }
 pub data Chart {
   // This is indexed by a State, and the next two by a position.
   positions: List<Position>,
-  names: List<Text>,
-  states: List<StateRow>,
-  steps: List<Step>,
-  code: List<Instruction>,
+  names: List<Text> = [],
+  states: List<StateRow> = [],
+
+  // Each event's number leads to its listeners, and those through their handlers to transitions.
+  events: List<Span> = [],
+  listeners: List<Listeners> = [],
+  handlers: List<Handler> = [],
+  transitions: List<Transition> = [],
+  exits: List<Mask> = [],
+  steps: List<Step> = [],
+  code: List<Instruction> = [],
 
   // The steps that start the machine.
-  first_path: Span,
+  first_path: Span = Span {},
+}
+
+// A chart that's being compiled.
+type Draft {
+  tree: Tree,
+  chart: Chart,
+  compiler: Compiler = Compiler(),
+
+  // Moves with the same scope and target share an entry path.
+  entry_paths: Map<(Scope, Position), Span> = Map(),
 }
 
 pub fn compile(rules: Rules) -> Chart {
   tree = Tree(rules.states.map(state => Declared { parent: state.parent?.index, kind: state.kind }))
-  var compiler = Compiler(), names = List<Text>(), states = List<StateRow>()
-  for index in tree.positions.sorted_indexes((a, b) => a < b) {
-    state = rules.states[index]
-    names.push(state.name)
-    states.push(StateRow { entry: compiler.action(state.entry), exit: compiler.action(state.exit) })
-  }
+  var draft = Draft { tree, chart: Chart { positions: tree.positions } }
+  draft.add_states(rules)
+
+  // The sort is stable, so one state's transitions for an event stay in the order they were added.
+  sorted = rules.transitions.sorted_by(rule => (rule.event, tree.positions[rule.source.index]))
+  for of_event in sorted.chunks_by(rule => rule.event) { draft.add_event(of_event) }
 
   top = tree.top()
-  path = tree.entry_path(tree.scope(top, top), top)
-  steps = path.map(state => Step { state: u32(state), entry: states[state].entry })
-  first_path = Span { start: 0, end: u32(steps.size) }
-  Chart { positions: tree.positions, names, states, steps, code: compiler.code, first_path }
+  first_path = draft.entry_path(tree.scope(top, top), top)
+  Chart { ..take draft.chart, code: draft.compiler.code, first_path }
+}
+
+fn Draft.add_states(edit self, rules: Rules) {
+  for index in @tree.positions.sorted_indexes((a, b) => a < b) {
+    state = rules.states[index]
+    entry = @compiler.action(state.entry)
+    exit = @compiler.action(state.exit)
+    @chart.names.push(state.name)
+    @chart.states.push(StateRow { entry, exit })
+  }
+}
+
+// Adds all the transitions of one event, which come in the order of their sources' positions.
+fn Draft.add_event(edit self, transitions: [TransitionRule]) {
+  var sources = List<Mask>(), first_handler = @chart.handlers.size
+  for of_state in transitions.chunks_by(rule => rule.source.index) {
+    source = @tree.positions[of_state[0].source.index]
+    bits.append_run(edit sources, source, source + 1)
+    compiled = of_state.map(rule => @transition(source, rule))
+    @chart.handlers.push(Handler {
+      first_inside: u32(@tree.nodes[source].first),
+      transitions: append(edit @chart.transitions, compiled),
+    })
+  }
+
+  var listeners = List<Listeners>()
+  for mask in sources {
+    listeners.push(Listeners { mask, first_handler: u32(first_handler) })
+    first_handler += mask.bits.count_ones()
+  }
+
+  @chart.events.grow_to(Int(transitions[0].event), Span {})
+  @chart.events.push(append(edit @chart.listeners, listeners))
+}
+
+fn Draft.transition(edit self, source: Position, rule: TransitionRule) -> Transition {
+  action = @compiler.action(rule.action)
+  to = rule.target else return Transition { action }
+  target = @tree.positions[to.index]
+  scope = @tree.scope(source, target)
+  Transition {
+    action,
+    scope: Span { start: u32(scope.first), end: u32(scope.end) },
+    exit_path: @exit_path(source, scope),
+    entry_path: @entry_path(scope, target),
+  }
+}
+
+fn Draft.exit_path(edit self, source: Position, scope: Scope) -> Span {
+  var masks = List<Mask>()
+  for run in @tree.exit_path(source, scope) { bits.append_run(edit masks, run.first, run.end) }
+  append(edit @chart.exits, masks)
+}
+
+fn Draft.entry_path(edit self, scope: Scope, target: Position) -> Span {
+  if @entry_paths.get((scope, target)) is some(known) { return known }
+  states = @tree.entry_path(scope, target)
+  steps = states.map(state => Step { state: u32(state), entry: @chart.states[state].entry })
+  path = append(edit @chart.steps, steps)
+  @entry_paths[(scope, target)] = path
+  path
+}
+
+// Adds rows to a table, and returns where they are.
+fn append<Row: Plain>(edit table: List<Row>, rows: [Row]) -> Span {
+  start = u32(table.size)
+  table.extend(rows)
+  Span { start, end: u32(table.size) }
 }

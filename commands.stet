@@ -1,5 +1,8 @@
 // What passes between the rules and the table. The numbers are the table's own wiring.
 
+// A switch's number. Give a timer's tick a number that no switch has.
+pub type Event = distinct u16
+
 pub type Lamp = distinct u16
 pub type Coil = distinct u16
 pub type Light = off | on | flashing

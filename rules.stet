@@ -1,6 +1,6 @@
 // A table's rules as they're written, one call at a time.
 import ./bytecode { Op }
-import ./commands { Lamp, Light }
+import ./commands { Event, Lamp, Light }
 import ./tree { Kind }
 
 // One of the states of a Rules. Use it only with those rules, and with what's built from them.
@@ -16,7 +16,13 @@ internal data StateRule {
   exit: List<Op> = [],
 }
 
-pub type Rules { internal readonly states: List<StateRule> }
+// A transition with no target is a reaction.
+internal data TransitionRule { source: State, event: Event, target: State?, action: List<Op> }
+
+pub type Rules {
+  internal readonly states: List<StateRule>,
+  internal readonly transitions: List<TransitionRule> = [],
+}
 
 // Returns rules that have just the top state, which holds all the others.
 pub fn Rules.new() -> Rules {
@@ -56,4 +62,16 @@ pub fn Rules.on_exit(edit self, state: State, action: [Op]) {
 pub fn Rules.light(edit self, state: State, lamp: Lamp, light: Light = :on) {
   @on_entry(state, [:lamp(lamp, light)])
   @on_exit(state, [:lamp(lamp, :off)])
+}
+
+// Adds a transition that moves to another state, or that leaves and re-enters the same one. Its
+// action runs after the exit actions and before the entry actions.
+pub fn Rules.move(edit self, from: State, on: Event, to: State, action: [Op] = []) {
+  @transitions.push(TransitionRule { source: from, event: on, target: to, action })
+}
+
+// Adds a transition that runs an action, and leaves no state. Like any other, it keeps the event
+// from the states around it, so one with an empty action makes them ignore a switch.
+pub fn Rules.react(edit self, state: State, on: Event, action: [Op]) {
+  @transitions.push(TransitionRule { source: state, event: on, target: none, action })
 }

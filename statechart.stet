@@ -16,6 +16,7 @@ pub type Op = bytecode.Op
 
 pub type Machine = machine.Machine
 
+pub type Event = commands.Event
 pub type Command = commands.Command
 pub type Lamp = commands.Lamp
 pub type Light = commands.Light
