@@ -1,0 +1,123 @@
+// A slow, plain statechart, written from the rules' words. It walks the tree on every event, and
+// shares nothing with the package but the types of its ops and commands.
+import statechart { Command, Event, Op, State }
+
+// A state is an index into the plan's states, and 0 is the top.
+pub data PlannedState {
+  handle: State,
+  parent: Int?,
+  is_parallel: Bool = false,
+  entry: List<Op> = [],
+  exit: List<Op> = [],
+}
+
+pub data PlannedTransition { source: Int, event: Event, target: Int?, action: List<Op> }
+pub data Plan { states: List<PlannedState>, transitions: List<PlannedTransition> = [] }
+
+pub fn Plan.children(self, state: Int) -> List<Int> {
+  var found = List<Int>()
+  for index, other in @states {
+    if other.parent == state { found.push(index) }
+  }
+
+  found
+}
+
+// Whether `inner` is `outer` or is inside it.
+pub fn Plan.holds(self, outer: Int, inner: Int) -> Bool {
+  inner == outer or (@states[inner].parent is some(parent) and @holds(outer, parent))
+}
+
+pub data Model { plan: Plan, active: Set<Int> = Set(), commands: List<Command> = [] }
+
+pub fn Model.start(edit self) -> List<Command> {
+  @active = Set()
+  @enter(0, 0)
+  replace(edit @commands, [])
+}
+
+pub fn Model.hit(edit self, event: Event) -> List<Command> {
+  @handle(event)
+  replace(edit @commands, [])
+}
+
+fn Model.handle(edit self, event: Event) {
+  takers = @offer(0, event)
+  var moves = List<PlannedTransition>(), leaving = Set<Int>()
+  for taker in takers {
+    if taker.target is none { continue }
+    outermost = @outermost_left(taker)
+    left = Set.of(@active.keys().filter(state => @plan.holds(outermost, state)))
+    if left.has_any(leaving) { continue }
+    leaving.add_all(left)
+    moves.push(taker)
+  }
+
+  for taker in takers {
+    if taker.target is none { @run(taker.action) }
+  }
+
+  for move in moves { @make(move) }
+}
+
+// A state only gets an event that nothing inside it takes.
+fn Model.offer(self, state: Int, event: Event) -> List<PlannedTransition> {
+  inner = @active_children(state).flat_map(child => @offer(child, event))
+  if not inner.is_empty() { return inner }
+  own = @plan.transitions.filter(each => each.source == state and each.event == event)
+  own.first_items(1).list()
+}
+
+fn Model.active_children(self, state: Int) -> List<Int> {
+  @plan.children(state).filter(child => @active.has(child))
+}
+
+fn Model.outermost_left(self, move: PlannedTransition) -> Int {
+  target = move.target else panic("a move has a target")
+  var shared = target
+  while not @plan.holds(shared, move.source) { shared = @parent(shared) }
+  if shared == target or @plan.states[shared].is_parallel { return shared }
+  @active_children(shared)[0]
+}
+
+fn Model.parent(self, state: Int) -> Int {
+  @plan.states[state].parent else panic("the top has no parent")
+}
+
+fn Model.make(edit self, move: PlannedTransition) {
+  target = move.target else panic("a move has a target")
+  @leave(@outermost_left(move))
+  @run(move.action)
+  var outermost = target
+  while outermost != 0 and not @active.has(@parent(outermost)) { outermost = @parent(outermost) }
+  @enter(outermost, target)
+}
+
+fn Model.leave(edit self, state: Int) {
+  for child in @active_children(state) { @leave(child) }
+  @run(@plan.states[state].exit)
+  _ = @active.swap_remove(state)
+}
+
+fn Model.enter(edit self, state: Int, target: Int) {
+  @active.add(state)
+  @run(@plan.states[state].entry)
+  children = @plan.children(state)
+  if @plan.states[state].is_parallel {
+    for child in children { @enter(child, target) }
+  } else if not children.is_empty() {
+    toward_target = children.first_where(child => @plan.holds(child, target))
+    @enter(toward_target else children[0], target)
+  }
+}
+
+fn Model.run(edit self, ops: [Op]) {
+  for op in ops {
+    match op {
+      :lamp(lamp, light) => @commands.push(:lamp(lamp, light))
+      :pulse(coil, ms) => @commands.push(:pulse(coil, ms))
+      :hold(coil) => @commands.push(:hold(coil))
+      :release(coil) => @commands.push(:release(coil))
+    }
+  }
+}

@@ -1,0 +1,62 @@
+import random
+import statechart { Command, Event, Machine }
+import ./model { Model, Plan }
+import ./tables { Table, event_count }
+
+type SmallCount = Int where 1 <= it <= 24
+
+fn agrees_with_model(seed: u64, state_count: Int, hit_count: Int) {
+  var rng = random.new(seed)
+  table = Table.random(edit rng, state_count)
+  var machine = Machine(table.rules), model = Model { plan: table.plan }
+  expect machine.start() == model.start()
+  for _ in 0..hit_count {
+    event = Event(rng.below(event_count))
+    expect machine.hit(event) == model.hit(event)
+    for index, state in table.plan.states {
+      expect machine.is_active(state.handle) == model.active.has(index)
+    }
+  }
+}
+
+test "small random rules do what the plain model does" (seed: u64, state_count: SmallCount) {
+  agrees_with_model(seed, state_count, 60)
+}
+
+test "so do rules whose states fill one word or spill over several" {
+  for seed in 0..4 { agrees_with_model(u64(seed), each(63, 64, 65, 128, 200), 40) }
+}
+
+// Follows one event's commands, as someone who watched the states' lamps would.
+fn watch(plan: Plan, edit lit: Set<Int>, commands: [Command]) {
+  var left = Set<Int>(), entered = Set<Int>()
+  for command in commands {
+    :lamp(lamp, light) = command else continue
+    state = Int(lamp)
+    expect plan.children(state).all(child => not lit.has(child))
+    expect state == 0 or lit.has(plan.states[state].parent else 0)
+    if light is :on {
+      expect lit.add(state) and entered.add(state)
+    } else {
+      expect lit.swap_remove(state) and left.add(state) and not entered.has(state)
+    }
+  }
+
+  expect lit.has(0)
+  for state in lit {
+    children = plan.children(state)
+    wanted = if plan.states[state].is_parallel { children.size } else { min(children.size, 1) }
+    expect children.count(child => lit.has(child)) == wanted
+  }
+}
+
+// This asks nothing of the model, so it would still notice a mistake that the two shared.
+test "states are left inside out and entered outside in, once" (seed: u64, count: SmallCount) {
+  var rng = random.new(seed)
+  table = Table.random(edit rng, count)
+  var machine = Machine(table.rules), lit = Set<Int>()
+  watch(table.plan, edit lit, machine.start())
+  for _ in 0..60 {
+    watch(table.plan, edit lit, machine.hit(Event(rng.below(event_count))))
+  }
+}
