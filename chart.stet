@@ -1,8 +1,26 @@
 // Compiles rules to flat tables, so that a hit has no searching left to do.
 import ./bits { Mask }
-import ./bytecode { Compiler, Instruction, Span }
+import ./bytecode { Compiler, Condition, Flaw, Instruction, Span }
+import ./commands { Event }
 import ./rules { Rules, TransitionRule }
 import ./tree { Declared, Position, Scope, Tree }
+
+// Why some rules can't be compiled: the name of a state, the part of it that's wrong, and how.
+pub data BadRule { state: Text, part: Part, flaw: Flaw }
+pub type Part = entry | exit | condition(Event) | action(Event)
+
+BadRule is Shown {
+  fn text(self) -> Text {
+    part = match @part {
+      :entry => "the entry action"
+      :exit => "the exit action"
+      :condition(event) => "a condition for event {event}"
+      :action(event) => "an action for event {event}"
+    }
+
+    "in {@state}, {part} {@flaw}"
+  }
+}
 
 // What a machine needs to enter or leave a state.
 pub data StateRow { entry: Span, exit: Span }
@@ -17,6 +35,7 @@ pub data Handler { first_inside: u32, transitions: Span }
 // `scope` is a run of positions, and the paths are in `exits` and `steps`. A reaction has none of
 // the three.
 pub data Transition {
+  condition: Condition,
   action: Span,
   scope: Span = Span {},
   exit_path: Span = Span {},
@@ -40,6 +59,7 @@ pub data Chart {
   exits: List<Mask> = [],
   steps: List<Step> = [],
   code: List<Instruction> = [],
+  registers: List<Int> = [],
 
   // The steps that start the machine.
   first_path: Span = Span {},
@@ -49,7 +69,7 @@ pub data Chart {
 type Draft {
   tree: Tree,
   chart: Chart,
-  compiler: Compiler = Compiler(),
+  compiler: Compiler,
 
   // Moves with the same scope and target share an entry path.
   entry_paths: Map<(Scope, Position), Span> = Map(),
@@ -57,7 +77,8 @@ type Draft {
 
 pub fn compile(rules: Rules) -> Chart {
   tree = Tree(rules.states.map(state => Declared { parent: state.parent?.index, kind: state.kind }))
-  var draft = Draft { tree, chart: Chart { positions: tree.positions } }
+  compiler = Compiler(rules.variables, tree.positions)
+  var draft = Draft { tree, compiler, chart: Chart { positions: tree.positions } }
   draft.add_states(rules)
 
   // The sort is stable, so one state's transitions for an event stay in the order they were added.
@@ -66,14 +87,19 @@ pub fn compile(rules: Rules) -> Chart {
 
   top = tree.top()
   first_path = draft.entry_path(tree.scope(top, top), top)
-  Chart { ..take draft.chart, code: draft.compiler.code, first_path }
+  Chart {
+    ..take draft.chart,
+    code: draft.compiler.code,
+    registers: draft.compiler.registers,
+    first_path,
+  }
 }
 
 fn Draft.add_states(edit self, rules: Rules) {
   for index in @tree.positions.sorted_indexes((a, b) => a < b) {
     state = rules.states[index]
-    entry = @compiler.action(state.entry)
-    exit = @compiler.action(state.exit)
+    entry = in_part(state.name, :entry, () => @compiler.action(state.entry))
+    exit = in_part(state.name, :exit, () => @compiler.action(state.exit))
     @chart.names.push(state.name)
     @chart.states.push(StateRow { entry, exit })
   }
@@ -103,11 +129,14 @@ fn Draft.add_event(edit self, transitions: [TransitionRule]) {
 }
 
 fn Draft.transition(edit self, source: Position, rule: TransitionRule) -> Transition {
-  action = @compiler.action(rule.action)
-  to = rule.target else return Transition { action }
+  name = @chart.names[source]
+  condition = in_part(name, :condition(rule.event), () => @compiler.condition(rule.when))
+  action = in_part(name, :action(rule.event), () => @compiler.action(rule.action))
+  to = rule.target else return Transition { condition, action }
   target = @tree.positions[to.index]
   scope = @tree.scope(source, target)
   Transition {
+    condition,
     action,
     scope: Span { start: u32(scope.first), end: u32(scope.end) },
     exit_path: @exit_path(source, scope),
@@ -128,6 +157,11 @@ fn Draft.entry_path(edit self, scope: Scope, target: Position) -> Span {
   path = append(edit @chart.steps, steps)
   @entry_paths[(scope, target)] = path
   path
+}
+
+// Compiles a part of a state, and says where any flaw is.
+fn in_part<T: Plain>(state: Str, part: Part, work: fn() -> T fails Flaw) -> T {
+  work() catch flaw { fail BadRule { state, part, flaw } }
 }
 
 // Adds rows to a table, and returns where they are.

@@ -15,3 +15,4 @@ pub type Command =
   // Keeps a coil on until it's released.
   | hold(Coil)
   | release(Coil)
+  | score(Int)

@@ -1,11 +1,30 @@
 // Runs a compiled chart.
 import ./bits
-import ./bytecode { Span }
-import ./chart { Chart }
+import ./bytecode { Operands, Span }
+import ./chart { BadRule, Chart }
 import ./commands { Command, Event }
-import ./rules { Rules, State }
+import ./rules { Rules, State, Variable }
 
-pub type Machine { chart: Chart, game: Game, chosen: Chosen = Chosen {} }
+// Why a machine has stopped. The call that meets a fault gives no commands, and leaves no state
+// active. Each later hit fails with `not_running`, as one before `start` does.
+pub type Fault = not_running | overflow | division_by_zero
+
+Fault is Shown {
+  fn text(self) -> Text {
+    match self {
+      :not_running => "the machine isn't running"
+      :overflow => "a number in the rules doesn't fit in 64 bits"
+      :division_by_zero => "the rules divided by zero"
+    }
+  }
+}
+
+pub type Machine {
+  chart: Chart,
+  game: Game,
+  chosen: Chosen = Chosen {},
+  pub readonly is_running: Bool = false,
+}
 
 // The transitions that the current event will take, as indexes into the chart's.
 type Chosen { reactions: List<u32> = [], moves: List<u32> = [] }
@@ -15,34 +34,47 @@ type Chosen { reactions: List<u32> = [], moves: List<u32> = [] }
 type Game {
   // One bit for each position.
   active: List<u64>,
+  registers: List<Int>,
 
   // What the latest call asked of the table. The list is reused, so it soon stops allocating.
   commands: List<Command> = [],
 }
 
 // Compiles the rules. No state is active until `start` is called.
-pub fn Machine.new(rules: Rules) -> Machine {
+pub fn Machine.new(rules: Rules) -> Machine fails BadRule {
   compiled = chart.compile(rules)
   active = List.filled(bits.words_for(compiled.states.size), u64(0))
-  Machine { chart: compiled, game: Game { active } }
+  Machine { chart: compiled, game: Game { active, registers: compiled.registers } }
 }
 
 // Starts from the beginning, as at power-on, and returns the commands of the states that it enters.
 // It runs no exit actions, so if the machine has run before, turn the table's outputs off first.
-pub fn Machine.start(edit self) -> edit [Command] {
+pub fn Machine.start(edit self) -> edit [Command] fails Fault {
+  @is_running = true
   @game.active.fill(0)
+  @game.registers.copy_from(@chart.registers)
   @game.commands.clear()
-  @game.enter(@chart, @chart.first_path)
+  @game.enter(@chart, @chart.first_path) catch fault { fail @stop(fault) }
   @game.commands
 }
 
 // Handles a switch hit, and returns its commands in order. An event that no active state has a
 // transition for does nothing.
-pub fn Machine.hit(edit self, event: Event) -> edit [Command] {
+pub fn Machine.hit(edit self, event: Event) -> edit [Command] fails Fault {
+  if not @is_running { fail :not_running }
   @game.commands.clear()
-  @handle(event)
+  @handle(event) catch fault { fail @stop(fault) }
   @game.commands
 }
+
+// A fault can come halfway through a move, so nothing is left for a later hit to build on.
+fn Machine.stop(edit self, fault: Fault) -> Fault {
+  @is_running = false
+  @game.active.fill(0)
+  fault
+}
+
+pub fn Machine.value(self, variable: Variable) -> Int { @game.registers[variable.index] }
 
 pub fn Machine.is_active(self, state: State) -> Bool {
   bits.has(@game.active, @chart.positions[state.index])
@@ -53,8 +85,8 @@ pub fn Machine.active_names(self) -> List<Text> {
   @chart.positions.filter(at => bits.has(@game.active, at)).map(at => @chart.names[at])
 }
 
-// All of an event's transitions are chosen before any is taken, so a state that it enters doesn't
-// see it too.
+// All of an event's transitions are chosen before any is taken, so each condition sees things as
+// the event found them, and a state that it enters doesn't get it too.
 fn Machine.handle(edit self, event: Event) {
   listeners = @chart.events.get(Int(event)) else return
   @choose(listeners)
@@ -82,7 +114,7 @@ fn Machine.choose(edit self, listeners: Span) {
       offset = bits.pop_lowest(edit waiting)
       handler = @chart.handlers[row.first_handler + bits.rank(row.mask.bits, offset)]
       if last_taker >= handler.first_inside { continue }
-      index = handler.transitions.start
+      index = @game.first_enabled(@chart, handler.transitions) else continue
       last_taker = Int(row.mask.word) * 64 + offset
 
       // A move is dropped if it would leave a state that an earlier one leaves.
@@ -95,6 +127,16 @@ fn Machine.choose(edit self, listeners: Span) {
       }
     }
   }
+}
+
+fn Game.first_enabled(edit self, chart: Chart, transitions: Span) -> u32? {
+  for index in transitions.start..transitions.end {
+    condition = chart.transitions[index].condition
+    @run(chart, condition.code)
+    if @registers[condition.answer] != 0 { return index }
+  }
+
+  none
 }
 
 fn Game.leave(edit self, chart: Chart, path: Span) {
@@ -119,6 +161,37 @@ fn Game.run(edit self, chart: Chart, span: Span) {
   for instruction in chart.code[span.start..span.end] {
     match instruction {
       :send(command) => @commands.push(command)
+      :score(points) => @commands.push(:score(@registers[points]))
+      :set(to, from) => @registers[to] = @registers[from]
+      :test_state(to, state) => @registers[to] = Int(bits.has(@active, state))
+      :add(operands) => @calculate(operands, (a, b) => fitted(a.checked_add(b)))
+      :subtract(operands) => @calculate(operands, (a, b) => fitted(a.checked_sub(b)))
+      :multiply(operands) => @calculate(operands, (a, b) => fitted(a.checked_mul(b)))
+      :divide(operands) => @calculate(operands, quotient)
+      :remainder(operands) => @calculate(operands, remainder)
+      :equal(operands) => @calculate(operands, (a, b) => Int(a == b))
+      :less(operands) => @calculate(operands, (a, b) => Int(a < b))
+      :at_least(operands) => @calculate(operands, (a, b) => Int(a >= b))
+      :both(operands) => @calculate(operands, (a, b) => Int(a != 0 and b != 0))
+      :either(operands) => @calculate(operands, (a, b) => Int(a != 0 or b != 0))
     }
   }
+}
+
+inline fn Game.calculate(edit self, operands: Operands, operate: fn(Int, Int) -> Int fails Fault) {
+  @registers[operands.to] = operate(@registers[operands.left], @registers[operands.right])
+}
+
+fn fitted(number: Int?) -> Int { number else fail Fault.overflow }
+
+fn quotient(a: Int, b: Int) -> Int {
+  if b == 0 { fail Fault.division_by_zero }
+  fitted(a.checked_div(b))
+}
+
+fn remainder(a: Int, b: Int) -> Int {
+  if b == 0 { fail Fault.division_by_zero }
+
+  // The processor would trap on the lowest Int over -1, though that remainder is 0 like any other.
+  if b == -1 { 0 } else { a % b }
 }

@@ -8,6 +8,11 @@ pub type State { internal index: Size }
 
 pub State is Equal
 
+// One of the numbers that a Rules keeps. Like a State, it belongs to those rules.
+pub type Variable { internal index: Size }
+
+pub Variable is Equal
+
 internal data StateRule {
   name: Text,
   parent: State?,
@@ -17,11 +22,18 @@ internal data StateRule {
 }
 
 // A transition with no target is a reaction.
-internal data TransitionRule { source: State, event: Event, target: State?, action: List<Op> }
+internal data TransitionRule {
+  source: State,
+  event: Event,
+  target: State?,
+  action: List<Op>,
+  when: List<Op>,
+}
 
 pub type Rules {
   internal readonly states: List<StateRule>,
   internal readonly transitions: List<TransitionRule> = [],
+  internal readonly variables: List<Int> = [],
 }
 
 // Returns rules that have just the top state, which holds all the others.
@@ -48,6 +60,12 @@ fn Rules.add(edit self, take state: StateRule) -> State {
   State { index: @states.size - 1 }
 }
 
+// Adds a number for bytecode to load and store.
+pub fn Rules.variable(edit self, initial: Int = 0) -> Variable {
+  @variables.push(initial)
+  Variable { index: @variables.size - 1 }
+}
+
 // Adds to what a state does when it's entered.
 pub fn Rules.on_entry(edit self, state: State, action: [Op]) {
   @states[state.index].entry.extend(action)
@@ -65,13 +83,21 @@ pub fn Rules.light(edit self, state: State, lamp: Lamp, light: Light = :on) {
 }
 
 // Adds a transition that moves to another state, or that leaves and re-enters the same one. Its
-// action runs after the exit actions and before the entry actions.
-pub fn Rules.move(edit self, from: State, on: Event, to: State, action: [Op] = []) {
-  @transitions.push(TransitionRule { source: from, event: on, target: to, action })
+// action runs after the exit actions and before the entry actions. Of a state's transitions for an
+// event, it takes the first whose `when` holds.
+pub fn Rules.move(
+  edit self,
+  from: State,
+  on: Event,
+  to: State,
+  action: [Op] = [],
+  when: [Op] = [],
+) {
+  @transitions.push(TransitionRule { source: from, event: on, target: to, action, when })
 }
 
 // Adds a transition that runs an action, and leaves no state. Like any other, it keeps the event
 // from the states around it, so one with an empty action makes them ignore a switch.
-pub fn Rules.react(edit self, state: State, on: Event, action: [Op]) {
-  @transitions.push(TransitionRule { source: state, event: on, target: none, action })
+pub fn Rules.react(edit self, state: State, on: Event, action: [Op], when: [Op] = []) {
+  @transitions.push(TransitionRule { source: state, event: on, target: none, action, when })
 }

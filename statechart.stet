@@ -6,15 +6,21 @@
 pub module
 
 import ./bytecode
+import ./chart
 import ./commands
 import ./machine
 import ./rules
 
 pub type Rules = rules.Rules
 pub type State = rules.State
+pub type Variable = rules.Variable
 pub type Op = bytecode.Op
 
 pub type Machine = machine.Machine
+pub type Fault = machine.Fault
+pub type BadRule = chart.BadRule
+pub type Part = chart.Part
+pub type Flaw = bytecode.Flaw
 
 pub type Event = commands.Event
 pub type Command = commands.Command

@@ -1,6 +1,6 @@
 // A slow, plain statechart, written from the rules' words. It walks the tree on every event, and
 // shares nothing with the package but the types of its ops and commands.
-import statechart { Command, Event, Op, State }
+import statechart { Command, Event, Fault, Op, State, Variable }
 
 // A state is an index into the plan's states, and 0 is the top.
 pub data PlannedState {
@@ -11,8 +11,21 @@ pub data PlannedState {
   exit: List<Op> = [],
 }
 
-pub data PlannedTransition { source: Int, event: Event, target: Int?, action: List<Op> }
-pub data Plan { states: List<PlannedState>, transitions: List<PlannedTransition> = [] }
+pub data PlannedTransition {
+  source: Int,
+  event: Event,
+  target: Int?,
+  action: List<Op>,
+  when: List<Op>,
+}
+
+pub data PlannedVariable { handle: Variable, initial: Int }
+
+pub data Plan {
+  states: List<PlannedState>,
+  transitions: List<PlannedTransition> = [],
+  variables: List<PlannedVariable> = [],
+}
 
 pub fn Plan.children(self, state: Int) -> List<Int> {
   var found = List<Int>()
@@ -28,10 +41,25 @@ pub fn Plan.holds(self, outer: Int, inner: Int) -> Bool {
   inner == outer or (@states[inner].parent is some(parent) and @holds(outer, parent))
 }
 
-pub data Model { plan: Plan, active: Set<Int> = Set(), commands: List<Command> = [] }
+fn Plan.state(self, handle: State) -> Int {
+  @states.find_where(state => state.handle == handle) else panic("a state is in its plan")
+}
+
+fn Plan.variable(self, handle: Variable) -> Int {
+  @variables.find_where(each => each.handle == handle) else panic("a variable is in its plan")
+}
+
+pub data Model {
+  plan: Plan,
+  active: Set<Int> = Set(),
+  values: List<Int> = [],
+  commands: List<Command> = [],
+}
 
 pub fn Model.start(edit self) -> List<Command> {
   @active = Set()
+  @commands.clear()
+  @values = @plan.variables.map(variable => variable.initial)
   @enter(0, 0)
   replace(edit @commands, [])
 }
@@ -65,7 +93,8 @@ fn Model.offer(self, state: Int, event: Event) -> List<PlannedTransition> {
   inner = @active_children(state).flat_map(child => @offer(child, event))
   if not inner.is_empty() { return inner }
   own = @plan.transitions.filter(each => each.source == state and each.event == event)
-  own.first_items(1).list()
+  own.first_where(each => each.when.is_empty() or @evaluate(each.when) != 0).map(each => [each])
+    else []
 }
 
 fn Model.active_children(self, state: Int) -> List<Int> {
@@ -112,12 +141,58 @@ fn Model.enter(edit self, state: Int, target: Int) {
 }
 
 fn Model.run(edit self, ops: [Op]) {
+  var sum = List<Op>()
   for op in ops {
     match op {
       :lamp(lamp, light) => @commands.push(:lamp(lamp, light))
       :pulse(coil, ms) => @commands.push(:pulse(coil, ms))
       :hold(coil) => @commands.push(:hold(coil))
       :release(coil) => @commands.push(:release(coil))
+      :score => @commands.push(:score(@evaluate(sum)))
+      :store(variable) => @values[@plan.variable(variable)] = @evaluate(sum)
+      else => {
+        sum.push(op)
+        continue
+      }
     }
+
+    sum.clear()
+  }
+}
+
+fn Model.evaluate(self, ops: [Op]) -> Int {
+  var stack = List<Int>()
+  for op in ops {
+    stack.push(match op {
+      :push(number) => number
+      :load(variable) => @values[@plan.variable(variable)]
+      :active(state) => Int(@active.has(@plan.state(state)))
+      :is_zero => Int(pop(edit stack) == 0)
+      else => {
+        right = pop(edit stack)
+        Int.of(exactly(pop(edit stack), op, right)) else fail Fault.overflow
+      }
+    })
+  }
+
+  pop(edit stack)
+}
+
+fn pop(edit stack: List<Int>) -> Int { stack.pop() else panic("the bytecode is sound") }
+
+fn exactly(a: i128, op: Op, b: i128) -> i128 {
+  if op is :divide | :remainder and b == 0 { fail Fault.division_by_zero }
+  match op {
+    :add => a + b
+    :subtract => a - b
+    :multiply => a * b
+    :divide => a / b
+    :remainder => a % b
+    :equal => Int(a == b)
+    :less => Int(a < b)
+    :at_least => Int(a >= b)
+    :both => Int(a != 0 and b != 0)
+    :either => Int(a != 0 or b != 0)
+    else => panic("the op takes two numbers")
   }
 }

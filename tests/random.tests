@@ -1,18 +1,32 @@
 import random
-import statechart { Command, Event, Machine }
+import statechart { Command, Event, Fault, Machine }
 import ./model { Model, Plan }
 import ./tables { Table, event_count }
 
 type SmallCount = Int where 1 <= it <= 24
 
+type Outcome = commands(List<Command>) | fault(Fault)
+
+fn outcome(call: fn() -> List<Command> fails Fault) -> Outcome {
+  :commands(call() catch fault { return :fault(fault) })
+}
+
+// Gives a machine a hit, or starts it if it isn't running.
+fn play(edit machine: Machine, event: Event) -> Outcome {
+  outcome(() => if machine.is_running { machine.hit(event).list() } else { machine.start().list() })
+}
+
 fn agrees_with_model(seed: u64, state_count: Int, hit_count: Int) {
   var rng = random.new(seed)
   table = Table.random(edit rng, state_count)
   var machine = Machine(table.rules), model = Model { plan: table.plan }
-  expect machine.start() == model.start()
   for _ in 0..hit_count {
     event = Event(rng.below(event_count))
-    expect machine.hit(event) == model.hit(event)
+    expected = outcome(() => if machine.is_running { model.hit(event) } else { model.start() })
+    expect play(edit machine, event) == expected
+    expect machine.is_running == (expected is :commands(_))
+    if not machine.is_running { continue }
+    expect table.plan.variables.map(variable => machine.value(variable.handle)) == model.values
     for index, state in table.plan.states {
       expect machine.is_active(state.handle) == model.active.has(index)
     }
@@ -55,8 +69,10 @@ test "states are left inside out and entered outside in, once" (seed: u64, count
   var rng = random.new(seed)
   table = Table.random(edit rng, count)
   var machine = Machine(table.rules), lit = Set<Int>()
-  watch(table.plan, edit lit, machine.start())
   for _ in 0..60 {
-    watch(table.plan, edit lit, machine.hit(Event(rng.below(event_count))))
+    match play(edit machine, Event(rng.below(event_count))) {
+      :commands(commands) => watch(table.plan, edit lit, commands)
+      :fault(_) => lit.clear()
+    }
   }
 }

@@ -4,7 +4,7 @@
 // by pulsing the coil with its index. So the commands tell all that happened, in order.
 import random { Rng }
 import statechart { Coil, Event, Lamp, Op, Rules }
-import ./model { Plan, PlannedState, PlannedTransition }
+import ./model { Plan, PlannedState, PlannedTransition, PlannedVariable }
 
 // With so few, most events interest several active states at once.
 pub const event_count = 4
@@ -19,7 +19,8 @@ pub fn Table.random(edit rng: Rng, state_count: Int) -> Table {
   }
 
   for _ in 1..state_count { table.add_state(edit rng) }
-  for state in 0..state_count { table.add_actions(state) }
+  for _ in 0..3 { table.add_variable(edit rng) }
+  for state in 0..state_count { table.add_actions(edit rng, state) }
   for _ in 0..state_count * rng.between(1, 3) { table.add_transition(edit rng) }
   table
 }
@@ -33,10 +34,17 @@ fn Table.add_state(edit self, edit rng: Rng) {
   @plan.states.push(PlannedState { handle, parent, is_parallel })
 }
 
-fn Table.add_actions(edit self, index: Int) {
+fn Table.add_variable(edit self, edit rng: Rng) {
+  initial = rng.below(4)
+  @plan.variables.push(PlannedVariable { handle: @rules.variable(initial), initial })
+}
+
+fn Table.add_actions(edit self, edit rng: Rng, index: Int) {
+  entry = @random_action(edit rng, :lamp(Lamp(index), :on))
+  exit = @random_action(edit rng, :lamp(Lamp(index), :off))
   edit state = @plan.states[index]
-  state.entry = [:lamp(Lamp(index), :on)]
-  state.exit = [:lamp(Lamp(index), :off)]
+  state.entry = entry
+  state.exit = exit
   @rules.on_entry(state.handle, state.entry)
   @rules.on_exit(state.handle, state.exit)
 }
@@ -45,15 +53,16 @@ fn Table.add_transition(edit self, edit rng: Rng) {
   source = rng.below(@plan.states.size)
   event = Event(rng.below(event_count))
   target = @random_target(edit rng, source)
-  action: List<Op> = [:pulse(Coil(@plan.transitions.size), 1)]
+  action = @random_action(edit rng, :pulse(Coil(@plan.transitions.size), 1))
+  when = if rng.chance(0.4) { @random_number(edit rng) } else { [] }
   from = @plan.states[source].handle
   if target is some(to) {
-    @rules.move(from, event, @plan.states[to].handle, action)
+    @rules.move(from, event, @plan.states[to].handle, action, when)
   } else {
-    @rules.react(from, event, action)
+    @rules.react(from, event, action, when)
   }
 
-  @plan.transitions.push(PlannedTransition { source, event, target, action })
+  @plan.transitions.push(PlannedTransition { source, event, target, action, when })
 }
 
 // Most moves are to a sibling, since a distant one would leave no room for another region's.
@@ -64,3 +73,38 @@ fn Table.random_target(self, edit rng: Rng, source: Int) -> Int? {
     else => rng.choice(@plan.children(@plan.states[source].parent else 0))
   }
 }
+
+fn Table.random_action(self, edit rng: Rng, first: Op) -> List<Op> {
+  var ops: List<Op> = [first]
+  while rng.chance(0.4) {
+    ops.append(match rng.below(5) {
+      0 => [pick(edit rng, [Op.hold(Coil(1)), :release(Coil(1))])]
+      1 | 2 => @random_number(edit rng) + [:score]
+      else => @random_number(edit rng) + [:store(pick(edit rng, @plan.variables).handle)]
+    })
+  }
+
+  ops
+}
+
+// Returns bytecode that pushes one number. Division mostly has a constant divisor, so that faults
+// don't end most games early.
+fn Table.random_number(self, edit rng: Rng) -> List<Op> {
+  match rng.below(200) {
+    0 => [:push(pick(edit rng, [Int.min_value(), Int.max_value()]))]
+    1..=40 => [:push(rng.between(-1, 3))]
+    41..=100 => [:load(pick(edit rng, @plan.variables).handle)]
+    101..=125 => [:active(pick(edit rng, @plan.states).handle)]
+    126..=135 => @random_number(edit rng) + [:is_zero]
+    136..=150 => {
+      divisor = if rng.chance(0.05) { rng.between(-1, 1) } else { 3 }
+      @random_number(edit rng) + [:push(divisor), pick(edit rng, [Op.divide, :remainder])]
+    }
+    else => {
+      op = pick(edit rng, [Op.add, :subtract, :multiply, :equal, :less, :at_least, :both, :either])
+      @random_number(edit rng) + @random_number(edit rng) + [op]
+    }
+  }
+}
+
+fn pick<T: Copy>(edit rng: Rng, items: [T]) -> T { items[rng.below(items.size)] }
