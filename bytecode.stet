@@ -3,7 +3,7 @@
 // Bytecode works on a stack of Ints. It has no jumps, so the stack's depth is known at each op. The
 // compiler uses that to check the code once, and to turn it into instructions that name registers.
 // A constant or a variable is already in a register, so pushing one costs nothing at run time.
-import ./commands { Coil, Command, Lamp, Light }
+import ./commands { Coil, Command, Event, Lamp, Light }
 import ./rules { State, Variable }
 import ./tree { Position }
 
@@ -34,6 +34,8 @@ pub type Op =
   | pulse(Coil, u16)
   | hold(Coil)
   | release(Coil)
+  // Queues an event, to be handled once the current one has finished.
+  | raise(Event)
 
 // What's wrong with some bytecode.
 pub type Flaw = missing_value | unused_value | effect_in_condition
@@ -54,6 +56,7 @@ pub data Operands { to: Register, left: Register, right: Register }
 pub type Instruction =
   | send(Command)
   | score(Register)
+  | raise(Event)
   | set(Register, Register)
   | test_state(Register, u32)
   | add(Operands)
@@ -128,7 +131,9 @@ fn Compiler.compile(edit self, ops: [Op], allows_effects: Bool) -> Span {
   Span { start, end: u32(@code.size) }
 }
 
-fn is_effect(instruction: Instruction) -> Bool { instruction is :send(_) | :score(_) | :set(_, _) }
+fn is_effect(instruction: Instruction) -> Bool {
+  instruction is :send(_) | :score(_) | :raise(_) | :set(_, _)
+}
 
 // Follows an op's use of the stack, and returns its instruction if it needs one.
 fn Compiler.translate(edit self, op: Op) -> Instruction? {
@@ -156,6 +161,7 @@ fn Compiler.translate(edit self, op: Op) -> Instruction? {
     :pulse(coil, ms) => :send(:pulse(coil, ms))
     :hold(coil) => :send(:hold(coil))
     :release(coil) => :send(:release(coil))
+    :raise(event) => :raise(event)
   }
 }
 

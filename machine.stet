@@ -7,7 +7,7 @@ import ./rules { Rules, State, Variable }
 
 // Why a machine has stopped. The call that meets a fault gives no commands, and leaves no state
 // active. Each later hit fails with `not_running`, as one before `start` does.
-pub type Fault = not_running | overflow | division_by_zero
+pub type Fault = not_running | overflow | division_by_zero | too_many_raised
 
 Fault is Shown {
   fn text(self) -> Text {
@@ -15,11 +15,19 @@ Fault is Shown {
       :not_running => "the machine isn't running"
       :overflow => "a number in the rules doesn't fit in 64 bits"
       :division_by_zero => "the rules divided by zero"
+      :too_many_raised => "the rules raised more than max_raised events for one hit"
     }
   }
 }
 
+pub data Options {
+  // The most events that the rules may raise for one hit. Without a limit, events that raised each
+  // other would hang the table.
+  max_raised: Size = 1000,
+}
+
 pub type Machine {
+  options: Options,
   chart: Chart,
   game: Game,
   chosen: Chosen = Chosen {},
@@ -36,15 +44,17 @@ type Game {
   active: List<u64>,
   registers: List<Int>,
 
-  // What the latest call asked of the table. The list is reused, so it soon stops allocating.
+  // The events that the latest call raised, and what it asked of the table. The lists are reused,
+  // so they soon stop allocating.
+  raised: List<Event> = [],
   commands: List<Command> = [],
 }
 
 // Compiles the rules. No state is active until `start` is called.
-pub fn Machine.new(rules: Rules) -> Machine fails BadRule {
+pub fn Machine.new(rules: Rules, options: Options = Options {}) -> Machine fails BadRule {
   compiled = chart.compile(rules)
   active = List.filled(bits.words_for(compiled.states.size), u64(0))
-  Machine { chart: compiled, game: Game { active, registers: compiled.registers } }
+  Machine { options, chart: compiled, game: Game { active, registers: compiled.registers } }
 }
 
 // Starts from the beginning, as at power-on, and returns the commands of the states that it enters.
@@ -53,25 +63,16 @@ pub fn Machine.start(edit self) -> edit [Command] fails Fault {
   @is_running = true
   @game.active.fill(0)
   @game.registers.copy_from(@chart.registers)
-  @game.commands.clear()
-  @game.enter(@chart, @chart.first_path) catch fault { fail @stop(fault) }
+  @run_to_completion(none)
   @game.commands
 }
 
-// Handles a switch hit, and returns its commands in order. An event that no active state has a
-// transition for does nothing.
+// Handles a switch hit and the events that it raises, and returns their commands in order. An event
+// that no active state has a transition for does nothing.
 pub fn Machine.hit(edit self, event: Event) -> edit [Command] fails Fault {
   if not @is_running { fail :not_running }
-  @game.commands.clear()
-  @handle(event) catch fault { fail @stop(fault) }
+  @run_to_completion(event)
   @game.commands
-}
-
-// A fault can come halfway through a move, so nothing is left for a later hit to build on.
-fn Machine.stop(edit self, fault: Fault) -> Fault {
-  @is_running = false
-  @game.active.fill(0)
-  fault
 }
 
 pub fn Machine.value(self, variable: Variable) -> Int { @game.registers[variable.index] }
@@ -83,6 +84,26 @@ pub fn Machine.is_active(self, state: State) -> Bool {
 // Returns the names of the active states, in the order that they were declared.
 pub fn Machine.active_names(self) -> List<Text> {
   @chart.positions.filter(at => bits.has(@game.active, at)).map(at => @chart.names[at])
+}
+
+// Handles a hit, or the start if there's none, and then each raised event in turn.
+inline fn Machine.run_to_completion(edit self, hit: Event?) {
+  @game.commands.clear()
+  @game.raised.clear()
+  {
+    if hit is some(event) { @handle(event) } else { @game.enter(@chart, @chart.first_path) }
+    var handled = 0
+    while handled < @game.raised.size {
+      if @game.raised.size > @options.max_raised { fail Fault.too_many_raised }
+      @handle(@game.raised[handled])
+      handled += 1
+    }
+  } catch fault {
+    // A fault can come halfway through a move, so nothing is left for a later hit to build on.
+    @is_running = false
+    @game.active.fill(0)
+    fail fault
+  }
 }
 
 // All of an event's transitions are chosen before any is taken, so each condition sees things as
@@ -162,6 +183,7 @@ fn Game.run(edit self, chart: Chart, span: Span) {
     match instruction {
       :send(command) => @commands.push(command)
       :score(points) => @commands.push(:score(@registers[points]))
+      :raise(event) => @raised.push(event)
       :set(to, from) => @registers[to] = @registers[from]
       :test_state(to, state) => @registers[to] = Int(bits.has(@active, state))
       :add(operands) => @calculate(operands, (a, b) => fitted(a.checked_add(b)))

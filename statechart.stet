@@ -17,6 +17,7 @@ pub type Variable = rules.Variable
 pub type Op = bytecode.Op
 
 pub type Machine = machine.Machine
+pub type Options = machine.Options
 pub type Fault = machine.Fault
 pub type BadRule = chart.BadRule
 pub type Part = chart.Part

@@ -51,6 +51,8 @@ fn Plan.variable(self, handle: Variable) -> Int {
 
 pub data Model {
   plan: Plan,
+  max_raised: Int,
+  queue: Deque<Event> = Deque(),
   active: Set<Int> = Set(),
   values: List<Int> = [],
   commands: List<Command> = [],
@@ -59,13 +61,25 @@ pub data Model {
 pub fn Model.start(edit self) -> List<Command> {
   @active = Set()
   @commands.clear()
+  @queue.clear()
   @values = @plan.variables.map(variable => variable.initial)
   @enter(0, 0)
-  replace(edit @commands, [])
+  @finish()
 }
 
 pub fn Model.hit(edit self, event: Event) -> List<Command> {
   @handle(event)
+  @finish()
+}
+
+fn Model.finish(edit self) -> List<Command> {
+  var handled = 0
+  while not @queue.is_empty() {
+    if handled + @queue.size > @max_raised { fail Fault.too_many_raised }
+    @handle(@queue.pop_front() else panic("the queue isn't empty"))
+    handled += 1
+  }
+
   replace(edit @commands, [])
 }
 
@@ -148,6 +162,7 @@ fn Model.run(edit self, ops: [Op]) {
       :pulse(coil, ms) => @commands.push(:pulse(coil, ms))
       :hold(coil) => @commands.push(:hold(coil))
       :release(coil) => @commands.push(:release(coil))
+      :raise(event) => @queue.push_back(event)
       :score => @commands.push(:score(@evaluate(sum)))
       :store(variable) => @values[@plan.variable(variable)] = @evaluate(sum)
       else => {

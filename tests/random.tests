@@ -1,5 +1,5 @@
 import random
-import statechart { Command, Event, Fault, Machine }
+import statechart { Command, Event, Fault, Machine, Options }
 import ./model { Model, Plan }
 import ./tables { Table, event_count }
 
@@ -19,7 +19,8 @@ fn play(edit machine: Machine, event: Event) -> Outcome {
 fn agrees_with_model(seed: u64, state_count: Int, hit_count: Int) {
   var rng = random.new(seed)
   table = Table.random(edit rng, state_count)
-  var machine = Machine(table.rules), model = Model { plan: table.plan }
+  var machine = Machine(table.rules, Options { max_raised: 20 })
+  var model = Model { plan: table.plan, max_raised: 20 }
   for _ in 0..hit_count {
     event = Event(rng.below(event_count))
     expected = outcome(() => if machine.is_running { model.hit(event) } else { model.start() })
@@ -64,10 +65,11 @@ fn watch(plan: Plan, edit lit: Set<Int>, commands: [Command]) {
   }
 }
 
-// This asks nothing of the model, so it would still notice a mistake that the two shared.
+// This asks nothing of the model, so it would still notice a mistake that the two shared. No events
+// are raised, so that each hit is one event.
 test "states are left inside out and entered outside in, once" (seed: u64, count: SmallCount) {
   var rng = random.new(seed)
-  table = Table.random(edit rng, count)
+  table = Table.random(edit rng, count, raises: false)
   var machine = Machine(table.rules), lit = Set<Int>()
   for _ in 0..60 {
     match play(edit machine, Event(rng.below(event_count))) {

@@ -9,12 +9,13 @@ import ./model { Plan, PlannedState, PlannedTransition, PlannedVariable }
 // With so few, most events interest several active states at once.
 pub const event_count = 4
 
-pub data Table { rules: Rules, plan: Plan }
+pub data Table { rules: Rules, plan: Plan, raises: Bool }
 
-pub fn Table.random(edit rng: Rng, state_count: Int) -> Table {
+pub fn Table.random(edit rng: Rng, state_count: Int, raises: Bool = true) -> Table {
   rules = Rules()
   var table = Table {
     rules,
+    raises,
     plan: Plan { states: [PlannedState { handle: rules.top(), parent: none }] },
   }
 
@@ -84,6 +85,7 @@ fn Table.random_action(self, edit rng: Rng, first: Op) -> List<Op> {
     })
   }
 
+  if @raises and rng.chance(0.04) { ops.push(:raise(Event(rng.below(event_count)))) }
   ops
 }
 
