@@ -5,7 +5,7 @@
 // A constant or a variable is already in a register, so pushing one costs nothing at run time.
 import ./commands { Coil, Command, Event, Lamp, Light }
 import ./rules { State, Variable }
-import ./tree { Position }
+import ./tree { Tree }
 
 pub type Op =
   // These push a number. `active` gives 1 if the state is active, and 0 if it isn't.
@@ -36,9 +36,11 @@ pub type Op =
   | release(Coil)
   // Queues an event, to be handled once the current one has finished.
   | raise(Event)
+  // Clears all memory of what was active inside a state. Only a transition's action can do this.
+  | forget(State)
 
 // What's wrong with some bytecode.
-pub type Flaw = missing_value | unused_value | effect_in_condition
+pub type Flaw = missing_value | unused_value | effect_in_condition | outside_transition
 
 Flaw is Shown {
   fn text(self) -> Text {
@@ -46,6 +48,7 @@ Flaw is Shown {
       :missing_value => "takes a number that it hasn't pushed"
       :unused_value => "pushes a number that it doesn't use"
       :effect_in_condition => "has an effect, which only an action can have"
+      :outside_transition => "changes memory, which only a transition's action can do"
     }
   }
 }
@@ -58,6 +61,7 @@ pub type Instruction =
   | score(Register)
   | raise(Event)
   | set(Register, Register)
+  | forget(Span)
   | test_state(Register, u32)
   | add(Operands)
   | subtract(Operands)
@@ -85,7 +89,7 @@ pub type Compiler {
   // Each register's starting value. The variables come first, at their own indexes.
   pub readonly registers: List<Int>,
   variable_count: Size,
-  positions: List<Position>,
+  tree: Tree,
   constants: Map<Int, Register> = Map(),
 
   // The register for a result at each depth of the stack.
@@ -95,8 +99,15 @@ pub type Compiler {
   stack: List<Register> = [],
 }
 
-pub fn Compiler.new(variables: [Int], positions: [Position]) -> Compiler {
-  Compiler { registers: variables, variable_count: variables.size, positions }
+pub fn Compiler.new(variables: [Int], take tree: Tree) -> Compiler {
+  Compiler { registers: variables, variable_count: variables.size, tree }
+}
+
+// Compiles an entry or exit action. It runs while memory is half read or half written, so it can't
+// change that.
+pub fn Compiler.state_action(edit self, ops: [Op]) -> Span {
+  if ops.any(op => op is :forget(_)) { fail Flaw.outside_transition }
+  @action(ops)
 }
 
 pub fn Compiler.action(edit self, ops: [Op]) -> Span {
@@ -132,7 +143,7 @@ fn Compiler.compile(edit self, ops: [Op], allows_effects: Bool) -> Span {
 }
 
 fn is_effect(instruction: Instruction) -> Bool {
-  instruction is :send(_) | :score(_) | :raise(_) | :set(_, _)
+  instruction is :send(_) | :score(_) | :raise(_) | :set(_, _) | :forget(_)
 }
 
 // Follows an op's use of the stack, and returns its instruction if it needs one.
@@ -140,7 +151,7 @@ fn Compiler.translate(edit self, op: Op) -> Instruction? {
   match op {
     :push(number) => @push(@constant(number))
     :load(variable) => @push(@variable(variable))
-    :active(state) => :test_state(@push_result(), u32(@positions[state.index]))
+    :active(state) => :test_state(@push_result(), u32(@tree.positions[state.index]))
     :add => :add(@operands())
     :subtract => :subtract(@operands())
     :multiply => :multiply(@operands())
@@ -162,6 +173,10 @@ fn Compiler.translate(edit self, op: Op) -> Instruction? {
     :hold(coil) => :send(:hold(coil))
     :release(coil) => :send(:release(coil))
     :raise(event) => :raise(event)
+    :forget(state) => {
+      position = @tree.positions[state.index]
+      :forget(Span { start: u32(@tree.nodes[position].first), end: u32(position + 1) })
+    }
   }
 }
 

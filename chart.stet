@@ -3,7 +3,7 @@ import ./bits { Mask }
 import ./bytecode { Compiler, Condition, Flaw, Instruction, Span }
 import ./commands { Event }
 import ./rules { Rules, TransitionRule }
-import ./tree { Declared, Position, Scope, Tree }
+import ./tree { Declared, Memory, Position, Scope, Tree }
 
 // Why some rules can't be compiled: the name of a state, the part of it that's wrong, and how.
 pub data BadRule { state: Text, part: Part, flaw: Flaw }
@@ -23,7 +23,15 @@ BadRule is Shown {
 }
 
 // What a machine needs to enter or leave a state.
-pub data StateRow { entry: Span, exit: Span }
+pub data StateRow {
+  entry: Span,
+  exit: Span,
+  remembers: Memory,
+
+  // The link that's pointed at this state when it's left. That's its parent's, unless the parent
+  // has no choice of child to remember, and then it's a spare one that nothing reads.
+  link: u32,
+}
 
 // The states of one word that have transitions for an event. Their handlers are in a row from
 // `first_handler`, so a bit's rank in the mask finds its handler.
@@ -42,14 +50,18 @@ pub data Transition {
   entry_path: Span = Span {},
 }
 
-// A state on an entry path.
-pub data Step { state: u32, entry: Span }
+// A state on an entry path. If it resumes, memory says what to enter inside it.
+pub data Step { state: u32, entry: Span, resumes: Bool }
 
 pub data Chart {
-  // This is indexed by a State, and the next two by a position.
+  // This is indexed by a State, and the next three by a position.
   positions: List<Position>,
   names: List<Text> = [],
   states: List<StateRow> = [],
+
+  // Each state's link is the state to enter straight after it, when nothing is remembered. A
+  // machine remembers by changing a copy of these. The spare link is at the end.
+  links: List<u32> = [],
 
   // Each event's number leads to its listeners, and those through their handlers to transitions.
   events: List<Span> = [],
@@ -76,8 +88,13 @@ type Draft {
 }
 
 pub fn compile(rules: Rules) -> Chart {
-  tree = Tree(rules.states.map(state => Declared { parent: state.parent?.index, kind: state.kind }))
-  compiler = Compiler(rules.variables, tree.positions)
+  tree = Tree(rules.states.map(state => Declared {
+    parent: state.parent?.index,
+    kind: state.kind,
+    remembers: state.remembers,
+  }))
+
+  compiler = Compiler(rules.variables, tree)
   var draft = Draft { tree, compiler, chart: Chart { positions: tree.positions } }
   draft.add_states(rules)
 
@@ -96,13 +113,24 @@ pub fn compile(rules: Rules) -> Chart {
 }
 
 fn Draft.add_states(edit self, rules: Rules) {
-  for index in @tree.positions.sorted_indexes((a, b) => a < b) {
+  spare_link = @tree.nodes.size
+  for position, index in @tree.positions.sorted_indexes((a, b) => a < b) {
+    node = @tree.nodes[position]
     state = rules.states[index]
-    entry = in_part(state.name, :entry, () => @compiler.action(state.entry))
-    exit = in_part(state.name, :exit, () => @compiler.action(state.exit))
+    entry = in_part(state.name, :entry, () => @compiler.state_action(state.entry))
+    exit = in_part(state.name, :exit, () => @compiler.state_action(state.exit))
     @chart.names.push(state.name)
-    @chart.states.push(StateRow { entry, exit })
+    link = if node.parent is some(parent) and @tree.nodes[parent].kind is :exclusive {
+      parent
+    } else {
+      spare_link
+    }
+
+    @chart.states.push(StateRow { entry, exit, remembers: state.remembers, link: u32(link) })
+    @chart.links.push(u32(node.next))
   }
+
+  @chart.links.push(0)
 }
 
 // Adds all the transitions of one event, which come in the order of their sources' positions.
@@ -153,7 +181,12 @@ fn Draft.exit_path(edit self, source: Position, scope: Scope) -> Span {
 fn Draft.entry_path(edit self, scope: Scope, target: Position) -> Span {
   if @entry_paths.get((scope, target)) is some(known) { return known }
   states = @tree.entry_path(scope, target)
-  steps = states.map(state => Step { state: u32(state), entry: @chart.states[state].entry })
+  steps = states.map(state => Step {
+    state: u32(state),
+    entry: @chart.states[state].entry,
+    resumes: @tree.resumes(state, target),
+  })
+
   path = append(edit @chart.steps, steps)
   @entry_paths[(scope, target)] = path
   path

@@ -44,6 +44,9 @@ type Game {
   active: List<u64>,
   registers: List<Int>,
 
+  // The chart's links, but with each exclusive state's pointing at the child that was last left.
+  links: List<u32>,
+
   // The events that the latest call raised, and what it asked of the table. The lists are reused,
   // so they soon stop allocating.
   raised: List<Event> = [],
@@ -54,7 +57,11 @@ type Game {
 pub fn Machine.new(rules: Rules, options: Options = Options {}) -> Machine fails BadRule {
   compiled = chart.compile(rules)
   active = List.filled(bits.words_for(compiled.states.size), u64(0))
-  Machine { options, chart: compiled, game: Game { active, registers: compiled.registers } }
+  Machine {
+    options,
+    chart: compiled,
+    game: Game { active, registers: compiled.registers, links: compiled.links },
+  }
 }
 
 // Starts from the beginning, as at power-on, and returns the commands of the states that it enters.
@@ -63,6 +70,7 @@ pub fn Machine.start(edit self) -> edit [Command] fails Fault {
   @is_running = true
   @game.active.fill(0)
   @game.registers.copy_from(@chart.registers)
+  @game.links.copy_from(@chart.links)
   @run_to_completion(none)
   @game.commands
 }
@@ -165,7 +173,9 @@ fn Game.leave(edit self, chart: Chart, path: Span) {
     var leaving = @active[mask.word] & mask.bits
     while leaving != 0 {
       state = Int(mask.word) * 64 + bits.pop_lowest(edit leaving)
-      @run(chart, chart.states[state].exit)
+      row = chart.states[state]
+      @run(chart, row.exit)
+      @links[row.link] = u32(state)
       bits.remove(edit @active, state)
     }
   }
@@ -175,6 +185,27 @@ fn Game.enter(edit self, chart: Chart, path: Span) {
   for step in chart.steps[path.start..path.end] {
     bits.add(edit @active, step.state)
     @run(chart, step.entry)
+    if step.resumes { @resume(chart, step.state) }
+  }
+}
+
+// Enters the contents of a mode that has just been entered, by following links until they lead out.
+fn Game.resume(edit self, chart: Chart, mode: u32) {
+  // This is the outermost state so far that remembers everything. What's entered later is inside it
+  // exactly if its position is lower.
+  var recalling = -1, state = mode
+  loop {
+    remembers = chart.states[state].remembers
+    if remembers is :everything { recalling = max(recalling, Int(state)) }
+    state = if state <= recalling or remembers is :child {
+      @links[state]
+    } else {
+      chart.links[state]
+    }
+
+    if state > mode { return }
+    bits.add(edit @active, state)
+    @run(chart, chart.states[state].entry)
   }
 }
 
@@ -185,6 +216,8 @@ fn Game.run(edit self, chart: Chart, span: Span) {
       :score(points) => @commands.push(:score(@registers[points]))
       :raise(event) => @raised.push(event)
       :set(to, from) => @registers[to] = @registers[from]
+      :forget(states) =>
+        @links[states.start..states.end].copy_from(chart.links[states.start..states.end])
       :test_state(to, state) => @registers[to] = Int(bits.has(@active, state))
       :add(operands) => @calculate(operands, (a, b) => fitted(a.checked_add(b)))
       :subtract(operands) => @calculate(operands, (a, b) => fitted(a.checked_sub(b)))

@@ -1,7 +1,7 @@
 // A table's rules as they're written, one call at a time.
 import ./bytecode { Op }
 import ./commands { Event, Lamp, Light }
-import ./tree { Kind }
+import ./tree { Kind, Memory }
 
 // One of the states of a Rules. Use it only with those rules, and with what's built from them.
 pub type State { internal index: Size }
@@ -17,6 +17,7 @@ internal data StateRule {
   name: Text,
   parent: State?,
   kind: Kind,
+  remembers: Memory = :nothing,
   entry: List<Op> = [],
   exit: List<Op> = [],
 }
@@ -44,13 +45,16 @@ pub fn Rules.new() -> Rules {
 pub fn Rules.top(self) -> State { State { index: 0 } }
 
 // Adds a state that has one active child at a time, if it has any. It starts in its first.
-pub fn Rules.state(edit self, parent: State, name: Str) -> State {
-  @add(StateRule { name, parent, kind: :exclusive })
+pub fn Rules.state(edit self, parent: State, name: Str, remembers: Memory = :nothing) -> State {
+  @add(StateRule { name, parent, kind: :exclusive, remembers })
 }
 
 // Adds a state whose children, or regions, are all active side by side.
-pub fn Rules.parallel(edit self, parent: State, name: Str) -> State {
-  @add(StateRule { name, parent, kind: :parallel })
+pub fn Rules.parallel(edit self, parent: State, name: Str, remembers: Memory = :nothing) -> State {
+  // It has no one child to remember. Give that memory to its regions.
+  require remembers is not :child
+
+  @add(StateRule { name, parent, kind: :parallel, remembers })
 }
 
 fn Rules.add(edit self, take state: StateRule) -> State {

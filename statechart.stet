@@ -10,9 +10,11 @@ import ./chart
 import ./commands
 import ./machine
 import ./rules
+import ./tree
 
 pub type Rules = rules.Rules
 pub type State = rules.State
+pub type Memory = tree.Memory
 pub type Variable = rules.Variable
 pub type Op = bytecode.Op
 

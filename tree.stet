@@ -11,14 +11,19 @@ pub type Position = Size
 // An exclusive state has one active child at a time, and a parallel one has them all active.
 pub type Kind = exclusive | parallel
 
+// What a state goes back to when it's entered again: nothing but its start, the child that it was
+// left in, or every state inside it that was active then.
+pub type Memory = nothing | child | everything
+
 // A state as it was declared. Its parent is an index among the declarations.
-pub data Declared { parent: Size?, kind: Kind }
+pub data Declared { parent: Size?, kind: Kind, remembers: Memory = :nothing }
 
 // The states from `first` up to `end`, which isn't included.
 pub data Scope { first: Position, end: Position }
 
 pub data Node {
-  kind: Kind,
+  kind: Kind = :exclusive,
+  remembers: Memory = :nothing,
   parent: Position?,
 
   // The lowest position inside this state, or its own if it has no children.
@@ -55,7 +60,7 @@ pub fn Tree.new(states: [Declared]) -> Tree {
     if next_sibling[index] is some(sibling) { firsts[sibling] = position + 1 }
   }
 
-  blank = Node { kind: :exclusive, parent: none, first: 0, after: count, next: count }
+  blank = Node { parent: none, first: 0, after: count, next: count }
   var nodes = List.filled(count, blank)
   for index, state in states {
     var after = count
@@ -68,6 +73,7 @@ pub fn Tree.new(states: [Declared]) -> Tree {
 
     nodes[positions[index]] = Node {
       kind: state.kind,
+      remembers: state.remembers,
       parent: state.parent.map(parent => positions[parent]),
       first: firsts[index],
       after,
@@ -121,7 +127,14 @@ pub fn Tree.exit_path(self, source: Position, scope: Scope) -> List<Scope> {
   runs
 }
 
-// Returns the states that a move enters once it has left its scope, from the outside in.
+// Whether a move that enters this state lets its memory decide what's entered inside it. A target
+// that's inside the state overrides that.
+pub fn Tree.resumes(self, state: Position, target: Position) -> Bool {
+  @nodes[state].remembers is not :nothing and (state == target or not @holds(state, target))
+}
+
+// Returns the states that a move enters once it has left its scope, from the outside in. It leaves
+// out the contents of any state that resumes, since those are only known at run time.
 pub fn Tree.entry_path(self, scope: Scope, target: Position) -> List<Position> {
   // The target's ancestors in the scope each have to choose the child that leads to it.
   var choices = Map<Position, Position>(), outermost = target
@@ -133,7 +146,8 @@ pub fn Tree.entry_path(self, scope: Scope, target: Position) -> List<Position> {
   var path = List<Position>(), state = outermost
   while state <= outermost {
     path.push(state)
-    state = choices.get(state) else @nodes[state].next
+    node = @nodes[state]
+    state = if @resumes(state, target) { node.after } else { choices.get(state) else node.next }
   }
 
   path

@@ -1,12 +1,13 @@
 // A slow, plain statechart, written from the rules' words. It walks the tree on every event, and
 // shares nothing with the package but the types of its ops and commands.
-import statechart { Command, Event, Fault, Op, State, Variable }
+import statechart { Command, Event, Fault, Memory, Op, State, Variable }
 
 // A state is an index into the plan's states, and 0 is the top.
 pub data PlannedState {
   handle: State,
   parent: Int?,
   is_parallel: Bool = false,
+  remembers: Memory = :nothing,
   entry: List<Op> = [],
   exit: List<Op> = [],
 }
@@ -41,6 +42,8 @@ pub fn Plan.holds(self, outer: Int, inner: Int) -> Bool {
   inner == outer or (@states[inner].parent is some(parent) and @holds(outer, parent))
 }
 
+fn Plan.has_inside(self, outer: Int, inner: Int) -> Bool { inner != outer and @holds(outer, inner) }
+
 fn Plan.state(self, handle: State) -> Int {
   @states.find_where(state => state.handle == handle) else panic("a state is in its plan")
 }
@@ -55,6 +58,9 @@ pub data Model {
   queue: Deque<Event> = Deque(),
   active: Set<Int> = Set(),
   values: List<Int> = [],
+
+  // For each mode that has been left, the states inside it that it remembers.
+  snapshots: Map<Int, List<Int>> = Map(),
   commands: List<Command> = [],
 }
 
@@ -62,8 +68,9 @@ pub fn Model.start(edit self) -> List<Command> {
   @active = Set()
   @commands.clear()
   @queue.clear()
+  @snapshots.clear()
   @values = @plan.variables.map(variable => variable.initial)
-  @enter(0, 0)
+  @enter(0, 0, [])
   @finish()
 }
 
@@ -133,24 +140,45 @@ fn Model.make(edit self, move: PlannedTransition) {
   @run(move.action)
   var outermost = target
   while outermost != 0 and not @active.has(@parent(outermost)) { outermost = @parent(outermost) }
-  @enter(outermost, target)
+  @enter(outermost, target, [])
 }
 
 fn Model.leave(edit self, state: Int) {
+  match @plan.states[state].remembers {
+    :nothing => {}
+    :child => @snapshots[state] = @active_children(state)
+    :everything =>
+      @snapshots[state] = @active.keys().filter(other => @plan.has_inside(state, other))
+  }
+
   for child in @active_children(state) { @leave(child) }
   @run(@plan.states[state].exit)
   _ = @active.swap_remove(state)
 }
 
-fn Model.enter(edit self, state: Int, target: Int) {
+// `recalled` has the states that the modes around this one remember.
+fn Model.enter(edit self, state: Int, target: Int, recalled: [Int]) {
   @active.add(state)
   @run(@plan.states[state].entry)
+  var wanted = copy recalled
+  if not @plan.has_inside(state, target) and @snapshots.get(state) is some(own) {
+    wanted.extend(own)
+  }
+
   children = @plan.children(state)
   if @plan.states[state].is_parallel {
-    for child in children { @enter(child, target) }
+    for child in children { @enter(child, target, wanted) }
   } else if not children.is_empty() {
     toward_target = children.first_where(child => @plan.holds(child, target))
-    @enter(toward_target else children[0], target)
+    remembered = wanted.first_where(other => children.has(other))
+    @enter(toward_target else remembered else children[0], target, wanted)
+  }
+}
+
+fn Model.forget(edit self, state: Int) {
+  for mode in @snapshots.keys() {
+    kept = (@snapshots.get(mode) else []).filter(other => not @plan.has_inside(state, other))
+    @snapshots[mode] = kept
   }
 }
 
@@ -163,6 +191,7 @@ fn Model.run(edit self, ops: [Op]) {
       :hold(coil) => @commands.push(:hold(coil))
       :release(coil) => @commands.push(:release(coil))
       :raise(event) => @queue.push_back(event)
+      :forget(state) => @forget(@plan.state(state))
       :score => @commands.push(:score(@evaluate(sum)))
       :store(variable) => @values[@plan.variable(variable)] = @evaluate(sum)
       else => {

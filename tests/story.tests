@@ -1,5 +1,5 @@
 // Rules whose commands tell which states were left and entered, and which actions ran.
-import statechart { Command, Event, Lamp, Machine, Op, Rules, State }
+import statechart { Command, Event, Lamp, Machine, Memory, Op, Rules, State }
 
 pub data Story { rules: Rules = Rules(), words: List<Text> = [] }
 
@@ -11,12 +11,12 @@ pub fn Story.say(edit self, word: Str) -> Op {
 
 pub fn Story.top(self) -> State { @rules.top() }
 
-pub fn Story.state(edit self, parent: State, name: Str) -> State {
-  @narrate(@rules.state(parent, name), name)
+pub fn Story.state(edit self, parent: State, name: Str, remembers: Memory = :nothing) -> State {
+  @narrate(@rules.state(parent, name, remembers), name)
 }
 
-pub fn Story.parallel(edit self, parent: State, name: Str) -> State {
-  @narrate(@rules.parallel(parent, name), name)
+pub fn Story.parallel(edit self, parent: State, name: Str, remembers: Memory = :nothing) -> State {
+  @narrate(@rules.parallel(parent, name, remembers), name)
 }
 
 fn Story.narrate(edit self, state: State, name: Str) -> State {

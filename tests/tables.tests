@@ -3,7 +3,7 @@
 // Each state has the lamp with its own index, which is on while it's active. Each transition begins
 // by pulsing the coil with its index. So the commands tell all that happened, in order.
 import random { Rng }
-import statechart { Coil, Event, Lamp, Op, Rules }
+import statechart { Coil, Event, Lamp, Memory, Op, Rules }
 import ./model { Plan, PlannedState, PlannedTransition, PlannedVariable }
 
 // With so few, most events interest several active states at once.
@@ -31,8 +31,19 @@ fn Table.add_state(edit self, edit rng: Rng) {
   outer = @plan.states[parent].handle
   name = "s{@plan.states.size}"
   is_parallel = rng.chance(0.4)
-  handle = if is_parallel { @rules.parallel(outer, name) } else { @rules.state(outer, name) }
-  @plan.states.push(PlannedState { handle, parent, is_parallel })
+  remembers = pick(edit rng, [
+    Memory.nothing,
+    :nothing,
+    :everything,
+    if is_parallel { :nothing } else { :child },
+  ])
+  handle = if is_parallel {
+    @rules.parallel(outer, name, remembers)
+  } else {
+    @rules.state(outer, name, remembers)
+  }
+
+  @plan.states.push(PlannedState { handle, parent, is_parallel, remembers })
 }
 
 fn Table.add_variable(edit self, edit rng: Rng) {
@@ -54,7 +65,8 @@ fn Table.add_transition(edit self, edit rng: Rng) {
   source = rng.below(@plan.states.size)
   event = Event(rng.below(event_count))
   target = @random_target(edit rng, source)
-  action = @random_action(edit rng, :pulse(Coil(@plan.transitions.size), 1))
+  var action = @random_action(edit rng, :pulse(Coil(@plan.transitions.size), 1))
+  if rng.chance(0.1) { action.push(:forget(pick(edit rng, @plan.states).handle)) }
   when = if rng.chance(0.4) { @random_number(edit rng) } else { [] }
   from = @plan.states[source].handle
   if target is some(to) {
