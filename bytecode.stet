@@ -12,6 +12,7 @@ pub type Op =
   | push(Int)
   | load(Variable)
   | active(State)
+  | player
   // These replace the top two numbers with one. The one that was pushed first is on the left.
   // Division rounds toward 0. Anything but 0 counts as true, and a true answer is 1.
   | add
@@ -36,11 +37,23 @@ pub type Op =
   | release(Coil)
   // Queues an event, to be handled once the current one has finished.
   | raise(Event)
-  // Clears all memory of what was active inside a state. Only a transition's action can do this.
+  // Only a transition's action can have the last three. This one clears the current player's memory
+  // of what was active inside a state.
   | forget(State)
+  // Takes a player's number from the stack, and brings in their memory and their variables.
+  | set_player
+  // Clears every player's memory and variables, and makes it player 0's turn.
+  | new_game
 
-// What's wrong with some bytecode.
-pub type Flaw = missing_value | unused_value | effect_in_condition | outside_transition
+pub fn changes_player(op: Op) -> Bool { op is :set_player | :new_game }
+
+// What's wrong with some bytecode. `mode_stays_active` has the mode's name.
+pub type Flaw =
+  | missing_value
+  | unused_value
+  | effect_in_condition
+  | outside_transition
+  | mode_stays_active(Text)
 
 Flaw is Shown {
   fn text(self) -> Text {
@@ -48,7 +61,8 @@ Flaw is Shown {
       :missing_value => "takes a number that it hasn't pushed"
       :unused_value => "pushes a number that it doesn't use"
       :effect_in_condition => "has an effect, which only an action can have"
-      :outside_transition => "changes memory, which only a transition's action can do"
+      :outside_transition => "changes memory or the player, which only a transition's action can do"
+      :mode_stays_active(mode) => "changes the player without leaving {mode}, which remembers"
     }
   }
 }
@@ -62,6 +76,8 @@ pub type Instruction =
   | raise(Event)
   | set(Register, Register)
   | forget(Span)
+  | set_player(Register)
+  | new_game
   | test_state(Register, u32)
   | add(Operands)
   | subtract(Operands)
@@ -86,7 +102,8 @@ pub data Condition { code: Span, answer: Register }
 pub type Compiler {
   pub readonly code: List<Instruction> = [],
 
-  // Each register's starting value. The variables come first, at their own indexes.
+  // Each register's starting value. The variables come first, at their own indexes, and then the
+  // current player.
   pub readonly registers: List<Int>,
   variable_count: Size,
   tree: Tree,
@@ -100,13 +117,15 @@ pub type Compiler {
 }
 
 pub fn Compiler.new(variables: [Int], take tree: Tree) -> Compiler {
-  Compiler { registers: variables, variable_count: variables.size, tree }
+  Compiler { registers: variables + [0], variable_count: variables.size, tree }
 }
+
+pub fn Compiler.player_register(self) -> Register { u32(@variable_count) }
 
 // Compiles an entry or exit action. It runs while memory is half read or half written, so it can't
 // change that.
 pub fn Compiler.state_action(edit self, ops: [Op]) -> Span {
-  if ops.any(op => op is :forget(_)) { fail Flaw.outside_transition }
+  if ops.any(op => op is :forget(_) or changes_player(op)) { fail Flaw.outside_transition }
   @action(ops)
 }
 
@@ -143,7 +162,13 @@ fn Compiler.compile(edit self, ops: [Op], allows_effects: Bool) -> Span {
 }
 
 fn is_effect(instruction: Instruction) -> Bool {
-  instruction is :send(_) | :score(_) | :raise(_) | :set(_, _) | :forget(_)
+  instruction is :send(_)
+    | :score(_)
+    | :raise(_)
+    | :set(_, _)
+    | :forget(_)
+    | :set_player(_)
+    | :new_game
 }
 
 // Follows an op's use of the stack, and returns its instruction if it needs one.
@@ -152,6 +177,7 @@ fn Compiler.translate(edit self, op: Op) -> Instruction? {
     :push(number) => @push(@constant(number))
     :load(variable) => @push(@variable(variable))
     :active(state) => :test_state(@push_result(), u32(@tree.positions[state.index]))
+    :player => @push(@player_register())
     :add => :add(@operands())
     :subtract => :subtract(@operands())
     :multiply => :multiply(@operands())
@@ -173,6 +199,8 @@ fn Compiler.translate(edit self, op: Op) -> Instruction? {
     :hold(coil) => :send(:hold(coil))
     :release(coil) => :send(:release(coil))
     :raise(event) => :raise(event)
+    :set_player => :set_player(@pop())
+    :new_game => :new_game
     :forget(state) => {
       position = @tree.positions[state.index]
       :forget(Span { start: u32(@tree.nodes[position].first), end: u32(position + 1) })

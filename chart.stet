@@ -1,6 +1,6 @@
 // Compiles rules to flat tables, so that a hit has no searching left to do.
 import ./bits { Mask }
-import ./bytecode { Compiler, Condition, Flaw, Instruction, Span }
+import ./bytecode { Compiler, Condition, Flaw, Instruction, Register, Span }
 import ./commands { Event }
 import ./rules { Rules, TransitionRule }
 import ./tree { Declared, Memory, Position, Scope, Tree }
@@ -72,6 +72,8 @@ pub data Chart {
   steps: List<Step> = [],
   code: List<Instruction> = [],
   registers: List<Int> = [],
+  player_register: Register,
+  player_variables: List<Register>,
 
   // The steps that start the machine.
   first_path: Span = Span {},
@@ -95,7 +97,13 @@ pub fn compile(rules: Rules) -> Chart {
   }))
 
   compiler = Compiler(rules.variables, tree)
-  var draft = Draft { tree, compiler, chart: Chart { positions: tree.positions } }
+  empty = Chart {
+    positions: tree.positions,
+    player_register: compiler.player_register(),
+    player_variables: rules.player_variables.map(variable => u32(variable.index)),
+  }
+
+  var draft = Draft { tree, compiler, chart: empty }
   draft.add_states(rules)
 
   // The sort is stable, so one state's transitions for an event stay in the order they were added.
@@ -160,9 +168,19 @@ fn Draft.transition(edit self, source: Position, rule: TransitionRule) -> Transi
   name = @chart.names[source]
   condition = in_part(name, :condition(rule.event), () => @compiler.condition(rule.when))
   action = in_part(name, :action(rule.event), () => @compiler.action(rule.action))
-  to = rule.target else return Transition { condition, action }
-  target = @tree.positions[to.index]
-  scope = @tree.scope(source, target)
+  goal = rule.target.map(state => @tree.positions[state.index])
+  scope = goal.map(target => @tree.scope(source, target)) else Scope { first: 0, end: 0 }
+
+  // A mode that one player entered and another left would be remembered for the wrong one.
+  if rule.action.any(bytecode.changes_player) and @tree.mode_outside(source, scope) is some(mode) {
+    fail BadRule {
+      state: name,
+      part: :action(rule.event),
+      flaw: :mode_stays_active(@chart.names[mode]),
+    }
+  }
+
+  target = goal else return Transition { condition, action }
   Transition {
     condition,
     action,

@@ -6,6 +6,7 @@ pub type Event = distinct u16
 
 pub type Lamp = distinct u16
 pub type Coil = distinct u16
+pub type Player = u8
 pub type Light = off | on | flashing
 
 // Something for the host to do to the table.
@@ -16,4 +17,5 @@ pub type Command =
   // Keeps a coil on until it's released.
   | hold(Coil)
   | release(Coil)
-  | score(Int)
+  // Gives a player some points. The first player is 0.
+  | score(Player, Int)

@@ -2,12 +2,12 @@
 import ./bits
 import ./bytecode { Operands, Span }
 import ./chart { BadRule, Chart }
-import ./commands { Command, Event }
+import ./commands { Command, Event, Player }
 import ./rules { Rules, State, Variable }
 
 // Why a machine has stopped. The call that meets a fault gives no commands, and leaves no state
 // active. Each later hit fails with `not_running`, as one before `start` does.
-pub type Fault = not_running | overflow | division_by_zero | too_many_raised
+pub type Fault = not_running | overflow | division_by_zero | too_many_raised | no_such_player(Int)
 
 Fault is Shown {
   fn text(self) -> Text {
@@ -16,11 +16,17 @@ Fault is Shown {
       :overflow => "a number in the rules doesn't fit in 64 bits"
       :division_by_zero => "the rules divided by zero"
       :too_many_raised => "the rules raised more than max_raised events for one hit"
+      :no_such_player(number) => "the rules chose player {number}, who has no place at this table"
     }
   }
 }
 
+pub type PlayerCount = u8 where it >= 1
+
 pub data Options {
+  // How many players there are places for. How many are playing is up to the rules.
+  players: PlayerCount = 4,
+
   // The most events that the rules may raise for one hit. Without a limit, events that raised each
   // other would hang the table.
   max_raised: Size = 1000,
@@ -44,8 +50,11 @@ type Game {
   active: List<u64>,
   registers: List<Int>,
 
-  // The chart's links, but with each exclusive state's pointing at the child that was last left.
+  // The current player's memory. It's the chart's links, but with each exclusive state's pointing
+  // at the child that was last left.
   links: List<u32>,
+  player: Player = 0,
+  places: List<Place>,
 
   // The events that the latest call raised, and what it asked of the table. The lists are reused,
   // so they soon stop allocating.
@@ -53,15 +62,22 @@ type Game {
   commands: List<Command> = [],
 }
 
+// Where a player's links and variables wait during other players' turns. The current player's are
+// swapped out of theirs, so that a hit reads them with no offset.
+type Place { links: List<u32>, variables: List<Int> }
+
 // Compiles the rules. No state is active until `start` is called.
 pub fn Machine.new(rules: Rules, options: Options = Options {}) -> Machine fails BadRule {
   compiled = chart.compile(rules)
   active = List.filled(bits.words_for(compiled.states.size), u64(0))
-  Machine {
-    options,
-    chart: compiled,
-    game: Game { active, registers: compiled.registers, links: compiled.links },
+  place = Place {
+    links: compiled.links,
+    variables: compiled.player_variables.map(register => compiled.registers[register]),
   }
+
+  places = List.filled(options.players, place)
+  game = Game { active, registers: compiled.registers, links: compiled.links, places }
+  Machine { options, chart: compiled, game }
 }
 
 // Starts from the beginning, as at power-on, and returns the commands of the states that it enters.
@@ -70,7 +86,7 @@ pub fn Machine.start(edit self) -> edit [Command] fails Fault {
   @is_running = true
   @game.active.fill(0)
   @game.registers.copy_from(@chart.registers)
-  @game.links.copy_from(@chart.links)
+  @game.clear_players(@chart)
   @run_to_completion(none)
   @game.commands
 }
@@ -83,7 +99,21 @@ pub fn Machine.hit(edit self, event: Event) -> edit [Command] fails Fault {
   @game.commands
 }
 
+pub fn Machine.player(self) -> Player { @game.player }
+
+// Returns a variable as the current player sees it.
 pub fn Machine.value(self, variable: Variable) -> Int { @game.registers[variable.index] }
+
+// Returns a variable as any player would see it.
+pub fn Machine.value_for(self, player: Player, variable: Variable) -> Int {
+  require player < @options.players
+
+  if player != @game.player and @chart.player_variables.find(u32(variable.index)) is some(index) {
+    return @game.places[player].variables[index]
+  }
+
+  @value(variable)
+}
 
 pub fn Machine.is_active(self, state: State) -> Bool {
   bits.has(@game.active, @chart.positions[state.index])
@@ -213,11 +243,13 @@ fn Game.run(edit self, chart: Chart, span: Span) {
   for instruction in chart.code[span.start..span.end] {
     match instruction {
       :send(command) => @commands.push(command)
-      :score(points) => @commands.push(:score(@registers[points]))
+      :score(points) => @commands.push(:score(@player, @registers[points]))
       :raise(event) => @raised.push(event)
       :set(to, from) => @registers[to] = @registers[from]
       :forget(states) =>
         @links[states.start..states.end].copy_from(chart.links[states.start..states.end])
+      :set_player(number) => @set_player(chart, @registers[number])
+      :new_game => @clear_players(chart)
       :test_state(to, state) => @registers[to] = Int(bits.has(@active, state))
       :add(operands) => @calculate(operands, (a, b) => fitted(a.checked_add(b)))
       :subtract(operands) => @calculate(operands, (a, b) => fitted(a.checked_sub(b)))
@@ -229,6 +261,35 @@ fn Game.run(edit self, chart: Chart, span: Span) {
       :at_least(operands) => @calculate(operands, (a, b) => Int(a >= b))
       :both(operands) => @calculate(operands, (a, b) => Int(a != 0 and b != 0))
       :either(operands) => @calculate(operands, (a, b) => Int(a != 0 or b != 0))
+    }
+  }
+}
+
+fn Game.set_player(edit self, chart: Chart, number: Int) {
+  if not 0 <= number < @places.size { fail Fault.no_such_player(number) }
+  @swap_with_place(chart)
+  @player = u8(number)
+  @registers[chart.player_register] = number
+  @swap_with_place(chart)
+}
+
+fn Game.swap_with_place(edit self, chart: Chart) {
+  edit place = @places[@player]
+  swap(edit @links, edit place.links)
+  for index, register in chart.player_variables {
+    swap(edit @registers[register], edit place.variables[index])
+  }
+}
+
+fn Game.clear_players(edit self, chart: Chart) {
+  @player = 0
+  @registers[chart.player_register] = 0
+  @links.copy_from(chart.links)
+  for register in chart.player_variables { @registers[register] = chart.registers[register] }
+  for edit place in @places {
+    place.links.copy_from(chart.links)
+    for index, register in chart.player_variables {
+      place.variables[index] = chart.registers[register]
     }
   }
 }

@@ -35,6 +35,7 @@ pub type Rules {
   internal readonly states: List<StateRule>,
   internal readonly transitions: List<TransitionRule> = [],
   internal readonly variables: List<Int> = [],
+  internal readonly player_variables: List<Variable> = [],
 }
 
 // Returns rules that have just the top state, which holds all the others.
@@ -68,6 +69,13 @@ fn Rules.add(edit self, take state: StateRule) -> State {
 pub fn Rules.variable(edit self, initial: Int = 0) -> Variable {
   @variables.push(initial)
   Variable { index: @variables.size - 1 }
+}
+
+// Adds a number that each player has their own of. Bytecode sees the current player's.
+pub fn Rules.player_variable(edit self, initial: Int = 0) -> Variable {
+  variable = @variable(initial)
+  @player_variables.push(variable)
+  variable
 }
 
 // Adds to what a state does when it's entered.

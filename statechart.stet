@@ -20,6 +20,7 @@ pub type Op = bytecode.Op
 
 pub type Machine = machine.Machine
 pub type Options = machine.Options
+pub type PlayerCount = machine.PlayerCount
 pub type Fault = machine.Fault
 pub type BadRule = chart.BadRule
 pub type Part = chart.Part
@@ -29,4 +30,5 @@ pub type Event = commands.Event
 pub type Command = commands.Command
 pub type Lamp = commands.Lamp
 pub type Light = commands.Light
+pub type Player = commands.Player
 pub type Coil = commands.Coil

@@ -113,18 +113,34 @@ pub fn Tree.scope(self, source: Position, target: Position) -> Scope {
 // Returns the runs of states in a scope that can be active while `source` is, from the inside out.
 // These are all that a move from it has to look at, however many others the scope has.
 pub fn Tree.exit_path(self, source: Position, scope: Scope) -> List<Scope> {
-  var runs: List<Scope> = [Scope { first: @nodes[source].first, end: min(source + 1, scope.end) }]
-  var state = source
+  var runs = Deque<Scope>(), state = source
+  runs.push_back(Scope { first: @nodes[source].first, end: min(source + 1, scope.end) })
   while @nodes[state].parent is some(parent) and parent < scope.end {
     match @nodes[parent].kind {
-      :exclusive => runs.push(Scope { first: parent, end: parent + 1 })
-      :parallel => runs = [Scope { first: @nodes[parent].first, end: parent + 1 }]
+      :exclusive => runs.push_back(Scope { first: parent, end: parent + 1 })
+      :parallel => {
+        runs.push_front(Scope { first: @nodes[parent].first, end: @nodes[state].first })
+        runs.push_back(Scope { first: state + 1, end: parent + 1 })
+      }
     }
 
     state = parent
   }
 
-  runs
+  runs.filter_map(run => if run.first < run.end { run } else { none })
+}
+
+// Returns a state that remembers, and that could still be active once a transition from `source`
+// has left its scope.
+pub fn Tree.mode_outside(self, source: Position, scope: Scope) -> Position? {
+  for run in @exit_path(source, Scope { first: 0, end: @nodes.size }) {
+    for state in run.first..run.end {
+      is_left = scope.first <= state < scope.end
+      if @nodes[state].remembers is not :nothing and not is_left { return state }
+    }
+  }
+
+  none
 }
 
 // Whether a move that enters this state lets its memory decide what's entered inside it. A target

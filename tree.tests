@@ -62,7 +62,13 @@ test "an exit path leaves out the siblings that can't be active" {
   expect tree.exit_path(full, tree.scope(full, lock))
     == [Scope { first: full, end: full + 1 }, Scope { first: lock, end: lock + 1 }]
 
-  expect tree.exit_path(lit, tree.scope(lit, attract)) == [Scope { first: open, end: game + 1 }]
+  expect tree.exit_path(lit, tree.scope(lit, attract)) == [
+    Scope { first: open, end: lock + 1 },
+    Scope { first: lit, end: lit + 1 },
+    Scope { first: ramp, end: ramp + 1 },
+    Scope { first: game, end: game + 1 },
+  ]
+
   expect tree.exit_path(lock, tree.scope(lock, full)) == [Scope { first: open, end: lock }]
 }
 

@@ -65,7 +65,7 @@ test "a fault stops the machine until it's started again" {
   expect machine.hit(target) fails :not_running
   for _ in 0..2 {
     _ = machine.start()
-    expect machine.hit(target) == [:score(1 << 61)]
+    expect machine.hit(target) == [:score(0, 1 << 61)]
     expect machine.hit(target) fails :overflow
     expect not machine.is_running and machine.active_names().is_empty()
     expect machine.hit(drain) fails :not_running

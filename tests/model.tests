@@ -20,7 +20,7 @@ pub data PlannedTransition {
   when: List<Op>,
 }
 
-pub data PlannedVariable { handle: Variable, initial: Int }
+pub data PlannedVariable { handle: Variable, initial: Int, is_per_player: Bool }
 
 pub data Plan {
   states: List<PlannedState>,
@@ -44,6 +44,29 @@ pub fn Plan.holds(self, outer: Int, inner: Int) -> Bool {
 
 fn Plan.has_inside(self, outer: Int, inner: Int) -> Bool { inner != outer and @holds(outer, inner) }
 
+fn Plan.shared(self, a: Int, b: Int) -> Int {
+  if @holds(a, b) {
+    a
+  } else {
+    @shared(@states[a].parent else panic("the top holds all"), b)
+  }
+}
+
+// Whether a transition leaves each mode that remembers and could be active with its source.
+pub fn Plan.leaves_every_mode(self, source: Int, target: Int?) -> Bool {
+  for mode, state in @states {
+    if state.remembers is :nothing { continue }
+    around = @shared(mode, source)
+    if around != mode and around != source and not @states[around].is_parallel { continue }
+    goal = target else return false
+    pivot = @shared(source, goal)
+    is_restarted = pivot == goal or @states[pivot].is_parallel
+    if not (@has_inside(pivot, mode) or (mode == pivot and is_restarted)) { return false }
+  }
+
+  true
+}
+
 fn Plan.state(self, handle: State) -> Int {
   @states.find_where(state => state.handle == handle) else panic("a state is in its plan")
 }
@@ -52,15 +75,20 @@ fn Plan.variable(self, handle: Variable) -> Int {
   @variables.find_where(each => each.handle == handle) else panic("a variable is in its plan")
 }
 
+pub const player_count = 3
+
 pub data Model {
   plan: Plan,
   max_raised: Int,
   queue: Deque<Event> = Deque(),
   active: Set<Int> = Set(),
-  values: List<Int> = [],
+  player: Int = 0,
 
-  // For each mode that has been left, the states inside it that it remembers.
-  snapshots: Map<Int, List<Int>> = Map(),
+  // The variables that have been stored, by their owner and their index. The table's have no owner.
+  values: Map<(Int?, Int), Int> = Map(),
+
+  // For each player and each mode that they have left, the states inside it that it remembers.
+  snapshots: Map<(Int, Int), List<Int>> = Map(),
   commands: List<Command> = [],
 }
 
@@ -69,7 +97,8 @@ pub fn Model.start(edit self) -> List<Command> {
   @commands.clear()
   @queue.clear()
   @snapshots.clear()
-  @values = @plan.variables.map(variable => variable.initial)
+  @values.clear()
+  @player = 0
   @enter(0, 0, [])
   @finish()
 }
@@ -124,8 +153,7 @@ fn Model.active_children(self, state: Int) -> List<Int> {
 
 fn Model.outermost_left(self, move: PlannedTransition) -> Int {
   target = move.target else panic("a move has a target")
-  var shared = target
-  while not @plan.holds(shared, move.source) { shared = @parent(shared) }
+  shared = @plan.shared(move.source, target)
   if shared == target or @plan.states[shared].is_parallel { return shared }
   @active_children(shared)[0]
 }
@@ -146,9 +174,9 @@ fn Model.make(edit self, move: PlannedTransition) {
 fn Model.leave(edit self, state: Int) {
   match @plan.states[state].remembers {
     :nothing => {}
-    :child => @snapshots[state] = @active_children(state)
+    :child => @snapshots[(@player, state)] = @active_children(state)
     :everything =>
-      @snapshots[state] = @active.keys().filter(other => @plan.has_inside(state, other))
+      @snapshots[(@player, state)] = @active.keys().filter(other => @plan.has_inside(state, other))
   }
 
   for child in @active_children(state) { @leave(child) }
@@ -161,7 +189,7 @@ fn Model.enter(edit self, state: Int, target: Int, recalled: [Int]) {
   @active.add(state)
   @run(@plan.states[state].entry)
   var wanted = copy recalled
-  if not @plan.has_inside(state, target) and @snapshots.get(state) is some(own) {
+  if not @plan.has_inside(state, target) and @snapshots.get((@player, state)) is some(own) {
     wanted.extend(own)
   }
 
@@ -176,15 +204,27 @@ fn Model.enter(edit self, state: Int, target: Int, recalled: [Int]) {
 }
 
 fn Model.forget(edit self, state: Int) {
-  for mode in @snapshots.keys() {
-    kept = (@snapshots.get(mode) else []).filter(other => not @plan.has_inside(state, other))
-    @snapshots[mode] = kept
+  for (player, _), edit snapshot in @snapshots {
+    if player == @player { snapshot.retain(other => not @plan.has_inside(state, other)) }
   }
+}
+
+fn Model.key(self, variable: Variable) -> (Int?, Int) {
+  index = @plan.variable(variable)
+  (if @plan.variables[index].is_per_player { @player } else { none }, index)
+}
+
+pub fn Model.value(self, variable: Variable) -> Int {
+  @values.get(@key(variable)) else @plan.variables[@plan.variable(variable)].initial
 }
 
 fn Model.run(edit self, ops: [Op]) {
   var sum = List<Op>()
   for op in ops {
+    if op is :set_player | :new_game {
+      expect @active.all(state => @plan.states[state].remembers is :nothing)
+    }
+
     match op {
       :lamp(lamp, light) => @commands.push(:lamp(lamp, light))
       :pulse(coil, ms) => @commands.push(:pulse(coil, ms))
@@ -192,8 +232,18 @@ fn Model.run(edit self, ops: [Op]) {
       :release(coil) => @commands.push(:release(coil))
       :raise(event) => @queue.push_back(event)
       :forget(state) => @forget(@plan.state(state))
-      :score => @commands.push(:score(@evaluate(sum)))
-      :store(variable) => @values[@plan.variable(variable)] = @evaluate(sum)
+      :score => @commands.push(:score(u8(@player), @evaluate(sum)))
+      :store(variable) => @values[@key(variable)] = @evaluate(sum)
+      :set_player => {
+        number = @evaluate(sum)
+        if number < 0 or number >= player_count { fail Fault.no_such_player(number) }
+        @player = number
+      }
+      :new_game => {
+        @player = 0
+        @snapshots.clear()
+        @values.retain(((owner, _), _) => owner is none)
+      }
       else => {
         sum.push(op)
         continue
@@ -209,7 +259,8 @@ fn Model.evaluate(self, ops: [Op]) -> Int {
   for op in ops {
     stack.push(match op {
       :push(number) => number
-      :load(variable) => @values[@plan.variable(variable)]
+      :load(variable) => @value(variable)
+      :player => @player
       :active(state) => Int(@active.has(@plan.state(state)))
       :is_zero => Int(pop(edit stack) == 0)
       else => {

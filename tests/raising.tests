@@ -42,7 +42,7 @@ test "starting handles the events that entry actions raise" {
   rules.react(rules.state(rules.top(), "attract"), first, [:push(10), :score])
 
   var machine = Machine(rules)
-  expect machine.start() == [:score(10)]
+  expect machine.start() == [:score(0, 10)]
 }
 
 // Returns a machine in which a hit raises that many events, one after another.

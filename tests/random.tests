@@ -1,6 +1,6 @@
 import random
-import statechart { Command, Event, Fault, Machine, Options }
-import ./model { Model, Plan }
+import statechart { BadRule, Command, Event, Fault, Machine, Options }
+import ./model { Model, Plan, PlannedTransition, player_count }
 import ./tables { Table, event_count }
 
 type SmallCount = Int where 1 <= it <= 24
@@ -19,7 +19,7 @@ fn play(edit machine: Machine, event: Event) -> Outcome {
 fn agrees_with_model(seed: u64, state_count: Int, hit_count: Int) {
   var rng = random.new(seed)
   table = Table.random(edit rng, state_count)
-  var machine = Machine(table.rules, Options { max_raised: 20 })
+  var machine = Machine(table.rules, Options { players: player_count, max_raised: 20 })
   var model = Model { plan: table.plan, max_raised: 20 }
   for _ in 0..hit_count {
     event = Event(rng.below(event_count))
@@ -27,7 +27,11 @@ fn agrees_with_model(seed: u64, state_count: Int, hit_count: Int) {
     expect play(edit machine, event) == expected
     expect machine.is_running == (expected is :commands(_))
     if not machine.is_running { continue }
-    expect table.plan.variables.map(variable => machine.value(variable.handle)) == model.values
+    expect machine.player() == model.player
+    for each in table.plan.variables {
+      expect machine.value(each.handle) == model.value(each.handle)
+    }
+
     for index, state in table.plan.states {
       expect machine.is_active(state.handle) == model.active.has(index)
     }
@@ -39,7 +43,7 @@ test "small random rules do what the plain model does" (seed: u64, state_count: 
 }
 
 test "so do rules whose states fill one word or spill over several" {
-  for seed in 0..4 { agrees_with_model(u64(seed), each(63, 64, 65, 128, 200), 40) }
+  agrees_with_model(u64(each(0..4)), each(63, 64, 65, 128, 200), 40)
 }
 
 // Follows one event's commands, as someone who watched the states' lamps would.
@@ -76,5 +80,21 @@ test "states are left inside out and entered outside in, once" (seed: u64, count
       :commands(commands) => watch(table.plan, edit lit, commands)
       :fault(_) => lit.clear()
     }
+  }
+}
+
+test "a change of player is refused only if a mode could stay active" (
+  seed: u64,
+  count: SmallCount,
+) {
+  var rng = random.new(seed)
+  var table = Table.random(edit rng, count)
+  source = rng.below(count)
+  target = table.random_target(edit rng, source)
+  table.add(PlannedTransition { source, event: Event(0), target, action: [:new_game], when: [] })
+  if table.plan.leaves_every_mode(source, target) {
+    expect Machine(table.rules) succeeds
+  } else {
+    expect Machine(table.rules) fails BadRule { flaw: :mode_stays_active(_), .. }
   }
 }

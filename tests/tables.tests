@@ -4,7 +4,7 @@
 // by pulsing the coil with its index. So the commands tell all that happened, in order.
 import random { Rng }
 import statechart { Coil, Event, Lamp, Memory, Op, Rules }
-import ./model { Plan, PlannedState, PlannedTransition, PlannedVariable }
+import ./model { Plan, PlannedState, PlannedTransition, PlannedVariable, player_count }
 
 // With so few, most events interest several active states at once.
 pub const event_count = 4
@@ -48,7 +48,9 @@ fn Table.add_state(edit self, edit rng: Rng) {
 
 fn Table.add_variable(edit self, edit rng: Rng) {
   initial = rng.below(4)
-  @plan.variables.push(PlannedVariable { handle: @rules.variable(initial), initial })
+  is_per_player = rng.chance(0.5)
+  handle = if is_per_player { @rules.player_variable(initial) } else { @rules.variable(initial) }
+  @plan.variables.push(PlannedVariable { handle, initial, is_per_player })
 }
 
 fn Table.add_actions(edit self, edit rng: Rng, index: Int) {
@@ -68,18 +70,30 @@ fn Table.add_transition(edit self, edit rng: Rng) {
   var action = @random_action(edit rng, :pulse(Coil(@plan.transitions.size), 1))
   if rng.chance(0.1) { action.push(:forget(pick(edit rng, @plan.states).handle)) }
   when = if rng.chance(0.4) { @random_number(edit rng) } else { [] }
-  from = @plan.states[source].handle
-  if target is some(to) {
-    @rules.move(from, event, @plan.states[to].handle, action, when)
-  } else {
-    @rules.react(from, event, action, when)
+  if rng.chance(0.4) and @plan.leaves_every_mode(source, target) {
+    action.append(match rng.below(40) {
+      0 => @random_number(edit rng) + [:set_player]
+      1..=3 => [:new_game]
+      else => [:push(rng.below(player_count)), :set_player]
+    })
   }
 
-  @plan.transitions.push(PlannedTransition { source, event, target, action, when })
+  @add(PlannedTransition { source, event, target, action, when })
+}
+
+pub fn Table.add(edit self, planned: PlannedTransition) {
+  from = @plan.states[planned.source].handle
+  if planned.target is some(to) {
+    @rules.move(from, planned.event, @plan.states[to].handle, planned.action, planned.when)
+  } else {
+    @rules.react(from, planned.event, planned.action, planned.when)
+  }
+
+  @plan.transitions.push(planned)
 }
 
 // Most moves are to a sibling, since a distant one would leave no room for another region's.
-fn Table.random_target(self, edit rng: Rng, source: Int) -> Int? {
+pub fn Table.random_target(self, edit rng: Rng, source: Int) -> Int? {
   match rng.below(5) {
     0 => none
     1 | 2 => rng.below(@plan.states.size)
@@ -106,7 +120,8 @@ fn Table.random_action(self, edit rng: Rng, first: Op) -> List<Op> {
 fn Table.random_number(self, edit rng: Rng) -> List<Op> {
   match rng.below(200) {
     0 => [:push(pick(edit rng, [Int.min_value(), Int.max_value()]))]
-    1..=40 => [:push(rng.between(-1, 3))]
+    1..=5 => [:player]
+    6..=40 => [:push(rng.between(-1, 3))]
     41..=100 => [:load(pick(edit rng, @plan.variables).handle)]
     101..=125 => [:active(pick(edit rng, @plan.states).handle)]
     126..=135 => @random_number(edit rng) + [:is_zero]

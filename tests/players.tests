@@ -1,0 +1,112 @@
+import statechart { BadRule, Event, Machine, Op, Options, Rules }
+
+const drain = Event(10)
+const start_button = Event(11)
+
+type Few = Int where 0 <= it < 3
+type Step = advance(Few) | pass_to(Few) | new_game
+
+// There are three ladders side by side, and only the first two remember. A hit climbs a rung.
+test "a returning player gets back exactly what they left" (steps: List<Step>) {
+  var rules = Rules()
+  ball = rules.parallel(rules.top(), "ball")
+  hits = rules.player_variable(100)
+  all_hits = rules.variable()
+  ladders = [
+    rules.state(ball, "child", remembers: :child),
+    rules.state(rules.parallel(ball, "everything", remembers: :everything), "inner"),
+    rules.state(ball, "nothing"),
+  ]
+
+  count: List<Op> = [hits, all_hits].flat_map(n => [:load(n), :push(1), :add, :store(n)])
+  rungs = ladders.map(ladder => List.filled_by(5, _ => rules.state(ladder, "rung")))
+  for n in 0..3 {
+    for rung in 0..5 {
+      rules.move(rungs[n][rung], Event(n), rungs[n][(rung + 1) % 5], count)
+    }
+
+    rules.move(ball, Event(20 + n), ball, [:push(n), :set_player])
+  }
+
+  rules.move(ball, start_button, ball, [:new_game])
+  var machine = Machine(rules, Options { players: 3 })
+  _ = machine.start()
+  var player = 0, heights = [[0; 3]; 3], counts = [100; 3], total = 0
+  for step in steps {
+    match step {
+      :advance(ladder) => {
+        _ = machine.hit(Event(ladder))
+        heights[player][ladder] += 1
+        counts[player] += 1
+        total += 1
+      }
+      :pass_to(next) => {
+        _ = machine.hit(Event(20 + next))
+        player = next
+        heights[player][2] = 0
+      }
+      :new_game => {
+        _ = machine.hit(start_button)
+        (player, heights, counts) = (0, [[0; 3]; 3], [100; 3])
+      }
+    }
+
+    expect machine.player() == player
+    for n in 0..3 {
+      expect rungs[n].filter(rung => machine.is_active(rung)) == [rungs[n][heights[player][n] % 5]]
+      expect machine.value_for(u8(n), hits) == counts[n]
+      expect machine.value_for(u8(n), all_hits) == total
+    }
+  }
+}
+
+test "exit actions belong to the outgoing player, and entry actions to the incoming one" {
+  var rules = Rules()
+  ball = rules.state(rules.top(), "ball")
+  rules.on_entry(ball, [:push(1), :score])
+  rules.on_exit(ball, [:push(500), :score])
+  rules.move(ball, drain, ball, [:player, :push(1), :add, :set_player])
+
+  var machine = Machine(rules, Options { players: 2 })
+  expect machine.start() == [:score(0, 1)]
+  expect machine.hit(drain) == [:score(0, 500), :score(1, 1)]
+  expect machine.hit(drain) fails :no_such_player(2)
+  expect machine.start() == [:score(0, 1)]
+}
+
+test "the player can't change while a mode that remembers could be active" {
+  var rules = Rules()
+  game = rules.parallel(rules.top(), "game")
+  turn = rules.state(game, "turn")
+  _ = rules.state(game, "heist", remembers: :child)
+  action = if each(true, false) { [Op.new_game].list() } else { [Op.push(1), :set_player].list() }
+  var leaves_it = copy rules
+  leaves_it.move(turn, drain, game, action)
+  expect Machine(leaves_it) succeeds
+
+  if each(true, false) {
+    rules.move(turn, drain, turn, action)
+  } else {
+    rules.react(turn, drain, action)
+  }
+
+  expect Machine(rules) fails BadRule {
+    state: "turn",
+    part: :action(drain),
+    flaw: :mode_stays_active("heist"),
+  }
+}
+
+test "a mode that's a sibling of the source is no obstacle, even in a region" {
+  var rules = Rules()
+  turn = rules.state(rules.parallel(rules.top(), "table"), "turn")
+  rules.react(rules.state(turn, "between balls"), drain, [:push(1), :set_player])
+  _ = rules.state(turn, "heist", remembers: :child)
+  expect Machine(rules) succeeds
+}
+
+test "an entry action can't change the player" {
+  var rules = Rules()
+  rules.on_entry(rules.top(), [:new_game])
+  expect Machine(rules) fails BadRule { state: "top", part: :entry, flaw: :outside_transition }
+}
