@@ -239,7 +239,8 @@ fn Game.resume(edit self, chart: Chart, mode: u32) {
   }
 }
 
-fn Game.run(edit self, chart: Chart, span: Span) {
+// Most states and transitions have little or no code, so a call would cost more than running it.
+inline fn Game.run(edit self, chart: Chart, span: Span) {
   for instruction in chart.code[span.start..span.end] {
     match instruction {
       :send(command) => @commands.push(command)
