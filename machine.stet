@@ -94,7 +94,6 @@ pub fn Machine.start(edit self) -> edit [Command] fails Fault {
 // Handles a switch hit and the events that it raises, and returns their commands in order. An event
 // that no active state has a transition for does nothing.
 pub fn Machine.hit(edit self, event: Event) -> edit [Command] fails Fault {
-  if not @is_running { fail :not_running }
   @run_to_completion(event)
   @game.commands
 }
@@ -102,7 +101,11 @@ pub fn Machine.hit(edit self, event: Event) -> edit [Command] fails Fault {
 pub fn Machine.player(self) -> Player { @game.player }
 
 // Returns a variable as the current player sees it.
-pub fn Machine.value(self, variable: Variable) -> Int { @game.registers[variable.index] }
+pub fn Machine.value(self, variable: Variable) -> Int {
+  require variable.index < @chart.player_register
+
+  @game.registers[variable.index]
+}
 
 // Returns a variable as any player would see it.
 pub fn Machine.value_for(self, player: Player, variable: Variable) -> Int {
@@ -126,6 +129,11 @@ pub fn Machine.active_names(self) -> List<Text> {
 
 // Handles a hit, or the start if there's none, and then each raised event in turn.
 inline fn Machine.run_to_completion(edit self, hit: Event?) {
+  claim if not old @is_running { fails and identical(self, old self) }
+  claim @is_running == succeeds
+  claim if fails and old @is_running { @game.is_idle() }
+
+  if not @is_running { fail Fault.not_running }
   @game.commands.clear()
   @game.raised.clear()
   {
@@ -186,6 +194,10 @@ fn Machine.choose(edit self, listeners: Span) {
       }
     }
   }
+}
+
+spec fn Game.is_idle(self) -> Bool {
+  every word in @active { word == 0 }
 }
 
 fn Game.first_enabled(edit self, chart: Chart, transitions: Span) -> u32? {
@@ -302,11 +314,19 @@ inline fn Game.calculate(edit self, operands: Operands, operate: fn(Int, Int) ->
 fn fitted(number: Int?) -> Int { number else fail Fault.overflow }
 
 fn quotient(a: Int, b: Int) -> Int {
+  claim never panics
+  claim fails == (b == 0 or a / b > Int.max_value())
+  claim if succeeds { result == a / b }
+
   if b == 0 { fail Fault.division_by_zero }
   fitted(a.checked_div(b))
 }
 
 fn remainder(a: Int, b: Int) -> Int {
+  claim never panics
+  claim fails == (b == 0)
+  claim if succeeds { result == a % b }
+
   if b == 0 { fail Fault.division_by_zero }
 
   // The processor would trap on the lowest Int over -1, though that remainder is 0 like any other.
