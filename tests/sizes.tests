@@ -1,0 +1,62 @@
+// Rules have no limit on their size, and random ones never get this large.
+import statechart { Command, Event, Lamp, Machine, Op, Options, Rules }
+
+const again = Event(65_535)
+
+test "twenty thousand nested states are left, remembered and entered in order" {
+  depth = 20_000
+  var rules = Rules()
+  outermost = rules.state(rules.top(), "outermost", remembers: :everything)
+  var state = outermost
+  for level in 0..depth {
+    state = rules.state(state, "inner")
+    rules.light(state, Lamp(level))
+  }
+
+  rules.move(state, again, outermost)
+  var machine = Machine(rules)
+  entering = machine.start().list()
+  expect entering == List.filled_by(depth, level => Command.lamp(Lamp(level), :on))
+  expect machine.hit(again)
+    == List.filled_by(depth, level => Command.lamp(Lamp(depth - 1 - level), :off)) + entering
+}
+
+test "five thousand regions all move on one hit, in order" {
+  var rules = Rules()
+  game = rules.parallel(rules.top(), "game")
+  for number in 0..5000 {
+    region = rules.state(game, "region")
+    dark = rules.state(region, "dark")
+    lit = rules.state(region, "lit")
+    rules.light(lit, Lamp(number))
+    rules.move(dark, again, lit)
+  }
+
+  var machine = Machine(rules)
+  _ = machine.start()
+  expect machine.hit(again) == List.filled_by(5000, number => Command.lamp(Lamp(number), :on))
+  expect machine.hit(again).is_empty()
+}
+
+test "the stack has no fixed depth" {
+  var rules = Rules()
+  sums: List<Op> = [:push(1), :push(1), :add]
+  rules.on_entry(rules.top(), sums.repeat(1000) + List.filled(999, Op.add) + [:score])
+  var machine = Machine(rules)
+  expect machine.start() == [:score(0, 2000)]
+}
+
+fn score_as(player: Int) -> Int {
+  var rules = Rules()
+  rules.react(rules.top(), again, [:push(player), :set_player, :player, :score])
+  var machine = Machine(rules, Options { players: 255 })
+  _ = machine.start()
+  [:score(scorer, points)] = machine.hit(again) else panic("the hit scores once")
+  expect scorer == points
+  points
+}
+
+test "the most players all have a place, and no others do" {
+  expect score_as(254) == 254
+  expect score_as(each(-1, 255, 256)) fails :no_such_player(_)
+}
