@@ -68,8 +68,10 @@ test "forgetting clears what's inside a state, and nothing else" {
 test "a parallel state can remember all its regions" {
   var story = Story {}
   game = story.parallel(story.top(), "game", :everything)
+
+  // The first region's own memory mustn't cut short the memory of the state around it.
   for name in ["a", "b"] {
-    region = story.state(game, name)
+    region = story.state(game, name, if name == "a" { each(Memory.all) } else { :nothing })
     story.rules.move(story.state(region, "{name}1"), advance, story.state(region, "{name}2"))
   }
 

@@ -42,6 +42,13 @@ test "small random rules do what the plain model does" (seed: u64, state_count: 
   agrees_with_model(seed, state_count, 60)
 }
 
+// Nested memories seldom meet in random rules, so this tries more of them than a generated test
+// does.
+test "so do hundreds of middling ones" {
+  first = each(0..20) * 30
+  for seed in first..first + 30 { agrees_with_model(u64(seed), 14, 60) }
+}
+
 test "so do rules whose states fill one word or spill over several" {
   agrees_with_model(u64(each(0..4)), each(63, 64, 65, 128, 200), 40)
 }

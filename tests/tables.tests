@@ -68,7 +68,12 @@ fn Table.add_transition(edit self, edit rng: Rng) {
   event = Event(rng.below(event_count))
   target = @random_target(edit rng, source)
   var action = @random_action(edit rng, :pulse(Coil(@plan.transitions.size), 1))
-  if rng.chance(0.1) { action.push(:forget(pick(edit rng, @plan.states).handle)) }
+  if rng.chance(0.15) {
+    // Forgetting shows most often when it's the state that's about to be entered.
+    forgotten = pick(edit rng, [target else source, rng.below(@plan.states.size)])
+    action.push(:forget(@plan.states[forgotten].handle))
+  }
+
   when = if rng.chance(0.4) { @random_number(edit rng) } else { [] }
   if rng.chance(0.4) and @plan.leaves_every_mode(source, target) {
     action.append(match rng.below(40) {
