@@ -4,8 +4,9 @@
 SPEC.md is a short brief, so these were decided without the owner.
 
 1. **Two side-by-side states both want to move on one hit, and one move would leave the other's
-   state. Which wins?** The state that was declared first, and the other move is dropped. So put a
-   drain or a tilt on a switch of its own, or in the first region.
+   state. Which wins?** The one in the region that was declared first, and the other move is
+   dropped. So a move that must never be lost, such as a tilt, belongs in the first region, or on a
+   switch that nothing else listens for.
 2. **What if the player changes while a mode that remembers is still active?** It would be saved for
    the wrong player, so such rules are refused when they're built.
 3. **What if the rules overflow a number, or raise events without end?** The machine stops, gives
@@ -20,3 +21,20 @@ SPEC.md is a short brief, so these were decided without the owner.
    active, all the children of an active parallel one are, and nothing else is.
 6. A hit takes a few table reads and bit operations, however many rules have nothing to do with it,
    and it never hangs the table.
+
+## Other rules
+- All of an event's conditions are tested before any of its actions run. A condition has no short
+  cut, so `both` and `either` work out both sides, and a division by zero in either is a fault.
+- A move that's dropped for another region's still keeps the hit from the states around it.
+- A move to its own source, or to a state around the source, leaves and re-enters just that state.
+- A move to a state inside its source doesn't leave the source, unless the source is parallel.
+- A move from one region to another leaves and re-enters the parallel state that holds both.
+- A state counts as active during its own entry and exit actions.
+- A move's exit actions see the outgoing player, and its entry actions the incoming one.
+- Of two nested memories, an outer `:everything` decides, and an outer `:child` leaves the rest to the
+  inner one. A parallel state can't remember just `:child`, and asking for that panics.
+- `forget` doesn't move an active state, which is remembered again when it's left.
+- `new_game` leaves the table's own variables alone, and `start` resets them too.
+- The machine keeps no scores and no lamp states. It reports each command, even a repeated one, and
+  the last command for a lamp that two states share is the one that shows.
+- Switches, lamps and coils are numbered up to 65,535, and there can be up to 255 players.
