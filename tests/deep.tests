@@ -1,5 +1,10 @@
 // Tests on the deep rules that bench/games.stet times.
+import random
 import ../bench/wizard_hall
+import ../machine { Machine }
+import ../rules { Rules, State, Variable }
+import ./compare { play_both }
+import ./model { Model, Plan, PlannedState, PlannedTransition, PlannedVariable }
 
 test "the rules are as large as the ticket asks" {
   table = wizard_hall.rules()
@@ -11,4 +16,43 @@ test "the rules are as large as the ticket asks" {
   expect 2900 <= count <= 3100
   expect 30 <= 100 * table.transitions.count(rule => not rule.when.is_empty()) / count <= 36
   expect 100 * table.transitions.count(rule => 3 <= rule.action.size <= 15) / count >= 90
+}
+
+fn plan_of(table: Rules) -> Plan {
+  Plan {
+    states: List.filled_by(table.states.size, index => PlannedState {
+      handle: State { index },
+      parent: table.states[index].parent?.index,
+      is_parallel: table.states[index].kind is :parallel,
+      remembers: table.states[index].remembers,
+      entry: table.states[index].entry,
+      exit: table.states[index].exit,
+    }),
+    transitions: table.transitions.map(rule => PlannedTransition {
+      source: rule.source.index,
+      event: rule.event,
+      target: rule.target?.index,
+      action: rule.action,
+      when: rule.when,
+    }),
+    variables: List.filled_by(table.variables.size, index => PlannedVariable {
+      handle: Variable { index },
+      initial: table.variables[index],
+      is_per_player: table.player_variables.has(Variable { index }),
+    }),
+  }
+}
+
+// The balls are short, since the model is slow on so many states.
+test "a whole game goes as it does in the plain model" {
+  set_time_limit(120s)
+  seed = u64(each(1, 2))
+  table = wizard_hall.rules(seed)
+  var machine = Machine(table), rng = random.new(seed)
+  var model = Model { plan: plan_of(table), max_raised: 1000, players: 4 }
+  expect machine.start() == model.start()
+  for event in wizard_hall.game(edit rng, ball_length: 30) {
+    play_both(edit machine, edit model, event)
+    expect machine.is_running
+  }
 }

@@ -80,6 +80,7 @@ pub const player_count = 3
 pub data Model {
   plan: Plan,
   max_raised: Int,
+  players: Int = player_count,
   queue: Deque<Event> = Deque(),
   active: Set<Int> = Set(),
   player: Int = 0,
@@ -209,13 +210,13 @@ fn Model.forget(edit self, state: Int) {
   }
 }
 
-fn Model.key(self, variable: Variable) -> (Int?, Int) {
+fn Model.key(self, player: Int, variable: Variable) -> (Int?, Int) {
   index = @plan.variable(variable)
-  (if @plan.variables[index].is_per_player { @player } else { none }, index)
+  (if @plan.variables[index].is_per_player { player } else { none }, index)
 }
 
-pub fn Model.value(self, variable: Variable) -> Int {
-  @values.get(@key(variable)) else @plan.variables[@plan.variable(variable)].initial
+pub fn Model.value_for(self, player: Int, variable: Variable) -> Int {
+  @values.get(@key(player, variable)) else @plan.variables[@plan.variable(variable)].initial
 }
 
 fn Model.run(edit self, ops: [Op]) {
@@ -233,10 +234,10 @@ fn Model.run(edit self, ops: [Op]) {
       :raise(event) => @queue.push_back(event)
       :forget(state) => @forget(@plan.state(state))
       :score => @commands.push(:score(u8(@player), @evaluate(sum)))
-      :store(variable) => @values[@key(variable)] = @evaluate(sum)
+      :store(variable) => @values[@key(@player, variable)] = @evaluate(sum)
       :set_player => {
         number = @evaluate(sum)
-        if number < 0 or number >= player_count { fail Fault.no_such_player(number) }
+        if number < 0 or number >= @players { fail Fault.no_such_player(number) }
         @player = number
       }
       :new_game => {
@@ -259,7 +260,7 @@ fn Model.evaluate(self, ops: [Op]) -> Int {
   for op in ops {
     stack.push(match op {
       :push(number) => number
-      :load(variable) => @value(variable)
+      :load(variable) => @value_for(@player, variable)
       :player => @player
       :active(state) => Int(@active.has(@plan.state(state)))
       :is_zero => Int(pop(edit stack) == 0)

@@ -1,40 +1,18 @@
 import random
-import statechart { BadRule, Command, Event, Fault, Machine, Options }
+import statechart { BadRule, Command, Event, Machine, Options }
+import ./compare { play, play_both }
 import ./model { Model, Plan, PlannedTransition, player_count }
-import ./tables { Table, event_count }
+import ./tables { Style, Table, event_count }
 
 type SmallCount = Int where 1 <= it <= 24
 
-type Outcome = commands(List<Command>) | fault(Fault)
-
-fn outcome(call: fn() -> List<Command> fails Fault) -> Outcome {
-  :commands(call() catch fault { return :fault(fault) })
-}
-
-// Gives a machine a hit, or starts it if it isn't running.
-fn play(edit machine: Machine, event: Event) -> Outcome {
-  outcome(() => if machine.is_running { machine.hit(event).list() } else { machine.start().list() })
-}
-
-fn agrees_with_model(seed: u64, state_count: Int, hit_count: Int) {
+fn agrees_with_model(seed: u64, state_count: Int, hit_count: Int, style: Style = Style {}) {
   var rng = random.new(seed)
-  table = Table.random(edit rng, state_count)
+  table = Table.random(edit rng, state_count, style)
   var machine = Machine(table.rules, Options { players: player_count, max_raised: 20 })
   var model = Model { plan: table.plan, max_raised: 20 }
   for _ in 0..hit_count {
-    event = Event(rng.below(event_count))
-    expected = outcome(() => if machine.is_running { model.hit(event) } else { model.start() })
-    expect play(edit machine, event) == expected
-    expect machine.is_running == (expected is :commands(_))
-    if not machine.is_running { continue }
-    expect machine.player() == model.player
-    for each in table.plan.variables {
-      expect machine.value(each.handle) == model.value(each.handle)
-    }
-
-    for index, state in table.plan.states {
-      expect machine.is_active(state.handle) == model.active.has(index)
-    }
+    play_both(edit machine, edit model, Event(rng.below(event_count)))
   }
 }
 
@@ -51,6 +29,13 @@ test "so do hundreds of middling ones" {
 
 test "so do rules whose states fill one word or spill over several" {
   agrees_with_model(u64(each(0..4)), each(63, 64, 65, 128, 200), 40)
+}
+
+test "so do rules with long actions, and numbers at the edges of what fits" {
+  first = each(0..10) * 40
+  for seed in first..first + 40 {
+    agrees_with_model(u64(seed), 5, 40, Style { more_effects: 0.7, edge_numbers: 0.06 })
+  }
 }
 
 // Follows one event's commands, as someone who watched the states' lamps would.
@@ -80,7 +65,7 @@ fn watch(plan: Plan, edit lit: Set<Int>, commands: [Command]) {
 // are raised, so that each hit is one event.
 test "states are left inside out and entered outside in, once" (seed: u64, count: SmallCount) {
   var rng = random.new(seed)
-  table = Table.random(edit rng, count, raises: false)
+  table = Table.random(edit rng, count, Style { raises: false })
   var machine = Machine(table.rules), lit = Set<Int>()
   for _ in 0..60 {
     match play(edit machine, Event(rng.below(event_count))) {

@@ -1,7 +1,7 @@
 // Makes up rules at random, as both the package's Rules and the model's Plan.
 //
-// Each state has the lamp with its own index, which is on while it's active. Each transition begins
-// by pulsing the coil with its index. So the commands tell all that happened, in order.
+// Each state has the lamp with its own index, which is on while it's active. Each transition
+// pulses the coil with its index. So the commands tell all that happened, in order.
 import random { Rng }
 import statechart { Coil, Event, Lamp, Memory, Op, Rules }
 import ./model { Plan, PlannedState, PlannedTransition, PlannedVariable, player_count }
@@ -9,13 +9,23 @@ import ./model { Plan, PlannedState, PlannedTransition, PlannedVariable, player_
 // With so few, most events interest several active states at once.
 pub const event_count = 4
 
-pub data Table { rules: Rules, plan: Plan, raises: Bool }
+pub data Style {
+  raises: Bool = true,
 
-pub fn Table.random(edit rng: Rng, state_count: Int, raises: Bool = true) -> Table {
+  // The chance that an action has another effect, and that a number is one of `edges`.
+  more_effects: F64 = 0.4,
+  edge_numbers: F64 = 0.005,
+}
+
+const edges = [Int.min_value(), Int.max_value(), Int.max_value() - 1, 1 << 62, 1 << 31, -1 << 31]
+
+pub data Table { rules: Rules, plan: Plan, style: Style }
+
+pub fn Table.random(edit rng: Rng, state_count: Int, style: Style = Style {}) -> Table {
   rules = Rules()
   var table = Table {
     rules,
-    raises,
+    style,
     plan: Plan { states: [PlannedState { handle: rules.top(), parent: none }] },
   }
 
@@ -106,26 +116,31 @@ pub fn Table.random_target(self, edit rng: Rng, source: Int) -> Int? {
   }
 }
 
-fn Table.random_action(self, edit rng: Rng, first: Op) -> List<Op> {
-  var ops: List<Op> = [first]
-  while rng.chance(0.4) {
-    ops.append(match rng.below(5) {
-      0 => [pick(edit rng, [Op.hold(Coil(1)), :release(Coil(1))])]
+fn Table.random_action(self, edit rng: Rng, marker: Op) -> List<Op> {
+  var ops: List<Op> = [marker]
+  while rng.chance(@style.more_effects) {
+    effect: List<Op> = match rng.below(5) {
+      0 => List.filled_by(rng.between(1, 3), _ => pick(edit rng, [
+        Op.hold(Coil(1)),
+        :release(Coil(1)),
+      ]))
       1 | 2 => @random_number(edit rng) + [:score]
       else => @random_number(edit rng) + [:store(pick(edit rng, @plan.variables).handle)]
-    })
+    }
+
+    ops = if rng.chance(0.8) { ops + effect } else { effect + ops }
   }
 
-  if @raises and rng.chance(0.04) { ops.push(:raise(Event(rng.below(event_count)))) }
+  if @style.raises and rng.chance(0.04) { ops.push(:raise(Event(rng.below(event_count)))) }
   ops
 }
 
 // Returns bytecode that pushes one number. Division mostly has a constant divisor, so that faults
 // don't end most games early.
 fn Table.random_number(self, edit rng: Rng) -> List<Op> {
+  if rng.chance(@style.edge_numbers) { return [:push(pick(edit rng, edges))] }
   match rng.below(200) {
-    0 => [:push(pick(edit rng, [Int.min_value(), Int.max_value()]))]
-    1..=5 => [:player]
+    0..=5 => [:player]
     6..=40 => [:push(rng.between(-1, 3))]
     41..=100 => [:load(pick(edit rng, @plan.variables).handle)]
     101..=125 => [:active(pick(edit rng, @plan.states).handle)]

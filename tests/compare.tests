@@ -1,0 +1,33 @@
+// Gives a machine and the plain model the same hits.
+import statechart { Command, Event, Fault, Machine }
+import ./model { Model }
+
+pub type Outcome = commands(List<Command>) | fault(Fault)
+
+fn outcome(call: fn() -> List<Command> fails Fault) -> Outcome {
+  :commands(call() catch fault { return :fault(fault) })
+}
+
+// Gives a machine a hit, or starts it if it isn't running.
+pub fn play(edit machine: Machine, event: Event) -> Outcome {
+  outcome(() => if machine.is_running { machine.hit(event).list() } else { machine.start().list() })
+}
+
+// Plays both, and compares all that a caller can see. The variables can still be read after a
+// fault, so they have to show just the effects that came before it.
+pub fn play_both(edit machine: Machine, edit model: Model, event: Event) {
+  expected = outcome(() => if machine.is_running { model.hit(event) } else { model.start() })
+  expect play(edit machine, event) == expected
+  expect machine.is_running == (expected is :commands(_))
+  expect machine.player() == model.player
+  for each in model.plan.variables {
+    expect machine.value(each.handle) == model.value_for(model.player, each.handle)
+    for player in 0..model.players {
+      expect machine.value_for(u8(player), each.handle) == model.value_for(player, each.handle)
+    }
+  }
+
+  for index, state in model.plan.states {
+    expect machine.is_active(state.handle) == (machine.is_running and model.active.has(index))
+  }
+}
