@@ -33,9 +33,14 @@ pub data StateRow {
   link: u32,
 }
 
-// The states of one word that have transitions for an event. Their handlers are in a row from
-// `first_handler`, so a bit's rank in the mask finds its handler.
-pub data Listeners { mask: Mask, first_handler: u32 }
+// How many words of states a hit tests at once, with vector instructions.
+pub const window_size = 16
+
+// The states that have transitions for an event, among the `window_size` words from `first_word`.
+// Their masks are in `listeners` from `first_mask`. `used` has a bit for each word that has any,
+// and the masks after the last of those belong to other windows. `next` is the event's next window,
+// or 0 if it has no more.
+pub data Window { first_word: u32 = 0, first_mask: u32 = 0, used: u16 = 0, next: u32 = 0 }
 
 // One state's transitions for one event. `first_inside` is the lowest position in that state.
 pub data Handler { first_inside: u32, transitions: Span }
@@ -63,9 +68,12 @@ pub data Chart {
   // machine remembers by changing a copy of these. The spare link is at the end.
   links: List<u32> = [],
 
-  // Each event's number leads to its listeners, and those through their handlers to transitions.
-  events: List<Span> = [],
-  listeners: List<Listeners> = [],
+  // An event's number is the index of its first window, and the further windows come after all of
+  // those. Each mask of listeners has its handlers in a row, so a bit's rank finds its handler.
+  event_count: Size = 0,
+  windows: List<Window> = [],
+  listeners: List<u64> = [],
+  first_handlers: List<u32> = [],
   handlers: List<Handler> = [],
   transitions: List<Transition> = [],
   exits: List<Mask> = [],
@@ -108,7 +116,12 @@ pub fn compile(rules: Rules) -> Chart {
 
   // The sort is stable, so one state's transitions for an event stay in the order they were added.
   sorted = rules.transitions.sorted_by(rule => (rule.event, tree.positions[rule.source.index]))
+  draft.chart.event_count = sorted.last().map(rule => Int(rule.event) + 1) else 0
+  draft.chart.windows.grow_to(draft.chart.event_count, Window {})
   for of_event in sorted.chunks_by(rule => rule.event) { draft.add_event(of_event) }
+
+  // The last window is read whole too.
+  draft.chart.listeners.grow_by(window_size, 0)
 
   top = tree.top()
   first_path = draft.entry_path(tree.scope(top, top), top)
@@ -143,7 +156,8 @@ fn Draft.add_states(edit self, rules: Rules) {
 
 // Adds all the transitions of one event, which come in the order of their sources' positions.
 fn Draft.add_event(edit self, transitions: [TransitionRule]) {
-  var sources = List<Mask>(), first_handler = @chart.handlers.size
+  first_handler = @chart.handlers.size
+  var sources = List<Mask>()
   for of_state in transitions.chunks_by(rule => rule.source.index) {
     source = @tree.positions[of_state[0].source.index]
     bits.append_run(edit sources, source, source + 1)
@@ -154,14 +168,32 @@ fn Draft.add_event(edit self, transitions: [TransitionRule]) {
     })
   }
 
-  var listeners = List<Listeners>()
-  for mask in sources {
-    listeners.push(Listeners { mask, first_handler: u32(first_handler) })
-    first_handler += mask.bits.count_ones()
-  }
+  @add_windows(transitions[0].event, sources, first_handler)
+}
 
-  @chart.events.grow_to(Int(transitions[0].event), Span {})
-  @chart.events.push(append(edit @chart.listeners, listeners))
+fn Draft.add_windows(edit self, event: Event, sources: [Mask], first_handler: Size) {
+  var index = Int(event), handler = first_handler
+  @chart.windows[index] = @empty_window(sources[0].word)
+  for mask in sources {
+    if mask.word - @chart.windows[index].first_word >= window_size {
+      @chart.windows[index].next = u32(@chart.windows.size)
+      index = @chart.windows.size
+      @chart.windows.push(@empty_window(mask.word))
+    }
+
+    edit window = @chart.windows[index]
+    lane = mask.word - window.first_word
+    window.used |= u16(1) << lane
+    @chart.listeners.grow_to(window.first_mask + lane, 0)
+    @chart.first_handlers.grow_to(window.first_mask + lane, 0)
+    @chart.listeners.push(mask.bits)
+    @chart.first_handlers.push(u32(handler))
+    handler += mask.bits.count_ones()
+  }
+}
+
+fn Draft.empty_window(self, first_word: u32) -> Window {
+  Window { first_word, first_mask: u32(@chart.listeners.size) }
 }
 
 fn Draft.transition(edit self, source: Position, rule: TransitionRule) -> Transition {

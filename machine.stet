@@ -1,7 +1,8 @@
 // Runs a compiled chart.
+import masks
 import ./bits
 import ./bytecode { Operands, Span }
-import ./chart { BadRule, Chart }
+import ./chart { BadRule, Chart, window_size }
 import ./commands { Command, Event, Player }
 import ./rules { Rules, State, Variable }
 
@@ -69,7 +70,9 @@ type Place { links: List<u32>, variables: List<Int> }
 // Compiles the rules. No state is active until `start` is called.
 pub fn Machine.new(rules: Rules, options: Options = Options {}) -> Machine fails BadRule {
   compiled = chart.compile(rules)
-  active = List.filled(bits.words_for(compiled.states.size), u64(0))
+
+  // A window that starts in the last word is still read whole.
+  active = List.filled(bits.words_for(compiled.states.size) + window_size - 1, u64(0))
   place = Place {
     links: compiled.links,
     variables: compiled.player_variables.map(register => compiled.registers[register]),
@@ -129,9 +132,9 @@ pub fn Machine.active_names(self) -> List<Text> {
 
 // Handles a hit, or the start if there's none, and then each raised event in turn.
 inline fn Machine.run_to_completion(edit self, hit: Event?) {
-  claim if not old @is_running { fails and identical(self, old self) }
-  claim @is_running == succeeds
-  claim if fails and old @is_running { @game.is_idle() }
+  tested claim if not old @is_running { fails and identical(self, old self) }
+  tested claim @is_running == succeeds
+  tested claim if fails and old @is_running { @game.is_idle() }
 
   if not @is_running { fail Fault.not_running }
   @game.commands.clear()
@@ -155,8 +158,8 @@ inline fn Machine.run_to_completion(edit self, hit: Event?) {
 // All of an event's transitions are chosen before any is taken, so each condition sees things as
 // the event found them, and a state that it enters doesn't get it too.
 fn Machine.handle(edit self, event: Event) {
-  listeners = @chart.events.get(Int(event)) else return
-  @choose(listeners)
+  if Int(event) >= @chart.event_count { return }
+  @choose(event)
 
   // Reactions go first, so that each runs while its state is still active.
   for index in @chosen.reactions { @game.run(@chart, @chart.transitions[index].action) }
@@ -169,31 +172,49 @@ fn Machine.handle(edit self, event: Event) {
 }
 
 // Offers the event to each active state that listens for it, from the inside out.
-fn Machine.choose(edit self, listeners: Span) {
+simd fn Machine.choose(edit self, event: Event) {
   @chosen.reactions.clear()
   @chosen.moves.clear()
 
   // Positions only rise here, so the latest taker and the latest move stand for all before them.
-  var last_taker = -1, moved_up_to = u32(0)
-  for row in @chart.listeners[listeners.start..listeners.end] {
-    var waiting = @game.active[row.mask.word] & row.mask.bits
-    while waiting != 0 {
-      offset = bits.pop_lowest(edit waiting)
-      handler = @chart.handlers[row.first_handler + bits.rank(row.mask.bits, offset)]
-      if last_taker >= handler.first_inside { continue }
-      index = @game.first_enabled(@chart, handler.transitions) else continue
-      last_taker = Int(row.mask.word) * 64 + offset
+  var last_taker = -1, moved_up_to = u32(0), window = @chart.windows[Int(event)]
+  loop {
+    listeners = @chart.listeners[window.first_mask..][..window_size]
+    var lanes = shared_words(@game.active[window.first_word..][..window_size], listeners)
+    lanes &= window.used
+    while lanes != 0 {
+      lane = bits.pop_lowest(edit lanes)
+      word = window.first_word + lane
+      var waiting = @game.active[word] & listeners[lane]
+      while waiting != 0 {
+        offset = bits.pop_lowest(edit waiting)
+        first_handler = @chart.first_handlers[window.first_mask + lane]
+        handler = @chart.handlers[first_handler + bits.rank(listeners[lane], offset)]
+        if last_taker >= handler.first_inside { continue }
+        index = @game.first_enabled(@chart, handler.transitions) else continue
+        last_taker = word * 64 + offset
 
-      // A move is dropped if it would leave a state that an earlier one leaves.
-      scope = @chart.transitions[index].scope
-      if scope.is_empty() {
-        @chosen.reactions.push(index)
-      } else if scope.start >= moved_up_to {
-        @chosen.moves.push(index)
-        moved_up_to = scope.end
+        // A move is dropped if it would leave a state that an earlier one leaves.
+        scope = @chart.transitions[index].scope
+        if scope.is_empty() {
+          @chosen.reactions.push(index)
+        } else if scope.start >= moved_up_to {
+          @chosen.moves.push(index)
+          moved_up_to = scope.end
+        }
       }
     }
+
+    if window.next == 0 { return }
+    window = @chart.windows[window.next]
   }
+}
+
+// Returns a bit for each word of a window in which two sets have a state in common.
+inline fn shared_words(a: [u64], b: [u64]) -> u64 {
+  require a.size == window_size, b.size == window_size
+
+  masks.bitmask_x16(lane => a[lane] & b[lane] != 0)
 }
 
 spec fn Game.is_idle(self) -> Bool {

@@ -60,3 +60,25 @@ test "the most players all have a place, and no others do" {
   expect score_as(254) == 254
   expect score_as(each(-1, 255, 256)) fails :no_such_player(_)
 }
+
+// The gaps put the listeners in one word, in one window of words, and in several.
+test "an inner state beats its parent, however many states lie between them" {
+  gap = each(0, 61, 62, 63, 1020, 1021, 1022, 1023, 1024, 5000)
+  var rules = Rules()
+  game = rules.parallel(rules.top(), "game")
+  for number in 0..3 {
+    region = rules.state(game, "region")
+    inner = rules.state(region, "inner")
+    idle = List.filled_by(gap + 1, _ => rules.state(region, "idle"))
+    rules.move(inner, again, idle[gap], [:lamp(Lamp(number), :on)])
+    rules.react(region, again, [:lamp(Lamp(number), :off)])
+    rules.react(region, Event(number), [:lamp(Lamp(number), :flashing)])
+  }
+
+  rules.react(game, again, [:push(1), :score])
+  var machine = Machine(rules)
+  _ = machine.start()
+  expect machine.hit(again) == List.filled_by(3, number => Command.lamp(Lamp(number), :on))
+  expect machine.hit(again) == List.filled_by(3, number => Command.lamp(Lamp(number), :off))
+  expect machine.hit(Event(1)) == [:lamp(Lamp(1), :flashing)]
+}
