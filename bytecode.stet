@@ -46,6 +46,7 @@ pub type Op =
   | new_game
 
 pub fn changes_player(op: Op) -> Bool { op is :set_player | :new_game }
+pub fn changes_memory(op: Op) -> Bool { op is :forget(_) or changes_player(op) }
 
 // What's wrong with some bytecode. `mode_stays_active` has the mode's name.
 pub type Flaw =
@@ -70,7 +71,20 @@ Flaw is Shown {
 pub type Register = u32
 pub data Operands { to: Register, left: Register, right: Register }
 
+pub type Operator =
+  | add
+  | subtract
+  | multiply
+  | divide
+  | remainder
+  | equal
+  | less
+  | at_least
+  | both
+  | either
+
 pub type Instruction =
+  | calculate(Operator, Operands)
   | send(Command)
   | score(Register)
   | raise(Event)
@@ -78,17 +92,6 @@ pub type Instruction =
   | forget(Span)
   | set_player(Register)
   | new_game
-  | test_state(Register, u32)
-  | add(Operands)
-  | subtract(Operands)
-  | multiply(Operands)
-  | divide(Operands)
-  | remainder(Operands)
-  | equal(Operands)
-  | less(Operands)
-  | at_least(Operands)
-  | both(Operands)
-  | either(Operands)
 
 // A run of items in one of a chart's tables. `end` isn't included.
 pub data Span { start: u32 = 0, end: u32 = 0 }
@@ -96,18 +99,31 @@ pub data Span { start: u32 = 0, end: u32 = 0 }
 pub fn Span.is_empty(self) -> Bool { @start == @end }
 
 // A condition holds if its register isn't 0 once its code has run.
-pub data Condition { code: Span, answer: Register }
+pub data Condition { code: List<Instruction>, answer: Register }
 
-// Collects all of a chart's instructions in one list.
+// The registers that every chart has. The variables come next, in order.
+pub const zero: Register = 0
+pub const one: Register = 1
+pub const unread: Register = 2
+pub const current_player: Register = 3
+const first_variable: Register = 4
+
+pub fn register_of(variable: Variable) -> Register { first_variable + u32(variable.index) }
+
+// Gives out the registers for all of a chart's code.
 pub type Compiler {
-  pub readonly code: List<Instruction> = [],
-
-  // Each register's starting value. The variables come first, at their own indexes, and then the
-  // current player.
+  // Each register's starting value.
   pub readonly registers: List<Int>,
+
+  // The registers from here up are constants, or hold a result until one instruction reads it.
+  pub readonly first_temporary: Register,
   variable_count: Size,
   tree: Tree,
-  constants: Map<Int, Register> = Map(),
+  constants: Map<Int, Register> = Map.of_pairs([(0, zero), (1, one)]),
+
+  // Each state that bytecode asks about has a register, which is 1 while it's active. So code never
+  // reads the set of active states, and needn't run in step with the changes to it.
+  flags: Map<Size, Register>,
 
   // The register for a result at each depth of the stack.
   scratch: Map<Size, Register> = Map(),
@@ -116,20 +132,34 @@ pub type Compiler {
   stack: List<Register> = [],
 }
 
-pub fn Compiler.new(variables: [Int], take tree: Tree) -> Compiler {
-  Compiler { registers: variables + [0], variable_count: variables.size, tree }
+// `watched` has the index of each state that an `active` op names.
+pub fn Compiler.new(variables: [Int], watched: Set<Size>, take tree: Tree) -> Compiler {
+  var registers: List<Int> = [0, 1, 0, 0], flags = Map<Size, Register>()
+  registers.extend(variables)
+  for state in watched { flags[state] = allocate(edit registers, 0) }
+  first_temporary = u32(registers.size)
+  Compiler { registers, first_temporary, variable_count: variables.size, tree, flags }
 }
 
-pub fn Compiler.player_register(self) -> Register { u32(@variable_count) }
+pub fn Compiler.entry_action(edit self, state: Size, ops: [Op]) -> List<Instruction> {
+  @flag_change(state, one) + @state_action(ops)
+}
 
-// Compiles an entry or exit action. It runs while memory is half read or half written, so it can't
-// change that.
-pub fn Compiler.state_action(edit self, ops: [Op]) -> Span {
-  if ops.any(op => op is :forget(_) or changes_player(op)) { fail Flaw.outside_transition }
+pub fn Compiler.exit_action(edit self, state: Size, ops: [Op]) -> List<Instruction> {
+  @state_action(ops) + @flag_change(state, zero)
+}
+
+// An entry or exit action runs while memory is half read or half written, so it can't change that.
+fn Compiler.state_action(edit self, ops: [Op]) -> List<Instruction> {
+  if ops.any(changes_memory) { fail Flaw.outside_transition }
   @action(ops)
 }
 
-pub fn Compiler.action(edit self, ops: [Op]) -> Span {
+fn Compiler.flag_change(self, state: Size, value: Register) -> List<Instruction> {
+  if @flags.get(state) is some(flag) { [:set(flag, value)] } else { [] }
+}
+
+pub fn Compiler.action(edit self, ops: [Op]) -> List<Instruction> {
   code = @compile(ops, allows_effects: true)
   if not @stack.is_empty() { fail Flaw.unused_value }
   code
@@ -137,38 +167,28 @@ pub fn Compiler.action(edit self, ops: [Op]) -> Span {
 
 // An empty condition always holds.
 pub fn Compiler.condition(edit self, ops: [Op]) -> Condition {
-  if ops.is_empty() { return Condition { code: Span {}, answer: @constant(1) } }
+  if ops.is_empty() { return Condition { code: [], answer: one } }
   code = @compile(ops, allows_effects: false)
   answer = @pop()
   if not @stack.is_empty() { fail Flaw.unused_value }
   Condition { code, answer }
 }
 
-fn Compiler.compile(edit self, ops: [Op], allows_effects: Bool) -> Span {
-  start = u32(@code.size)
+fn Compiler.compile(edit self, ops: [Op], allows_effects: Bool) -> List<Instruction> {
+  var code = List<Instruction>()
   for op in ops {
     instruction = @translate(op) else continue
-    if is_effect(instruction) {
+    if instruction is not :calculate(_, _) {
       if not allows_effects { fail Flaw.effect_in_condition }
 
       // A number that waited on the stack could be a variable that the effect changes.
       if not @stack.is_empty() { fail Flaw.unused_value }
     }
 
-    @code.push(instruction)
+    code.push(instruction)
   }
 
-  Span { start, end: u32(@code.size) }
-}
-
-fn is_effect(instruction: Instruction) -> Bool {
-  instruction is :send(_)
-    | :score(_)
-    | :raise(_)
-    | :set(_, _)
-    | :forget(_)
-    | :set_player(_)
-    | :new_game
+  code
 }
 
 // Follows an op's use of the stack, and returns its instruction if it needs one.
@@ -176,21 +196,21 @@ fn Compiler.translate(edit self, op: Op) -> Instruction? {
   match op {
     :push(number) => @push(@constant(number))
     :load(variable) => @push(@variable(variable))
-    :active(state) => :test_state(@push_result(), u32(@tree.positions[state.index]))
-    :player => @push(@player_register())
-    :add => :add(@operands())
-    :subtract => :subtract(@operands())
-    :multiply => :multiply(@operands())
-    :divide => :divide(@operands())
-    :remainder => :remainder(@operands())
-    :equal => :equal(@operands())
-    :less => :less(@operands())
-    :at_least => :at_least(@operands())
-    :both => :both(@operands())
-    :either => :either(@operands())
+    :active(state) => @push(@flag(state))
+    :player => @push(current_player)
+    :add => :calculate(:add, @operands())
+    :subtract => @subtraction()
+    :multiply => :calculate(:multiply, @operands())
+    :divide => :calculate(:divide, @operands())
+    :remainder => :calculate(:remainder, @operands())
+    :equal => :calculate(:equal, @operands())
+    :less => :calculate(:less, @operands())
+    :at_least => :calculate(:at_least, @operands())
+    :both => :calculate(:both, @operands())
+    :either => :calculate(:either, @operands())
     :is_zero => {
-      @stack.push(@constant(0))
-      :equal(@operands())
+      @stack.push(zero)
+      :calculate(:equal, @operands())
     }
     :store(variable) => :set(@variable(variable), @pop())
     :score => :score(@pop())
@@ -214,6 +234,17 @@ fn Compiler.push(edit self, register: Register) -> Instruction? {
   none
 }
 
+// Taking away a constant becomes adding its opposite, which is quicker to run.
+fn Compiler.subtraction(edit self) -> Instruction {
+  operands = @operands()
+  number = @registers[operands.right]
+  if @constants.get(number) == operands.right and number != Int.min_value() {
+    :calculate(:add, Operands { ..operands, right: @constant(-number) })
+  } else {
+    :calculate(:subtract, operands)
+  }
+}
+
 fn Compiler.pop(edit self) -> Register { @stack.pop() else fail Flaw.missing_value }
 
 fn Compiler.operands(edit self) -> Operands {
@@ -235,7 +266,13 @@ fn Compiler.constant(edit self, number: Int) -> Register {
 fn Compiler.variable(self, variable: Variable) -> Register {
   require variable.index < @variable_count
 
-  u32(variable.index)
+  register_of(variable)
+}
+
+fn Compiler.flag(self, state: State) -> Register {
+  require state.index < @tree.positions.size
+
+  @flags.get(state.index) else panic("each state that an op names is watched")
 }
 
 fn allocate(edit registers: List<Int>, value: Int) -> Register {

@@ -1,6 +1,7 @@
 // Compiles rules to flat tables, so that a hit has no searching left to do.
 import ./bits { Mask }
-import ./bytecode { Compiler, Condition, Flaw, Instruction, Register, Span }
+import ./blocks { Action, Program }
+import ./bytecode { Compiler, Flaw, Instruction, Op, Register, Span }
 import ./commands { Event }
 import ./rules { Rules, TransitionRule }
 import ./tree { Declared, Memory, Position, Scope, Tree }
@@ -24,8 +25,8 @@ BadRule is Shown {
 
 // What a machine needs to enter or leave a state.
 pub data StateRow {
-  entry: Span,
-  exit: Span,
+  entry: Action,
+  exit: Action,
   remembers: Memory,
 
   // The link that's pointed at this state when it's left. That's its parent's, unless the parent
@@ -48,15 +49,17 @@ pub data Handler { first_inside: u32, transitions: Span }
 // `scope` is a run of positions, and the paths are in `exits` and `steps`. A reaction has none of
 // the three.
 pub data Transition {
-  condition: Condition,
-  action: Span,
+  condition: Span,
+  answer: Register,
+  action: Action,
+  changes_memory: Bool,
   scope: Span = Span {},
   exit_path: Span = Span {},
   entry_path: Span = Span {},
 }
 
 // A state on an entry path. If it resumes, memory says what to enter inside it.
-pub data Step { state: u32, entry: Span, resumes: Bool }
+pub data Step { state: u32, entry: Action, resumes: Bool }
 
 pub data Chart {
   // This is indexed by a State, and the next three by a position.
@@ -78,9 +81,9 @@ pub data Chart {
   transitions: List<Transition> = [],
   exits: List<Mask> = [],
   steps: List<Step> = [],
-  code: List<Instruction> = [],
+  program: Program = Program {},
   registers: List<Int> = [],
-  player_register: Register,
+  variable_count: Size,
   player_variables: List<Register>,
 
   // The steps that start the machine.
@@ -104,11 +107,11 @@ pub fn compile(rules: Rules) -> Chart {
     remembers: state.remembers,
   }))
 
-  compiler = Compiler(rules.variables, tree)
+  compiler = Compiler(rules.variables, watched_states(rules), tree)
   empty = Chart {
     positions: tree.positions,
-    player_register: compiler.player_register(),
-    player_variables: rules.player_variables.map(variable => u32(variable.index)),
+    variable_count: rules.variables.size,
+    player_variables: rules.player_variables.map(bytecode.register_of),
   }
 
   var draft = Draft { tree, compiler, chart: empty }
@@ -125,11 +128,28 @@ pub fn compile(rules: Rules) -> Chart {
 
   top = tree.top()
   first_path = draft.entry_path(tree.scope(top, top), top)
-  Chart {
-    ..take draft.chart,
-    code: draft.compiler.code,
-    registers: draft.compiler.registers,
-    first_path,
+  Chart { ..take draft.chart, registers: draft.compiler.registers, first_path }
+}
+
+// Returns the index of each state that an `active` op names.
+fn watched_states(rules: Rules) -> Set<Size> {
+  var watched = Set<Size>()
+  for state in rules.states {
+    add_watched(edit watched, state.entry)
+    add_watched(edit watched, state.exit)
+  }
+
+  for rule in rules.transitions {
+    add_watched(edit watched, rule.when)
+    add_watched(edit watched, rule.action)
+  }
+
+  watched
+}
+
+fn add_watched(edit watched: Set<Size>, ops: [Op]) {
+  for op in ops {
+    if op is :active(state) { _ = watched.add(state.index) }
   }
 }
 
@@ -138,8 +158,8 @@ fn Draft.add_states(edit self, rules: Rules) {
   for position, index in @tree.positions.sorted_indexes((a, b) => a < b) {
     node = @tree.nodes[position]
     state = rules.states[index]
-    entry = in_part(state.name, :entry, () => @compiler.state_action(state.entry))
-    exit = in_part(state.name, :exit, () => @compiler.state_action(state.exit))
+    entry = @action(in_part(state.name, :entry, () => @compiler.entry_action(index, state.entry)))
+    exit = @action(in_part(state.name, :exit, () => @compiler.exit_action(index, state.exit)))
     @chart.names.push(state.name)
     link = if node.parent is some(parent) and @tree.nodes[parent].kind is :exclusive {
       parent
@@ -198,8 +218,8 @@ fn Draft.empty_window(self, first_word: u32) -> Window {
 
 fn Draft.transition(edit self, source: Position, rule: TransitionRule) -> Transition {
   name = @chart.names[source]
-  condition = in_part(name, :condition(rule.event), () => @compiler.condition(rule.when))
-  action = in_part(name, :action(rule.event), () => @compiler.action(rule.action))
+  when = in_part(name, :condition(rule.event), () => @compiler.condition(rule.when))
+  action = @action(in_part(name, :action(rule.event), () => @compiler.action(rule.action)))
   goal = rule.target.map(state => @tree.positions[state.index])
   scope = goal.map(target => @tree.scope(source, target)) else Scope { first: 0, end: 0 }
 
@@ -212,14 +232,24 @@ fn Draft.transition(edit self, source: Position, rule: TransitionRule) -> Transi
     }
   }
 
-  target = goal else return Transition { condition, action }
-  Transition {
-    condition,
+  reaction = Transition {
+    condition: @chart.program.add_code(when.code),
+    answer: when.answer,
     action,
+    changes_memory: rule.action.any(bytecode.changes_memory),
+  }
+
+  target = goal else return reaction
+  Transition {
+    ..reaction,
     scope: Span { start: u32(scope.first), end: u32(scope.end) },
     exit_path: @exit_path(source, scope),
     entry_path: @entry_path(scope, target),
   }
+}
+
+fn Draft.action(edit self, code: [Instruction]) -> Action {
+  @chart.program.add_action(code, @compiler.first_temporary)
 }
 
 fn Draft.exit_path(edit self, source: Position, scope: Scope) -> Span {
@@ -243,7 +273,7 @@ fn Draft.entry_path(edit self, scope: Scope, target: Position) -> Span {
 }
 
 // Compiles a part of a state, and says where any flaw is.
-fn in_part<T: Plain>(state: Str, part: Part, work: fn() -> T fails Flaw) -> T {
+fn in_part<T: Owned>(state: Str, part: Part, work: fn() -> T fails Flaw) -> T {
   work() catch flaw { fail BadRule { state, part, flaw } }
 }
 

@@ -1,7 +1,9 @@
 // Runs a compiled chart.
+import hint
 import masks
 import ./bits
-import ./bytecode { Operands, Span }
+import ./blocks { Action, Block, commands_in_block, formulas_in_block }
+import ./bytecode { Instruction, Operator, Span, current_player, register_of }
 import ./chart { BadRule, Chart, window_size }
 import ./commands { Command, Event, Player }
 import ./rules { Rules, State, Variable }
@@ -61,6 +63,14 @@ type Game {
   // so they soon stop allocating.
   raised: List<Event> = [],
   commands: List<Command> = [],
+
+  // How many of `commands` are real. The rest are room for a block to write in.
+  command_count: Size = 0,
+
+  // The actions that the current event has lined up, so that one loop can run them all. There's
+  // room for one from each state that takes the event, each that's left and each that's entered.
+  agenda: List<Action>,
+  agenda_size: Size = 0,
 }
 
 // Where a player's links and variables wait during other players' turns. The current player's are
@@ -79,7 +89,8 @@ pub fn Machine.new(rules: Rules, options: Options = Options {}) -> Machine fails
   }
 
   places = List.filled(options.players, place)
-  game = Game { active, registers: compiled.registers, links: compiled.links, places }
+  agenda = List.filled(3 * compiled.states.size + 1, blocks.no_action)
+  game = Game { active, registers: compiled.registers, links: compiled.links, places, agenda }
   Machine { options, chart: compiled, game }
 }
 
@@ -91,30 +102,30 @@ pub fn Machine.start(edit self) -> edit [Command] fails Fault {
   @game.registers.copy_from(@chart.registers)
   @game.clear_players(@chart)
   @run_to_completion(none)
-  @game.commands
+  @game.commands[..@game.command_count]
 }
 
 // Handles a switch hit and the events that it raises, and returns their commands in order. An event
 // that no active state has a transition for does nothing.
 pub fn Machine.hit(edit self, event: Event) -> edit [Command] fails Fault {
   @run_to_completion(event)
-  @game.commands
+  @game.commands[..@game.command_count]
 }
 
 pub fn Machine.player(self) -> Player { @game.player }
 
 // Returns a variable as the current player sees it.
 pub fn Machine.value(self, variable: Variable) -> Int {
-  require variable.index < @chart.player_register
+  require variable.index < @chart.variable_count
 
-  @game.registers[variable.index]
+  @game.registers[register_of(variable)]
 }
 
 // Returns a variable as any player would see it.
 pub fn Machine.value_for(self, player: Player, variable: Variable) -> Int {
   require player < @options.players
 
-  if player != @game.player and @chart.player_variables.find(u32(variable.index)) is some(index) {
+  if player != @game.player and @chart.player_variables.find(register_of(variable)) is some(index) {
     return @game.places[player].variables[index]
   }
 
@@ -137,10 +148,17 @@ inline fn Machine.run_to_completion(edit self, hit: Event?) {
   tested claim if fails and old @is_running { @game.is_idle() }
 
   if not @is_running { fail Fault.not_running }
-  @game.commands.clear()
+  @game.command_count = 0
+  @game.agenda_size = 0
   @game.raised.clear()
   {
-    if hit is some(event) { @handle(event) } else { @game.enter(@chart, @chart.first_path) }
+    if hit is some(event) {
+      @handle(event)
+    } else {
+      @game.enter(@chart, @chart.first_path)
+      @game.run_agenda(@chart)
+    }
+
     var handled = 0
     while handled < @game.raised.size {
       if @game.raised.size > @options.max_raised { fail Fault.too_many_raised }
@@ -161,14 +179,23 @@ fn Machine.handle(edit self, event: Event) {
   if Int(event) >= @chart.event_count { return }
   @choose(event)
 
-  // Reactions go first, so that each runs while its state is still active.
-  for index in @chosen.reactions { @game.run(@chart, @chart.transitions[index].action) }
+  // Reactions go first, so that each runs while its state is still active. An action that changes
+  // memory can't wait on the agenda, since leaving and entering states use that at once.
+  for index in @chosen.reactions {
+    reaction = @chart.transitions[index]
+    @game.line_up(reaction.action)
+    if reaction.changes_memory { @game.run_agenda(@chart) }
+  }
+
   for index in @chosen.moves {
     move = @chart.transitions[index]
     @game.leave(@chart, move.exit_path)
-    @game.run(@chart, move.action)
+    @game.line_up(move.action)
+    if move.changes_memory { @game.run_agenda(@chart) }
     @game.enter(@chart, move.entry_path)
   }
+
+  @game.run_agenda(@chart)
 }
 
 // Offers the event to each active state that listens for it, from the inside out.
@@ -223,9 +250,9 @@ spec fn Game.is_idle(self) -> Bool {
 
 fn Game.first_enabled(edit self, chart: Chart, transitions: Span) -> u32? {
   for index in transitions.start..transitions.end {
-    condition = chart.transitions[index].condition
-    @run(chart, condition.code)
-    if @registers[condition.answer] != 0 { return index }
+    transition = chart.transitions[index]
+    if not transition.condition.is_empty() { @run_code(chart, transition.condition) }
+    if @registers[transition.answer] != 0 { return index }
   }
 
   none
@@ -237,7 +264,7 @@ fn Game.leave(edit self, chart: Chart, path: Span) {
     while leaving != 0 {
       state = Int(mask.word) * 64 + bits.pop_lowest(edit leaving)
       row = chart.states[state]
-      @run(chart, row.exit)
+      @line_up(row.exit)
       @links[row.link] = u32(state)
       bits.remove(edit @active, state)
     }
@@ -247,7 +274,7 @@ fn Game.leave(edit self, chart: Chart, path: Span) {
 fn Game.enter(edit self, chart: Chart, path: Span) {
   for step in chart.steps[path.start..path.end] {
     bits.add(edit @active, step.state)
-    @run(chart, step.entry)
+    @line_up(step.entry)
     if step.resumes { @resume(chart, step.state) }
   }
 }
@@ -268,33 +295,88 @@ fn Game.resume(edit self, chart: Chart, mode: u32) {
 
     if state > mode { return }
     bits.add(edit @active, state)
-    @run(chart, chart.states[state].entry)
+    @line_up(chart.states[state].entry)
   }
 }
 
-// Most states and transitions have little or no code, so a call would cost more than running it.
-inline fn Game.run(edit self, chart: Chart, span: Span) {
-  for instruction in chart.code[span.start..span.end] {
+inline fn Game.line_up(edit self, action: Action) {
+  @agenda[@agenda_size] = action
+  @agenda_size += Int(action != blocks.no_action)
+}
+
+simd fn Game.run_agenda(edit self, chart: Chart) {
+  for index in 0..@agenda_size {
+    action = @agenda[index]
+    block = chart.program.blocks[action]
+    @run_block(chart, block)
+    if block.detour != 0 {
+      hint.cold_path()
+      @finish_action(chart, action)
+    }
+  }
+
+  @agenda_size = 0
+}
+
+// Runs the rest of an action whose first block has run.
+fn Game.finish_action(edit self, chart: Chart, action: Action) {
+  hint.no_inline()
+  var index = action
+  loop {
+    detour = chart.program.detours[chart.program.blocks[index].detour]
+    @run_code(chart, detour.code)
+    if not detour.continues { return }
+    index += 1
+    @run_block(chart, chart.program.blocks[index])
+  }
+}
+
+inline fn Game.run_block(edit self, chart: Chart, block: Block) {
+  first = @command_count
+  @make_room()
+  edit out = @commands[first..first + commands_in_block + 1]
+  template = Int(block.first_template)
+  out[..commands_in_block].copy_from(
+    chart.program.templates[template..template + commands_in_block]
+  )
+  for k in 0..formulas_in_block {
+    formula = block.formulas[k]
+    product = fitted(@registers[formula.left].checked_mul(@registers[formula.right]))
+    answer = fitted(product.checked_add(@registers[formula.addend]))
+    @registers[formula.to] = answer
+    out[block.slots[k]] = :score(@player, answer)
+  }
+
+  @command_count = first + block.command_count
+}
+
+inline fn Game.make_room(edit self) {
+  if @commands.size <= @command_count + commands_in_block {
+    hint.cold_path()
+    @commands.grow_to(@command_count + commands_in_block + 1, blocks.blank)
+  }
+}
+
+fn Game.send(edit self, command: Command) {
+  @make_room()
+  @commands[@command_count] = command
+  @command_count += 1
+}
+
+fn Game.run_code(edit self, chart: Chart, code: Span) {
+  hint.no_inline()
+  for instruction in chart.program.code[code.start..code.end] {
     match instruction {
-      :send(command) => @commands.push(command)
-      :score(points) => @commands.push(:score(@player, @registers[points]))
+      :calculate(operator, operands) => @registers[operands.to] =
+        calculated(@registers[operands.left], operator, @registers[operands.right])
+      :send(command) => @send(command)
+      :score(points) => @send(:score(@player, @registers[points]))
       :raise(event) => @raised.push(event)
       :set(to, from) => @registers[to] = @registers[from]
       :forget(states) =>
         @links[states.start..states.end].copy_from(chart.links[states.start..states.end])
       :set_player(number) => @set_player(chart, @registers[number])
       :new_game => @clear_players(chart)
-      :test_state(to, state) => @registers[to] = Int(bits.has(@active, state))
-      :add(operands) => @calculate(operands, (a, b) => fitted(a.checked_add(b)))
-      :subtract(operands) => @calculate(operands, (a, b) => fitted(a.checked_sub(b)))
-      :multiply(operands) => @calculate(operands, (a, b) => fitted(a.checked_mul(b)))
-      :divide(operands) => @calculate(operands, quotient)
-      :remainder(operands) => @calculate(operands, remainder)
-      :equal(operands) => @calculate(operands, (a, b) => Int(a == b))
-      :less(operands) => @calculate(operands, (a, b) => Int(a < b))
-      :at_least(operands) => @calculate(operands, (a, b) => Int(a >= b))
-      :both(operands) => @calculate(operands, (a, b) => Int(a != 0 and b != 0))
-      :either(operands) => @calculate(operands, (a, b) => Int(a != 0 or b != 0))
     }
   }
 }
@@ -303,7 +385,7 @@ fn Game.set_player(edit self, chart: Chart, number: Int) {
   if not 0 <= number < @places.size { fail Fault.no_such_player(number) }
   @swap_with_place(chart)
   @player = u8(number)
-  @registers[chart.player_register] = number
+  @registers[current_player] = number
   @swap_with_place(chart)
 }
 
@@ -317,7 +399,7 @@ fn Game.swap_with_place(edit self, chart: Chart) {
 
 fn Game.clear_players(edit self, chart: Chart) {
   @player = 0
-  @registers[chart.player_register] = 0
+  @registers[current_player] = 0
   @links.copy_from(chart.links)
   for register in chart.player_variables { @registers[register] = chart.registers[register] }
   for edit place in @places {
@@ -328,8 +410,19 @@ fn Game.clear_players(edit self, chart: Chart) {
   }
 }
 
-inline fn Game.calculate(edit self, operands: Operands, operate: fn(Int, Int) -> Int fails Fault) {
-  @registers[operands.to] = operate(@registers[operands.left], @registers[operands.right])
+inline fn calculated(a: Int, operator: Operator, b: Int) -> Int {
+  match operator {
+    :add => fitted(a.checked_add(b))
+    :subtract => fitted(a.checked_sub(b))
+    :multiply => fitted(a.checked_mul(b))
+    :divide => quotient(a, b)
+    :remainder => remainder(a, b)
+    :equal => Int(a == b)
+    :less => Int(a < b)
+    :at_least => Int(a >= b)
+    :both => Int(a != 0 and b != 0)
+    :either => Int(a != 0 or b != 0)
+  }
 }
 
 fn fitted(number: Int?) -> Int { number else fail Fault.overflow }

@@ -82,3 +82,27 @@ test "an inner state beats its parent, however many states lie between them" {
   expect machine.hit(again) == List.filled_by(3, number => Command.lamp(Lamp(number), :off))
   expect machine.hit(Event(1)) == [:lamp(Lamp(1), :flashing)]
 }
+
+test "there can be more variables and constants than a block can name" {
+  count = 70_000
+  var rules = Rules()
+  variables = List.filled_by(count, number => rules.variable(number))
+  for variable in variables.last_items(5000) + variables.first_items(5000) {
+    action: List<Op> = [:load(variable), :push(2), :multiply, :store(variable)]
+    rules.on_entry(rules.top(), action + [:load(variable), :score, :lamp(Lamp(1), :on)])
+  }
+
+  last = variables[count - 1]
+  is_large: List<Op> = [:load(last), :push(count), :at_least]
+  rules.react(rules.top(), again, [:load(last), :score, :push(5), :store(last)], when: is_large)
+  var machine = Machine(rules)
+  numbers = List.filled_by(count, number => number)
+  expect machine.start()
+    == (numbers.last_items(5000) + numbers.first_items(5000)).flat_map(number => [
+      Command.score(0, 2 * number),
+      :lamp(Lamp(1), :on),
+    ])
+
+  expect machine.hit(again) == [:score(0, 2 * (count - 1))]
+  expect machine.hit(again).is_empty() and machine.value(last) == 5
+}

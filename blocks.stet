@@ -1,0 +1,154 @@
+// Packs actions into blocks, which all take the same steps to run.
+//
+// Actions are short and all different, so a processor that ran them an instruction at a time would
+// keep guessing wrongly what comes next. One wrong guess costs more than a whole block does, even
+// if most of the block is padding. Nearly every real action fits in one.
+import ./bytecode { Instruction, Operands, Register, Span, one, unread, zero }
+import ./commands { Command }
+
+pub const formulas_in_block = 3
+pub const commands_in_block = 6
+
+// A place among a block's commands. The last is just past them, where nothing is read.
+pub type Slot = u8 where it <= commands_in_block
+
+// Works out `left * right + addend`, and both stores it and scores it. One that should only store
+// scores in the last slot, and one that should only score stores to a register that nothing reads.
+pub data Formula { to: u16, left: u16, right: u16, addend: u16 }
+
+const padding = Formula { to: u16(unread), left: u16(zero), right: u16(zero), addend: u16(zero) }
+
+// A block copies out its commands from `templates`, and then runs its formulas, which fill in the
+// scores among them. Then it takes its detour, unless that's 0.
+pub data Block {
+  formulas: [Formula; formulas_in_block] = [padding; formulas_in_block],
+  slots: [Slot; formulas_in_block] = [commands_in_block; formulas_in_block],
+  command_count: Slot = 0,
+  first_template: u32 = 0,
+  detour: u32 = 0,
+}
+
+// Instructions that a block has no form for, and whether the action goes on to the next block.
+pub data Detour { code: Span = Span {}, continues: Bool = false }
+
+// The index of an action's first block, or 0 if it does nothing.
+pub type Action = u32
+
+pub const no_action: Action = 0
+pub const blank = Command.score(0, 0)
+
+// All of a chart's actions.
+pub data Program {
+  blocks: List<Block> = [Block {}],
+  detours: List<Detour> = [Detour {}],
+  code: List<Instruction> = [],
+
+  // This always ends in enough blanks that a block's worth can be read from anywhere before them.
+  templates: List<Command> = List.filled(commands_in_block, blank),
+}
+
+// Adds code that will be run an instruction at a time.
+pub fn Program.add_code(edit self, code: [Instruction]) -> Span {
+  start = u32(@code.size)
+  @code.extend(code)
+  Span { start, end: u32(@code.size) }
+}
+
+pub fn Program.add_action(edit self, code: [Instruction], first_temporary: Register) -> Action {
+  if code.is_empty() { return no_action }
+  action = u32(@blocks.size)
+  var rest = code
+  while not rest.is_empty() { rest = rest[@add_block(rest, first_temporary)..] }
+  action
+}
+
+// Adds a block for as much of some code as will fit, and returns how many instructions that is.
+fn Program.add_block(edit self, code: [Instruction], first_temporary: Register) -> Size {
+  var block = Block {}, commands = List<Command>(), formula_count = 0, used = 0
+  while used < code.size and commands.size < commands_in_block {
+    if code[used] is :send(command) {
+      commands.push(command)
+      used += 1
+      continue
+    }
+
+    if formula_count == formulas_in_block { break }
+    found = leading_formula(code[used..], first_temporary) else break
+    block.formulas[formula_count] = found.formula
+    if found.scores {
+      block.slots[formula_count] = u8(commands.size)
+      commands.push(blank)
+    }
+
+    formula_count += 1
+    used += found.length
+  }
+
+  block.command_count = u8(commands.size)
+  block.first_template = u32(@templates.size - commands_in_block)
+  @templates.replace_range(block.first_template, block.first_template, commands)
+  if used < code.size {
+    first = used
+    while used < code.size and needs_detour(code[used..], first_temporary) { used += 1 }
+    block.detour = u32(@detours.size)
+    @detours.push(Detour { code: @add_code(code[first..used]), continues: used < code.size })
+  }
+
+  @blocks.push(block)
+  used
+}
+
+fn needs_detour(code: [Instruction], first_temporary: Register) -> Bool {
+  code[0] is not :send(_) and leading_formula(code, first_temporary) is none
+}
+
+// A formula that does the work of `length` instructions.
+data Found { formula: Formula, scores: Bool, length: Size }
+
+// A formula whose registers may be too large for a block.
+data Sum { to: Register, left: Register, right: Register, addend: Register }
+
+// Finds the formula that does the most of some code's first instructions. A result in a temporary
+// register is read just once, so it needn't be stored if the next instruction is the one to read
+// it.
+fn leading_formula(code: [Instruction], first_temporary: Register) -> Found? {
+  var sum = try as_sum(code[0]), scores = code[0] is :score(_), length = 1
+  while sum.to >= first_temporary and code.get(length) is some(next) {
+    match next {
+      :calculate(:add, more) if sum.addend == zero and more.left == sum.to => sum = Sum {
+        ..sum,
+        to: more.to,
+        addend: more.right,
+      }
+      :calculate(:add, more) if sum.addend == zero and more.right == sum.to => sum = Sum {
+        ..sum,
+        to: more.to,
+        addend: more.left,
+      }
+      :set(to, from) if from == sum.to => sum.to = to
+      :score(points) if points == sum.to => (sum.to, scores) = (unread, true)
+      else => break
+    }
+
+    length += 1
+  }
+
+  formula = Formula {
+    to: try u16.of(sum.to),
+    left: try u16.of(sum.left),
+    right: try u16.of(sum.right),
+    addend: try u16.of(sum.addend),
+  }
+
+  Found { formula, scores, length }
+}
+
+fn as_sum(instruction: Instruction) -> Sum? {
+  match instruction {
+    :calculate(:add, Operands { to, left, right }) => Sum { to, left, right: one, addend: right }
+    :calculate(:multiply, Operands { to, left, right }) => Sum { to, left, right, addend: zero }
+    :set(to, from) => Sum { to, left: from, right: one, addend: zero }
+    :score(points) => Sum { to: unread, left: points, right: one, addend: zero }
+    else => none
+  }
+}

@@ -1,0 +1,31 @@
+import ./bytecode { Operator }
+import ./commands { Coil }
+
+const counter: Register = 4
+const temporary: Register = 5
+const ten: Register = 6
+
+fn step(operator: Operator, left: Register, right: Register) -> Instruction {
+  :calculate(operator, Operands { to: temporary, left, right })
+}
+
+// Returns how many blocks an action takes, and how many instructions it leaves for detours.
+fn cost(code: [Instruction]) -> (Int, Int) {
+  var program = Program {}
+  _ = program.add_action(code, first_temporary: temporary)
+  (program.blocks.size - 1, program.code.size)
+}
+
+test "a usual action takes one block, and no detour" {
+  count = [step(:add, counter, one), :set(counter, temporary)]
+  score = [step(:multiply, counter, ten), step(:add, ten, temporary), :score(temporary)]
+  expect cost(count + [:send(:hold(Coil(1)))] + score + [:score(ten)]) == (1, 0)
+}
+
+test "what doesn't fit goes on to a detour or to another block" {
+  expect cost([]) == (0, 0)
+  expect cost(List.filled(formulas_in_block + 1, Instruction.score(ten))) == (2, 0)
+  expect cost(List.filled(commands_in_block + 1, Instruction.send(:hold(Coil(1))))) == (2, 0)
+  expect cost([:score(ten), :new_game]) == (1, 1)
+  expect cost([:score(70_000)]) == (1, 1)
+}
