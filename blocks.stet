@@ -3,7 +3,7 @@
 // Actions are short and all different, so a processor that ran them an instruction at a time would
 // keep guessing wrongly what comes next. One wrong guess costs more than a whole block does, even
 // if most of the block is padding. Nearly every real action fits in one.
-import ./bytecode { Instruction, Operands, Register, Span, one, unread, zero }
+import ./bytecode { Instruction, Near, Operands, Register, Span, one, unread, zero }
 import ./commands { Command }
 
 pub const formulas_in_block = 3
@@ -14,7 +14,7 @@ pub type Slot = u8 where it <= commands_in_block
 
 // Works out `left * right + addend`, and both stores it and scores it. One that should only store
 // scores in the last slot, and one that should only score stores to a register that nothing reads.
-pub data Formula { to: u16, left: u16, right: u16, addend: u16 }
+pub data Formula { to: Near, left: Near, right: Near, addend: Near }
 
 const padding = Formula { to: u16(unread), left: u16(zero), right: u16(zero), addend: u16(zero) }
 
@@ -134,10 +134,10 @@ fn leading_formula(code: [Instruction], first_temporary: Register) -> Found? {
   }
 
   formula = Formula {
-    to: try u16.of(sum.to),
-    left: try u16.of(sum.left),
-    right: try u16.of(sum.right),
-    addend: try u16.of(sum.addend),
+    to: try Near.of(sum.to),
+    left: try Near.of(sum.left),
+    right: try Near.of(sum.right),
+    addend: try Near.of(sum.addend),
   }
 
   Found { formula, scores, length }

@@ -69,6 +69,12 @@ Flaw is Shown {
 }
 
 pub type Register = u32
+
+// The quick forms of actions and conditions name only the first registers. A machine always has
+// that many, so those need no bounds checks. The rest are left to the plain instructions.
+pub const near_count = 4096
+pub type Near = u16 where it < near_count
+
 pub data Operands { to: Register, left: Register, right: Register }
 
 pub type Operator =

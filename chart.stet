@@ -1,8 +1,9 @@
 // Compiles rules to flat tables, so that a hit has no searching left to do.
 import ./bits { Mask }
 import ./blocks { Action, Program }
-import ./bytecode { Compiler, Flaw, Instruction, Op, Register, Span }
+import ./bytecode { Compiler, Condition, Flaw, Instruction, Op, Register, Span }
 import ./commands { Event }
+import ./conditions { Outcome, Test }
 import ./rules { Rules, TransitionRule }
 import ./tree { Declared, Memory, Position, Scope, Tree }
 
@@ -41,21 +42,40 @@ pub const window_size = 16
 // Their masks are in `listeners` from `first_mask`. `used` has a bit for each word that has any,
 // and the masks after the last of those belong to other windows. `next` is the event's next window,
 // or 0 if it has no more.
-pub data Window { first_word: u32 = 0, first_mask: u32 = 0, used: u16 = 0, next: u32 = 0 }
+pub data Window {
+  first_word: u32 = 0,
+  first_mask: u32 = 0,
+  used: u16 = 0,
+  next: u32 = 0,
 
-// One state's transitions for one event. `first_inside` is the lowest position in that state.
-pub data Handler { first_inside: u32, transitions: Span }
+  // In an event's first window, whether any of its reactions changes memory or the player.
+  reaction_changes_memory: Bool = false,
+}
 
-// `scope` is a run of positions, and the paths are in `exits` and `steps`. A reaction has none of
-// the three.
-pub data Transition {
-  condition: Span,
-  answer: Register,
+// One state's transitions for one event.
+pub data Handler {
+  // The states in its word that can still take the event if this one does. Those around it can't.
+  unblocked: u64,
+  test: Test,
+
+  // What the first transition and the next one lead to, which is a reaction's action or a move's
+  // index. If the test just defers, the second is the index of the alternative to try.
+  targets: [u32; 2],
+
+  // The first of the event's handlers that's for this state or one inside it.
+  first_inside: u32,
+}
+
+// A transition whose code runs before its test. If that defers, the next alternative is tried.
+pub data Alternative { code: Span, test: Test, target: u32 }
+
+// `scope` is a run of positions, and the paths are in `exits` and `steps`.
+pub data Move {
+  scope: Span,
+  exit_path: Span,
   action: Action,
   changes_memory: Bool,
-  scope: Span = Span {},
-  exit_path: Span = Span {},
-  entry_path: Span = Span {},
+  entry_path: Span,
 }
 
 // A state on an entry path. If it resumes, memory says what to enter inside it.
@@ -78,7 +98,8 @@ pub data Chart {
   listeners: List<u64> = [],
   first_handlers: List<u32> = [],
   handlers: List<Handler> = [],
-  transitions: List<Transition> = [],
+  alternatives: List<Alternative> = [],
+  moves: List<Move> = [],
   exits: List<Mask> = [],
   steps: List<Step> = [],
   program: Program = Program {},
@@ -89,6 +110,11 @@ pub data Chart {
   // The steps that start the machine.
   first_path: Span = Span {},
 }
+
+// A transition that's compiled, apart from its condition.
+type Choice { when: Condition, outcome: Outcome, target: u32 }
+
+fn Choice.is_certain(self) -> Bool { @when.answer == bytecode.one }
 
 // A chart that's being compiled.
 type Draft {
@@ -125,6 +151,7 @@ pub fn compile(rules: Rules) -> Chart {
 
   // The last window is read whole too.
   draft.chart.listeners.grow_by(window_size, 0)
+  draft.chart.first_handlers.grow_by(window_size, 0)
 
   top = tree.top()
   first_path = draft.entry_path(tree.scope(top, top), top)
@@ -177,18 +204,76 @@ fn Draft.add_states(edit self, rules: Rules) {
 // Adds all the transitions of one event, which come in the order of their sources' positions.
 fn Draft.add_event(edit self, transitions: [TransitionRule]) {
   first_handler = @chart.handlers.size
-  var sources = List<Mask>()
+  var sources = List<Mask>(), positions = List<Position>()
   for of_state in transitions.chunks_by(rule => rule.source.index) {
     source = @tree.positions[of_state[0].source.index]
     bits.append_run(edit sources, source, source + 1)
-    compiled = of_state.map(rule => @transition(source, rule))
-    @chart.handlers.push(Handler {
-      first_inside: u32(@tree.nodes[source].first),
-      transitions: append(edit @chart.transitions, compiled),
-    })
+    first_inside = positions.partition_point(other => other < @tree.nodes[source].first)
+    @add_handler(source, of_state, first_handler + first_inside)
+    positions.push(source)
   }
 
-  @add_windows(transitions[0].event, sources, first_handler)
+  event = transitions[0].event
+  @add_windows(event, sources, first_handler)
+  @chart.windows[Int(event)].reaction_changes_memory =
+    transitions.any(rule => rule.target is none and rule.action.any(bytecode.changes_memory))
+}
+
+fn Draft.add_handler(
+  edit self,
+  source: Position,
+  transitions: [TransitionRule],
+  first_inside: Size,
+) {
+  choices = transitions.map(rule => @choice(source, rule))
+  (test, targets) = @quick_test(choices)
+  unblocked = ~@ancestors_in_word(source)
+  @chart.handlers.push(Handler { unblocked, test, targets, first_inside: u32(first_inside) })
+}
+
+// Returns a test that decides as much as it can without running any code, and its targets.
+fn Draft.quick_test(edit self, choices: [Choice]) -> (Test, [u32; 2]) {
+  first = choices[0]
+  (otherwise, settled) = match choices[1..] {
+    [] => (conditions.declines, u32(0))
+    [next, ..] if next.is_certain() => (conditions.defers + next.outcome, next.target)
+    else => (conditions.defers, u32(0))
+  }
+
+  (code, test) = conditions.split(first.when, first.outcome, otherwise)
+  if not code.is_empty() {
+    return (conditions.always(conditions.defers), [0, @add_alternatives(choices)])
+  }
+
+  (
+    test,
+    [
+      first.target,
+      if otherwise == conditions.defers { @add_alternatives(choices[1..]) } else { settled },
+    ],
+  )
+}
+
+fn Draft.add_alternatives(edit self, choices: [Choice]) -> u32 {
+  first = u32(@chart.alternatives.size)
+  for index, choice in choices {
+    otherwise = if index + 1 < choices.size { conditions.defers } else { conditions.declines }
+    (code, test) = conditions.split(choice.when, choice.outcome, otherwise)
+    span = @chart.program.add_code(code)
+    @chart.alternatives.push(Alternative { code: span, test, target: choice.target })
+  }
+
+  first
+}
+
+fn Draft.ancestors_in_word(self, position: Position) -> u64 {
+  var found = u64(0), state = position
+  while @tree.nodes[state].parent is some(parent) and parent / 64 == position / 64 {
+    found |= bits.bit(parent)
+    state = parent
+  }
+
+  found
 }
 
 fn Draft.add_windows(edit self, event: Event, sources: [Mask], first_handler: Size) {
@@ -216,7 +301,7 @@ fn Draft.empty_window(self, first_word: u32) -> Window {
   Window { first_word, first_mask: u32(@chart.listeners.size) }
 }
 
-fn Draft.transition(edit self, source: Position, rule: TransitionRule) -> Transition {
+fn Draft.choice(edit self, source: Position, rule: TransitionRule) -> Choice {
   name = @chart.names[source]
   when = in_part(name, :condition(rule.event), () => @compiler.condition(rule.when))
   action = @action(in_part(name, :action(rule.event), () => @compiler.action(rule.action)))
@@ -232,20 +317,16 @@ fn Draft.transition(edit self, source: Position, rule: TransitionRule) -> Transi
     }
   }
 
-  reaction = Transition {
-    condition: @chart.program.add_code(when.code),
-    answer: when.answer,
-    action,
-    changes_memory: rule.action.any(bytecode.changes_memory),
-  }
-
-  target = goal else return reaction
-  Transition {
-    ..reaction,
+  target = goal else return Choice { when, outcome: conditions.reacts, target: action }
+  move = Move {
     scope: Span { start: u32(scope.first), end: u32(scope.end) },
     exit_path: @exit_path(source, scope),
+    action,
+    changes_memory: rule.action.any(bytecode.changes_memory),
     entry_path: @entry_path(scope, target),
   }
+
+  Choice { when, outcome: conditions.moves, target: append(edit @chart.moves, [move]).start }
 }
 
 fn Draft.action(edit self, code: [Instruction]) -> Action {

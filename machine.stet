@@ -3,9 +3,10 @@ import hint
 import masks
 import ./bits
 import ./blocks { Action, Block, commands_in_block, formulas_in_block }
-import ./bytecode { Instruction, Operator, Span, current_player, register_of }
+import ./bytecode { Instruction, Operator, Span, current_player, near_count, register_of }
 import ./chart { BadRule, Chart, window_size }
 import ./commands { Command, Event, Player }
+import ./conditions { Outcome }
 import ./rules { Rules, State, Variable }
 
 // Why a machine has stopped. The call that meets a fault gives no commands, and leaves no state
@@ -39,12 +40,8 @@ pub type Machine {
   options: Options,
   chart: Chart,
   game: Game,
-  chosen: Chosen = Chosen {},
   pub readonly is_running: Bool = false,
 }
-
-// The transitions that the current event will take, as indexes into the chart's.
-type Chosen { reactions: List<u32> = [], moves: List<u32> = [] }
 
 // All that changes as a machine runs. It's apart from the chart, so that one can be edited while
 // the other is read.
@@ -71,6 +68,9 @@ type Game {
   // room for one from each state that takes the event, each that's left and each that's entered.
   agenda: List<Action>,
   agenda_size: Size = 0,
+
+  // The moves that the current event has chosen. There's room for one from each state.
+  moves: List<u32>,
 }
 
 // Where a player's links and variables wait during other players' turns. The current player's are
@@ -89,8 +89,12 @@ pub fn Machine.new(rules: Rules, options: Options = Options {}) -> Machine fails
   }
 
   places = List.filled(options.players, place)
+  var registers = compiled.registers
+  registers.grow_to(near_count, 0)
+  moves = List.filled(compiled.states.size, u32(0))
   agenda = List.filled(3 * compiled.states.size + 1, blocks.no_action)
-  game = Game { active, registers: compiled.registers, links: compiled.links, places, agenda }
+  game = Game { active, registers, links: compiled.links, places, agenda, moves }
+
   Machine { options, chart: compiled, game }
 }
 
@@ -99,7 +103,7 @@ pub fn Machine.new(rules: Rules, options: Options = Options {}) -> Machine fails
 pub fn Machine.start(edit self) -> edit [Command] fails Fault {
   @is_running = true
   @game.active.fill(0)
-  @game.registers.copy_from(@chart.registers)
+  @game.registers[..@chart.registers.size].copy_from(@chart.registers)
   @game.clear_players(@chart)
   @run_to_completion(none)
   @game.commands[..@game.command_count]
@@ -153,7 +157,7 @@ inline fn Machine.run_to_completion(edit self, hit: Event?) {
   @game.raised.clear()
   {
     if hit is some(event) {
-      @handle(event)
+      @game.handle(@chart, event)
     } else {
       @game.enter(@chart, @chart.first_path)
       @game.run_agenda(@chart)
@@ -162,7 +166,7 @@ inline fn Machine.run_to_completion(edit self, hit: Event?) {
     var handled = 0
     while handled < @game.raised.size {
       if @game.raised.size > @options.max_raised { fail Fault.too_many_raised }
-      @handle(@game.raised[handled])
+      @game.handle(@chart, @game.raised[handled])
       handled += 1
     }
   } catch fault {
@@ -175,70 +179,81 @@ inline fn Machine.run_to_completion(edit self, hit: Event?) {
 
 // All of an event's transitions are chosen before any is taken, so each condition sees things as
 // the event found them, and a state that it enters doesn't get it too.
-fn Machine.handle(edit self, event: Event) {
-  if Int(event) >= @chart.event_count { return }
-  @choose(event)
+inline fn Game.handle(edit self, chart: Chart, event: Event) {
+  if Int(event) >= chart.event_count { return }
 
-  // Reactions go first, so that each runs while its state is still active. An action that changes
-  // memory can't wait on the agenda, since leaving and entering states use that at once.
-  for index in @chosen.reactions {
-    reaction = @chart.transitions[index]
-    @game.line_up(reaction.action)
-    if reaction.changes_memory { @game.run_agenda(@chart) }
-  }
-
-  for index in @chosen.moves {
-    move = @chart.transitions[index]
-    @game.leave(@chart, move.exit_path)
-    @game.line_up(move.action)
-    if move.changes_memory { @game.run_agenda(@chart) }
-    @game.enter(@chart, move.entry_path)
-  }
-
-  @game.run_agenda(@chart)
+  // Reactions go first, so that each runs while its state is still active.
+  move_count = @choose(chart, event)
+  if move_count > 0 { @make_moves(chart, event, move_count) }
+  @run_agenda(chart)
 }
 
-// Offers the event to each active state that listens for it, from the inside out.
-simd fn Machine.choose(edit self, event: Event) {
-  @chosen.reactions.clear()
-  @chosen.moves.clear()
-
-  // Positions only rise here, so the latest taker and the latest move stand for all before them.
-  var last_taker = -1, moved_up_to = u32(0), window = @chart.windows[Int(event)]
+// Offers the event to each active state that listens for it, from the inside out. It lines up the
+// reactions, and returns how many moves it has put in `moves`.
+simd fn Game.choose(edit self, chart: Chart, event: Event) -> Size {
+  // Handlers only rise here, so the latest taker stands for all before it.
+  var last_taker = -1, reaction_count = 0, move_count = 0, window = chart.windows[Int(event)]
   loop {
-    listeners = @chart.listeners[window.first_mask..][..window_size]
-    var lanes = shared_words(@game.active[window.first_word..][..window_size], listeners)
-    lanes &= window.used
-    while lanes != 0 {
-      lane = bits.pop_lowest(edit lanes)
-      word = window.first_word + lane
-      var waiting = @game.active[word] & listeners[lane]
-      while waiting != 0 {
-        offset = bits.pop_lowest(edit waiting)
-        first_handler = @chart.first_handlers[window.first_mask + lane]
-        handler = @chart.handlers[first_handler + bits.rank(listeners[lane], offset)]
-        if last_taker >= handler.first_inside { continue }
-        index = @game.first_enabled(@chart, handler.transitions) else continue
-        last_taker = word * 64 + offset
-
-        // A move is dropped if it would leave a state that an earlier one leaves.
-        scope = @chart.transitions[index].scope
-        if scope.is_empty() {
-          @chosen.reactions.push(index)
-        } else if scope.start >= moved_up_to {
-          @chosen.moves.push(index)
-          moved_up_to = scope.end
-        }
+    (first_word, first_mask) = (Int(window.first_word), Int(window.first_mask))
+    active = @active[first_word..first_word + window_size]
+    listeners = chart.listeners[first_mask..first_mask + window_size]
+    first_handlers = chart.first_handlers[first_mask..first_mask + window_size]
+    var lanes = shared_words(active, listeners) & window.used, waiting = u64(0), lane = 0
+    loop {
+      if waiting == 0 {
+        if lanes == 0 { break }
+        lane = lanes.trailing_zeros()
+        lanes &= lanes - 1
+        waiting = active[lane] & listeners[lane]
       }
+
+      index = first_handlers[lane] + bits.rank(listeners[lane], bits.pop_lowest(edit waiting))
+      handler = chart.handlers[index]
+      if last_taker >= handler.first_inside { continue }
+      var outcome = handler.test.outcome(@registers[..near_count])
+      var target = handler.targets[outcome / conditions.defers]
+      if outcome == conditions.defers {
+        hint.cold_path()
+        (outcome, target) = try_alternatives(chart, target, edit @registers)
+      }
+
+      // The outcome is hard to predict, so none of this branches on it.
+      @agenda[reaction_count] = target
+      reaction_count += outcome & 1
+      @moves[move_count] = target
+      move_count += (outcome >> 1) & 1
+      is_taken = outcome != conditions.declines
+      last_taker = if is_taken { index } else { last_taker }
+      unblocked = waiting & handler.unblocked
+      waiting = if is_taken { unblocked } else { waiting }
     }
 
-    if window.next == 0 { return }
-    window = @chart.windows[window.next]
+    if window.next == 0 { break }
+    window = chart.windows[window.next]
+  }
+
+  @agenda_size = reaction_count
+  move_count
+}
+
+// An action that changes memory can't wait on the agenda, since leaving and entering use that.
+fn Game.make_moves(edit self, chart: Chart, event: Event, count: Size) {
+  if chart.windows[Int(event)].reaction_changes_memory { @run_agenda(chart) }
+  var moved_up_to = u32(0)
+  for index in 0..count {
+    // A move is dropped if it would leave a state that an earlier one leaves.
+    move = chart.moves[@moves[index]]
+    if move.scope.start < moved_up_to { continue }
+    moved_up_to = move.scope.end
+    @leave(chart, move.exit_path)
+    @line_up(move.action)
+    if move.changes_memory { @run_agenda(chart) }
+    @enter(chart, move.entry_path)
   }
 }
 
 // Returns a bit for each word of a window in which two sets have a state in common.
-inline fn shared_words(a: [u64], b: [u64]) -> u64 {
+inline fn shared_words(a: [u64], b: [u64]) -> u16 {
   require a.size == window_size, b.size == window_size
 
   masks.bitmask_x16(lane => a[lane] & b[lane] != 0)
@@ -248,14 +263,21 @@ spec fn Game.is_idle(self) -> Bool {
   every word in @active { word == 0 }
 }
 
-fn Game.first_enabled(edit self, chart: Chart, transitions: Span) -> u32? {
-  for index in transitions.start..transitions.end {
-    transition = chart.transitions[index]
-    if not transition.condition.is_empty() { @run_code(chart, transition.condition) }
-    if @registers[transition.answer] != 0 { return index }
+// Returns the outcome and the target of the first alternative that doesn't defer.
+fn try_alternatives(chart: Chart, first: u32, edit registers: [Int]) -> (Outcome, u32) {
+  hint.no_inline()
+  for alternative in chart.alternatives[first..] {
+    for instruction in chart.program.code[alternative.code.start..alternative.code.end] {
+      :calculate(operator, operands) = instruction else panic("a condition has no effects")
+      registers[operands.to] =
+        calculated(registers[operands.left], operator, registers[operands.right])
+    }
+
+    outcome = alternative.test.outcome(registers[..near_count])
+    if outcome != conditions.defers { return (outcome, alternative.target) }
   }
 
-  none
+  panic("a handler's last alternative doesn't defer")
 }
 
 fn Game.leave(edit self, chart: Chart, path: Span) {
@@ -339,11 +361,12 @@ inline fn Game.run_block(edit self, chart: Chart, block: Block) {
   out[..commands_in_block].copy_from(
     chart.program.templates[template..template + commands_in_block]
   )
+  edit near = @registers[..near_count]
   for k in 0..formulas_in_block {
     formula = block.formulas[k]
-    product = fitted(@registers[formula.left].checked_mul(@registers[formula.right]))
-    answer = fitted(product.checked_add(@registers[formula.addend]))
-    @registers[formula.to] = answer
+    product = fitted(near[formula.left].checked_mul(near[formula.right]))
+    answer = fitted(product.checked_add(near[formula.addend]))
+    near[formula.to] = answer
     out[block.slots[k]] = :score(@player, answer)
   }
 

@@ -84,7 +84,7 @@ fn Table.add_transition(edit self, edit rng: Rng) {
     action.push(:forget(@plan.states[forgotten].handle))
   }
 
-  when = if rng.chance(0.4) { @random_number(edit rng) } else { [] }
+  when = if rng.chance(0.4) { @random_condition(edit rng, depth: 2) } else { [] }
   if rng.chance(0.4) and @plan.leaves_every_mode(source, target) {
     action.append(match rng.below(40) {
       0 => @random_number(edit rng) + [:set_player]
@@ -133,6 +133,19 @@ fn Table.random_action(self, edit rng: Rng, marker: Op) -> List<Op> {
 
   if @style.raises and rng.chance(0.04) { ops.push(:raise(Event(rng.below(event_count)))) }
   ops
+}
+
+// Most real conditions are comparisons and logic, which have a quick form of their own.
+fn Table.random_condition(self, edit rng: Rng, depth: Int) -> List<Op> {
+  if depth == 0 { return @random_number(edit rng) }
+  match rng.below(4) {
+    0 => @random_number(edit rng)
+    1 => @random_condition(edit rng, depth - rng.below(2)) + [:is_zero]
+    else => {
+      op = pick(edit rng, [Op.equal, :less, :at_least, :both, :either])
+      @random_condition(edit rng, depth - 1) + @random_condition(edit rng, depth - 1) + [op]
+    }
+  }
 }
 
 // Returns bytecode that pushes one number. Division mostly has a constant divisor, so that faults

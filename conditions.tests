@@ -1,0 +1,40 @@
+import ./bytecode { one }
+
+const temporary: Register = 6
+
+fn step(operator: Operator, to: Register, left: Register, right: Register) -> Instruction {
+  :calculate(operator, Operands { to, left, right })
+}
+
+test "two comparisons need no code, and give the right outcome in every order" {
+  // This is `not (a < b or a == 1)`, where a and b are in registers 4 and 5.
+  (code, test) = split(
+    Condition {
+      code: [
+        step(:less, temporary, 4, 5),
+        step(:equal, temporary + 1, 4, one),
+        step(:either, temporary, temporary, temporary + 1),
+        step(:equal, temporary, temporary, zero),
+      ],
+      answer: temporary,
+    },
+    moves,
+    declines,
+  )
+
+  var registers = List.filled(near_count, 0)
+  (a, b) = (each(Int.min_value(), 0, 1, 2, Int.max_value()), each(Int.min_value(), 1, 2))
+  (registers[one], registers[4], registers[5]) = (1, a, b)
+  expect code.is_empty()
+  expect test.outcome(registers) == if a < b or a == 1 { declines } else { moves }
+}
+
+test "arithmetic stays as code, since it can fault" {
+  remainder = step(:remainder, temporary, 4, 5)
+  condition = Condition {
+    code: [remainder, step(:equal, temporary, temporary, zero)],
+    answer: temporary,
+  }
+
+  expect split(condition, reacts, declines).0 == [remainder]
+}
