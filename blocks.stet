@@ -24,6 +24,9 @@ pub data Block {
   formulas: [Formula; formulas_in_block] = [padding; formulas_in_block],
   slots: [Slot; formulas_in_block] = [commands_in_block; formulas_in_block],
   command_count: Slot = 0,
+
+  // Whether it has no formula and no detour, as with most entry and exit actions.
+  only_sends: Bool = true,
   first_template: u32 = 0,
   detour: u32 = 0,
 }
@@ -94,6 +97,7 @@ fn Program.add_block(edit self, code: [Instruction], first_temporary: Register) 
     @detours.push(Detour { code: @add_code(code[first..used]), continues: used < code.size })
   }
 
+  block.only_sends = formula_count == 0 and block.detour == 0
   @blocks.push(block)
   used
 }

@@ -46,7 +46,7 @@ pub type Op =
   | new_game
 
 pub fn changes_player(op: Op) -> Bool { op is :set_player | :new_game }
-pub fn changes_memory(op: Op) -> Bool { op is :forget(_) or changes_player(op) }
+fn changes_memory(op: Op) -> Bool { op is :forget(_) or changes_player(op) }
 
 // What's wrong with some bytecode. `mode_stays_active` has the mode's name.
 pub type Flaw =
@@ -127,8 +127,8 @@ pub type Compiler {
   tree: Tree,
   constants: Map<Int, Register> = Map.of_pairs([(0, zero), (1, one)]),
 
-  // Each state that bytecode asks about has a register, which is 1 while it's active. So code never
-  // reads the set of active states, and needn't run in step with the changes to it.
+  // Each state that bytecode asks about has a register, which is 1 while it's active. So a block
+  // or a test reads that as it would a variable.
   flags: Map<Size, Register>,
 
   // The register for a result at each depth of the stack.

@@ -42,15 +42,7 @@ pub const window_size = 16
 // Their masks are in `listeners` from `first_mask`. `used` has a bit for each word that has any,
 // and the masks after the last of those belong to other windows. `next` is the event's next window,
 // or 0 if it has no more.
-pub data Window {
-  first_word: u32 = 0,
-  first_mask: u32 = 0,
-  used: u16 = 0,
-  next: u32 = 0,
-
-  // In an event's first window, whether any of its reactions changes memory or the player.
-  reaction_changes_memory: Bool = false,
-}
+pub data Window { first_word: u32 = 0, first_mask: u32 = 0, used: u16 = 0, next: u32 = 0 }
 
 // One state's transitions for one event.
 pub data Handler {
@@ -70,13 +62,7 @@ pub data Handler {
 pub data Alternative { code: Span, test: Test, target: u32 }
 
 // `scope` is a run of positions, and the paths are in `exits` and `steps`.
-pub data Move {
-  scope: Span,
-  exit_path: Span,
-  action: Action,
-  changes_memory: Bool,
-  entry_path: Span,
-}
+pub data Move { scope: Span, exit_path: Span, action: Action, entry_path: Span }
 
 // A state on an entry path. If it resumes, memory says what to enter inside it.
 pub data Step { state: u32, entry: Action, resumes: Bool }
@@ -124,6 +110,9 @@ type Draft {
 
   // Moves with the same scope and target share an entry path.
   entry_paths: Map<(Scope, Position), Span> = Map(),
+
+  // Many states do just the same, such as lighting one lamp, so they share an action.
+  state_actions: Map<List<Instruction>, Action> = Map(),
 }
 
 pub fn compile(rules: Rules) -> Chart {
@@ -185,8 +174,9 @@ fn Draft.add_states(edit self, rules: Rules) {
   for position, index in @tree.positions.sorted_indexes((a, b) => a < b) {
     node = @tree.nodes[position]
     state = rules.states[index]
-    entry = @action(in_part(state.name, :entry, () => @compiler.entry_action(index, state.entry)))
-    exit = @action(in_part(state.name, :exit, () => @compiler.exit_action(index, state.exit)))
+    entry =
+      @state_action(in_part(state.name, :entry, () => @compiler.entry_action(index, state.entry)))
+    exit = @state_action(in_part(state.name, :exit, () => @compiler.exit_action(index, state.exit)))
     @chart.names.push(state.name)
     link = if node.parent is some(parent) and @tree.nodes[parent].kind is :exclusive {
       parent
@@ -213,10 +203,7 @@ fn Draft.add_event(edit self, transitions: [TransitionRule]) {
     positions.push(source)
   }
 
-  event = transitions[0].event
-  @add_windows(event, sources, first_handler)
-  @chart.windows[Int(event)].reaction_changes_memory =
-    transitions.any(rule => rule.target is none and rule.action.any(bytecode.changes_memory))
+  @add_windows(transitions[0].event, sources, first_handler)
 }
 
 fn Draft.add_handler(
@@ -322,7 +309,6 @@ fn Draft.choice(edit self, source: Position, rule: TransitionRule) -> Choice {
     scope: Span { start: u32(scope.first), end: u32(scope.end) },
     exit_path: @exit_path(source, scope),
     action,
-    changes_memory: rule.action.any(bytecode.changes_memory),
     entry_path: @entry_path(scope, target),
   }
 
@@ -331,6 +317,13 @@ fn Draft.choice(edit self, source: Position, rule: TransitionRule) -> Choice {
 
 fn Draft.action(edit self, code: [Instruction]) -> Action {
   @chart.program.add_action(code, @compiler.first_temporary)
+}
+
+fn Draft.state_action(edit self, code: List<Instruction>) -> Action {
+  if @state_actions.get(code) is some(known) { return known }
+  action = @action(code)
+  @state_actions[code] = action
+  action
 }
 
 fn Draft.exit_path(edit self, source: Position, scope: Scope) -> Span {

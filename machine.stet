@@ -64,12 +64,9 @@ type Game {
   // How many of `commands` are real. The rest are room for a block to write in.
   command_count: Size = 0,
 
-  // The actions that the current event has lined up, so that one loop can run them all. There's
-  // room for one from each state that takes the event, each that's left and each that's entered.
-  agenda: List<Action>,
-  agenda_size: Size = 0,
-
-  // The moves that the current event has chosen. There's room for one from each state.
+  // The actions of the reactions that the current event has chosen, and the indexes of its moves.
+  // Each list has room for one from every state.
+  reactions: List<Action>,
   moves: List<u32>,
 }
 
@@ -92,8 +89,7 @@ pub fn Machine.new(rules: Rules, options: Options = Options {}) -> Machine fails
   var registers = compiled.registers
   registers.grow_to(near_count, 0)
   moves = List.filled(compiled.states.size, u32(0))
-  agenda = List.filled(3 * compiled.states.size + 1, blocks.no_action)
-  game = Game { active, registers, links: compiled.links, places, agenda, moves }
+  game = Game { active, registers, links: compiled.links, places, reactions: moves, moves }
 
   Machine { options, chart: compiled, game }
 }
@@ -153,15 +149,9 @@ inline fn Machine.run_to_completion(edit self, hit: Event?) {
 
   if not @is_running { fail Fault.not_running }
   @game.command_count = 0
-  @game.agenda_size = 0
   @game.raised.clear()
   {
-    if hit is some(event) {
-      @game.handle(@chart, event)
-    } else {
-      @game.enter(@chart, @chart.first_path)
-      @game.run_agenda(@chart)
-    }
+    if hit is some(event) { @game.handle(@chart, event) } else { @game.begin(@chart) }
 
     var handled = 0
     while handled < @game.raised.size {
@@ -183,14 +173,14 @@ inline fn Game.handle(edit self, chart: Chart, event: Event) {
   if Int(event) >= chart.event_count { return }
 
   // Reactions go first, so that each runs while its state is still active.
-  move_count = @choose(chart, event)
-  if move_count > 0 { @make_moves(chart, event, move_count) }
-  @run_agenda(chart)
+  (reaction_count, move_count) = @choose(chart, event)
+  @react(chart, reaction_count)
+  if move_count > 0 { @make_moves(chart, move_count) }
 }
 
-// Offers the event to each active state that listens for it, from the inside out. It lines up the
-// reactions, and returns how many moves it has put in `moves`.
-simd fn Game.choose(edit self, chart: Chart, event: Event) -> Size {
+// Offers the event to each active state that listens for it, from the inside out. Returns how many
+// reactions and moves it has chosen.
+simd fn Game.choose(edit self, chart: Chart, event: Event) -> (Size, Size) {
   // Handlers only rise here, so the latest taker stands for all before it.
   var last_taker = -1, reaction_count = 0, move_count = 0, window = chart.windows[Int(event)]
   loop {
@@ -218,7 +208,8 @@ simd fn Game.choose(edit self, chart: Chart, event: Event) -> Size {
       }
 
       // The outcome is hard to predict, so none of this branches on it.
-      @agenda[reaction_count] = target
+      chart.program.blocks.prefetch(target)
+      @reactions[reaction_count] = target
       reaction_count += outcome & 1
       @moves[move_count] = target
       move_count += (outcome >> 1) & 1
@@ -232,13 +223,10 @@ simd fn Game.choose(edit self, chart: Chart, event: Event) -> Size {
     window = chart.windows[window.next]
   }
 
-  @agenda_size = reaction_count
-  move_count
+  (reaction_count, move_count)
 }
 
-// An action that changes memory can't wait on the agenda, since leaving and entering use that.
-fn Game.make_moves(edit self, chart: Chart, event: Event, count: Size) {
-  if chart.windows[Int(event)].reaction_changes_memory { @run_agenda(chart) }
+simd fn Game.make_moves(edit self, chart: Chart, count: Size) {
   var moved_up_to = u32(0)
   for index in 0..count {
     // A move is dropped if it would leave a state that an earlier one leaves.
@@ -246,8 +234,7 @@ fn Game.make_moves(edit self, chart: Chart, event: Event, count: Size) {
     if move.scope.start < moved_up_to { continue }
     moved_up_to = move.scope.end
     @leave(chart, move.exit_path)
-    @line_up(move.action)
-    if move.changes_memory { @run_agenda(chart) }
+    @run(chart, move.action)
     @enter(chart, move.entry_path)
   }
 }
@@ -280,29 +267,31 @@ fn try_alternatives(chart: Chart, first: u32, edit registers: [Int]) -> (Outcome
   panic("a handler's last alternative doesn't defer")
 }
 
-fn Game.leave(edit self, chart: Chart, path: Span) {
+fn Game.begin(edit self, chart: Chart) { @enter(chart, chart.first_path) }
+
+inline fn Game.leave(edit self, chart: Chart, path: Span) {
   for mask in chart.exits[path.start..path.end] {
     var leaving = @active[mask.word] & mask.bits
     while leaving != 0 {
       state = Int(mask.word) * 64 + bits.pop_lowest(edit leaving)
       row = chart.states[state]
-      @line_up(row.exit)
+      @run_state_action(chart, row.exit)
       @links[row.link] = u32(state)
       bits.remove(edit @active, state)
     }
   }
 }
 
-fn Game.enter(edit self, chart: Chart, path: Span) {
+inline fn Game.enter(edit self, chart: Chart, path: Span) {
   for step in chart.steps[path.start..path.end] {
     bits.add(edit @active, step.state)
-    @line_up(step.entry)
+    @run_state_action(chart, step.entry)
     if step.resumes { @resume(chart, step.state) }
   }
 }
 
 // Enters the contents of a mode that has just been entered, by following links until they lead out.
-fn Game.resume(edit self, chart: Chart, mode: u32) {
+inline fn Game.resume(edit self, chart: Chart, mode: u32) {
   // This is the outermost state so far that remembers everything. What's entered later is inside it
   // exactly if its position is lower.
   var recalling = -1, state = mode
@@ -317,27 +306,31 @@ fn Game.resume(edit self, chart: Chart, mode: u32) {
 
     if state > mode { return }
     bits.add(edit @active, state)
-    @line_up(chart.states[state].entry)
+    @run_state_action(chart, chart.states[state].entry)
   }
 }
 
-inline fn Game.line_up(edit self, action: Action) {
-  @agenda[@agenda_size] = action
-  @agenda_size += Int(action != blocks.no_action)
+simd fn Game.react(edit self, chart: Chart, count: Size) {
+  for index in 0..count { @run(chart, @reactions[index]) }
 }
 
-simd fn Game.run_agenda(edit self, chart: Chart) {
-  for index in 0..@agenda_size {
-    action = @agenda[index]
-    block = chart.program.blocks[action]
-    @run_block(chart, block)
-    if block.detour != 0 {
-      hint.cold_path()
-      @finish_action(chart, action)
-    }
-  }
+inline fn Game.run_state_action(edit self, chart: Chart, action: Action) {
+  block = chart.program.blocks[action]
+  if block.only_sends { _ = @copy_commands(chart, block) } else { @run_apart(chart, action) }
+}
 
-  @agenda_size = 0
+fn Game.run_apart(edit self, chart: Chart, action: Action) {
+  hint.no_inline()
+  @run(chart, action)
+}
+
+inline fn Game.run(edit self, chart: Chart, action: Action) {
+  block = chart.program.blocks[action]
+  @run_block(chart, block)
+  if block.detour != 0 {
+    hint.cold_path()
+    @finish_action(chart, action)
+  }
 }
 
 // Runs the rest of an action whose first block has run.
@@ -354,13 +347,8 @@ fn Game.finish_action(edit self, chart: Chart, action: Action) {
 }
 
 inline fn Game.run_block(edit self, chart: Chart, block: Block) {
-  first = @command_count
-  @make_room()
+  first = @copy_commands(chart, block)
   edit out = @commands[first..first + commands_in_block + 1]
-  template = Int(block.first_template)
-  out[..commands_in_block].copy_from(
-    chart.program.templates[template..template + commands_in_block]
-  )
   edit near = @registers[..near_count]
   for k in 0..formulas_in_block {
     formula = block.formulas[k]
@@ -369,15 +357,32 @@ inline fn Game.run_block(edit self, chart: Chart, block: Block) {
     near[formula.to] = answer
     out[block.slots[k]] = :score(@player, answer)
   }
+}
 
+// Sends a block's commands, and returns where they start.
+inline fn Game.copy_commands(edit self, chart: Chart, block: Block) -> Size {
+  first = @command_count
+  @make_room()
+  template = Int(block.first_template)
+  @commands[first..first + commands_in_block].copy_from(
+    chart.program.templates[template..template + commands_in_block]
+  )
   @command_count = first + block.command_count
+  first
 }
 
 inline fn Game.make_room(edit self) {
   if @commands.size <= @command_count + commands_in_block {
     hint.cold_path()
-    @commands.grow_to(@command_count + commands_in_block + 1, blocks.blank)
+    grow(edit @commands, @command_count + commands_in_block + 1)
   }
+}
+
+fn grow(edit commands: List<Command>, size: Size) {
+  claim commands.size >= size
+
+  hint.no_inline()
+  commands.grow_to(size, blocks.blank)
 }
 
 fn Game.send(edit self, command: Command) {
