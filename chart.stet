@@ -46,8 +46,8 @@ pub data Window { first_word: u32 = 0, first_mask: u32 = 0, used: u16 = 0, next:
 
 // One state's transitions for one event.
 pub data Handler {
-  // The states in its word that can still take the event if this one does. Those around it can't.
-  unblocked: u64,
+  // The states in its word that are around it, and so don't get an event that it takes.
+  around: u64,
   test: Test,
 
   // What the first transition and the next one lead to, which is a reaction's action or a move's
@@ -214,8 +214,8 @@ fn Draft.add_handler(
 ) {
   choices = transitions.map(rule => @choice(source, rule))
   (test, targets) = @quick_test(choices)
-  unblocked = ~@ancestors_in_word(source)
-  @chart.handlers.push(Handler { unblocked, test, targets, first_inside: u32(first_inside) })
+  around = @ancestors_in_word(source)
+  @chart.handlers.push(Handler { around, test, targets, first_inside: u32(first_inside) })
 }
 
 // Returns a test that decides as much as it can without running any code, and its targets.

@@ -4,7 +4,7 @@ import masks
 import ./bits
 import ./blocks { Action, Block, commands_in_block, formulas_in_block }
 import ./bytecode { Instruction, Operator, Span, current_player, near_count, register_of }
-import ./chart { BadRule, Chart, window_size }
+import ./chart { BadRule, Chart, Window, window_size }
 import ./commands { Command, Event, Player }
 import ./conditions { Outcome }
 import ./rules { Rules, State, Variable }
@@ -64,10 +64,7 @@ type Game {
   // How many of `commands` are real. The rest are room for a block to write in.
   command_count: Size = 0,
 
-  // The actions of the reactions that the current event has chosen, and the indexes of its moves.
-  // Each list has room for one from every state.
-  reactions: List<Action>,
-  moves: List<u32>,
+  chosen: Chosen,
 }
 
 // Where a player's links and variables wait during other players' turns. The current player's are
@@ -89,7 +86,13 @@ pub fn Machine.new(rules: Rules, options: Options = Options {}) -> Machine fails
   var registers = compiled.registers
   registers.grow_to(near_count, 0)
   moves = List.filled(compiled.states.size, u32(0))
-  game = Game { active, registers, links: compiled.links, places, reactions: moves, moves }
+  game = Game {
+    active,
+    registers,
+    links: compiled.links,
+    places,
+    chosen: Chosen { reactions: moves, moves },
+  }
 
   Machine { options, chart: compiled, game }
 }
@@ -169,68 +172,89 @@ inline fn Machine.run_to_completion(edit self, hit: Event?) {
 
 // All of an event's transitions are chosen before any is taken, so each condition sees things as
 // the event found them, and a state that it enters doesn't get it too.
-inline fn Game.handle(edit self, chart: Chart, event: Event) {
+simd fn Game.handle(edit self, chart: Chart, event: Event) {
   if Int(event) >= chart.event_count { return }
+  @chosen.clear()
+  window = chart.windows[Int(event)]
+  @chosen.offer(chart, window, @active, edit @registers)
+  if window.next != 0 { @offer_further(chart, window.next) }
 
   // Reactions go first, so that each runs while its state is still active.
-  (reaction_count, move_count) = @choose(chart, event)
-  @react(chart, reaction_count)
-  if move_count > 0 { @make_moves(chart, move_count) }
+  for index in 0..@chosen.reaction_count { @run(chart, @chosen.reactions[index]) }
+  if @chosen.move_count > 0 { @make_moves(chart, @chosen.move_count) }
 }
 
-// Offers the event to each active state that listens for it, from the inside out. Returns how many
-// reactions and moves it has chosen.
-simd fn Game.choose(edit self, chart: Chart, event: Event) -> (Size, Size) {
-  // Handlers only rise here, so the latest taker stands for all before it.
-  var last_taker = -1, reaction_count = 0, move_count = 0, window = chart.windows[Int(event)]
-  loop {
-    (first_word, first_mask) = (Int(window.first_word), Int(window.first_mask))
-    active = @active[first_word..first_word + window_size]
-    listeners = chart.listeners[first_mask..first_mask + window_size]
-    first_handlers = chart.first_handlers[first_mask..first_mask + window_size]
-    var lanes = shared_words(active, listeners) & window.used, waiting = u64(0), lane = 0
-    loop {
-      if waiting == 0 {
-        if lanes == 0 { break }
-        lane = lanes.trailing_zeros()
-        lanes &= lanes - 1
-        waiting = active[lane] & listeners[lane]
-      }
+simd fn Game.offer_further(edit self, chart: Chart, first: u32) {
+  hint.no_inline()
+  var index = first
+  while index != 0 {
+    @chosen.offer(chart, chart.windows[index], @active, edit @registers)
+    index = chart.windows[index].next
+  }
+}
 
+data Chosen {
+  // The actions of the reactions, and the indexes of the moves. Each has room for one from every
+  // state.
+  reactions: List<Action>,
+  moves: List<u32>,
+  reaction_count: Size = 0,
+  move_count: Size = 0,
+  last_taker: Int = -1,
+}
+
+fn Chosen.clear(edit self) { (@reaction_count, @move_count, @last_taker) = (0, 0, -1) }
+
+inline fn Chosen.offer(
+  edit self,
+  chart: Chart,
+  window: Window,
+  states: [u64],
+  edit registers: [Int],
+) {
+  require registers.size >= near_count
+
+  (first_word, first_mask) = (Int(window.first_word), Int(window.first_mask))
+  active = states[first_word..first_word + window_size]
+  listeners = chart.listeners[first_mask..first_mask + window_size]
+  first_handlers = chart.first_handlers[first_mask..first_mask + window_size]
+  var lanes = shared_words(active, listeners) & window.used
+  while lanes != 0 {
+    lane = lanes.trailing_zeros()
+    lanes &= lanes - 1
+    var waiting = active[lane] & listeners[lane]
+    loop {
       index = first_handlers[lane] + bits.rank(listeners[lane], bits.pop_lowest(edit waiting))
       handler = chart.handlers[index]
-      if last_taker >= handler.first_inside { continue }
-      var outcome = handler.test.outcome(@registers[..near_count])
-      var target = handler.targets[outcome / conditions.defers]
-      if outcome == conditions.defers {
-        hint.cold_path()
-        (outcome, target) = try_alternatives(chart, target, edit @registers)
+      if @last_taker < handler.first_inside {
+        var outcome = handler.test.outcome(registers[..near_count])
+        var target = handler.targets[outcome / conditions.defers]
+        if outcome == conditions.defers {
+          hint.cold_path()
+          (outcome, target) = try_alternatives(chart, target, edit registers)
+        }
+
+        // The outcome is hard to predict, so none of this branches on it.
+        @reactions[@reaction_count] = target
+        @reaction_count += outcome & 1
+        @moves[@move_count] = target
+        @move_count += (outcome >> 1) & 1
+        is_taken = outcome != conditions.declines
+        @last_taker = if is_taken { index } else { @last_taker }
+        waiting &= ~(handler.around * u64(is_taken))
       }
 
-      // The outcome is hard to predict, so none of this branches on it.
-      chart.program.blocks.prefetch(target)
-      @reactions[reaction_count] = target
-      reaction_count += outcome & 1
-      @moves[move_count] = target
-      move_count += (outcome >> 1) & 1
-      is_taken = outcome != conditions.declines
-      last_taker = if is_taken { index } else { last_taker }
-      unblocked = waiting & handler.unblocked
-      waiting = if is_taken { unblocked } else { waiting }
+      if waiting == 0 { break }
     }
-
-    if window.next == 0 { break }
-    window = chart.windows[window.next]
   }
-
-  (reaction_count, move_count)
 }
 
 simd fn Game.make_moves(edit self, chart: Chart, count: Size) {
+  hint.no_inline()
   var moved_up_to = u32(0)
   for index in 0..count {
     // A move is dropped if it would leave a state that an earlier one leaves.
-    move = chart.moves[@moves[index]]
+    move = chart.moves[@chosen.moves[index]]
     if move.scope.start < moved_up_to { continue }
     moved_up_to = move.scope.end
     @leave(chart, move.exit_path)
@@ -308,10 +332,6 @@ inline fn Game.resume(edit self, chart: Chart, mode: u32) {
     bits.add(edit @active, state)
     @run_state_action(chart, chart.states[state].entry)
   }
-}
-
-simd fn Game.react(edit self, chart: Chart, count: Size) {
-  for index in 0..count { @run(chart, @reactions[index]) }
 }
 
 inline fn Game.run_state_action(edit self, chart: Chart, action: Action) {
