@@ -23,6 +23,9 @@ const padding = Formula { to: u16(unread), left: u16(zero), right: u16(zero), ad
 pub data Block {
   formulas: [Formula; formulas_in_block] = [padding; formulas_in_block],
   slots: [Slot; formulas_in_block] = [commands_in_block; formulas_in_block],
+
+  // Rules often count round and round, so a formula's answer is its remainder by this, unless 0.
+  moduli: [u8; formulas_in_block] = [0; formulas_in_block],
   command_count: Slot = 0,
 
   // Whether it has no formula and no detour, as with most entry and exit actions.
@@ -78,6 +81,7 @@ fn Program.add_block(edit self, code: [Instruction], first_temporary: Register) 
     if formula_count == formulas_in_block { break }
     found = leading_formula(code[used..], first_temporary) else break
     block.formulas[formula_count] = found.formula
+    block.moduli[formula_count] = found.modulus
     if found.scores {
       block.slots[formula_count] = u8(commands.size)
       commands.push(blank)
@@ -107,10 +111,12 @@ fn needs_detour(code: [Instruction], first_temporary: Register) -> Bool {
 }
 
 // A formula that does the work of `length` instructions.
-data Found { formula: Formula, scores: Bool, length: Size }
+data Found { formula: Formula, modulus: u8, scores: Bool, length: Size }
 
 // A formula whose registers may be too large for a block.
-data Sum { to: Register, left: Register, right: Register, addend: Register }
+data Sum { to: Register, left: Register, right: Register, addend: Register, modulus: u8 = 0 }
+
+fn Sum.is_product(self) -> Bool { @addend == zero and @modulus == 0 }
 
 // Finds the formula that does the most of some code's first instructions. A result in a temporary
 // register is read just once, so it needn't be stored if the next instruction is the one to read
@@ -119,15 +125,20 @@ fn leading_formula(code: [Instruction], first_temporary: Register) -> Found? {
   var sum = try as_sum(code[0]), scores = code[0] is :score(_), length = 1
   while sum.to >= first_temporary and code.get(length) is some(next) {
     match next {
-      :calculate(:add, more) if sum.addend == zero and more.left == sum.to => sum = Sum {
+      :calculate(:add, more) if sum.is_product() and more.left == sum.to => sum = Sum {
         ..sum,
         to: more.to,
         addend: more.right,
       }
-      :calculate(:add, more) if sum.addend == zero and more.right == sum.to => sum = Sum {
+      :calculate(:add, more) if sum.is_product() and more.right == sum.to => sum = Sum {
         ..sum,
         to: more.to,
         addend: more.left,
+      }
+      :wrap(to, from, modulus) if from == sum.to and sum.modulus == 0 => sum = Sum {
+        ..sum,
+        to,
+        modulus,
       }
       :set(to, from) if from == sum.to => sum.to = to
       :score(points) if points == sum.to => (sum.to, scores) = (unread, true)
@@ -144,7 +155,7 @@ fn leading_formula(code: [Instruction], first_temporary: Register) -> Found? {
     addend: try Near.of(sum.addend),
   }
 
-  Found { formula, scores, length }
+  Found { formula, modulus: sum.modulus, scores, length }
 }
 
 fn as_sum(instruction: Instruction) -> Sum? {
@@ -152,6 +163,7 @@ fn as_sum(instruction: Instruction) -> Sum? {
     :calculate(:add, Operands { to, left, right }) => Sum { to, left, right: one, addend: right }
     :calculate(:multiply, Operands { to, left, right }) => Sum { to, left, right, addend: zero }
     :set(to, from) => Sum { to, left: from, right: one, addend: zero }
+    :wrap(to, from, modulus) => Sum { to, left: from, right: one, addend: zero, modulus }
     :score(points) => Sum { to: unread, left: points, right: one, addend: zero }
     else => none
   }

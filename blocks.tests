@@ -17,7 +17,7 @@ fn cost(code: [Instruction]) -> (Int, Int) {
 }
 
 test "a usual action takes one block, and no detour" {
-  count = [step(:add, counter, one), :set(counter, temporary)]
+  count = [step(:add, counter, one), :wrap(temporary, temporary, 8), :set(counter, temporary)]
   score = [step(:multiply, counter, ten), step(:add, ten, temporary), :score(temporary)]
   expect cost(count + [:send(:hold(Coil(1)))] + score + [:score(ten)]) == (1, 0)
 }

@@ -89,8 +89,12 @@ pub type Operator =
   | both
   | either
 
+pub type Modulus = u8 where it > 0
+
 pub type Instruction =
   | calculate(Operator, Operands)
+  // Takes the remainder of the second register by a small constant, which can't fault.
+  | wrap(Register, Register, Modulus)
   | send(Command)
   | score(Register)
   | raise(Event)
@@ -184,7 +188,7 @@ fn Compiler.compile(edit self, ops: [Op], allows_effects: Bool) -> List<Instruct
   var code = List<Instruction>()
   for op in ops {
     instruction = @translate(op) else continue
-    if instruction is not :calculate(_, _) {
+    if instruction is not (:calculate(_, _) | :wrap(_, _, _)) {
       if not allows_effects { fail Flaw.effect_in_condition }
 
       // A number that waited on the stack could be a variable that the effect changes.
@@ -208,7 +212,7 @@ fn Compiler.translate(edit self, op: Op) -> Instruction? {
     :subtract => @subtraction()
     :multiply => :calculate(:multiply, @operands())
     :divide => :calculate(:divide, @operands())
-    :remainder => :calculate(:remainder, @operands())
+    :remainder => @remainder()
     :equal => :calculate(:equal, @operands())
     :less => :calculate(:less, @operands())
     :at_least => :calculate(:at_least, @operands())
@@ -243,12 +247,25 @@ fn Compiler.push(edit self, register: Register) -> Instruction? {
 // Taking away a constant becomes adding its opposite, which is quicker to run.
 fn Compiler.subtraction(edit self) -> Instruction {
   operands = @operands()
-  number = @registers[operands.right]
-  if @constants.get(number) == operands.right and number != Int.min_value() {
+  if @constant_in(operands.right) is some(number) and number != Int.min_value() {
     :calculate(:add, Operands { ..operands, right: @constant(-number) })
   } else {
     :calculate(:subtract, operands)
   }
+}
+
+fn Compiler.remainder(edit self) -> Instruction {
+  operands = @operands()
+  if @constant_in(operands.right) is some(number) and Modulus.of(number) is some(modulus) {
+    :wrap(operands.to, operands.left, modulus)
+  } else {
+    :calculate(:remainder, operands)
+  }
+}
+
+fn Compiler.constant_in(self, register: Register) -> Int? {
+  number = @registers[register]
+  if @constants.get(number) == register { number } else { none }
 }
 
 fn Compiler.pop(edit self) -> Register { @stack.pop() else fail Flaw.missing_value }

@@ -279,9 +279,12 @@ fn try_alternatives(chart: Chart, first: u32, edit registers: [Int]) -> (Outcome
   hint.no_inline()
   for alternative in chart.alternatives[first..] {
     for instruction in chart.program.code[alternative.code.start..alternative.code.end] {
-      :calculate(operator, operands) = instruction else panic("a condition has no effects")
-      registers[operands.to] =
-        calculated(registers[operands.left], operator, registers[operands.right])
+      match instruction {
+        :wrap(to, from, modulus) => registers[to] = registers[from] % modulus
+        :calculate(operator, operands) => registers[operands.to] =
+          calculated(registers[operands.left], operator, registers[operands.right])
+        else => panic("a condition has no effects")
+      }
     }
 
     outcome = alternative.test.outcome(registers[..near_count])
@@ -373,7 +376,12 @@ inline fn Game.run_block(edit self, chart: Chart, block: Block) {
   for k in 0..formulas_in_block {
     formula = block.formulas[k]
     product = fitted(near[formula.left].checked_mul(near[formula.right]))
-    answer = fitted(product.checked_add(near[formula.addend]))
+    var answer = fitted(product.checked_add(near[formula.addend]))
+    if block.moduli[k] != 0 {
+      hint.cold_path()
+      answer %= block.moduli[k]
+    }
+
     near[formula.to] = answer
     out[block.slots[k]] = :score(@player, answer)
   }
@@ -417,6 +425,7 @@ fn Game.run_code(edit self, chart: Chart, code: Span) {
     match instruction {
       :calculate(operator, operands) => @registers[operands.to] =
         calculated(@registers[operands.left], operator, @registers[operands.right])
+      :wrap(to, from, modulus) => @registers[to] = @registers[from] % modulus
       :send(command) => @send(command)
       :score(points) => @send(:score(@player, @registers[points]))
       :raise(event) => @raised.push(event)

@@ -19,26 +19,35 @@ fn calculated(ops: [Op]) -> Int {
 fn applied(left: Int, op: Op, right: Int) -> Int { calculated([:push(left), :push(right), op]) }
 
 test applied {
-  7, :add, 2             => 9
-  7, :subtract, 9        => -2
-  7, :multiply, -2       => -14
-  -7, :divide, 2         => -3
-  -7, :remainder, 2      => -1
-  lowest, :remainder, -1 => 0
-  7, :equal, 7           => 1
-  7, :less, 7            => 0
-  6, :less, 7            => 1
-  7, :at_least, 7        => 1
-  6, :at_least, 7        => 0
-  2, :both, 4            => 1
-  2, :both, 0            => 0
-  0, :either, -4         => 1
-  0, :either, 0          => 0
+  7, :add, 2              => 9
+  7, :subtract, 9         => -2
+  7, :multiply, -2        => -14
+  -7, :divide, 2          => -3
+  -7, :remainder, 2       => -1
+  lowest, :remainder, -1  => 0
+  lowest, :remainder, 255 => -128
+  511, :remainder, 256    => 255
+  -1, :subtract, lowest   => highest
+  7, :equal, 7            => 1
+  7, :less, 7             => 0
+  6, :less, 7             => 1
+  7, :at_least, 7         => 1
+  6, :at_least, 7         => 0
+  2, :both, 4             => 1
+  2, :both, 0             => 0
+  0, :either, -4          => 1
+  0, :either, 0           => 0
 }
 
 test "results wait on the stack without spoiling one another" {
   expect calculated([:push(1), :push(2), :add, :push(3), :push(4), :add, :multiply]) == 21
   expect calculated([:push(0), :is_zero, :push(5), :is_zero, :subtract]) == 1
+}
+
+test "a sum before a remainder is wrapped, and one after it isn't" {
+  expect calculated([:push(7), :push(2), :add, :push(4), :remainder]) == 1
+  expect calculated([:push(7), :push(4), :remainder, :push(2), :add]) == 5
+  expect calculated([:push(9), :push(5), :remainder, :push(3), :remainder]) == 1
 }
 
 test "arithmetic that has no answer is a fault" {
