@@ -49,27 +49,37 @@ pub data Program {
   detours: List<Detour> = [Detour {}],
   code: List<Instruction> = [],
 
-  // This always ends in enough blanks that a block's worth can be read from anywhere before them.
-  templates: List<Command> = List.filled(commands_in_block, blank),
+  // This has a block's worth of blanks at each end, since a block reads past its own commands.
+  templates: List<Command> = List.filled(2 * commands_in_block, blank),
 }
+
+pub type Packer {
+  pub program: Program = Program {},
+  first_temporary: Register,
+
+  // Where each run of commands is among the templates, so that blocks can share it.
+  template_starts: Map<List<Command>, Size> = Map(),
+}
+
+pub fn Packer.new(first_temporary: Register) -> Packer { Packer { first_temporary } }
 
 // Adds code that will be run an instruction at a time.
-pub fn Program.add_code(edit self, code: [Instruction]) -> Span {
-  start = u32(@code.size)
-  @code.extend(code)
-  Span { start, end: u32(@code.size) }
+pub fn Packer.add_code(edit self, code: [Instruction]) -> Span {
+  start = u32(@program.code.size)
+  @program.code.extend(code)
+  Span { start, end: u32(@program.code.size) }
 }
 
-pub fn Program.add_action(edit self, code: [Instruction], first_temporary: Register) -> Action {
+pub fn Packer.add_action(edit self, code: [Instruction]) -> Action {
   if code.is_empty() { return no_action }
-  action = u32(@blocks.size)
+  action = u32(@program.blocks.size)
   var rest = code
-  while not rest.is_empty() { rest = rest[@add_block(rest, first_temporary)..] }
+  while not rest.is_empty() { rest = rest[@add_block(rest)..] }
   action
 }
 
 // Adds a block for as much of some code as will fit, and returns how many instructions that is.
-fn Program.add_block(edit self, code: [Instruction], first_temporary: Register) -> Size {
+fn Packer.add_block(edit self, code: [Instruction]) -> Size {
   var block = Block {}, commands = List<Command>(), formula_count = 0, used = 0
   while used < code.size and commands.size < commands_in_block {
     if code[used] is :send(command) {
@@ -79,7 +89,7 @@ fn Program.add_block(edit self, code: [Instruction], first_temporary: Register) 
     }
 
     if formula_count == formulas_in_block { break }
-    found = leading_formula(code[used..], first_temporary) else break
+    found = leading_formula(code[used..], @first_temporary) else break
     block.formulas[formula_count] = found.formula
     block.moduli[formula_count] = found.modulus
     if found.scores {
@@ -92,18 +102,33 @@ fn Program.add_block(edit self, code: [Instruction], first_temporary: Register) 
   }
 
   block.command_count = u8(commands.size)
-  block.first_template = u32(@templates.size - commands_in_block)
-  @templates.replace_range(block.first_template, block.first_template, commands)
+  block.first_template = @add_template(commands)
   if used < code.size {
     first = used
-    while used < code.size and needs_detour(code[used..], first_temporary) { used += 1 }
-    block.detour = u32(@detours.size)
-    @detours.push(Detour { code: @add_code(code[first..used]), continues: used < code.size })
+    while used < code.size and needs_detour(code[used..], @first_temporary) { used += 1 }
+    block.detour = u32(@program.detours.size)
+    @program.detours.push(Detour {
+      code: @add_code(code[first..used]),
+      continues: used < code.size,
+    })
   }
 
   block.only_sends = formula_count == 0 and block.detour == 0
-  @blocks.push(block)
+  @program.blocks.push(block)
   used
+}
+
+// Returns where a block's commands can be copied from. Scores are filled in afterward, so any
+// command will do in their place, and those at either end take up no room.
+fn Packer.add_template(edit self, commands: [Command]) -> u32 {
+  first = commands.find_where(command => command != blank) else return 0
+  last = commands.find_last_where(command => command != blank) else return 0
+  wanted = commands[first..last + 1]
+  if @template_starts.get(wanted) is some(known) { return u32(known - first) }
+  start = @program.templates.size - commands_in_block
+  @template_starts[copy wanted] = start
+  @program.templates.replace_range(start, start, copy wanted)
+  u32(start - first)
 }
 
 fn needs_detour(code: [Instruction], first_temporary: Register) -> Bool {

@@ -11,9 +11,9 @@ fn step(operator: Operator, left: Register, right: Register) -> Instruction {
 
 // Returns how many blocks an action takes, and how many instructions it leaves for detours.
 fn cost(code: [Instruction]) -> (Int, Int) {
-  var program = Program {}
-  _ = program.add_action(code, first_temporary: temporary)
-  (program.blocks.size - 1, program.code.size)
+  var packer = Packer(first_temporary: temporary)
+  _ = packer.add_action(code)
+  (packer.program.blocks.size - 1, packer.program.code.size)
 }
 
 test "a usual action takes one block, and no detour" {
@@ -28,4 +28,14 @@ test "what doesn't fit goes on to a detour or to another block" {
   expect cost(List.filled(commands_in_block + 1, Instruction.send(:hold(Coil(1))))) == (2, 0)
   expect cost([:score(ten), :new_game]) == (1, 1)
   expect cost([:score(70_000)]) == (1, 1)
+}
+
+test "blocks share their commands, and scores at either end take no room" {
+  var packer = Packer(first_temporary: temporary)
+  before = packer.program.templates.size
+  hold: Instruction = :send(:hold(Coil(1)))
+  _ = packer.add_action([:score(ten), hold])
+  _ = packer.add_action([hold, :score(ten), :score(one)])
+  _ = packer.add_action([:score(ten)])
+  expect packer.program.templates.size == before + 1
 }

@@ -1,6 +1,6 @@
 // Compiles rules to flat tables, so that a hit has no searching left to do.
 import ./bits { Mask }
-import ./blocks { Action, Program }
+import ./blocks { Action, Packer, Program }
 import ./bytecode { Compiler, Condition, Flaw, Instruction, Op, Register, Span }
 import ./commands { Event }
 import ./conditions { Outcome, Test }
@@ -107,6 +107,7 @@ type Draft {
   tree: Tree,
   chart: Chart,
   compiler: Compiler,
+  packer: Packer,
 
   // Moves with the same scope and target share an entry path.
   entry_paths: Map<(Scope, Position), Span> = Map(),
@@ -129,7 +130,7 @@ pub fn compile(rules: Rules) -> Chart {
     player_variables: rules.player_variables.map(bytecode.register_of),
   }
 
-  var draft = Draft { tree, compiler, chart: empty }
+  var draft = Draft { tree, compiler, packer: Packer(compiler.first_temporary), chart: empty }
   draft.add_states(rules)
 
   // The sort is stable, so one state's transitions for an event stay in the order they were added.
@@ -144,7 +145,12 @@ pub fn compile(rules: Rules) -> Chart {
 
   top = tree.top()
   first_path = draft.entry_path(tree.scope(top, top), top)
-  Chart { ..take draft.chart, registers: draft.compiler.registers, first_path }
+  Chart {
+    ..take draft.chart,
+    program: take draft.packer.program,
+    registers: draft.compiler.registers,
+    first_path,
+  }
 }
 
 // Returns the index of each state that an `active` op names.
@@ -246,7 +252,7 @@ fn Draft.add_alternatives(edit self, choices: [Choice]) -> u32 {
   for index, choice in choices {
     otherwise = if index + 1 < choices.size { conditions.defers } else { conditions.declines }
     (code, test) = conditions.split(choice.when, choice.outcome, otherwise)
-    span = @chart.program.add_code(code)
+    span = @packer.add_code(code)
     @chart.alternatives.push(Alternative { code: span, test, target: choice.target })
   }
 
@@ -291,7 +297,8 @@ fn Draft.empty_window(self, first_word: u32) -> Window {
 fn Draft.choice(edit self, source: Position, rule: TransitionRule) -> Choice {
   name = @chart.names[source]
   when = in_part(name, :condition(rule.event), () => @compiler.condition(rule.when))
-  action = @action(in_part(name, :action(rule.event), () => @compiler.action(rule.action)))
+  action =
+    @packer.add_action(in_part(name, :action(rule.event), () => @compiler.action(rule.action)))
   goal = rule.target.map(state => @tree.positions[state.index])
   scope = goal.map(target => @tree.scope(source, target)) else Scope { first: 0, end: 0 }
 
@@ -315,13 +322,9 @@ fn Draft.choice(edit self, source: Position, rule: TransitionRule) -> Choice {
   Choice { when, outcome: conditions.moves, target: append(edit @chart.moves, [move]).start }
 }
 
-fn Draft.action(edit self, code: [Instruction]) -> Action {
-  @chart.program.add_action(code, @compiler.first_temporary)
-}
-
 fn Draft.state_action(edit self, code: List<Instruction>) -> Action {
   if @state_actions.get(code) is some(known) { return known }
-  action = @action(code)
+  action = @packer.add_action(code)
   @state_actions[code] = action
   action
 }
