@@ -8,6 +8,7 @@ pub module
 import ./bytecode
 import ./chart
 import ./commands
+import ./faults
 import ./machine
 import ./rules
 import ./tree
@@ -21,7 +22,7 @@ pub type Op = bytecode.Op
 pub type Machine = machine.Machine
 pub type Options = machine.Options
 pub type PlayerCount = machine.PlayerCount
-pub type Fault = machine.Fault
+pub type Fault = faults.Fault
 pub type BadRule = chart.BadRule
 pub type Part = chart.Part
 pub type Flaw = bytecode.Flaw

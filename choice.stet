@@ -1,0 +1,120 @@
+// Chooses the transitions that an event takes.
+import hint
+import masks
+import ./bits
+import ./blocks { Action }
+import ./bytecode { near_count }
+import ./chart { Chart, Window, window_size }
+import ./commands { Event }
+import ./conditions { Outcome }
+import ./faults { calculated }
+
+pub type Choice {
+  // The reactions' actions, and the moves' indexes. Each list has room for one from every state.
+  pub readonly reactions: List<Action>,
+  pub readonly moves: List<u32>,
+  pub readonly reaction_count: Size = 0,
+  pub readonly move_count: Size = 0,
+
+  // The latest handler to take the event. They're tried in order, so it stands for all before it.
+  last_taker: Int = -1,
+}
+
+pub fn Choice.new(state_count: Size) -> Choice {
+  Choice { reactions: List.filled(state_count, 0), moves: List.filled(state_count, 0) }
+}
+
+// Offers an event to each active state that listens for it, from the inside out.
+pub inline fn Choice.make(
+  edit self,
+  chart: Chart,
+  event: Event,
+  active: [u64],
+  edit registers: [Int],
+) {
+  (@reaction_count, @move_count, @last_taker) = (0, 0, -1)
+  window = chart.windows[Int(event)]
+  @offer(chart, window, active, edit registers)
+  if window.next != 0 { @offer_further(chart, window.next, active, edit registers) }
+}
+
+// Only very large rules come here, so it's kept out of the usual hit's code.
+simd fn Choice.offer_further(
+  edit self,
+  chart: Chart,
+  first: u32,
+  active: [u64],
+  edit registers: [Int],
+) {
+  hint.no_inline()
+  var index = first
+  while index != 0 {
+    @offer(chart, chart.windows[index], active, edit registers)
+    index = chart.windows[index].next
+  }
+}
+
+inline fn Choice.offer(
+  edit self,
+  chart: Chart,
+  window: Window,
+  active: [u64],
+  edit registers: [Int],
+) {
+  require registers.size >= near_count
+
+  (first_word, first_mask) = (Int(window.first_word), Int(window.first_mask))
+  words = active[first_word..first_word + window_size]
+  listeners = chart.listeners[first_mask..first_mask + window_size]
+  first_handlers = chart.first_handlers[first_mask..first_mask + window_size]
+  var lanes = masks.bitmask_x16(lane => words[lane] & listeners[lane] != 0) & window.used
+  while lanes != 0 {
+    lane = lanes.trailing_zeros()
+    lanes &= lanes - 1
+    var waiting = words[lane] & listeners[lane]
+    loop {
+      index = first_handlers[lane] + bits.rank(listeners[lane], bits.pop_lowest(edit waiting))
+      handler = chart.handlers[index]
+      if @last_taker < handler.first_inside {
+        var outcome = handler.test.outcome(registers[..near_count])
+        var target = handler.targets[outcome / conditions.defers]
+        if outcome == conditions.defers {
+          hint.cold_path()
+          (outcome, target) = try_alternatives(chart, target, edit registers)
+        }
+
+        // The outcome is hard to predict, so none of this branches on it. Dropping the states
+        // around a taker from `waiting` changes no answer, but it usually ends this loop.
+        @reactions[@reaction_count] = target
+        @reaction_count += outcome & conditions.reacts
+        @moves[@move_count] = target
+        @move_count += (outcome & conditions.moves) / conditions.moves
+        is_taken = outcome != conditions.declines
+        @last_taker = if is_taken { index } else { @last_taker }
+        waiting &= ~(handler.around * u64(is_taken))
+      }
+
+      if waiting == 0 { break }
+    }
+  }
+}
+
+// Returns the outcome and the target of the first alternative that doesn't defer.
+fn try_alternatives(chart: Chart, first: u32, edit registers: [Int]) -> (Outcome, u32) {
+  hint.no_inline()
+  for alternative in chart.alternatives[first..] {
+    for instruction in chart.program.code[alternative.code.start..alternative.code.end] {
+      match instruction {
+        :wrap(to, from, modulus) => registers[to] = registers[from] % modulus
+        :calculate(operator, operands) => registers[operands.to] =
+          calculated(registers[operands.left], operator, registers[operands.right])
+        else => panic("a condition has no effects")
+      }
+    }
+
+    outcome = alternative.test.outcome(registers[..near_count])
+    if outcome != conditions.defers { return (outcome, alternative.target) }
+  }
+
+  panic("a handler's last alternative doesn't defer")
+}

@@ -1,0 +1,55 @@
+// What can stop a machine, and the arithmetic that can.
+import ./bytecode { Operator }
+
+// Why a machine has stopped. The call that meets a fault gives no commands, and leaves no state
+// active. Each later hit fails with `not_running`, as one before `start` does.
+pub type Fault = not_running | overflow | division_by_zero | too_many_raised | no_such_player(Int)
+
+Fault is Shown {
+  fn text(self) -> Text {
+    match self {
+      :not_running => "the machine isn't running"
+      :overflow => "a number in the rules doesn't fit in 64 bits"
+      :division_by_zero => "the rules divided by zero"
+      :too_many_raised => "the rules raised more than max_raised events for one hit"
+      :no_such_player(number) => "the rules chose player {number}, who has no place at this table"
+    }
+  }
+}
+
+pub inline fn calculated(a: Int, operator: Operator, b: Int) -> Int {
+  match operator {
+    :add => fitted(a.checked_add(b))
+    :subtract => fitted(a.checked_sub(b))
+    :multiply => fitted(a.checked_mul(b))
+    :divide => quotient(a, b)
+    :remainder => remainder(a, b)
+    :equal => Int(a == b)
+    :less => Int(a < b)
+    :at_least => Int(a >= b)
+    :both => Int(a != 0 and b != 0)
+    :either => Int(a != 0 or b != 0)
+  }
+}
+
+pub fn fitted(number: Int?) -> Int { number else fail Fault.overflow }
+
+fn quotient(a: Int, b: Int) -> Int {
+  claim never panics
+  claim fails == (b == 0 or a / b > Int.max_value())
+  claim if succeeds { result == a / b }
+
+  if b == 0 { fail Fault.division_by_zero }
+  fitted(a.checked_div(b))
+}
+
+fn remainder(a: Int, b: Int) -> Int {
+  claim never panics
+  claim fails == (b == 0)
+  claim if succeeds { result == a % b }
+
+  if b == 0 { fail Fault.division_by_zero }
+
+  // The processor would trap on the lowest Int over -1, though that remainder is 0 like any other.
+  if b == -1 { 0 } else { a % b }
+}

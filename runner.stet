@@ -1,0 +1,195 @@
+// Runs actions, and holds all that they can change.
+import hint
+import ./blocks { Action, Block, commands_in_block, formulas_in_block }
+import ./bytecode { Register, Span, current_player, near_count }
+import ./chart { Chart }
+import ./commands { Command, Event, Player }
+import ./faults { Fault, calculated, fitted }
+
+pub type Runner {
+  pub registers: List<Int>,
+
+  // The current player's memory. It's the chart's links, but with each exclusive state's pointing
+  // at the child that was last left.
+  pub links: List<u32>,
+  pub readonly player: Player = 0,
+  places: List<Place>,
+
+  // The events that the latest call raised, and what it asked of the table. The lists are reused,
+  // so they soon stop allocating.
+  pub readonly raised: List<Event> = [],
+  commands: List<Command> = [],
+
+  // How many of `commands` are real. The rest are room for a block to write in.
+  command_count: Size = 0,
+}
+
+// Where a player's links and variables wait during other players' turns. The current player's are
+// swapped out of theirs, so that a hit reads them with no offset.
+type Place { links: List<u32>, variables: List<Int> }
+
+pub fn Runner.new(chart: Chart, players: Size) -> Runner {
+  place = Place {
+    links: chart.links,
+    variables: chart.player_variables.map(register => chart.registers[register]),
+  }
+
+  var registers = chart.registers
+  registers.grow_to(near_count, 0)
+  Runner { registers, links: chart.links, places: List.filled(players, place) }
+}
+
+// Sets every variable and every player's memory back to how they began.
+pub fn Runner.reset(edit self, chart: Chart) {
+  @registers[..chart.registers.size].copy_from(chart.registers)
+  @clear_players(chart)
+}
+
+pub fn Runner.clear_output(edit self) {
+  @command_count = 0
+  @raised.clear()
+}
+
+pub fn Runner.sent(self) -> edit [Command] { @commands[..@command_count] }
+
+// Returns a variable's register as a player would see it.
+pub fn Runner.value_for(self, chart: Chart, player: Player, register: Register) -> Int {
+  if player != @player and chart.player_variables.find(register) is some(index) {
+    return @places[player].variables[index]
+  }
+
+  @registers[register]
+}
+
+// Runs an action that most likely just sends commands.
+pub inline fn Runner.run_state_action(edit self, chart: Chart, action: Action) {
+  block = chart.program.blocks[action]
+  if block.only_sends { _ = @copy_commands(chart, block) } else { @run_apart(chart, action) }
+}
+
+// This keeps the formulas out of the loops that leave and enter states.
+fn Runner.run_apart(edit self, chart: Chart, action: Action) {
+  hint.no_inline()
+  @run(chart, action)
+}
+
+pub inline fn Runner.run(edit self, chart: Chart, action: Action) {
+  block = chart.program.blocks[action]
+  @run_block(chart, block)
+  if block.detour != 0 {
+    hint.cold_path()
+    @finish_action(chart, action)
+  }
+}
+
+// Runs the rest of an action whose first block has run.
+fn Runner.finish_action(edit self, chart: Chart, action: Action) {
+  hint.no_inline()
+  var index = action
+  loop {
+    detour = chart.program.detours[chart.program.blocks[index].detour]
+    @run_code(chart, detour.code)
+    if not detour.continues { return }
+    index += 1
+    @run_block(chart, chart.program.blocks[index])
+  }
+}
+
+inline fn Runner.run_block(edit self, chart: Chart, block: Block) {
+  first = @copy_commands(chart, block)
+  edit out = @commands[first..first + commands_in_block + 1]
+  edit near = @registers[..near_count]
+  for k in 0..formulas_in_block {
+    formula = block.formulas[k]
+    product = fitted(near[formula.left].checked_mul(near[formula.right]))
+    var answer = fitted(product.checked_add(near[formula.addend]))
+    if block.moduli[k] != 0 {
+      hint.cold_path()
+      answer %= block.moduli[k]
+    }
+
+    near[formula.to] = answer
+    out[block.slots[k]] = :score(@player, answer)
+  }
+}
+
+// Sends a block's commands, and returns where they start.
+inline fn Runner.copy_commands(edit self, chart: Chart, block: Block) -> Size {
+  first = @command_count
+  @make_room()
+  template = Int(block.first_template)
+  @commands[first..first + commands_in_block].copy_from(
+    chart.program.templates[template..template + commands_in_block]
+  )
+  @command_count = first + block.command_count
+  first
+}
+
+// Makes sure that a block can write to all its slots.
+inline fn Runner.make_room(edit self) {
+  if @commands.size <= @command_count + commands_in_block {
+    hint.cold_path()
+    grow(edit @commands, @command_count + commands_in_block + 1)
+  }
+}
+
+fn grow(edit commands: List<Command>, size: Size) {
+  claim commands.size >= size
+
+  hint.no_inline()
+  commands.grow_to(size, blocks.blank)
+}
+
+fn Runner.send(edit self, command: Command) {
+  @make_room()
+  @commands[@command_count] = command
+  @command_count += 1
+}
+
+fn Runner.run_code(edit self, chart: Chart, code: Span) {
+  hint.no_inline()
+  for instruction in chart.program.code[code.start..code.end] {
+    match instruction {
+      :calculate(operator, operands) => @registers[operands.to] =
+        calculated(@registers[operands.left], operator, @registers[operands.right])
+      :wrap(to, from, modulus) => @registers[to] = @registers[from] % modulus
+      :send(command) => @send(command)
+      :score(points) => @send(:score(@player, @registers[points]))
+      :raise(event) => @raised.push(event)
+      :set(to, from) => @registers[to] = @registers[from]
+      :forget(states) =>
+        @links[states.start..states.end].copy_from(chart.links[states.start..states.end])
+      :set_player(number) => @set_player(chart, @registers[number])
+      :new_game => @clear_players(chart)
+    }
+  }
+}
+
+fn Runner.set_player(edit self, chart: Chart, number: Int) {
+  if not 0 <= number < @places.size { fail Fault.no_such_player(number) }
+  @swap_with_place(chart)
+  @player = u8(number)
+  @registers[current_player] = number
+  @swap_with_place(chart)
+}
+
+fn Runner.swap_with_place(edit self, chart: Chart) {
+  edit place = @places[@player]
+  swap(edit @links, edit place.links)
+  for index, register in chart.player_variables {
+    swap(edit @registers[register], edit place.variables[index])
+  }
+}
+
+fn Runner.clear_players(edit self, chart: Chart) {
+  @player = 0
+  @registers[current_player] = 0
+  @links.copy_from(chart.links)
+  for register in chart.player_variables { @registers[register] = chart.registers[register] }
+  for edit place in @places {
+    place.links.copy_from(chart.links)
+    for index, register in chart.player_variables {
+      place.variables[index] = chart.registers[register]
+    }
+  }
+}
