@@ -27,9 +27,6 @@ pub data Block {
   // Rules often count round and round, so a formula's answer is its remainder by this, unless 0.
   moduli: [u8; formulas_in_block] = [0; formulas_in_block],
   command_count: Slot = 0,
-
-  // Whether it has no formula and no detour, as with most entry and exit actions.
-  only_sends: Bool = true,
   first_template: u32 = 0,
   detour: u32 = 0,
 }
@@ -40,12 +37,16 @@ pub data Detour { code: Span = Span {}, continues: Bool = false }
 // The index of an action's first block, or 0 if it does nothing.
 pub type Action = u32
 
+// An entry or exit action. Most just switch one lamp, so a first command is sent without a block.
+pub data StateAction { command: Command = blank, sends: Bool = false, rest: Action }
+
 pub const no_action: Action = 0
 pub const blank = Command.score(0, 0)
 
 // All of a chart's actions.
 pub data Program {
   blocks: List<Block> = [Block {}],
+  state_actions: List<StateAction> = [],
   detours: List<Detour> = [Detour {}],
   code: List<Instruction> = [],
 
@@ -59,6 +60,9 @@ pub type Packer {
 
   // Where each run of commands is among the templates, so that blocks can share it.
   template_starts: Map<List<Command>, Size> = Map(),
+
+  // Many states do just the same, so they share an action too.
+  state_actions: Map<List<Instruction>, u32> = Map(),
 }
 
 pub fn Packer.new(first_temporary: Register) -> Packer { Packer { first_temporary } }
@@ -76,6 +80,20 @@ pub fn Packer.add_action(edit self, code: [Instruction]) -> Action {
   var rest = code
   while not rest.is_empty() { rest = rest[@add_block(rest)..] }
   action
+}
+
+// Returns the index of an entry or exit action.
+pub fn Packer.add_state_action(edit self, code: [Instruction]) -> u32 {
+  if @state_actions.get(code) is some(known) { return known }
+  action = match code {
+    [:send(command), ..] => StateAction { command, sends: true, rest: @add_action(code[1..]) }
+    else => StateAction { rest: @add_action(code) }
+  }
+
+  index = u32(@program.state_actions.size)
+  @program.state_actions.push(action)
+  @state_actions[copy code] = index
+  index
 }
 
 // Adds a block for as much of some code as will fit, and returns how many instructions that is.
@@ -113,7 +131,6 @@ fn Packer.add_block(edit self, code: [Instruction]) -> Size {
     })
   }
 
-  block.only_sends = formula_count == 0 and block.detour == 0
   @program.blocks.push(block)
   used
 }

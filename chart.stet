@@ -1,7 +1,7 @@
 // Compiles rules to flat tables, so that a hit has no searching left to do.
 import ./bits { Mask }
 import ./blocks { Action, Packer, Program }
-import ./bytecode { Compiler, Condition, Flaw, Instruction, Op, Register, Span }
+import ./bytecode { Compiler, Condition, Flaw, Op, Register, Span }
 import ./commands { Event }
 import ./conditions { Outcome, Test }
 import ./rules { Rules, TransitionRule }
@@ -26,8 +26,9 @@ BadRule is Shown {
 
 // What a machine needs to enter or leave a state.
 pub data StateRow {
-  entry: Action,
-  exit: Action,
+  // These are indexes into the program's state actions.
+  entry: u32,
+  exit: u32,
   remembers: Memory,
 
   // The link that's pointed at this state when it's left. That's its parent's, unless the parent
@@ -65,7 +66,7 @@ pub data Alternative { code: Span, test: Test, target: u32 }
 pub data Move { scope: Span, exit_path: Span, action: Action, entry_path: Span }
 
 // A state on an entry path. If it resumes, memory says what to enter inside it.
-pub data Step { state: u32, entry: Action, resumes: Bool }
+pub data Step { state: u32, entry: u32, resumes: Bool }
 
 pub data Chart {
   // This is indexed by a State, and the next three by a position.
@@ -111,9 +112,6 @@ type Draft {
 
   // Moves with the same scope and target share an entry path.
   entry_paths: Map<(Scope, Position), Span> = Map(),
-
-  // Many states do just the same, such as lighting one lamp, so they share an action.
-  state_actions: Map<List<Instruction>, Action> = Map(),
 }
 
 pub fn compile(rules: Rules) -> Chart {
@@ -180,9 +178,12 @@ fn Draft.add_states(edit self, rules: Rules) {
   for position, index in @tree.positions.sorted_indexes((a, b) => a < b) {
     node = @tree.nodes[position]
     state = rules.states[index]
-    entry =
-      @state_action(in_part(state.name, :entry, () => @compiler.entry_action(index, state.entry)))
-    exit = @state_action(in_part(state.name, :exit, () => @compiler.exit_action(index, state.exit)))
+    entry = @packer.add_state_action(
+      in_part(state.name, :entry, () => @compiler.entry_action(index, state.entry))
+    )
+    exit = @packer.add_state_action(
+      in_part(state.name, :exit, () => @compiler.exit_action(index, state.exit))
+    )
     @chart.names.push(state.name)
     link = if node.parent is some(parent) and @tree.nodes[parent].kind is :exclusive {
       parent
@@ -320,13 +321,6 @@ fn Draft.choice(edit self, source: Position, rule: TransitionRule) -> Choice {
   }
 
   Choice { when, outcome: conditions.moves, target: append(edit @chart.moves, [move]).start }
-}
-
-fn Draft.state_action(edit self, code: List<Instruction>) -> Action {
-  if @state_actions.get(code) is some(known) { return known }
-  action = @packer.add_action(code)
-  @state_actions[code] = action
-  action
 }
 
 fn Draft.exit_path(edit self, source: Position, scope: Scope) -> Span {

@@ -61,10 +61,12 @@ pub fn Runner.value_for(self, chart: Chart, player: Player, register: Register) 
   @registers[register]
 }
 
-// Runs an action that most likely just sends commands.
-pub inline fn Runner.run_state_action(edit self, chart: Chart, action: Action) {
-  block = chart.program.blocks[action]
-  if block.only_sends { _ = @copy_commands(chart, block) } else { @run_apart(chart, action) }
+pub inline fn Runner.run_state_action(edit self, chart: Chart, index: u32) {
+  action = chart.program.state_actions[index]
+  @make_room()
+  @commands[@command_count] = action.command
+  @command_count += Int(action.sends)
+  if action.rest != blocks.no_action { @run_apart(chart, action.rest) }
 }
 
 // This keeps the formulas out of the loops that leave and enter states.
@@ -96,8 +98,13 @@ fn Runner.finish_action(edit self, chart: Chart, action: Action) {
 }
 
 inline fn Runner.run_block(edit self, chart: Chart, block: Block) {
-  first = @copy_commands(chart, block)
+  @make_room()
+  (first, template) = (@command_count, Int(block.first_template))
+  @command_count += block.command_count
   edit out = @commands[first..first + commands_in_block + 1]
+  out[..commands_in_block].copy_from(
+    chart.program.templates[template..template + commands_in_block]
+  )
   edit near = @registers[..near_count]
   for k in 0..formulas_in_block {
     formula = block.formulas[k]
@@ -111,18 +118,6 @@ inline fn Runner.run_block(edit self, chart: Chart, block: Block) {
     near[formula.to] = answer
     out[block.slots[k]] = :score(@player, answer)
   }
-}
-
-// Sends a block's commands, and returns where they start.
-inline fn Runner.copy_commands(edit self, chart: Chart, block: Block) -> Size {
-  first = @command_count
-  @make_room()
-  template = Int(block.first_template)
-  @commands[first..first + commands_in_block].copy_from(
-    chart.program.templates[template..template + commands_in_block]
-  )
-  @command_count = first + block.command_count
-  first
 }
 
 // Makes sure that a block can write to all its slots.
