@@ -1,10 +1,10 @@
 // Compiles rules to flat tables, so that a hit has no searching left to do.
 import ./bits { Mask }
 import ./blocks { Action, Packer, Program }
-import ./bytecode { Compiler, Condition, Flaw, Op, Register, Span }
+import ./bytecode { Compiler, Condition, Flaw, Instruction, Op, Register, Span }
 import ./commands { Event }
 import ./conditions { Outcome, Test }
-import ./rules { Rules, TransitionRule }
+import ./rules { Rules, StateRule, TransitionRule }
 import ./tree { Declared, Memory, Position, Scope, Tree }
 
 // Why some rules can't be compiled: the name of a state, the part of it that's wrong, and how.
@@ -62,8 +62,16 @@ pub data Handler {
 // A transition whose code runs before its test. If that defers, the next alternative is tried.
 pub data Alternative { code: Span, test: Test, target: u32 }
 
-// `scope` is a run of positions, and the paths are in `exits` and `steps`.
-pub data Move { scope: Span, exit_path: Span, action: Action, entry_path: Span }
+// `scope` is a run of positions.
+pub data Move { scope: Span, action: Action, route: Route }
+
+// A hop goes from a state with no children to states that are always the same, so its paths are
+// worked out in full. It flips their bits, and their actions are part of its own. Any other move
+// has an exit path in `exits`, and an entry path in `steps`.
+pub type Route = hop(Mask) | paths(Span, Span)
+
+// A hop has its own copy of its states' actions, so it's only made if they have this few ops.
+const most_ops_copied = 24
 
 // A state on an entry path. If it resumes, memory says what to enter inside it.
 pub data Step { state: u32, entry: u32, resumes: Bool }
@@ -105,7 +113,11 @@ fn Choice.is_certain(self) -> Bool { @when.answer == bytecode.one }
 
 // A chart that's being compiled.
 type Draft {
+  rules: read Rules,
   tree: Tree,
+
+  // Each position's index among the rules' states.
+  indexes: List<Size>,
   chart: Chart,
   compiler: Compiler,
   packer: Packer,
@@ -128,8 +140,17 @@ pub fn compile(rules: Rules) -> Chart {
     player_variables: rules.player_variables.map(bytecode.register_of),
   }
 
-  var draft = Draft { tree, compiler, packer: Packer(compiler.first_temporary), chart: empty }
-  draft.add_states(rules)
+  indexes = tree.positions.sorted_indexes((a, b) => a < b).map(index => Size(index))
+  var draft = Draft {
+    rules,
+    tree,
+    indexes,
+    compiler,
+    packer: Packer(compiler.first_temporary),
+    chart: empty,
+  }
+
+  draft.add_states()
 
   // The sort is stable, so one state's transitions for an event stay in the order they were added.
   sorted = rules.transitions.sorted_by(rule => (rule.event, tree.positions[rule.source.index]))
@@ -173,17 +194,13 @@ fn add_watched(edit watched: Set<Size>, ops: [Op]) {
   }
 }
 
-fn Draft.add_states(edit self, rules: Rules) {
+fn Draft.add_states(edit self) {
   spare_link = @tree.nodes.size
-  for position, index in @tree.positions.sorted_indexes((a, b) => a < b) {
+  for position in 0..@tree.nodes.size {
     node = @tree.nodes[position]
-    state = rules.states[index]
-    entry = @packer.add_state_action(
-      in_part(state.name, :entry, () => @compiler.entry_action(index, state.entry))
-    )
-    exit = @packer.add_state_action(
-      in_part(state.name, :exit, () => @compiler.exit_action(index, state.exit))
-    )
+    state = @rules.states[@indexes[position]]
+    entry = @packer.add_state_action(@entry_code(position))
+    exit = @packer.add_state_action(@exit_code(position))
     @chart.names.push(state.name)
     link = if node.parent is some(parent) and @tree.nodes[parent].kind is :exclusive {
       parent
@@ -298,8 +315,7 @@ fn Draft.empty_window(self, first_word: u32) -> Window {
 fn Draft.choice(edit self, source: Position, rule: TransitionRule) -> Choice {
   name = @chart.names[source]
   when = in_part(name, :condition(rule.event), () => @compiler.condition(rule.when))
-  action =
-    @packer.add_action(in_part(name, :action(rule.event), () => @compiler.action(rule.action)))
+  code = in_part(name, :action(rule.event), () => @compiler.action(rule.action))
   goal = rule.target.map(state => @tree.positions[state.index])
   scope = goal.map(target => @tree.scope(source, target)) else Scope { first: 0, end: 0 }
 
@@ -312,15 +328,60 @@ fn Draft.choice(edit self, source: Position, rule: TransitionRule) -> Choice {
     }
   }
 
-  target = goal else return Choice { when, outcome: conditions.reacts, target: action }
-  move = Move {
-    scope: Span { start: u32(scope.first), end: u32(scope.end) },
-    exit_path: @exit_path(source, scope),
-    action,
-    entry_path: @entry_path(scope, target),
+  target = goal
+    else return Choice { when, outcome: conditions.reacts, target: @packer.add_action(code) }
+  Choice { when, outcome: conditions.moves, target: @add_move(source, scope, target, code) }
+}
+
+fn Draft.add_move(
+  edit self,
+  source: Position,
+  scope: Scope,
+  target: Position,
+  code: [Instruction],
+) -> u32 {
+  span = Span { start: u32(scope.first), end: u32(scope.end) }
+  move = if @hop_entries(source, scope, target) is some(entered) {
+    var flips = bits.bit(source), joined = @exit_code(source) + code
+    for state in entered {
+      flips ^= bits.bit(state)
+      joined.append(@entry_code(state))
+    }
+
+    route: Route = :hop(Mask { word: u32(source / 64), bits: flips })
+    Move { scope: span, action: @packer.add_action(joined), route }
+  } else {
+    route: Route = :paths(@exit_path(source, scope), @entry_path(scope, target))
+    Move { scope: span, action: @packer.add_action(code), route }
   }
 
-  Choice { when, outcome: conditions.moves, target: append(edit @chart.moves, [move]).start }
+  append(edit @chart.moves, [move]).start
+}
+
+// Returns the states that a move enters, if it can be a hop. Its source's parent has to stay
+// active, so that there's nothing to remember yet.
+fn Draft.hop_entries(self, source: Position, scope: Scope, target: Position) -> List<Position>? {
+  node = @tree.nodes[source]
+  if node.first != source or (try node.parent) < scope.end or target / 64 != source / 64 {
+    return none
+  }
+
+  entered = @tree.entry_path(scope, target)
+  if entered.any(state => state / 64 != source / 64 or @tree.resumes(state, target)) { return none }
+  copied = @rule_of(source).exit.size + entered.sum(state => @rule_of(state).entry.size)
+  if copied <= most_ops_copied { entered } else { none }
+}
+
+fn Draft.rule_of(self, position: Position) -> read StateRule { @rules.states[@indexes[position]] }
+
+fn Draft.entry_code(edit self, position: Position) -> List<Instruction> {
+  state = @rules.states[@indexes[position]]
+  in_part(state.name, :entry, () => @compiler.entry_action(@indexes[position], state.entry))
+}
+
+fn Draft.exit_code(edit self, position: Position) -> List<Instruction> {
+  state = @rules.states[@indexes[position]]
+  in_part(state.name, :exit, () => @compiler.exit_action(@indexes[position], state.exit))
 }
 
 fn Draft.exit_path(edit self, source: Position, scope: Scope) -> Span {

@@ -10,10 +10,11 @@ import ./conditions { Outcome }
 import ./faults { calculated }
 
 pub type Choice {
-  // The reactions' actions, and the moves' indexes. Each list has room for one from every state.
-  pub readonly reactions: List<Action>,
+  // The actions to run first, and the indexes of the moves to make after them. Each list has room
+  // for one from every state.
+  pub readonly actions: List<Action>,
   pub readonly moves: List<u32>,
-  pub readonly reaction_count: Size = 0,
+  pub readonly action_count: Size = 0,
   pub readonly move_count: Size = 0,
 
   // The latest handler to take the event. They're tried in order, so it stands for all before it.
@@ -21,7 +22,7 @@ pub type Choice {
 }
 
 pub fn Choice.new(state_count: Size) -> Choice {
-  Choice { reactions: List.filled(state_count, 0), moves: List.filled(state_count, 0) }
+  Choice { actions: List.filled(state_count, 0), moves: List.filled(state_count, 0) }
 }
 
 // Offers an event to each active state that listens for it, from the inside out.
@@ -32,10 +33,31 @@ pub inline fn Choice.make(
   active: [u64],
   edit registers: [Int],
 ) {
-  (@reaction_count, @move_count, @last_taker) = (0, 0, -1)
+  (@action_count, @move_count, @last_taker) = (0, 0, -1)
   window = chart.windows[Int(event)]
   @offer(chart, window, active, edit registers)
   if window.next != 0 { @offer_further(chart, window.next, active, edit registers) }
+}
+
+// Drops each move that would leave a state that an earlier one leaves. Hops that come before any
+// other move are made here, and their actions join the reactions, since no code reads `active`.
+pub inline fn Choice.settle_moves(edit self, chart: Chart, edit active: [u64]) {
+  var moved_up_to = u32(0), kept = 0
+  for index in 0..@move_count {
+    move = chart.moves[@moves[index]]
+    if move.scope.start < moved_up_to { continue }
+    moved_up_to = move.scope.end
+    if kept == 0 and move.route is :hop(flips) {
+      active[flips.word] ^= flips.bits
+      @actions[@action_count] = move.action
+      @action_count += 1
+    } else {
+      @moves[kept] = @moves[index]
+      kept += 1
+    }
+  }
+
+  @move_count = kept
 }
 
 // Only very large rules come here, so it's kept out of the usual hit's code.
@@ -85,8 +107,8 @@ inline fn Choice.offer(
 
         // The outcome is hard to predict, so none of this branches on it. Dropping the states
         // around a taker from `waiting` changes no answer, but it usually ends this loop.
-        @reactions[@reaction_count] = target
-        @reaction_count += outcome & conditions.reacts
+        @actions[@action_count] = target
+        @action_count += outcome & conditions.reacts
         @moves[@move_count] = target
         @move_count += (outcome & conditions.moves) / conditions.moves
         is_taken = outcome != conditions.declines

@@ -127,23 +127,28 @@ spec fn Game.is_idle(self) -> Bool {
 simd fn Game.handle(edit self, chart: Chart, event: Event) {
   if Int(event) >= chart.event_count { return }
   @choice.make(chart, event, @active, edit @runner.registers)
+  if @choice.move_count > 0 { @choice.settle_moves(chart, edit @active) }
 
-  // Reactions go first, so that each runs while its state is still active.
-  for index in 0..@choice.reaction_count { @runner.run(chart, @choice.reactions[index]) }
+  // Reactions go first, so that each runs before its state's exit action.
+  for index in 0..@choice.action_count { @runner.run(chart, @choice.actions[index]) }
   if @choice.move_count > 0 { @make_moves(chart) }
 }
 
 simd fn Game.make_moves(edit self, chart: Chart) {
   hint.no_inline()
-  var moved_up_to = u32(0)
   for index in 0..@choice.move_count {
-    // A move is dropped if it would leave a state that an earlier one leaves.
     move = chart.moves[@choice.moves[index]]
-    if move.scope.start < moved_up_to { continue }
-    moved_up_to = move.scope.end
-    @leave(chart, move.exit_path)
-    @runner.run(chart, move.action)
-    @enter(chart, move.entry_path)
+    match move.route {
+      :hop(flips) => {
+        @active[flips.word] ^= flips.bits
+        @runner.run_apart(chart, move.action)
+      }
+      :paths(exit_path, entry_path) => {
+        @leave(chart, exit_path)
+        @runner.run(chart, move.action)
+        @enter(chart, entry_path)
+      }
+    }
   }
 }
 

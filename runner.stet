@@ -70,7 +70,7 @@ pub inline fn Runner.run_state_action(edit self, chart: Chart, index: u32) {
 }
 
 // This keeps the formulas out of the loops that leave and enter states.
-fn Runner.run_apart(edit self, chart: Chart, action: Action) {
+pub fn Runner.run_apart(edit self, chart: Chart, action: Action) {
   hint.no_inline()
   @run(chart, action)
 }

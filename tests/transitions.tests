@@ -103,3 +103,19 @@ test "a switch with no rule does nothing" {
   var machine = story.started()
   expect story.tell(edit machine, each(Event(0), target, Event(3), Event(65_535))) == ""
 }
+
+// A short move between siblings is compiled differently from one that has further to go.
+test "short and long moves keep their order, and come after every reaction" {
+  var story = Story {}
+  game = story.parallel(story.top(), "game")
+  for name in ["a", "b", "c"] {
+    region = story.state(game, name)
+    from = story.state(region, "{name}1")
+    if name == "b" { _ = story.state(from, "inner") }
+    story.rules.move(from, target, story.state(region, "{name}2"), [story.say(name)])
+  }
+
+  story.rules.react(story.state(game, "d"), target, [story.say("react")])
+  var machine = story.started()
+  expect story.tell(edit machine, target) == "react -a1 a +a2 -inner -b1 b +b2 -c1 c +c2"
+}
