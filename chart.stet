@@ -4,7 +4,8 @@ import ./blocks { Action, Packer, Program }
 import ./bytecode { Compiler, Condition, Flaw, Instruction, Op, Register, Span }
 import ./commands { Event }
 import ./conditions { Outcome, Test }
-import ./rules { Rules, StateRule, TransitionRule }
+import ./names { Names }
+import ./rules { Rules, StateOps, TransitionRule }
 import ./tree { Declared, Memory, Position, Scope, Tree }
 
 // Why some rules can't be compiled: the name of a state, the part of it that's wrong, and how.
@@ -77,9 +78,9 @@ const most_ops_copied = 24
 pub data Step { state: u32, entry: u32, resumes: Bool }
 
 pub data Chart {
-  // This is indexed by a State, and the next three by a position.
-  positions: List<Position>,
-  names: List<Text> = [],
+  // These two are indexed by a State, and the next two by a position.
+  positions: List<u32>,
+  names: Names,
   states: List<StateRow> = [],
 
   // Each state's link is the state to enter straight after it, when nothing is remembered. A
@@ -118,6 +119,9 @@ type Draft {
 
   // Each position's index among the rules' states.
   indexes: List<Size>,
+
+  // The rules' own, but with each state's entry ops together, and then its exit ops.
+  state_ops: List<StateOps>,
   chart: Chart,
   compiler: Compiler,
   packer: Packer,
@@ -128,14 +132,15 @@ type Draft {
 
 pub fn compile(rules: Rules) -> Chart {
   tree = Tree(rules.states.map(state => Declared {
-    parent: state.parent?.index,
+    parent: state.parent.map(parent => Size(parent)),
     kind: state.kind,
     remembers: state.remembers,
   }))
 
   compiler = Compiler(rules.variables, watched_states(rules), tree)
   empty = Chart {
-    positions: tree.positions,
+    positions: tree.positions.map(position => u32(position)),
+    names: rules.names,
     variable_count: rules.variables.size,
     player_variables: rules.player_variables.map(bytecode.register_of),
   }
@@ -145,6 +150,7 @@ pub fn compile(rules: Rules) -> Chart {
     rules,
     tree,
     indexes,
+    state_ops: rules.state_ops.sorted_by(part => (part.state, part.is_exit)),
     compiler,
     packer: Packer(compiler.first_temporary),
     chart: empty,
@@ -153,10 +159,16 @@ pub fn compile(rules: Rules) -> Chart {
   draft.add_states()
 
   // The sort is stable, so one state's transitions for an event stay in the order they were added.
-  sorted = rules.transitions.sorted_by(rule => (rule.event, tree.positions[rule.source.index]))
-  draft.chart.event_count = sorted.last().map(rule => Int(rule.event) + 1) else 0
+  var order = List.filled_by(rules.transitions.size, index => u32(index))
+  order.sort_by(
+    index => (rules.transitions[index].event, tree.positions[rules.transitions[index].source])
+  )
+  draft.chart.event_count =
+    order.last().map(index => Int(rules.transitions[index].event) + 1) else 0
   draft.chart.windows.grow_to(draft.chart.event_count, Window {})
-  for of_event in sorted.chunks_by(rule => rule.event) { draft.add_event(of_event) }
+  for of_event in order.chunks_by(index => rules.transitions[index].event) {
+    draft.add_event(of_event.map(index => rules.transitions[index]))
+  }
 
   // The last window is read whole too.
   draft.chart.listeners.grow_by(window_size, 0)
@@ -174,24 +186,7 @@ pub fn compile(rules: Rules) -> Chart {
 
 // Returns the index of each state that an `active` op names.
 fn watched_states(rules: Rules) -> Set<Size> {
-  var watched = Set<Size>()
-  for state in rules.states {
-    add_watched(edit watched, state.entry)
-    add_watched(edit watched, state.exit)
-  }
-
-  for rule in rules.transitions {
-    add_watched(edit watched, rule.when)
-    add_watched(edit watched, rule.action)
-  }
-
-  watched
-}
-
-fn add_watched(edit watched: Set<Size>, ops: [Op]) {
-  for op in ops {
-    if op is :active(state) { _ = watched.add(state.index) }
-  }
+  Set.of(rules.distinct_ops.filter_map(op => if op is :active(state) { state.index } else { none }))
 }
 
 fn Draft.add_states(edit self) {
@@ -201,7 +196,6 @@ fn Draft.add_states(edit self) {
     state = @rules.states[@indexes[position]]
     entry = @packer.add_state_action(@entry_code(position))
     exit = @packer.add_state_action(@exit_code(position))
-    @chart.names.push(state.name)
     link = if node.parent is some(parent) and @tree.nodes[parent].kind is :exclusive {
       parent
     } else {
@@ -219,8 +213,8 @@ fn Draft.add_states(edit self) {
 fn Draft.add_event(edit self, transitions: [TransitionRule]) {
   first_handler = @chart.handlers.size
   var sources = List<Mask>(), positions = List<Position>()
-  for of_state in transitions.chunks_by(rule => rule.source.index) {
-    source = @tree.positions[of_state[0].source.index]
+  for of_state in transitions.chunks_by(rule => rule.source) {
+    source = @tree.positions[of_state[0].source]
     bits.append_run(edit sources, source, source + 1)
     first_inside = positions.partition_point(other => other < @tree.nodes[source].first)
     @add_handler(source, of_state, first_handler + first_inside)
@@ -313,18 +307,19 @@ fn Draft.empty_window(self, first_word: u32) -> Window {
 }
 
 fn Draft.choice(edit self, source: Position, rule: TransitionRule) -> Choice {
-  name = @chart.names[source]
-  when = in_part(name, :condition(rule.event), () => @compiler.condition(rule.when))
-  code = in_part(name, :action(rule.event), () => @compiler.action(rule.action))
-  goal = rule.target.map(state => @tree.positions[state.index])
+  name = @rules.names.at(rule.source)
+  ops = @rules.ops(rule.action)
+  when = in_part(name, :condition(rule.event), () => @compiler.condition(@rules.ops(rule.when)))
+  code = in_part(name, :action(rule.event), () => @compiler.action(ops))
+  goal = rule.target.map(state => @tree.positions[state])
   scope = goal.map(target => @tree.scope(source, target)) else Scope { first: 0, end: 0 }
 
   // A mode that one player entered and another left would be remembered for the wrong one.
-  if rule.action.any(bytecode.changes_player) and @tree.mode_outside(source, scope) is some(mode) {
+  if ops.any(bytecode.changes_player) and @tree.mode_outside(source, scope) is some(mode) {
     fail BadRule {
       state: name,
       part: :action(rule.event),
-      flaw: :mode_stays_active(@chart.names[mode]),
+      flaw: :mode_stays_active(@rules.names.at(@indexes[mode])),
     }
   }
 
@@ -368,20 +363,26 @@ fn Draft.hop_entries(self, source: Position, scope: Scope, target: Position) -> 
 
   entered = @tree.entry_path(scope, target)
   if entered.any(state => state / 64 != source / 64 or @tree.resumes(state, target)) { return none }
-  copied = @rule_of(source).exit.size + entered.sum(state => @rule_of(state).entry.size)
+  copied =
+    @ops_of(source, is_exit: true).size + entered.sum(state => @ops_of(state, is_exit: false).size)
   if copied <= most_ops_copied { entered } else { none }
 }
 
-fn Draft.rule_of(self, position: Position) -> read StateRule { @rules.states[@indexes[position]] }
+fn Draft.ops_of(self, position: Position, is_exit: Bool) -> List<Op> {
+  key = (u32(@indexes[position]), is_exit)
+  start = @state_ops.partition_point(part => (part.state, part.is_exit) < key)
+  end = @state_ops.partition_point(part => (part.state, part.is_exit) <= key)
+  @state_ops[start..end].flat_map(part => @rules.ops(part.ops))
+}
 
 fn Draft.entry_code(edit self, position: Position) -> List<Instruction> {
-  state = @rules.states[@indexes[position]]
-  in_part(state.name, :entry, () => @compiler.entry_action(@indexes[position], state.entry))
+  (index, ops) = (@indexes[position], @ops_of(position, is_exit: false))
+  in_part(@rules.names.at(index), :entry, () => @compiler.entry_action(index, ops))
 }
 
 fn Draft.exit_code(edit self, position: Position) -> List<Instruction> {
-  state = @rules.states[@indexes[position]]
-  in_part(state.name, :exit, () => @compiler.exit_action(@indexes[position], state.exit))
+  (index, ops) = (@indexes[position], @ops_of(position, is_exit: true))
+  in_part(@rules.names.at(index), :exit, () => @compiler.exit_action(index, ops))
 }
 
 fn Draft.exit_path(edit self, source: Position, scope: Scope) -> Span {

@@ -91,7 +91,12 @@ pub fn Machine.is_active(self, state: State) -> Bool {
 
 // Returns the names of the active states, in the order that they were declared.
 pub fn Machine.active_names(self) -> List<Text> {
-  @chart.positions.filter(at => bits.has(@game.active, at)).map(at => @chart.names[at])
+  var names = List<Text>()
+  for index, position in @chart.positions {
+    if bits.has(@game.active, position) { names.push(@chart.names.at(index)) }
+  }
+
+  names
 }
 
 // Handles a hit, or the start if there's none, and then each raised event in turn.

@@ -1,6 +1,7 @@
 // A table's rules as they're written, one call at a time.
-import ./bytecode { Op }
+import ./bytecode { Op, Span }
 import ./commands { Event, Lamp, Light }
+import ./names { Names }
 import ./tree { Kind, Memory }
 
 // One of the states of a Rules. Use it only with those rules, and with what's built from them.
@@ -13,41 +14,41 @@ pub type Variable { internal index: Size }
 
 pub Variable is Equal
 
-internal data StateRule {
-  name: Text,
-  parent: State?,
-  kind: Kind,
-  remembers: Memory = :nothing,
-  entry: List<Op> = [],
-  exit: List<Op> = [],
-}
+// In these three, a state is its index, and a Span is a run of the rules' ops.
+internal data StateRule { parent: u32?, kind: Kind, remembers: Memory = :nothing }
+
+// What one call added to a state's entry or exit action.
+internal data StateOps { state: u32, is_exit: Bool, ops: Span }
 
 // A transition with no target is a reaction.
-internal data TransitionRule {
-  source: State,
-  event: Event,
-  target: State?,
-  action: List<Op>,
-  when: List<Op>,
-}
+internal data TransitionRule { source: u32, event: Event, target: u32?, action: Span, when: Span }
 
 pub type Rules {
-  internal readonly states: List<StateRule>,
+  internal readonly states: List<StateRule> = [],
+  internal readonly names: Names = Names(),
+  internal readonly state_ops: List<StateOps> = [],
   internal readonly transitions: List<TransitionRule> = [],
   internal readonly variables: List<Int> = [],
   internal readonly player_variables: List<Variable> = [],
+
+  // Rules repeat the same few ops, so each is kept once, and all the code is one list of numbers.
+  internal readonly distinct_ops: List<Op> = [],
+  numbers: Map<Op, u32> = Map(),
+  code: List<u32> = [],
 }
 
 // Returns rules that have just the top state, which holds all the others.
 pub fn Rules.new() -> Rules {
-  Rules { states: [StateRule { name: "top", parent: none, kind: :exclusive }] }
+  var rules = Rules { states: [StateRule { parent: none, kind: :exclusive }] }
+  rules.names.push("top")
+  rules
 }
 
 pub fn Rules.top(self) -> State { State { index: 0 } }
 
 // Adds a state that has one active child at a time, if it has any. It starts in its first.
 pub fn Rules.state(edit self, parent: State, name: Str, remembers: Memory = :nothing) -> State {
-  @add(StateRule { name, parent, kind: :exclusive, remembers })
+  @add(parent, name, :exclusive, remembers)
 }
 
 // Adds a state whose children, or regions, are all active side by side.
@@ -55,13 +56,14 @@ pub fn Rules.parallel(edit self, parent: State, name: Str, remembers: Memory = :
   // It has no one child to remember. Give that memory to its regions.
   require remembers is not :child
 
-  @add(StateRule { name, parent, kind: :parallel, remembers })
+  @add(parent, name, :parallel, remembers)
 }
 
-fn Rules.add(edit self, take state: StateRule) -> State {
-  require state.parent is some(parent) and parent.index < @states.size
+fn Rules.add(edit self, parent: State, name: Str, kind: Kind, remembers: Memory) -> State {
+  require parent.index < @states.size
 
-  @states.push(state)
+  @states.push(StateRule { parent: u32(parent.index), kind, remembers })
+  @names.push(name)
   State { index: @states.size - 1 }
 }
 
@@ -80,12 +82,19 @@ pub fn Rules.player_variable(edit self, initial: Int = 0) -> Variable {
 
 // Adds to what a state does when it's entered.
 pub fn Rules.on_entry(edit self, state: State, action: [Op]) {
-  @states[state.index].entry.extend(action)
+  @add_state_ops(state, action, is_exit: false)
 }
 
 // Adds to what a state does when it's left.
 pub fn Rules.on_exit(edit self, state: State, action: [Op]) {
-  @states[state.index].exit.extend(action)
+  @add_state_ops(state, action, is_exit: true)
+}
+
+fn Rules.add_state_ops(edit self, state: State, action: [Op], is_exit: Bool) {
+  require state.index < @states.size
+
+  ops = @keep(action)
+  @state_ops.push(StateOps { state: u32(state.index), is_exit, ops })
 }
 
 // Lights a lamp whenever a state is entered, and turns it off when the state is left.
@@ -105,11 +114,45 @@ pub fn Rules.move(
   action: [Op] = [],
   when: [Op] = [],
 ) {
-  @transitions.push(TransitionRule { source: from, event: on, target: to, action, when })
+  @add_transition(from, on, u32(to.index), action, when)
 }
 
 // Adds a transition that runs an action, and leaves no state. Like any other, it keeps the event
 // from the states around it, so one with an empty action makes them ignore a switch.
 pub fn Rules.react(edit self, state: State, on: Event, action: [Op], when: [Op] = []) {
-  @transitions.push(TransitionRule { source: state, event: on, target: none, action, when })
+  @add_transition(state, on, none, action, when)
+}
+
+fn Rules.add_transition(
+  edit self,
+  source: State,
+  event: Event,
+  target: u32?,
+  action: [Op],
+  when: [Op],
+) {
+  rule = TransitionRule {
+    source: u32(source.index),
+    event,
+    target,
+    action: @keep(action),
+    when: @keep(when),
+  }
+
+  @transitions.push(rule)
+}
+
+fn Rules.keep(edit self, ops: [Op]) -> Span {
+  start = u32(@code.size)
+  for op in ops {
+    number = @numbers.get_or_insert(op, u32(@distinct_ops.size))
+    if number == @distinct_ops.size { @distinct_ops.push(op) }
+    @code.push(number)
+  }
+
+  Span { start, end: u32(@code.size) }
+}
+
+internal fn Rules.ops(self, span: Span) -> List<Op> {
+  @code[span.start..span.end].map(number => @distinct_ops[number])
 }

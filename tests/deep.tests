@@ -1,6 +1,7 @@
 // Tests on the deep rules that bench/games.stet times.
 import random
 import ../bench/wizard_hall
+import ../bytecode { Op }
 import ../machine { Machine }
 import ../rules { Rules, State, Variable }
 import ./compare { play_both }
@@ -9,31 +10,37 @@ import ./model { Model, Plan, PlannedState, PlannedTransition, PlannedVariable }
 test "the rules are as large as the ticket asks" {
   table = wizard_hall.rules()
   expect 950 <= table.states.size <= 1050
-  expect table.states.count(state => state.name == "mode" or state.name == "multiball") == 40
+  names = List.filled_by(table.states.size, index => table.names.at(index))
+  expect names.count(name => name == "mode" or name == "multiball") == 40
   expect table.variables.size == 60 and table.player_variables.size == 30
 
   count = table.transitions.size
   expect 2900 <= count <= 3100
   expect 30 <= 100 * table.transitions.count(rule => not rule.when.is_empty()) / count <= 36
-  expect 100 * table.transitions.count(rule => 3 <= rule.action.size <= 15) / count >= 90
+  expect 100 * table.transitions.count(rule => 3 <= table.ops(rule.action).size <= 15) / count >= 90
+}
+
+fn ops_of(table: Rules, state: Int, is_exit: Bool) -> List<Op> {
+  parts = table.state_ops.filter(part => part.state == state and part.is_exit == is_exit)
+  parts.flat_map(part => table.ops(part.ops))
 }
 
 fn plan_of(table: Rules) -> Plan {
   Plan {
     states: List.filled_by(table.states.size, index => PlannedState {
       handle: State { index },
-      parent: table.states[index].parent?.index,
+      parent: table.states[index].parent.map(parent => Int(parent)),
       is_parallel: table.states[index].kind is :parallel,
       remembers: table.states[index].remembers,
-      entry: table.states[index].entry,
-      exit: table.states[index].exit,
+      entry: ops_of(table, index, is_exit: false),
+      exit: ops_of(table, index, is_exit: true),
     }),
     transitions: table.transitions.map(rule => PlannedTransition {
-      source: rule.source.index,
+      source: rule.source,
       event: rule.event,
-      target: rule.target?.index,
-      action: rule.action,
-      when: rule.when,
+      target: rule.target.map(target => Int(target)),
+      action: table.ops(rule.action),
+      when: table.ops(rule.when),
     }),
     variables: List.filled_by(table.variables.size, index => PlannedVariable {
       handle: Variable { index },
