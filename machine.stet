@@ -2,9 +2,10 @@
 import hint
 import ./bits
 import ./bytecode { Span, register_of }
-import ./chart { BadRule, Chart, window_size }
+import ./chart { Chart, window_size }
 import ./choice { Choice }
 import ./commands { Command, Event, Player }
+import ./draft { BadRule }
 import ./faults { Fault }
 import ./rules { Rules, State, Variable }
 import ./runner { Runner }
@@ -38,7 +39,7 @@ type Game {
 
 // Compiles the rules. No state is active until `start` is called.
 pub fn Machine.new(rules: Rules, options: Options = Options {}) -> Machine fails BadRule {
-  compiled = chart.compile(rules)
+  compiled = draft.compile(rules)
 
   // A window that starts in the last word is still read whole.
   active = List.filled(bits.words_for(compiled.states.size) + window_size - 1, u64(0))

@@ -6,8 +6,8 @@
 pub module
 
 import ./bytecode
-import ./chart
 import ./commands
+import ./draft
 import ./faults
 import ./machine
 import ./rules
@@ -23,8 +23,8 @@ pub type Machine = machine.Machine
 pub type Options = machine.Options
 pub type PlayerCount = machine.PlayerCount
 pub type Fault = faults.Fault
-pub type BadRule = chart.BadRule
-pub type Part = chart.Part
+pub type BadRule = draft.BadRule
+pub type Part = draft.Part
 pub type Flaw = bytecode.Flaw
 
 pub type Event = commands.Event

@@ -1,0 +1,339 @@
+// Compiles rules to a chart.
+import ./bits { Mask }
+import ./blocks { Packer }
+import ./bytecode { Compiler, Condition, Flaw, Instruction, Op, Span }
+import ./chart { Alternative, Chart, Handler, Move, Route, StateRow, Step, Window, window_size }
+import ./commands { Event }
+import ./conditions { Outcome, Test }
+import ./rules { Rules, StateOps, TransitionRule }
+import ./tree { Declared, Position, Scope, Tree }
+
+// Why some rules can't be compiled: the name of a state, the part of it that's wrong, and how.
+pub data BadRule { state: Text, part: Part, flaw: Flaw }
+pub type Part = entry | exit | condition(Event) | action(Event)
+
+BadRule is Shown {
+  fn text(self) -> Text {
+    part = match @part {
+      :entry => "the entry action"
+      :exit => "the exit action"
+      :condition(event) => "a condition for event {event}"
+      :action(event) => "an action for event {event}"
+    }
+
+    "in {@state}, {part} {@flaw}"
+  }
+}
+
+// A hop has its own copy of its states' actions, so it's only made if they have this few ops.
+const most_ops_copied = 24
+
+// A transition that's compiled, apart from its condition.
+type Compiled { when: Condition, outcome: Outcome, target: u32 }
+
+fn Compiled.is_certain(self) -> Bool { @when.answer == bytecode.one }
+
+// A chart that's being compiled.
+type Draft {
+  rules: read Rules,
+  tree: Tree,
+
+  // Each position's index among the rules' states.
+  indexes: List<Size>,
+
+  // The rules' own, but with each state's entry ops together, and then its exit ops.
+  state_ops: List<StateOps>,
+  chart: Chart,
+  compiler: Compiler,
+  packer: Packer,
+
+  // Moves with the same scope and target share an entry path.
+  entry_paths: Map<(Scope, Position), Span> = Map(),
+}
+
+pub fn compile(rules: Rules) -> Chart {
+  tree = Tree(rules.states.map(state => Declared {
+    parent: state.parent.map(parent => Size(parent)),
+    kind: state.kind,
+    remembers: state.remembers,
+  }))
+
+  compiler = Compiler(rules.variables, watched_states(rules), tree)
+  empty = Chart {
+    positions: tree.positions.map(position => u32(position)),
+    names: rules.names,
+    variable_count: rules.variables.size,
+    player_variables: rules.player_variables.map(bytecode.register_of),
+  }
+
+  indexes = tree.positions.sorted_indexes((a, b) => a < b).map(index => Size(index))
+  var draft = Draft {
+    rules,
+    tree,
+    indexes,
+    state_ops: rules.state_ops.sorted_by(part => (part.state, part.is_exit)),
+    compiler,
+    packer: Packer(compiler.first_temporary),
+    chart: empty,
+  }
+
+  draft.add_states()
+
+  // The sort is stable, so one state's transitions for an event stay in the order they were added.
+  var order = List.filled_by(rules.transitions.size, index => u32(index))
+  order.sort_by(
+    index => (rules.transitions[index].event, tree.positions[rules.transitions[index].source])
+  )
+  draft.chart.event_count =
+    order.last().map(index => Int(rules.transitions[index].event) + 1) else 0
+  draft.chart.windows.grow_to(draft.chart.event_count, Window {})
+  for of_event in order.chunks_by(index => rules.transitions[index].event) {
+    draft.add_event(of_event.map(index => rules.transitions[index]))
+  }
+
+  // The last window is read whole too.
+  draft.chart.listeners.grow_by(window_size, 0)
+  draft.chart.first_handlers.grow_by(window_size, 0)
+
+  top = tree.top()
+  first_path = draft.entry_path(tree.scope(top, top), top)
+  Chart {
+    ..take draft.chart,
+    program: take draft.packer.program,
+    registers: draft.compiler.registers,
+    first_path,
+  }
+}
+
+// Returns the index of each state that an `active` op names.
+fn watched_states(rules: Rules) -> Set<Size> {
+  Set.of(rules.distinct_ops.filter_map(op => if op is :active(state) { state.index } else { none }))
+}
+
+fn Draft.add_states(edit self) {
+  spare_link = @tree.nodes.size
+  for position in 0..@tree.nodes.size {
+    node = @tree.nodes[position]
+    state = @rules.states[@indexes[position]]
+    entry = @packer.add_state_action(@entry_code(position))
+    exit = @packer.add_state_action(@exit_code(position))
+    link = if node.parent is some(parent) and @tree.nodes[parent].kind is :exclusive {
+      parent
+    } else {
+      spare_link
+    }
+
+    @chart.states.push(StateRow { entry, exit, remembers: state.remembers, link: u32(link) })
+    @chart.links.push(u32(node.next))
+  }
+
+  @chart.links.push(0)
+}
+
+// Adds all the transitions of one event, which come in the order of their sources' positions.
+fn Draft.add_event(edit self, transitions: [TransitionRule]) {
+  first_handler = @chart.handlers.size
+  var sources = List<Mask>(), positions = List<Position>()
+  for of_state in transitions.chunks_by(rule => rule.source) {
+    source = @tree.positions[of_state[0].source]
+    bits.append_run(edit sources, source, source + 1)
+    first_inside = positions.partition_point(other => other < @tree.nodes[source].first)
+    @add_handler(source, of_state, first_handler + first_inside)
+    positions.push(source)
+  }
+
+  @add_windows(transitions[0].event, sources, first_handler)
+}
+
+fn Draft.add_handler(
+  edit self,
+  source: Position,
+  transitions: [TransitionRule],
+  first_inside: Size,
+) {
+  compiled = transitions.map(rule => @transition(source, rule))
+  (test, targets) = @quick_test(compiled)
+  around = @ancestors_in_word(source)
+  @chart.handlers.push(Handler { around, test, targets, first_inside: u32(first_inside) })
+}
+
+// Returns a test that decides as much as it can without running any code, and its targets.
+fn Draft.quick_test(edit self, compiled: [Compiled]) -> (Test, [u32; 2]) {
+  first = compiled[0]
+  (otherwise, settled) = match compiled[1..] {
+    [] => (conditions.declines, u32(0))
+    [next, ..] if next.is_certain() => (conditions.defers + next.outcome, next.target)
+    else => (conditions.defers, u32(0))
+  }
+
+  (code, test) = conditions.split(first.when, first.outcome, otherwise)
+  if not code.is_empty() {
+    return (conditions.always(conditions.defers), [0, @add_alternatives(compiled)])
+  }
+
+  (
+    test,
+    [
+      first.target,
+      if otherwise == conditions.defers { @add_alternatives(compiled[1..]) } else { settled },
+    ],
+  )
+}
+
+fn Draft.add_alternatives(edit self, compiled: [Compiled]) -> u32 {
+  first = u32(@chart.alternatives.size)
+  for index, transition in compiled {
+    otherwise = if index + 1 < compiled.size { conditions.defers } else { conditions.declines }
+    (code, test) = conditions.split(transition.when, transition.outcome, otherwise)
+    span = @packer.add_code(code)
+    @chart.alternatives.push(Alternative { code: span, test, target: transition.target })
+  }
+
+  first
+}
+
+fn Draft.ancestors_in_word(self, position: Position) -> u64 {
+  var found = u64(0), state = position
+  while @tree.nodes[state].parent is some(parent) and parent / 64 == position / 64 {
+    found |= bits.bit(parent)
+    state = parent
+  }
+
+  found
+}
+
+fn Draft.add_windows(edit self, event: Event, sources: [Mask], first_handler: Size) {
+  var index = Int(event), handler = first_handler
+  @chart.windows[index] = @empty_window(sources[0].word)
+  for mask in sources {
+    if mask.word - @chart.windows[index].first_word >= window_size {
+      @chart.windows[index].next = u32(@chart.windows.size)
+      index = @chart.windows.size
+      @chart.windows.push(@empty_window(mask.word))
+    }
+
+    edit window = @chart.windows[index]
+    lane = mask.word - window.first_word
+    window.used |= u16(1) << lane
+    @chart.listeners.grow_to(window.first_mask + lane, 0)
+    @chart.first_handlers.grow_to(window.first_mask + lane, 0)
+    @chart.listeners.push(mask.bits)
+    @chart.first_handlers.push(u32(handler))
+    handler += mask.bits.count_ones()
+  }
+}
+
+fn Draft.empty_window(self, first_word: u32) -> Window {
+  Window { first_word, first_mask: u32(@chart.listeners.size) }
+}
+
+fn Draft.transition(edit self, source: Position, rule: TransitionRule) -> Compiled {
+  name = @rules.names.at(rule.source)
+  ops = @rules.ops(rule.action)
+  when = in_part(name, :condition(rule.event), () => @compiler.condition(@rules.ops(rule.when)))
+  code = in_part(name, :action(rule.event), () => @compiler.action(ops))
+  goal = rule.target.map(state => @tree.positions[state])
+  scope = goal.map(target => @tree.scope(source, target)) else Scope { first: 0, end: 0 }
+
+  // A mode that one player entered and another left would be remembered for the wrong one.
+  if ops.any(bytecode.changes_player) and @tree.mode_outside(source, scope) is some(mode) {
+    fail BadRule {
+      state: name,
+      part: :action(rule.event),
+      flaw: :mode_stays_active(@rules.names.at(@indexes[mode])),
+    }
+  }
+
+  target = goal
+    else return Compiled { when, outcome: conditions.reacts, target: @packer.add_action(code) }
+  Compiled { when, outcome: conditions.moves, target: @add_move(source, scope, target, code) }
+}
+
+fn Draft.add_move(
+  edit self,
+  source: Position,
+  scope: Scope,
+  target: Position,
+  code: [Instruction],
+) -> u32 {
+  span = Span { start: u32(scope.first), end: u32(scope.end) }
+  move = if @hop_entries(source, scope, target) is some(entered) {
+    var flips = bits.bit(source), joined = @exit_code(source) + code
+    for state in entered {
+      flips ^= bits.bit(state)
+      joined.append(@entry_code(state))
+    }
+
+    route: Route = :hop(Mask { word: u32(source / 64), bits: flips })
+    Move { scope: span, action: @packer.add_action(joined), route }
+  } else {
+    route: Route = :paths(@exit_path(source, scope), @entry_path(scope, target))
+    Move { scope: span, action: @packer.add_action(code), route }
+  }
+
+  append(edit @chart.moves, [move]).start
+}
+
+// Returns the states that a move enters, if it can be a hop. Its source's parent has to stay
+// active, so that there's nothing to remember yet.
+fn Draft.hop_entries(self, source: Position, scope: Scope, target: Position) -> List<Position>? {
+  node = @tree.nodes[source]
+  if node.first != source or (try node.parent) < scope.end or target / 64 != source / 64 {
+    return none
+  }
+
+  entered = @tree.entry_path(scope, target)
+  if entered.any(state => state / 64 != source / 64 or @tree.resumes(state, target)) { return none }
+  copied =
+    @ops_of(source, is_exit: true).size + entered.sum(state => @ops_of(state, is_exit: false).size)
+  if copied <= most_ops_copied { entered } else { none }
+}
+
+fn Draft.ops_of(self, position: Position, is_exit: Bool) -> List<Op> {
+  key = (u32(@indexes[position]), is_exit)
+  start = @state_ops.partition_point(part => (part.state, part.is_exit) < key)
+  end = @state_ops.partition_point(part => (part.state, part.is_exit) <= key)
+  @state_ops[start..end].flat_map(part => @rules.ops(part.ops))
+}
+
+fn Draft.entry_code(edit self, position: Position) -> List<Instruction> {
+  (index, ops) = (@indexes[position], @ops_of(position, is_exit: false))
+  in_part(@rules.names.at(index), :entry, () => @compiler.entry_action(index, ops))
+}
+
+fn Draft.exit_code(edit self, position: Position) -> List<Instruction> {
+  (index, ops) = (@indexes[position], @ops_of(position, is_exit: true))
+  in_part(@rules.names.at(index), :exit, () => @compiler.exit_action(index, ops))
+}
+
+fn Draft.exit_path(edit self, source: Position, scope: Scope) -> Span {
+  var masks = List<Mask>()
+  for run in @tree.exit_path(source, scope) { bits.append_run(edit masks, run.first, run.end) }
+  append(edit @chart.exits, masks)
+}
+
+fn Draft.entry_path(edit self, scope: Scope, target: Position) -> Span {
+  if @entry_paths.get((scope, target)) is some(known) { return known }
+  states = @tree.entry_path(scope, target)
+  steps = states.map(state => Step {
+    state: u32(state),
+    entry: @chart.states[state].entry,
+    resumes: @tree.resumes(state, target),
+  })
+
+  path = append(edit @chart.steps, steps)
+  @entry_paths[(scope, target)] = path
+  path
+}
+
+// Compiles a part of a state, and says where any flaw is.
+fn in_part<T: Owned>(state: Str, part: Part, work: fn() -> T fails Flaw) -> T {
+  work() catch flaw { fail BadRule { state, part, flaw } }
+}
+
+// Adds rows to a table, and returns where they are.
+fn append<Row: Plain>(edit table: List<Row>, rows: [Row]) -> Span {
+  start = u32(table.size)
+  table.extend(rows)
+  Span { start, end: u32(table.size) }
+}
