@@ -58,8 +58,8 @@ pub type Packer {
   pub program: Program = Program {},
   first_temporary: Register,
 
-  // Where each run of commands is among the templates, so that blocks can share it.
-  template_starts: Map<List<Command>, Size> = Map(),
+  // Where each command is among the templates. Most blocks have one at most, and can share it.
+  template_starts: Map<Command, Size> = Map(),
 
   // Many states do just the same, so they share an action too.
   state_actions: Map<List<Instruction>, u32> = Map(),
@@ -140,11 +140,13 @@ fn Packer.add_block(edit self, code: [Instruction]) -> Size {
 fn Packer.add_template(edit self, commands: [Command]) -> u32 {
   first = commands.find_where(command => command != blank) else return 0
   last = commands.find_last_where(command => command != blank) else return 0
-  wanted = commands[first..last + 1]
-  if @template_starts.get(wanted) is some(known) { return u32(known - first) }
+  if first == last and @template_starts.get(commands[first]) is some(known) {
+    return u32(known - first)
+  }
+
   start = @program.templates.size - commands_in_block
-  @template_starts[copy wanted] = start
-  @program.templates.replace_range(start, start, copy wanted)
+  @program.templates.replace_range(start, start, copy commands[first..last + 1])
+  _ = @template_starts.get_or_insert(commands[first], start)
   u32(start - first)
 }
 

@@ -128,7 +128,7 @@ pub type Compiler {
   // The registers from here up are constants, or hold a result until one instruction reads it.
   pub readonly first_temporary: Register,
   variable_count: Size,
-  tree: Tree,
+  tree: read Tree,
   constants: Map<Int, Register> = Map.of_pairs([(0, zero), (1, one)]),
 
   // Each state that bytecode asks about has a register, which is 1 while it's active. So a block
@@ -143,7 +143,7 @@ pub type Compiler {
 }
 
 // `watched` has the index of each state that an `active` op names.
-pub fn Compiler.new(variables: [Int], watched: Set<Size>, take tree: Tree) -> Compiler {
+pub fn Compiler.new(variables: [Int], take watched: Set<Size>, tree: Tree) -> Compiler {
   var registers: List<Int> = [0, 1, 0, 0], flags = Map<Size, Register>()
   registers.extend(variables)
   for state in watched { flags[state] = allocate(edit registers, 0) }

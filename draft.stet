@@ -36,10 +36,10 @@ fn Compiled.is_certain(self) -> Bool { @when.answer == bytecode.one }
 // A chart that's being compiled.
 type Draft {
   rules: read Rules,
-  tree: Tree,
+  tree: read Tree,
 
   // Each position's index among the rules' states.
-  indexes: List<Size>,
+  indexes: List<u32>,
 
   // The rules' own, but with each state's entry ops together, and then its exit ops.
   state_ops: List<StateOps>,
@@ -47,7 +47,7 @@ type Draft {
   compiler: Compiler,
   packer: Packer,
 
-  // Moves with the same scope and target share an entry path.
+  // Moves with the same scope and target share an entry path, unless it's too short to matter.
   entry_paths: Map<(Scope, Position), Span> = Map(),
 }
 
@@ -58,43 +58,9 @@ pub fn compile(rules: Rules) -> Chart {
     remembers: state.remembers,
   }))
 
-  compiler = Compiler(rules.variables, watched_states(rules), tree)
-  empty = Chart {
-    positions: tree.positions.map(position => u32(position)),
-    names: rules.names,
-    variable_count: rules.variables.size,
-    player_variables: rules.player_variables.map(bytecode.register_of),
-  }
-
-  indexes = tree.positions.sorted_indexes((a, b) => a < b).map(index => Size(index))
-  var draft = Draft {
-    rules,
-    tree,
-    indexes,
-    state_ops: rules.state_ops.sorted_by(part => (part.state, part.is_exit)),
-    compiler,
-    packer: Packer(compiler.first_temporary),
-    chart: empty,
-  }
-
+  var draft = Draft(rules, tree)
   draft.add_states()
-
-  // The sort is stable, so one state's transitions for an event stay in the order they were added.
-  var order = List.filled_by(rules.transitions.size, index => u32(index))
-  order.sort_by(
-    index => (rules.transitions[index].event, tree.positions[rules.transitions[index].source])
-  )
-  draft.chart.event_count =
-    order.last().map(index => Int(rules.transitions[index].event) + 1) else 0
-  draft.chart.windows.grow_to(draft.chart.event_count, Window {})
-  for of_event in order.chunks_by(index => rules.transitions[index].event) {
-    draft.add_event(of_event.map(index => rules.transitions[index]))
-  }
-
-  // The last window is read whole too.
-  draft.chart.listeners.grow_by(window_size, 0)
-  draft.chart.first_handlers.grow_by(window_size, 0)
-
+  draft.add_events()
   top = tree.top()
   first_path = draft.entry_path(tree.scope(top, top), top)
   Chart {
@@ -103,6 +69,27 @@ pub fn compile(rules: Rules) -> Chart {
     registers: draft.compiler.registers,
     first_path,
   }
+}
+
+fn Draft.new(rules: Rules, tree: Tree) -> Draft {
+  var indexes = List.filled(rules.states.size, u32(0))
+  for index, position in tree.positions { indexes[position] = u32(index) }
+  var empty = Chart {
+    positions: tree.positions.map(position => u32(position)),
+    names: rules.names,
+    variable_count: rules.variables.size,
+    player_variables: rules.player_variables.map(bytecode.register_of),
+  }
+
+  // A list that grows leaves its old memory behind, so the largest get their room at the start.
+  compiler = Compiler(rules.variables, watched_states(rules), tree)
+  var packer = Packer(compiler.first_temporary)
+  packer.program.blocks.reserve_exact(rules.transitions.size + rules.state_ops.size)
+  empty.states.reserve_exact(rules.states.size)
+  empty.handlers.reserve_exact(rules.transitions.size)
+  empty.moves.reserve_exact(rules.transitions.count(rule => rule.target is not none))
+  state_ops = rules.state_ops.sorted_by(part => (part.state, part.is_exit))
+  Draft { rules, tree, indexes, state_ops, chart: empty, compiler, packer }
 }
 
 // Returns the index of each state that an `active` op names.
@@ -128,6 +115,22 @@ fn Draft.add_states(edit self) {
   }
 
   @chart.links.push(0)
+}
+
+fn Draft.add_events(edit self) {
+  // The sort is stable, so one state's transitions for an event stay in the order they were added.
+  transitions = @rules.transitions
+  var order = List.filled_by(transitions.size, index => u32(index))
+  order.sort_by(index => (transitions[index].event, @tree.positions[transitions[index].source]))
+  @chart.event_count = order.last().map(index => Int(transitions[index].event) + 1) else 0
+  @chart.windows.grow_to(@chart.event_count, Window {})
+  for of_event in order.chunks_by(index => transitions[index].event) {
+    @add_event(of_event.map(index => transitions[index]))
+  }
+
+  // The last window is read whole too.
+  @chart.listeners.grow_by(window_size, 0)
+  @chart.first_handlers.grow_by(window_size, 0)
 }
 
 // Adds all the transitions of one event, which come in the order of their sources' positions.
@@ -171,13 +174,8 @@ fn Draft.quick_test(edit self, compiled: [Compiled]) -> (Test, [u32; 2]) {
     return (conditions.always(conditions.defers), [0, @add_alternatives(compiled)])
   }
 
-  (
-    test,
-    [
-      first.target,
-      if otherwise == conditions.defers { @add_alternatives(compiled[1..]) } else { settled },
-    ],
-  )
+  second = if otherwise == conditions.defers { @add_alternatives(compiled[1..]) } else { settled }
+  (test, [first.target, second])
 }
 
 fn Draft.add_alternatives(edit self, compiled: [Compiled]) -> u32 {
@@ -290,7 +288,7 @@ fn Draft.hop_entries(self, source: Position, scope: Scope, target: Position) -> 
 }
 
 fn Draft.ops_of(self, position: Position, is_exit: Bool) -> List<Op> {
-  key = (u32(@indexes[position]), is_exit)
+  key = (@indexes[position], is_exit)
   start = @state_ops.partition_point(part => (part.state, part.is_exit) < key)
   end = @state_ops.partition_point(part => (part.state, part.is_exit) <= key)
   @state_ops[start..end].flat_map(part => @rules.ops(part.ops))
@@ -322,7 +320,7 @@ fn Draft.entry_path(edit self, scope: Scope, target: Position) -> Span {
   })
 
   path = append(edit @chart.steps, steps)
-  @entry_paths[(scope, target)] = path
+  if steps.size > 4 { @entry_paths[(scope, target)] = path }
   path
 }
 
