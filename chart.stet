@@ -29,8 +29,8 @@ pub data Window { first_word: u32 = 0, first_mask: u32 = 0, used: u16 = 0, next:
 
 // One state's transitions for one event.
 pub data Handler {
-  // The states in its word that are around it, and so don't get an event that it takes.
-  around: u64,
+  // If it always takes the event, the states around it that are in its word.
+  beats: u64,
   test: Test,
 
   // What the first transition and the next one lead to, which is a reaction's action or a move's

@@ -105,17 +105,17 @@ inline fn Choice.offer(
           (outcome, target) = try_alternatives(chart, target, edit registers)
         }
 
-        // The outcome is hard to predict, so none of this branches on it. Dropping the states
-        // around a taker from `waiting` changes no answer, but it usually ends this loop.
+        // The outcome is hard to predict, so none of this branches on it.
         @actions[@action_count] = target
         @action_count += outcome & conditions.reacts
         @moves[@move_count] = target
         @move_count += (outcome & conditions.moves) / conditions.moves
-        is_taken = outcome != conditions.declines
-        @last_taker = if is_taken { index } else { @last_taker }
-        waiting &= ~(handler.around * u64(is_taken))
+        @last_taker = if outcome != conditions.declines { index } else { @last_taker }
       }
 
+      // This changes no answer, since those states would be passed over, but it usually ends the
+      // loop.
+      waiting &= ~handler.beats
       if waiting == 0 { break }
     }
   }

@@ -156,8 +156,8 @@ fn Draft.add_handler(
 ) {
   compiled = transitions.map(rule => @transition(source, rule))
   (test, targets) = @quick_test(compiled)
-  around = @ancestors_in_word(source)
-  @chart.handlers.push(Handler { around, test, targets, first_inside: u32(first_inside) })
+  beats = if compiled.any(each => each.is_certain()) { @ancestors_in_word(source) } else { 0 }
+  @chart.handlers.push(Handler { beats, test, targets, first_inside: u32(first_inside) })
 }
 
 // Returns a test that decides as much as it can without running any code, and its targets.
