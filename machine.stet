@@ -102,9 +102,9 @@ pub fn Machine.active_names(self) -> List<Text> {
 
 // Handles a hit, or the start if there's none, and then each raised event in turn.
 inline fn Machine.run_to_completion(edit self, hit: Event?) {
-  tested claim if not old @is_running { fails and identical(self, old self) }
-  tested claim @is_running == succeeds
-  tested claim if fails and old @is_running { @game.is_idle() }
+  claim if not old @is_running { fails and identical(self, old self) }
+  claim @is_running == succeeds
+  claim if fails and old @is_running { @game.is_idle() }
 
   if not @is_running { fail Fault.not_running }
   @game.runner.clear_output()
