@@ -7,7 +7,7 @@ import ./bytecode { near_count }
 import ./chart { Chart, Window, window_size }
 import ./commands { Event }
 import ./conditions { Outcome }
-import ./faults { calculated }
+import ./faults { calculated, remainder }
 
 pub type Choice {
   // The actions to run first, and the indexes of the moves to make after them. Each list has room
@@ -127,7 +127,7 @@ fn try_alternatives(chart: Chart, first: u32, edit registers: [Int]) -> (Outcome
   for alternative in chart.alternatives[first..] {
     for instruction in chart.program.code[alternative.code.start..alternative.code.end] {
       match instruction {
-        :wrap(to, from, modulus) => registers[to] = registers[from] % modulus
+        :wrap(to, from, modulus) => registers[to] = remainder(registers[from], modulus)
         :calculate(operator, operands) => registers[operands.to] =
           calculated(registers[operands.left], operator, registers[operands.right])
         else => panic("a condition has no effects")

@@ -43,7 +43,7 @@ fn quotient(a: Int, b: Int) -> Int {
   fitted(a.checked_div(b))
 }
 
-fn remainder(a: Int, b: Int) -> Int {
+pub fn remainder(a: Int, b: Int) -> Int {
   claim never panics
   claim fails == (b == 0)
   claim if succeeds { result == a % b }

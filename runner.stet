@@ -4,7 +4,7 @@ import ./blocks { Action, Block, commands_in_block, formulas_in_block }
 import ./bytecode { Register, Span, current_player, near_count }
 import ./chart { Chart }
 import ./commands { Command, Event, Player }
-import ./faults { Fault, calculated, fitted }
+import ./faults { Fault, calculated, fitted, remainder }
 
 pub type Runner {
   pub registers: List<Int>,
@@ -112,7 +112,7 @@ inline fn Runner.run_block(edit self, chart: Chart, block: Block) {
     var answer = fitted(product.checked_add(near[formula.addend]))
     if block.moduli[k] != 0 {
       hint.cold_path()
-      answer %= block.moduli[k]
+      answer = remainder(answer, block.moduli[k])
     }
 
     near[formula.to] = answer
@@ -147,7 +147,7 @@ fn Runner.run_code(edit self, chart: Chart, code: Span) {
     match instruction {
       :calculate(operator, operands) => @registers[operands.to] =
         calculated(@registers[operands.left], operator, @registers[operands.right])
-      :wrap(to, from, modulus) => @registers[to] = @registers[from] % modulus
+      :wrap(to, from, modulus) => @registers[to] = remainder(@registers[from], modulus)
       :send(command) => @send(command)
       :score(points) => @send(:score(@player, @registers[points]))
       :raise(event) => @raised.push(event)
