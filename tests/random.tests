@@ -38,6 +38,15 @@ test "so do rules with long actions, and numbers at the edges of what fits" {
   }
 }
 
+// Blocks and tests can name only the first 4,096 registers, so these have some on each side of
+// that.
+test "so do rules with thousands of variables" {
+  spare_variables = each(4070, 4080, 4086, 4089, 4091, 4096)
+  for seed in 0..20 {
+    agrees_with_model(u64(seed), 8, 40, Style { spare_variables })
+  }
+}
+
 // Follows one event's commands, as someone who watched the states' lamps would.
 fn watch(plan: Plan, edit lit: Set<Int>, commands: [Command]) {
   var left = Set<Int>(), entered = Set<Int>()

@@ -15,6 +15,9 @@ pub data Style {
   // The chance that an action has another effect, and that a number is one of `edges`.
   more_effects: F64 = 0.4,
   edge_numbers: F64 = 0.005,
+
+  // How many variables come before the plan's, and are never used.
+  spare_variables: Int = 0,
 }
 
 const edges = [Int.min_value(), Int.max_value(), Int.max_value() - 1, 1 << 62, 1 << 31, -1 << 31]
@@ -30,6 +33,7 @@ pub fn Table.random(edit rng: Rng, state_count: Int, style: Style = Style {}) ->
   }
 
   for _ in 1..state_count { table.add_state(edit rng) }
+  for _ in 0..style.spare_variables { _ = table.rules.variable() }
   for _ in 0..3 { table.add_variable(edit rng) }
   for state in 0..state_count { table.add_actions(edit rng, state) }
   for _ in 0..state_count * rng.between(1, 3) { table.add_transition(edit rng) }
