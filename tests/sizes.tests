@@ -106,3 +106,29 @@ test "there can be more variables and constants than a block can name" {
   expect machine.hit(again) == [:score(0, 2 * (count - 1))]
   expect machine.hit(again).is_empty() and machine.value(last) == 5
 }
+
+// The padding slides the three states across the edge between two words.
+test "a short move enters its target's child, wherever the words divide them" {
+  var rules = Rules()
+  region = rules.state(rules.top(), "region")
+  for _ in 0..each(60..66) { _ = rules.state(region, "padding") }
+  target = rules.state(region, "target")
+  _ = rules.state(target, "child")
+  source = rules.state(region, "source")
+  rules.move(region, Event(0), source)
+  rules.move(source, again, target)
+
+  var machine = Machine(rules)
+  _ = machine.start()
+  for event in [Event(0), again] { _ = machine.hit(event) }
+  expect machine.active_names() == ["top", "region", "target", "child"]
+}
+
+test "a condition can be the largest number, in a variable that a test can't name" {
+  var rules = Rules()
+  variables = List.filled_by(5000, _ => rules.variable(Int.max_value()))
+  rules.react(rules.top(), again, [:push(1), :score], when: [:load(variables[4999])])
+  var machine = Machine(rules)
+  _ = machine.start()
+  expect machine.hit(again) == [:score(0, 1)]
+}
