@@ -58,7 +58,7 @@ pub type Packer {
   pub program: Program = Program {},
   first_temporary: Register,
 
-  // Where each command is among the templates. Most blocks have one at most, and can share it.
+  // Where each command is among the templates, so that blocks with only that one can share it.
   template_starts: Map<Command, Size> = Map(),
 
   // Many states do just the same, so they share an action too.
@@ -163,27 +163,17 @@ data Sum { to: Register, left: Register, right: Register, addend: Register, modu
 fn Sum.is_product(self) -> Bool { @addend == zero and @modulus == 0 }
 
 // Finds the formula that does the most of some code's first instructions. A result in a temporary
-// register is read just once, so it needn't be stored if the next instruction is the one to read
-// it.
+// register is read just once, so it needn't be stored if the next instruction reads it.
 fn leading_formula(code: [Instruction], first_temporary: Register) -> Found? {
   var sum = try as_sum(code[0]), scores = code[0] is :score(_), length = 1
   while sum.to >= first_temporary and code.get(length) is some(next) {
     match next {
-      :calculate(:add, more) if sum.is_product() and more.left == sum.to => sum = Sum {
-        ..sum,
-        to: more.to,
-        addend: more.right,
-      }
-      :calculate(:add, more) if sum.is_product() and more.right == sum.to => sum = Sum {
-        ..sum,
-        to: more.to,
-        addend: more.left,
-      }
-      :wrap(to, from, modulus) if from == sum.to and sum.modulus == 0 => sum = Sum {
-        ..sum,
-        to,
-        modulus,
-      }
+      :calculate(:add, Operands { to, left, right }) if sum.is_product() and left == sum.to =>
+        (sum.to, sum.addend) = (to, right)
+      :calculate(:add, Operands { to, left, right }) if sum.is_product() and right == sum.to =>
+        (sum.to, sum.addend) = (to, left)
+      :wrap(to, from, modulus) if from == sum.to and sum.modulus == 0 =>
+        (sum.to, sum.modulus) = (to, modulus)
       :set(to, from) if from == sum.to => sum.to = to
       :score(points) if points == sum.to => (sum.to, scores) = (unread, true)
       else => break
