@@ -95,31 +95,50 @@ call fails with a `Fault`, and the machine stops until it's started again. **Tur
 that happens,** since no exit action will.
 
 ## Speed
-The active states are a set of bits. A hit reads one mask for each 64-state word that has a rule for
-its switch, and a move follows exit masks and an entry list that were worked out beforehand. Only the
-inside of a remembered mode is looked up as it's entered. These are bench/main.stet's times for random
-hits, on one core of a shared server:
+The active states are a set of bits. A hit tests them against its switch's listeners 1,024 at a time,
+with vector instructions. Most conditions are then two comparisons and a table, and most actions are
+one block of up to six commands and three multiply-adds, so neither takes a branch that the processor
+could guess wrongly. A move follows exit masks and an entry list that were worked out beforehand, and
+a short one is a single flip of bits. Only the inside of a remembered mode is looked up as it's
+entered.
+
+Some rules take a slower path, with the same answers: a condition that has arithmetic or more than
+two comparisons, an action that divides or compares, and code that uses a variable or a constant past
+the first 4,000 or so.
+
+bench/games.stet plays whole four-player games under deep rules, with 1,000 states and 3,000
+transitions, and reads every command. On one core of a shared server, a hit takes about 150 ns, of
+which about 40 ns is the caller's own reading of its four commands. The rules compile in 4 ms, and
+the whole program peaks at 1.2 MB.
+
+    stet build bench/games.stet -o tmp/games
+    tmp/games
+
+These are bench/main.stet's times for random hits on other rules, on the same server:
 
 | Rules | A hit |
 |-|-|
 | A switch that no active state wants | 8 ns |
-| Gold Mine | 40 ns |
-| 900 states, with a move and three commands for each hit | 40 ns |
-| 90,000 states, with the same, and 8 switches in use | 35 ns |
-| 90,000 states, with 10,000 switches in use, which misses the cache | 200 to 600 ns |
+| Gold Mine | 80 ns |
+| 900 states, with a move and three commands for each hit | 65 ns |
+| 90,000 states, with the same, and 8 switches in use | 50 ns |
+| 90,000 states, with 10,000 switches in use, which misses the cache | 200 to 300 ns |
 
 ## What's proved, and what isn't
 **Proved:** A fault stops the machine and leaves no state active, and a stopped machine refuses hits
 and doesn't change. `divide` and `remainder` give the exact answer, or a fault just when there's no
-answer that fits. Three helpers do what they say for every input: those that make a state's bit, make
-a run of bits, and take the lowest bit of a word.
+answer that fits. Compiling bytecode so that they get the right numbers is only tested. Three
+helpers do what they say for every input: those that make a state's bit, make a run of bits, and
+take the lowest bit of a word.
 
 **Only tested:** Everything else, including the priority of inner states, that one event finishes
-before the next, the order of exits and entries, and each player's memory. Random rules are compared,
-command by command, with a plain model that walks the tree (tests/model.tests). Separate tests, which
-don't use the model's answers, watch the order of exits and entries and what a returning player gets
-back. That a hit doesn't slow down with unrelated rules is only measured.
+before the next, the order of exits and entries, and each player's memory. Random rules, and whole
+games of the benchmark's, are compared command by command with a plain model that walks the tree
+(tests/model.tests). test/games.sh checks the benchmark's totals in an optimized build. Separate
+tests, which don't use the model's answers, watch the order of exits and entries and what a
+returning player gets back. That a hit doesn't slow down with unrelated rules is only measured.
 
 **Checked as it runs:** Bytecode, and changes of player, are checked when a machine is made. Table
-indexes keep their bounds checks. A `State` or a `Variable` from other rules is a caller's mistake,
-which panics if it's out of range and otherwise isn't noticed.
+indexes keep their bounds checks, unless the compiler has proved them needless. A `State` or a
+`Variable` from other rules is a caller's mistake, which panics if it's out of range and otherwise
+isn't noticed.
