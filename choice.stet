@@ -1,5 +1,4 @@
 // Chooses the transitions that an event takes.
-import hint
 import masks
 import ./bits
 import ./blocks { Action }
@@ -60,7 +59,7 @@ pub inline fn Choice.settle_moves(edit self, chart: Chart, edit active: [u64]) {
   @move_count = kept
 }
 
-// Only very large rules come here, so it's kept out of the usual hit's code.
+// Only very large rules have further windows, so the first is handled without this loop.
 simd fn Choice.offer_further(
   edit self,
   chart: Chart,
@@ -68,7 +67,6 @@ simd fn Choice.offer_further(
   active: [u64],
   edit registers: [Int],
 ) {
-  hint.no_inline()
   var index = first
   while index != 0 {
     @offer(chart, chart.windows[index], active, edit registers)
@@ -101,7 +99,6 @@ inline fn Choice.offer(
         var outcome = handler.test.outcome(registers[..near_count])
         var target = handler.targets[outcome / conditions.defers]
         if outcome == conditions.defers {
-          hint.cold_path()
           (outcome, target) = try_alternatives(chart, target, edit registers)
         }
 
@@ -123,7 +120,6 @@ inline fn Choice.offer(
 
 // Returns the outcome and the target of the first alternative that doesn't defer.
 fn try_alternatives(chart: Chart, first: u32, edit registers: [Int]) -> (Outcome, u32) {
-  hint.no_inline()
   for alternative in chart.alternatives[first..] {
     for instruction in chart.program.code[alternative.code.start..alternative.code.end] {
       match instruction {

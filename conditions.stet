@@ -1,5 +1,4 @@
 // Turns a condition into two comparisons and a table of outcomes, which take no branch to test.
-import arrays
 import ./bytecode {
   Condition, Instruction, Near, Operands, Operator, Register, near_count, unread, zero,
 }
@@ -117,7 +116,7 @@ fn pop_comparison(edit code: List<Instruction>, answer: Register) -> Comparison 
     found = Comparison {
       left: operands.left,
       right: operands.right,
-      holds: arrays.map(holds, each => each != is_negated),
+      holds: if is_negated { [not holds[0], not holds[1], not holds[2]] } else { holds },
     }
 
     _ = code.pop()

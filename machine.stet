@@ -1,5 +1,4 @@
 // Runs a compiled chart.
-import hint
 import ./bits
 import ./bytecode { Span, register_of }
 import ./chart { Chart, window_size }
@@ -141,13 +140,12 @@ simd fn Game.handle(edit self, chart: Chart, event: Event) {
 }
 
 simd fn Game.make_moves(edit self, chart: Chart) {
-  hint.no_inline()
   for index in 0..@choice.move_count {
     move = chart.moves[@choice.moves[index]]
     match move.route {
       :hop(flips) => {
         @active[flips.word] ^= flips.bits
-        @runner.run_apart(chart, move.action)
+        @runner.run(chart, move.action)
       }
       :paths(exit_path, entry_path) => {
         @leave(chart, exit_path)

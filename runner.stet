@@ -1,5 +1,4 @@
 // Runs actions, and holds all that they can change.
-import hint
 import ./blocks { Action, Block, commands_in_block, formulas_in_block }
 import ./bytecode { Register, Span, current_player, near_count }
 import ./chart { Chart }
@@ -66,27 +65,17 @@ pub inline fn Runner.run_state_action(edit self, chart: Chart, index: u32) {
   @make_room()
   @commands[@command_count] = action.command
   @command_count += Int(action.sends)
-  if action.rest != blocks.no_action { @run_apart(chart, action.rest) }
-}
-
-// This keeps the formulas out of the loops that leave and enter states.
-pub fn Runner.run_apart(edit self, chart: Chart, action: Action) {
-  hint.no_inline()
-  @run(chart, action)
+  if action.rest != blocks.no_action { @run(chart, action.rest) }
 }
 
 pub inline fn Runner.run(edit self, chart: Chart, action: Action) {
   block = chart.program.blocks[action]
   @run_block(chart, block)
-  if block.detour != 0 {
-    hint.cold_path()
-    @finish_action(chart, action)
-  }
+  if block.detour != 0 { @finish_action(chart, action) }
 }
 
 // Runs the rest of an action whose first block has run.
 fn Runner.finish_action(edit self, chart: Chart, action: Action) {
-  hint.no_inline()
   var index = action
   loop {
     detour = chart.program.detours[chart.program.blocks[index].detour]
@@ -110,11 +99,7 @@ inline fn Runner.run_block(edit self, chart: Chart, block: Block) {
     formula = block.formulas[k]
     product = fitted(near[formula.left].checked_mul(near[formula.right]))
     var answer = fitted(product.checked_add(near[formula.addend]))
-    if block.moduli[k] != 0 {
-      hint.cold_path()
-      answer = remainder(answer, block.moduli[k])
-    }
-
+    if block.moduli[k] != 0 { answer = remainder(answer, block.moduli[k]) }
     near[formula.to] = answer
     out[block.slots[k]] = :score(@player, answer)
   }
@@ -123,7 +108,6 @@ inline fn Runner.run_block(edit self, chart: Chart, block: Block) {
 // Makes sure that a block can write to all its slots.
 inline fn Runner.make_room(edit self) {
   if @commands.size <= @command_count + commands_in_block {
-    hint.cold_path()
     grow(edit @commands, @command_count + commands_in_block + 1)
   }
 }
@@ -131,7 +115,6 @@ inline fn Runner.make_room(edit self) {
 fn grow(edit commands: List<Command>, size: Size) {
   claim commands.size >= size
 
-  hint.no_inline()
   commands.grow_to(size, blocks.blank)
 }
 
@@ -142,7 +125,6 @@ fn Runner.send(edit self, command: Command) {
 }
 
 fn Runner.run_code(edit self, chart: Chart, code: Span) {
-  hint.no_inline()
   for instruction in chart.program.code[code.start..code.end] {
     match instruction {
       :calculate(operator, operands) => @registers[operands.to] =
