@@ -107,7 +107,7 @@ two comparisons, an action that divides or compares, and code that uses a variab
 the first 4,000 or so.
 
 bench/games.stet plays whole four-player games under deep rules, with 1,000 states and 3,000
-transitions, and reads every command. On one core of a shared server, a hit takes about 150 ns, of
+transitions, and reads every command. On one core of a shared server, a hit takes about 140 ns, of
 which about 40 ns is the caller's own reading of its four commands. The rules compile in 4 ms, and
 the whole program peaks at 1.2 MB.
 
@@ -118,11 +118,11 @@ These are bench/main.stet's times for random hits on other rules, on the same se
 
 | Rules | A hit |
 |-|-|
-| A switch that no active state wants | 8 ns |
-| Gold Mine | 80 ns |
-| 900 states, with a move and three commands for each hit | 65 ns |
-| 90,000 states, with the same, and 8 switches in use | 50 ns |
-| 90,000 states, with 10,000 switches in use, which misses the cache | 200 to 300 ns |
+| A switch that no active state wants | 9 ns |
+| Gold Mine | 65 ns |
+| 900 states, with a move and three commands for each hit | 55 ns |
+| 90,000 states, with the same, and 8 switches in use | 45 ns |
+| 90,000 states, with 10,000 switches in use, which misses the cache | 270 ns |
 
 ## What's proved, and what isn't
 **Proved:** A fault stops the machine and leaves no state active, and a stopped machine refuses hits
