@@ -18,6 +18,17 @@ pub fn play(edit machine: Machine, event: Event) -> Outcome {
 pub fn play_both(edit machine: Machine, edit model: Model, event: Event) {
   expected = outcome(() => if machine.is_running { model.hit(event) } else { model.start() })
   expect play(edit machine, event) == expected
+  expect_alike(machine, model, expected)
+}
+
+// Starts both again, even in the middle of a game.
+pub fn restart_both(edit machine: Machine, edit model: Model) {
+  expected = outcome(() => model.start())
+  expect outcome(() => machine.start().list()) == expected
+  expect_alike(machine, model, expected)
+}
+
+fn expect_alike(machine: Machine, model: Model, expected: Outcome) {
   expect machine.is_running == (expected is :commands(_))
   expect machine.player() == model.player
   for each in model.plan.variables {

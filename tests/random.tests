@@ -1,6 +1,6 @@
 import random
 import statechart { BadRule, Command, Event, Machine, Options }
-import ./compare { play, play_both }
+import ./compare { play, play_both, restart_both }
 import ./model { Model, Plan, PlannedTransition, player_count }
 import ./tables { Style, Table, event_count }
 
@@ -12,6 +12,12 @@ fn agrees_with_model(seed: u64, state_count: Int, hit_count: Int, style: Style =
   var machine = Machine(table.rules, Options { players: player_count, max_raised: 20 })
   var model = Model { plan: table.plan, max_raised: 20 }
   for _ in 0..hit_count {
+    play_both(edit machine, edit model, Event(rng.below(event_count)))
+  }
+
+  // Nothing of that game may show in the next.
+  restart_both(edit machine, edit model)
+  for _ in 0..hit_count / 4 {
     play_both(edit machine, edit model, Event(rng.below(event_count)))
   }
 }

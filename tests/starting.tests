@@ -1,4 +1,4 @@
-import statechart { Coil, Lamp, Machine, Rules }
+import statechart { Coil, Event, Lamp, Machine, Op, Rules }
 
 test "a machine starts in each first child and every region, from the outside in" {
   var rules = Rules()
@@ -32,4 +32,28 @@ test "rules with no states of their own start in the top" {
   var machine = Machine(Rules())
   expect machine.start().is_empty()
   expect machine.active_names() == ["top"]
+}
+
+// The spare variables push the rest, and the watched state's flag, past the quick forms' registers.
+test "starting again resets every variable, however many there are" {
+  var rules = Rules()
+  for _ in 0..each(0, 4090, 5000) { _ = rules.variable() }
+  (shared, own) = (rules.variable(7), rules.player_variable(8))
+  dark = rules.state(rules.top(), "dark")
+  lit = rules.state(rules.top(), "lit")
+  change: List<Op> = [:push(1), :store(shared), :push(2), :store(own)]
+  rules.move(dark, Event(0), lit, change + [:push(1), :set_player] + change)
+  rules.react(rules.top(), Event(1), [:active(lit), :score])
+
+  var machine = Machine(rules)
+  for _ in 0..2 {
+    _ = machine.start()
+    expect machine.player() == 0 and machine.value(shared) == 7
+    expect machine.value_for(0, own) == 8 and machine.value_for(1, own) == 8
+    expect machine.hit(Event(1)) == [:score(0, 0)]
+
+    _ = machine.hit(Event(0))
+    expect machine.hit(Event(1)) == [:score(1, 1)]
+    expect machine.value(shared) == 1 and machine.value_for(0, own) == 2
+  }
 }
