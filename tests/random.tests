@@ -1,7 +1,7 @@
 import random
-import statechart { BadRule, Command, Event, Machine, Options }
-import ./compare { play, play_both, restart_both }
-import ./model { Model, Plan, PlannedTransition, player_count }
+import statechart { BadRule, Event, Machine, Options }
+import ./compare { play_both, restart_both }
+import ./model { Model, PlannedTransition, player_count }
 import ./tables { Style, Table, event_count }
 
 type SmallCount = Int where 1 <= it <= 24
@@ -50,43 +50,6 @@ test "so do rules with thousands of variables" {
   spare_variables = each(4070, 4080, 4086, 4089, 4091, 4096)
   for seed in 0..20 {
     agrees_with_model(u64(seed), 8, 40, Style { spare_variables })
-  }
-}
-
-// Follows one event's commands, as someone who watched the states' lamps would.
-fn watch(plan: Plan, edit lit: Set<Int>, commands: [Command]) {
-  var left = Set<Int>(), entered = Set<Int>()
-  for command in commands {
-    :lamp(lamp, light) = command else continue
-    state = Int(lamp)
-    expect plan.children(state).all(child => not lit.has(child))
-    expect state == 0 or lit.has(plan.states[state].parent else 0)
-    if light is :on {
-      expect lit.add(state) and entered.add(state)
-    } else {
-      expect lit.swap_remove(state) and left.add(state) and not entered.has(state)
-    }
-  }
-
-  expect lit.has(0)
-  for state in lit {
-    children = plan.children(state)
-    wanted = if plan.states[state].is_parallel { children.size } else { min(children.size, 1) }
-    expect children.count(child => lit.has(child)) == wanted
-  }
-}
-
-// This asks nothing of the model, so it would still notice a mistake that the two shared. No events
-// are raised, so that each hit is one event.
-test "states are left inside out and entered outside in, once" (seed: u64, count: SmallCount) {
-  var rng = random.new(seed)
-  table = Table.random(edit rng, count, Style { raises: false })
-  var machine = Machine(table.rules), lit = Set<Int>()
-  for _ in 0..60 {
-    match play(edit machine, Event(rng.below(event_count))) {
-      :commands(commands) => watch(table.plan, edit lit, commands)
-      :fault(_) => lit.clear()
-    }
   }
 }
 

@@ -10,7 +10,10 @@ import ./model { Plan, PlannedState, PlannedTransition, PlannedVariable, player_
 pub const event_count = 4
 
 pub data Style {
+  // If this is false, each `raise` is replaced by a pulse of 0 ms on the coil with the event's
+  // number, and the rules are otherwise the same.
   raises: Bool = true,
+  raise_chance: F64 = 0.04,
 
   // The chance that an action has another effect, and that a number is one of `edges`.
   more_effects: F64 = 0.4,
@@ -135,7 +138,11 @@ fn Table.random_action(self, edit rng: Rng, marker: Op) -> List<Op> {
     ops = if rng.chance(0.8) { ops + effect } else { effect + ops }
   }
 
-  if @style.raises and rng.chance(0.04) { ops.push(:raise(Event(rng.below(event_count)))) }
+  if rng.chance(@style.raise_chance) {
+    event = rng.below(event_count)
+    ops.push(if @style.raises { :raise(Event(event)) } else { :pulse(Coil(event), 0) })
+  }
+
   ops
 }
 
