@@ -21,6 +21,10 @@ pub data Style {
 
   // How many variables come before the plan's, and are never used.
   spare_variables: Int = 0,
+
+  // The most idle states that follow each child of an exclusive state. Nothing enters them, so the
+  // plan leaves them out, and a few states can lie far apart without slowing the model.
+  most_idle: Int = 0,
 }
 
 const edges = [Int.min_value(), Int.max_value(), Int.max_value() - 1, 1 << 62, 1 << 31, -1 << 31]
@@ -61,6 +65,9 @@ fn Table.add_state(edit self, edit rng: Rng) {
   }
 
   @plan.states.push(PlannedState { handle, parent, is_parallel, remembers })
+  if @style.most_idle > 0 and not @plan.states[parent].is_parallel and rng.chance(0.6) {
+    for _ in 0..rng.between(1, @style.most_idle) { _ = @rules.state(outer, "idle") }
+  }
 }
 
 fn Table.add_variable(edit self, edit rng: Rng) {
