@@ -103,7 +103,7 @@ pub fn Machine.active_names(self) -> List<Text> {
 inline fn Machine.run_to_completion(edit self, hit: Event?) {
   claim if not old @is_running { fails and identical(self, old self) }
   claim @is_running == succeeds
-  claim if fails and old @is_running { @game.is_idle() }
+  claim if fails and old @is_running { @is_idle() }
 
   if not @is_running { fail Fault.not_running }
   @game.runner.clear_output()
@@ -123,8 +123,9 @@ inline fn Machine.run_to_completion(edit self, hit: Event?) {
   }
 }
 
-spec fn Game.is_idle(self) -> Bool {
-  every word in @active { word == 0 }
+// No state is active.
+pub spec fn Machine.is_idle(self) -> Bool {
+  every word in @game.active { word == 0 }
 }
 
 // All of an event's transitions are chosen before any is taken, so each condition sees things as

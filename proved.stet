@@ -1,0 +1,26 @@
+// What a caller can rely on. `start` and `hit` lend their commands, and a function that lends a
+// place can't have claims, so these make the real calls and carry the claims for them.
+import ./commands { Event }
+import ./faults { Fault }
+import ./machine { Machine }
+
+pub fn start(edit machine: Machine) fails Fault {
+  // The machine runs afterward unless there was a fault, which leaves no state active.
+  claim machine.is_running == succeeds
+  claim if fails { machine.is_idle() }
+  claim never fails Fault.not_running
+
+  _ = machine.start()
+}
+
+pub fn hit(edit machine: Machine, event: Event) fails Fault {
+  // A stopped machine refuses hits and doesn't change, and a running one refuses none.
+  claim (fails Fault.not_running) == not old machine.is_running
+  claim if not old machine.is_running { identical(machine, old machine) }
+
+  // Any other fault stops the machine, and leaves no state active.
+  claim machine.is_running == succeeds
+  claim if fails and old machine.is_running { machine.is_idle() }
+
+  _ = machine.hit(event)
+}
