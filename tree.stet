@@ -5,6 +5,8 @@
 // both. A state and its contents are one run of numbers, and counting upward visits inner states
 // before outer ones.
 
+part proofs/tree
+
 // A state's number in post-order.
 pub type Position = Size
 
@@ -37,7 +39,8 @@ pub data Node {
   next: Position,
 }
 
-pub data Tree { nodes: List<Node>, positions: List<Position> }
+pub type Tree { pub readonly nodes: List<Node>, pub readonly positions: List<Position> }
+  claim is_numbered(@nodes)
 
 // Numbers the states. The first declaration is the top, and each other one follows its parent. None
 // of this recurses, so states can be nested to any depth.
@@ -81,10 +84,68 @@ pub fn Tree.new(states: [Declared]) -> Tree {
     }
   }
 
+  if not is_numbered(nodes) { panic("the states are numbered in post-order") }
   Tree { nodes, positions }
 }
 
+// The proofs rest on this check, and not on how the numbers were worked out. It only compares each
+// state with its neighbors, and proofs/tree.stet has what follows for the whole tree.
+fn is_numbered(nodes: [Node]) -> Bool {
+  nodes.size > 0
+    and every state in 0..nodes.size { fits_children(nodes, state) and fits_parent(nodes, state) }
+}
+
+fn fits_children(nodes: [Node], state: Position) -> Bool {
+  require state < nodes.size
+
+  node = nodes[state]
+  if node.first >= state { return node.first == state and node.next == node.after }
+  nodes[state - 1].parent == state
+    and node.next < state
+    and nodes[node.next].parent == state
+    and nodes[node.next].first == node.first
+}
+
+fn fits_parent(nodes: [Node], state: Position) -> Bool {
+  require state < nodes.size
+
+  node = nodes[state]
+  parent =
+    node.parent else return state == nodes.size - 1 and node.first == 0 and node.after == nodes.size
+  if not (node.first <= state < parent < nodes.size) { return false }
+  outer = nodes[parent]
+  follows_sibling = node.first > outer.first and nodes[node.first - 1].parent == parent
+  if node.first != outer.first and not follows_sibling { return false }
+  if outer.kind is :exclusive or state + 1 == parent { return node.after == outer.after }
+  node.after < parent
+    and nodes[node.after].parent == parent
+    and nodes[node.after].first == state + 1
+}
+
 pub fn Tree.top(self) -> Position { @nodes.size - 1 }
+
+// A state's parent. The top's is a position past the end of the tree.
+pub spec fn Tree.parent(self, state: Int) -> Int {
+  require 0 <= state < @nodes.size
+
+  @nodes[state].parent else @nodes.size
+}
+
+// Whether a state's parent is parallel.
+pub spec fn Tree.is_region(self, state: Int) -> Bool {
+  require 0 <= state < @nodes.size
+
+  @nodes[state].parent is some(parent) and @nodes[parent].kind is :parallel
+}
+
+// Whether `next` may be entered straight after `state`. That's any child of an exclusive state, and
+// otherwise there's no choice.
+pub fn Tree.can_follow(self, state: Position, next: Position) -> Bool {
+  require state < @nodes.size
+
+  next == @nodes[state].next
+    or (@nodes[state].kind is :exclusive and next < state and @nodes[next].parent == state)
+}
 
 // Whether `inner` is `outer` or is somewhere inside it.
 pub fn Tree.holds(self, outer: Position, inner: Position) -> Bool {

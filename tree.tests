@@ -87,3 +87,16 @@ test "a state holds exactly its descendants" (picks: List<u8>) {
     }
   }
 }
+
+test "the check of the numbers notices any one that's wrong" {
+  var nodes = copy sample().nodes
+  (state, number) = (each(0..=top), each(0..=top + 1))
+  match each(0..4) {
+    0 => nodes[state].parent = number
+    1 => nodes[state].first = number
+    2 => nodes[state].after = number
+    else => nodes[state].next = number
+  }
+
+  expect is_numbered(nodes) == (nodes == sample().nodes)
+}

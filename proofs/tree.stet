@@ -1,0 +1,86 @@
+// What follows for a whole tree from the checks in `is_numbered`.
+part of tree
+
+// A state holds all that its contents hold, and their parents.
+pub proof fn Tree.nests(self, outer: Position, inner: Position) {
+  require outer < @nodes.size, inner < @nodes.size
+
+  claim if @nodes[outer].first <= inner < outer {
+    @nodes[outer].first <= @nodes[inner].first and @parent(inner) <= outer
+  }
+
+  if @nodes[outer].first <= inner < outer { @nests_up_to(outer, outer - 1, inner) }
+}
+
+proof fn Tree.nests_up_to(self, outer: Position, child: Position, inner: Position) {
+  require child < outer < @nodes.size, @parent(child) == outer
+  require @nodes[outer].first <= inner <= child
+  decreases child
+
+  claim @nodes[outer].first <= @nodes[inner].first and @parent(inner) <= outer
+
+  if inner < @nodes[child].first {
+    @nests_up_to(outer, @nodes[child].first - 1, inner)
+  } else if inner < child {
+    @nests_up_to(child, child - 1, inner)
+  }
+}
+
+// Whether `region` comes after `state`, in a parallel state that holds both.
+pub spec fn Tree.is_later_region(self, state: Int, region: Int) -> Bool {
+  require 0 <= region < @nodes.size
+
+  @is_region(region) and @nodes[@parent(region)].first <= state < @nodes[region].first
+}
+
+// A child's later regions are its parent's, and any of its own later siblings that are regions.
+pub proof fn Tree.later_than_child(self, child: Position, region: Position) {
+  require child < @nodes.size - 1, region < @nodes.size
+
+  claim @is_later_region(child, region)
+    == (@is_later_region(@parent(child), region)
+      or (@is_region(child) and @parent(region) == @parent(child) and child < region))
+
+  @nests(region, child)
+  @nests(region, @parent(child))
+  @nests(@parent(child), region)
+  if region < @nodes.size - 1 {
+    @nests(@parent(region), child)
+    @nests(@parent(child), @parent(region))
+    @nests(@parent(region), @parent(child))
+  }
+}
+
+// A state's `after` is the first of its later regions, and leads to the rest.
+pub proof fn Tree.later_from_after(self, state: Position, region: Position) {
+  require state < @nodes.size, region < @nodes.size
+  decreases @nodes.size - state
+
+  spec after = @nodes[state].after
+  claim after == @nodes.size or (state < after < @nodes.size and @is_region(after))
+  claim @is_later_region(state, region)
+    == (after < @nodes.size and (region == after or @is_later_region(after, region)))
+
+  if state < @nodes.size - 1 {
+    @later_than_child(state, region)
+    @later_from_after(@parent(state), region)
+    if @is_region(state) and state + 1 < @parent(state) {
+      @later_than_child(after, region)
+      @nests(after, region)
+    }
+  }
+}
+
+// Entering a state's contents can only lead out of it to its own `after`.
+pub proof fn Tree.leads_out(self, outer: Position, inner: Position) {
+  require outer < @nodes.size, @nodes[outer].first <= inner <= outer
+  decreases outer - inner
+
+  claim @nodes[outer].after > outer and @nodes[inner].after > inner
+  claim @nodes[inner].after < outer or @nodes[inner].after == @nodes[outer].after
+
+  @later_from_after(outer, outer)
+  @later_from_after(inner, inner)
+  @nests(outer, inner)
+  if inner < outer { @leads_out(outer, @parent(inner)) }
+}
