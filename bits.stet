@@ -7,9 +7,27 @@ pub data Mask { word: u32, bits: u64 }
 
 pub fn words_for(bit_count: Size) -> Size { bit_count.ceil_div(64) }
 
-pub fn has(words: [u64], position: Size) -> Bool { words[position / 64] & bit(position) != 0 }
-pub fn add(edit words: [u64], position: Size) { words[position / 64] |= bit(position) }
-pub fn remove(edit words: [u64], position: Size) { words[position / 64] &= ~bit(position) }
+pub fn has(words: [u64], position: Size) -> Bool {
+  claim result == is_in(words, position)
+
+  words[position / 64] & bit(position) != 0
+}
+
+pub fn add(edit words: [u64], position: Size) {
+  claim every other: Size {
+    is_in(words, other) == (other == position or is_in(old words, other))
+  }
+
+  words[position / 64] |= bit(position)
+}
+
+pub fn remove(edit words: [u64], position: Size) {
+  claim every other: Size {
+    is_in(words, other) == (other != position and is_in(old words, other))
+  }
+
+  words[position / 64] &= ~bit(position)
+}
 
 // Returns a position's bit within its word.
 pub fn bit(position: Size) -> u64 {
@@ -48,8 +66,21 @@ pub fn rank(word: u64, offset: Offset) -> Int { (word & ((u64(1) << offset) - 1)
 
 // Adds the positions from `first` up to `end` to a set whose positions are all lower.
 pub fn append_run(edit masks: List<Mask>, first: Size, end: Size) {
+  claim every other: Size {
+    covers(masks, other) == (covers(old masks, other) or first <= other < end)
+  }
+
+  claim if first <= end and ascend_to(old masks, first) { ascend_to(masks, end) }
+
   var position = first
   while position < end {
+    invariant first <= position and (position <= end or position == first)
+    invariant every other: Size {
+      covers(masks, other) == (covers(old masks, other) or first <= other < position)
+    }
+
+    invariant if ascend_to(old masks, first) { ascend_to(masks, position) }
+
     word = position / 64
     last = min(end - 1, word * 64 + 63)
     run = between(position % 64, last % 64)
@@ -63,4 +94,25 @@ pub fn append_run(edit masks: List<Mask>, first: Size, end: Size) {
   }
 }
 
-spec fn is_set(word: u64, offset: Offset) -> Bool { (word >> offset) & 1 == 1 }
+pub spec fn is_set(word: u64, offset: Offset) -> Bool { (word >> offset) & 1 == 1 }
+
+pub spec fn is_in(words: [u64], position: Int) -> Bool {
+  opaque
+  0 <= position < 64 * words.size and is_set(words[position / 64], position % 64)
+}
+
+pub spec fn Mask.has(self, position: Int) -> Bool {
+  position >= 0 and position / 64 == @word and is_set(@bits, position % 64)
+}
+
+pub spec fn covers(masks: [Mask], position: Int) -> Bool {
+  any mask in masks { mask.has(position) }
+}
+
+// Whether the masks are for different words, in order, and each of those starts before `end`.
+pub spec fn ascend_to(masks: [Mask], end: Int) -> Bool {
+  every later in 0..masks.size {
+    64 * masks[later].word < end
+      and every earlier in 0..later { masks[earlier].word < masks[later].word }
+  }
+}

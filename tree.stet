@@ -23,6 +23,8 @@ pub data Declared { parent: Size?, kind: Kind, remembers: Memory = :nothing }
 // The states from `first` up to `end`, which isn't included.
 pub data Scope { first: Position, end: Position }
 
+pub spec fn Scope.has(self, state: Int) -> Bool { @first <= state < @end }
+
 pub data Node {
   kind: Kind = :exclusive,
   remembers: Memory = :nothing,
@@ -154,16 +156,47 @@ pub fn Tree.holds(self, outer: Position, inner: Position) -> Bool {
 
 // Returns the innermost state that holds both.
 pub fn Tree.common_ancestor(self, a: Position, b: Position) -> Position {
+  require a < @nodes.size
+
+  claim result < @nodes.size and @holds(result, a) and @holds(result, b)
+
   var state = a
   while not @holds(state, b) {
+    invariant state < @nodes.size and @holds(state, a)
+
     state = @nodes[state].parent else panic("the top holds every state")
   }
 
   state
 }
 
+// A move's scope is a state with its contents, or just the contents of an exclusive one.
+pub spec fn Tree.is_scope(self, scope: Scope) -> Bool { @is_whole(scope) or @is_contents(scope) }
+
+spec fn Tree.is_whole(self, scope: Scope) -> Bool {
+  0 < scope.end <= @nodes.size and @nodes[scope.end - 1].first == scope.first
+}
+
+pub spec fn Tree.is_contents(self, scope: Scope) -> Bool {
+  scope.first < scope.end < @nodes.size
+    and @nodes[scope.end].first == scope.first
+    and @nodes[scope.end].kind is :exclusive
+}
+
+// Whether a move from this state can have that scope.
+pub spec fn Tree.is_source(self, state: Position, scope: Scope) -> Bool {
+  scope.has(state) or (state == scope.end and @is_contents(scope))
+}
+
+// Whether a state is one of the outermost in a scope.
+pub spec fn Tree.is_root(self, state: Position, scope: Scope) -> Bool {
+  state < @nodes.size and scope.has(state) and @parent(state) >= scope.end
+}
+
 // Returns the states that a move leaves, if they're active.
 pub fn Tree.scope(self, source: Position, target: Position) -> Scope {
+  claim @is_scope(result) and @is_source(source, result) and result.has(target)
+
   ancestor = @common_ancestor(source, target)
 
   // An exclusive state can swap one child for another and stay active. A parallel one can't.
