@@ -1,9 +1,9 @@
 // Rules as flat tables, in which a hit has no searching left to do. draft.stet fills them in.
-import ./bits { Mask }
-import ./blocks { Action, Program }
+import ./blocks { Program }
 import ./bytecode { Register, Span }
 import ./conditions { Test }
 import ./names { Names }
+import ./routes { Routes }
 import ./tree { Memory }
 
 // What a machine needs to enter or leave a state.
@@ -44,17 +44,6 @@ pub data Handler {
 // A transition whose code runs before its test. If that defers, the next alternative is tried.
 pub data Alternative { code: Span, test: Test, target: u32 }
 
-// `scope` is a run of positions.
-pub data Move { scope: Span, action: Action, route: Route }
-
-// A hop goes from a state with no children to states that are always the same, so its paths are
-// worked out in full. It flips their bits, and their actions are part of its own. Any other move
-// has an exit path in `exits`, and an entry path in `steps`.
-pub type Route = hop(Mask) | paths(Span, Span)
-
-// A state on an entry path. If it resumes, memory says what to enter inside it.
-pub data Step { state: u32, entry: u32, resumes: Bool }
-
 pub data Chart {
   // These two are indexed by a State, and the next two by a position.
   positions: List<u32>,
@@ -73,14 +62,9 @@ pub data Chart {
   first_handlers: List<u32> = [],
   handlers: List<Handler> = [],
   alternatives: List<Alternative> = [],
-  moves: List<Move> = [],
-  exits: List<Mask> = [],
-  steps: List<Step> = [],
+  routes: Routes = Routes {},
   program: Program = Program {},
   registers: List<Int> = [],
   variable_count: Size,
   player_variables: List<Register>,
-
-  // The steps that start the machine.
-  first_path: Span = Span {},
 }

@@ -43,7 +43,7 @@ pub inline fn Choice.make(
 pub inline fn Choice.settle_moves(edit self, chart: Chart, edit active: [u64]) {
   var moved_up_to = u32(0), kept = 0
   for index in 0..@move_count {
-    move = chart.moves[@moves[index]]
+    move = chart.routes.moves[@moves[index]]
     if move.scope.start < moved_up_to { continue }
     moved_up_to = move.scope.end
     if kept == 0 and move.route is :hop(flips) {

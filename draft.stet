@@ -1,10 +1,11 @@
 // Compiles rules to a chart.
 import ./bits { Mask }
 import ./blocks { Packer }
-import ./bytecode { Compiler, Condition, Flaw, Instruction, Op, Span }
-import ./chart { Alternative, Chart, Handler, Move, Route, StateRow, Step, Window, window_size }
+import ./bytecode { Compiler, Condition, Flaw, Instruction, Op }
+import ./chart { Alternative, Chart, Handler, StateRow, Window, window_size }
 import ./commands { Event }
 import ./conditions { Outcome, Test }
+import ./routes { Router }
 import ./rules { Rules, StateOps, TransitionRule }
 import ./tree { Declared, Position, Scope, Tree }
 
@@ -46,9 +47,7 @@ type Draft {
   chart: Chart,
   compiler: Compiler,
   packer: Packer,
-
-  // Moves with the same scope and target share an entry path, unless it's too short to matter.
-  entry_paths: Map<(Scope, Position), Span> = Map(),
+  router: Router,
 }
 
 pub fn compile(rules: Rules) -> Chart {
@@ -61,13 +60,12 @@ pub fn compile(rules: Rules) -> Chart {
   var draft = Draft(rules, tree)
   draft.add_states()
   draft.add_events()
-  top = tree.top()
-  first_path = draft.entry_path(tree.scope(top, top), top)
+  routes = (take draft.router).finish(draft.chart.states)
   Chart {
     ..take draft.chart,
     program: take draft.packer.program,
     registers: draft.compiler.registers,
-    first_path,
+    routes,
   }
 }
 
@@ -87,9 +85,9 @@ fn Draft.new(rules: Rules, tree: Tree) -> Draft {
   packer.program.blocks.reserve_exact(rules.transitions.size + rules.state_ops.size)
   empty.states.reserve_exact(rules.states.size)
   empty.handlers.reserve_exact(rules.transitions.size)
-  empty.moves.reserve_exact(rules.transitions.count(rule => rule.target is not none))
+  router = Router(tree, move_count: rules.transitions.count(rule => rule.target is not none))
   state_ops = rules.state_ops.sorted_by(part => (part.state, part.is_exit))
-  Draft { rules, tree, indexes, state_ops, chart: empty, compiler, packer }
+  Draft { rules, tree, indexes, state_ops, chart: empty, compiler, packer, router }
 }
 
 // Returns the index of each state that an `active` op names.
@@ -244,47 +242,22 @@ fn Draft.transition(edit self, source: Position, rule: TransitionRule) -> Compil
 
   target = goal
     else return Compiled { when, outcome: conditions.reacts, target: @packer.add_action(code) }
-  Compiled { when, outcome: conditions.moves, target: @add_move(source, scope, target, code) }
+  Compiled { when, outcome: conditions.moves, target: @add_move(source, target, code) }
 }
 
-fn Draft.add_move(
-  edit self,
-  source: Position,
-  scope: Scope,
-  target: Position,
-  code: [Instruction],
-) -> u32 {
-  span = Span { start: u32(scope.first), end: u32(scope.end) }
-  move = if @hop_entries(source, scope, target) is some(entered) {
-    var flips = bits.bit(source), joined = @exit_code(source) + code
-    for state in entered {
-      flips ^= bits.bit(state)
-      joined.append(@entry_code(state))
-    }
-
-    route: Route = :hop(Mask { word: u32(source / 64), bits: flips })
-    Move { scope: span, action: @packer.add_action(joined), route }
-  } else {
-    route: Route = :paths(@exit_path(source, scope), @entry_path(scope, target))
-    Move { scope: span, action: @packer.add_action(code), route }
+fn Draft.add_move(edit self, source: Position, target: Position, code: [Instruction]) -> u32 {
+  if @router.hop_entries(source, target) is some(entered)
+      and @ops_copied(source, entered) <= most_ops_copied {
+    var joined = @exit_code(source) + code
+    for state in entered { joined.append(@entry_code(state)) }
+    return @router.add_hop(source, target, entered, @packer.add_action(joined))
   }
 
-  append(edit @chart.moves, [move]).start
+  @router.add_paths(source, target, @packer.add_action(code), @chart.states)
 }
 
-// Returns the states that a move enters, if it can be a hop. Its source's parent has to stay
-// active, so that there's nothing to remember yet.
-fn Draft.hop_entries(self, source: Position, scope: Scope, target: Position) -> List<Position>? {
-  node = @tree.nodes[source]
-  if node.first != source or (try node.parent) < scope.end or target / 64 != source / 64 {
-    return none
-  }
-
-  entered = @tree.entry_path(scope, target)
-  if entered.any(state => state / 64 != source / 64 or @tree.resumes(state, target)) { return none }
-  copied =
-    @ops_of(source, is_exit: true).size + entered.sum(state => @ops_of(state, is_exit: false).size)
-  if copied <= most_ops_copied { entered } else { none }
+fn Draft.ops_copied(self, source: Position, entered: [Position]) -> Int {
+  @ops_of(source, is_exit: true).size + entered.sum(state => @ops_of(state, is_exit: false).size)
 }
 
 fn Draft.ops_of(self, position: Position, is_exit: Bool) -> List<Op> {
@@ -304,34 +277,7 @@ fn Draft.exit_code(edit self, position: Position) -> List<Instruction> {
   in_part(@rules.names.at(index), :exit, () => @compiler.exit_action(index, ops))
 }
 
-fn Draft.exit_path(edit self, source: Position, scope: Scope) -> Span {
-  var masks = List<Mask>()
-  for run in @tree.exit_path(source, scope) { bits.append_run(edit masks, run.first, run.end) }
-  append(edit @chart.exits, masks)
-}
-
-fn Draft.entry_path(edit self, scope: Scope, target: Position) -> Span {
-  if @entry_paths.get((scope, target)) is some(known) { return known }
-  states = @tree.entry_path(scope, target)
-  steps = states.map(state => Step {
-    state: u32(state),
-    entry: @chart.states[state].entry,
-    resumes: @tree.resumes(state, target),
-  })
-
-  path = append(edit @chart.steps, steps)
-  if steps.size > 4 { @entry_paths[(scope, target)] = path }
-  path
-}
-
 // Compiles a part of a state, and says where any flaw is.
 fn in_part<T: Owned>(state: Str, part: Part, work: fn() -> T fails Flaw) -> T {
   work() catch flaw { fail BadRule { state, part, flaw } }
-}
-
-// Adds rows to a table, and returns where they are.
-fn append<Row: Plain>(edit table: List<Row>, rows: [Row]) -> Span {
-  start = u32(table.size)
-  table.extend(rows)
-  Span { start, end: u32(table.size) }
 }

@@ -22,7 +22,7 @@ fn windows_read(chart: Chart, event: Event) -> Int {
 
 // Returns how many exit masks and entry steps the first event's first move reads.
 fn path_sizes(chart: Chart) -> (Int, Int) {
-  match chart.moves[0].route {
+  match chart.routes.moves[0].route {
     :hop(_) => (0, 0)
     :paths(exits, steps) => (exits.end - exits.start, steps.end - steps.start)
   }

@@ -142,7 +142,7 @@ simd fn Game.handle(edit self, chart: Chart, event: Event) {
 
 simd fn Game.make_moves(edit self, chart: Chart) {
   for index in 0..@choice.move_count {
-    move = chart.moves[@choice.moves[index]]
+    move = chart.routes.moves[@choice.moves[index]]
     match move.route {
       :hop(flips) => {
         @active[flips.word] ^= flips.bits
@@ -157,10 +157,10 @@ simd fn Game.make_moves(edit self, chart: Chart) {
   }
 }
 
-fn Game.begin(edit self, chart: Chart) { @enter(chart, chart.first_path) }
+fn Game.begin(edit self, chart: Chart) { @enter(chart, chart.routes.first_path) }
 
 inline fn Game.leave(edit self, chart: Chart, path: Span) {
-  for mask in chart.exits[path.start..path.end] {
+  for mask in chart.routes.exits[path.start..path.end] {
     var leaving = @active[mask.word] & mask.bits
     while leaving != 0 {
       state = Int(mask.word) * 64 + bits.pop_lowest(edit leaving)
@@ -173,7 +173,7 @@ inline fn Game.leave(edit self, chart: Chart, path: Span) {
 }
 
 inline fn Game.enter(edit self, chart: Chart, path: Span) {
-  for step in chart.steps[path.start..path.end] {
+  for step in chart.routes.steps[path.start..path.end] {
     bits.add(edit @active, step.state)
     @runner.run_state_action(chart, step.entry)
     if step.resumes { @resume(chart, step.state) }
