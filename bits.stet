@@ -105,6 +105,20 @@ pub spec fn Mask.has(self, position: Int) -> Bool {
   position >= 0 and position / 64 == @word and is_set(@bits, position % 64)
 }
 
+// A set with a mask's bits flipped, if it has that word.
+pub spec fn flipped(words: [u64], mask: Mask) -> [u64] {
+  opaque
+
+  claim result.size == words.size
+  claim every position: Size {
+    is_in(result, position)
+      == (is_in(words, position) != (mask.has(position) and mask.word < words.size))
+  }
+
+  if mask.word >= words.size { return words }
+  words.with_item_at(mask.word, words[mask.word] ^ mask.bits)
+}
+
 pub spec fn covers(masks: [Mask], position: Int) -> Bool {
   any mask in masks { mask.has(position) }
 }

@@ -1,9 +1,10 @@
 // Works out which states each move leaves and enters.
-import ./bits { Mask }
+import ./bits { Mask, covers, is_in }
 import ./blocks { Action }
 import ./bytecode { Span }
 import ./chart { StateRow }
-import ./tree { Position, Scope, Tree }
+import ./sense { agree_outside, is_entering, makes_sense }
+import ./tree { Position, Scope, Tree, any_has }
 
 // `scope` is a run of positions.
 pub data Move { source: u32, scope: Span, action: Action, route: Route }
@@ -32,6 +33,8 @@ pub type Router {
   // Moves with the same scope and target share an entry path, unless it's too short to matter.
   entry_paths: Map<(Scope, Position), Span> = Map(),
 }
+  claim @routes.fit(@tree)
+  claim every key, span in @entry_paths { has_entry_path(@tree, @routes.steps, span, key.0) }
 
 pub fn Router.new(tree: Tree, move_count: Size) -> Router {
   var routes = Routes {}
@@ -40,14 +43,20 @@ pub fn Router.new(tree: Tree, move_count: Size) -> Router {
 }
 
 pub fn Router.finish(take self, states: [StateRow]) -> Routes {
+  claim result.fit(@tree) and result.can_start(@tree)
+
   top = @tree.top()
-  first_path = @entry_path(@tree.scope(top, top), top, states)
+  first_path = @entry_path(Scope { first: 0, end: top + 1 }, top, states)
   Routes { ..take @routes, first_path }
 }
 
 // Returns the states that a move enters, if it can be a hop. Its source's parent has to stay
 // active, so that there's nothing to remember yet.
 pub fn Router.hop_entries(self, source: Position, target: Position) -> List<Position>? {
+  require source < @tree.nodes.size, target < @tree.nodes.size
+
+  claim if result is some(entered) { can_hop(@tree, source, @tree.scope(source, target), entered) }
+
   node = @tree.nodes[source]
   if node.first != source or target / 64 != source / 64 { return none }
   scope = @tree.scope(source, target)
@@ -65,8 +74,11 @@ pub fn Router.add_hop(
   entered: [Position],
   action: Action,
 ) -> u32 {
+  require source < @tree.nodes.size, target < @tree.nodes.size
+  proved require can_hop(@tree, source, @tree.scope(source, target), entered)
+
   scope = @tree.scope(source, target)
-  @add(source, scope, action, :hop(hop_flips(source, entered)))
+  @add(source, scope, action, :hop(hop_flips(@tree, source, scope, entered)))
 }
 
 // Adds any other move, and returns its index.
@@ -84,12 +96,18 @@ pub fn Router.add_paths(
 }
 
 fn Router.add(edit self, source: Position, scope: Scope, action: Action, route: Route) -> u32 {
+  proved require @routes.has_route(@tree, source, scope, route)
+
   span = Span { start: u32(scope.first), end: u32(scope.end) }
   @routes.moves.push(Move { source: u32(source), scope: span, action, route })
   u32(@routes.moves.size - 1)
 }
 
 fn Router.entry_path(edit self, scope: Scope, target: Position, states: [StateRow]) -> Span {
+  proved require @tree.is_scope(scope), scope.has(target)
+
+  claim has_entry_path(@tree, @routes.steps, result, scope)
+
   if @entry_paths.get((scope, target)) is some(known) { return known }
   steps = entry_steps(@tree, scope, target, states)
   path = append(edit @routes.steps, steps)
@@ -97,19 +115,90 @@ fn Router.entry_path(edit self, scope: Scope, target: Position, states: [StateRo
   path
 }
 
-fn hop_flips(source: Position, entered: [Position]) -> Mask {
+fn hop_flips(tree: Tree, source: Position, scope: Scope, entered: [Position]) -> Mask {
+  proved require can_hop(tree, source, scope, entered)
+
+  claim is_hop(tree, result, source, scope)
+
+  // It leaves the same states active as leaving the source and entering each of these would.
+  claim every active: List<u64> {
+    if is_ready(tree, active, source) {
+      every state: Position {
+        is_in(bits.flipped(active, result), state)
+          == (entered.has(state) or (state != source and is_in(active, state)))
+      }
+    }
+  }
+
+  spec root = entered[0]
+  spec end = tree.nodes[entered[entered.size - 1]].after
   var flips = Mask { word: u32(source / 64), bits: bits.bit(source) }
-  for state in entered { flips.bits ^= bits.bit(state) }
+  prove every active: List<u64> {
+    if is_ready(tree, active, source) { is_entering(tree, bits.flipped(active, flips), root, root) }
+  } by {
+    sense.leaving_a_leaf_opens(tree, active, bits.flipped(active, flips), source, scope, root)
+  }
+
+  proof tree.scope_has(scope, root)
+  for index, state in entered {
+    invariant flips.word == source / 64
+    invariant every active: List<u64> {
+      if is_ready(tree, active, source) {
+        is_entering(tree, bits.flipped(active, flips), root, entered.get(index) else end)
+          and every other: Position {
+            is_in(bits.flipped(active, flips), other)
+              == (entered[..index].has(other) or (other != source and is_in(active, other)))
+          }
+      }
+    }
+
+    spec earlier = flips
+    spec next = entered.get(index + 1) else end
+    flips.bits ^= bits.bit(state)
+    prove every other: Position { flips.has(other) == (earlier.has(other) != (other == state)) }
+    prove every active: List<u64> {
+      if is_ready(tree, active, source) {
+        not is_in(bits.flipped(active, earlier), state)
+          and is_entering(tree, bits.flipped(active, flips), root, next)
+      }
+    } by {
+      spec before = bits.flipped(active, earlier)
+      sense.entering_stands(tree, before, root, state)
+      sense.entering_advances(tree, before, bits.flipped(active, flips), root, state, next)
+    }
+  }
+
+  prove every active: List<u64> {
+    if is_ready(tree, active, source) { makes_sense(tree, bits.flipped(active, flips)) }
+  } by {
+    sense.entering_stands(tree, bits.flipped(active, flips), root, end)
+  }
+
   flips
 }
 
 fn exit_masks(tree: Tree, source: Position, scope: Scope) -> List<Mask> {
+  proved require tree.is_scope(scope), tree.is_source(source, scope)
+
+  claim is_exit_path(tree, result, source, scope)
+
   var masks = List<Mask>()
-  for run in tree.exit_path(source, scope) { bits.append_run(edit masks, run.first, run.end) }
+  runs = tree.exit_path(source, scope)
+  for index, run in runs {
+    invariant bits.ascend_to(masks, if index == 0 { 0 } else { runs[index - 1].end })
+    invariant every state: Position { covers(masks, state) == any_has(runs[..index], state) }
+
+    bits.append_run(edit masks, run.first, run.end)
+  }
+
   masks
 }
 
 fn entry_steps(tree: Tree, scope: Scope, target: Position, states: [StateRow]) -> List<Step> {
+  proved require tree.is_scope(scope), scope.has(target)
+
+  claim is_entry_path(tree, result, scope)
+
   tree.entry_path(scope, target).map(state => Step {
     state: u32(state),
     entry: states[state].entry,
@@ -122,4 +211,100 @@ fn append<Row: Plain>(edit table: List<Row>, rows: [Row]) -> Span {
   start = u32(table.size)
   table.extend(rows)
   Span { start, end: u32(table.size) }
+}
+
+// Whether each move takes active states that make sense to others that do.
+pub spec fn Routes.fit(self, tree: Tree) -> Bool {
+  every move in @moves {
+    @has_route(tree, move.source, move.scope_states(), move.route)
+  }
+}
+
+pub spec fn Routes.can_start(self, tree: Tree) -> Bool {
+  has_entry_path(tree, @steps, @first_path, Scope { first: 0, end: tree.nodes.size })
+}
+
+pub spec fn Move.scope_states(self) -> Scope { Scope { first: @scope.start, end: @scope.end } }
+
+pub spec fn Routes.has_route(
+  self,
+  tree: Tree,
+  source: Position,
+  scope: Scope,
+  route: Route,
+) -> Bool {
+  tree.is_scope(scope) and tree.is_source(source, scope) and match route {
+    :hop(flips) => is_hop(tree, flips, source, scope)
+    :paths(exits, steps) => exits.start <= exits.end <= @exits.size
+      and is_exit_path(tree, @exits[exits.start..exits.end], source, scope)
+      and has_entry_path(tree, @steps, steps, scope)
+  }
+}
+
+// Whether a move from `source` can be made when these states are active.
+pub spec fn is_ready(tree: Tree, active: [u64], source: Position) -> Bool {
+  makes_sense(tree, active) and is_in(active, source)
+}
+
+pub spec fn is_hop(tree: Tree, flips: Mask, source: Position, scope: Scope) -> Bool {
+  opaque
+  flips.word == source / 64 and every active: List<u64> {
+    if is_ready(tree, active, source) {
+      makes_sense(tree, bits.flipped(active, flips))
+        and agree_outside(active, bits.flipped(active, flips), scope)
+    }
+  }
+}
+
+pub spec fn can_hop(tree: Tree, source: Position, scope: Scope, entered: [Position]) -> Bool {
+  tree.is_scope(scope)
+    and tree.is_root(source, scope)
+    and tree.nodes[source].first == source
+    and entered.size > 0
+    and tree.is_root(entered[0], scope)
+    and (every index, state in entered {
+      state / 64 == source / 64
+        and tree.holds(entered[0], state)
+        and tree.can_follow(state, entered.get(index + 1) else tree.nodes[state].after)
+    })
+    and tree.nodes[entered[entered.size - 1]].after > entered[0]
+}
+
+// An exit path goes upward through its scope, and misses no state that can be active there.
+pub spec fn is_exit_path(tree: Tree, path: [Mask], source: Position, scope: Scope) -> Bool {
+  opaque
+  bits.ascend_to(path, scope.end)
+    and (every state: Position {
+      if covers(path, state) { scope.has(state) }
+    })
+    and every active: List<u64> {
+      if is_ready(tree, active, source) {
+        every state in scope.first..scope.end {
+          if is_in(active, state) { covers(path, state) }
+        }
+      }
+    }
+}
+
+pub spec fn has_entry_path(tree: Tree, steps: [Step], span: Span, scope: Scope) -> Bool {
+  span.start <= span.end <= steps.size and is_entry_path(tree, steps[span.start..span.end], scope)
+}
+
+// An entry path starts at one of its scope's roots, and goes a step at a time until it leads out.
+pub spec fn is_entry_path(tree: Tree, path: [Step], scope: Scope) -> Bool {
+  opaque
+  path.size > 0
+    and tree.is_root(path[0].state, scope)
+    and (every step in path { tree.holds(path[0].state, step.state) })
+    and (every index, step in path {
+      tree.can_step(step.state, step.resumes, state_at(tree, path, index + 1))
+    })
+    and state_at(tree, path, path.size) > path[0].state
+}
+
+// The state that a path has got to after that many steps.
+pub spec fn state_at(tree: Tree, path: [Step], index: Int) -> Position {
+  require index >= 0, path.size > 0, path[path.size - 1].state < tree.nodes.size
+
+  if index < path.size { path[index].state } else { tree.nodes[path[path.size - 1].state].after }
 }

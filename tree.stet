@@ -7,6 +7,9 @@
 
 part proofs/tree
 
+import ./bits { is_in }
+import ./sense { makes_sense }
+
 // A state's number in post-order.
 pub type Position = Size
 
@@ -151,18 +154,23 @@ pub fn Tree.can_follow(self, state: Position, next: Position) -> Bool {
 
 // Whether `inner` is `outer` or is somewhere inside it.
 pub fn Tree.holds(self, outer: Position, inner: Position) -> Bool {
+  require outer < @nodes.size
+
   @nodes[outer].first <= inner <= outer
 }
 
 // Returns the innermost state that holds both.
 pub fn Tree.common_ancestor(self, a: Position, b: Position) -> Position {
-  require a < @nodes.size
+  require a < @nodes.size, b < @nodes.size
 
+  claim never panics
+  claim terminates
   claim result < @nodes.size and @holds(result, a) and @holds(result, b)
 
   var state = a
   while not @holds(state, b) {
     invariant state < @nodes.size and @holds(state, a)
+    decreases @nodes.size - state
 
     state = @nodes[state].parent else panic("the top holds every state")
   }
@@ -195,6 +203,8 @@ pub spec fn Tree.is_root(self, state: Position, scope: Scope) -> Bool {
 
 // Returns the states that a move leaves, if they're active.
 pub fn Tree.scope(self, source: Position, target: Position) -> Scope {
+  require source < @nodes.size, target < @nodes.size
+
   claim @is_scope(result) and @is_source(source, result) and result.has(target)
 
   ancestor = @common_ancestor(source, target)
@@ -207,26 +217,91 @@ pub fn Tree.scope(self, source: Position, target: Position) -> Scope {
 // Returns the runs of states in a scope that can be active while `source` is, from the inside out.
 // These are all that a move from it has to look at, however many others the scope has.
 pub fn Tree.exit_path(self, source: Position, scope: Scope) -> List<Scope> {
+  proved require @is_scope(scope), @is_source(source, scope)
+
+  claim are_in_order(result, scope)
+  claim every active: List<u64> {
+    if makes_sense(self, active) and is_in(active, source) { have_all(result, active, scope) }
+  }
+
   var runs = Deque<Scope>(), state = source
   runs.push_back(Scope { first: @nodes[source].first, end: min(source + 1, scope.end) })
   while @nodes[state].parent is some(parent) and parent < scope.end {
+    spec done = Scope { first: @nodes[state].first, end: min(state + 1, scope.end) }
+
+    invariant @is_source(state, scope) and are_in_order(runs.items(), done)
+    invariant every active: List<u64> {
+      if makes_sense(self, active) and is_in(active, source) {
+        is_in(active, state) and have_all(runs.items(), active, done)
+      }
+    }
+
+    spec earlier = runs.items()
     match @nodes[parent].kind {
       :exclusive => runs.push_back(Scope { first: parent, end: parent + 1 })
       :parallel => {
-        runs.push_front(Scope { first: @nodes[parent].first, end: @nodes[state].first })
+        before = Scope { first: @nodes[parent].first, end: @nodes[state].first }
+        if before.first < before.end { runs.push_front(before) }
         runs.push_back(Scope { first: state + 1, end: parent + 1 })
       }
+    }
+
+    prove every other: Position {
+      if any_has(earlier, other) { any_has(runs.items(), other) }
+    }
+
+    prove every other in @nodes[parent].first..=parent {
+      if other == parent or (@is_region(state) and not @holds(state, other)) {
+        any_has(runs.items(), other)
+      }
+    }
+
+    prove every active: List<u64> {
+      if makes_sense(self, active) and is_in(active, source) {
+        is_in(active, parent)
+          and have_all(runs.items(), active, Scope { first: @nodes[parent].first, end: parent + 1 })
+      }
+    } by {
+      sense.around_active_child(self, active, state)
     }
 
     state = parent
   }
 
-  runs.filter_map(run => if run.first < run.end { run } else { none })
+  proof @scope_has(scope, state)
+  prove every active: List<u64> {
+    if makes_sense(self, active) and is_in(active, source) { have_all(runs.items(), active, scope) }
+  } by {
+    sense.around_active_child(self, active, state)
+  }
+
+  runs.map(run => run)
+}
+
+// Whether some runs are in a scope, and each ends before the next starts.
+pub spec fn are_in_order(runs: [Scope], scope: Scope) -> Bool {
+  every later in 0..runs.size {
+    scope.first <= runs[later].first < runs[later].end <= scope.end
+      and every earlier in 0..later { runs[earlier].end <= runs[later].first }
+  }
+}
+
+// Whether some runs have all of a scope's active states.
+pub spec fn have_all(runs: [Scope], active: [u64], scope: Scope) -> Bool {
+  every state in scope.first..scope.end {
+    if is_in(active, state) { any_has(runs, state) }
+  }
+}
+
+pub spec fn any_has(runs: [Scope], state: Int) -> Bool {
+  any run in runs { run.has(state) }
 }
 
 // Returns a state that remembers, and that could still be active once a transition from `source`
 // has left its scope.
 pub fn Tree.mode_outside(self, source: Position, scope: Scope) -> Position? {
+  require source < @nodes.size
+
   for run in @exit_path(source, Scope { first: 0, end: @nodes.size }) {
     for state in run.first..run.end {
       is_left = scope.first <= state < scope.end
@@ -246,19 +321,54 @@ pub fn Tree.resumes(self, state: Position, target: Position) -> Bool {
 // Returns the states that a move enters once it has left its scope, from the outside in. It leaves
 // out the contents of any state that resumes, since those are only known at run time.
 pub fn Tree.entry_path(self, scope: Scope, target: Position) -> List<Position> {
+  proved require @is_scope(scope), scope.has(target)
+
+  claim result.size > 0 and @is_root(result[0], scope)
+  claim every index, state in result {
+    @holds(result[0], state)
+      and @can_step(state, @resumes(state, target), result.get(index + 1) else @nodes[state].after)
+  }
+
+  claim @nodes[result[result.size - 1]].after > result[0]
+
   // The target's ancestors in the scope each have to choose the child that leads to it.
   var choices = Map<Position, Position>(), outermost = target
   while @nodes[outermost].parent is some(parent) and parent < scope.end {
+    invariant scope.has(outermost)
+    invariant every state, child in choices {
+      child < state < @nodes.size and @can_follow(state, child) and @parent(child) == state
+    }
+
     if @nodes[parent].kind is :exclusive { choices[parent] = outermost }
     outermost = parent
   }
 
   var path = List<Position>(), state = outermost
   while state <= outermost {
+    invariant @nodes[outermost].first <= state
+    invariant (path.first() else state) == outermost
+    invariant every index, entered in path {
+      @holds(outermost, entered)
+        and @can_step(entered, @resumes(entered, target), path.get(index + 1) else state)
+    }
+
+    proof {
+      @nests(outermost, state)
+      @leads_out(outermost, state)
+    }
+
     path.push(state)
     node = @nodes[state]
     state = if @resumes(state, target) { node.after } else { choices.get(state) else node.next }
   }
 
   path
+}
+
+// Whether an entry path can go from one state to the next. It skips the contents of one that
+// resumes.
+pub spec fn Tree.can_step(self, state: Position, resumes: Bool, next: Position) -> Bool {
+  require state < @nodes.size
+
+  if resumes { next == @nodes[state].after } else { @can_follow(state, next) }
 }

@@ -13,8 +13,27 @@ pub proof fn ancestor_is_active(tree: Tree, active: [u64], outer: Position, inne
   }
 }
 
-// Whatever is active inside an exclusive state is in its one active child.
-pub proof fn is_in_active_child(tree: Tree, active: [u64], child: Position, inner: Position) {
+// An active state's parent is active, and if that's exclusive, nothing else inside it is.
+pub proof fn around_active_child(tree: Tree, active: [u64], child: Position) {
+  spec applies = child < tree.top() and makes_sense(tree, active) and is_in(active, child)
+  claim if applies { is_in(active, tree.parent(child)) }
+  claim if applies and not tree.is_region(child) {
+    every inner in tree.nodes[tree.parent(child)].first..tree.parent(child) {
+      if is_in(active, inner) { tree.holds(child, inner) }
+    }
+  }
+
+  unfold makes_sense(tree, active)
+  if applies and not tree.is_region(child) {
+    prove every inner in tree.nodes[tree.parent(child)].first..tree.parent(child) {
+      if is_in(active, inner) { tree.holds(child, inner) }
+    } by {
+      is_in_active_child(tree, active, child, inner)
+    }
+  }
+}
+
+proof fn is_in_active_child(tree: Tree, active: [u64], child: Position, inner: Position) {
   require has_no_extras(tree, active), child < tree.top(), not tree.is_region(child)
   require is_in(active, child), is_in(active, inner)
   require tree.nodes[tree.parent(child)].first <= inner < tree.parent(child)
@@ -64,6 +83,28 @@ pub proof fn leaving_opens(
   }
 
   unfold is_entering(tree, after, root, root)
+}
+
+// A state with no children is all that's active in a scope that it's a root of.
+pub proof fn leaving_a_leaf_opens(
+  tree: Tree,
+  before: [u64],
+  after: [u64],
+  leaf: Position,
+  scope: Scope,
+  root: Position,
+) {
+  require tree.is_scope(scope), tree.is_root(leaf, scope), tree.is_root(root, scope)
+  require makes_sense(tree, before), is_in(before, leaf), tree.nodes[leaf].first == leaf
+  require every state: Position {
+    is_in(after, state) == (state != leaf and is_in(before, state))
+  }
+
+  claim is_entering(tree, after, root, root)
+
+  tree.scope_has(scope, leaf)
+  around_active_child(tree, before, leaf)
+  leaving_opens(tree, before, after, leaf, scope, root)
 }
 
 // With nothing active, the only vacancy is the top.

@@ -84,3 +84,15 @@ pub proof fn Tree.leads_out(self, outer: Position, inner: Position) {
   @nests(outer, inner)
   if inner < outer { @leads_out(outer, @parent(inner)) }
 }
+
+// A scope has the contents of each of its states, and its roots have only siblings beside them.
+pub proof fn Tree.scope_has(self, scope: Scope, state: Position) {
+  require @is_scope(scope), @is_source(state, scope)
+
+  claim state < @nodes.size and scope.first <= @nodes[state].first
+  claim if @is_root(state, scope) {
+    if @is_contents(scope) { @parent(state) == scope.end } else { state == scope.end - 1 }
+  }
+
+  if @is_contents(scope) { @nests(scope.end, state) } else { @nests(scope.end - 1, state) }
+}
