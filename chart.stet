@@ -1,10 +1,11 @@
 // Rules as flat tables, in which a hit has no searching left to do. draft.stet fills them in.
 import ./blocks { Program }
 import ./bytecode { Register, Span }
+import ./checks
 import ./conditions { Test }
 import ./names { Names }
 import ./routes { Routes }
-import ./tree { Memory }
+import ./tree { Memory, Tree }
 
 // What a machine needs to enter or leave a state.
 pub data StateRow {
@@ -45,6 +46,8 @@ pub data Handler {
 pub data Alternative { code: Span, test: Test, target: u32 }
 
 pub data Chart {
+  tree: ProofOnly<Tree>,
+
   // These two are indexed by a State, and the next two by a position.
   positions: List<u32>,
   names: Names,
@@ -67,4 +70,12 @@ pub data Chart {
   registers: List<Int> = [],
   variable_count: Size,
   player_variables: List<Register>,
+}
+
+// All that a machine relies on in its chart.
+pub spec fn Chart.is_sound(self) -> Bool {
+  checks.has_sound_actions(self)
+    and checks.has_sound_states(self, @tree)
+    and @routes.fit(@tree)
+    and @routes.can_start(@tree)
 }

@@ -3,6 +3,7 @@ import ./bits { Mask }
 import ./blocks { Packer }
 import ./bytecode { Compiler, Condition, Flaw, Instruction, Op }
 import ./chart { Alternative, Chart, Handler, StateRow, Window, window_size }
+import ./checks
 import ./commands { Event }
 import ./conditions { Outcome, Test }
 import ./routes { Router }
@@ -51,6 +52,8 @@ type Draft {
 }
 
 pub fn compile(rules: Rules) -> Chart {
+  claim if succeeds { result.is_sound() }
+
   tree = Tree(rules.states.map(state => Declared {
     parent: state.parent.map(parent => Size(parent)),
     kind: state.kind,
@@ -60,19 +63,25 @@ pub fn compile(rules: Rules) -> Chart {
   var draft = Draft(rules, tree)
   draft.add_states()
   draft.add_events()
+  routed = draft.router.tree
   routes = (take draft.router).finish(draft.chart.states)
-  Chart {
+  compiled = Chart {
     ..take draft.chart,
+    tree: proof_only(routed),
     program: take draft.packer.program,
     registers: draft.compiler.registers,
     routes,
   }
+
+  if not checks.passes(compiled, routed) { panic("the compiler's tables pass their checks") }
+  compiled
 }
 
 fn Draft.new(rules: Rules, tree: Tree) -> Draft {
   var indexes = List.filled(rules.states.size, u32(0))
   for index, position in tree.positions { indexes[position] = u32(index) }
   var empty = Chart {
+    tree: proof_only(tree),
     positions: tree.positions.map(position => u32(position)),
     names: rules.names,
     variable_count: rules.variables.size,

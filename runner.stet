@@ -2,8 +2,10 @@
 import ./blocks { Action, Block, commands_in_block, formulas_in_block }
 import ./bytecode { Register, Span, current_player, near_count }
 import ./chart { Chart }
+import ./checks
 import ./commands { Command, Event, Player }
 import ./faults { Fault, calculated, fitted, remainder }
+import ./tree { Tree }
 
 pub type Runner {
   pub registers: List<Int>,
@@ -28,6 +30,10 @@ pub type Runner {
 type Place { links: List<u32>, variables: List<Int> }
 
 pub fn Runner.new(chart: Chart, players: Size) -> Runner {
+  proved require chart.is_sound(), 1 <= players <= 255
+
+  claim result.fits(chart)
+
   place = Place {
     links: chart.links,
     variables: chart.player_variables.map(register => chart.registers[register]),
@@ -40,6 +46,12 @@ pub fn Runner.new(chart: Chart, players: Size) -> Runner {
 
 // Sets every variable and every player's memory back to how they began.
 pub fn Runner.reset(edit self, chart: Chart) {
+  proved require @fits(chart)
+
+  claim never panics
+  claim terminates
+  claim @fits(chart)
+
   @registers[..chart.registers.size].copy_from(chart.registers)
   @clear_players(chart)
 }
@@ -61,6 +73,12 @@ pub fn Runner.value_for(self, chart: Chart, player: Player, register: Register) 
 }
 
 pub inline fn Runner.run_state_action(edit self, chart: Chart, index: u32) {
+  proved require @fits(chart), index < chart.program.state_actions.size
+
+  claim never panics
+  claim terminates
+  claim @fits(chart)
+
   action = chart.program.state_actions[index]
   @make_room()
   @commands[@command_count] = action.command
@@ -69,6 +87,12 @@ pub inline fn Runner.run_state_action(edit self, chart: Chart, index: u32) {
 }
 
 pub inline fn Runner.run(edit self, chart: Chart, action: Action) {
+  proved require @fits(chart), action < chart.program.blocks.size
+
+  claim never panics
+  claim terminates
+  claim @fits(chart)
+
   block = chart.program.blocks[action]
   @run_block(chart, block)
   if block.detour != 0 { @finish_action(chart, action) }
@@ -76,8 +100,17 @@ pub inline fn Runner.run(edit self, chart: Chart, action: Action) {
 
 // Runs the rest of an action whose first block has run.
 fn Runner.finish_action(edit self, chart: Chart, action: Action) {
+  proved require @fits(chart), action < chart.program.blocks.size
+
+  claim never panics
+  claim terminates
+  claim @fits(chart)
+
   var index = action
   loop {
+    invariant @fits(chart) and index < chart.program.blocks.size
+    decreases chart.program.blocks.size - index
+
     detour = chart.program.detours[chart.program.blocks[index].detour]
     @run_code(chart, detour.code)
     if not detour.continues { return }
@@ -87,6 +120,12 @@ fn Runner.finish_action(edit self, chart: Chart, action: Action) {
 }
 
 inline fn Runner.run_block(edit self, chart: Chart, block: Block) {
+  proved require @fits(chart), checks.has_template(chart.program, block)
+
+  claim never panics
+  claim terminates
+  claim @fits(chart)
+
   @make_room()
   (first, template) = (@command_count, Int(block.first_template))
   @command_count += block.command_count
@@ -125,7 +164,15 @@ fn Runner.send(edit self, command: Command) {
 }
 
 fn Runner.run_code(edit self, chart: Chart, code: Span) {
+  proved require @fits(chart), checks.is_code(chart.program, code)
+
+  claim never panics
+  claim terminates
+  claim @fits(chart)
+
   for instruction in chart.program.code[code.start..code.end] {
+    invariant @fits(chart)
+
     match instruction {
       :calculate(operator, operands) => @registers[operands.to] =
         calculated(@registers[operands.left], operator, @registers[operands.right])
@@ -143,6 +190,12 @@ fn Runner.run_code(edit self, chart: Chart, code: Span) {
 }
 
 fn Runner.set_player(edit self, chart: Chart, number: Int) {
+  proved require @fits(chart)
+
+  claim never panics
+  claim terminates
+  claim @fits(chart)
+
   if not 0 <= number < @places.size { fail Fault.no_such_player(number) }
   @swap_with_place(chart)
   @player = u8(number)
@@ -151,6 +204,12 @@ fn Runner.set_player(edit self, chart: Chart, number: Int) {
 }
 
 fn Runner.swap_with_place(edit self, chart: Chart) {
+  proved require @fits(chart)
+
+  claim never panics
+  claim terminates
+  claim @fits(chart)
+
   edit place = @places[@player]
   swap(edit @links, edit place.links)
   for index, register in chart.player_variables {
@@ -159,6 +218,12 @@ fn Runner.swap_with_place(edit self, chart: Chart) {
 }
 
 fn Runner.clear_players(edit self, chart: Chart) {
+  proved require @fits(chart)
+
+  claim never panics
+  claim terminates
+  claim @fits(chart)
+
   @player = 0
   @registers[current_player] = 0
   @links.copy_from(chart.links)
@@ -169,4 +234,22 @@ fn Runner.clear_players(edit self, chart: Chart) {
       place.variables[index] = chart.registers[register]
     }
   }
+}
+
+// Whether this has room for all that a sound chart's actions can do.
+pub spec fn Runner.fits(self, chart: Chart) -> Bool {
+  chart.is_sound()
+    and @registers.size >= max(near_count, chart.registers.size)
+    and @command_count <= @commands.size
+    and @player < @places.size <= 255
+    and are_links(chart.tree, @links)
+    and every place in @places {
+      are_links(chart.tree, place.links) and place.variables.size == chart.player_variables.size
+    }
+}
+
+// Whatever a player remembers, each link leads to a state that may be entered next.
+pub spec fn are_links(tree: Tree, links: [u32]) -> Bool {
+  links.size == tree.nodes.size + 1
+    and every state in 0..tree.nodes.size { tree.can_follow(state, links[state]) }
 }
