@@ -38,7 +38,7 @@ pub data Handler {
   // index. If the test just defers, the second is the index of the alternative to try.
   targets: [u32; 2],
 
-  // The first of the event's handlers that's for this state or one inside it.
+  // The lowest position inside this state, or its own if it has no children.
   first_inside: u32,
 }
 

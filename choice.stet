@@ -3,10 +3,11 @@ import masks
 import ./bits
 import ./blocks { Action }
 import ./bytecode { near_count }
-import ./chart { Chart, Window, window_size }
+import ./chart { Chart, Handler, Window, window_size }
 import ./commands { Event }
 import ./conditions { Outcome }
 import ./faults { calculated, remainder }
+import ./tree { Position }
 
 pub type Choice {
   // The actions to run first, and the indexes of the moves to make after them. Each list has room
@@ -16,7 +17,7 @@ pub type Choice {
   pub readonly action_count: Size = 0,
   pub readonly move_count: Size = 0,
 
-  // The latest handler to take the event. They're tried in order, so it stands for all before it.
+  // The latest state to take the event. They're tried in order, so it stands for all before it.
   last_taker: Int = -1,
 }
 
@@ -91,31 +92,65 @@ inline fn Choice.offer(
   while lanes != 0 {
     lane = lanes.trailing_zeros()
     lanes &= lanes - 1
-    var waiting = words[lane] & listeners[lane]
-    loop {
-      index = first_handlers[lane] + bits.rank(listeners[lane], bits.pop_lowest(edit waiting))
-      handler = chart.handlers[index]
-      if @last_taker < handler.first_inside {
-        var outcome = handler.test.outcome(registers[..near_count])
-        var target = handler.targets[outcome / conditions.defers]
-        if outcome == conditions.defers {
-          (outcome, target) = try_alternatives(chart, target, edit registers)
-        }
-
-        // The outcome is hard to predict, so none of this branches on it.
-        @actions[@action_count] = target
-        @action_count += outcome & conditions.reacts
-        @moves[@move_count] = target
-        @move_count += (outcome & conditions.moves) / conditions.moves
-        @last_taker = if outcome != conditions.declines { index } else { @last_taker }
-      }
-
-      // This changes no answer, since those states would be passed over, but it usually ends the
-      // loop.
-      waiting &= ~handler.beats
-      if waiting == 0 { break }
-    }
+    @offer_word(
+      chart,
+      first_word + lane,
+      words[lane],
+      listeners[lane],
+      first_handlers[lane],
+      edit registers,
+    )
   }
+}
+
+// Offers the event to the listeners in one word, of which at least one is active.
+inline fn Choice.offer_word(
+  edit self,
+  chart: Chart,
+  word: Size,
+  active: u64,
+  listeners: u64,
+  first_handler: u32,
+  edit registers: [Int],
+) {
+  require registers.size >= near_count
+
+  var waiting = active & listeners
+  loop {
+    offset = bits.pop_lowest(edit waiting)
+    handler = chart.handlers[first_handler + bits.rank(listeners, offset)]
+    if @last_taker < handler.first_inside {
+      @offer_state(chart, 64 * word + offset, handler, edit registers)
+    }
+
+    // This changes no answer, since those states would be passed over, but it usually ends the
+    // loop.
+    waiting &= ~handler.beats
+    if waiting == 0 { break }
+  }
+}
+
+inline fn Choice.offer_state(
+  edit self,
+  chart: Chart,
+  state: Position,
+  handler: Handler,
+  edit registers: [Int],
+) {
+  require registers.size >= near_count
+
+  var outcome = handler.test.outcome(registers[..near_count])
+  var target = handler.targets[outcome / conditions.defers]
+  if outcome == conditions.defers {
+    (outcome, target) = try_alternatives(chart, target, edit registers)
+  }
+
+  // The outcome is hard to predict, so none of this branches on it.
+  @actions[@action_count] = target
+  @action_count += outcome & conditions.reacts
+  @moves[@move_count] = target
+  @move_count += (outcome & conditions.moves) / conditions.moves
+  @last_taker = if outcome != conditions.declines { state } else { @last_taker }
 }
 
 // Returns the outcome and the target of the first alternative that doesn't defer.

@@ -35,6 +35,11 @@ type Compiled { when: Condition, outcome: Outcome, target: u32 }
 
 fn Compiled.is_certain(self) -> Bool { @when.answer == bytecode.one }
 
+// A certain transition's test has only the one outcome, so its table shows that it never declines.
+fn Compiled.split(self, otherwise: Outcome) -> (List<Instruction>, Test) {
+  conditions.split(@when, @outcome, if @is_certain() { @outcome } else { otherwise })
+}
+
 // A chart that's being compiled.
 type Draft {
   rules: read Rules,
@@ -143,28 +148,26 @@ fn Draft.add_events(edit self) {
 // Adds all the transitions of one event, which come in the order of their sources' positions.
 fn Draft.add_event(edit self, transitions: [TransitionRule]) {
   first_handler = @chart.handlers.size
-  var sources = List<Mask>(), positions = List<Position>()
+  var sources = List<Mask>()
   for of_state in transitions.chunks_by(rule => rule.source) {
     source = @tree.positions[of_state[0].source]
     bits.append_run(edit sources, source, source + 1)
-    first_inside = positions.partition_point(other => other < @tree.nodes[source].first)
-    @add_handler(source, of_state, first_handler + first_inside)
-    positions.push(source)
+    @add_handler(source, of_state)
   }
 
   @add_windows(transitions[0].event, sources, first_handler)
 }
 
-fn Draft.add_handler(
-  edit self,
-  source: Position,
-  transitions: [TransitionRule],
-  first_inside: Size,
-) {
+fn Draft.add_handler(edit self, source: Position, transitions: [TransitionRule]) {
   compiled = transitions.map(rule => @transition(source, rule))
   (test, targets) = @quick_test(compiled)
   beats = if compiled.any(each => each.is_certain()) { @ancestors_in_word(source) } else { 0 }
-  @chart.handlers.push(Handler { beats, test, targets, first_inside: u32(first_inside) })
+  @chart.handlers.push(Handler {
+    beats,
+    test,
+    targets,
+    first_inside: u32(@tree.nodes[source].first),
+  })
 }
 
 // Returns a test that decides as much as it can without running any code, and its targets.
@@ -176,7 +179,7 @@ fn Draft.quick_test(edit self, compiled: [Compiled]) -> (Test, [u32; 2]) {
     else => (conditions.defers, u32(0))
   }
 
-  (code, test) = conditions.split(first.when, first.outcome, otherwise)
+  (code, test) = first.split(otherwise)
   if not code.is_empty() {
     return (conditions.always(conditions.defers), [0, @add_alternatives(compiled)])
   }
@@ -189,7 +192,7 @@ fn Draft.add_alternatives(edit self, compiled: [Compiled]) -> u32 {
   first = u32(@chart.alternatives.size)
   for index, transition in compiled {
     otherwise = if index + 1 < compiled.size { conditions.defers } else { conditions.declines }
-    (code, test) = conditions.split(transition.when, transition.outcome, otherwise)
+    (code, test) = transition.split(otherwise)
     span = @packer.add_code(code)
     @chart.alternatives.push(Alternative { code: span, test, target: transition.target })
   }
