@@ -2,10 +2,15 @@
 
 pub type Offset = Int where 0 <= it < 64
 
+// The index of a word whose positions all fit in a Size.
+pub type Word = Int where 0 <= it < 1 << 50
+
 // The part of a set that falls in one word.
 pub data Mask { word: u32, bits: u64 }
 
 pub fn words_for(bit_count: Size) -> Size { bit_count.ceil_div(64) }
+
+pub fn is_set(word: u64, offset: Offset) -> Bool { (word >> offset) & 1 == 1 }
 
 pub fn has(words: [u64], position: Size) -> Bool {
   claim result == is_in(words, position)
@@ -93,8 +98,6 @@ pub fn append_run(edit masks: List<Mask>, first: Size, end: Size) {
     position = last + 1
   }
 }
-
-pub spec fn is_set(word: u64, offset: Offset) -> Bool { (word >> offset) & 1 == 1 }
 
 pub spec fn is_in(words: [u64], position: Int) -> Bool {
   opaque

@@ -76,6 +76,8 @@ pub data Chart {
 pub spec fn Chart.is_sound(self) -> Bool {
   checks.has_sound_actions(self)
     and checks.has_sound_states(self, @tree)
+    and checks.has_sound_moves(self)
+    and checks.has_sound_windows(self, @tree)
     and @routes.fit(@tree)
     and @routes.can_start(@tree)
 }

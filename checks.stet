@@ -1,12 +1,17 @@
 // Checks a chart's tables once they're compiled. The machine's proofs rest on these checks, so they
 // don't have to follow the compiler, and a slip there is found before the first hit.
+import ./bits { Word }
 import ./blocks { Block, Program, commands_in_block }
 import ./bytecode { Instruction, Span, current_player }
-import ./chart { Chart }
-import ./tree { Tree }
+import ./chart { Alternative, Chart, Handler, Window, window_size }
+import ./conditions { Outcome, Test }
+import ./tree { Position, Tree }
 
 pub fn passes(chart: Chart, tree: Tree) -> Bool {
-  has_sound_actions(chart) and has_sound_states(chart, tree)
+  has_sound_actions(chart)
+    and has_sound_states(chart, tree)
+    and has_sound_moves(chart)
+    and has_sound_windows(chart, tree)
 }
 
 // Every action stays inside the tables and the registers, and comes to an end.
@@ -76,4 +81,127 @@ fn is_sound_row(chart: Chart, tree: Tree, state: Size) -> Bool {
   row.link == link
     and row.remembers == node.remembers
     and max(row.entry, row.exit) < chart.program.state_actions.size
+}
+
+// Each move has an action, and each step runs its own state's entry action. routes.stet proves the
+// rest of what a move needs.
+pub fn has_sound_moves(chart: Chart) -> Bool {
+  routes = chart.routes
+  (every index in 0..routes.moves.size { routes.moves[index].action < chart.program.blocks.size })
+    and every index in 0..routes.steps.size {
+      chart.states.get(routes.steps[index].state)?.entry == routes.steps[index].entry
+    }
+}
+
+// An event's windows go upward through the states, and each listener's bit finds a sound handler.
+pub fn has_sound_windows(chart: Chart, tree: Tree) -> Bool {
+  chart.event_count <= chart.windows.size
+    and every index in 0..chart.windows.size { is_sound_window(chart, tree, chart.windows[index]) }
+}
+
+pub fn is_sound_window(chart: Chart, tree: Tree, window: Window) -> Bool {
+  (first_word, first_mask) = (Int(window.first_word), Int(window.first_mask))
+  64 * first_word < tree.nodes.size
+    and first_mask + window_size <= min(chart.listeners.size, chart.first_handlers.size)
+    and (window.next == 0
+      or (window.next < chart.windows.size
+        and chart.windows[window.next].first_word >= first_word + window_size))
+    and every lane in 0..window_size {
+      not bits.is_set(window.used, lane)
+        or is_sound_word(
+          chart,
+          tree,
+          first_word + lane,
+          chart.listeners[first_mask + lane],
+          chart.first_handlers[first_mask + lane],
+        )
+    }
+}
+
+pub fn is_sound_word(chart: Chart, tree: Tree, word: Word, listeners: u64, first: u32) -> Bool {
+  every offset in 0..64 {
+    not bits.is_set(listeners, offset)
+      or (chart.handlers.get(Int(first) + bits.rank(listeners, offset)) is some(handler)
+        and is_sound_handler(chart, tree, 64 * word + offset, handler))
+  }
+}
+
+pub fn is_sound_handler(chart: Chart, tree: Tree, state: Position, handler: Handler) -> Bool {
+  state < tree.nodes.size
+    and handler.first_inside == tree.nodes[state].first
+    and beats_only_ancestors(tree, state, handler.beats)
+    and has_sound_targets(chart, state, handler)
+}
+
+pub fn beats_only_ancestors(tree: Tree, state: Position, beats: u64) -> Bool {
+  first = state - state % 64
+  beats == 0 or every offset in 0..64 {
+    not bits.is_set(beats, offset)
+      or (state < first + offset < tree.nodes.size and tree.holds(first + offset, state))
+  }
+}
+
+// Each outcome leads to something that this state can do. If it beats others, none declines.
+pub fn has_sound_targets(chart: Chart, state: Position, handler: Handler) -> Bool {
+  may_decline = handler.beats == 0
+  are_sound_outcomes(chart, state, handler.test, handler.targets, may_decline)
+    and (not handler.test.can_give(conditions.defers)
+      or are_sound_alternatives(chart, state, handler.targets[1], may_decline))
+}
+
+// The alternatives from `first` come to one that doesn't defer.
+pub fn are_sound_alternatives(
+  chart: Chart,
+  state: Position,
+  first: u32,
+  may_decline: Bool,
+) -> Bool {
+  any last in Int(first)..chart.alternatives.size {
+    not chart.alternatives[last].test.can_give(conditions.defers)
+      and every index in Int(first)..last + 1 {
+        is_sound_alternative(chart, state, chart.alternatives[index], may_decline)
+      }
+  }
+}
+
+fn is_sound_alternative(
+  chart: Chart,
+  state: Position,
+  alternative: Alternative,
+  may_decline: Bool,
+) -> Bool {
+  (code, target) = (alternative.code, alternative.target)
+  is_code(chart.program, code)
+    and (every index in code.start..code.end {
+      chart.program.code[index] is :calculate(_, _) | :wrap(_, _, _)
+    })
+    and are_sound_outcomes(chart, state, alternative.test, [target, target], may_decline)
+}
+
+fn are_sound_outcomes(
+  chart: Chart,
+  state: Position,
+  test: Test,
+  targets: [u32; 2],
+  may_decline: Bool,
+) -> Bool {
+  every outcome in 0..8 {
+    outcome == conditions.defers
+      or is_sound_answer(chart, state, outcome, targets[outcome / conditions.defers], may_decline)
+      or not test.can_give(outcome)
+  }
+}
+
+pub fn is_sound_answer(
+  chart: Chart,
+  state: Position,
+  outcome: Outcome,
+  target: u32,
+  may_decline: Bool,
+) -> Bool {
+  match outcome % conditions.defers {
+    conditions.reacts => target < chart.program.blocks.size
+    conditions.moves => chart.routes.moves.get(target) is some(move) and move.source == state
+    else => outcome == conditions.declines and may_decline
+  }
 }

@@ -26,7 +26,20 @@ type Order = Int where 0 <= it <= 2
 pub inline fn Test.outcome(self, registers: [Int]) -> Outcome {
   require registers.size == near_count
 
-  (@outcomes >> offset_of(@first.order(registers), @second.order(registers))) & 7
+  claim @can_give(result)
+
+  @outcome_for(@first.order(registers), @second.order(registers))
+}
+
+inline fn Test.outcome_for(self, first: Order, second: Order) -> Outcome {
+  (@outcomes >> offset_of(first, second)) & 7
+}
+
+// Whether an outcome is anywhere in the table.
+pub fn Test.can_give(self, outcome: Int) -> Bool {
+  any first in 0..3 {
+    any second in 0..3 { @outcome_for(first, second) == outcome }
+  }
 }
 
 inline fn Pair.order(self, registers: [Int]) -> Order {
