@@ -61,6 +61,8 @@ pub fn pop_lowest(edit word: u64) -> Offset {
     is_set(word, offset) == (is_set(old word, offset) and offset != result)
   }
 
+  claim word < old word
+
   lowest = word.trailing_zeros()
   word &= word - 1
   lowest

@@ -1,4 +1,5 @@
 // Rules as flat tables, in which a hit has no searching left to do. draft.stet fills them in.
+import ./bits
 import ./blocks { Program }
 import ./bytecode { Register, Span }
 import ./checks
@@ -80,4 +81,24 @@ pub spec fn Chart.is_sound(self) -> Bool {
     and checks.has_sound_windows(self, @tree)
     and @routes.fit(@tree)
     and @routes.can_start(@tree)
+}
+
+// Whether a window has a state among its listeners.
+pub spec fn Chart.listens_in(self, window: Window, state: Int) -> Bool {
+  spec lane = state / 64 - window.first_word
+  state >= 0
+    and 0 <= lane < window_size
+    and bits.is_set(window.used, lane)
+    and @listeners.get(window.first_mask + lane) is some(mask)
+    and bits.is_set(mask, state % 64)
+}
+
+// Whether this window or a further one has it. From an event's first, that's all its listeners.
+pub spec fn Chart.listens_from(self, index: Int, state: Int) -> Bool {
+  decreases max(0, (1 << 32) - (@windows.get(index)?.first_word else 0))
+
+  window = @windows.get(index) else return false
+  if @listens_in(window, state) { return true }
+  next = @windows.get(window.next) else return false
+  window.next != 0 and next.first_word > window.first_word and @listens_from(window.next, state)
 }
