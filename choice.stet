@@ -10,6 +10,8 @@ import ./checks
 import ./commands { Event }
 import ./conditions { Outcome }
 import ./faults { calculated, remainder }
+import ./routes
+import ./sense { makes_sense }
 import ./tree { Position, Tree }
 
 pub type Choice {
@@ -25,7 +27,7 @@ pub type Choice {
 
   // For the proofs: the active states as the event found them, those that have taken it, and those
   // that were offered it and had no transition that held.
-  found: ProofOnly<List<u64>> = proof_only([]),
+  pub readonly found: ProofOnly<List<u64>> = proof_only([]),
   pub readonly takers: ProofOnly<List<Position>> = proof_only([]),
   decliners: ProofOnly<List<Position>> = proof_only([]),
 }
@@ -67,13 +69,32 @@ pub inline fn Choice.make(
 // Drops each move that would leave a state that an earlier one leaves. Hops that come before any
 // other move are made here, and their actions join the reactions, since no code reads `active`.
 pub inline fn Choice.settle_moves(edit self, chart: Chart, edit active: [u64]) {
+  proved require chart.is_sound(),
+    @is_sound(chart),
+    @found == active,
+    makes_sense(chart.tree, active)
+
+  claim never panics
+  claim @has_room(chart) and @has_actions(chart) and makes_sense(chart.tree, active)
+  claim @has_moves(chart, active, 0, @move_count)
+
   var moved_up_to = u32(0), kept = 0
   for index in 0..@move_count {
+    invariant 0 <= kept <= index and @action_count <= old @action_count + index
+    invariant @has_room(chart) and @has_actions(chart) and makes_sense(chart.tree, active)
+    invariant @has_moves(chart, active, 0, kept)
+    invariant every each in 0..kept { chart.routes.moves[@moves[each]].scope.end <= moved_up_to }
+    invariant every each in index..@move_count { @moves[each] == (old @moves)[each] }
+    invariant every state: Position {
+      state < moved_up_to or is_in(active, state) == is_in(old active, state)
+    }
+
     move = chart.routes.moves[@moves[index]]
     if move.scope.start < moved_up_to { continue }
+    prove is_in(active, move.source)
     moved_up_to = move.scope.end
     if kept == 0 and move.route is :hop(flips) {
-      active[flips.word] ^= flips.bits
+      routes.hop(chart.tree, proof_only(move), flips, edit active)
       @actions[@action_count] = move.action
       @action_count += 1
     } else {
@@ -354,7 +375,7 @@ pub spec fn Choice.has_room(self, chart: Chart) -> Bool {
   @actions.size == chart.states.size and @moves.size == chart.states.size
 }
 
-spec fn Choice.is_sound(self, chart: Chart) -> Bool {
+pub spec fn Choice.is_sound(self, chart: Chart) -> Bool {
   @has_room(chart)
     and @action_count + @move_count == @takers.size <= @last_taker + 1 <= chart.states.size
     and (@last_taker == -1 or @takers.has(@last_taker))
@@ -377,6 +398,20 @@ spec fn are_apart(tree: Tree, states: [Position]) -> Bool {
 pub spec fn Choice.has_actions(self, chart: Chart) -> Bool {
   @action_count <= @actions.size
     and every index in 0..@action_count { @actions[index] < chart.program.blocks.size }
+}
+
+// Whether some of the moves are from active states, and have no state of their scopes in common.
+pub spec fn Choice.has_moves(self, chart: Chart, active: [u64], first: Size, end: Int) -> Bool {
+  end <= @moves.size
+    and (every index in first..end {
+      chart.routes.moves.get(@moves[index]) is some(move) and is_in(active, move.source)
+    })
+    and every later in first..end {
+      every earlier in first..later {
+        chart.routes.moves[@moves[earlier]].scope.end
+          <= chart.routes.moves[@moves[later]].scope.start
+      }
+    }
 }
 
 // Whether a state has taken the event or declined it, or has lost it to a state inside it.

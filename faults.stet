@@ -17,6 +17,9 @@ Fault is Shown {
   }
 }
 
+// A fault that the rules ran into. It's kept apart from a refused hit, which changes nothing.
+pub data Stop { fault: Fault } where fault is not :not_running
+
 pub inline fn calculated(a: Int, operator: Operator, b: Int) -> Int {
   match operator {
     :add => fitted(a.checked_add(b))
@@ -32,14 +35,14 @@ pub inline fn calculated(a: Int, operator: Operator, b: Int) -> Int {
   }
 }
 
-pub fn fitted(number: Int?) -> Int { number else fail Fault.overflow }
+pub fn fitted(number: Int?) -> Int { number else fail Stop { fault: :overflow } }
 
 fn quotient(a: Int, b: Int) -> Int {
   claim never panics
   claim fails == (b == 0 or a / b > Int.max_value())
   claim if succeeds { result == a / b }
 
-  if b == 0 { fail Fault.division_by_zero }
+  if b == 0 { fail Stop { fault: :division_by_zero } }
   fitted(a.checked_div(b))
 }
 
@@ -48,7 +51,7 @@ pub fn remainder(a: Int, b: Int) -> Int {
   claim fails == (b == 0)
   claim if succeeds { result == a % b }
 
-  if b == 0 { fail Fault.division_by_zero }
+  if b == 0 { fail Stop { fault: :division_by_zero } }
 
   // The processor would trap on the lowest Int over -1, though that remainder is 0 like any other.
   if b == -1 { 0 } else { a % b }

@@ -5,6 +5,13 @@ import ./faults { Fault }
 import ./machine { Machine }
 
 pub fn start(edit machine: Machine) fails Fault {
+  // It always comes to an end, and never panics.
+  claim never panics
+  claim terminates
+
+  // It leaves the table in a state that makes sense.
+  claim if succeeds { machine.makes_sense() }
+
   // The machine runs afterward unless there was a fault, which leaves no state active.
   claim machine.is_running == succeeds
   claim if fails { machine.is_idle() }
@@ -14,6 +21,13 @@ pub fn start(edit machine: Machine) fails Fault {
 }
 
 pub fn hit(edit machine: Machine, event: Event) fails Fault {
+  // It always comes to an end, and never panics.
+  claim never panics
+  claim terminates
+
+  // It leaves the table in a state that makes sense.
+  claim if succeeds { machine.makes_sense() }
+
   // A stopped machine refuses hits and doesn't change, and a running one refuses none.
   claim (fails Fault.not_running) == not old machine.is_running
   claim if not old machine.is_running { identical(machine, old machine) }

@@ -26,6 +26,24 @@ pub data Routes {
   first_path: Span = Span {},
 }
 
+// Changes the active states as a hop does.
+pub inline fn hop(tree: ProofOnly<Tree>, move: ProofOnly<Move>, flips: Mask, edit active: [u64]) {
+  proved require is_ready(tree, active, move.source)
+  proved require is_hop(tree, flips, move.source, move.scope_states())
+
+  claim never panics
+  claim makes_sense(tree, active) and agree_outside(old active, active, move.scope_states())
+
+  proof {
+    unfold is_hop(tree, flips, move.source, move.scope_states())
+    unfold is_in(active, move.source)
+    unfold bits.flipped(active, flips)
+  }
+
+  active[flips.word] ^= flips.bits
+  prove active == bits.flipped(old active, flips)
+}
+
 pub type Router {
   pub readonly tree: read Tree,
   routes: Routes = Routes {},

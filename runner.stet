@@ -4,7 +4,7 @@ import ./bytecode { Register, Span, current_player, near_count }
 import ./chart { Chart }
 import ./checks
 import ./commands { Command, Event, Player }
-import ./faults { Fault, calculated, fitted, remainder }
+import ./faults { Stop, calculated, fitted, remainder }
 import ./tree { Tree }
 
 pub type Runner {
@@ -196,7 +196,7 @@ fn Runner.set_player(edit self, chart: Chart, number: Int) {
   claim terminates
   claim @fits(chart)
 
-  if not 0 <= number < @places.size { fail Fault.no_such_player(number) }
+  if not 0 <= number < @places.size { fail Stop { fault: :no_such_player(number) } }
   @swap_with_place(chart)
   @player = u8(number)
   @registers[current_player] = number

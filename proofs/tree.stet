@@ -96,3 +96,18 @@ pub proof fn Tree.scope_has(self, scope: Scope, state: Position) {
 
   if @is_contents(scope) { @nests(scope.end, state) } else { @nests(scope.end - 1, state) }
 }
+
+// A step from a state in `outer` goes down, or to the right, or out to the `after` of `outer`.
+pub proof fn Tree.follows_inside(self, outer: Position, state: Position, next: Position) {
+  require outer < @nodes.size, @holds(outer, state), @can_follow(state, next)
+
+  claim if next > outer { next == @nodes[outer].after } else { @nodes[outer].first <= next < outer }
+  claim if next <= outer {
+    @nodes[next].first > @nodes[state].first
+      or (@nodes[next].first == @nodes[state].first and next < state)
+  }
+
+  @nests(outer, state)
+  @leads_out(outer, state)
+  if next < @nodes.size { @later_from_after(state, next) }
+}

@@ -1,0 +1,393 @@
+// Handles events, by leaving and entering states.
+import ./bits { Mask, is_in }
+import ./bytecode { Span }
+import ./chart { Chart, window_size }
+import ./choice { Choice, can_offer }
+import ./commands { Event }
+import ./faults { Stop }
+import ./routes { Move }
+import ./runner { Runner }
+import ./sense { agree_outside, is_entering, makes_sense }
+import ./tree { Position, Scope }
+
+// All that a machine keeps from one event to the next. It's apart from the chart, so that one can
+// be edited while the other is read.
+pub data Game {
+  // One bit for each position.
+  active: List<u64>,
+  runner: Runner,
+}
+
+pub fn Game.new(chart: Chart, players: Size) -> Game {
+  proved require chart.is_sound(), 1 <= players <= 255
+
+  claim result.fits(chart) and every word in result.active { word == 0 }
+
+  // A window that starts in the last word is still read whole.
+  active = List.filled(bits.words_for(chart.states.size) + window_size - 1, u64(0))
+  Game { active, runner: Runner(chart, players) }
+}
+
+// Handles a hit or the start, and then each raised event in turn.
+pub inline fn Game.handle_all(
+  edit self,
+  chart: Chart,
+  edit choice: Choice,
+  hit: Event?,
+  max_raised: Size,
+) {
+  proved require @fits(chart),
+    choice.has_room(chart),
+    hit is none or makes_sense(chart.tree, @active)
+
+  claim never panics
+  claim terminates
+  claim @fits(chart) and choice.has_room(chart)
+  claim if succeeds { makes_sense(chart.tree, @active) }
+
+  @runner.clear_output()
+  if hit is some(event) { @handle(chart, edit choice, event) } else { @begin(chart) }
+  var handled = 0
+  while handled < @runner.raised.size {
+    invariant @fits(chart) and choice.has_room(chart) and makes_sense(chart.tree, @active)
+    decreases max_raised - handled
+
+    if @runner.raised.size > max_raised { fail Stop { fault: :too_many_raised } }
+    @handle(chart, edit choice, @runner.raised[handled])
+    handled += 1
+  }
+}
+
+// All of an event's transitions are chosen before any is taken, so each condition sees things as
+// the event found them, and a state that it enters doesn't get it too.
+simd fn Game.handle(edit self, chart: Chart, edit choice: Choice, event: Event) {
+  // No event begins while another is halfway through a move.
+  proved require @fits(chart), choice.has_room(chart), makes_sense(chart.tree, @active)
+
+  claim never panics
+  claim terminates
+  claim @fits(chart) and choice.has_room(chart)
+  claim if succeeds { makes_sense(chart.tree, @active) }
+
+  if Int(event) >= chart.event_count { return }
+  choice.make(chart, event, @active, edit @runner.registers)
+  if choice.move_count > 0 { choice.settle_moves(chart, edit @active) }
+
+  // Reactions go first, so that each runs before its state's exit action.
+  for index in 0..choice.action_count {
+    invariant @fits(chart)
+
+    @runner.run(chart, choice.actions[index])
+  }
+
+  if choice.move_count > 0 { @make_moves(chart, choice) }
+}
+
+simd fn Game.make_moves(edit self, chart: Chart, choice: Choice) {
+  proved require @fits(chart), makes_sense(chart.tree, @active)
+  proved require choice.has_moves(chart, @active, 0, choice.move_count)
+
+  claim never panics
+  claim terminates
+  claim @fits(chart)
+  claim if succeeds { makes_sense(chart.tree, @active) }
+
+  for index in 0..choice.move_count {
+    invariant @fits(chart) and makes_sense(chart.tree, @active)
+    invariant choice.has_moves(chart, @active, index, choice.move_count)
+
+    move = chart.routes.moves[choice.moves[index]]
+    spec before = @active
+    @make_move(chart, move)
+    prove every later in index + 1..choice.move_count {
+      is_in(@active, chart.routes.moves[choice.moves[later]].source)
+    } by {
+      spec other = chart.routes.moves[choice.moves[later]]
+      prove move.scope.end <= other.scope.start <= other.source and is_in(before, other.source)
+    }
+  }
+}
+
+inline fn Game.make_move(edit self, chart: Chart, move: Move) {
+  spec scope = move.scope_states()
+  proved require @fits(chart), routes.is_ready(chart.tree, @active, move.source)
+  proved require chart.routes.has_route(chart.tree, move.source, scope, move.route)
+  proved require move.action < chart.program.blocks.size
+
+  claim never panics
+  claim terminates
+  claim @fits(chart)
+  claim if succeeds {
+    makes_sense(chart.tree, @active) and agree_outside(old @active, @active, scope)
+  }
+
+  match move.route {
+    :hop(flips) => {
+      routes.hop(chart.tree, proof_only(move), flips, edit @active)
+      @runner.run(chart, move.action)
+    }
+    :paths(exit_path, entry_path) => {
+      spec steps = chart.routes.steps[entry_path.start..entry_path.end]
+      proof unfold routes.is_entry_path(chart.tree, steps, scope)
+      @leave(chart, chart.routes.exits[exit_path.start..exit_path.end], proof_only(move))
+      proof sense.leaving_opens(
+        chart.tree,
+        old @active,
+        @active,
+        move.source,
+        scope,
+        steps[0].state,
+      )
+      @runner.run(chart, move.action)
+      @enter(chart, entry_path, proof_only(scope))
+    }
+  }
+}
+
+fn Game.begin(edit self, chart: Chart) {
+  proved require @fits(chart)
+
+  claim never panics
+  claim terminates
+  claim @fits(chart)
+  claim if succeeds { makes_sense(chart.tree, @active) }
+
+  @active.fill(0)
+  @runner.reset(chart)
+  spec path = chart.routes.first_path
+  spec everything = Scope { first: 0, end: chart.tree.nodes.size }
+  proof {
+    sense.start_opens(chart.tree, @active)
+    unfold routes.is_entry_path(chart.tree, chart.routes.steps[path.start..path.end], everything)
+  }
+
+  @enter(chart, chart.routes.first_path, proof_only(everything))
+}
+
+inline fn Game.leave(edit self, chart: Chart, path: [Mask], move: ProofOnly<Move>) {
+  spec scope = move.scope_states()
+  proved require @fits(chart), routes.is_ready(chart.tree, @active, move.source)
+  proved require chart.tree.is_scope(scope),
+    routes.is_exit_path(chart.tree, path, move.source, scope)
+
+  claim never panics
+  claim terminates
+  claim @fits(chart)
+
+  // It leaves all of the scope, and nothing else.
+  claim if succeeds { has_left(old @active, @active, scope.first, scope.end) }
+
+  proof unfold routes.is_exit_path(chart.tree, path, move.source, scope)
+  prove every state in scope.first..scope.end {
+    if is_in(@active, state) { bits.covers(path, state) }
+  }
+
+  for index, mask in path {
+    invariant @fits(chart)
+    invariant has_left(
+      old @active,
+      @active,
+      scope.first,
+      if index == 0 { 0 } else { min(scope.end, 64 * path[index - 1].word + 64) },
+    )
+
+    spec base = 64 * Int(mask.word)
+    prove every state in scope.first..min(scope.end, base) { not is_in(@active, state) }
+    prove every state in base..base + 64 {
+      if is_in(@active, state) { mask.has(state) == scope.has(state) }
+    }
+
+    @leave_word(chart, mask, proof_only(scope))
+  }
+}
+
+inline fn Game.leave_word(edit self, chart: Chart, mask: Mask, scope: ProofOnly<Scope>) {
+  spec base = 64 * Int(mask.word)
+  proved require @fits(chart), chart.tree.is_scope(scope), base < scope.end
+  proved require every state in scope.first..min(scope.end, base) { not is_in(@active, state) }
+  proved require every state in base..base + 64 {
+    if is_in(@active, state) { mask.has(state) == scope.has(state) }
+  }
+
+  claim never panics
+  claim terminates
+  claim @fits(chart)
+  claim if succeeds {
+    has_left(old @active, @active, scope.first, min(scope.end, base + 64))
+  }
+
+  var leaving = @active[mask.word] & mask.bits
+  prove every offset in 0..64 {
+    bits.is_set(leaving, offset) == (is_in(@active, base + offset) and mask.has(base + offset))
+  } by {
+    unfold is_in(@active, base + offset)
+  }
+
+  while leaving != 0 {
+    invariant @fits(chart)
+    invariant every offset in 0..64 {
+      bits.is_set(leaving, offset) == (is_in(@active, base + offset) and scope.has(base + offset))
+    }
+
+    invariant every state: Position {
+      is_in(@active, state) == is_in(old @active, state)
+        or (scope.has(state) and base <= state < base + 64 and not is_in(@active, state))
+    }
+
+    decreases leaving
+
+    state = Int(mask.word) * 64 + bits.pop_lowest(edit leaving)
+    proof chart.tree.scope_has(scope, state)
+    prove every inner in max(base, scope.first)..state { not is_in(@active, base + (inner - base)) }
+    @leave_state(chart, state)
+  }
+}
+
+inline fn Game.leave_state(edit self, chart: Chart, state: Position) {
+  proved require @fits(chart), state < chart.states.size
+
+  // A state is only left if it's active, and once everything inside it has been left.
+  proved require is_in(@active, state)
+  proved require every inner in chart.tree.nodes[state].first..state { not is_in(@active, inner) }
+
+  claim never panics
+  claim terminates
+  claim @fits(chart)
+  claim if succeeds {
+    every other: Position {
+      is_in(@active, other) == (other != state and is_in(old @active, other))
+    }
+  }
+
+  row = chart.states[state]
+  @runner.run_state_action(chart, row.exit)
+  @runner.links[row.link] = u32(state)
+  bits.remove(edit @active, state)
+}
+
+inline fn Game.enter(edit self, chart: Chart, path: Span, scope: ProofOnly<Scope>) {
+  spec steps = chart.routes.steps[path.start..path.end]
+  spec root = steps[0].state
+  proved require @fits(chart), chart.tree.is_scope(scope)
+  proved require routes.has_entry_path(chart.tree, chart.routes.steps, path, scope)
+  proved require steps.size > 0 and is_entering(chart.tree, @active, root, root)
+
+  claim never panics
+  claim terminates
+  claim @fits(chart)
+  claim if succeeds {
+    makes_sense(chart.tree, @active) and agree_outside(old @active, @active, scope)
+  }
+
+  proof {
+    unfold routes.is_entry_path(chart.tree, steps, scope)
+    chart.tree.scope_has(scope, root)
+  }
+
+  for index, step in chart.routes.steps[path.start..path.end] {
+    invariant @fits(chart) and agree_outside(old @active, @active, scope)
+    invariant is_entering(chart.tree, @active, root, routes.state_at(chart.tree, steps, index))
+
+    spec before = @active
+    proof sense.entering_stands(chart.tree, @active, root, step.state)
+    @enter_state(chart, step.state, step.entry)
+    if step.resumes {
+      proof chart.tree.nests(root, step.state)
+      @resume(chart, step.state, proof_only(root), proof_only(before))
+    } else {
+      spec next = routes.state_at(chart.tree, steps, index + 1)
+      proof sense.entering_advances(chart.tree, before, @active, root, step.state, next)
+    }
+  }
+
+  proof sense.entering_stands(
+    chart.tree,
+    @active,
+    root,
+    routes.state_at(chart.tree, steps, steps.size),
+  )
+}
+
+// Enters the contents of a mode that has just been entered, by following links until they lead out.
+inline fn Game.resume(
+  edit self,
+  chart: Chart,
+  mode: u32,
+  root: ProofOnly<Position>,
+  before: ProofOnly<List<u64>>,
+) {
+  spec tree = chart.tree
+  proved require @fits(chart), mode <= root < tree.nodes.size, is_entering(tree, before, root, mode)
+  proved require has_entered(before, @active, mode)
+
+  spec contents = Scope { first: tree.nodes[mode].first, end: mode }
+  claim never panics
+  claim terminates
+  claim @fits(chart)
+  claim if succeeds {
+    is_entering(tree, @active, root, tree.nodes[mode].after)
+      and agree_outside(old @active, @active, contents)
+  }
+
+  // This is the outermost state so far that remembers everything. What's entered later is inside it
+  // exactly if its position is lower.
+  var recalling = -1, state = mode
+  spec var earlier = before
+  loop {
+    invariant @fits(chart)
+      and tree.holds(mode, state)
+      and agree_outside(old @active, @active, contents)
+    invariant is_entering(tree, earlier, root, state) and has_entered(earlier, @active, state)
+    decreases (tree.nodes.size - tree.nodes[state].first, state)
+
+    spec entered = state
+    remembers = chart.states[state].remembers
+    if remembers is :everything { recalling = max(recalling, Int(state)) }
+    state = if state <= recalling or remembers is :child {
+      @runner.links[state]
+    } else {
+      chart.links[state]
+    }
+
+    proof {
+      sense.entering_advances(tree, earlier, @active, root, entered, state)
+      tree.follows_inside(mode, entered, state)
+    }
+
+    if state > mode { return }
+    spec earlier = @active
+    proof sense.entering_stands(tree, @active, root, state)
+    @enter_state(chart, state, chart.states[state].entry)
+  }
+}
+
+inline fn Game.enter_state(edit self, chart: Chart, state: u32, entry: u32) {
+  proved require @fits(chart), state < chart.states.size, entry == chart.states[state].entry
+
+  // A state is only entered if it isn't active, its parent is, and no sibling has its place.
+  proved require sense.is_vacant(chart.tree, @active, state)
+
+  claim never panics
+  claim terminates
+  claim @fits(chart)
+  claim has_entered(old @active, @active, state)
+
+  bits.add(edit @active, state)
+  @runner.run_state_action(chart, entry)
+}
+
+pub spec fn Game.fits(self, chart: Chart) -> Bool {
+  @runner.fits(chart) and can_offer(chart, @active, @runner.registers)
+}
+
+spec fn has_entered(before: [u64], after: [u64], state: Int) -> Bool {
+  every other: Position {
+    is_in(after, other) == (other == state or is_in(before, other))
+  }
+}
+
+spec fn has_left(before: [u64], after: [u64], first: Int, end: Int) -> Bool {
+  every state: Position {
+    is_in(after, state) == (is_in(before, state) and not first <= state < end)
+  }
+}
