@@ -47,6 +47,9 @@ pub const blank = Command.score(0, 0)
 pub data Program {
   blocks: List<Block> = [Block {}],
   state_actions: List<StateAction> = [],
+
+  // The blocks of entry and exit actions are this many, and come before any transition's.
+  state_block_count: Size = 1,
   detours: List<Detour> = [Detour {}],
   code: List<Instruction> = [],
 
@@ -92,6 +95,7 @@ pub fn Packer.add_state_action(edit self, code: [Instruction]) -> u32 {
 
   index = u32(@program.state_actions.size)
   @program.state_actions.push(action)
+  @program.state_block_count = @program.blocks.size
   @state_actions[copy code] = index
   index
 }

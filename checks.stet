@@ -18,12 +18,17 @@ pub fn passes(chart: Chart, tree: Tree) -> Bool {
 pub fn has_sound_actions(chart: Chart) -> Bool {
   program = chart.program
   0 < program.blocks.size <= u32.max_value()
-    and chart.registers.size > current_player
+    and chart.registers.get(current_player) == 0
     and (every index in 0..program.blocks.size { is_sound_block(program, index) })
     and (every index in 0..program.detours.size { is_code(program, program.detours[index].code) })
     and (every index in 0..program.code.size { is_sound_instruction(chart, program.code[index]) })
     and (every index in 0..program.state_actions.size {
-      program.state_actions[index].rest < program.blocks.size
+      program.state_actions[index].rest < program.state_block_count
+    })
+    and program.state_block_count <= program.blocks.size
+    and (every index in 0..program.state_block_count { is_state_block(program, index) })
+    and (every index in 1..chart.player_variables.size {
+      chart.player_variables[index - 1] < chart.player_variables[index]
     })
     and every index in 0..chart.player_variables.size {
       current_player < chart.player_variables[index] < chart.registers.size
@@ -37,6 +42,17 @@ fn is_sound_block(program: Program, index: Size) -> Bool {
   has_template(program, block)
     and block.detour < program.detours.size
     and (index + 1 < program.blocks.size or not program.detours[block.detour].continues)
+}
+
+// An entry or exit action changes neither the player nor what anyone remembers.
+fn is_state_block(program: Program, index: Size) -> Bool {
+  detour =
+    program.detours.get((program.blocks.get(index) else return false).detour) else return false
+  (not detour.continues or index + 1 < program.state_block_count)
+    and is_code(program, detour.code)
+    and every at in detour.code.start..detour.code.end {
+      program.code[at] is not (:forget(_) | :set_player(_) | :new_game)
+    }
 }
 
 pub fn has_template(program: Program, block: Block) -> Bool {

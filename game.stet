@@ -8,7 +8,7 @@ import ./faults { Stop }
 import ./routes { Move }
 import ./runner { Runner }
 import ./sense { agree_outside, is_entering, makes_sense }
-import ./tree { Position, Scope }
+import ./tree { Position, Scope, Tree }
 
 // All that a machine keeps from one event to the next. It's apart from the chart, so that one can
 // be edited while the other is read.
@@ -177,13 +177,20 @@ inline fn Game.leave(edit self, chart: Chart, path: [Mask], move: ProofOnly<Move
   // It leaves all of the scope, and nothing else.
   claim if succeeds { has_left(old @active, @active, scope.first, scope.end) }
 
-  proof unfold routes.is_exit_path(chart.tree, path, move.source, scope)
+  // This player now remembers each child that was left, and nobody else's memory has changed.
+  claim if succeeds { @has_recorded(chart.tree, old self) }
+
+  proof {
+    unfold routes.is_exit_path(chart.tree, path, move.source, scope)
+    unfold makes_sense(chart.tree, @active)
+  }
+
   prove every state in scope.first..scope.end {
     if is_in(@active, state) { bits.covers(path, state) }
   }
 
   for index, mask in path {
-    invariant @fits(chart)
+    invariant @fits(chart) and @has_recorded(chart.tree, old self)
     invariant has_left(
       old @active,
       @active,
@@ -204,6 +211,7 @@ inline fn Game.leave(edit self, chart: Chart, path: [Mask], move: ProofOnly<Move
 inline fn Game.leave_word(edit self, chart: Chart, mask: Mask, scope: ProofOnly<Scope>) {
   spec base = 64 * Int(mask.word)
   proved require @fits(chart), chart.tree.is_scope(scope), base < scope.end
+  proved require has_lone_children(chart.tree, @active)
   proved require every state in scope.first..min(scope.end, base) { not is_in(@active, state) }
   proved require every state in base..base + 64 {
     if is_in(@active, state) { mask.has(state) == scope.has(state) }
@@ -212,6 +220,7 @@ inline fn Game.leave_word(edit self, chart: Chart, mask: Mask, scope: ProofOnly<
   claim never panics
   claim terminates
   claim @fits(chart)
+  claim if succeeds { @has_recorded(chart.tree, old self) }
   claim if succeeds {
     has_left(old @active, @active, scope.first, min(scope.end, base + 64))
   }
@@ -224,7 +233,7 @@ inline fn Game.leave_word(edit self, chart: Chart, mask: Mask, scope: ProofOnly<
   }
 
   while leaving != 0 {
-    invariant @fits(chart)
+    invariant @fits(chart) and @has_recorded(chart.tree, old self)
     invariant every offset in 0..64 {
       bits.is_set(leaving, offset) == (is_in(@active, base + offset) and scope.has(base + offset))
     }
@@ -253,6 +262,14 @@ inline fn Game.leave_state(edit self, chart: Chart, state: Position) {
   claim never panics
   claim terminates
   claim @fits(chart)
+  claim @runner.has_same_turn(old @runner)
+  claim if succeeds {
+    every outer in 0..chart.states.size {
+      spec is_chooser = outer == chart.tree.parent(state) and not chart.tree.is_region(state)
+      @runner.links[outer] == if is_chooser { state } else { (old @runner.links)[outer] }
+    }
+  }
+
   claim if succeeds {
     every other: Position {
       is_in(@active, other) == (other != state and is_in(old @active, other))
@@ -275,6 +292,7 @@ inline fn Game.enter(edit self, chart: Chart, path: Span, scope: ProofOnly<Scope
   claim never panics
   claim terminates
   claim @fits(chart)
+  claim @runner.has_same_memory(old @runner)
   claim if succeeds {
     makes_sense(chart.tree, @active) and agree_outside(old @active, @active, scope)
   }
@@ -286,6 +304,7 @@ inline fn Game.enter(edit self, chart: Chart, path: Span, scope: ProofOnly<Scope
 
   for index, step in chart.routes.steps[path.start..path.end] {
     invariant @fits(chart) and agree_outside(old @active, @active, scope)
+    invariant @runner.has_same_memory(old @runner)
     invariant is_entering(chart.tree, @active, root, routes.state_at(chart.tree, steps, index))
 
     spec before = @active
@@ -324,6 +343,13 @@ inline fn Game.resume(
   claim never panics
   claim terminates
   claim @fits(chart)
+  claim @runner.has_same_memory(old @runner)
+
+  // Each state that should go back to the child that this player left it in does.
+  claim if succeeds {
+    every state in contents.first..=mode { @has_recalled(tree, mode, state) }
+  }
+
   claim if succeeds {
     is_entering(tree, @active, root, tree.nodes[mode].after)
       and agree_outside(old @active, @active, contents)
@@ -333,11 +359,22 @@ inline fn Game.resume(
   // exactly if its position is lower.
   var recalling = -1, state = mode
   spec var earlier = before
+  proof sense.entering_stands(tree, before, root, mode)
+  prove every inner in contents.first..mode { not is_in(before, inner) } by {
+    sense.ancestor_is_active(tree, before, mode, inner)
+  }
+
   loop {
     invariant @fits(chart)
       and tree.holds(mode, state)
       and agree_outside(old @active, @active, contents)
     invariant is_entering(tree, earlier, root, state) and has_entered(earlier, @active, state)
+    invariant @runner.has_same_memory(old @runner)
+    invariant state == mode or tree.nodes[mode].remembers is not :everything or recalling >= mode
+    invariant every other in contents.first..=mode {
+      other == state or @has_recalled(tree, mode, other)
+    }
+
     decreases (tree.nodes.size - tree.nodes[state].first, state)
 
     spec entered = state
@@ -370,6 +407,7 @@ inline fn Game.enter_state(edit self, chart: Chart, state: u32, entry: u32) {
   claim never panics
   claim terminates
   claim @fits(chart)
+  claim @runner.has_same_memory(old @runner)
   claim has_entered(old @active, @active, state)
 
   bits.add(edit @active, state)
@@ -390,4 +428,47 @@ spec fn has_left(before: [u64], after: [u64], first: Int, end: Int) -> Bool {
   every state: Position {
     is_in(after, state) == (is_in(before, state) and not first <= state < end)
   }
+}
+
+// Only regions have active siblings.
+spec fn has_lone_children(tree: Tree, active: [u64]) -> Bool {
+  every state in 0..tree.top() {
+    every other in 0..tree.top() {
+      if is_in(active, state)
+          and is_in(active, other)
+          and tree.parent(other) == tree.parent(state) {
+        other == state or tree.is_region(state)
+      }
+    }
+  }
+}
+
+// Whether the only change of memory is that the current player's links lead to the states that
+// have been left since `earlier`.
+spec fn Game.has_recorded(self, tree: Tree, earlier: Game) -> Bool {
+  @runner.has_same_turn(earlier.runner)
+    and @runner.links.size == earlier.runner.links.size == tree.nodes.size + 1
+    and (every state in 0..tree.top() {
+      if is_in(earlier.active, state) and not is_in(@active, state) and not tree.is_region(state) {
+        @runner.links[tree.parent(state)] == state
+      }
+    })
+    and every outer in 0..tree.nodes.size {
+      spec child = @runner.links[outer]
+      child == earlier.runner.links[outer]
+        or (child < outer
+          and tree.parent(child) == outer
+          and is_in(earlier.active, child)
+          and not is_in(@active, child))
+    }
+}
+
+// Whether a state in a resumed mode is in its remembered child, if it's active and should be.
+spec fn Game.has_recalled(self, tree: Tree, mode: Position, state: Int) -> Bool {
+  require 0 <= state <= mode < tree.nodes.size < @runner.links.size
+
+  spec node = tree.nodes[state]
+  spec recalls = node.remembers is not :nothing or tree.nodes[mode].remembers is :everything
+  not (recalls and node.first < state and is_in(@active, state))
+    or is_in(@active, @runner.links[state])
 }

@@ -1,6 +1,6 @@
 // Runs actions, and holds all that they can change.
 import ./blocks { Action, Block, commands_in_block, formulas_in_block }
-import ./bytecode { Register, Span, current_player, near_count }
+import ./bytecode { Instruction, Register, Span, current_player, near_count }
 import ./chart { Chart }
 import ./checks
 import ./commands { Command, Event, Player }
@@ -51,6 +51,7 @@ pub fn Runner.reset(edit self, chart: Chart) {
   claim never panics
   claim terminates
   claim @fits(chart)
+  claim @registers[..chart.registers.size] == chart.registers and @has_new_players(chart)
 
   @registers[..chart.registers.size].copy_from(chart.registers)
   @clear_players(chart)
@@ -78,6 +79,7 @@ pub inline fn Runner.run_state_action(edit self, chart: Chart, index: u32) {
   claim never panics
   claim terminates
   claim @fits(chart)
+  claim @has_same_memory(old self)
 
   action = chart.program.state_actions[index]
   @make_room()
@@ -92,6 +94,7 @@ pub inline fn Runner.run(edit self, chart: Chart, action: Action) {
   claim never panics
   claim terminates
   claim @fits(chart)
+  claim if action < chart.program.state_block_count { @has_same_memory(old self) }
 
   block = chart.program.blocks[action]
   @run_block(chart, block)
@@ -105,10 +108,15 @@ fn Runner.finish_action(edit self, chart: Chart, action: Action) {
   claim never panics
   claim terminates
   claim @fits(chart)
+  claim if action < chart.program.state_block_count { @has_same_memory(old self) }
 
   var index = action
   loop {
     invariant @fits(chart) and index < chart.program.blocks.size
+    invariant if action < chart.program.state_block_count {
+      index < chart.program.state_block_count and @has_same_memory(old self)
+    }
+
     decreases chart.program.blocks.size - index
 
     detour = chart.program.detours[chart.program.blocks[index].detour]
@@ -125,6 +133,7 @@ inline fn Runner.run_block(edit self, chart: Chart, block: Block) {
   claim never panics
   claim terminates
   claim @fits(chart)
+  claim @has_same_memory(old self)
 
   @make_room()
   (first, template) = (@command_count, Int(block.first_template))
@@ -166,12 +175,22 @@ fn Runner.send(edit self, command: Command) {
 fn Runner.run_code(edit self, chart: Chart, code: Span) {
   proved require @fits(chart), checks.is_code(chart.program, code)
 
+  spec instructions = chart.program.code[code.start..code.end]
   claim never panics
   claim terminates
   claim @fits(chart)
 
+  // Code that doesn't change the player can't touch another's memory, and nor this one's unless it
+  // forgets.
+  claim if keeps_player(instructions) { @has_same_turn(old self) }
+  claim if keeps_player(instructions) and forgets_nothing(instructions) { @links == old @links }
+
   for instruction in chart.program.code[code.start..code.end] {
     invariant @fits(chart)
+    invariant if keeps_player(instructions) { @has_same_turn(old self) }
+    invariant if keeps_player(instructions) and forgets_nothing(instructions) {
+      @links == old @links
+    }
 
     match instruction {
       :calculate(operator, operands) => @registers[operands.to] =
@@ -195,6 +214,16 @@ fn Runner.set_player(edit self, chart: Chart, number: Int) {
   claim never panics
   claim terminates
   claim @fits(chart)
+  claim succeeds == (0 <= number < @places.size)
+  claim if succeeds { @player == number and @registers[current_player] == number }
+
+  // Every player, coming or going, has just the memory and the variables that they had.
+  claim @places.size == old @places.size and every player in 0..@places.size {
+    @memory_of(player) == (old self).memory_of(player)
+      and every index in 0..chart.player_variables.size {
+        @variable_of(chart, player, index) == (old self).variable_of(chart, player, index)
+      }
+  }
 
   if not 0 <= number < @places.size { fail Stop { fault: :no_such_player(number) } }
   @swap_with_place(chart)
@@ -209,10 +238,33 @@ fn Runner.swap_with_place(edit self, chart: Chart) {
   claim never panics
   claim terminates
   claim @fits(chart)
+  claim @player == old @player and @places.size == old @places.size
+  claim every other in 0..@places.size {
+    other == @player or @places[other] == (old @places)[other]
+  }
+
+  claim @links == (old @places)[@player].links and @places[@player].links == old @links
+  claim @registers[current_player] == (old @registers)[current_player]
+  claim every index, register in chart.player_variables {
+    @registers[register] == (old @places)[@player].variables[index]
+      and @places[@player].variables[index] == (old @registers)[register]
+  }
+
+  prove every later in 0..chart.player_variables.size {
+    every earlier in 0..later {
+      chart.player_variables[earlier] < chart.player_variables[later]
+    }
+  }
 
   edit place = @places[@player]
   swap(edit @links, edit place.links)
   for index, register in chart.player_variables {
+    invariant @registers[current_player] == (old @registers)[current_player]
+    invariant every at, each in chart.player_variables {
+      spec was = ((old @registers)[each], (old @places)[@player].variables[at])
+      (@registers[each], place.variables[at]) == if at < index { (was.1, was.0) } else { was }
+    }
+
     swap(edit @registers[register], edit place.variables[index])
   }
 }
@@ -223,17 +275,39 @@ fn Runner.clear_players(edit self, chart: Chart) {
   claim never panics
   claim terminates
   claim @fits(chart)
+  claim @has_new_players(chart)
+  claim every register in 0..chart.registers.size {
+    @registers[register] == (old @registers)[register]
+      or @registers[register] == chart.registers[register]
+  }
 
   @player = 0
   @registers[current_player] = 0
   @links.copy_from(chart.links)
-  for register in chart.player_variables { @registers[register] = chart.registers[register] }
-  for edit place in @places {
-    place.links.copy_from(chart.links)
-    for index, register in chart.player_variables {
-      place.variables[index] = chart.registers[register]
+  for index, register in chart.player_variables {
+    invariant @registers[current_player] == 0
+    invariant every done in chart.player_variables[..index] {
+      @registers[done] == chart.registers[done]
     }
+
+    @registers[register] = chart.registers[register]
   }
+
+  for edit place in @places { place.clear(chart) }
+}
+
+inline fn Place.clear(edit self, chart: Chart) {
+  proved require chart.is_sound(), @links.size == chart.links.size
+  proved require @variables.size == chart.player_variables.size
+
+  claim never panics
+  claim @links == chart.links and @variables.size == old @variables.size
+  claim every index, register in chart.player_variables {
+    @variables[index] == chart.registers[register]
+  }
+
+  @links.copy_from(chart.links)
+  for index, register in chart.player_variables { @variables[index] = chart.registers[register] }
 }
 
 // Whether this has room for all that a sound chart's actions can do.
@@ -252,4 +326,49 @@ pub spec fn Runner.fits(self, chart: Chart) -> Bool {
 pub spec fn are_links(tree: Tree, links: [u32]) -> Bool {
   links.size == tree.nodes.size + 1
     and every state in 0..tree.nodes.size { tree.can_follow(state, links[state]) }
+}
+
+// What a player remembers, whether or not it's their turn.
+spec fn Runner.memory_of(self, player: Int) -> [u32] {
+  require 0 <= player < @places.size
+
+  if player == @player { @links } else { @places[player].links }
+}
+
+spec fn Runner.variable_of(self, chart: Chart, player: Int, index: Int) -> Int {
+  require @fits(chart), 0 <= player < @places.size, 0 <= index < chart.player_variables.size
+
+  if player == @player {
+    @registers[chart.player_variables[index]]
+  } else {
+    @places[player].variables[index]
+  }
+}
+
+// It's player 0's turn, nobody remembers anything, and everyone's variables are as they began.
+spec fn Runner.has_new_players(self, chart: Chart) -> Bool {
+  require @fits(chart)
+
+  @player == 0 and every player in 0..@places.size {
+    @memory_of(player) == chart.links and every index, register in chart.player_variables {
+      @variable_of(chart, player, index) == chart.registers[register]
+    }
+  }
+}
+
+// It's the same player's turn, and the other players' places are as they were.
+pub spec fn Runner.has_same_turn(self, earlier: Runner) -> Bool {
+  @player == earlier.player and @places == earlier.places
+}
+
+pub spec fn Runner.has_same_memory(self, earlier: Runner) -> Bool {
+  @has_same_turn(earlier) and @links == earlier.links
+}
+
+spec fn keeps_player(code: [Instruction]) -> Bool {
+  every instruction in code { instruction is not (:set_player(_) | :new_game) }
+}
+
+spec fn forgets_nothing(code: [Instruction]) -> Bool {
+  every instruction in code { instruction is not :forget(_) }
 }

@@ -194,7 +194,7 @@ proof fn pending_after_entering(
 pub proof fn entering_stands(tree: Tree, active: [u64], root: Position, next: Position) {
   require is_entering(tree, active, root, next)
 
-  claim root < tree.nodes.size and tree.nodes[root].first <= next
+  claim root < tree.nodes.size and tree.nodes[root].first <= next and has_no_extras(tree, active)
   claim if next <= root { is_vacant(tree, active, next) } else { makes_sense(tree, active) }
 
   unfold is_entering(tree, active, root, next)
