@@ -45,11 +45,21 @@ pub inline fn Game.handle_all(
   claim @fits(chart) and choice.has_room(chart)
   claim if succeeds { makes_sense(chart.tree, @active) }
 
+  // The hit goes first, and then each raised event once, in the order of the queue, with none left.
+  spec hits = Int(hit is not none)
+  claim before Game.handle(game, _, _, event) {
+    spec turn = Game.handle.calls.size - hits
+    event == if turn < 0 { hit } else { game.runner.raised.get(turn) }
+  }
+
+  claim if succeeds { Game.handle.calls.size == hits + @runner.raised.size }
+
   @runner.clear_output()
   if hit is some(event) { @handle(chart, edit choice, event) } else { @begin(chart) }
   var handled = 0
   while handled < @runner.raised.size {
     invariant @fits(chart) and choice.has_room(chart) and makes_sense(chart.tree, @active)
+    invariant Game.handle.calls.size == hits + handled and 0 <= handled <= @runner.raised.size
     decreases max_raised - handled
 
     if @runner.raised.size > max_raised { fail Stop { fault: :too_many_raised } }
@@ -66,7 +76,7 @@ simd fn Game.handle(edit self, chart: Chart, edit choice: Choice, event: Event) 
 
   claim never panics
   claim terminates
-  claim @fits(chart) and choice.has_room(chart)
+  claim @fits(chart) and @runner.has_queue_of(old @runner) and choice.has_room(chart)
   claim if succeeds { makes_sense(chart.tree, @active) }
 
   if Int(event) >= chart.event_count { return }
@@ -75,7 +85,7 @@ simd fn Game.handle(edit self, chart: Chart, edit choice: Choice, event: Event) 
 
   // Reactions go first, so that each runs before its state's exit action.
   for index in 0..choice.action_count {
-    invariant @fits(chart)
+    invariant @fits(chart) and @runner.has_queue_of(old @runner)
 
     @runner.run(chart, choice.actions[index])
   }
@@ -89,11 +99,13 @@ simd fn Game.make_moves(edit self, chart: Chart, choice: Choice) {
 
   claim never panics
   claim terminates
-  claim @fits(chart)
+  claim @fits(chart) and @runner.has_queue_of(old @runner)
   claim if succeeds { makes_sense(chart.tree, @active) }
 
   for index in 0..choice.move_count {
-    invariant @fits(chart) and makes_sense(chart.tree, @active)
+    invariant @fits(chart)
+      and @runner.has_queue_of(old @runner)
+      and makes_sense(chart.tree, @active)
     invariant choice.has_moves(chart, @active, index, choice.move_count)
 
     move = chart.routes.moves[choice.moves[index]]
@@ -116,7 +128,7 @@ inline fn Game.make_move(edit self, chart: Chart, move: Move) {
 
   claim never panics
   claim terminates
-  claim @fits(chart)
+  claim @fits(chart) and @runner.has_queue_of(old @runner)
   claim if succeeds {
     makes_sense(chart.tree, @active) and agree_outside(old @active, @active, scope)
   }
@@ -172,7 +184,7 @@ inline fn Game.leave(edit self, chart: Chart, path: [Mask], move: ProofOnly<Move
 
   claim never panics
   claim terminates
-  claim @fits(chart)
+  claim @fits(chart) and @runner.has_queue_of(old @runner)
 
   // It leaves all of the scope, and nothing else.
   claim if succeeds { has_left(old @active, @active, scope.first, scope.end) }
@@ -190,7 +202,9 @@ inline fn Game.leave(edit self, chart: Chart, path: [Mask], move: ProofOnly<Move
   }
 
   for index, mask in path {
-    invariant @fits(chart) and @has_recorded(chart.tree, old self)
+    invariant @fits(chart)
+      and @runner.has_queue_of(old @runner)
+      and @has_recorded(chart.tree, old self)
     invariant has_left(
       old @active,
       @active,
@@ -219,7 +233,7 @@ inline fn Game.leave_word(edit self, chart: Chart, mask: Mask, scope: ProofOnly<
 
   claim never panics
   claim terminates
-  claim @fits(chart)
+  claim @fits(chart) and @runner.has_queue_of(old @runner)
   claim if succeeds { @has_recorded(chart.tree, old self) }
   claim if succeeds {
     has_left(old @active, @active, scope.first, min(scope.end, base + 64))
@@ -233,7 +247,9 @@ inline fn Game.leave_word(edit self, chart: Chart, mask: Mask, scope: ProofOnly<
   }
 
   while leaving != 0 {
-    invariant @fits(chart) and @has_recorded(chart.tree, old self)
+    invariant @fits(chart)
+      and @runner.has_queue_of(old @runner)
+      and @has_recorded(chart.tree, old self)
     invariant every offset in 0..64 {
       bits.is_set(leaving, offset) == (is_in(@active, base + offset) and scope.has(base + offset))
     }
@@ -261,7 +277,7 @@ inline fn Game.leave_state(edit self, chart: Chart, state: Position) {
 
   claim never panics
   claim terminates
-  claim @fits(chart)
+  claim @fits(chart) and @runner.has_queue_of(old @runner)
   claim @runner.has_same_turn(old @runner)
   claim if succeeds {
     every outer in 0..chart.states.size {
@@ -291,7 +307,7 @@ inline fn Game.enter(edit self, chart: Chart, path: Span, scope: ProofOnly<Scope
 
   claim never panics
   claim terminates
-  claim @fits(chart)
+  claim @fits(chart) and @runner.has_queue_of(old @runner)
   claim @runner.has_same_memory(old @runner)
   claim if succeeds {
     makes_sense(chart.tree, @active) and agree_outside(old @active, @active, scope)
@@ -303,7 +319,9 @@ inline fn Game.enter(edit self, chart: Chart, path: Span, scope: ProofOnly<Scope
   }
 
   for index, step in chart.routes.steps[path.start..path.end] {
-    invariant @fits(chart) and agree_outside(old @active, @active, scope)
+    invariant @fits(chart)
+      and @runner.has_queue_of(old @runner)
+      and agree_outside(old @active, @active, scope)
     invariant @runner.has_same_memory(old @runner)
     invariant is_entering(chart.tree, @active, root, routes.state_at(chart.tree, steps, index))
 
@@ -342,7 +360,7 @@ inline fn Game.resume(
   spec contents = Scope { first: tree.nodes[mode].first, end: mode }
   claim never panics
   claim terminates
-  claim @fits(chart)
+  claim @fits(chart) and @runner.has_queue_of(old @runner)
   claim @runner.has_same_memory(old @runner)
 
   // Each state that should go back to the child that this player left it in does.
@@ -366,6 +384,7 @@ inline fn Game.resume(
 
   loop {
     invariant @fits(chart)
+      and @runner.has_queue_of(old @runner)
       and tree.holds(mode, state)
       and agree_outside(old @active, @active, contents)
     invariant is_entering(tree, earlier, root, state) and has_entered(earlier, @active, state)
@@ -406,7 +425,7 @@ inline fn Game.enter_state(edit self, chart: Chart, state: u32, entry: u32) {
 
   claim never panics
   claim terminates
-  claim @fits(chart)
+  claim @fits(chart) and @runner.has_queue_of(old @runner)
   claim @runner.has_same_memory(old @runner)
   claim has_entered(old @active, @active, state)
 

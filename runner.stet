@@ -78,7 +78,7 @@ pub inline fn Runner.run_state_action(edit self, chart: Chart, index: u32) {
 
   claim never panics
   claim terminates
-  claim @fits(chart)
+  claim @fits(chart) and @has_queue_of(old self)
   claim @has_same_memory(old self)
 
   action = chart.program.state_actions[index]
@@ -93,7 +93,7 @@ pub inline fn Runner.run(edit self, chart: Chart, action: Action) {
 
   claim never panics
   claim terminates
-  claim @fits(chart)
+  claim @fits(chart) and @has_queue_of(old self)
   claim if action < chart.program.state_block_count { @has_same_memory(old self) }
 
   block = chart.program.blocks[action]
@@ -107,12 +107,12 @@ fn Runner.finish_action(edit self, chart: Chart, action: Action) {
 
   claim never panics
   claim terminates
-  claim @fits(chart)
+  claim @fits(chart) and @has_queue_of(old self)
   claim if action < chart.program.state_block_count { @has_same_memory(old self) }
 
   var index = action
   loop {
-    invariant @fits(chart) and index < chart.program.blocks.size
+    invariant @fits(chart) and @has_queue_of(old self) and index < chart.program.blocks.size
     invariant if action < chart.program.state_block_count {
       index < chart.program.state_block_count and @has_same_memory(old self)
     }
@@ -178,7 +178,7 @@ fn Runner.run_code(edit self, chart: Chart, code: Span) {
   spec instructions = chart.program.code[code.start..code.end]
   claim never panics
   claim terminates
-  claim @fits(chart)
+  claim @fits(chart) and @has_queue_of(old self)
 
   // Code that doesn't change the player can't touch another's memory, and nor this one's unless it
   // forgets.
@@ -186,7 +186,7 @@ fn Runner.run_code(edit self, chart: Chart, code: Span) {
   claim if keeps_player(instructions) and forgets_nothing(instructions) { @links == old @links }
 
   for instruction in chart.program.code[code.start..code.end] {
-    invariant @fits(chart)
+    invariant @fits(chart) and @has_queue_of(old self)
     invariant if keeps_player(instructions) { @has_same_turn(old self) }
     invariant if keeps_player(instructions) and forgets_nothing(instructions) {
       @links == old @links
@@ -359,6 +359,11 @@ spec fn Runner.has_new_players(self, chart: Chart) -> Bool {
 // It's the same player's turn, and the other players' places are as they were.
 pub spec fn Runner.has_same_turn(self, earlier: Runner) -> Bool {
   @player == earlier.player and @places == earlier.places
+}
+
+// Whether the queue has only had events added to its end.
+pub spec fn Runner.has_queue_of(self, earlier: Runner) -> Bool {
+  earlier.raised.is_prefix_of(@raised)
 }
 
 pub spec fn Runner.has_same_memory(self, earlier: Runner) -> Bool {
