@@ -103,6 +103,19 @@ pub type Instruction =
   | set_player(Register)
   | new_game
 
+// Whether some code works out a number for a register.
+pub fn writes(code: [Instruction], register: Register) -> Bool {
+  any index in 0..code.size { destination(code[index]) == register }
+}
+
+fn destination(instruction: Instruction) -> Register? {
+  match instruction {
+    :calculate(_, operands) => operands.to
+    :wrap(to, _, _) | :set(to, _) => to
+    else => none
+  }
+}
+
 // A run of items in one of a chart's tables. `end` isn't included.
 pub data Span { start: u32 = 0, end: u32 = 0 }
 

@@ -1,5 +1,6 @@
 // What can stop a machine, and the arithmetic that can.
 import ./bytecode { Operator }
+import ./meaning
 
 // Why a machine has stopped. The call that meets a fault gives no commands, and leaves no state
 // active. Each later hit fails with `not_running`, as one before `start` does.
@@ -21,6 +22,9 @@ Fault is Shown {
 pub data Stop { fault: Fault } where fault is not :not_running
 
 pub inline fn calculated(a: Int, operator: Operator, b: Int) -> Int {
+  claim fails == meaning.is_fault(a, operator, b)
+  claim if succeeds { result == meaning.exact(a, operator, b) }
+
   match operator {
     :add => fitted(a.checked_add(b))
     :subtract => fitted(a.checked_sub(b))
