@@ -3,8 +3,12 @@
 // Actions are short and all different, so a processor that ran them an instruction at a time would
 // keep guessing wrongly what comes next. One wrong guess costs more than a whole block does, even
 // if most of the block is padding. Nearly every real action fits in one.
-import ./bytecode { Instruction, Near, Operands, Register, Span, one, unread, zero }
+import ./bytecode {
+  Instruction, Near, Operands, Register, Span, destination, near_count, one, unread, writes, zero,
+}
 import ./commands { Command }
+import ./faults { fitted, remainder }
+import ./meaning { has_fault, fits, keeps_constants, value_after }
 
 pub const formulas_in_block = 3
 pub const commands_in_block = 6
@@ -15,6 +19,18 @@ pub type Slot = u8 where it <= commands_in_block
 // Works out `left * right + addend`, and both stores it and scores it. One that should only store
 // scores in the last slot, and one that should only score stores to a register that nothing reads.
 pub data Formula { to: Near, left: Near, right: Near, addend: Near }
+
+// A formula's answer, which is its remainder by `modulus` unless that's 0.
+pub inline fn Formula.answer(self, modulus: u8, registers: [Int]) -> Int {
+  require registers.size == near_count
+
+  claim fails == @sum(modulus).has_fault(registers)
+  claim if succeeds { result == @sum(modulus).answer(registers) }
+
+  product = fitted(registers[@left].checked_mul(registers[@right]))
+  total = fitted(product.checked_add(registers[@addend]))
+  if modulus == 0 { total } else { remainder(total, modulus) }
+}
 
 const padding = Formula { to: u16(unread), left: u16(zero), right: u16(zero), addend: u16(zero) }
 
@@ -57,9 +73,12 @@ pub data Program {
   templates: List<Command> = List.filled(2 * commands_in_block, blank),
 }
 
+// Temporaries come after the register that nothing reads, so a formula ends once it has scored.
+pub type Temporary = Register where it > unread
+
 pub type Packer {
   pub program: Program = Program {},
-  first_temporary: Register,
+  first_temporary: Temporary,
 
   // Where each command is among the templates, so that blocks with only that one can share it.
   template_starts: Map<Command, Size> = Map(),
@@ -68,7 +87,7 @@ pub type Packer {
   state_actions: Map<List<Instruction>, u32> = Map(),
 }
 
-pub fn Packer.new(first_temporary: Register) -> Packer { Packer { first_temporary } }
+pub fn Packer.new(first_temporary: Temporary) -> Packer { Packer { first_temporary } }
 
 // Adds code that will be run an instruction at a time.
 pub fn Packer.add_code(edit self, code: [Instruction]) -> Span {
@@ -154,7 +173,7 @@ fn Packer.add_template(edit self, commands: [Command]) -> u32 {
   u32(start - first)
 }
 
-fn needs_detour(code: [Instruction], first_temporary: Register) -> Bool {
+fn needs_detour(code: [Instruction], first_temporary: Temporary) -> Bool {
   code[0] is not :send(_) and leading_formula(code, first_temporary) is none
 }
 
@@ -162,20 +181,44 @@ fn needs_detour(code: [Instruction], first_temporary: Register) -> Bool {
 data Found { formula: Formula, modulus: u8, scores: Bool, length: Size }
 
 // A formula whose registers may be too large for a block.
-data Sum { to: Register, left: Register, right: Register, addend: Register, modulus: u8 = 0 }
+pub data Sum { to: Register, left: Register, right: Register, addend: Register, modulus: u8 = 0 }
 
 fn Sum.is_product(self) -> Bool { @addend == zero and @modulus == 0 }
 
 // Finds the formula that does the most of some code's first instructions. A result in a temporary
 // register is read just once, so it needn't be stored if the next instruction reads it.
-fn leading_formula(code: [Instruction], first_temporary: Register) -> Found? {
+fn leading_formula(code: [Instruction], first_temporary: Temporary) -> Found? {
+  claim if result is some(found) {
+    0 < found.length <= code.size and every registers: List<Int> {
+      spec done = code[..found.length]
+      if keeps_constants(code, registers) {
+        found.formula.sum(found.modulus).does(done, found.scores, registers, first_temporary)
+      }
+    }
+  }
+
   var sum = try as_sum(code[0]), scores = code[0] is :score(_), length = 1
   while sum.to >= first_temporary and code.get(length) is some(next) {
+    invariant 0 < length <= code.size and (not scores or sum.to == unread)
+    invariant every registers: List<Int> {
+      if keeps_constants(code, registers) {
+        sum.does(code[..length], scores, registers, first_temporary)
+      }
+    }
+
+    // A formula reads all its registers at the start, so it can't add one that it has changed.
     match next {
-      :calculate(:add, Operands { to, left, right }) if sum.is_product() and left == sum.to =>
-        (sum.to, sum.addend) = (to, right)
-      :calculate(:add, Operands { to, left, right }) if sum.is_product() and right == sum.to =>
-        (sum.to, sum.addend) = (to, left)
+      :calculate(:add, Operands { to, left, right }) if sum.is_product() => {
+        addend = if left == sum.to { right } else if right == sum.to { left } else { break }
+        if writes(code[..length], addend) { break }
+        prove every registers: List<Int> {
+          value_after(code[..length], registers, addend) == value_after([], registers, addend)
+        } by {
+          meaning.is_kept(code[..length], 0, registers, addend)
+        }
+
+        (sum.to, sum.addend) = (to, addend)
+      }
       :wrap(to, from, modulus) if from == sum.to and sum.modulus == 0 =>
         (sum.to, sum.modulus) = (to, modulus)
       :set(to, from) if from == sum.to => sum.to = to
@@ -183,6 +226,7 @@ fn leading_formula(code: [Instruction], first_temporary: Register) -> Found? {
       else => break
     }
 
+    prove code[..length + 1][..length] == code[..length]
     length += 1
   }
 
@@ -205,4 +249,49 @@ fn as_sum(instruction: Instruction) -> Sum? {
     :score(points) => Sum { to: unread, left: points, right: one, addend: zero }
     else => none
   }
+}
+
+pub spec fn Formula.sum(self, modulus: u8) -> Sum {
+  Sum { to: @to, left: @left, right: @right, addend: @addend, modulus }
+}
+
+spec fn Sum.product(self, registers: [Int]) -> Int {
+  (registers.get(@left) else 0) * (registers.get(@right) else 0)
+}
+
+spec fn Sum.total(self, registers: [Int]) -> Int {
+  @product(registers) + (registers.get(@addend) else 0)
+}
+
+pub spec fn Sum.answer(self, registers: [Int]) -> Int {
+  if @modulus == 0 { @total(registers) } else { @total(registers) % @modulus }
+}
+
+pub spec fn Sum.has_fault(self, registers: [Int]) -> Bool {
+  not (fits(@product(registers)) and fits(@total(registers)))
+}
+
+// Whether a sum does all that some code does. It faults just when the code would, stores or scores
+// the same number, and leaves out no effect, nor any change to a register that isn't temporary.
+spec fn Sum.does(
+  self,
+  code: [Instruction],
+  scores: Bool,
+  registers: [Int],
+  first_temporary: Temporary,
+) -> Bool {
+  require code.size > 0
+
+  spec (earlier, last) = (code[..code.size - 1], code[code.size - 1])
+  @has_fault(registers) == has_fault(code, registers)
+    and (every instruction in earlier {
+      destination(instruction) is some(to) and to >= first_temporary
+    })
+    and if last is :score(points) {
+      scores and @to == unread and value_after(earlier, registers, points) == @answer(registers)
+    } else {
+      not scores
+        and destination(last) == @to
+        and value_after(code, registers, @to) == @answer(registers)
+    }
 }

@@ -108,7 +108,7 @@ pub fn writes(code: [Instruction], register: Register) -> Bool {
   any index in 0..code.size { destination(code[index]) == register }
 }
 
-fn destination(instruction: Instruction) -> Register? {
+pub fn destination(instruction: Instruction) -> Register? {
   match instruction {
     :calculate(_, operands) => operands.to
     :wrap(to, _, _) | :set(to, _) => to

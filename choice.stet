@@ -4,12 +4,13 @@ part proofs/choice
 import masks
 import ./bits { Offset, Word, is_in, is_set }
 import ./blocks { Action }
-import ./bytecode { near_count }
+import ./bytecode { Instruction, Register, near_count }
 import ./chart { Chart, Handler, Window, window_size }
 import ./checks
 import ./commands { Event }
 import ./conditions { Outcome }
 import ./faults { calculated, remainder }
+import ./meaning { value_after }
 import ./routes
 import ./sense { makes_sense }
 import ./tree { Position, Tree }
@@ -347,20 +348,38 @@ fn try_alternatives(
       chart.alternatives[earlier].test.can_give(conditions.defers)
     }
 
-    for instruction in chart.program.code[alternative.code.start..alternative.code.end] {
-      match instruction {
-        :wrap(to, from, modulus) => registers[to] = remainder(registers[from], modulus)
-        :calculate(operator, operands) => registers[operands.to] =
-          calculated(registers[operands.left], operator, registers[operands.right])
-        else => panic("a condition has no effects")
-      }
-    }
-
+    work_out(chart.program.code[alternative.code.start..alternative.code.end], edit registers)
     outcome = alternative.test.outcome(registers[..near_count])
     if outcome != conditions.defers { return (outcome, alternative.target) }
   }
 
   panic("a handler's last alternative doesn't defer")
+}
+
+// Runs a condition's code.
+inline fn work_out(code: [Instruction], edit registers: [Int]) {
+  claim fails == meaning.has_fault(code, old registers)
+  claim if succeeds {
+    every register: Register {
+      value_after([], registers, register) == value_after(code, old registers, register)
+    }
+  }
+
+  for index, instruction in code {
+    invariant not meaning.has_fault(code[..index], old registers)
+    invariant every register: Register {
+      (registers.get(register) else 0) == value_after(code[..index], old registers, register)
+    }
+
+    prove code[..index + 1][..index] == code[..index]
+    proof meaning.fault_stays(code, index + 1, old registers)
+    match instruction {
+      :wrap(to, from, modulus) => registers[to] = remainder(registers[from], modulus)
+      :calculate(operator, operands) => registers[operands.to] =
+        calculated(registers[operands.left], operator, registers[operands.right])
+      else => panic("a condition has no effects")
+    }
+  }
 }
 
 pub spec fn can_offer(chart: Chart, active: [u64], registers: [Int]) -> Bool {

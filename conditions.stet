@@ -2,7 +2,7 @@
 import ./bytecode {
   Condition, Instruction, Near, Operands, Operator, Register, near_count, unread, writes, zero,
 }
-import ./meaning { faults, keeps_constants, value_after }
+import ./meaning { has_fault, keeps_constants, value_after }
 
 // What comes of offering an event to a state. It's a sum of the bits below, so that a machine can
 // count with it instead of branching.
@@ -106,7 +106,7 @@ pub fn split(
     if keeps_constants(condition.code, registers) {
       spec holds = value_after(condition.code, registers, condition.answer) != 0
       result.1.outcome_after(result.0, registers) == (if holds { if_true } else { if_false })
-        and (faults(result.0, registers) == faults(condition.code, registers))
+        and (has_fault(result.0, registers) == has_fault(condition.code, registers))
     }
   }
 
@@ -126,7 +126,7 @@ pub fn split(
   prove every registers: List<Int> {
     if keeps_constants(condition.code, registers) {
       value_after(condition.code, registers, zero) == 0
-        and (faults(condition.code, registers)
+        and (has_fault(condition.code, registers)
           or meaning.fits(value_after(condition.code, registers, condition.answer)))
     }
   } by {
@@ -165,7 +165,7 @@ fn Comparison.pair(self) -> Pair? {
 fn pop_logic(edit code: List<Instruction>, answer: Register) -> Logic? {
   claim every registers: List<Int> {
     if result is some(logic) and keeps_constants(old code, registers) {
-      faults(code, registers) == faults(old code, registers)
+      has_fault(code, registers) == has_fault(old code, registers)
         and logic.holds(
           order_after(code, registers, logic.first.left, logic.first.right),
           order_after(code, registers, logic.second.left, logic.second.right),
@@ -223,7 +223,7 @@ fn pop_comparison(edit code: List<Instruction>, answer: Register) -> Comparison 
   claim every registers: List<Int> {
     if keeps_constants(old code, registers) {
       result.holds_after(code, registers) == (value_after(old code, registers, answer) != 0)
-        and faults(code, registers) == faults(old code, registers)
+        and has_fault(code, registers) == has_fault(old code, registers)
     }
   }
 
@@ -240,7 +240,7 @@ fn pop_comparison(edit code: List<Instruction>, answer: Register) -> Comparison 
       if keeps_constants(old code, registers) {
         value_after(code, registers, zero) == 0
           and found.holds_after(code, registers) == (value_after(old code, registers, answer) != 0)
-          and faults(code, registers) == faults(old code, registers)
+          and has_fault(code, registers) == has_fault(old code, registers)
       }
     }
 

@@ -40,10 +40,10 @@ pub spec fn value_after(code: [Instruction], registers: [Int], register: Registe
 }
 
 // Whether any of some code's arithmetic faults.
-pub spec fn faults(code: [Instruction], registers: [Int]) -> Bool {
+pub spec fn has_fault(code: [Instruction], registers: [Int]) -> Bool {
   last = code.last() else return false
   earlier = code[..code.size - 1]
-  faults(earlier, registers)
+  has_fault(earlier, registers)
     or (last is :calculate(operator, operands)
       and is_fault(
         value_after(earlier, registers, operands.left),
@@ -77,10 +77,20 @@ pub proof fn always_fits(code: [Instruction], registers: [Int], register: Regist
   require every number in registers { fits(number) }
   decreases code.size
 
-  claim faults(code, registers) or fits(value_after(code, registers, register))
+  claim has_fault(code, registers) or fits(value_after(code, registers, register))
 
   if code.last() is some(last) {
     always_fits(code[..code.size - 1], registers, register)
     if last is :set(_, from) { always_fits(code[..code.size - 1], registers, from) }
   }
+}
+
+// Code faults if its first instructions do.
+pub proof fn fault_stays(code: [Instruction], count: Size, registers: [Int]) {
+  require count <= code.size
+  decreases code.size
+
+  claim if has_fault(code[..count], registers) { has_fault(code, registers) }
+
+  if count < code.size { fault_stays(code[..code.size - 1], count, registers) }
 }

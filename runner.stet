@@ -4,7 +4,7 @@ import ./bytecode { Instruction, Register, Span, current_player, near_count }
 import ./chart { Chart }
 import ./checks
 import ./commands { Command, Event, Player }
-import ./faults { Stop, calculated, fitted, remainder }
+import ./faults { Stop, calculated, remainder }
 import ./tree { Tree }
 
 pub type Runner {
@@ -145,9 +145,7 @@ inline fn Runner.run_block(edit self, chart: Chart, block: Block) {
   edit near = @registers[..near_count]
   for k in 0..formulas_in_block {
     formula = block.formulas[k]
-    product = fitted(near[formula.left].checked_mul(near[formula.right]))
-    var answer = fitted(product.checked_add(near[formula.addend]))
-    if block.moduli[k] != 0 { answer = remainder(answer, block.moduli[k]) }
+    answer = formula.answer(block.moduli[k], near)
     near[formula.to] = answer
     out[block.slots[k]] = :score(@player, answer)
   }
