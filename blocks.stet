@@ -77,7 +77,7 @@ pub data Program {
 pub type Temporary = Register where it > unread
 
 pub type Packer {
-  pub program: Program = Program {},
+  pub readonly program: Program = Program {},
   first_temporary: Temporary,
 
   // Where each command is among the templates, so that blocks with only that one can share it.
@@ -86,8 +86,19 @@ pub type Packer {
   // Many states do just the same, so they share an action too.
   state_actions: Map<List<Instruction>, u32> = Map(),
 }
+  claim @program.templates.size >= 2 * commands_in_block
+  claim every command, start in @template_starts {
+    commands_in_block <= start < @program.templates.size - commands_in_block
+      and @program.templates[start] == command
+  }
 
-pub fn Packer.new(first_temporary: Temporary) -> Packer { Packer { first_temporary } }
+pub fn Packer.new(first_temporary: Temporary, block_count: Size = 0) -> Packer {
+  var program = Program {}
+  program.blocks.reserve_exact(block_count)
+  Packer { program, first_temporary }
+}
+
+pub fn Packer.finish(take self) -> Program { take @program }
 
 // Adds code that will be run an instruction at a time.
 pub fn Packer.add_code(edit self, code: [Instruction]) -> Span {
@@ -161,6 +172,16 @@ fn Packer.add_block(edit self, code: [Instruction]) -> Size {
 // Returns where a block's commands can be copied from. Scores are filled in afterward, so any
 // command will do in their place, and those at either end take up no room.
 fn Packer.add_template(edit self, commands: [Command]) -> u32 {
+  require commands.size <= commands_in_block
+
+  // The block finds each of its commands, and no earlier block's are moved.
+  claim every index, command in commands {
+    command == blank or @program.templates.get(result + index) == command
+  }
+
+  spec kept = old @program.templates.size - commands_in_block
+  claim @program.templates[..kept] == (old @program.templates)[..kept]
+
   first = commands.find_where(command => command != blank) else return 0
   last = commands.find_last_where(command => command != blank) else return 0
   if first == last and @template_starts.get(commands[first]) is some(known) {

@@ -39,3 +39,9 @@ test "blocks share their commands, and scores at either end take no room" {
   _ = packer.add_action([:score(ten)])
   expect packer.program.templates.size == before + 1
 }
+
+// The compiler reads each temporary once, so only code that's written by hand is like this.
+test "a formula doesn't add a register that it has changed" {
+  doubled = [step(:multiply, counter, ten), step(:add, temporary, temporary)]
+  expect leading_formula(doubled, temporary)?.length == 1
+}

@@ -38,3 +38,10 @@ test "arithmetic stays as code, since it can fault" {
 
   expect split(condition, reacts, declines).0 == [remainder]
 }
+
+// The compiler gives each side a register of its own, so only code that's written by hand is like
+// this.
+test "sides that share a register stay as code" {
+  code = [step(:less, temporary, 4, 5), step(:both, temporary, temporary, temporary)]
+  expect split(Condition { code, answer: temporary }, reacts, declines).0.starts_with(code)
+}

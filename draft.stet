@@ -73,7 +73,7 @@ pub fn compile(rules: Rules) -> Chart {
   compiled = Chart {
     ..take draft.chart,
     tree: proof_only(routed),
-    program: take draft.packer.program,
+    program: (take draft.packer).finish(),
     registers: draft.compiler.registers,
     routes,
   }
@@ -95,8 +95,7 @@ fn Draft.new(rules: Rules, tree: Tree) -> Draft {
 
   // A list that grows leaves its old memory behind, so the largest get their room at the start.
   compiler = Compiler(rules.variables, watched_states(rules), tree)
-  var packer = Packer(compiler.first_temporary)
-  packer.program.blocks.reserve_exact(rules.transitions.size + rules.state_ops.size)
+  packer = Packer(compiler.first_temporary, rules.transitions.size + rules.state_ops.size)
   empty.states.reserve_exact(rules.states.size)
   empty.handlers.reserve_exact(rules.transitions.size)
   router = Router(tree, move_count: rules.transitions.count(rule => rule.target is not none))
