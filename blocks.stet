@@ -220,7 +220,6 @@ fn leading_formula(code: [Instruction], first_temporary: Temporary) -> Found? {
 
   var sum = try as_sum(code[0]), scores = code[0] is :score(_), length = 1
   while sum.to >= first_temporary and code.get(length) is some(next) {
-    invariant 0 < length <= code.size and (not scores or sum.to == unread)
     invariant every registers: List<Int> {
       if keeps_constants(code, registers) {
         sum.does(code[..length], scores, registers, first_temporary)
@@ -247,7 +246,6 @@ fn leading_formula(code: [Instruction], first_temporary: Temporary) -> Found? {
       else => break
     }
 
-    prove code[..length + 1][..length] == code[..length]
     length += 1
   }
 

@@ -46,8 +46,8 @@ fn is_sound_block(program: Program, index: Size) -> Bool {
 
 // An entry or exit action changes neither the player nor what anyone remembers.
 fn is_state_block(program: Program, index: Size) -> Bool {
-  detour =
-    program.detours.get((program.blocks.get(index) else return false).detour) else return false
+  block = program.blocks.get(index) else return false
+  detour = program.detours.get(block.detour) else return false
   (not detour.continues or index + 1 < program.state_block_count)
     and is_code(program, detour.code)
     and every at in detour.code.start..detour.code.end {

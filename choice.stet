@@ -82,7 +82,8 @@ pub inline fn Choice.settle_moves(edit self, chart: Chart, edit active: [u64]) {
   var moved_up_to = u32(0), kept = 0
   for index in 0..@move_count {
     invariant 0 <= kept <= index and @action_count <= old @action_count + index
-    invariant @has_room(chart) and @has_actions(chart) and makes_sense(chart.tree, active)
+
+    // The moves that are kept are from active states, and their scopes are apart.
     invariant @has_moves(chart, active, 0, kept)
     invariant every each in 0..kept { chart.routes.moves[@moves[each]].scope.end <= moved_up_to }
     invariant every each in index..@move_count { @moves[each] == (old @moves)[each] }
@@ -126,7 +127,6 @@ simd fn Choice.offer_further(
 
   var index = first
   while index != 0 {
-    invariant index < chart.windows.size and @is_sound(chart) and @follows(chart, old self)
     invariant index == 0 or @last_taker < 64 * chart.windows[index].first_word
     invariant every state in 0..chart.states.size {
       if is_in(active, state) and chart.listens_from(first, state) {
@@ -169,13 +169,8 @@ inline fn Choice.offer(
   first_handlers = chart.first_handlers[first_mask..first_mask + window_size]
   var lanes = masks.bitmask_x16(lane => words[lane] & listeners[lane] != 0) & window.used
   spec wanted = lanes
-  prove every lane in 0..window_size {
-    is_set(wanted, lane) == (is_set(window.used, lane) and words[lane] & listeners[lane] != 0)
-  }
 
   while lanes != 0 {
-    invariant @is_sound(chart) and @follows(chart, old self)
-    invariant @last_taker < 64 * (first_word + window_size)
     invariant every lane in 0..window_size {
       if is_set(lanes, lane) {
         is_set(wanted, lane) and @last_taker < 64 * (first_word + lane)
@@ -259,8 +254,6 @@ inline fn Choice.offer_word(
       @offer_state(chart, 64 * word + offset, handler, edit registers)
     }
 
-    // This changes no answer, since those states would be passed over, but it usually ends the
-    // loop.
     prove @has_settled(chart, state)
     prove every other in 0..64 {
       if is_set(handler.beats, other) { @has_settled(chart, 64 * word + other) }
@@ -268,6 +261,8 @@ inline fn Choice.offer_word(
       @ancestor_is_settled(chart, state, handler.beats, other)
     }
 
+    // This changes no answer, since those states would be passed over, but it usually ends the
+    // loop.
     spec unbeaten = waiting
     waiting &= ~handler.beats
     prove every other in 0..64 {
@@ -366,13 +361,10 @@ inline fn work_out(code: [Instruction], edit registers: [Int]) {
   }
 
   for index, instruction in code {
-    invariant not meaning.has_fault(code[..index], old registers)
     invariant every register: Register {
       (registers.get(register) else 0) == value_after(code[..index], old registers, register)
     }
 
-    prove code[..index + 1][..index] == code[..index]
-    proof meaning.fault_stays(code, index + 1, old registers)
     match instruction {
       :wrap(to, from, modulus) => registers[to] = remainder(registers[from], modulus)
       :calculate(operator, operands) => registers[operands.to] =

@@ -130,7 +130,6 @@ pub fn split(
           or meaning.fits(value_after(condition.code, registers, condition.answer)))
     }
   } by {
-    meaning.is_kept(condition.code, 0, registers, zero)
     meaning.always_fits(condition.code, registers, condition.answer)
   }
 
@@ -190,9 +189,6 @@ fn pop_logic(edit code: List<Instruction>, answer: Register) -> Logic? {
     return none
   }
 
-  prove both_sides == joined[..joined.size - 1]
-    and left_side == both_sides[..left_side.size]
-    and code == left_side[..code.size]
   prove every registers: List<Int> {
     if keeps_constants(old code, registers) {
       keeps_constants(both_sides, registers)
@@ -225,12 +221,6 @@ fn pop_comparison(edit code: List<Instruction>, answer: Register) -> Comparison 
       result.holds_after(code, registers) == (value_after(old code, registers, answer) != 0)
         and has_fault(code, registers) == has_fault(old code, registers)
     }
-  }
-
-  prove every registers: List<Int> {
-    if keeps_constants(code, registers) { value_after(code, registers, zero) == 0 }
-  } by {
-    meaning.is_kept(code, 0, registers, zero)
   }
 
   var found = Comparison { left: answer, right: zero, holds: unequal }

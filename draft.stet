@@ -68,6 +68,8 @@ pub fn compile(rules: Rules) -> Chart {
   var draft = Draft(rules, tree)
   draft.add_states()
   draft.add_events()
+
+  // This is `tree`, as the proofs about the routes know it.
   routed = draft.router.tree
   routes = (take draft.router).finish(draft.chart.states)
   compiled = Chart {

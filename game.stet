@@ -58,7 +58,8 @@ pub inline fn Game.handle_all(
   if hit is some(event) { @handle(chart, edit choice, event) } else { @begin(chart) }
   var handled = 0
   while handled < @runner.raised.size {
-    invariant @fits(chart) and choice.has_room(chart) and makes_sense(chart.tree, @active)
+    // Each event has finished, and left a state that makes sense, before the next is taken.
+    invariant makes_sense(chart.tree, @active)
     invariant Game.handle.calls.size == hits + handled and 0 <= handled <= @runner.raised.size
     decreases max_raised - handled
 
@@ -84,12 +85,7 @@ simd fn Game.handle(edit self, chart: Chart, edit choice: Choice, event: Event) 
   if choice.move_count > 0 { choice.settle_moves(chart, edit @active) }
 
   // Reactions go first, so that each runs before its state's exit action.
-  for index in 0..choice.action_count {
-    invariant @fits(chart) and @runner.has_queue_of(old @runner)
-
-    @runner.run(chart, choice.actions[index])
-  }
-
+  for index in 0..choice.action_count { @runner.run(chart, choice.actions[index]) }
   if choice.move_count > 0 { @make_moves(chart, choice) }
 }
 
@@ -103,20 +99,10 @@ simd fn Game.make_moves(edit self, chart: Chart, choice: Choice) {
   claim if succeeds { makes_sense(chart.tree, @active) }
 
   for index in 0..choice.move_count {
-    invariant @fits(chart)
-      and @runner.has_queue_of(old @runner)
-      and makes_sense(chart.tree, @active)
+    // A move changes only its own scope, so the later moves' sources are still active.
     invariant choice.has_moves(chart, @active, index, choice.move_count)
 
-    move = chart.routes.moves[choice.moves[index]]
-    spec before = @active
-    @make_move(chart, move)
-    prove every later in index + 1..choice.move_count {
-      is_in(@active, chart.routes.moves[choice.moves[later]].source)
-    } by {
-      spec other = chart.routes.moves[choice.moves[later]]
-      prove move.scope.end <= other.scope.start <= other.source and is_in(before, other.source)
-    }
+    @make_move(chart, chart.routes.moves[choice.moves[index]])
   }
 }
 
@@ -140,7 +126,6 @@ inline fn Game.make_move(edit self, chart: Chart, move: Move) {
     }
     :paths(exit_path, entry_path) => {
       spec steps = chart.routes.steps[entry_path.start..entry_path.end]
-      proof unfold routes.is_entry_path(chart.tree, steps, scope)
       @leave(chart, chart.routes.exits[exit_path.start..exit_path.end], proof_only(move))
       proof sense.leaving_opens(
         chart.tree,
@@ -169,7 +154,6 @@ fn Game.begin(edit self, chart: Chart) {
   spec path = chart.routes.first_path
   spec everything = Scope { first: 0, end: chart.tree.nodes.size }
   proof {
-    sense.start_opens(chart.tree, @active)
     unfold routes.is_entry_path(chart.tree, chart.routes.steps[path.start..path.end], everything)
   }
 

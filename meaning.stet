@@ -84,13 +84,3 @@ pub proof fn always_fits(code: [Instruction], registers: [Int], register: Regist
     if last is :set(_, from) { always_fits(code[..code.size - 1], registers, from) }
   }
 }
-
-// Code faults if its first instructions do.
-pub proof fn fault_stays(code: [Instruction], count: Size, registers: [Int]) {
-  require count <= code.size
-  decreases code.size
-
-  claim if has_fault(code[..count], registers) { has_fault(code, registers) }
-
-  if count < code.size { fault_stays(code[..code.size - 1], count, registers) }
-}

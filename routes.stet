@@ -34,14 +34,9 @@ pub inline fn hop(tree: ProofOnly<Tree>, move: ProofOnly<Move>, flips: Mask, edi
   claim never panics
   claim makes_sense(tree, active) and agree_outside(old active, active, move.scope_states())
 
-  proof {
-    unfold is_hop(tree, flips, move.source, move.scope_states())
-    unfold is_in(active, move.source)
-    unfold bits.flipped(active, flips)
-  }
+  proof { unfold bits.flipped(active, flips) }
 
   active[flips.word] ^= flips.bits
-  prove active == bits.flipped(old active, flips)
 }
 
 pub type Router {
@@ -159,7 +154,6 @@ fn hop_flips(tree: Tree, source: Position, scope: Scope, entered: [Position]) ->
 
   proof tree.scope_has(scope, root)
   for index, state in entered {
-    invariant flips.word == source / 64
     invariant every active: List<u64> {
       if is_ready(tree, active, source) {
         is_entering(tree, bits.flipped(active, flips), root, entered.get(index) else end)
@@ -188,8 +182,6 @@ fn hop_flips(tree: Tree, source: Position, scope: Scope, entered: [Position]) ->
 
   prove every active: List<u64> {
     if is_ready(tree, active, source) { makes_sense(tree, bits.flipped(active, flips)) }
-  } by {
-    sense.entering_stands(tree, bits.flipped(active, flips), root, end)
   }
 
   flips

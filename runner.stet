@@ -112,7 +112,6 @@ fn Runner.finish_action(edit self, chart: Chart, action: Action) {
 
   var index = action
   loop {
-    invariant @fits(chart) and @has_queue_of(old self) and index < chart.program.blocks.size
     invariant if action < chart.program.state_block_count {
       index < chart.program.state_block_count and @has_same_memory(old self)
     }
@@ -185,7 +184,6 @@ fn Runner.run_code(edit self, chart: Chart, code: Span) {
 
   for instruction in chart.program.code[code.start..code.end] {
     invariant @fits(chart) and @has_queue_of(old self)
-    invariant if keeps_player(instructions) { @has_same_turn(old self) }
     invariant if keeps_player(instructions) and forgets_nothing(instructions) {
       @links == old @links
     }
@@ -248,16 +246,9 @@ fn Runner.swap_with_place(edit self, chart: Chart) {
       and @places[@player].variables[index] == (old @registers)[register]
   }
 
-  prove every later in 0..chart.player_variables.size {
-    every earlier in 0..later {
-      chart.player_variables[earlier] < chart.player_variables[later]
-    }
-  }
-
   edit place = @places[@player]
   swap(edit @links, edit place.links)
   for index, register in chart.player_variables {
-    invariant @registers[current_player] == (old @registers)[current_player]
     invariant every at, each in chart.player_variables {
       spec was = ((old @registers)[each], (old @places)[@player].variables[at])
       (@registers[each], place.variables[at]) == if at < index { (was.1, was.0) } else { was }

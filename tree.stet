@@ -169,7 +169,6 @@ pub fn Tree.common_ancestor(self, a: Position, b: Position) -> Position {
 
   var state = a
   while not @holds(state, b) {
-    invariant state < @nodes.size and @holds(state, a)
     decreases @nodes.size - state
 
     state = @nodes[state].parent else panic("the top holds every state")

@@ -23,7 +23,6 @@ pub proof fn around_active_child(tree: Tree, active: [u64], child: Position) {
     }
   }
 
-  unfold makes_sense(tree, active)
   if applies and not tree.is_region(child) {
     prove every inner in tree.nodes[tree.parent(child)].first..tree.parent(child) {
       if is_in(active, inner) { tree.holds(child, inner) }
@@ -107,19 +106,6 @@ pub proof fn leaving_a_leaf_opens(
   leaving_opens(tree, before, after, leaf, scope, root)
 }
 
-// With nothing active, the only vacancy is the top.
-pub proof fn start_opens(tree: Tree, active: [u64]) {
-  require every word in active { word == 0 }
-
-  claim is_entering(tree, active, tree.top(), tree.top())
-
-  prove every state in 0..=tree.nodes.size { not is_in(active, state) } by {
-    unfold is_in(active, state)
-  }
-
-  unfold is_entering(tree, active, tree.top(), tree.top())
-}
-
 // Entering a state leaves its children vacant, and its later regions.
 pub proof fn entering_advances(
   tree: Tree,
@@ -144,30 +130,11 @@ pub proof fn entering_advances(
     is_vacant(tree, after, other) == (next <= root and is_pending(tree, root, next, other))
   } by {
     prove is_vacant(tree, before, other) == is_pending(tree, root, state, other)
-    vacant_after_entering(tree, before, after, state, other)
     pending_after_entering(tree, root, state, next, other)
   }
 
   tree.nests(root, state)
-  tree.leads_out(root, state)
   unfold is_entering(tree, after, root, next)
-}
-
-proof fn vacant_after_entering(
-  tree: Tree,
-  before: [u64],
-  after: [u64],
-  state: Position,
-  other: Position,
-) {
-  require state < tree.nodes.size, other < tree.nodes.size
-  require has_no_extras(tree, before), not is_in(before, state)
-  require every each: Position { is_in(after, each) == (each == state or is_in(before, each)) }
-
-  spec is_displaced =
-    other == state or (tree.parent(other) == tree.parent(state) and not tree.is_region(other))
-  claim is_vacant(tree, after, other)
-    == (tree.parent(other) == state or (is_vacant(tree, before, other) and not is_displaced))
 }
 
 proof fn pending_after_entering(
@@ -196,7 +163,4 @@ pub proof fn entering_stands(tree: Tree, active: [u64], root: Position, next: Po
 
   claim root < tree.nodes.size and tree.nodes[root].first <= next and has_no_extras(tree, active)
   claim if next <= root { is_vacant(tree, active, next) } else { makes_sense(tree, active) }
-
-  unfold is_entering(tree, active, root, next)
-  unfold makes_sense(tree, active)
 }

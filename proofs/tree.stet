@@ -46,7 +46,6 @@ pub proof fn Tree.later_than_child(self, child: Position, region: Position) {
   @nests(@parent(child), region)
   if region < @nodes.size - 1 {
     @nests(@parent(region), child)
-    @nests(@parent(child), @parent(region))
     @nests(@parent(region), @parent(child))
   }
 }
@@ -80,7 +79,6 @@ pub proof fn Tree.leads_out(self, outer: Position, inner: Position) {
   claim @nodes[inner].after < outer or @nodes[inner].after == @nodes[outer].after
 
   @later_from_after(outer, outer)
-  @later_from_after(inner, inner)
   @nests(outer, inner)
   if inner < outer { @leads_out(outer, @parent(inner)) }
 }
