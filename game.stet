@@ -347,7 +347,8 @@ inline fn Game.resume(
   claim @fits(chart) and @runner.has_queue_of(old @runner)
   claim @runner.has_same_memory(old @runner)
 
-  // Each state that should go back to the child that this player left it in does.
+  // Each state that remembers, or is inside one that remembers everything, goes back to the child
+  // that this player left it in. Each other starts in its first.
   claim if succeeds {
     every state in contents.first..=mode { @has_recalled(tree, mode, state) }
   }
@@ -373,7 +374,15 @@ inline fn Game.resume(
       and agree_outside(old @active, @active, contents)
     invariant is_entering(tree, earlier, root, state) and has_entered(earlier, @active, state)
     invariant @runner.has_same_memory(old @runner)
-    invariant state == mode or tree.nodes[mode].remembers is not :everything or recalling >= mode
+    invariant every outer in state + 1..=mode {
+      if passes_memory(tree, outer, state) { outer <= recalling }
+    }
+
+    invariant recalling == -1
+      or (0 <= recalling <= mode
+        and tree.nodes[recalling].remembers is :everything
+        and tree.nodes[recalling].first <= tree.nodes[state].first)
+
     invariant every other in contents.first..=mode {
       other == state or @has_recalled(tree, mode, other)
     }
@@ -383,6 +392,12 @@ inline fn Game.resume(
     spec entered = state
     remembers = chart.states[state].remembers
     if remembers is :everything { recalling = max(recalling, Int(state)) }
+    prove (state <= recalling)
+        == any outer in state..=mode { passes_memory(tree, outer, state) } by {
+      prove state > recalling or passes_memory(tree, recalling, state)
+      prove passes_memory(tree, state, state) == (remembers is :everything)
+    }
+
     state = if state <= recalling or remembers is :child {
       @runner.links[state]
     } else {
@@ -466,12 +481,21 @@ spec fn Game.has_recorded(self, tree: Tree, earlier: Game) -> Bool {
     }
 }
 
-// Whether a state in a resumed mode is in its remembered child, if it's active and should be.
+// Whether a state in a resumed mode is in the right child, if it's active and has any.
 spec fn Game.has_recalled(self, tree: Tree, mode: Position, state: Int) -> Bool {
   require 0 <= state <= mode < tree.nodes.size < @runner.links.size
 
   spec node = tree.nodes[state]
-  spec recalls = node.remembers is not :nothing or tree.nodes[mode].remembers is :everything
-  not (recalls and node.first < state and is_in(@active, state))
-    or is_in(@active, @runner.links[state])
+  spec recalls = node.remembers is :child
+    or any outer in state..=mode { passes_memory(tree, outer, state) }
+  node.first == state
+    or not is_in(@active, state)
+    or is_in(@active, if recalls { @runner.links[state] } else { node.next })
+}
+
+// Whether `outer` remembers everything, and holds `inner`.
+spec fn passes_memory(tree: Tree, outer: Int, inner: Int) -> Bool {
+  require 0 <= outer < tree.nodes.size
+
+  tree.nodes[outer].remembers is :everything and tree.nodes[outer].first <= inner <= outer
 }

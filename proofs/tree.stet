@@ -105,6 +105,15 @@ pub proof fn Tree.follows_inside(self, outer: Position, state: Position, next: P
       or (@nodes[next].first == @nodes[state].first and next < state)
   }
 
+  // It never skips a level on the way down.
+  claim every holder in next + 1..=outer {
+    if @holds(holder, next) { @holds(holder, state) }
+  } by {
+    @nests(holder, next)
+    @nests(holder, @parent(next))
+    @later_from_after(state, next)
+  }
+
   @nests(outer, state)
   @leads_out(outer, state)
   if next < @nodes.size { @later_from_after(state, next) }
