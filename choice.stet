@@ -208,7 +208,7 @@ inline fn pop_lane(edit lanes: u16) -> Int {
   lane
 }
 
-// Offers the event to the listeners in one word.
+// Offers the event to the listeners in one word, of which at least one is active.
 inline fn Choice.offer_word(
   edit self,
   chart: Chart,
@@ -222,7 +222,7 @@ inline fn Choice.offer_word(
 
   proved require has_registers(chart, registers), @is_sound(chart), @last_taker < 64 * word
   proved require checks.is_sound_word(chart, chart.tree, word, listeners, first_handler)
-  proved require @found.get(word) == active
+  proved require @found.get(word) == active, active & listeners != 0
 
   claim never panics
   claim terminates
@@ -232,7 +232,8 @@ inline fn Choice.offer_word(
   }
 
   var waiting = active & listeners
-  while waiting != 0 {
+  loop {
+    invariant waiting != 0
     invariant @last_taker < 64 * (word + 1) and @is_sound(chart) and @follows(chart, old self)
     invariant every offset in 0..64 {
       if is_set(waiting, offset) {
@@ -268,6 +269,8 @@ inline fn Choice.offer_word(
     prove every other in 0..64 {
       is_set(waiting, other) == (is_set(unbeaten, other) and not is_set(handler.beats, other))
     }
+
+    if waiting == 0 { break }
   }
 }
 
@@ -314,8 +317,12 @@ inline fn Choice.offer_state(
   @moves[@move_count] = target
   @move_count += (outcome & conditions.moves) / conditions.moves
 
-  // With every bit set, the state is -1. An `if` here compiles to a branch.
-  @last_taker = max(@last_taker, state | -Int(outcome == conditions.declines))
+  // This becomes `state` unless that declined. An `if` here compiles to a branch.
+  @last_taker ^= (@last_taker ^ state) & -Int(outcome != conditions.declines)
+  prove @last_taker == if outcome != conditions.declines { state } else { old @last_taker } by {
+    cases outcome != conditions.declines
+  }
+
   @takers = proof_only(if outcome != conditions.declines { @takers + [state] } else { @takers })
   @decliners =
     proof_only(if outcome == conditions.declines { @decliners + [state] } else { @decliners })
