@@ -11,6 +11,10 @@ SPEC.md is a short brief, so these were decided without the owner.
    the wrong player, so such rules are refused when they're built.
 3. **What if the rules overflow a number, or raise events without end?** The machine stops, gives
    none of that hit's commands and says why. The host has to release any coil that's held.
+4. **Does rule 6 cover idle states that listen for the switch, or that lie inside a state that's
+   left?** It's taken not to, since they have something to do with the hit. They do add time, as do
+   player variables when the player changes, though it only shows in the thousands. README.md has
+   the figures. Removing that cost would take another design, with more work in every move.
 
 ## Rules that must always hold
 1. An inner state's transition beats its parent's.

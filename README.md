@@ -108,8 +108,8 @@ the first 4,000 or so.
 
 bench/games.stet plays whole four-player games under deep rules, with 1,000 states and 3,000
 transitions, and reads every command. On one core of a shared server, a hit takes about 140 ns, of
-which about 40 ns is the caller's own reading of its four commands. The rules compile in 4 ms, and
-the whole program peaks at 1.2 MB.
+which about 40 ns is the caller's own reading of its four commands. The rules compile in under 5 ms,
+and the whole program peaks at 1.2 MB.
 
     stet build bench/games.stet -o tmp/games
     tmp/games
@@ -124,21 +124,57 @@ These are bench/main.stet's times for random hits on other rules, on the same se
 | 90,000 states, with the same, and 8 switches in use | 45 ns |
 | 90,000 states, with 10,000 switches in use, which misses the cache | 270 ns |
 
+### What a hit's time depends on
+States, transitions and variables that a hit doesn't touch cost nothing, apart from room in the
+cache. But it takes longer with each of these, some of which may be idle:
+
+- The active states that listen for it, the conditions and actions that run, the states that it
+  leaves and enters, and the events that it raises.
+- Each run of 1,024 states in which any state listens for the switch, **even if none is active**.
+- Every 64 states inside a move's source, or in the other regions that it leaves, **active or not**.
+- For `set_player`, every player variable. For `forget`, every state inside that state. For
+  `new_game`, every state and player variable, for each player who has a place.
+
+bench/idle.stet measures that. Each mode here has nine states:
+
+| A hit | 40 modes | 10,000 modes |
+|-|-|-|
+| A short move in one mode, with the rest active beside it | 47 ns | 48 ns |
+| A switch that they all listen for, with one active | 41 ns | 320 ns |
+| A drain that leaves the state around them all, with one active | 100 ns | 1,200 ns |
+| That drain, with 2,000 player variables | 3,500 ns | |
+
 ## What's proved, and what isn't
-**Proved:** A fault stops the machine and leaves no state active, and a stopped machine refuses hits
-and doesn't change. `divide` and `remainder` give the exact answer, or a fault just when there's no
-answer that fits. Compiling bytecode so that they get the right numbers is only tested. Three
-helpers do what they say for every input: those that make a state's bit, make a run of bits, and
-take the lowest bit of a word.
+The proofs are about the compiled tables, and hold for every machine that `Machine(rules)` returns,
+through any hits. **That the tables say what your rules said is only tested.** proved.stet has the
+claims on `start` and `hit`, and `stet prove --list-claims` lists them all.
 
-**Only tested:** Everything else, including the priority of inner states, that one event finishes
-before the next, the order of exits and entries, and each player's memory. Random rules, and whole
-games of the benchmark's, are compared command by command with a plain model that walks the tree
-(tests/model.tests). test/games.sh checks the benchmark's totals in an optimized build. Separate
-tests, which don't use the model's answers, watch the order of exits and entries and what a
-returning player gets back. That a hit doesn't slow down with unrelated rules is only measured.
+| Proved | Where the proof stops |
+|-|-|
+| **`start` and `hit` always end, and never panic.** | It doesn't cover running out of memory, or say how long they take. Nor does it cover compiling, or the calls for a display. |
+| **Faults.** A fault stops the machine and leaves no state active. A hit fails with `not_running` just if the machine is stopped, and then changes nothing. | That a hit only faults when its rules should is tested. The arithmetic's part of that is proved, below. |
+| **The active states make sense** after every event. The top is active, with one child of each active ordinary state, all the children of an active parallel one, and nothing else. | That a move ends in the target that you named is tested. |
+| **An inner state beats its parent.** Only active states take an event, and never one that holds another that does. An active listener is only passed over if a state inside it took the event, even where a mask skips its ancestors. | That the listeners are those in your rules, that a state takes its first transition that holds, and that the chosen action is the one that runs are tested. |
+| **One event at a time.** The hit goes first, and then each raised event once, in the order of the queue, with none lost. None begins halfway through a move. | That `raise` puts the right event in the queue is tested. |
+| **Exits and entries.** A move leaves a state only if it's active and all inside it has been left, and enters one only if it isn't active and its parent is. It leaves all that's active in its part of the tree, and changes nothing outside. No two such moves of an event share a part, so none is left or entered twice. | A short move, or hop, flips its bits at once. It's proved to leave the same states active as leaving its source and entering each state would, but the order of its actions is tested, as is that no later move of the event leaves its states. So is which of two clashing moves is dropped. |
+| **Memory.** Leaving states records them for the current player, and for no other. `set_player` keeps every player's memory and variables. Entering a mode by its memory goes to exactly the recorded children, for nested memories too. Clearing for `new_game` or `start` resets every player, and for `start` every variable. | These steps are proved one at a time, and the whole round trip is tested. So are which modes a move enters by memory, that a hop has nothing to record, what `forget` clears, and the refusal to change player inside a mode. |
+| **Conditions and formulas.** A condition's table gives the answer and the faults that its plain instructions would. So does each formula in a block, and a block is given a place where its fixed commands are. The operators give the exact answer, or a fault just when there's none that fits. | These suppose that nothing overwrites the registers that hold 0 and 1. That's tested, as are compiling bytecode to instructions, that a formula's skipped temporaries aren't read later, and putting formulas and commands together into blocks. |
 
-**Checked as it runs:** Bytecode, and changes of player, are checked when a machine is made. Table
-indexes keep their bounds checks, unless the compiler has proved them needless. A `State` or a
-`Variable` from other rules is a caller's mistake, which panics if it's out of range and otherwise
-isn't noticed.
+**Checked when a machine is made:** Bytecode and changes of player, which fail with a `BadRule`. The
+proofs also rest on checks of the tree's numbering (tree.stet) and of the tables' indexes, links and
+handlers (checks.stet). Those panic if the compiler has slipped, and that valid rules always pass
+them is only tested. Exit paths, entry paths and hops are proved as they're made, with no check.
+
+A `State` or a `Variable` from other rules is a caller's mistake, which panics if it's out of range
+and otherwise isn't noticed.
+
+**How the rest is tested:**
+- Random rules, and whole games of the benchmark's, are compared command by command with a plain
+  model that walks the tree (tests/model.tests). Some have thousands of variables, and some are
+  spread over thousands of states.
+- Other tests don't use the model's answers. They watch the order of exits and entries, that each
+  raised event finishes before the next, and what a returning player gets back.
+- test/games.sh checks the benchmark's totals in an optimized build, and test/windows.sh runs the
+  tests of large rules in one.
+- That unrelated rules don't slow a hit isn't proved. draft.tests counts the rows that a hit has to
+  read, and test/idle.sh fails if a hit takes three times as long among 10,000 modes as among 40.
