@@ -410,6 +410,10 @@ inline fn Game.resume(
     }
 
     if state > mode { return }
+
+    // Each link leads to the right, or down to a first child, so the walk ends.
+    spec (was, now) = (tree.nodes[entered].first, tree.nodes[state].first)
+    prove now <= state < tree.nodes.size and (was < now or (was == now and state < entered))
     spec earlier = @active
     proof sense.entering_stands(tree, @active, root, state)
     @enter_state(chart, state, chart.states[state].entry)
