@@ -151,11 +151,7 @@ fn Game.begin(edit self, chart: Chart) {
 
   @active.fill(0)
   @runner.reset(chart)
-  spec path = chart.routes.first_path
   spec everything = Scope { first: 0, end: chart.tree.nodes.size }
-  proof {
-    unfold routes.is_entry_path(chart.tree, chart.routes.steps[path.start..path.end], everything)
-  }
 
   @enter(chart, chart.routes.first_path, proof_only(everything))
 }

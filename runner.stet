@@ -184,6 +184,8 @@ fn Runner.run_code(edit self, chart: Chart, code: Span) {
 
   for instruction in chart.program.code[code.start..code.end] {
     invariant @fits(chart) and @has_queue_of(old self)
+
+    // Only `forget` and a change of player write to the links.
     invariant if keeps_player(instructions) and forgets_nothing(instructions) {
       @links == old @links
     }
