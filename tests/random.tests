@@ -44,6 +44,20 @@ test "so do rules with long actions, and numbers at the edges of what fits" {
   }
 }
 
+test "so do rules whose actions are empty, or go on after a change of player" (
+  seed: u64,
+  state_count: SmallCount,
+) {
+  agrees_with_model(seed, state_count, 60, Style { is_irregular: true })
+}
+
+test "so do deep rules, where many memories lie inside one another" {
+  (latest_parents, first) = (each(2, 4), each(0..5) * 20)
+  for seed in first..first + 20 {
+    agrees_with_model(u64(seed), 20, 60, Style { latest_parents, is_irregular: true })
+  }
+}
+
 // Blocks and tests can name only the first 4,096 registers, so these have some on each side of
 // that.
 test "so do rules with thousands of variables" {

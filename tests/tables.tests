@@ -25,6 +25,13 @@ pub data Style {
   // The most idle states that follow each child of an exclusive state. Nothing enters them, so the
   // plan leaves them out, and a few states can lie far apart without slowing the model.
   most_idle: Int = 0,
+
+  // If this is set, a state's parent is one of the latest that many, which makes the tree deep.
+  latest_parents: Int? = none,
+
+  // If this is true, any action may be empty, or may go on after it raises, forgets or changes the
+  // player. The commands then no longer tell all that happened.
+  is_irregular: Bool = false,
 }
 
 const edges = [Int.min_value(), Int.max_value(), Int.max_value() - 1, 1 << 62, 1 << 31, -1 << 31]
@@ -48,9 +55,10 @@ pub fn Table.random(edit rng: Rng, state_count: Int, style: Style = Style {}) ->
 }
 
 fn Table.add_state(edit self, edit rng: Rng) {
-  parent = rng.below(@plan.states.size)
+  count = @plan.states.size
+  parent = rng.between(max(0, count - (@style.latest_parents else count)), count - 1)
   outer = @plan.states[parent].handle
-  name = "s{@plan.states.size}"
+  name = "s{count}"
   is_parallel = rng.chance(0.4)
   remembers = pick(edit rng, [
     Memory.nothing,
@@ -78,19 +86,38 @@ fn Table.add_variable(edit self, edit rng: Rng) {
 }
 
 fn Table.add_actions(edit self, edit rng: Rng, index: Int) {
-  entry = @random_action(edit rng, :lamp(Lamp(index), :on))
-  exit = @random_action(edit rng, :lamp(Lamp(index), :off))
-  edit state = @plan.states[index]
-  state.entry = entry
-  state.exit = exit
-  @rules.on_entry(state.handle, state.entry)
-  @rules.on_exit(state.handle, state.exit)
+  for _ in 0..@part_count(edit rng) {
+    entry = @random_action(edit rng, :lamp(Lamp(index), :on))
+    @rules.on_entry(@plan.states[index].handle, entry)
+    @plan.states[index].entry.append(entry)
+  }
+
+  for _ in 0..@part_count(edit rng) {
+    exit = @random_action(edit rng, :lamp(Lamp(index), :off))
+    @rules.on_exit(@plan.states[index].handle, exit)
+    @plan.states[index].exit.append(exit)
+  }
+}
+
+// How many random actions are joined to make one.
+fn Table.part_count(self, edit rng: Rng) -> Int {
+  if @style.is_irregular { pick(edit rng, [0, 0, 1, 2, 3]) } else { 1 }
 }
 
 fn Table.add_transition(edit self, edit rng: Rng) {
   source = rng.below(@plan.states.size)
   event = Event(rng.below(event_count))
   target = @random_target(edit rng, source)
+  var action = List<Op>()
+  for _ in 0..@part_count(edit rng) {
+    action.append(@random_transition_action(edit rng, source, target))
+  }
+
+  when = if rng.chance(0.4) { @random_condition(edit rng, depth: 2) } else { [] }
+  @add(PlannedTransition { source, event, target, action, when })
+}
+
+fn Table.random_transition_action(self, edit rng: Rng, source: Int, target: Int?) -> List<Op> {
   var action = @random_action(edit rng, :pulse(Coil(@plan.transitions.size), 1))
   if rng.chance(0.15) {
     // Forgetting shows most often when it's the state that's about to be entered.
@@ -98,7 +125,6 @@ fn Table.add_transition(edit self, edit rng: Rng) {
     action.push(:forget(@plan.states[forgotten].handle))
   }
 
-  when = if rng.chance(0.4) { @random_condition(edit rng, depth: 2) } else { [] }
   if rng.chance(0.4) and @plan.leaves_every_mode(source, target) {
     action.append(match rng.below(40) {
       0 => @random_number(edit rng) + [:set_player]
@@ -107,7 +133,7 @@ fn Table.add_transition(edit self, edit rng: Rng) {
     })
   }
 
-  @add(PlannedTransition { source, event, target, action, when })
+  action
 }
 
 pub fn Table.add(edit self, planned: PlannedTransition) {
