@@ -132,3 +132,12 @@ test "a condition can be the largest number, in a variable that a test can't nam
   _ = machine.start()
   expect machine.hit(again) == [:score(0, 1)]
 }
+
+test "a sum of thousands of zeros compiles without a long wait" {
+  var rules = Rules()
+  variables = List.filled_by(5000, number => rules.variable(number))
+  zero: List<Op> = [:push(0), :add]
+  rules.on_entry(rules.top(), [Op.load(variables[4999])] + zero.repeat(5000) + [:score])
+  var machine = Machine(rules)
+  expect machine.start() == [:score(0, 4999)]
+}
