@@ -13,6 +13,9 @@ import ./meaning { has_fault, fits, keeps_constants, value_after }
 pub const formulas_in_block = 3
 pub const commands_in_block = 6
 
+// A formula stands for at most a product, a sum, a remainder, and a store or a score.
+const most_in_formula = 4
+
 // A place among a block's commands. The last is just past them, where nothing is read.
 pub type Slot = u8 where it <= commands_in_block
 
@@ -220,6 +223,8 @@ fn leading_formula(code: [Instruction], first_temporary: Temporary) -> Found? {
 
   var sum = try as_sum(code[0]), scores = code[0] is :score(_), length = 1
   while sum.to >= first_temporary and code.get(length) is some(next) {
+    // The search starts again at each instruction of an action, so it mustn't look far ahead.
+    invariant length <= most_in_formula
     invariant every registers: List<Int> {
       if keeps_constants(code, registers) {
         sum.does(code[..length], scores, registers, first_temporary)

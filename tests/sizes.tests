@@ -141,3 +141,18 @@ test "a sum of thousands of zeros compiles without a long wait" {
   var machine = Machine(rules)
   expect machine.start() == [:score(0, 4999)]
 }
+
+// Work that grew with the square of the length would run past the limit on a test's steps.
+test "so does any other long calculation, in an action or a condition" {
+  var rules = Rules()
+  for _ in 0..each(0, 5000) { _ = rules.variable() }
+  number = rules.variable(1)
+  step: List<Op> = [
+    each(Op.push(0), :push(1), :load(number)),
+    each(Op.add, :subtract, :multiply, :divide, :remainder, :less, :both),
+  ]
+
+  ops = [Op.load(number)] + step.repeat(100_000)
+  rules.react(rules.top(), again, ops + [:score], when: ops)
+  expect Machine(rules) succeeds
+}
