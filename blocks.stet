@@ -222,7 +222,7 @@ fn leading_formula(code: [Instruction], first_temporary: Temporary) -> Found? {
   }
 
   var sum = try as_sum(code[0]), scores = code[0] is :score(_), length = 1
-  while sum.to >= first_temporary and code.get(length) is some(next) {
+  while length < most_in_formula and sum.to >= first_temporary and code.get(length) is some(next) {
     // The search starts again at each instruction of an action, so it mustn't look far ahead.
     invariant length <= most_in_formula
     invariant every registers: List<Int> {
