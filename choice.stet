@@ -54,11 +54,8 @@ pub inline fn Choice.make(
   claim terminates
   claim @has_room(chart)
 
-  // Only active states take the event, each with one action or move, and none that holds another.
-  claim if succeeds { @found == active and @is_sound(chart) }
-
-  // An active listener is only passed over if a state inside it took the event.
-  claim if succeeds { @has_settled_from(chart, Int(event)) }
+  // Each state that takes the event has one action or move.
+  claim if succeeds { @has_offered(chart, event, active) and @is_sound(chart) }
 
   (@action_count, @move_count, @last_taker) = (0, 0, -1)
   (@found, @takers, @decliners) = (proof_only(active), proof_only([]), proof_only([]))
@@ -391,6 +388,15 @@ spec fn has_registers(chart: Chart, registers: [Int]) -> Bool {
 
 pub spec fn Choice.has_room(self, chart: Chart) -> Bool {
   @actions.size == chart.states.size and @moves.size == chart.states.size
+}
+
+// Only active states took the event, and none that holds another. An active listener was only
+// passed over if a state inside it took the event.
+pub spec fn Choice.has_offered(self, chart: Chart, event: Event, active: [u64]) -> Bool {
+  @found == active
+    and (every taker in @takers { is_in(active, taker) })
+    and are_apart(chart.tree, @takers)
+    and @has_settled_from(chart, Int(event))
 }
 
 pub spec fn Choice.is_sound(self, chart: Chart) -> Bool {

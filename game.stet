@@ -54,6 +54,12 @@ pub inline fn Game.handle_all(
 
   claim if succeeds { Game.handle.calls.size == hits + @runner.raised.size }
 
+  // No event or command is left over from an earlier call.
+  claim before Game.begin(game, _) { game.runner.has_no_output() }
+  claim before Game.handle(game, _, _, _) {
+    Game.handle.calls.size >= hits or game.runner.has_no_output()
+  }
+
   @runner.clear_output()
   if hit is some(event) { @handle(chart, edit choice, event) } else { @begin(chart) }
   var handled = 0
@@ -79,6 +85,11 @@ simd fn Game.handle(edit self, chart: Chart, edit choice: Choice, event: Event) 
   claim terminates
   claim @fits(chart) and @runner.has_queue_of(old @runner) and choice.has_room(chart)
   claim if succeeds { makes_sense(chart.tree, @active) }
+
+  // No event that has listeners is ignored.
+  claim if succeeds and Int(event) < chart.event_count {
+    choice.has_offered(chart, event, old @active)
+  }
 
   if Int(event) >= chart.event_count { return }
   choice.make(chart, event, @active, edit @runner.registers)

@@ -2,6 +2,7 @@
 // place can't have claims, so these make the real calls and carry the claims for them.
 import ./commands { Event }
 import ./faults { Fault }
+import ./game { Game }
 import ./machine { Machine }
 
 pub fn start(edit machine: Machine) fails Fault {
@@ -31,6 +32,10 @@ pub fn hit(edit machine: Machine, event: Event) fails Fault {
   // A stopped machine refuses hits and doesn't change, and a running one refuses none.
   claim (fails Fault.not_running) == not old machine.is_running
   claim if not old machine.is_running { identical(machine, old machine) }
+
+  // A running one handles that very event, once.
+  claim before Game.handle_all(_, _, _, given, _) { given == event }
+  claim Game.handle_all.calls.size == Int(old machine.is_running)
 
   // Any other fault stops the machine, and leaves no state active.
   claim machine.is_running == succeeds

@@ -357,6 +357,9 @@ pub spec fn Runner.has_queue_of(self, earlier: Runner) -> Bool {
   earlier.raised.is_prefix_of(@raised)
 }
 
+// Nothing is queued, and no command has been given.
+pub spec fn Runner.has_no_output(self) -> Bool { @raised.is_empty() and @command_count == 0 }
+
 pub spec fn Runner.has_same_memory(self, earlier: Runner) -> Bool {
   @has_same_turn(earlier) and @links == earlier.links
 }
