@@ -76,9 +76,23 @@ pub inline fn Choice.settle_moves(edit self, chart: Chart, edit active: [u64]) {
   claim @has_room(chart) and @has_actions(chart) and makes_sense(chart.tree, active)
   claim @has_moves(chart, active, 0, @move_count)
 
+  // No reaction is dropped, and nor is a move unless two of them clash.
+  claim @action_count == old @action_count + routes.hop.calls.size
+  claim @actions[..old @action_count] == (old @actions)[..old @action_count]
+  claim if (old self).has_moves(chart, old active, 0, old @move_count) {
+    routes.hop.calls.size + @move_count == old @move_count
+  }
+
   var moved_up_to = u32(0), kept = 0
   for index in 0..@move_count {
     invariant 0 <= kept <= index and @action_count <= old @action_count + index
+    invariant @action_count == old @action_count + routes.hop.calls.size
+    invariant @actions[..old @action_count] == (old @actions)[..old @action_count]
+    invariant if (old self).has_moves(chart, old active, 0, old @move_count) {
+      routes.hop.calls.size + kept == index
+        and moved_up_to
+          == if index == 0 { 0 } else { chart.routes.moves[(old @moves)[index - 1]].scope.end }
+    }
 
     // The moves that are kept are from active states, and their scopes are apart.
     invariant @has_moves(chart, active, 0, kept)

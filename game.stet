@@ -91,12 +91,19 @@ simd fn Game.handle(edit self, chart: Chart, edit choice: Choice, event: Event) 
     choice.has_offered(chart, event, old @active)
   }
 
+  // What it chose is carried out.
+  claim if succeeds and Int(event) < chart.event_count {
+    Runner.run_each(_, _, choice.actions[..choice.action_count]) called
+      and Runner.run_each.calls.size == 1
+      and Game.make_moves.calls.size == Int(choice.move_count > 0)
+  }
+
   if Int(event) >= chart.event_count { return }
   choice.make(chart, event, @active, edit @runner.registers)
   if choice.move_count > 0 { choice.settle_moves(chart, edit @active) }
 
   // Reactions go first, so that each runs before its state's exit action.
-  for index in 0..choice.action_count { @runner.run(chart, choice.actions[index]) }
+  @runner.run_each(chart, choice.actions[..choice.action_count])
   if choice.move_count > 0 { @make_moves(chart, choice) }
 }
 
@@ -108,6 +115,14 @@ simd fn Game.make_moves(edit self, chart: Chart, choice: Choice) {
   claim terminates
   claim @fits(chart) and @runner.has_queue_of(old @runner)
   claim if succeeds { makes_sense(chart.tree, @active) }
+
+  // Each is made once, in order.
+  claim before Game.make_move(_, _, move) {
+    choice.moves.get(Game.make_move.calls.size) is some(index)
+      and chart.routes.moves.get(index) == move
+  }
+
+  claim if succeeds { Game.make_move.calls.size == choice.move_count }
 
   for index in 0..choice.move_count {
     // A move changes only its own scope, so the later moves' sources are still active.

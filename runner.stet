@@ -88,6 +88,20 @@ pub inline fn Runner.run_state_action(edit self, chart: Chart, index: u32) {
   if action.rest != blocks.no_action { @run(chart, action.rest) }
 }
 
+pub inline fn Runner.run_each(edit self, chart: Chart, actions: [Action]) {
+  proved require @fits(chart), every action in actions { action < chart.program.blocks.size }
+
+  claim never panics
+  claim terminates
+  claim @fits(chart) and @has_queue_of(old self)
+
+  // Each runs once, in order.
+  claim before Runner.run(_, _, action) { action == actions.get(Runner.run.calls.size) }
+  claim if succeeds { Runner.run.calls.size == actions.size }
+
+  for action in actions { @run(chart, action) }
+}
+
 pub inline fn Runner.run(edit self, chart: Chart, action: Action) {
   proved require @fits(chart), action < chart.program.blocks.size
 
