@@ -145,6 +145,14 @@ inline fn Game.make_move(edit self, chart: Chart, move: Move) {
     makes_sense(chart.tree, @active) and agree_outside(old @active, @active, scope)
   }
 
+  // It takes its route, and runs its action.
+  claim if succeeds {
+    Runner.run(_, _, move.action) called and match move.route {
+      :hop(flips) => @active == bits.flipped(old @active, flips)
+      :paths(_, _) => Game.leave.calls.size == 1 and Game.enter.calls.size == 1
+    }
+  }
+
   match move.route {
     :hop(flips) => {
       routes.hop(chart.tree, proof_only(move), flips, edit @active)
@@ -297,6 +305,10 @@ inline fn Game.leave_state(edit self, chart: Chart, state: Position) {
       is_in(@active, other) == (other != state and is_in(old @active, other))
     }
   }
+
+  // Its own exit action runs, once.
+  claim before Runner.run_state_action(_, _, action) { action == chart.states[state].exit }
+  claim Runner.run_state_action.calls.size == 1
 
   row = chart.states[state]
   @runner.run_state_action(chart, row.exit)
@@ -453,6 +465,10 @@ inline fn Game.enter_state(edit self, chart: Chart, state: u32, entry: u32) {
   claim @fits(chart) and @runner.has_queue_of(old @runner)
   claim @runner.has_same_memory(old @runner)
   claim has_entered(old @active, @active, state)
+
+  // Its own entry action runs, once.
+  claim before Runner.run_state_action(_, _, action) { action == chart.states[state].entry }
+  claim Runner.run_state_action.calls.size == 1
 
   bits.add(edit @active, state)
   @runner.run_state_action(chart, entry)

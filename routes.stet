@@ -32,6 +32,7 @@ pub inline fn hop(tree: ProofOnly<Tree>, move: ProofOnly<Move>, flips: Mask, edi
   proved require is_hop(tree, flips, move.source, move.scope_states())
 
   claim never panics
+  claim active == bits.flipped(old active, flips)
   claim makes_sense(tree, active) and agree_outside(old active, active, move.scope_states())
 
   proof { unfold bits.flipped(active, flips) }
@@ -90,6 +91,9 @@ pub fn Router.add_hop(
   require source < @tree.nodes.size, target < @tree.nodes.size
   proved require can_hop(@tree, source, @tree.scope(source, target), entered)
 
+  claim @routes.moves.get(result)?.route is some(:hop(flips))
+    and leaves_and_enters(@tree, flips, source, entered)
+
   scope = @tree.scope(source, target)
   @add(source, scope, action, :hop(hop_flips(@tree, source, scope, entered)))
 }
@@ -110,6 +114,8 @@ pub fn Router.add_paths(
 
 fn Router.add(edit self, source: Position, scope: Scope, action: Action, route: Route) -> u32 {
   proved require @routes.has_route(@tree, source, scope, route)
+
+  claim @routes.moves.get(result)?.route == route
 
   span = Span { start: u32(scope.first), end: u32(scope.end) }
   @routes.moves.push(Move { source: u32(source), scope: span, action, route })
@@ -132,16 +138,7 @@ fn hop_flips(tree: Tree, source: Position, scope: Scope, entered: [Position]) ->
   proved require can_hop(tree, source, scope, entered)
 
   claim is_hop(tree, result, source, scope)
-
-  // It leaves the same states active as leaving the source and entering each of these would.
-  claim every active: List<u64> {
-    if is_ready(tree, active, source) {
-      every state: Position {
-        is_in(bits.flipped(active, result), state)
-          == (entered.has(state) or (state != source and is_in(active, state)))
-      }
-    }
-  }
+  claim leaves_and_enters(tree, result, source, entered)
 
   spec root = entered[0]
   spec end = tree.nodes[entered[entered.size - 1]].after
@@ -262,6 +259,18 @@ pub spec fn is_hop(tree: Tree, flips: Mask, source: Position, scope: Scope) -> B
     if is_ready(tree, active, source) {
       makes_sense(tree, bits.flipped(active, flips))
         and agree_outside(active, bits.flipped(active, flips), scope)
+    }
+  }
+}
+
+// Whether some flips leave the same states active as leaving a source and entering others would.
+spec fn leaves_and_enters(tree: Tree, flips: Mask, source: Position, entered: [Position]) -> Bool {
+  every active: List<u64> {
+    if is_ready(tree, active, source) {
+      every state: Position {
+        is_in(bits.flipped(active, flips), state)
+          == (entered.has(state) or (state != source and is_in(active, state)))
+      }
     }
   }
 }
