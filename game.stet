@@ -53,6 +53,7 @@ pub inline fn Game.handle_all(
   }
 
   claim if succeeds { Game.handle.calls.size == hits + @runner.raised.size }
+  claim Game.begin.calls.size == 1 - hits
 
   // No event or command is left over from an earlier call.
   claim before Game.begin(game, _) { game.runner.has_no_output() }
@@ -182,6 +183,9 @@ fn Game.begin(edit self, chart: Chart) {
   claim terminates
   claim @fits(chart)
   claim if succeeds { makes_sense(chart.tree, @active) }
+
+  // No state is entered until every variable and every player's memory is as it began.
+  claim before Game.enter(game, _, _, _) { game.runner.is_reset(chart) }
 
   @active.fill(0)
   @runner.reset(chart)

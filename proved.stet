@@ -18,6 +18,9 @@ pub fn start(edit machine: Machine) fails Fault {
   claim if fails { machine.is_idle() }
   claim never fails Fault.not_running
 
+  // It goes back to the beginning, even in the middle of a game.
+  claim Game.handle_all(_, _, _, none, _) called
+
   _ = machine.start()
 }
 

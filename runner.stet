@@ -51,7 +51,7 @@ pub fn Runner.reset(edit self, chart: Chart) {
   claim never panics
   claim terminates
   claim @fits(chart)
-  claim @registers[..chart.registers.size] == chart.registers and @has_new_players(chart)
+  claim @is_reset(chart)
 
   @registers[..chart.registers.size].copy_from(chart.registers)
   @clear_players(chart)
@@ -348,6 +348,10 @@ spec fn Runner.variable_of(self, chart: Chart, player: Int, index: Int) -> Int {
   } else {
     @places[player].variables[index]
   }
+}
+
+pub spec fn Runner.is_reset(self, chart: Chart) -> Bool {
+  @fits(chart) and @registers[..chart.registers.size] == chart.registers and @has_new_players(chart)
 }
 
 // It's player 0's turn, nobody remembers anything, and everyone's variables are as they began.
