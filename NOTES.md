@@ -15,6 +15,14 @@ SPEC.md is a short brief, so these were decided without the owner.
    left?** It's taken not to, since they have something to do with the hit. They do add time, as do
    player variables when the player changes, though it only shows in the thousands. README.md has
    the figures. Removing that cost would take another design, with more work in every move.
+5. **A move names a state inside one region of a mode that remembers `:everything`. Do its other
+   regions come back?** They don't, unless they remember for themselves. So a drain that goes
+   straight to "ball saver armed" loses the player's progress in the rest of that mode. They could
+   come back instead, which is closer to rule 4, but such a move could then no longer restart them.
+6. **Whose is the rest of a hit that changes the player?** The incoming player's. That includes later
+   actions in other regions, and all raised events, even those that the outgoing player's exit
+   actions raised. So a bonus that's scored there goes to the wrong player. The change could wait
+   for the end of the hit instead, but the move's entries need the incoming player's memory.
 
 ## Rules that must always hold
 1. An inner state's transition beats its parent's.

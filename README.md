@@ -65,7 +65,11 @@ turn. For a timer, send an event from your own clock, as the demo's `second` doe
 
 **Memory.** A state with `remembers: :child` goes back to the child that this player left it in. With
 `:everything`, it goes back to every state inside it, at any depth. A move that names a state inside
-it overrides that. A transition that changes the player has to leave every state that remembers.
+it overrides all of that memory, **even in the regions that it doesn't name,** so give those a memory
+of their own if they should come back.
+
+**Players.** A transition that changes the player has to leave every state that remembers. The rest
+of that hit is the incoming player's, including every raised event, so score a bonus before then.
 
 **Bytecode** works on a stack of 64-bit integers. A condition leaves one number, and holds if that
 isn't 0. In an action, each effect has to leave the stack empty.

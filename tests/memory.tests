@@ -94,3 +94,21 @@ test "an exit action can't forget" {
   rules.on_exit(rules.top(), [:forget(rules.top())])
   expect Machine(rules) fails BadRule { state: "top", part: :exit, flaw: :outside_transition }
 }
+
+// This is open question 5 in NOTES.md. Tells of a move back to one region of a remembered state.
+fn mine_after_named_target(mine_remembers: Memory) -> Text {
+  var story = Story {}
+  ball = story.parallel(story.top(), "ball", :everything)
+  armed = story.state(story.state(ball, "saver"), "armed")
+  mine = story.state(ball, "mine", mine_remembers)
+  story.rules.move(story.state(mine, "shaft"), advance, story.state(mine, "seam"))
+  away = story.state(story.top(), "away")
+  story.rules.move(ball, pause, away)
+  story.rules.move(away, resume, armed)
+  after_pause(story, [resume])
+}
+
+test mine_after_named_target {
+  :nothing => "-away +ball +saver +armed +mine +shaft"
+  :child   => "-away +ball +saver +armed +mine +seam"
+}

@@ -110,3 +110,28 @@ test "an entry action can't change the player" {
   rules.on_entry(rules.top(), [:new_game])
   expect Machine(rules) fails BadRule { state: "top", part: :entry, flaw: :outside_transition }
 }
+
+// These two are open question 6 in NOTES.md.
+test "a region after the one that changes the player acts for the incoming player" {
+  var rules = Rules()
+  game = rules.parallel(rules.top(), "game")
+  rules.react(rules.state(game, "before"), drain, [:push(100), :score])
+  rules.react(rules.state(game, "turn"), drain, [:push(1), :set_player])
+  rules.react(rules.state(game, "after"), drain, [:push(500), :score], when: [:player, :is_zero])
+
+  var machine = Machine(rules)
+  _ = machine.start()
+  expect machine.hit(drain) == [:score(0, 100), :score(1, 500)]
+}
+
+test "so does an event that the outgoing player's exit action raised" {
+  var rules = Rules()
+  (ball, count_bonus) = (rules.state(rules.top(), "ball"), Event(100))
+  rules.on_exit(ball, [:raise(count_bonus)])
+  rules.react(rules.top(), count_bonus, [:push(500), :score])
+  rules.move(ball, drain, ball, [:push(1), :set_player])
+
+  var machine = Machine(rules)
+  _ = machine.start()
+  expect machine.hit(drain) == [:score(1, 500)]
+}
