@@ -23,6 +23,9 @@ SPEC.md is a short brief, so these were decided without the owner.
    actions in other regions, and all raised events, even those that the outgoing player's exit
    actions raised. So a bonus that's scored there goes to the wrong player. The change could wait
    for the end of the hit instead, but the move's entries need the incoming player's memory.
+7. **How large do rules have to be?** Compiling grows with the moves times the states that each one
+   crosses, which only shows among thousands of modes. README.md has the figures. Working out long
+   paths as they're taken would avoid that, but SPEC.md asks for precomputed ones.
 
 ## Rules that must always hold
 1. An inner state's transition beats its parent's.

@@ -148,6 +148,17 @@ bench/idle.stet measures that. Each mode here has nine states:
 | A drain that leaves the state around them all, with one active | 100 ns | 1,200 ns |
 | That drain, with 2,000 player variables | 3,500 ns | |
 
+### What compiling depends on
+Paths are worked out beforehand, so each move costs time and memory for all the states that it can
+leave or enter. **Many moves that each cross most of the rules make that grow with the square of
+their size.** Here the modes are side by side, and each has nine states:
+
+| Rules | 1,000 modes | 10,000 modes |
+|-|-|-|
+| Each mode has a move that leaves them all | 5 ms | 0.2 s and 170 MB |
+| Each has one that also changes the player | 15 ms | 2 s and 170 MB |
+| Each has a move to a state inside it, from outside them all | 20 ms | 2 s and 870 MB |
+
 ## What's proved, and what isn't
 The proofs are about the compiled tables, and hold for every machine that `Machine(rules)` returns,
 through any hits. **That the tables say what your rules said is only tested.** proved.stet has the
@@ -158,11 +169,14 @@ claims on `start` and `hit`, and `stet prove --list-claims` lists them all.
 | **`start` and `hit` always end, and never panic.** | It doesn't cover running out of memory, or say how long they take. Nor does it cover compiling, or the calls for a display. |
 | **Faults.** A fault stops the machine and leaves no state active. A hit fails with `not_running` just if the machine is stopped, and then changes nothing. | That a hit only faults when its rules should is tested. The arithmetic's part of that is proved, below. |
 | **The active states make sense** after every event. The top is active, with one child of each active ordinary state, all the children of an active parallel one, and nothing else. | That a move ends in the target that you named is tested. |
-| **An inner state beats its parent.** Only active states take an event, and never one that holds another that does. An active listener is only passed over if a state inside it took the event, even where a mask skips its ancestors. | That the listeners are those in your rules, that a state takes its first transition that holds, and that the chosen action is the one that runs are tested. |
-| **One event at a time.** The hit goes first, and then each raised event once, in the order of the queue, with none lost. None begins halfway through a move. | That `raise` puts the right event in the queue is tested. |
-| **Exits and entries.** A move leaves a state only if it's active and all inside it has been left, and enters one only if it isn't active and its parent is. It leaves all that's active in its part of the tree, and changes nothing outside. No two such moves of an event share a part, so none is left or entered twice. | A short move, or hop, flips its bits at once. It's proved to leave the same states active as leaving its source and entering each state would, but the order of its actions is tested, as is that no later move of the event leaves its states. So is which of two clashing moves is dropped. |
-| **Memory.** Leaving states records them for the current player, and for no other. `set_player` keeps every player's memory and variables. Entering a mode by its memory goes to exactly the recorded children, for nested memories too. Clearing for `new_game` or `start` resets every player, and for `start` every variable. | These steps are proved one at a time, and the whole round trip is tested. So are which modes a move enters by memory, that a hop has nothing to record, what `forget` clears, and the refusal to change player inside a mode. |
+| **An inner state beats its parent.** Only active states take an event, and never one that holds another that does. An active listener is only passed over if a state inside it took the event, even where a mask skips its ancestors. Each chosen reaction is run, and each chosen move is made unless two of them clash. | That the listeners are those in your rules, that a state takes its first transition that holds, and that the action is that transition's are tested. |
+| **One event at a time.** The hit goes first, and then each raised event once, in the order of the queue, with none lost. None begins halfway through a move, and no event or command is left from an earlier call. | That `raise` puts the right event in the queue is tested. |
+| **Exits and entries.** A move leaves a state only if it's active and all inside it has been left, and enters one only if it isn't active and its parent is. It leaves all that's active in its part of the tree, and changes nothing outside. No two such moves of an event share a part, so none is left or entered twice. The step that leaves or enters a state runs that state's own action, once. | That nothing goes around that step is tested, as is that a move's action comes between its exits and its entries. A short move, or hop, flips its bits at once. It's proved to leave the same states active as leaving its source and entering each state would, but the order of its actions is tested, as is that no later move of the event leaves its states. So is which of two clashing moves is dropped. |
+| **Memory.** Leaving states records them for the current player, and for no other. `set_player` keeps every player's memory and variables. Entering a mode by its memory goes to exactly the recorded children, for nested memories too. Clearing for `new_game` resets every player. `start` resets them and every variable, before it enters any state. | These steps are proved one at a time, and the whole round trip is tested. So are which modes a move enters by memory, that a hop has nothing to record, what `forget` clears, and the refusal to change player inside a mode. |
 | **Conditions and formulas.** A condition's table gives the answer and the faults that its plain instructions would. So does each formula in a block, and a block is given a place where its fixed commands are. The operators give the exact answer, or a fault just when there's none that fits. | These suppose that nothing overwrites the registers that hold 0 and 1. That's tested, as are compiling bytecode to instructions, that a formula's skipped temporaries aren't read later, and putting formulas and commands together into blocks. |
+
+**What an action does when it runs is only tested:** that it sends its commands, stores its numbers
+and carries out each op. So nothing proves that a lamp, a coil or a score is the right one.
 
 **Checked when a machine is made:** Bytecode and changes of player, which fail with a `BadRule`. The
 proofs also rest on checks of the tree's numbering (tree.stet) and of the tables' indexes, links and
@@ -174,8 +188,8 @@ and otherwise isn't noticed.
 
 **How the rest is tested:**
 - Random rules, and whole games of the benchmark's, are compared command by command with a plain
-  model that walks the tree (tests/model.tests). Some have thousands of variables, and some are
-  spread over thousands of states.
+  model that walks the tree (tests/model.tests). Some are deep, some have thousands of variables,
+  and some are spread over thousands of states.
 - Other tests don't use the model's answers. They watch the order of exits and entries, that each
   raised event finishes before the next, and what a returning player gets back.
 - test/games.sh checks the benchmark's totals in an optimized build, and test/windows.sh runs the

@@ -1,5 +1,5 @@
-// Times whole four-player games of Wizard Hall, which is the load in TICKET.md. The argument is how
-// many hits to play. What the table did goes to standard output, and the times to the log.
+// Times whole four-player games of Wizard Hall. The argument is how many hits to play. What the
+// table did goes to standard output, and the times to the log.
 import random
 import statechart { Command, Light, Machine }
 import ./wizard_hall { coil_count, lamp_count, player_count }

@@ -7,7 +7,7 @@ import ../rules { Rules, State, Variable }
 import ./compare { play_both }
 import ./model { Model, Plan, PlannedState, PlannedTransition, PlannedVariable }
 
-test "the rules are as large as the ticket asks" {
+test "the rules are as large as the benchmark needs" {
   table = wizard_hall.rules()
   expect 950 <= table.states.size <= 1050
   names = List.filled_by(table.states.size, index => table.names.at(index))
