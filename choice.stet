@@ -86,8 +86,6 @@ pub inline fn Choice.settle_moves(edit self, chart: Chart, edit active: [u64]) {
   var moved_up_to = u32(0), kept = 0
   for index in 0..@move_count {
     invariant 0 <= kept <= index and @action_count <= old @action_count + index
-    invariant @action_count == old @action_count + routes.hop.calls.size
-    invariant @actions[..old @action_count] == (old @actions)[..old @action_count]
     invariant if (old self).has_moves(chart, old active, 0, old @move_count) {
       routes.hop.calls.size + kept == index
         and moved_up_to

@@ -35,8 +35,6 @@ pub inline fn hop(tree: ProofOnly<Tree>, move: ProofOnly<Move>, flips: Mask, edi
   claim active == bits.flipped(old active, flips)
   claim makes_sense(tree, active) and agree_outside(old active, active, move.scope_states())
 
-  proof { unfold bits.flipped(active, flips) }
-
   active[flips.word] ^= flips.bits
 }
 
