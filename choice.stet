@@ -86,6 +86,14 @@ pub inline fn Choice.settle_moves(edit self, chart: Chart, edit active: [u64]) {
   var moved_up_to = u32(0), kept = 0
   for index in 0..@move_count {
     invariant 0 <= kept <= index and @action_count <= old @action_count + index
+
+    // Each hop adds one action after the reactions.
+    invariant @action_count == old @action_count + routes.hop.calls.size
+
+    // Without this, the proof needs a long search.
+    invariant @actions[..old @action_count] == (old @actions)[..old @action_count]
+
+    // If no moves clash, each so far has been made or kept.
     invariant if (old self).has_moves(chart, old active, 0, old @move_count) {
       routes.hop.calls.size + kept == index
         and moved_up_to
