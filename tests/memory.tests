@@ -95,7 +95,7 @@ test "an exit action can't forget" {
   expect Machine(rules) fails BadRule { state: "top", part: :exit, flaw: :outside_transition }
 }
 
-// This is open question 5 in NOTES.md. Tells of a move back to one region of a remembered state.
+// Tells of a move back to one region of a remembered state.
 fn mine_after_named_target(mine_remembers: Memory) -> Text {
   var story = Story {}
   ball = story.parallel(story.top(), "ball", :everything)
@@ -109,6 +109,6 @@ fn mine_after_named_target(mine_remembers: Memory) -> Text {
 }
 
 test mine_after_named_target {
-  :nothing => "-away +ball +saver +armed +mine +shaft"
+  :nothing => "-away +ball +saver +armed +mine +seam"
   :child   => "-away +ball +saver +armed +mine +seam"
 }
