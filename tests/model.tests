@@ -185,15 +185,13 @@ fn Model.leave(edit self, state: Int) {
   _ = @active.swap_remove(state)
 }
 
-// `recalled` has the states that the modes around this one remember.
+// `recalled` has the states that a plain return to any mode that this move has entered would enter.
+// The target only chooses the way down to itself.
 fn Model.enter(edit self, state: Int, target: Int, recalled: [Int]) {
   @active.add(state)
   @run(@plan.states[state].entry)
   var wanted = copy recalled
-  if not @plan.has_inside(state, target) and @snapshots.get((@player, state)) is some(own) {
-    wanted.extend(own)
-  }
-
+  if @snapshots.get((@player, state)) is some(own) { wanted.extend(own) }
   children = @plan.children(state)
   if @plan.states[state].is_parallel {
     for child in children { @enter(child, target, wanted) }
