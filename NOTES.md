@@ -15,10 +15,6 @@ SPEC.md is a short brief, so these were decided without the owner.
    left?** It's taken not to, since they have something to do with the hit. They do add time, as do
    player variables when the player changes, though it only shows in the thousands. README.md has
    the figures. Removing that cost would take another design, with more work in every move.
-5. **A move names a state inside one region of a mode that remembers `:everything`. Do its other
-   regions come back?** They don't, unless they remember for themselves. So a drain that goes
-   straight to "ball saver armed" loses the player's progress in the rest of that mode. They could
-   come back instead, which is closer to rule 4, but such a move could then no longer restart them.
 6. **Whose is the rest of a hit that changes the player?** The incoming player's. That includes later
    actions in other regions, and all raised events, even those that the outgoing player's exit
    actions raised. So a bonus that's scored there goes to the wrong player. The change could wait
@@ -30,8 +26,10 @@ SPEC.md is a short brief, so these were decided without the owner.
 ## Rules that must always hold
 1. An inner state's transition beats its parent's.
 2. One event finishes before the next begins.
-3. States are left from the inside out and entered from the outside in, each exactly once.
-4. A returning player gets back exactly the modes that were remembered, and never another player's.
+3. States are left from the inside out and entered from the outside in, each exactly once. None is
+   entered on the way only to be left again.
+4. A returning player gets back exactly the modes that were remembered, apart from what the move
+   itself names, and never another player's.
 5. The table is always in a state that makes sense: one child of each active ordinary state is
    active, all the children of an active parallel one are, and nothing else is.
 6. A hit takes a few table reads and bit operations, however many rules have nothing to do with it,
@@ -46,8 +44,11 @@ SPEC.md is a short brief, so these were decided without the owner.
 - A move from one region to another leaves and re-enters the parallel state that holds both.
 - A state counts as active during its own entry and exit actions.
 - A move's exit actions see the outgoing player, and its entry actions the incoming one.
-- Of two nested memories, an outer `:everything` decides, and an outer `:child` leaves the rest to the
+- Of two nested memories, an outer `:everything` decides for the states that a plain return to it
+  would enter, and the inner one for the rest. An outer `:child` leaves all below that child to the
   inner one. A parallel state can't remember just `:child`, and asking for that panics.
+- A move that names a state inside a mode that remembers just its `:child` gets nothing from that
+  memory.
 - `forget` doesn't move an active state, which is remembered again when it's left.
 - `new_game` leaves the table's own variables alone, and `start` resets them too.
 - The machine keeps no scores and no lamp states. It reports each command, even a repeated one, and

@@ -64,9 +64,16 @@ If two moves would leave the same state, the later one is dropped. Raised events
 turn. For a timer, send an event from your own clock, as the demo's `second` does.
 
 **Memory.** A state with `remembers: :child` goes back to the child that this player left it in. With
-`:everything`, it goes back to every state inside it, at any depth. A move that names a state inside
-it overrides all of that memory, **even in the regions that it doesn't name,** so give those a memory
-of their own if they should come back.
+`:everything`, it goes back to every state inside it, at any depth. A move that names the mode itself
+is a plain return.
+
+A move that enters an `:everything` mode and names a state inside it chooses only the way down to that
+state. Everywhere else, each state that a plain return would have entered goes to the same child as it
+would have then. That covers the other regions and the inside of the named state, so a drain can go
+straight to the ball saver. Any other state starts by its own memory, or else in its first child, so a
+multiball that had ended doesn't come back half played. A move from one region to another enters the
+mode again, and a move that stays inside the mode doesn't use its memory. To start afresh, put
+`forget` in the move's action.
 
 **Players.** A transition that changes the player has to leave every state that remembers. The rest
 of that hit is the incoming player's, including every raised event, so score a bonus before then.

@@ -49,10 +49,13 @@ pub data Alternative { code: Span, test: Test, target: u32 }
 pub data Chart {
   tree: ProofOnly<Tree>,
 
-  // These two are indexed by a State, and the next two by a position.
+  // These two are indexed by a State, and the next three by a position.
   positions: List<u32>,
   names: Names,
   states: List<StateRow> = [],
+
+  // The top is its own parent.
+  parents: List<u32> = [],
 
   // Each state's link is the state to enter straight after it, when nothing is remembered. A
   // machine remembers by changing a copy of these. The spare link is at the end.

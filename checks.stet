@@ -73,14 +73,17 @@ fn is_sound_instruction(chart: Chart, instruction: Instruction) -> Bool {
   }
 }
 
-// Each state's row and link say what the tree does.
+// Each state's row, parent and link say what the tree does.
 pub fn has_sound_states(chart: Chart, tree: Tree) -> Bool {
   count = tree.nodes.size
   chart.states.size == count
     and count <= u32.max_value()
+    and chart.parents.size == count
     and chart.links.size == count + 1
     and every state in 0..count {
-      chart.links[state] == tree.nodes[state].next and is_sound_row(chart, tree, state)
+      chart.parents[state] == (tree.nodes[state].parent else state)
+        and chart.links[state] == tree.nodes[state].next
+        and is_sound_row(chart, tree, state)
     }
 }
 

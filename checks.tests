@@ -14,7 +14,7 @@ test "the checks refuse tables that would break a rule" {
   var chart = draft.compile(rules)
   expect passes(chart, tree)
 
-  match each(0..7) {
+  match each(0..8) {
     // The top would be passed over though `dark` declined, or take what `lit` has taken.
     0 => chart.handlers[0].beats = bits.bit(2)
     1 => chart.handlers[2].first_inside = 2
@@ -24,7 +24,9 @@ test "the checks refuse tables that would break a rule" {
     // A hit would never end, or would read past a table.
     4 => chart.links[0] = 0
     5 => chart.windows.push(Window { next: 1 })
-    else => chart.handlers[2].targets[0] = 99
+    6 => chart.handlers[2].targets[0] = 99
+    // A state would be given its sibling's memory.
+    else => chart.parents[0] = 1
   }
 
   expect not passes(chart, tree)

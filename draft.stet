@@ -124,6 +124,7 @@ fn Draft.add_states(edit self) {
     }
 
     @chart.states.push(StateRow { entry, exit, remembers: state.remembers, link: u32(link) })
+    @chart.parents.push(u32(node.parent else position))
     @chart.links.push(u32(node.next))
   }
 

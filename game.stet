@@ -16,6 +16,10 @@ pub data Game {
   // One bit for each position.
   active: List<u64>,
   runner: Runner,
+
+  // For each position that an entry path goes through inside a mode that remembers everything,
+  // whether a plain return would have entered it too. A move reads only what it has just written.
+  is_recalled: List<Bool>,
 }
 
 pub fn Game.new(chart: Chart, players: Size) -> Game {
@@ -25,7 +29,11 @@ pub fn Game.new(chart: Chart, players: Size) -> Game {
 
   // A window that starts in the last word is still read whole.
   active = List.filled(bits.words_for(chart.states.size) + window_size - 1, u64(0))
-  Game { active, runner: Runner(chart, players) }
+  Game {
+    active,
+    runner: Runner(chart, players),
+    is_recalled: List.filled(chart.states.size, false),
+  }
 }
 
 // Handles a hit or the start, and then each raised event in turn.
@@ -282,6 +290,14 @@ inline fn Game.leave_word(edit self, chart: Chart, mask: Mask, scope: ProofOnly<
     state = Int(mask.word) * 64 + bits.pop_lowest(edit leaving)
     proof chart.tree.scope_has(scope, state)
     prove every inner in max(base, scope.first)..state { not is_in(@active, base + (inner - base)) }
+
+    // No sibling's record is overwritten. Without this, the proof needs a long search.
+    prove every other in 0..chart.tree.top() {
+      if is_in(old @active, other) and other != state and not chart.tree.is_region(other) {
+        chart.tree.parent(other) != chart.tree.parent(state)
+      }
+    }
+
     @leave_state(chart, state)
   }
 }
@@ -350,9 +366,10 @@ inline fn Game.enter(edit self, chart: Chart, path: Span, scope: ProofOnly<Scope
     spec before = @active
     proof sense.entering_stands(chart.tree, @active, root, step.state)
     @enter_state(chart, step.state, step.entry)
+    is_recalled = step.is_in_mode and @note_recall(chart, step.state)
     if step.resumes {
       proof chart.tree.nests(root, step.state)
-      @resume(chart, step.state, proof_only(root), proof_only(before))
+      @resume(chart, step.state, is_recalled, proof_only(root), proof_only(before))
     } else {
       spec next = routes.state_at(chart.tree, steps, index + 1)
       proof sense.entering_advances(chart.tree, before, @active, root, step.state, next)
@@ -367,11 +384,28 @@ inline fn Game.enter(edit self, chart: Chart, path: Span, scope: ProofOnly<Scope
   )
 }
 
-// Enters the contents of a mode that has just been entered, by following links until they lead out.
+// Returns whether a plain return to a mode around a state would have entered it, and notes that for
+// its children. Links can't say so alone, since a state that had already ended still has its own.
+inline fn Game.note_recall(edit self, chart: Chart, state: u32) -> Bool {
+  proved require @fits(chart), state < chart.states.size
+
+  claim never panics
+  claim @fits(chart)
+
+  parent = chart.parents[state]
+  is_region = chart.states[state].link != parent
+  @is_recalled[state] = (chart.states[parent].remembers is :everything or @is_recalled[parent])
+    and (is_region or @runner.links[parent] == state)
+  @is_recalled[state]
+}
+
+// Enters the contents of a state that has just been entered, by following links until they lead
+// out. If it's recalled by a mode around it, that's as if it remembered everything itself.
 inline fn Game.resume(
   edit self,
   chart: Chart,
   mode: u32,
+  is_recalled: Bool,
   root: ProofOnly<Position>,
   before: ProofOnly<List<u64>>,
 ) {
@@ -386,9 +420,10 @@ inline fn Game.resume(
   claim @runner.has_same_memory(old @runner)
 
   // Each state that remembers, or is inside one that remembers everything, goes back to the child
-  // that this player left it in. Each other starts in its first.
+  // that this player left it in, as they all do if this one is recalled. Each other starts in its
+  // first.
   claim if succeeds {
-    every state in contents.first..=mode { @has_recalled(tree, mode, state) }
+    every state in contents.first..=mode { @has_recalled(tree, mode, is_recalled, state) }
   }
 
   claim if succeeds {
@@ -398,7 +433,7 @@ inline fn Game.resume(
 
   // This is the outermost state so far that remembers everything. What's entered later is inside it
   // exactly if its position is lower.
-  var recalling = -1, state = mode
+  var recalling = if is_recalled { Int(mode) } else { -1 }, state = mode
   spec var earlier = before
   proof sense.entering_stands(tree, before, root, mode)
   prove every inner in contents.first..mode { not is_in(before, inner) } by {
@@ -416,13 +451,17 @@ inline fn Game.resume(
       if passes_memory(tree, outer, state) { outer <= recalling }
     }
 
-    invariant recalling == -1
-      or (0 <= recalling <= mode
-        and tree.nodes[recalling].remembers is :everything
-        and tree.nodes[recalling].first <= tree.nodes[state].first)
+    invariant if is_recalled {
+      recalling == mode
+    } else {
+      recalling == -1
+        or (0 <= recalling <= mode
+          and tree.nodes[recalling].remembers is :everything
+          and tree.nodes[recalling].first <= tree.nodes[state].first)
+    }
 
     invariant every other in contents.first..=mode {
-      other == state or @has_recalled(tree, mode, other)
+      other == state or @has_recalled(tree, mode, is_recalled, other)
     }
 
     decreases (tree.nodes.size - tree.nodes[state].first, state)
@@ -431,8 +470,8 @@ inline fn Game.resume(
     remembers = chart.states[state].remembers
     if remembers is :everything { recalling = max(recalling, Int(state)) }
     prove (state <= recalling)
-        == any outer in state..=mode { passes_memory(tree, outer, state) } by {
-      prove state > recalling or passes_memory(tree, recalling, state)
+        == (is_recalled or any outer in state..=mode { passes_memory(tree, outer, state) }) by {
+      prove is_recalled or state > recalling or passes_memory(tree, recalling, state)
       prove passes_memory(tree, state, state) == (remembers is :everything)
     }
 
@@ -479,7 +518,9 @@ inline fn Game.enter_state(edit self, chart: Chart, state: u32, entry: u32) {
 }
 
 pub spec fn Game.fits(self, chart: Chart) -> Bool {
-  @runner.fits(chart) and can_offer(chart, @active, @runner.registers)
+  @runner.fits(chart)
+    and can_offer(chart, @active, @runner.registers)
+    and @is_recalled.size == chart.states.size
 }
 
 spec fn has_entered(before: [u64], after: [u64], state: Int) -> Bool {
@@ -528,11 +569,12 @@ spec fn Game.has_recorded(self, tree: Tree, earlier: Game) -> Bool {
 }
 
 // Whether a state in a resumed mode is in the right child, if it's active and has any.
-spec fn Game.has_recalled(self, tree: Tree, mode: Position, state: Int) -> Bool {
+spec fn Game.has_recalled(self, tree: Tree, mode: Position, is_recalled: Bool, state: Int) -> Bool {
   require 0 <= state <= mode < tree.nodes.size < @runner.links.size
 
   spec node = tree.nodes[state]
-  spec recalls = node.remembers is :child
+  spec recalls = is_recalled
+    or node.remembers is :child
     or any outer in state..=mode { passes_memory(tree, outer, state) }
   node.first == state
     or not is_in(@active, state)

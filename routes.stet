@@ -14,8 +14,9 @@ pub data Move { source: u32, scope: Span, action: Action, route: Route }
 // has an exit path in `exits`, and an entry path in `steps`.
 pub type Route = hop(Mask) | paths(Span, Span)
 
-// A state on an entry path. If it resumes, memory says what to enter inside it.
-pub data Step { state: u32, entry: u32, resumes: Bool }
+// A state on an entry path. If it resumes, memory says what to enter inside it. `is_in_mode` says
+// that the path has entered a mode around it that remembers everything.
+pub data Step { state: u32, entry: u32, resumes: Bool, is_in_mode: Bool }
 
 pub data Routes {
   moves: List<Move> = [],
@@ -73,8 +74,9 @@ pub fn Router.hop_entries(self, source: Position, target: Position) -> List<Posi
   if node.first != source or target / 64 != source / 64 { return none }
   scope = @tree.scope(source, target)
   if (try node.parent) < scope.end { return none }
-  entered = @tree.entry_path(scope, target)
-  if entered.any(state => state / 64 != source / 64 or @tree.resumes(state, target)) { return none }
+  goal = @tree.goal(scope, target)
+  entered = @tree.entry_path(scope, goal)
+  if entered.any(state => state / 64 != source / 64 or @tree.resumes(state, goal)) { return none }
   entered
 }
 
@@ -204,10 +206,12 @@ fn entry_steps(tree: Tree, scope: Scope, target: Position, states: [StateRow]) -
 
   claim is_entry_path(tree, result, scope)
 
-  tree.entry_path(scope, target).map(state => Step {
+  goal = tree.goal(scope, target)
+  tree.entry_path(scope, goal).map(state => Step {
     state: u32(state),
     entry: states[state].entry,
-    resumes: tree.resumes(state, target),
+    resumes: tree.resumes(state, goal),
+    is_in_mode: goal.remembered.has(state),
   })
 }
 

@@ -26,7 +26,7 @@ pub data Declared { parent: Size?, kind: Kind, remembers: Memory = :nothing }
 // The states from `first` up to `end`, which isn't included.
 pub data Scope { first: Position, end: Position }
 
-pub spec fn Scope.has(self, state: Int) -> Bool { @first <= state < @end }
+pub fn Scope.has(self, state: Int) -> Bool { @first <= state < @end }
 
 pub data Node {
   kind: Kind = :exclusive,
@@ -311,27 +311,50 @@ pub fn Tree.mode_outside(self, source: Position, scope: Scope) -> Position? {
   none
 }
 
-// Whether a move that enters this state lets its memory decide what's entered inside it. A target
-// that's inside the state overrides that.
-pub fn Tree.resumes(self, state: Position, target: Position) -> Bool {
-  @nodes[state].remembers is not :nothing and (state == target or not @holds(state, target))
+// Where a move is going. If it enters any modes that remember everything on its way to the target,
+// `remembered` is the contents of the outermost.
+pub data Goal { target: Position, remembered: Scope }
+
+pub fn Tree.goal(self, scope: Scope, target: Position) -> Goal {
+  require target < @nodes.size
+
+  claim result.target == target
+
+  var remembered = Scope { first: 0, end: 0 }, state = target
+  while @nodes[state].parent is some(parent) and parent < scope.end {
+    if @nodes[parent].remembers is :everything {
+      remembered = Scope { first: @nodes[parent].first, end: parent }
+    }
+
+    state = parent
+  }
+
+  Goal { target, remembered }
+}
+
+// Whether a move that enters this state lets memory decide what's entered inside it. That may be
+// its own, or a mode's around it. If the target is inside the state, the move chooses the way.
+pub fn Tree.resumes(self, state: Position, goal: Goal) -> Bool {
+  node = @nodes[state]
+  has_memory = node.remembers is not :nothing or (goal.remembered.has(state) and node.first < state)
+  has_memory and (state == goal.target or not @holds(state, goal.target))
 }
 
 // Returns the states that a move enters once it has left its scope, from the outside in. It leaves
 // out the contents of any state that resumes, since those are only known at run time.
-pub fn Tree.entry_path(self, scope: Scope, target: Position) -> List<Position> {
-  proved require @is_scope(scope), scope.has(target)
+pub fn Tree.entry_path(self, scope: Scope, goal: Goal) -> List<Position> {
+  proved require @is_scope(scope), scope.has(goal.target)
 
   claim result.size > 0 and @is_root(result[0], scope)
   claim every index, state in result {
     @holds(result[0], state)
-      and @can_step(state, @resumes(state, target), result.get(index + 1) else @nodes[state].after)
+      and @can_step(state, @resumes(state, goal), result.get(index + 1) else @nodes[state].after)
   }
 
   claim @nodes[result[result.size - 1]].after > result[0]
 
   // The target's ancestors in the scope each have to choose the child that leads to it.
-  var choices = Map<Position, Position>(), outermost = target
+  var choices = Map<Position, Position>(), outermost = goal.target
   while @nodes[outermost].parent is some(parent) and parent < scope.end {
     invariant scope.has(outermost)
     invariant every state, child in choices {
@@ -348,7 +371,7 @@ pub fn Tree.entry_path(self, scope: Scope, target: Position) -> List<Position> {
     invariant (path.first() else state) == outermost
     invariant every index, entered in path {
       @holds(outermost, entered)
-        and @can_step(entered, @resumes(entered, target), path.get(index + 1) else state)
+        and @can_step(entered, @resumes(entered, goal), path.get(index + 1) else state)
     }
 
     proof {
@@ -358,7 +381,7 @@ pub fn Tree.entry_path(self, scope: Scope, target: Position) -> List<Position> {
 
     path.push(state)
     node = @nodes[state]
-    state = if @resumes(state, target) { node.after } else { choices.get(state) else node.next }
+    state = if @resumes(state, goal) { node.after } else { choices.get(state) else node.next }
   }
 
   path

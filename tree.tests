@@ -30,7 +30,8 @@ fn sample() -> Tree {
 
 fn entered(source: Position, target: Position) -> List<Position> {
   tree = sample()
-  tree.entry_path(tree.scope(source, target), target)
+  scope = tree.scope(source, target)
+  tree.entry_path(scope, tree.goal(scope, target))
 }
 
 test "states are numbered from the inside out" {
