@@ -5,9 +5,10 @@ import ./chart { Chart, window_size }
 import ./choice { Choice, can_offer }
 import ./commands { Event }
 import ./faults { Stop }
-import ./routes { Move }
+import ./recall { has_due_states, has_notes, has_recalled }
+import ./routes { Move, Step }
 import ./runner { Runner }
-import ./sense { agree_outside, is_entering, makes_sense }
+import ./sense { agree_outside, has_entered, is_entering, makes_sense }
 import ./tree { Position, Scope, Tree }
 
 // All that a machine keeps from one event to the next. It's apart from the chart, so that one can
@@ -144,7 +145,7 @@ simd fn Game.make_moves(edit self, chart: Chart, choice: Choice) {
 inline fn Game.make_move(edit self, chart: Chart, move: Move) {
   spec scope = move.scope_states()
   proved require @fits(chart), routes.is_ready(chart.tree, @active, move.source)
-  proved require chart.routes.has_route(chart.tree, move.source, scope, move.route)
+  proved require chart.routes.has_route(chart.tree, move.source, move.target, scope, move.route)
   proved require move.action < chart.program.blocks.size
 
   claim never panics
@@ -160,6 +161,13 @@ inline fn Game.make_move(edit self, chart: Chart, move: Move) {
       :hop(flips) => @active == bits.flipped(old @active, flips)
       :paths(_, _) => Game.leave.calls.size == 1 and Game.enter.calls.size == 1
     }
+  }
+
+  // What it enters is due to the player whose turn it is after that action.
+  claim if succeeds and move.route is :paths(_, path) {
+    spec root = chart.routes.steps[path.start].state
+    chart.tree.holds(root, move.target)
+      and has_due_states(chart.tree, @runner.links, root, move.target, @active)
   }
 
   match move.route {
@@ -179,7 +187,7 @@ inline fn Game.make_move(edit self, chart: Chart, move: Move) {
         steps[0].state,
       )
       @runner.run(chart, move.action)
-      @enter(chart, entry_path, proof_only(scope))
+      @enter(chart, entry_path, proof_only(scope), move.target)
     }
   }
 }
@@ -193,13 +201,13 @@ fn Game.begin(edit self, chart: Chart) {
   claim if succeeds { makes_sense(chart.tree, @active) }
 
   // No state is entered until every variable and every player's memory is as it began.
-  claim before Game.enter(game, _, _, _) { game.runner.is_reset(chart) }
+  claim before Game.enter(game, _, _, _, _) { game.runner.is_reset(chart) }
 
   @active.fill(0)
   @runner.reset(chart)
   spec everything = Scope { first: 0, end: chart.tree.nodes.size }
 
-  @enter(chart, chart.routes.first_path, proof_only(everything))
+  @enter(chart, chart.routes.first_path, proof_only(everything), proof_only(chart.tree.top()))
 }
 
 inline fn Game.leave(edit self, chart: Chart, path: [Mask], move: ProofOnly<Move>) {
@@ -336,11 +344,17 @@ inline fn Game.leave_state(edit self, chart: Chart, state: Position) {
   bits.remove(edit @active, state)
 }
 
-inline fn Game.enter(edit self, chart: Chart, path: Span, scope: ProofOnly<Scope>) {
+inline fn Game.enter(
+  edit self,
+  chart: Chart,
+  path: Span,
+  scope: ProofOnly<Scope>,
+  target: ProofOnly<Position>,
+) {
   spec steps = chart.routes.steps[path.start..path.end]
   spec root = steps[0].state
   proved require @fits(chart), chart.tree.is_scope(scope)
-  proved require routes.has_entry_path(chart.tree, chart.routes.steps, path, scope)
+  proved require routes.has_entry_path(chart.tree, chart.routes.steps, path, scope, target)
   proved require steps.size > 0 and is_entering(chart.tree, @active, root, root)
 
   claim never panics
@@ -351,9 +365,17 @@ inline fn Game.enter(edit self, chart: Chart, path: Span, scope: ProofOnly<Scope
     makes_sense(chart.tree, @active) and agree_outside(old @active, @active, scope)
   }
 
+  // It goes the way of its target, and everywhere else gives this player what they left.
+  claim if succeeds {
+    chart.tree.holds(root, target)
+      and has_due_states(chart.tree, @runner.links, root, target, @active)
+  }
+
   proof {
     unfold routes.is_entry_path(chart.tree, steps, scope)
+    unfold routes.heads_for(chart.tree, steps, target)
     chart.tree.scope_has(scope, root)
+    recall.nothing_is_entered(chart.tree, @runner.links, root, target, @active, @is_recalled)
   }
 
   for index, step in chart.routes.steps[path.start..path.end] {
@@ -362,18 +384,17 @@ inline fn Game.enter(edit self, chart: Chart, path: Span, scope: ProofOnly<Scope
       and agree_outside(old @active, @active, scope)
     invariant @runner.has_same_memory(old @runner)
     invariant is_entering(chart.tree, @active, root, routes.state_at(chart.tree, steps, index))
+    invariant has_due_states(chart.tree, @runner.links, root, target, @active)
+    invariant has_notes(
+      chart.tree,
+      @runner.links,
+      root,
+      @is_recalled,
+      routes.state_at(chart.tree, steps, index),
+    )
 
-    spec before = @active
-    proof sense.entering_stands(chart.tree, @active, root, step.state)
-    @enter_state(chart, step.state, step.entry)
-    is_recalled = step.is_in_mode and @note_recall(chart, step.state)
-    if step.resumes {
-      proof chart.tree.nests(root, step.state)
-      @resume(chart, step.state, is_recalled, proof_only(root), proof_only(before))
-    } else {
-      spec next = routes.state_at(chart.tree, steps, index + 1)
-      proof sense.entering_advances(chart.tree, before, @active, root, step.state, next)
-    }
+    spec next = routes.state_at(chart.tree, steps, index + 1)
+    @take_step(chart, step, proof_only(root), target, proof_only(next))
   }
 
   proof sense.entering_stands(
@@ -384,13 +405,69 @@ inline fn Game.enter(edit self, chart: Chart, path: Span, scope: ProofOnly<Scope
   )
 }
 
+// Enters one state of an entry path, and its contents if they're left to memory.
+inline fn Game.take_step(
+  edit self,
+  chart: Chart,
+  step: Step,
+  root: ProofOnly<Position>,
+  target: ProofOnly<Position>,
+  next: ProofOnly<Position>,
+) {
+  spec tree = chart.tree
+  proved require @fits(chart), root < tree.nodes.size, routes.is_step(tree, root, target, step)
+  proved require step.entry == chart.states[step.state].entry
+  proved require tree.can_step(step.state, step.resumes, next)
+  proved require is_entering(tree, @active, root, step.state)
+  proved require has_due_states(tree, @runner.links, root, target, @active)
+  proved require has_notes(tree, @runner.links, root, @is_recalled, step.state)
+
+  claim never panics
+  claim terminates
+  claim @fits(chart) and @runner.has_queue_of(old @runner)
+  claim @runner.has_same_memory(old @runner)
+  claim if succeeds {
+    is_entering(tree, @active, root, next)
+      and agree_outside(old @active, @active, Scope {
+        first: tree.nodes[root].first,
+        end: root + 1,
+      })
+      and has_due_states(tree, @runner.links, root, target, @active)
+      and has_notes(tree, @runner.links, root, @is_recalled, next)
+  }
+
+  spec links = @runner.links
+  is_recalled = step.is_in_mode and @note_recall(chart, step.state)
+  proof {
+    recall.noting_advances(tree, links, root, step, old @is_recalled, @is_recalled, next)
+    sense.entering_stands(tree, @active, root, step.state)
+  }
+
+  prove is_recalled == recall.is_recalled(tree, links, root, step.state)
+  @enter_state(chart, step.state, step.entry)
+  proof recall.entering_is_due(tree, links, root, target, old @active, @active, step.state)
+  if step.resumes {
+    spec entered = @active
+    proof tree.nests(root, step.state)
+    @resume(chart, step.state, is_recalled, root, proof_only(old @active))
+    proof {
+      sense.entering_stands(tree, @active, root, next)
+      recall.resuming_is_due(tree, links, root, target, entered, @active, step.state)
+    }
+  } else {
+    proof sense.entering_advances(tree, old @active, @active, root, step.state, next)
+  }
+}
+
 // Returns whether a plain return to a mode around a state would have entered it, and notes that for
 // its children. Links can't say so alone, since a state that had already ended still has its own.
 inline fn Game.note_recall(edit self, chart: Chart, state: u32) -> Bool {
-  proved require @fits(chart), state < chart.states.size
+  proved require @fits(chart), state < chart.tree.top()
 
   claim never panics
   claim @fits(chart)
+  claim result == recall.note_for(chart.tree, @runner.links, old @is_recalled, state)
+  claim @is_recalled == (old @is_recalled).with_item_at(state, result)
 
   parent = chart.parents[state]
   is_region = chart.states[state].link != parent
@@ -417,13 +494,15 @@ inline fn Game.resume(
   claim never panics
   claim terminates
   claim @fits(chart) and @runner.has_queue_of(old @runner)
-  claim @runner.has_same_memory(old @runner)
+  claim @runner.has_same_memory(old @runner) and @is_recalled == old @is_recalled
 
   // Each state that remembers, or is inside one that remembers everything, goes back to the child
   // that this player left it in, as they all do if this one is recalled. Each other starts in its
   // first.
   claim if succeeds {
-    every state in contents.first..=mode { @has_recalled(tree, mode, is_recalled, state) }
+    every state in contents.first..=mode {
+      has_recalled(tree, @runner.links, @active, mode, is_recalled, state)
+    }
   }
 
   claim if succeeds {
@@ -446,9 +525,9 @@ inline fn Game.resume(
       and tree.holds(mode, state)
       and agree_outside(old @active, @active, contents)
     invariant is_entering(tree, earlier, root, state) and has_entered(earlier, @active, state)
-    invariant @runner.has_same_memory(old @runner)
+    invariant @runner.has_same_memory(old @runner) and @is_recalled == old @is_recalled
     invariant every outer in state + 1..=mode {
-      if passes_memory(tree, outer, state) { outer <= recalling }
+      if tree.passes_memory(outer, state) { outer <= recalling }
     }
 
     invariant if is_recalled {
@@ -461,7 +540,7 @@ inline fn Game.resume(
     }
 
     invariant every other in contents.first..=mode {
-      other == state or @has_recalled(tree, mode, is_recalled, other)
+      other == state or has_recalled(tree, @runner.links, @active, mode, is_recalled, other)
     }
 
     decreases (tree.nodes.size - tree.nodes[state].first, state)
@@ -470,9 +549,9 @@ inline fn Game.resume(
     remembers = chart.states[state].remembers
     if remembers is :everything { recalling = max(recalling, Int(state)) }
     prove (state <= recalling)
-        == (is_recalled or any outer in state..=mode { passes_memory(tree, outer, state) }) by {
-      prove is_recalled or state > recalling or passes_memory(tree, recalling, state)
-      prove passes_memory(tree, state, state) == (remembers is :everything)
+        == (is_recalled or any outer in state..=mode { tree.passes_memory(outer, state) }) by {
+      prove is_recalled or state > recalling or tree.passes_memory(recalling, state)
+      prove tree.passes_memory(state, state) == (remembers is :everything)
     }
 
     state = if state <= recalling or remembers is :child {
@@ -506,7 +585,7 @@ inline fn Game.enter_state(edit self, chart: Chart, state: u32, entry: u32) {
   claim never panics
   claim terminates
   claim @fits(chart) and @runner.has_queue_of(old @runner)
-  claim @runner.has_same_memory(old @runner)
+  claim @runner.has_same_memory(old @runner) and @is_recalled == old @is_recalled
   claim has_entered(old @active, @active, state)
 
   // Its own entry action runs, once.
@@ -521,12 +600,6 @@ pub spec fn Game.fits(self, chart: Chart) -> Bool {
   @runner.fits(chart)
     and can_offer(chart, @active, @runner.registers)
     and @is_recalled.size == chart.states.size
-}
-
-spec fn has_entered(before: [u64], after: [u64], state: Int) -> Bool {
-  every other: Position {
-    is_in(after, other) == (other == state or is_in(before, other))
-  }
 }
 
 spec fn has_left(before: [u64], after: [u64], first: Int, end: Int) -> Bool {
@@ -566,24 +639,4 @@ spec fn Game.has_recorded(self, tree: Tree, earlier: Game) -> Bool {
           and is_in(earlier.active, child)
           and not is_in(@active, child))
     }
-}
-
-// Whether a state in a resumed mode is in the right child, if it's active and has any.
-spec fn Game.has_recalled(self, tree: Tree, mode: Position, is_recalled: Bool, state: Int) -> Bool {
-  require 0 <= state <= mode < tree.nodes.size < @runner.links.size
-
-  spec node = tree.nodes[state]
-  spec recalls = is_recalled
-    or node.remembers is :child
-    or any outer in state..=mode { passes_memory(tree, outer, state) }
-  node.first == state
-    or not is_in(@active, state)
-    or is_in(@active, if recalls { @runner.links[state] } else { node.next })
-}
-
-// Whether `outer` remembers everything, and holds `inner`.
-spec fn passes_memory(tree: Tree, outer: Int, inner: Int) -> Bool {
-  require 0 <= outer < tree.nodes.size
-
-  tree.nodes[outer].remembers is :everything and tree.nodes[outer].first <= inner <= outer
 }

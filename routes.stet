@@ -7,7 +7,13 @@ import ./sense { agree_outside, is_entering, makes_sense }
 import ./tree { Position, Scope, Tree, any_has }
 
 // `scope` is a run of positions.
-pub data Move { source: u32, scope: Span, action: Action, route: Route }
+pub data Move {
+  source: u32,
+  target: ProofOnly<Position>,
+  scope: Span,
+  action: Action,
+  route: Route,
+}
 
 // A hop goes from a state with no children to states that are always the same, so its paths are
 // worked out in full. It flips their bits, and their actions are part of its own. Any other move
@@ -47,7 +53,7 @@ pub type Router {
   entry_paths: Map<(Scope, Position), Span> = Map(),
 }
   claim @routes.fit(@tree)
-  claim every key, span in @entry_paths { has_entry_path(@tree, @routes.steps, span, key.0) }
+  claim every key, span in @entry_paths { has_entry_path(@tree, @routes.steps, span, key.0, key.1) }
 
 pub fn Router.new(tree: Tree, move_count: Size) -> Router {
   var routes = Routes {}
@@ -69,6 +75,11 @@ pub fn Router.hop_entries(self, source: Position, target: Position) -> List<Posi
   require source < @tree.nodes.size, target < @tree.nodes.size
 
   claim if result is some(entered) { can_hop(@tree, source, @tree.scope(source, target), entered) }
+
+  // Memory could have no say in any of them.
+  claim if result is some(entered) {
+    every state in entered { @tree.is_fixed(entered[0], target, state) }
+  }
 
   node = @tree.nodes[source]
   if node.first != source or target / 64 != source / 64 { return none }
@@ -95,7 +106,7 @@ pub fn Router.add_hop(
     and leaves_and_enters(@tree, flips, source, entered)
 
   scope = @tree.scope(source, target)
-  @add(source, scope, action, :hop(hop_flips(@tree, source, scope, entered)))
+  @add(source, target, scope, action, :hop(hop_flips(@tree, source, scope, entered)))
 }
 
 // Adds any other move, and returns its index.
@@ -109,23 +120,37 @@ pub fn Router.add_paths(
   scope = @tree.scope(source, target)
   entry_path = @entry_path(scope, target, states)
   exit_path = append(edit @routes.exits, exit_masks(@tree, source, scope))
-  @add(source, scope, action, :paths(exit_path, entry_path))
+  @add(source, target, scope, action, :paths(exit_path, entry_path))
 }
 
-fn Router.add(edit self, source: Position, scope: Scope, action: Action, route: Route) -> u32 {
-  proved require @routes.has_route(@tree, source, scope, route)
+fn Router.add(
+  edit self,
+  source: Position,
+  target: Position,
+  scope: Scope,
+  action: Action,
+  route: Route,
+) -> u32 {
+  proved require @routes.has_route(@tree, source, target, scope, route)
 
   claim @routes.moves.get(result)?.route == route
 
   span = Span { start: u32(scope.first), end: u32(scope.end) }
-  @routes.moves.push(Move { source: u32(source), scope: span, action, route })
+  @routes.moves.push(Move {
+    source: u32(source),
+    target: proof_only(target),
+    scope: span,
+    action,
+    route,
+  })
+
   u32(@routes.moves.size - 1)
 }
 
 fn Router.entry_path(edit self, scope: Scope, target: Position, states: [StateRow]) -> Span {
   proved require @tree.is_scope(scope), scope.has(target)
 
-  claim has_entry_path(@tree, @routes.steps, result, scope)
+  claim has_entry_path(@tree, @routes.steps, result, scope, target)
 
   if @entry_paths.get((scope, target)) is some(known) { return known }
   steps = entry_steps(@tree, scope, target, states)
@@ -204,7 +229,7 @@ fn exit_masks(tree: Tree, source: Position, scope: Scope) -> List<Mask> {
 fn entry_steps(tree: Tree, scope: Scope, target: Position, states: [StateRow]) -> List<Step> {
   proved require tree.is_scope(scope), scope.has(target)
 
-  claim is_entry_path(tree, result, scope)
+  claim is_entry_path(tree, result, scope) and heads_for(tree, result, target)
 
   goal = tree.goal(scope, target)
   tree.entry_path(scope, goal).map(state => Step {
@@ -225,12 +250,12 @@ fn append<Row: Plain>(edit table: List<Row>, rows: [Row]) -> Span {
 // Whether each move takes active states that make sense to others that do.
 pub spec fn Routes.fit(self, tree: Tree) -> Bool {
   every move in @moves {
-    @has_route(tree, move.source, move.scope_states(), move.route)
+    @has_route(tree, move.source, move.target, move.scope_states(), move.route)
   }
 }
 
 pub spec fn Routes.can_start(self, tree: Tree) -> Bool {
-  has_entry_path(tree, @steps, @first_path, Scope { first: 0, end: tree.nodes.size })
+  has_entry_path(tree, @steps, @first_path, Scope { first: 0, end: tree.nodes.size }, tree.top())
 }
 
 pub spec fn Move.scope_states(self) -> Scope { Scope { first: @scope.start, end: @scope.end } }
@@ -239,6 +264,7 @@ pub spec fn Routes.has_route(
   self,
   tree: Tree,
   source: Position,
+  target: Position,
   scope: Scope,
   route: Route,
 ) -> Bool {
@@ -246,7 +272,7 @@ pub spec fn Routes.has_route(
     :hop(flips) => is_hop(tree, flips, source, scope)
     :paths(exits, steps) => exits.start <= exits.end <= @exits.size
       and is_exit_path(tree, @exits[exits.start..exits.end], source, scope)
-      and has_entry_path(tree, @steps, steps, scope)
+      and has_entry_path(tree, @steps, steps, scope, target)
   }
 }
 
@@ -307,8 +333,34 @@ pub spec fn is_exit_path(tree: Tree, path: [Mask], source: Position, scope: Scop
     }
 }
 
-pub spec fn has_entry_path(tree: Tree, steps: [Step], span: Span, scope: Scope) -> Bool {
-  span.start <= span.end <= steps.size and is_entry_path(tree, steps[span.start..span.end], scope)
+pub spec fn has_entry_path(
+  tree: Tree,
+  steps: [Step],
+  span: Span,
+  scope: Scope,
+  target: Position,
+) -> Bool {
+  span.start <= span.end <= steps.size
+    and is_entry_path(tree, steps[span.start..span.end], scope)
+    and heads_for(tree, steps[span.start..span.end], target)
+}
+
+// A path chooses the way to its target, and leaves to memory all that memory could have a say in.
+pub spec fn heads_for(tree: Tree, path: [Step], target: Position) -> Bool {
+  opaque
+  root = path.first()?.state else return false
+  root < tree.nodes.size
+    and tree.holds(root, target)
+    and every step in path { is_step(tree, root, target, step) }
+}
+
+pub spec fn is_step(tree: Tree, root: Position, target: Position, step: Step) -> Bool {
+  require root < tree.nodes.size
+
+  tree.holds(root, step.state)
+    and tree.is_fixed(root, target, step.state)
+    and step.is_in_mode == tree.is_in_mode(root, step.state)
+    and not (step.resumes and tree.leads_to(step.state, target))
 }
 
 // An entry path starts at one of its scope's roots, and goes a step at a time until it leads out.

@@ -90,3 +90,9 @@ pub spec fn agree_outside(before: [u64], after: [u64], scope: Scope) -> Bool {
     scope.has(state) or is_in(after, state) == is_in(before, state)
   }
 }
+
+pub spec fn has_entered(before: [u64], after: [u64], state: Int) -> Bool {
+  every other: Position {
+    is_in(after, other) == (other == state or is_in(before, other))
+  }
+}

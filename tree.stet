@@ -159,6 +159,27 @@ pub fn Tree.holds(self, outer: Position, inner: Position) -> Bool {
   @nodes[outer].first <= inner <= outer
 }
 
+// Whether a move to `target` goes through this state on its way down.
+pub fn Tree.leads_to(self, state: Position, target: Position) -> Bool {
+  require state < @nodes.size
+
+  state != target and @holds(state, target)
+}
+
+// Whether `outer` remembers everything, and holds `inner`.
+pub spec fn Tree.passes_memory(self, outer: Int, inner: Int) -> Bool {
+  require 0 <= outer < @nodes.size
+
+  @nodes[outer].remembers is :everything and @nodes[outer].first <= inner <= outer
+}
+
+// Whether a state is inside a mode that remembers everything, and that's `root` or is inside that.
+pub spec fn Tree.is_in_mode(self, root: Position, state: Int) -> Bool {
+  require state >= 0, root < @nodes.size
+
+  any mode in state + 1..=root { @passes_memory(mode, state) }
+}
+
 // Returns the innermost state that holds both.
 pub fn Tree.common_ancestor(self, a: Position, b: Position) -> Position {
   require a < @nodes.size, b < @nodes.size
@@ -318,10 +339,18 @@ pub data Goal { target: Position, remembered: Scope }
 pub fn Tree.goal(self, scope: Scope, target: Position) -> Goal {
   require target < @nodes.size
 
-  claim result.target == target
+  claim result.target == target and @is_goal(result, scope.end)
 
   var remembered = Scope { first: 0, end: 0 }, state = target
   while @nodes[state].parent is some(parent) and parent < scope.end {
+    invariant @holds(state, target) and (state == target or state < scope.end)
+    invariant @is_goal(Goal { target, remembered }, state + 1)
+
+    proof {
+      @holders_of_parent(state)
+      @holders_nest(state, target)
+    }
+
     if @nodes[parent].remembers is :everything {
       remembered = Scope { first: @nodes[parent].first, end: parent }
     }
@@ -329,7 +358,24 @@ pub fn Tree.goal(self, scope: Scope, target: Position) -> Goal {
     state = parent
   }
 
+  proof {
+    @holders_nest(state, target)
+    if state < @top() { @holders_of_parent(state) }
+  }
+
   Goal { target, remembered }
+}
+
+// Whether a goal has the outermost of the target's modes that come before `end`.
+pub spec fn Tree.is_goal(self, goal: Goal, end: Int) -> Bool {
+  spec (target, mode) = (goal.target, goal.remembered.end)
+  (mode == 0
+      or (target < mode < min(end, @nodes.size)
+        and @passes_memory(mode, target)
+        and goal.remembered.first == @nodes[mode].first))
+    and every outer in max(target, mode) + 1..min(end, @nodes.size) {
+      not @passes_memory(outer, target)
+    }
 }
 
 // Whether a move that enters this state lets memory decide what's entered inside it. That may be
@@ -337,13 +383,13 @@ pub fn Tree.goal(self, scope: Scope, target: Position) -> Goal {
 pub fn Tree.resumes(self, state: Position, goal: Goal) -> Bool {
   node = @nodes[state]
   has_memory = node.remembers is not :nothing or (goal.remembered.has(state) and node.first < state)
-  has_memory and (state == goal.target or not @holds(state, goal.target))
+  has_memory and not @leads_to(state, goal.target)
 }
 
 // Returns the states that a move enters once it has left its scope, from the outside in. It leaves
 // out the contents of any state that resumes, since those are only known at run time.
 pub fn Tree.entry_path(self, scope: Scope, goal: Goal) -> List<Position> {
-  proved require @is_scope(scope), scope.has(goal.target)
+  proved require @is_scope(scope), scope.has(goal.target), @is_goal(goal, scope.end)
 
   claim result.size > 0 and @is_root(result[0], scope)
   claim every index, state in result {
@@ -353,12 +399,31 @@ pub fn Tree.entry_path(self, scope: Scope, goal: Goal) -> List<Position> {
 
   claim @nodes[result[result.size - 1]].after > result[0]
 
+  // It goes toward the target, and makes no choice that memory could have a say in.
+  claim @holds(result[0], goal.target)
+  claim every state in result {
+    @is_fixed(result[0], goal.target, state)
+      and goal.remembered.has(state) == @is_in_mode(result[0], state)
+  }
+
   // The target's ancestors in the scope each have to choose the child that leads to it.
   var choices = Map<Position, Position>(), outermost = goal.target
   while @nodes[outermost].parent is some(parent) and parent < scope.end {
-    invariant scope.has(outermost)
+    invariant scope.has(outermost) and @holds(outermost, goal.target)
+    invariant every state in goal.target + 1..=outermost {
+      if @holds(state, goal.target) and @nodes[state].kind is :exclusive { choices.has(state) }
+    }
+
     invariant every state, child in choices {
-      child < state < @nodes.size and @can_follow(state, child) and @parent(child) == state
+      child < state < @nodes.size
+        and @can_follow(state, child)
+        and @parent(child) == state
+        and @holds(child, goal.target)
+    }
+
+    proof {
+      @holders_of_parent(outermost)
+      @holders_nest(outermost, goal.target)
     }
 
     if @nodes[parent].kind is :exclusive { choices[parent] = outermost }
@@ -374,17 +439,43 @@ pub fn Tree.entry_path(self, scope: Scope, goal: Goal) -> List<Position> {
         and @can_step(entered, @resumes(entered, goal), path.get(index + 1) else state)
     }
 
+    invariant every entered in path {
+      @is_fixed(outermost, goal.target, entered)
+        and goal.remembered.has(entered) == @is_in_mode(outermost, entered)
+    }
+
+    invariant state > outermost or @is_on_path(outermost, goal, state)
+
     proof {
       @nests(outermost, state)
       @leads_out(outermost, state)
+      @knows_modes(scope, outermost, goal, state)
     }
 
+    spec latest = state
     path.push(state)
     node = @nodes[state]
     state = if @resumes(state, goal) { node.after } else { choices.get(state) else node.next }
+    proof @stays_on_path(outermost, goal, latest, state)
   }
 
   path
+}
+
+// Whether a move should enter this state along with its parent, whatever the player remembers.
+pub spec fn Tree.is_fixed(self, root: Position, target: Position, state: Position) -> Bool {
+  require state <= root < @nodes.size
+
+  spec parent = @parent(state)
+  state == root
+    or @is_region(state)
+    or if @leads_to(parent, target) {
+      @holds(state, target)
+    } else {
+      state == @nodes[parent].next
+        and @nodes[parent].remembers is :nothing
+        and not @is_in_mode(root, parent)
+    }
 }
 
 // Whether an entry path can go from one state to the next. It skips the contents of one that

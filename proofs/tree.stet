@@ -118,3 +118,90 @@ pub proof fn Tree.follows_inside(self, outer: Position, state: Position, next: P
   @leads_out(outer, state)
   if next < @nodes.size { @later_from_after(state, next) }
 }
+
+// The states around a state are its parent, and those around that.
+pub proof fn Tree.holders_of_parent(self, state: Position) {
+  require state < @nodes.size - 1
+
+  claim every holder in state + 1..@nodes.size {
+    @holds(holder, state) == @holds(holder, @parent(state))
+  } by {
+    @nests(holder, state)
+    @nests(holder, @parent(state))
+  }
+}
+
+// Skipping a state's contents leads to a region of a state around it.
+pub proof fn Tree.skips_outward(self, state: Position) {
+  require state < @nodes.size
+
+  spec after = @nodes[state].after
+  claim after > state and (after == @nodes.size or @is_region(after))
+  claim every holder in after + 1..@nodes.size {
+    if @holds(holder, after) { @holds(holder, state) }
+  } by {
+    @later_from_after(state, after)
+    @nests(holder, after)
+    @nests(holder, @parent(after))
+  }
+
+  @later_from_after(state, state)
+}
+
+// A later state holds a state's contents just if it holds that state.
+pub proof fn Tree.holders_nest(self, state: Position, inner: Position) {
+  require state < @nodes.size, @holds(state, inner)
+
+  claim every holder in state..@nodes.size { @holds(holder, inner) == @holds(holder, state) } by {
+    @nests(holder, state)
+  }
+}
+
+// Whether an entry path can come to this state, since none of those around it resumes.
+spec fn Tree.is_on_path(self, root: Position, goal: Goal, state: Position) -> Bool {
+  require state <= root < @nodes.size
+
+  @is_fixed(root, goal.target, state) and every outer in state + 1..=root {
+    if @holds(outer, state) { not @resumes(outer, goal) }
+  }
+}
+
+// Any mode around a state on the path is on the way to the target, so the goal knows of it.
+proof fn Tree.knows_modes(self, scope: Scope, root: Position, goal: Goal, state: Position) {
+  require @is_root(root, scope), @holds(root, goal.target), @is_goal(goal, scope.end)
+  require @holds(root, state), @is_on_path(root, goal, state)
+
+  claim goal.remembered.has(state) == @is_in_mode(root, state)
+
+  spec mode = goal.remembered.end
+  @holders_nest(root, goal.target)
+  if mode > 0 {
+    @nests(mode, root)
+    prove mode <= root
+    prove if goal.remembered.has(state) { @passes_memory(mode, state) }
+  }
+
+  prove every outer in state + 1..=root {
+    if @passes_memory(outer, state) { goal.remembered.has(state) }
+  } by {
+    prove @passes_memory(outer, goal.target) and goal.target < outer <= mode
+    @nests(mode, outer)
+  }
+}
+
+proof fn Tree.stays_on_path(self, root: Position, goal: Goal, state: Position, next: Position) {
+  require root < @nodes.size, @holds(root, state), @is_on_path(root, goal, state)
+  require goal.remembered.has(state) == @is_in_mode(root, state)
+  require @can_step(state, @resumes(state, goal), next)
+  require @resumes(state, goal)
+    or if @leads_to(state, goal.target) and @nodes[state].kind is :exclusive {
+      @holds(next, goal.target)
+    } else {
+      next == @nodes[state].next
+    }
+
+  claim next > root or @is_on_path(root, goal, next)
+
+  @skips_outward(state)
+  if next < state { @holders_of_parent(next) }
+}
