@@ -111,7 +111,7 @@ test "an entry action can't change the player" {
   expect Machine(rules) fails BadRule { state: "top", part: :entry, flaw: :outside_transition }
 }
 
-// These two are open question 6 in NOTES.md.
+// The rest of a hit that changes the player is the incoming player's.
 test "a region after the one that changes the player acts for the incoming player" {
   var rules = Rules()
   game = rules.parallel(rules.top(), "game")
