@@ -102,8 +102,25 @@ and `hit(event)` for each switch. For a display, there are `is_active(state)`, `
 `player()`, `value(variable)` and `value_for(player, variable)`.
 
 If the rules overflow, divide by zero, choose a player who has no place or raise too many events, the
-call fails with a `Fault`, and the machine stops until it's started again. **Turn every coil off when
-that happens,** since no exit action will.
+call fails with a `Fault`, and the machine stops until it's started again. **Send
+`releases()` when that happens,** or a held coil will burn, since no exit action runs. Here `send` is
+your own code that drives the table:
+
+```stet
+fn on_switch(edit machine: Machine, switch: Event) {
+  commands = machine.hit(switch) catch fault {
+    for release in machine.releases() { send(release) }
+    Log.line("the rules have stopped: {fault}")
+    return
+  }
+
+  for command in commands { send(command) }
+}
+```
+
+`releases()` has a `release` for each coil that a `hold` anywhere in the rules names, lowest number
+first, whether or not it's held now. It can't fail, and its answer never changes. Send it too before
+you start again in the middle of a game.
 
 ## Speed
 The active states are a set of bits. A hit tests them against its switch's listeners 1,024 at a time,

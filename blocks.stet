@@ -76,6 +76,17 @@ pub data Program {
   templates: List<Command> = List.filled(2 * commands_in_block, blank),
 }
 
+// Returns a release for each coil that any action can hold, lowest number first.
+pub fn Program.releases(self) -> List<Command> {
+  commands = @templates
+    + @state_actions.map(action => action.command)
+    + @code.filter_map(instruction => if instruction is :send(command) { command } else { none })
+  var coils = commands.filter_map(command => if command is :hold(coil) { coil } else { none })
+  coils.sort()
+  coils.dedup()
+  coils.map(coil => Command.release(coil))
+}
+
 // Temporaries come after the register that nothing reads, so a formula ends once it has scored.
 pub type Temporary = Register where it > unread
 

@@ -26,6 +26,7 @@ pub type Machine {
   chart: Chart,
   game: Game,
   choice: Choice,
+  coil_releases: List<Command>,
   pub readonly is_running: Bool = false,
 }
   claim @game.fits(@chart) and @choice.has_room(@chart)
@@ -39,6 +40,7 @@ pub fn Machine.new(rules: Rules, options: Options = Options {}) -> Machine fails
     options,
     game: Game(compiled, options.players),
     choice: Choice(compiled.states.size),
+    coil_releases: compiled.program.releases(),
     chart: compiled,
   }
 }
@@ -56,6 +58,10 @@ pub fn Machine.hit(edit self, event: Event) -> edit [Command] fails Fault {
   @run_to_completion(event)
   @game.runner.sent()
 }
+
+// Returns a release for each coil that a `hold` anywhere in the rules names, lowest number first,
+// whether or not it's held now. Send them after a fault, since no exit action will.
+pub fn Machine.releases(self) -> [Command] { @coil_releases }
 
 pub fn Machine.player(self) -> Player { @game.runner.player }
 

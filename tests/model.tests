@@ -1,6 +1,6 @@
 // A slow, plain statechart, written from the rules' words. It walks the tree on every event, and
 // shares nothing with the package but the types of its ops and commands.
-import statechart { Command, Event, Fault, Memory, Op, State, Variable }
+import statechart { Coil, Command, Event, Fault, Memory, Op, State, Variable }
 
 // A state is an index into the plan's states, and 0 is the top.
 pub data PlannedState {
@@ -65,6 +65,14 @@ pub fn Plan.leaves_every_mode(self, source: Int, target: Int?) -> Bool {
   }
 
   true
+}
+
+// Returns a release for each coil that a hold in any action names, lowest first.
+pub fn Plan.releases(self) -> List<Command> {
+  ops = @states.flat_map(state => state.entry + state.exit)
+    + @transitions.flat_map(each => each.action)
+  numbers = Set.of(ops.filter_map(op => if op is :hold(coil) { Int(coil) } else { none }))
+  numbers.keys().sorted().map(number => Command.release(Coil(number)))
 }
 
 fn Plan.state(self, handle: State) -> Int {

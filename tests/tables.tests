@@ -19,6 +19,9 @@ pub data Style {
   more_effects: F64 = 0.4,
   edge_numbers: F64 = 0.005,
 
+  // How many coils are held and released.
+  coil_count: Int = 1,
+
   // How many variables come before the plan's, and are never used.
   spare_variables: Int = 0,
 
@@ -161,8 +164,8 @@ fn Table.random_action(self, edit rng: Rng, marker: Op) -> List<Op> {
   while rng.chance(@style.more_effects) {
     effect: List<Op> = match rng.below(5) {
       0 => List.filled_by(rng.between(1, 3), _ => pick(edit rng, [
-        Op.hold(Coil(1)),
-        :release(Coil(1)),
+        Op.hold(Coil(rng.between(1, @style.coil_count))),
+        :release(Coil(rng.between(1, @style.coil_count))),
       ]))
       1 | 2 => @random_number(edit rng) + [:score]
       else => @random_number(edit rng) + [:store(pick(edit rng, @plan.variables).handle)]
