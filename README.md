@@ -186,12 +186,13 @@ their size.** Here the modes are side by side, and each has nine states:
 ## What's proved, and what isn't
 The proofs are about the compiled tables, and hold for every machine that `Machine(rules)` returns,
 through any hits. **That the tables say what your rules said is only tested.** proved.stet has the
-claims on `start` and `hit`, and `stet prove --list-claims` lists them all.
+claims on `start`, `hit` and `releases`, and `stet prove --list-claims` lists them all.
 
 | Proved | Where the proof stops |
 |-|-|
 | **`start` and `hit` always end, and never panic.** | It doesn't cover running out of memory, or say how long they take. Nor does it cover compiling, or the calls for a display. |
 | **Faults.** A fault stops the machine and leaves no state active. A hit fails with `not_running` just if the machine is stopped, and then changes nothing. | That a hit only faults when its rules should is tested. The arithmetic's part of that is proved, below. |
+| **Releases.** Every coil that `start` or `hit` tells you to hold is among the `releases()`, and neither call changes them, even if it faults. They're just the coils that the compiled actions can hold, once each and lowest first, and asking for them never panics. | That the compiled actions have each `hold` in your rules, even one that's never reached, is tested. |
 | **The active states make sense** after every event. The top is active, with one child of each active ordinary state, all the children of an active parallel one, and nothing else. | That a move ends in the target that you named is tested. |
 | **An inner state beats its parent.** Only active states take an event, and never one that holds another that does. An active listener is only passed over if a state inside it took the event, even where a mask skips its ancestors. Each chosen reaction is run, and each chosen move is made unless two of them clash. | That the listeners are those in your rules, that a state takes its first transition that holds, and that the action is that transition's are tested. |
 | **One event at a time.** The hit goes first, and then each raised event once, in the order of the queue, with none lost. None begins halfway through a move, and no event or command is left from an earlier call. | That `raise` puts the right event in the queue is tested. |

@@ -6,7 +6,7 @@
 import ./bytecode {
   Instruction, Near, Operands, Register, Span, destination, near_count, one, unread, writes, zero,
 }
-import ./commands { Command }
+import ./commands { Coil, Command }
 import ./faults { fitted, remainder }
 import ./meaning { has_fault, fits, keeps_constants, value_after }
 
@@ -78,13 +78,52 @@ pub data Program {
 
 // Returns a release for each coil that any action can hold, lowest number first.
 pub fn Program.releases(self) -> List<Command> {
+  claim every coil: Coil { result.has(:release(coil)) == @can_send(:hold(coil)) }
+  claim are_releases(result)
+
   commands = @templates
     + @state_actions.map(action => action.command)
     + @code.filter_map(instruction => if instruction is :send(command) { command } else { none })
   var coils = commands.filter_map(command => if command is :hold(coil) { coil } else { none })
+  spec held = coils
+  prove every command in @templates { commands.has(command) }
+  prove every action in @state_actions { commands.has(action.command) }
+  prove every instruction in @code {
+    if instruction is :send(command) { commands.has(command) }
+  }
+
+  prove every command in commands {
+    if command is :hold(coil) { held.has(coil) }
+  }
+
+  prove every coil: Coil { held.has(coil) == @can_send(:hold(coil)) }
   coils.sort()
   coils.dedup()
+  prove every coil: Coil { coils.has(coil) == held.has(coil) }
   coils.map(coil => Command.release(coil))
+}
+
+// Whether a command is written anywhere in the actions.
+pub spec fn Program.can_send(self, command: Command) -> Bool {
+  @templates.has(command)
+    or (any action in @state_actions { action.command == command })
+    or @code.has(:send(command))
+}
+
+// Whether each hold among the first `count` commands is one of the program's.
+pub spec fn Program.has_holds(self, commands: [Command], count: Size) -> Bool {
+  opaque
+  every index, command in commands {
+    index >= count or command is not :hold(_) or @can_send(command)
+  }
+}
+
+// Whether some commands are all releases, each of a higher coil than the one before.
+pub spec fn are_releases(commands: [Command]) -> Bool {
+  every index, command in commands {
+    command is :release(coil)
+      and (index == 0 or (commands[index - 1] is :release(lower) and lower < coil))
+  }
 }
 
 // Temporaries come after the register that nothing reads, so a formula ends once it has scored.

@@ -45,7 +45,7 @@ pub inline fn Game.handle_all(
   hit: Event?,
   max_raised: Size,
 ) {
-  proved require @fits(chart),
+  proved require @has_room(chart),
     choice.has_room(chart),
     hit is none or makes_sense(chart.tree, @active)
 
@@ -597,7 +597,12 @@ inline fn Game.enter_state(edit self, chart: Chart, state: u32, entry: u32) {
 }
 
 pub spec fn Game.fits(self, chart: Chart) -> Bool {
-  @runner.fits(chart)
+  @has_room(chart) and @runner.has_own_holds(chart)
+}
+
+// Only this much holds between calls, since the host can edit the commands that it's lent.
+pub spec fn Game.has_room(self, chart: Chart) -> Bool {
+  @runner.has_room(chart)
     and can_offer(chart, @active, @runner.registers)
     and @is_recalled.size == chart.states.size
 }

@@ -1,9 +1,10 @@
 // Runs a compiled chart.
 import ./bits
+import ./blocks
 import ./bytecode { register_of }
 import ./chart { Chart }
 import ./choice { Choice }
-import ./commands { Command, Event, Player }
+import ./commands { Coil, Command, Event, Player }
 import ./draft { BadRule }
 import ./faults { Fault }
 import ./game { Game }
@@ -29,9 +30,13 @@ pub type Machine {
   coil_releases: List<Command>,
   pub readonly is_running: Bool = false,
 }
-  claim @game.fits(@chart) and @choice.has_room(@chart)
+  claim @game.has_room(@chart) and @choice.has_room(@chart)
   // Between calls, the active states of a running machine make sense, and a stopped one has none.
   claim if @is_running { @makes_sense() } else { @is_idle() }
+  claim blocks.are_releases(@coil_releases)
+  claim every coil: Coil {
+    @coil_releases.has(:release(coil)) == @chart.program.can_send(:hold(coil))
+  }
 
 // Compiles the rules. No state is active until `start` is called.
 pub fn Machine.new(rules: Rules, options: Options = Options {}) -> Machine fails BadRule {
@@ -102,6 +107,7 @@ inline fn Machine.run_to_completion(edit self, hit: Event?) {
   claim (fails Fault.not_running) == is_refused
   claim if is_refused { identical(self, old self) }
   claim @is_running == succeeds
+  claim if succeeds { @game.fits(@chart) }
 
   if hit is not none and not @is_running { fail Fault.not_running }
   @game.handle_all(@chart, edit @choice, hit, @options.max_raised) catch stop {

@@ -1,11 +1,12 @@
 // What a caller can rely on. `start` and `hit` lend their commands, and a function that lends a
 // place can't have claims, so these make the real calls and carry the claims for them.
-import ./commands { Event }
+import ./blocks { are_releases }
+import ./commands { Command, Event }
 import ./faults { Fault }
 import ./game { Game }
 import ./machine { Machine }
 
-pub fn start(edit machine: Machine) fails Fault {
+pub fn start(edit machine: Machine) -> List<Command> fails Fault {
   // It always comes to an end, and never panics.
   claim never panics
   claim terminates
@@ -21,10 +22,14 @@ pub fn start(edit machine: Machine) fails Fault {
   // It goes back to the beginning, even in the middle of a game.
   claim Game.handle_all(_, _, _, none, _) called
 
-  _ = machine.start()
+  // Each coil that it holds is among the releases, which stay the same even after a fault.
+  claim if succeeds { lets_go(machine.releases(), result) }
+  claim machine.releases() == (old machine).releases()
+
+  machine.start().list()
 }
 
-pub fn hit(edit machine: Machine, event: Event) fails Fault {
+pub fn hit(edit machine: Machine, event: Event) -> List<Command> fails Fault {
   // It always comes to an end, and never panics.
   claim never panics
   claim terminates
@@ -44,5 +49,25 @@ pub fn hit(edit machine: Machine, event: Event) fails Fault {
   claim machine.is_running == succeeds
   claim if fails and old machine.is_running { machine.is_idle() }
 
-  _ = machine.hit(event)
+  // Each coil that it holds is among the releases, which stay the same even after a fault.
+  claim if succeeds { lets_go(machine.releases(), result) }
+  claim machine.releases() == (old machine).releases()
+
+  machine.hit(event).list()
+}
+
+pub fn releases(machine: Machine) -> [Command] {
+  claim never panics
+  claim terminates
+
+  // Each coil comes once, lowest number first.
+  claim are_releases(result)
+
+  machine.releases()
+}
+
+spec fn lets_go(releases: [Command], commands: [Command]) -> Bool {
+  every command in commands {
+    if command is :hold(coil) { releases.has(:release(coil)) }
+  }
 }

@@ -315,8 +315,15 @@ inline fn Place.clear(edit self, chart: Chart) {
   for index, register in chart.player_variables { @variables[index] = chart.registers[register] }
 }
 
+pub spec fn Runner.fits(self, chart: Chart) -> Bool { @has_room(chart) and @has_own_holds(chart) }
+
+// Whether each hold that has been sent is one of a chart's.
+pub spec fn Runner.has_own_holds(self, chart: Chart) -> Bool {
+  chart.program.has_holds(@commands, @command_count)
+}
+
 // Whether this has room for all that a sound chart's actions can do.
-pub spec fn Runner.fits(self, chart: Chart) -> Bool {
+pub spec fn Runner.has_room(self, chart: Chart) -> Bool {
   chart.is_sound()
     and @registers.size >= max(near_count, chart.registers.size)
     and @command_count <= @commands.size
