@@ -63,6 +63,11 @@ each move: its exits, its action and its entries. Regions always go in the order
 If two moves would leave the same state, the later one is dropped. Raised events come afterward, in
 turn. For a timer, send an event from your own clock, as the demo's `second` does.
 
+**A tilt** mustn't be the move that's dropped. Give it a switch that no other state listens for, as
+the demo does. If others have to listen too, put the tilt on a region of its own that has no children,
+and declare that first in the outermost parallel state. Nothing inside it can then take the hit, and
+no earlier region's move can clash with it.
+
 **Memory.** A state with `remembers: :child` goes back to the child that this player left it in. With
 `:everything`, it goes back to every state inside it, at any depth. A move that names the mode itself
 is a plain return.

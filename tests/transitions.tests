@@ -74,6 +74,30 @@ test "of two moves that would leave the same state, the first region's wins" {
   expect story.tell(edit machine, drain) == "-a -b -game +over"
 }
 
+// These are the two places for a tilt that README.md gives.
+test "a tilt in the first region beats every other move" {
+  var story = Story {}
+  game = story.parallel(story.top(), "game")
+  plumb_bob = story.state(game, "plumb_bob")
+  mode = story.state(story.parallel(game, "modes"), "mode")
+  story.rules.move(mode, target, each(mode, game, story.top()))
+  story.rules.move(plumb_bob, target, story.state(story.top(), "tilted"))
+
+  var machine = story.started()
+  expect story.tell(edit machine, target) == "-plumb_bob -mode -modes -game +tilted"
+}
+
+test "a tilt with a switch of its own can be in any region" {
+  var story = Story {}
+  game = story.parallel(story.top(), "game")
+  (a, b) = (story.state(game, "a"), story.state(game, "b"))
+  story.rules.move(a, drain, a)
+  story.rules.move(each(game, a, b), target, story.state(story.top(), "tilted"))
+
+  var machine = story.started()
+  expect story.tell(edit machine, target) == "-a -b -game +tilted"
+}
+
 test "a reaction still runs when the same hit leaves its state" {
   var story = Story {}
   game = story.parallel(story.top(), "game")
