@@ -21,6 +21,32 @@ test "twenty thousand nested states are left, remembered and entered in order" {
     == List.filled_by(depth, level => Command.lamp(Lamp(depth - 1 - level), :off)) + entering
 }
 
+// Each level has a region on either side of the way down, and only the outermost remembers.
+test "a move that names the deepest of thousands of levels brings back all that's beside them" {
+  (depth, dig) = (5000, Event(0))
+  var rules = Rules()
+  outermost = rules.parallel(rules.top(), "outermost", remembers: :everything)
+  var level = outermost
+  for _ in 0..depth {
+    earlier = rules.state(level, "earlier")
+    inner = rules.parallel(level, "level")
+    for region in [earlier, rules.state(level, "later")] {
+      rules.move(rules.state(region, "dark"), dig, rules.state(region, "lit"))
+    }
+
+    level = inner
+  }
+
+  rules.move(outermost, again, level)
+  var machine = Machine(rules)
+  _ = machine.start()
+  _ = machine.hit(dig)
+  left = machine.active_names()
+  expect left.count(name => name == "lit") == 2 * depth
+  for _ in 0..100 { _ = machine.hit(again) }
+  expect machine.active_names() == left
+}
+
 test "five thousand regions all move on one hit, in order" {
   var rules = Rules()
   game = rules.parallel(rules.top(), "game")
