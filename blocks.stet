@@ -86,16 +86,6 @@ pub fn Program.releases(self) -> List<Command> {
     + @code.filter_map(instruction => if instruction is :send(command) { command } else { none })
   var coils = commands.filter_map(command => if command is :hold(coil) { coil } else { none })
   spec held = coils
-  prove every command in @templates { commands.has(command) }
-  prove every action in @state_actions { commands.has(action.command) }
-  prove every instruction in @code {
-    if instruction is :send(command) { commands.has(command) }
-  }
-
-  prove every command in commands {
-    if command is :hold(coil) { held.has(coil) }
-  }
-
   prove every coil: Coil { held.has(coil) == @can_send(:hold(coil)) }
   coils.sort()
   coils.dedup()

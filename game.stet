@@ -438,11 +438,9 @@ inline fn Game.take_step(
 
   spec links = @runner.links
   is_recalled = step.is_in_mode and @note_recall(chart, step.state)
-  proof {
-    recall.noting_advances(tree, links, root, step, old @is_recalled, @is_recalled, next)
-    sense.entering_stands(tree, @active, root, step.state)
-  }
+  proof recall.noting_advances(tree, links, root, step, old @is_recalled, @is_recalled, next)
 
+  // The note agrees with a plain return to the modes around this state.
   prove is_recalled == recall.is_recalled(tree, links, root, step.state)
   @enter_state(chart, step.state, step.entry)
   proof recall.entering_is_due(tree, links, root, target, old @active, @active, step.state)
@@ -450,10 +448,7 @@ inline fn Game.take_step(
     spec entered = @active
     proof tree.nests(root, step.state)
     @resume(chart, step.state, is_recalled, root, proof_only(old @active))
-    proof {
-      sense.entering_stands(tree, @active, root, next)
-      recall.resuming_is_due(tree, links, root, target, entered, @active, step.state)
-    }
+    proof recall.resuming_is_due(tree, links, root, target, entered, @active, step.state)
   } else {
     proof sense.entering_advances(tree, old @active, @active, root, step.state, next)
   }

@@ -346,11 +346,7 @@ pub fn Tree.goal(self, scope: Scope, target: Position) -> Goal {
     invariant @holds(state, target) and (state == target or state < scope.end)
     invariant @is_goal(Goal { target, remembered }, state + 1)
 
-    proof {
-      @holders_of_parent(state)
-      @holders_nest(state, target)
-    }
-
+    proof @holders_of_parent(state)
     if @nodes[parent].remembers is :everything {
       remembered = Scope { first: @nodes[parent].first, end: parent }
     }
@@ -359,7 +355,6 @@ pub fn Tree.goal(self, scope: Scope, target: Position) -> Goal {
   }
 
   proof {
-    @holders_nest(state, target)
     if state < @top() { @holders_of_parent(state) }
   }
 

@@ -11,15 +11,8 @@ proof fn by_parent(tree: Tree, links: [u32], root: Position, state: Position) {
     == (is_linked(tree, links, state)
       and (tree.nodes[parent].remembers is :everything or is_recalled(tree, links, root, parent)))
 
-  tree.nests(root, state)
   tree.holders_of_parent(state)
-  unfold is_recalled(tree, links, root, state)
   unfold is_recalled(tree, links, root, parent)
-  prove every mode in parent..=root {
-    is_on_return(tree, links, mode, state)
-      == (is_linked(tree, links, state) and is_on_return(tree, links, mode, parent))
-  }
-
   prove is_on_return(tree, links, parent, parent)
   prove tree.passes_memory(parent, state) == (tree.nodes[parent].remembers is :everything)
   prove every mode in state + 1..=root {
@@ -83,7 +76,6 @@ pub proof fn nothing_is_entered(
   claim has_due_states(tree, links, root, target, active)
     and has_notes(tree, links, root, notes, root)
 
-  sense.entering_stands(tree, active, root, root)
   prove every inner in tree.nodes[root].first..root { not is_in(active, inner) } by {
     sense.ancestor_is_active(tree, active, root, inner)
   }
@@ -105,10 +97,6 @@ pub proof fn entering_is_due(
   require has_due_states(tree, links, root, target, before), has_entered(before, after, state)
 
   claim has_due_states(tree, links, root, target, after)
-
-  unfold has_due_states(tree, links, root, target, before)
-  unfold is_recalled(tree, links, root, tree.parent(state))
-  prove state == root or is_due(tree, links, root, target, state)
 }
 
 // Resuming a state that's off the way to the target enters just what's due inside it.
@@ -131,7 +119,6 @@ pub proof fn resuming_is_due(
 
   claim has_due_states(tree, links, root, target, after)
 
-  unfold has_due_states(tree, links, root, target, before)
   prove every inner in tree.nodes[mode].first..mode {
     if is_in(after, inner) { is_due(tree, links, root, target, inner) }
   } by {
@@ -197,8 +184,6 @@ pub proof fn noting_advances(
       tree.holders_of_parent(state)
       prove tree.nodes[tree.parent(state)].remembers is :everything
         or tree.is_in_mode(root, tree.parent(state))
-    } else {
-      unfold is_recalled(tree, links, root, state)
     }
   }
 

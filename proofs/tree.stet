@@ -174,17 +174,11 @@ proof fn Tree.knows_modes(self, scope: Scope, root: Position, goal: Goal, state:
   claim goal.remembered.has(state) == @is_in_mode(root, state)
 
   spec mode = goal.remembered.end
-  @holders_nest(root, goal.target)
-  if mode > 0 {
-    @nests(mode, root)
-    prove mode <= root
-    prove if goal.remembered.has(state) { @passes_memory(mode, state) }
-  }
+  if mode > 0 { @nests(mode, root) }
 
   prove every outer in state + 1..=root {
     if @passes_memory(outer, state) { goal.remembered.has(state) }
   } by {
-    prove @passes_memory(outer, goal.target) and goal.target < outer <= mode
     @nests(mode, outer)
   }
 }
