@@ -77,7 +77,7 @@ state. Everywhere else, each state that a plain return would have entered goes t
 would have then. That covers the other regions and the inside of the named state, so a drain can go
 straight to the ball saver. Any other state starts by its own memory, or else in its first child, so a
 multiball that had ended doesn't come back half played. A move from one region to another enters the
-mode again, and a move that stays inside the mode doesn't use its memory. To start afresh, put
+mode again, and a move that stays inside the mode doesn't use that mode's memory. To start afresh, put
 `forget` in the move's action.
 
 **Players.** A transition that changes the player has to leave every state that remembers. The rest
@@ -107,9 +107,9 @@ and `hit(event)` for each switch. For a display, there are `is_active(state)`, `
 `player()`, `value(variable)` and `value_for(player, variable)`.
 
 If the rules overflow, divide by zero, choose a player who has no place or raise too many events, the
-call fails with a `Fault`, and the machine stops until it's started again. **Send
-`releases()` when that happens,** or a held coil will burn, since no exit action runs. Here `send` is
-your own code that drives the table:
+call fails with a `Fault`, and the machine stops until it's started again. **Send `releases()` when
+that happens,** or a held coil will burn, since no exit action runs. Here `send` is your own code that
+drives the table:
 
 ```stet
 fn on_switch(edit machine: Machine, switch: Event) {
@@ -202,7 +202,7 @@ claims on `start`, `hit` and `releases`, and `stet prove --list-claims` lists th
 | **An inner state beats its parent.** Only active states take an event, and never one that holds another that does. An active listener is only passed over if a state inside it took the event, even where a mask skips its ancestors. Each chosen reaction is run, and each chosen move is made unless two of them clash. | That the listeners are those in your rules, that a state takes its first transition that holds, and that the action is that transition's are tested. |
 | **One event at a time.** The hit goes first, and then each raised event once, in the order of the queue, with none lost. None begins halfway through a move, and no event or command is left from an earlier call. | That `raise` puts the right event in the queue is tested. |
 | **Exits and entries.** A move leaves a state only if it's active and all inside it has been left, and enters one only if it isn't active and its parent is. It leaves all that's active in its part of the tree, and changes nothing outside. No two such moves of an event share a part, so none is left or entered twice. The step that leaves or enters a state runs that state's own action, once. | That nothing goes around that step is tested, as is that a move's action comes between its exits and its entries. A short move, or hop, flips its bits at once. It's proved to leave the same states active as leaving its source and entering each state would, but the order of its actions is tested, as is that no later move of the event leaves its states. So is which of two clashing moves is dropped. |
-| **Memory.** Leaving states records them for the current player, and for no other. `set_player` keeps every player's memory and variables. A move chooses only the way down to its target. Each other state that it enters goes to its recorded child if it remembers, or if a plain return to a mode that the move enters would have entered it, and otherwise to its first. A hop is only made where memory has no say. Clearing for `new_game` resets every player. `start` resets them and every variable, before it enters any state. | These steps are proved one at a time, and the whole round trip is tested. So are that a move's target is the one that you named, that a hop has nothing to record, what `forget` clears, and the refusal to change player inside a mode. |
+| **Memory.** Leaving states records them for the current player, and for no other. `set_player` keeps every player's memory and variables. A move chooses only the way down to its target. Each other state that it enters goes to its recorded child if it remembers, or if the move enters an `:everything` mode whose plain return would have entered it, and otherwise to its first. A hop is only made where memory has no say. Clearing for `new_game` resets every player. `start` resets them and every variable, before it enters any state. | These steps are proved one at a time, and the whole round trip is tested. So are that a move's target is the one that you named, that a hop has nothing to record, what `forget` clears, and the refusal to change player inside a mode. |
 | **Conditions and formulas.** A condition's table gives the answer and the faults that its plain instructions would. So does each formula in a block, and a block is given a place where its fixed commands are. The operators give the exact answer, or a fault just when there's none that fits. | These suppose that nothing overwrites the registers that hold 0 and 1. That's tested, as are compiling bytecode to instructions, that a formula's skipped temporaries aren't read later, and putting formulas and commands together into blocks. |
 
 **What an action does when it runs is only tested:** that it sends its commands, stores its numbers
