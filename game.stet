@@ -417,7 +417,7 @@ inline fn Game.take_step(
   spec tree = chart.tree
   proved require @fits(chart), root < tree.nodes.size, routes.is_step(tree, root, target, step)
   proved require step.entry == chart.states[step.state].entry
-  proved require tree.can_step(step.state, step.resumes, next)
+  proved require tree.can_step(step.state, step.role.resumes, next)
   proved require is_entering(tree, @active, root, step.state)
   proved require has_due_states(tree, @runner.links, root, target, @active)
   proved require has_notes(tree, @runner.links, root, @is_recalled, step.state)
@@ -437,20 +437,30 @@ inline fn Game.take_step(
   }
 
   spec links = @runner.links
-  is_recalled = step.is_in_mode and @note_recall(chart, step.state)
+  @enter_state(chart, step.state, step.entry)
+  spec entered = @active
+  proof {
+    recall.entering_is_due(tree, links, root, target, old @active, entered, step.state)
+    if not step.role.resumes {
+      sense.entering_advances(tree, old @active, entered, root, step.state, next)
+    }
+  }
+
+  // Most steps are plain, and take just this one branch.
+  if step.role is :plain {
+    proof recall.noting_advances(tree, links, root, step, @is_recalled, @is_recalled, next)
+    return
+  }
+
+  is_recalled = step.role.is_in_mode and @note_recall(chart, step.state)
   proof recall.noting_advances(tree, links, root, step, old @is_recalled, @is_recalled, next)
 
   // The note agrees with a plain return to the modes around this state.
   prove is_recalled == recall.is_recalled(tree, links, root, step.state)
-  @enter_state(chart, step.state, step.entry)
-  proof recall.entering_is_due(tree, links, root, target, old @active, @active, step.state)
-  if step.resumes {
-    spec entered = @active
+  if step.role.resumes {
     proof tree.nests(root, step.state)
     @resume(chart, step.state, is_recalled, root, proof_only(old @active))
     proof recall.resuming_is_due(tree, links, root, target, entered, @active, step.state)
-  } else {
-    proof sense.entering_advances(tree, old @active, @active, root, step.state, next)
   }
 }
 
@@ -542,6 +552,9 @@ inline fn Game.resume(
 
     spec entered = state
     remembers = chart.states[state].remembers
+
+    // Without this, the proof needs a long search.
+    prove remembers == tree.nodes[state].remembers
     if remembers is :everything { recalling = max(recalling, Int(state)) }
     prove (state <= recalling)
         == (is_recalled or any outer in state..=mode { tree.passes_memory(outer, state) }) by {

@@ -20,9 +20,24 @@ pub data Move {
 // has an exit path in `exits`, and an entry path in `steps`.
 pub type Route = hop(Mask) | paths(Span, Span)
 
-// A state on an entry path. If it resumes, memory says what to enter inside it. `is_in_mode` says
-// that the path has entered a mode around it that remembers everything.
-pub data Step { state: u32, entry: u32, resumes: Bool, is_in_mode: Bool }
+// A state on an entry path. Steps are most of a large chart, so their two flags share a byte.
+pub data Step { state: u32, entry: u32, role: Role }
+
+// If a step resumes, memory says what to enter inside it. If it's in a mode, the path has entered a
+// state around it that remembers everything.
+pub table Role    | resumes: Bool | is_in_mode: Bool {
+  plain           | false         | false
+  resumed         | true          | false
+  plain_in_mode   | false         | true
+  resumed_in_mode | true          | true
+}
+
+table role_of(resumes: Bool, is_in_mode: Bool) -> Role {
+  false | false => :plain
+  true  | false => :resumed
+  false | true  => :plain_in_mode
+  true  | true  => :resumed_in_mode
+}
 
 pub data Routes {
   moves: List<Move> = [],
@@ -235,8 +250,7 @@ fn entry_steps(tree: Tree, scope: Scope, target: Position, states: [StateRow]) -
   tree.entry_path(scope, goal).map(state => Step {
     state: u32(state),
     entry: states[state].entry,
-    resumes: tree.resumes(state, goal),
-    is_in_mode: goal.remembered.has(state),
+    role: role_of(tree.resumes(state, goal), goal.remembered.has(state)),
   })
 }
 
@@ -359,8 +373,8 @@ pub spec fn is_step(tree: Tree, root: Position, target: Position, step: Step) ->
 
   tree.holds(root, step.state)
     and tree.is_fixed(root, target, step.state)
-    and step.is_in_mode == tree.is_in_mode(root, step.state)
-    and not (step.resumes and tree.leads_to(step.state, target))
+    and step.role.is_in_mode == tree.is_in_mode(root, step.state)
+    and not (step.role.resumes and tree.leads_to(step.state, target))
 }
 
 // An entry path starts at one of its scope's roots, and goes a step at a time until it leads out.
@@ -370,7 +384,7 @@ pub spec fn is_entry_path(tree: Tree, path: [Step], scope: Scope) -> Bool {
     and tree.is_root(path[0].state, scope)
     and (every step in path { tree.holds(path[0].state, step.state) })
     and (every index, step in path {
-      tree.can_step(step.state, step.resumes, state_at(tree, path, index + 1))
+      tree.can_step(step.state, step.role.resumes, state_at(tree, path, index + 1))
     })
     and state_at(tree, path, path.size) > path[0].state
 }

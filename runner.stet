@@ -126,6 +126,8 @@ fn Runner.finish_action(edit self, chart: Chart, action: Action) {
 
   var index = action
   loop {
+    // Without this, the search for a proof can reach its limit.
+    invariant @fits(chart) and @has_queue_of(old self)
     invariant if action < chart.program.state_block_count {
       index < chart.program.state_block_count and @has_same_memory(old self)
     }

@@ -165,21 +165,21 @@ pub proof fn noting_advances(
   spec state = step.state
 
   require root < tree.nodes.size < links.size, before.size == tree.nodes.size
-  require tree.holds(root, state), tree.can_step(state, step.resumes, next)
-  require step.is_in_mode == tree.is_in_mode(root, state),
+  require tree.holds(root, state), tree.can_step(state, step.role.resumes, next)
+  require step.role.is_in_mode == tree.is_in_mode(root, state),
     has_notes(tree, links, root, before, state)
   require after
-    == if step.is_in_mode {
+    == if step.role.is_in_mode {
       before.with_item_at(state, note_for(tree, links, before, state))
     } else {
       before
     }
 
-  claim is_recalled(tree, links, root, state) == (step.is_in_mode and after[state])
+  claim is_recalled(tree, links, root, state) == (step.role.is_in_mode and after[state])
   claim has_notes(tree, links, root, after, next)
 
-  prove is_recalled(tree, links, root, state) == (step.is_in_mode and after[state]) by {
-    if step.is_in_mode {
+  prove is_recalled(tree, links, root, state) == (step.role.is_in_mode and after[state]) by {
+    if step.role.is_in_mode {
       by_parent(tree, links, root, state)
       tree.holders_of_parent(state)
       prove tree.nodes[tree.parent(state)].remembers is :everything
@@ -188,5 +188,5 @@ pub proof fn noting_advances(
   }
 
   tree.skips_outward(state)
-  if not step.resumes { tree.follows_inside(root, state, next) }
+  if not step.role.resumes { tree.follows_inside(root, state, next) }
 }
