@@ -13,11 +13,6 @@ proof fn by_parent(tree: Tree, links: [u32], root: Position, state: Position) {
 
   tree.holders_of_parent(state)
   unfold is_recalled(tree, links, root, parent)
-  prove is_on_return(tree, links, parent, parent)
-  prove tree.passes_memory(parent, state) == (tree.nodes[parent].remembers is :everything)
-  prove every mode in state + 1..=root {
-    tree.passes_memory(mode, state) == (mode >= parent and tree.passes_memory(mode, parent))
-  }
 }
 
 // Inside a resumed state, all that a mode's memory holds is recalled.
