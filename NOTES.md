@@ -16,6 +16,12 @@ None.
    and it never hangs the table. Idle states that listen for the switch or lie inside a state that's
    left have something to do with it, as do player variables when the player changes.
 7. Every coil that the machine has told the host to hold is among the releases.
+8. However the host slices the time between two hits, the table gives the same commands in the same
+   order and ends up the same, unless it faults.
+9. A timer fires only while its state is active, and just when its time is up.
+10. A returning player never gets another player's time.
+11. A step never hangs the table. One with nothing due takes a few table reads, however many timers
+    are running, and rules without timers pay nothing for them.
 
 ## Other rules
 - All of an event's conditions are tested before any of its actions run. A condition has no short
@@ -39,8 +45,17 @@ None.
   memory.
 - `forget` doesn't move an active state, which is remembered again when it's left.
 - `new_game` leaves the table's own variables alone, and `start` resets them too.
-- A fault stops the machine, which gives none of that hit's commands and says why. The host then
-  sends the releases.
+- A fault stops the machine and its timers. It gives none of that hit's or step's commands, even
+  those of timers that fired earlier in the step, and says why. The host then sends the releases.
+- A timer of less than 1 ms or more than 86,400,000 is refused with a `BadRule`, as other flaws are.
+- A timer's move is like any other for memory and for changes of player. Since each firing is an
+  event of its own, it's never dropped for another region's, and its condition sees what earlier
+  firings did.
+- Only the timer's own state starts afresh after its move. The states inside and around it keep their
+  time, and so does a state that's left on an event that its timer raised.
+- A state that memory brings back gets its time back even if it's the first child, or a region.
+- `forget` clears the time of the states inside a state, and not that state's own.
+- There's no limit on how long a machine runs, or on how many timers fire in one step.
 - The releases are one for each coil that a `hold` anywhere in the rules names, whether or not it's
   held, lowest number first. Asking for them can't fail and changes nothing, and they're the same
   before the start, during play and after a fault.
@@ -48,5 +63,6 @@ None.
   the last command for a lamp that two states share is the one that shows.
 - Switches, lamps and coils are numbered up to 65,535, and there can be up to 255 players.
 - Tables don't have thousands of modes, so it's fine that hits and compiling slow down among that
-  many. README.md has the figures.
+  many. So does starting or stopping a timer, a little, among thousands of timers. README.md has the
+  figures.
 - A state or a variable from other rules is the caller's mistake.
