@@ -1,0 +1,39 @@
+type Call = set(u8, u8) | wait(u8) | stop_all
+type SmallCount = u32 where 1 <= it <= 20
+
+// The plain version counts each timer down, and searches them all for the next.
+fn plain_wait(edit left: List<u32?>, ms: u16) -> Due? {
+  soonest = left.filter_map(time => time).min()
+  waited = min(soonest else u32(ms), u32(ms))
+  left = left.map(time => time.map(running => running - waited))
+  timer = try left.find(0)
+  left[timer] = none
+  Due { timer: u32(timer), waited: u16(waited) }
+}
+
+// The times are short, so that there are many ties, and the clock may be about to go round.
+test "alarms do what a list of countdowns does" (count: SmallCount, calls: List<Call>, lead: u8) {
+  var alarms = Alarms(count), left = List<u32?>.filled(count, none)
+  alarms.now = u32(0) -% u32(lead % 16)
+  for call in calls {
+    match call {
+      :set(number, time) => {
+        (timer, ms) = (u32(number) % count, u32(time % 8))
+        alarms.set(timer, ms)
+        left[timer] = if ms == 0 { none } else { ms }
+      }
+      :wait(ms) => expect alarms.wait(u16(ms % 8)) == plain_wait(edit left, u16(ms % 8))
+      :stop_all => {
+        alarms.stop_all()
+        left.fill(none)
+      }
+    }
+
+    expect List.filled_by(count, timer => alarms.left(timer)) == left
+  }
+}
+
+test "with no timers, nothing is ever due" {
+  var alarms = Alarms(0)
+  expect alarms.wait(each(0, 65_535)) is none
+}
