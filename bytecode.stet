@@ -4,7 +4,7 @@
 // compiler uses that to check the code once, and to turn it into instructions that name registers.
 // A constant or a variable is already in a register, so pushing one costs nothing at run time.
 import ./commands { Coil, Command, Event, Lamp, Light }
-import ./rules { State, Variable }
+import ./rules { State, Variable, longest_timer }
 import ./tree { Tree }
 
 pub type Op =
@@ -48,13 +48,15 @@ pub type Op =
 pub fn changes_player(op: Op) -> Bool { op is :set_player | :new_game }
 fn changes_memory(op: Op) -> Bool { op is :forget(_) or changes_player(op) }
 
-// What's wrong with some bytecode. `mode_stays_active` has the mode's name.
+// What's wrong with some bytecode, or with a timer's length. `mode_stays_active` has the mode's
+// name.
 pub type Flaw =
   | missing_value
   | unused_value
   | effect_in_condition
   | outside_transition
   | mode_stays_active(Text)
+  | bad_length
 
 Flaw is Shown {
   fn text(self) -> Text {
@@ -64,6 +66,7 @@ Flaw is Shown {
       :effect_in_condition => "has an effect, which only an action can have"
       :outside_transition => "changes memory or the player, which only a transition's action can do"
       :mode_stays_active(mode) => "changes the player without leaving {mode}, which remembers"
+      :bad_length => "isn't from 1 to {longest_timer.with_commas()} ms long"
     }
   }
 }

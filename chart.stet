@@ -6,7 +6,7 @@ import ./checks
 import ./conditions { Test }
 import ./names { Names }
 import ./routes { Routes }
-import ./tree { Memory, Tree }
+import ./tree { Memory, Position, Tree }
 
 // What a machine needs to enter or leave a state.
 pub data StateRow {
@@ -18,6 +18,7 @@ pub data StateRow {
   // The link that's pointed at this state when it's left. That's its parent's, unless the parent
   // has no choice of child to remember, and then it's a spare one that nothing reads.
   link: u32,
+  has_timers: Bool,
 }
 
 // How many words of states a hit tests at once, with vector instructions.
@@ -46,6 +47,9 @@ pub data Handler {
 // A transition whose code runs before its test. If that defers, the next alternative is tried.
 pub data Alternative { code: Span, test: Test, target: u32 }
 
+// A timer's move or reaction is an alternative that doesn't defer.
+pub data TimerRow { state: u32, repeats: Bool, alternative: u32 }
+
 pub data Chart {
   tree: ProofOnly<Tree>,
 
@@ -69,11 +73,25 @@ pub data Chart {
   first_handlers: List<u32> = [],
   handlers: List<Handler> = [],
   alternatives: List<Alternative> = [],
+
+  // Timers are numbered by their states' positions, and then as they were added, which is the order
+  // for those that are due together. These two are indexed by that number.
+  timers: List<TimerRow> = [],
+  lengths: List<u32> = [],
+
+  // Each Timer's number, and each position's first. The last of those is how many there are.
+  timer_numbers: List<u32> = [],
+  first_timers: List<u32> = [],
   routes: Routes = Routes {},
   program: Program = Program {},
   registers: List<Int> = [],
   variable_count: Size,
   player_variables: List<Register>,
+}
+
+// Returns the numbers of a state's own timers.
+pub inline fn Chart.timers_of(self, state: Position) -> Span {
+  Span { start: @first_timers[state], end: @first_timers[state + 1] }
 }
 
 // All that a machine relies on in its chart.
@@ -82,6 +100,7 @@ pub spec fn Chart.is_sound(self) -> Bool {
     and checks.has_sound_states(self, @tree)
     and checks.has_sound_moves(self)
     and checks.has_sound_windows(self, @tree)
+    and checks.has_sound_timers(self)
     and @routes.fit(@tree)
     and @routes.can_start(@tree)
 }

@@ -12,6 +12,7 @@ pub fn passes(chart: Chart, tree: Tree) -> Bool {
     and has_sound_states(chart, tree)
     and has_sound_moves(chart)
     and has_sound_windows(chart, tree)
+    and has_sound_timers(chart)
 }
 
 // Every action stays inside the tables and the registers, and comes to an end.
@@ -110,6 +111,38 @@ pub fn has_sound_moves(chart: Chart) -> Bool {
     and every index in 0..routes.steps.size {
       chart.states.get(routes.steps[index].state)?.entry == routes.steps[index].entry
     }
+}
+
+// Each timer is among its own state's and no other's, takes some time, and does something that its
+// state can do.
+pub fn has_sound_timers(chart: Chart) -> Bool {
+  chart.lengths.size == chart.timers.size <= u32.max_value()
+    and chart.first_timers.size == chart.states.size + 1
+    and (every state in 0..chart.states.size { has_own_timers(chart, state) })
+    and (every timer in 0..chart.timers.size { is_sound_timer(chart, timer) })
+    and every timer in 1..chart.timers.size {
+      chart.timers[timer - 1].state <= chart.timers[timer].state
+    }
+}
+
+fn has_own_timers(chart: Chart, state: Position) -> Bool {
+  require state < chart.states.size < chart.first_timers.size
+
+  own = chart.timers_of(state)
+  own.start <= own.end <= chart.timers.size
+    and chart.states[state].has_timers == not own.is_empty()
+    and every timer in own.start..own.end { chart.timers[timer].state == state }
+}
+
+fn is_sound_timer(chart: Chart, timer: Size) -> Bool {
+  require timer < chart.timers.size == chart.lengths.size,
+    chart.states.size < chart.first_timers.size
+
+  row = chart.timers[timer]
+  row.state < chart.states.size
+    and chart.timers_of(row.state).start <= timer < chart.timers_of(row.state).end
+    and chart.lengths[timer] > 0
+    and are_sound_alternatives(chart, row.state, row.alternative, may_decline: true)
 }
 
 // An event's windows go upward through the states, and each listener's bit finds a sound handler.

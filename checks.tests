@@ -31,3 +31,23 @@ test "the checks refuse tables that would break a rule" {
 
   expect not passes(chart, tree)
 }
+
+test "the checks refuse timers that would break a rule" {
+  var rules = Rules()
+  (dark, lit) = (rules.state(rules.top(), "dark"), rules.state(rules.top(), "lit"))
+  _ = rules.move_after(dark, 10, lit)
+  _ = rules.move_after(lit, 20, dark, repeats: true)
+  var chart = draft.compile(rules)
+  expect has_sound_timers(chart)
+
+  match each(0..4) {
+    // A timer would outlive its state, start with its sibling, or make its sibling's move.
+    0 => chart.states[0].has_timers = false
+    1 => chart.first_timers[1] = 2
+    2 => chart.timers[0].alternative = chart.timers[1].alternative
+    // A step would never end.
+    else => chart.lengths[1] = 0
+  }
+
+  expect not has_sound_timers(chart)
+}

@@ -1,18 +1,27 @@
 // Compiles rules to a chart.
 import ./bits { Mask }
 import ./blocks { Packer }
-import ./bytecode { Compiler, Condition, Flaw, Instruction, Op }
-import ./chart { Alternative, Chart, Handler, StateRow, Window, window_size }
+import ./bytecode { Compiler, Condition, Flaw, Instruction, Op, Span }
+import ./chart { Alternative, Chart, Handler, StateRow, TimerRow, Window, window_size }
 import ./checks
 import ./commands { Event }
 import ./conditions { Outcome, Test }
 import ./routes { Router }
-import ./rules { Rules, StateOps, TransitionRule }
+import ./rules { Rules, StateOps, TimerRule, TransitionRule, longest_timer }
 import ./tree { Declared, Position, Scope, Tree }
 
 // Why some rules can't be compiled: the name of a state, the part of it that's wrong, and how.
 pub data BadRule { state: Text, part: Part, flaw: Flaw }
-pub type Part = entry | exit | condition(Event) | action(Event)
+
+// A timer's parts have its length.
+pub type Part =
+  | entry
+  | exit
+  | condition(Event)
+  | action(Event)
+  | timer(Int)
+  | timer_condition(Int)
+  | timer_action(Int)
 
 BadRule is Shown {
   fn text(self) -> Text {
@@ -21,6 +30,9 @@ BadRule is Shown {
       :exit => "the exit action"
       :condition(event) => "a condition for event {event}"
       :action(event) => "an action for event {event}"
+      :timer(ms) => "a timer of {ms} ms"
+      :timer_condition(ms) => "the condition of a timer of {ms} ms"
+      :timer_action(ms) => "the action of a timer of {ms} ms"
     }
 
     "in {@state}, {part} {@flaw}"
@@ -29,6 +41,29 @@ BadRule is Shown {
 
 // A hop has its own copy of its states' actions, so it's only made if they have this few ops.
 const most_ops_copied = 24
+
+// A switch's transition or a timer's, with the parts to blame for a flaw in its code.
+type Transition { target: u32?, action: Span, when: Span, action_part: Part, when_part: Part }
+
+fn Transition.of_switch(rule: TransitionRule) -> Transition {
+  Transition {
+    target: rule.target,
+    action: rule.action,
+    when: rule.when,
+    action_part: :action(rule.event),
+    when_part: :condition(rule.event),
+  }
+}
+
+fn Transition.of_timer(rule: TimerRule) -> Transition {
+  Transition {
+    target: rule.target,
+    action: rule.action,
+    when: rule.when,
+    action_part: :timer_action(rule.ms),
+    when_part: :timer_condition(rule.ms),
+  }
+}
 
 // A transition that's compiled, apart from its condition.
 type Compiled { when: Condition, outcome: Outcome, target: u32 }
@@ -68,6 +103,7 @@ pub fn compile(rules: Rules) -> Chart {
   var draft = Draft(rules, tree)
   draft.add_states()
   draft.add_events()
+  draft.add_timers()
 
   // This is `tree`, as the proofs about the routes know it.
   routed = draft.router.tree
@@ -91,6 +127,7 @@ fn Draft.new(rules: Rules, tree: Tree) -> Draft {
     tree: proof_only(tree),
     positions: tree.positions.map(position => u32(position)),
     names: rules.names,
+    first_timers: first_timers(rules, tree),
     variable_count: rules.variables.size,
     player_variables: rules.player_variables.map(bytecode.register_of),
   }
@@ -100,7 +137,9 @@ fn Draft.new(rules: Rules, tree: Tree) -> Draft {
   packer = Packer(compiler.first_temporary, rules.transitions.size + rules.state_ops.size)
   empty.states.reserve_exact(rules.states.size)
   empty.handlers.reserve_exact(rules.transitions.size)
-  router = Router(tree, move_count: rules.transitions.count(rule => rule.target is not none))
+  move_count = rules.transitions.count(rule => rule.target is not none)
+    + rules.timers.count(rule => rule.target is not none)
+  router = Router(tree, move_count)
   state_ops = rules.state_ops.sorted_by(part => (part.state, part.is_exit))
   Draft { rules, tree, indexes, state_ops, chart: empty, compiler, packer, router }
 }
@@ -108,6 +147,14 @@ fn Draft.new(rules: Rules, tree: Tree) -> Draft {
 // Returns the index of each state that an `active` op names.
 fn watched_states(rules: Rules) -> Set<Size> {
   Set.of(rules.distinct_ops.filter_map(op => if op is :active(state) { state.index } else { none }))
+}
+
+// Returns how many timers come before each position's, and then how many there are in all.
+fn first_timers(rules: Rules, tree: Tree) -> List<u32> {
+  var counts = List.filled(tree.nodes.size + 1, u32(0))
+  for rule in rules.timers { counts[tree.positions[rule.source] + 1] += 1 }
+  for position in 1..counts.size { counts[position] += counts[position - 1] }
+  counts
 }
 
 fn Draft.add_states(edit self) {
@@ -123,7 +170,15 @@ fn Draft.add_states(edit self) {
       spare_link
     }
 
-    @chart.states.push(StateRow { entry, exit, remembers: state.remembers, link: u32(link) })
+    has_timers = not @chart.timers_of(position).is_empty()
+    @chart.states.push(StateRow {
+      entry,
+      exit,
+      remembers: state.remembers,
+      link: u32(link),
+      has_timers,
+    })
+
     @chart.parents.push(u32(node.parent else position))
     @chart.links.push(u32(node.next))
   }
@@ -147,6 +202,29 @@ fn Draft.add_events(edit self) {
   @chart.first_handlers.grow_by(window_size, 0)
 }
 
+fn Draft.add_timers(edit self) {
+  // The sort is stable, so one state's timers stay in the order they were added.
+  timers = @rules.timers
+  var order = List.filled_by(timers.size, index => index)
+  order.sort_by(index => @tree.positions[timers[index].source])
+  @chart.timer_numbers.grow_to(timers.size, 0)
+  for number, index in order {
+    @chart.timer_numbers[index] = u32(number)
+    @add_timer(timers[index])
+  }
+}
+
+fn Draft.add_timer(edit self, rule: TimerRule) {
+  if not 1 <= rule.ms <= longest_timer {
+    fail BadRule { state: @rules.names.at(rule.source), part: :timer(rule.ms), flaw: :bad_length }
+  }
+
+  source = @tree.positions[rule.source]
+  alternative = @add_alternatives([@transition(source, Transition.of_timer(rule))])
+  @chart.timers.push(TimerRow { state: u32(source), repeats: rule.repeats, alternative })
+  @chart.lengths.push(u32(rule.ms))
+}
+
 // Adds all the transitions of one event, which come in the order of their sources' positions.
 fn Draft.add_event(edit self, transitions: [TransitionRule]) {
   first_handler = @chart.handlers.size
@@ -161,7 +239,7 @@ fn Draft.add_event(edit self, transitions: [TransitionRule]) {
 }
 
 fn Draft.add_handler(edit self, source: Position, transitions: [TransitionRule]) {
-  compiled = transitions.map(rule => @transition(source, rule))
+  compiled = transitions.map(rule => @transition(source, Transition.of_switch(rule)))
   (test, targets) = @quick_test(compiled)
   beats = if compiled.any(each => each.is_certain()) { @ancestors_in_word(source) } else { 0 }
   @chart.handlers.push(Handler {
@@ -237,11 +315,11 @@ fn Draft.empty_window(self, first_word: u32) -> Window {
   Window { first_word, first_mask: u32(@chart.listeners.size) }
 }
 
-fn Draft.transition(edit self, source: Position, rule: TransitionRule) -> Compiled {
-  name = @rules.names.at(rule.source)
+fn Draft.transition(edit self, source: Position, rule: Transition) -> Compiled {
+  name = @rules.names.at(@indexes[source])
   ops = @rules.ops(rule.action)
-  when = in_part(name, :condition(rule.event), () => @compiler.condition(@rules.ops(rule.when)))
-  code = in_part(name, :action(rule.event), () => @compiler.action(ops))
+  when = in_part(name, rule.when_part, () => @compiler.condition(@rules.ops(rule.when)))
+  code = in_part(name, rule.action_part, () => @compiler.action(ops))
   goal = rule.target.map(state => @tree.positions[state])
   scope = goal.map(target => @tree.scope(source, target)) else Scope { first: 0, end: 0 }
 
@@ -249,7 +327,7 @@ fn Draft.transition(edit self, source: Position, rule: TransitionRule) -> Compil
   if ops.any(bytecode.changes_player) and @tree.mode_outside(source, scope) is some(mode) {
     fail BadRule {
       state: name,
-      part: :action(rule.event),
+      part: rule.action_part,
       flaw: :mode_stays_active(@rules.names.at(@indexes[mode])),
     }
   }

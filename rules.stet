@@ -14,7 +14,15 @@ pub type Variable { internal index: Size }
 
 pub Variable is Equal
 
-// In these three, a state is its index, and a Span is a run of the rules' ops.
+// One of the timers of a Rules. Like a State, it belongs to those rules.
+pub type Timer { internal index: Size }
+
+pub Timer is Equal
+
+// A timer can run for a day, in milliseconds.
+pub const longest_timer = 86_400_000
+
+// In these four, a state is its index, and a Span is a run of the rules' ops.
 internal data StateRule { parent: u32?, kind: Kind, remembers: Memory = :nothing }
 
 // What one call added to a state's entry or exit action.
@@ -23,11 +31,22 @@ internal data StateOps { state: u32, is_exit: Bool, ops: Span }
 // A transition with no target is a reaction.
 internal data TransitionRule { source: u32, event: Event, target: u32?, action: Span, when: Span }
 
+// So is a timer with none.
+internal data TimerRule {
+  source: u32,
+  ms: Int,
+  repeats: Bool,
+  target: u32?,
+  action: Span,
+  when: Span,
+}
+
 pub type Rules {
   internal readonly states: List<StateRule> = [],
   internal readonly names: Names = Names(),
   internal readonly state_ops: List<StateOps> = [],
   internal readonly transitions: List<TransitionRule> = [],
+  internal readonly timers: List<TimerRule> = [],
   internal readonly variables: List<Int> = [],
   internal readonly player_variables: List<Variable> = [],
 
@@ -140,6 +159,54 @@ fn Rules.add_transition(
   }
 
   @transitions.push(rule)
+}
+
+// Adds a timer that starts whenever `from` is entered, and makes a move after 1 to 86,400,000 ms
+// if its `when` holds then. Whether or not it does, the timer is then spent, unless it repeats.
+pub fn Rules.move_after(
+  edit self,
+  from: State,
+  ms: Int,
+  to: State,
+  action: [Op] = [],
+  when: [Op] = [],
+  repeats: Bool = false,
+) -> Timer {
+  @add_timer(from, ms, u32(to.index), action, when, repeats)
+}
+
+// Adds a timer that runs an action, and leaves no state.
+pub fn Rules.react_after(
+  edit self,
+  state: State,
+  ms: Int,
+  action: [Op],
+  when: [Op] = [],
+  repeats: Bool = false,
+) -> Timer {
+  @add_timer(state, ms, none, action, when, repeats)
+}
+
+fn Rules.add_timer(
+  edit self,
+  source: State,
+  ms: Int,
+  target: u32?,
+  action: [Op],
+  when: [Op],
+  repeats: Bool,
+) -> Timer {
+  rule = TimerRule {
+    source: u32(source.index),
+    ms,
+    repeats,
+    target,
+    action: @keep(action),
+    when: @keep(when),
+  }
+
+  @timers.push(rule)
+  Timer { index: @timers.size - 1 }
 }
 
 fn Rules.keep(edit self, ops: [Op]) -> Span {

@@ -17,6 +17,7 @@ pub type Rules = rules.Rules
 pub type State = rules.State
 pub type Memory = tree.Memory
 pub type Variable = rules.Variable
+pub type Timer = rules.Timer
 pub type Op = bytecode.Op
 
 pub type Machine = machine.Machine
