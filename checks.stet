@@ -1,6 +1,6 @@
 // Checks a chart's tables once they're compiled. The machine's proofs rest on these checks, so they
 // don't have to follow the compiler, and a slip there is found before the first hit.
-import ./bits { Word }
+import ./bits { Mask, Word }
 import ./blocks { Block, Program, commands_in_block }
 import ./bytecode { Instruction, Span, current_player }
 import ./chart { Alternative, Chart, Handler, Window, window_size }
@@ -114,7 +114,7 @@ pub fn has_sound_moves(chart: Chart) -> Bool {
 }
 
 // Each timer is among its own state's and no other's, takes some time, and does something that its
-// state can do.
+// state can do. No hop leaves or enters a state that has any.
 pub fn has_sound_timers(chart: Chart) -> Bool {
   chart.lengths.size == chart.timers.size <= u32.max_value()
     and chart.first_timers.size == chart.states.size + 1
@@ -123,6 +123,20 @@ pub fn has_sound_timers(chart: Chart) -> Bool {
     and every timer in 1..chart.timers.size {
       chart.timers[timer - 1].state <= chart.timers[timer].state
     }
+    and every index in 0..chart.routes.moves.size {
+      if chart.routes.moves[index].route is :hop(flips) {
+        has_no_timers(chart, flips)
+      } else {
+        true
+      }
+    }
+}
+
+pub fn has_no_timers(chart: Chart, states: Mask) -> Bool {
+  chart.timers.is_empty() or every offset in 0..64 {
+    not bits.is_set(states.bits, offset)
+      or chart.states.get(64 * Int(states.word) + offset)?.has_timers == false
+  }
 }
 
 fn has_own_timers(chart: Chart, state: Position) -> Bool {

@@ -1,3 +1,4 @@
+import ./bits { Mask }
 import ./commands { Event }
 import ./draft
 import ./rules { Rules }
@@ -40,11 +41,12 @@ test "the checks refuse timers that would break a rule" {
   var chart = draft.compile(rules)
   expect has_sound_timers(chart)
 
-  match each(0..4) {
+  match each(0..5) {
     // A timer would outlive its state, start with its sibling, or make its sibling's move.
     0 => chart.states[0].has_timers = false
     1 => chart.first_timers[1] = 2
     2 => chart.timers[0].alternative = chart.timers[1].alternative
+    3 => chart.routes.moves[0].route = :hop(Mask { word: 0, bits: 3 })
     // A step would never end.
     else => chart.lengths[1] = 0
   }

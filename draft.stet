@@ -338,7 +338,9 @@ fn Draft.transition(edit self, source: Position, rule: Transition) -> Compiled {
 }
 
 fn Draft.add_move(edit self, source: Position, target: Position, code: [Instruction]) -> u32 {
+  // A hop only flips bits, so it can't start or stop a timer.
   if @router.hop_entries(source, target) is some(entered)
+      and not ([source] + entered).any(state => @chart.states[state].has_timers)
       and @ops_copied(source, entered) <= most_ops_copied {
     var joined = @exit_code(source) + code
     for state in entered { joined.append(@entry_code(state)) }

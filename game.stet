@@ -1,4 +1,5 @@
 // Handles events, by leaving and entering states.
+import ./alarms { Alarms }
 import ./bits { Mask, is_in }
 import ./bytecode { Span }
 import ./chart { Chart, window_size }
@@ -9,6 +10,7 @@ import ./recall { has_due_states, has_notes, has_recalled }
 import ./routes { Move, Step }
 import ./runner { Runner }
 import ./sense { agree_outside, has_entered, is_entering, makes_sense }
+import ./timers
 import ./tree { Position, Scope, Tree }
 
 // All that a machine keeps from one event to the next. It's apart from the chart, so that one can
@@ -17,6 +19,7 @@ pub data Game {
   // One bit for each position.
   active: List<u64>,
   runner: Runner,
+  alarms: Alarms,
 
   // For each position that an entry path goes through inside a mode that remembers everything,
   // whether a plain return would have entered it too. A move reads only what it has just written.
@@ -33,6 +36,7 @@ pub fn Game.new(chart: Chart, players: Size) -> Game {
   Game {
     active,
     runner: Runner(chart, players),
+    alarms: Alarms(u32(chart.timers.size)),
     is_recalled: List.filled(chart.states.size, false),
   }
 }
@@ -192,6 +196,12 @@ inline fn Game.make_move(edit self, chart: Chart, move: Move) {
   }
 }
 
+// Leaves no state active, and no timer running.
+pub fn Game.halt(edit self) {
+  @active.fill(0)
+  @alarms.stop_all()
+}
+
 fn Game.begin(edit self, chart: Chart) {
   proved require @fits(chart)
 
@@ -203,7 +213,7 @@ fn Game.begin(edit self, chart: Chart) {
   // No state is entered until every variable and every player's memory is as it began.
   claim before Game.enter(game, _, _, _, _) { game.runner.is_reset(chart) }
 
-  @active.fill(0)
+  @halt()
   @runner.reset(chart)
   spec everything = Scope { first: 0, end: chart.tree.nodes.size }
 
@@ -340,6 +350,7 @@ inline fn Game.leave_state(edit self, chart: Chart, state: Position) {
 
   row = chart.states[state]
   @runner.run_state_action(chart, row.exit)
+  if row.has_timers { timers.stop(edit @alarms, chart, state) }
   @runner.links[row.link] = u32(state)
   bits.remove(edit @active, state)
 }
@@ -601,6 +612,7 @@ inline fn Game.enter_state(edit self, chart: Chart, state: u32, entry: u32) {
   claim Runner.run_state_action.calls.size == 1
 
   bits.add(edit @active, state)
+  if chart.states[state].has_timers { timers.start(edit @alarms, chart, state) }
   @runner.run_state_action(chart, entry)
 }
 

@@ -8,7 +8,7 @@ import ./commands { Coil, Command, Event, Player }
 import ./draft { BadRule }
 import ./faults { Fault }
 import ./game { Game }
-import ./rules { Rules, State, Variable }
+import ./rules { Rules, State, Timer, Variable }
 import ./sense { makes_sense }
 
 pub type PlayerCount = u8 where it >= 1
@@ -89,6 +89,12 @@ pub fn Machine.is_active(self, state: State) -> Bool {
   bits.has(@game.active, @chart.positions[state.index])
 }
 
+// Returns how many milliseconds a timer has left, which is 0 if it's spent or its state isn't
+// active.
+pub fn Machine.time_left(self, timer: Timer) -> Int {
+  @game.alarms.left(@chart.timer_numbers[timer.index]) else 0
+}
+
 // Returns the names of the active states, in the order that they were declared.
 pub fn Machine.active_names(self) -> List<Text> {
   var names = List<Text>()
@@ -113,7 +119,7 @@ inline fn Machine.run_to_completion(edit self, hit: Event?) {
   @game.handle_all(@chart, edit @choice, hit, @options.max_raised) catch stop {
     // A fault can come halfway through a move, so nothing is left for a later hit to build on.
     @is_running = false
-    @game.active.fill(0)
+    @game.halt()
     fail stop.fault
   }
 

@@ -1,4 +1,6 @@
-import statechart { BadRule, Machine, Op, Rules }
+import statechart { BadRule, Event, Machine, Op, Rules }
+
+const target = Event(0)
 
 test "a timer is from 1 ms to a day long" {
   var rules = Rules()
@@ -47,4 +49,26 @@ test "a timer can only change the player if it leaves every mode" {
     part: :timer_action(20),
     flaw: :mode_stays_active("ball"),
   }
+}
+
+test "entering a state starts its timers, and leaving it stops them" {
+  var rules = Rules()
+  (dark, lit) = (rules.state(rules.top(), "dark"), rules.state(rules.top(), "lit"))
+  timers = [
+    rules.react_after(rules.top(), 30, []),
+    rules.react_after(lit, 10, []),
+    rules.move_after(lit, 20, dark),
+  ]
+
+  // These moves are short enough to be hops, but for the timers.
+  rules.move(dark, target, lit)
+  rules.move(lit, target, dark)
+  var machine = Machine(rules)
+  expect timers.map(timer => machine.time_left(timer)) == [0, 0, 0]
+  _ = machine.start()
+  expect timers.map(timer => machine.time_left(timer)) == [30, 0, 0]
+  _ = machine.hit(target)
+  expect timers.map(timer => machine.time_left(timer)) == [30, 10, 20]
+  _ = if each(true, false) { machine.hit(target).size } else { machine.start().size }
+  expect timers.map(timer => machine.time_left(timer)) == [30, 0, 0]
 }
