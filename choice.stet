@@ -346,7 +346,7 @@ inline fn Choice.offer_state(
 }
 
 // Returns the outcome and the target of the first alternative that doesn't defer.
-fn try_alternatives(
+pub fn try_alternatives(
   chart: Chart,
   state: ProofOnly<Position>,
   may_decline: ProofOnly<Bool>,

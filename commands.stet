@@ -1,7 +1,6 @@
 // What passes between the rules and the table. The numbers are the table's own wiring.
 
-// A switch's number. Give a timer's tick, or an event that the rules raise, a number that no switch
-// has.
+// A switch's number. Give an event that the rules raise a number that no switch has.
 pub type Event = distinct u16
 
 pub type Lamp = distinct u16

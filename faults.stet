@@ -3,7 +3,7 @@ import ./bytecode { Operator }
 import ./meaning
 
 // Why a machine has stopped. The call that meets a fault gives no commands, and leaves no state
-// active. Each later hit fails with `not_running`, as one before `start` does.
+// active. Each later hit or step fails with `not_running`, as one before `start` does.
 pub type Fault = not_running | overflow | division_by_zero | too_many_raised | no_such_player(Int)
 
 Fault is Shown {
@@ -12,13 +12,13 @@ Fault is Shown {
       :not_running => "the machine isn't running"
       :overflow => "a number in the rules doesn't fit in 64 bits"
       :division_by_zero => "the rules divided by zero"
-      :too_many_raised => "the rules raised more than max_raised events for one hit"
+      :too_many_raised => "the rules raised more than max_raised events for one hit or timer"
       :no_such_player(number) => "the rules chose player {number}, who has no place at this table"
     }
   }
 }
 
-// A fault that the rules ran into. It's kept apart from a refused hit, which changes nothing.
+// A fault that the rules ran into. It's kept apart from a refused call, which changes nothing.
 pub data Stop { fault: Fault } where fault is not :not_running
 
 pub inline fn calculated(a: Int, operator: Operator, b: Int) -> Int {

@@ -1,10 +1,11 @@
-// Handles events, by leaving and entering states.
+// Handles events and timers, by leaving and entering states.
 import ./alarms { Alarms }
 import ./bits { Mask, is_in }
 import ./bytecode { Span }
 import ./chart { Chart, window_size }
-import ./choice { Choice, can_offer }
+import ./choice { Choice, can_offer, try_alternatives }
 import ./commands { Event }
+import ./conditions
 import ./faults { Stop }
 import ./recall { has_due_states, has_notes, has_recalled }
 import ./routes { Move, Step }
@@ -76,11 +77,46 @@ pub inline fn Game.handle_all(
 
   @runner.clear_output()
   if hit is some(event) { @handle(chart, edit choice, event) } else { @begin(chart) }
+  @handle_raised(chart, edit choice, max_raised)
+}
+
+// Lets time pass, and fires each timer that falls due. Its events finish before the next one fires.
+pub inline fn Game.step(edit self, chart: Chart, edit choice: Choice, ms: u16, max_raised: Size) {
+  @runner.clear_output()
+  var remaining = ms
+  while @alarms.wait(remaining) is some(due) {
+    remaining -= due.waited
+    @runner.clear_queue()
+    @fire(chart, due.timer)
+    @handle_raised(chart, edit choice, max_raised)
+  }
+}
+
+// Takes the transition of a timer whose time is up, if its condition holds.
+fn Game.fire(edit self, chart: Chart, timer: u32) {
+  row = chart.timers[timer]
+  if row.repeats { @alarms.set(timer, chart.lengths[timer]) }
+  (outcome, target) = try_alternatives(
+    chart,
+    proof_only(row.state),
+    proof_only(true),
+    row.alternative,
+    edit @runner.registers,
+  )
+
+  match outcome % conditions.defers {
+    conditions.reacts => @runner.run(chart, target)
+    conditions.moves => @make_move(chart, chart.routes.moves[target])
+    else => {}
+  }
+}
+
+inline fn Game.handle_raised(edit self, chart: Chart, edit choice: Choice, max_raised: Size) {
   var handled = 0
   while handled < @runner.raised.size {
     // Each event has finished, and left a state that makes sense, before the next is taken.
     invariant makes_sense(chart.tree, @active)
-    invariant Game.handle.calls.size == hits + handled and 0 <= handled <= @runner.raised.size
+    invariant Game.handle.calls.size == handled and 0 <= handled <= @runner.raised.size
     decreases max_raised - handled
 
     if @runner.raised.size > max_raised { fail Stop { fault: :too_many_raised } }

@@ -17,8 +17,8 @@ pub data Options {
   // How many players there are places for. How many are playing is up to the rules.
   players: PlayerCount = 4,
 
-  // The most events that the rules may raise for one hit. Without a limit, events that raised each
-  // other would hang the table.
+  // The most events that the rules may raise for one hit, or one firing of a timer. Without a
+  // limit, events that raised each other would hang the table.
   max_raised: Size = 1000,
 }
 
@@ -61,6 +61,12 @@ pub fn Machine.start(edit self) -> edit [Command] fails Fault {
 // that no active state has a transition for does nothing.
 pub fn Machine.hit(edit self, event: Event) -> edit [Command] fails Fault {
   @run_to_completion(event)
+  @game.runner.sent()
+}
+
+// Lets that many milliseconds pass, and returns the commands of the timers that fire, in order.
+pub fn Machine.step(edit self, ms: u16) -> edit [Command] fails Fault {
+  @pass_time(ms)
   @game.runner.sent()
 }
 
@@ -124,6 +130,15 @@ inline fn Machine.run_to_completion(edit self, hit: Event?) {
   }
 
   @is_running = true
+}
+
+inline fn Machine.pass_time(edit self, ms: u16) {
+  if not @is_running { fail Fault.not_running }
+  @game.step(@chart, edit @choice, ms, @options.max_raised) catch stop {
+    @is_running = false
+    @game.halt()
+    fail stop.fault
+  }
 }
 
 pub spec fn Machine.makes_sense(self) -> Bool { makes_sense(@chart.tree, @game.active) }

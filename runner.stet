@@ -16,8 +16,8 @@ pub type Runner {
   pub readonly player: Player = 0,
   places: List<Place>,
 
-  // The events that the latest call raised, and what it asked of the table. The lists are reused,
-  // so they soon stop allocating.
+  // The events that the latest hit or timer raised, and what the call asked of the table. The lists
+  // are reused, so they soon stop allocating.
   pub readonly raised: List<Event> = [],
   commands: List<Command> = [],
 
@@ -59,8 +59,10 @@ pub fn Runner.reset(edit self, chart: Chart) {
 
 pub fn Runner.clear_output(edit self) {
   @command_count = 0
-  @raised.clear()
+  @clear_queue()
 }
+
+pub fn Runner.clear_queue(edit self) { @raised.clear() }
 
 pub fn Runner.sent(self) -> edit [Command] { @commands[..@command_count] }
 

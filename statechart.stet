@@ -1,7 +1,7 @@
 // Nested and parallel state machines for the rules of a pinball table.
 //
 // Write the rules with calls on a `Rules`, and compile them into a `Machine`. Then give the machine
-// each switch hit, and carry out the commands that it returns.
+// each switch hit and the time that passes, and carry out the commands that it returns.
 
 pub module
 
