@@ -1,4 +1,4 @@
-// Gives a machine and the plain model the same hits.
+// Gives a machine and the plain model the same hits and steps.
 import statechart { Command, Event, Fault, Machine }
 import ./model { Model }
 
@@ -21,6 +21,15 @@ pub fn play_both(edit machine: Machine, edit model: Model, event: Event) {
   expect_alike(machine, model, expected)
 }
 
+// Gives a machine a step. One that isn't running refuses it.
+pub fn step(edit machine: Machine, ms: u16) -> Outcome { outcome(() => machine.step(ms).list()) }
+
+pub fn step_both(edit machine: Machine, edit model: Model, ms: u16) {
+  expected = if machine.is_running { outcome(() => model.step(ms)) } else { :fault(:not_running) }
+  expect step(edit machine, ms) == expected
+  expect_alike(machine, model, expected)
+}
+
 // Starts both again, even in the middle of a game.
 pub fn restart_both(edit machine: Machine, edit model: Model) {
   expected = outcome(() => model.start())
@@ -40,5 +49,10 @@ fn expect_alike(machine: Machine, model: Model, expected: Outcome) {
 
   for index, state in model.plan.states {
     expect machine.is_active(state.handle) == (machine.is_running and model.active.has(index))
+  }
+
+  for index, timer in model.plan.timers {
+    left = if machine.is_running { model.countdowns.get(index) else 0 } else { 0 }
+    expect machine.time_left(timer.handle) == left
   }
 }

@@ -1,6 +1,6 @@
 // A slow, plain statechart, written from the rules' words. It walks the tree on every event, and
 // shares nothing with the package but the types of its ops and commands.
-import statechart { Coil, Command, Event, Fault, Memory, Op, State, Variable }
+import statechart { Coil, Command, Event, Fault, Memory, Op, State, Timer, Variable }
 
 // A state is an index into the plan's states, and 0 is the top.
 pub data PlannedState {
@@ -20,11 +20,15 @@ pub data PlannedTransition {
   when: List<Op>,
 }
 
+// Its transition's event means nothing.
+pub data PlannedTimer { handle: Timer, ms: Int, repeats: Bool, transition: PlannedTransition }
+
 pub data PlannedVariable { handle: Variable, initial: Int, is_per_player: Bool }
 
 pub data Plan {
   states: List<PlannedState>,
   transitions: List<PlannedTransition> = [],
+  timers: List<PlannedTimer> = [],
   variables: List<PlannedVariable> = [],
 }
 
@@ -32,6 +36,15 @@ pub fn Plan.children(self, state: Int) -> List<Int> {
   var found = List<Int>()
   for index, other in @states {
     if other.parent == state { found.push(index) }
+  }
+
+  found
+}
+
+fn Plan.timers_of(self, state: Int) -> List<Int> {
+  var found = List<Int>()
+  for index, timer in @timers {
+    if timer.transition.source == state { found.push(index) }
   }
 
   found
@@ -71,6 +84,7 @@ pub fn Plan.leaves_every_mode(self, source: Int, target: Int?) -> Bool {
 pub fn Plan.releases(self) -> List<Command> {
   ops = @states.flat_map(state => state.entry + state.exit)
     + @transitions.flat_map(each => each.action)
+    + @timers.flat_map(each => each.transition.action)
   numbers = Set.of(ops.filter_map(op => if op is :hold(coil) { Int(coil) } else { none }))
   numbers.keys().sorted().map(number => Command.release(Coil(number)))
 }
@@ -98,6 +112,9 @@ pub data Model {
 
   // For each player and each mode that they have left, the states inside it that it remembers.
   snapshots: Map<(Int, Int), List<Int>> = Map(),
+
+  // The time left on each timer that's running, by its index.
+  countdowns: Map<Int, Int> = Map(),
   commands: List<Command> = [],
 }
 
@@ -107,6 +124,7 @@ pub fn Model.start(edit self) -> List<Command> {
   @queue.clear()
   @snapshots.clear()
   @values.clear()
+  @countdowns.clear()
   @player = 0
   @enter(0, 0, [])
   @finish()
@@ -115,6 +133,33 @@ pub fn Model.start(edit self) -> List<Command> {
 pub fn Model.hit(edit self, event: Event) -> List<Command> {
   @handle(event)
   @finish()
+}
+
+// Time passes a millisecond at a time.
+pub fn Model.step(edit self, ms: Int) -> List<Command> {
+  var sent = List<Command>()
+  for _ in 0..ms {
+    for _, edit left in @countdowns { left -= 1 }
+    while @countdowns.any((_, left) => left == 0) {
+      @fire(@due_in(0)[0])
+      sent.append(@finish())
+    }
+  }
+
+  sent
+}
+
+// Returns the timers that are due in a state and inside it, in the order of their turns.
+fn Model.due_in(self, state: Int) -> List<Int> {
+  @active_children(state).flat_map(child => @due_in(child))
+    + @plan.timers_of(state).filter(timer => @countdowns.get(timer) == 0)
+}
+
+fn Model.fire(edit self, index: Int) {
+  PlannedTimer { ms, repeats, transition, .. } = copy @plan.timers[index]
+  if repeats { @countdowns[index] = ms } else { _ = @countdowns.swap_remove(index) }
+  if not transition.when.is_empty() and @evaluate(transition.when) == 0 { return }
+  if transition.target is none { @run(transition.action) } else { @make(transition) }
 }
 
 fn Model.finish(edit self) -> List<Command> {
@@ -191,12 +236,14 @@ fn Model.leave(edit self, state: Int) {
   for child in @active_children(state) { @leave(child) }
   @run(@plan.states[state].exit)
   _ = @active.swap_remove(state)
+  for timer in @plan.timers_of(state) { _ = @countdowns.swap_remove(timer) }
 }
 
 // `recalled` has the states that a plain return to any mode that this move has entered would enter.
 // The target only chooses the way down to itself.
 fn Model.enter(edit self, state: Int, target: Int, recalled: [Int]) {
   @active.add(state)
+  for timer in @plan.timers_of(state) { @countdowns[timer] = @plan.timers[timer].ms }
   @run(@plan.states[state].entry)
   var wanted = copy recalled
   if @snapshots.get((@player, state)) is some(own) { wanted.extend(own) }

@@ -1,10 +1,12 @@
 // Makes up rules at random, as both the package's Rules and the model's Plan.
 //
 // Each state has the lamp with its own index, which is on while it's active. Each transition
-// pulses the coil with its index. So the commands tell all that happened, in order.
+// or timer pulses a coil of its own. So the commands tell all that happened, in order.
 import random { Rng }
 import statechart { Coil, Event, Lamp, Memory, Op, Rules }
-import ./model { Plan, PlannedState, PlannedTransition, PlannedVariable, player_count }
+import ./model {
+  Plan, PlannedState, PlannedTimer, PlannedTransition, PlannedVariable, player_count,
+}
 
 // With so few, most events interest several active states at once.
 pub const event_count = 4
@@ -35,6 +37,10 @@ pub data Style {
   // If this is true, any action may be empty, or may go on after it raises, forgets or changes the
   // player. The commands then no longer tell all that happened.
   is_irregular: Bool = false,
+
+  // How many timers there are. They're at most `longest_timer` long, so many fall due together.
+  timer_count: Int = 0,
+  longest_timer: Int = 8,
 }
 
 const edges = [Int.min_value(), Int.max_value(), Int.max_value() - 1, 1 << 62, 1 << 31, -1 << 31]
@@ -53,7 +59,8 @@ pub fn Table.random(edit rng: Rng, state_count: Int, style: Style = Style {}) ->
   for _ in 0..style.spare_variables { _ = table.rules.variable() }
   for _ in 0..3 { table.add_variable(edit rng) }
   for state in 0..state_count { table.add_actions(edit rng, state) }
-  for _ in 0..state_count * rng.between(1, 3) { table.add_transition(edit rng) }
+  for _ in 0..state_count * rng.between(1, 3) { table.add(table.random_transition(edit rng)) }
+  for _ in 0..style.timer_count { table.add_timer(edit rng) }
   table
 }
 
@@ -107,7 +114,21 @@ fn Table.part_count(self, edit rng: Rng) -> Int {
   if @style.is_irregular { pick(edit rng, [0, 0, 1, 2, 3]) } else { 1 }
 }
 
-fn Table.add_transition(edit self, edit rng: Rng) {
+fn Table.add_timer(edit self, edit rng: Rng) {
+  transition = @random_transition(edit rng)
+  PlannedTransition { source, target, action, when, .. } = copy transition
+  (from, ms, repeats) =
+    (@plan.states[source].handle, rng.between(1, @style.longest_timer), rng.chance(0.4))
+  handle = if target is some(to) {
+    @rules.move_after(from, ms, @plan.states[to].handle, action, when, repeats)
+  } else {
+    @rules.react_after(from, ms, action, when, repeats)
+  }
+
+  @plan.timers.push(PlannedTimer { handle, ms, repeats, transition })
+}
+
+fn Table.random_transition(self, edit rng: Rng) -> PlannedTransition {
   source = rng.below(@plan.states.size)
   event = Event(rng.below(event_count))
   target = @random_target(edit rng, source)
@@ -117,11 +138,11 @@ fn Table.add_transition(edit self, edit rng: Rng) {
   }
 
   when = if rng.chance(0.4) { @random_condition(edit rng, depth: 2) } else { [] }
-  @add(PlannedTransition { source, event, target, action, when })
+  PlannedTransition { source, event, target, action, when }
 }
 
 fn Table.random_transition_action(self, edit rng: Rng, source: Int, target: Int?) -> List<Op> {
-  var action = @random_action(edit rng, :pulse(Coil(@plan.transitions.size), 1))
+  var action = @random_action(edit rng, :pulse(Coil(@plan.transitions.size + @plan.timers.size), 1))
   if rng.chance(0.15) {
     // Forgetting shows most often when it's the state that's about to be entered.
     forgotten = pick(edit rng, [target else source, rng.below(@plan.states.size)])

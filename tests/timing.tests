@@ -1,0 +1,72 @@
+// Random rules that have timers.
+import random { Rng }
+import statechart { Command, Event, Machine, Options }
+import ./compare { Outcome, play, play_both, restart_both, step, step_both }
+import ./model { Model, player_count }
+import ./tables { Style, Table, event_count }
+
+type SmallCount = Int where 1 <= it <= 24
+
+const options = Options { players: player_count, max_raised: 20 }
+
+fn agrees_with_model(seed: u64, state_count: Int, style: Style) {
+  var rng = random.new(seed)
+  table = Table.random(edit rng, state_count, style)
+  var machine = Machine(table.rules, options), model = Model { plan: table.plan, max_raised: 20 }
+  expect machine.releases() == table.plan.releases()
+  for turn in 0..50 {
+    // Nothing of the first game may show in the second.
+    if turn == 40 { restart_both(edit machine, edit model) }
+    play_both(edit machine, edit model, Event(rng.below(event_count)))
+    step_both(edit machine, edit model, u16(rng.below(6)))
+  }
+}
+
+test "small rules with timers do what the plain model does" (
+  seed: u64,
+  state_count: SmallCount,
+  timer_count: SmallCount,
+  is_irregular: Bool,
+) {
+  agrees_with_model(seed, state_count, Style { timer_count, is_irregular, coil_count: 40 })
+}
+
+// Short timers often fall due together, and long ones are often left with time to run.
+test "so do hundreds of middling ones, and deep ones" {
+  (longest_timer, latest_parents, first) = (each(4, 40), each(3, 14), each(0..5) * 20)
+  for seed in first..first + 20 {
+    agrees_with_model(u64(seed), 14, Style { timer_count: 14, longest_timer, latest_parents })
+  }
+}
+
+test "so do rules that are spread over many words" {
+  agrees_with_model(u64(each(0..10)), 16, Style { timer_count: 20, most_idle: 200 })
+}
+
+fn step_in_slices(edit machine: Machine, edit rng: Rng, ms: Int) -> Outcome {
+  var sent = List<Command>(), remaining = ms
+  loop {
+    slice = rng.between(0, min(remaining, 7))
+    outcome = step(edit machine, u16(slice))
+    :commands(commands) = outcome else return outcome
+    sent.extend(commands)
+    remaining -= slice
+    if remaining == 0 { return :commands(sent) }
+  }
+}
+
+// This asks nothing of the model, so it would still notice a mistake that the two shared.
+test "it makes no difference how the time between hits is sliced" (seed: u64, count: SmallCount) {
+  var rng = random.new(seed)
+  table = Table.random(edit rng, count, Style { timer_count: count, longest_timer: 20 })
+  var whole = Machine(table.rules, options), sliced = Machine(table.rules, options)
+  for _ in 0..40 {
+    (event, ms) = (Event(rng.below(event_count)), rng.below(30))
+    expect play(edit whole, event) == play(edit sliced, event)
+    expect step(edit whole, u16(ms)) == step_in_slices(edit sliced, edit rng, ms)
+    expect whole.active_names() == sliced.active_names() and whole.player() == sliced.player()
+    for timer in table.plan.timers {
+      expect whole.time_left(timer.handle) == sliced.time_left(timer.handle)
+    }
+  }
+}
