@@ -38,7 +38,7 @@ pub type Op =
   // Queues an event, to be handled once the current one has finished.
   | raise(Event)
   // Only a transition's action can have the last three. This one clears the current player's memory
-  // of what was active inside a state.
+  // of what was active inside a state, and of the time that those states had left.
   | forget(State)
   // Takes a player's number from the stack, and brings in their memory and their variables.
   | set_player

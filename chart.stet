@@ -94,6 +94,11 @@ pub inline fn Chart.timers_of(self, state: Position) -> Span {
   Span { start: @first_timers[state], end: @first_timers[state + 1] }
 }
 
+// Returns the numbers of the timers inside a state, given the run of it and its contents.
+pub fn Chart.timers_inside(self, states: Span) -> Span {
+  Span { start: @first_timers[states.start], end: @first_timers[states.end - 1] }
+}
+
 // All that a machine relies on in its chart.
 pub spec fn Chart.is_sound(self) -> Bool {
   checks.has_sound_actions(self)

@@ -69,7 +69,8 @@ fn is_sound_instruction(chart: Chart, instruction: Instruction) -> Bool {
       operands.to < count and operands.left < count and operands.right < count
     :wrap(to, from, _) | :set(to, from) => to < count and from < count
     :score(from) | :set_player(from) => from < count
-    :forget(states) => states.start <= states.end <= chart.links.size
+    :forget(states) => states.start < states.end <= min(chart.links.size, chart.first_timers.size)
+      and chart.timers_inside(states).start <= chart.timers_inside(states).end <= chart.lengths.size
     :send(_) | :raise(_) | :new_game => true
   }
 }

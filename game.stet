@@ -106,7 +106,7 @@ fn Game.fire(edit self, chart: Chart, timer: u32) {
 
   match outcome % conditions.defers {
     conditions.reacts => @runner.run(chart, target)
-    conditions.moves => @make_move(chart, chart.routes.moves[target])
+    conditions.moves => @make_move(chart, chart.routes.moves[target], is_timed_out: true)
     else => {}
   }
 }
@@ -167,7 +167,7 @@ simd fn Game.make_moves(edit self, chart: Chart, choice: Choice) {
   claim if succeeds { makes_sense(chart.tree, @active) }
 
   // Each is made once, in order.
-  claim before Game.make_move(_, _, move) {
+  claim before Game.make_move(_, _, move, _) {
     choice.moves.get(Game.make_move.calls.size) is some(index)
       and chart.routes.moves.get(index) == move
   }
@@ -178,11 +178,12 @@ simd fn Game.make_moves(edit self, chart: Chart, choice: Choice) {
     // A move changes only its own scope, so the later moves' sources are still active.
     invariant choice.has_moves(chart, @active, index, choice.move_count)
 
-    @make_move(chart, chart.routes.moves[choice.moves[index]])
+    @make_move(chart, chart.routes.moves[choice.moves[index]], is_timed_out: false)
   }
 }
 
-inline fn Game.make_move(edit self, chart: Chart, move: Move) {
+// If one of its source's own timers makes the move, that source will start afresh.
+inline fn Game.make_move(edit self, chart: Chart, move: Move, is_timed_out: Bool) {
   spec scope = move.scope_states()
   proved require @fits(chart), routes.is_ready(chart.tree, @active, move.source)
   proved require chart.routes.has_route(chart.tree, move.source, move.target, scope, move.route)
@@ -226,6 +227,9 @@ inline fn Game.make_move(edit self, chart: Chart, move: Move) {
         scope,
         steps[0].state,
       )
+
+      // This comes before the action, which may change the player.
+      if is_timed_out { @runner.forget_times(chart, chart.timers_of(move.source)) }
       @runner.run(chart, move.action)
       @enter(chart, entry_path, proof_only(scope), move.target)
     }
@@ -386,7 +390,7 @@ inline fn Game.leave_state(edit self, chart: Chart, state: Position) {
 
   row = chart.states[state]
   @runner.run_state_action(chart, row.exit)
-  if row.has_timers { timers.stop(edit @alarms, chart, state) }
+  if row.has_timers { timers.stop(edit @alarms, chart, state, edit @runner.times) }
   @runner.links[row.link] = u32(state)
   bits.remove(edit @active, state)
 }
@@ -484,18 +488,16 @@ inline fn Game.take_step(
   }
 
   spec links = @runner.links
-  @enter_state(chart, step.state, step.entry)
-  spec entered = @active
-  proof {
-    recall.entering_is_due(tree, links, root, target, old @active, entered, step.state)
-    if not step.role.resumes {
-      sense.entering_advances(tree, old @active, entered, root, step.state, next)
-    }
-  }
 
-  // Most steps are plain, and take just this one branch.
+  // Most steps are plain, and need none of what follows.
   if step.role is :plain {
     proof recall.noting_advances(tree, links, root, step, @is_recalled, @is_recalled, next)
+    @enter_state(chart, step.state, step.entry, comes_back: false)
+    proof {
+      recall.entering_is_due(tree, links, root, target, old @active, @active, step.state)
+      sense.entering_advances(tree, old @active, @active, root, step.state, next)
+    }
+
     return
   }
 
@@ -504,6 +506,15 @@ inline fn Game.take_step(
 
   // The note agrees with a plain return to the modes around this state.
   prove is_recalled == recall.is_recalled(tree, links, root, step.state)
+  @enter_state(chart, step.state, step.entry, comes_back: is_recalled and step.role.can_come_back)
+  spec entered = @active
+  proof {
+    recall.entering_is_due(tree, links, root, target, old @active, entered, step.state)
+    if not step.role.resumes {
+      sense.entering_advances(tree, old @active, entered, root, step.state, next)
+    }
+  }
+
   if step.role.resumes {
     proof tree.nests(root, step.state)
     @resume(chart, step.state, is_recalled, root, proof_only(old @active))
@@ -597,7 +608,7 @@ inline fn Game.resume(
 
     decreases (tree.nodes.size - tree.nodes[state].first, state)
 
-    spec entered = state
+    entered = state
     remembers = chart.states[state].remembers
 
     // Without this, the proof needs a long search.
@@ -627,11 +638,15 @@ inline fn Game.resume(
     prove now <= state < tree.nodes.size and (was < now or (was == now and state < entered))
     spec earlier = @active
     proof sense.entering_stands(tree, @active, root, state)
-    @enter_state(chart, state, chart.states[state].entry)
+
+    // A state with no children links onward to a later region, which isn't its remembered child.
+    comes_back = state < recalling or (remembers is :child and state < entered)
+    @enter_state(chart, state, chart.states[state].entry, comes_back)
   }
 }
 
-inline fn Game.enter_state(edit self, chart: Chart, state: u32, entry: u32) {
+// A state that memory brings back goes on with this player's time, and any other starts afresh.
+inline fn Game.enter_state(edit self, chart: Chart, state: u32, entry: u32, comes_back: Bool) {
   proved require @fits(chart), state < chart.states.size, entry == chart.states[state].entry
 
   // A state is only entered if it isn't active, its parent is, and no sibling has its place.
@@ -648,7 +663,10 @@ inline fn Game.enter_state(edit self, chart: Chart, state: u32, entry: u32) {
   claim Runner.run_state_action.calls.size == 1
 
   bits.add(edit @active, state)
-  if chart.states[state].has_timers { timers.start(edit @alarms, chart, state) }
+  if chart.states[state].has_timers {
+    timers.start(edit @alarms, chart, state, if comes_back { @runner.times } else { chart.lengths })
+  }
+
   @runner.run_state_action(chart, entry)
 }
 

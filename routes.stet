@@ -20,23 +20,28 @@ pub data Move {
 // has an exit path in `exits`, and an entry path in `steps`.
 pub type Route = hop(Mask) | paths(Span, Span)
 
-// A state on an entry path. Steps are most of a large chart, so their two flags share a byte.
+// A state on an entry path. Steps are most of a large chart, so their flags share a byte.
 pub data Step { state: u32, entry: u32, role: Role }
 
 // If a step resumes, memory says what to enter inside it. If it's in a mode, the path has entered a
-// state around it that remembers everything.
-pub table Role    | resumes: Bool | is_in_mode: Bool {
-  plain           | false         | false
-  resumed         | true          | false
-  plain_in_mode   | false         | true
-  resumed_in_mode | true          | true
+// state around it that remembers everything. That mode can only bring it back, with its time, if
+// it's off the way, which means that it isn't the target and doesn't hold it.
+pub table Role    | resumes: Bool | is_in_mode: Bool | can_come_back: Bool {
+  plain           | false         | false            | false
+  resumed         | true          | false            | false
+  plain_on_way    | false         | true             | false
+  resumed_on_way  | true          | true             | false
+  plain_off_way   | false         | true             | true
+  resumed_off_way | true          | true             | true
 }
 
-table role_of(resumes: Bool, is_in_mode: Bool) -> Role {
-  false | false => :plain
-  true  | false => :resumed
-  false | true  => :plain_in_mode
-  true  | true  => :resumed_in_mode
+table role_of(resumes: Bool, is_in_mode: Bool, is_on_way: Bool) -> Role {
+  false | false | _     => :plain
+  true  | false | _     => :resumed
+  false | true  | true  => :plain_on_way
+  true  | true  | true  => :resumed_on_way
+  false | true  | false => :plain_off_way
+  true  | true  | false => :resumed_off_way
 }
 
 pub data Routes {
@@ -250,7 +255,7 @@ fn entry_steps(tree: Tree, scope: Scope, target: Position, states: [StateRow]) -
   tree.entry_path(scope, goal).map(state => Step {
     state: u32(state),
     entry: states[state].entry,
-    role: role_of(tree.resumes(state, goal), goal.remembered.has(state)),
+    role: role_of(tree.resumes(state, goal), goal.remembered.has(state), tree.holds(state, target)),
   })
 }
 
@@ -374,6 +379,7 @@ pub spec fn is_step(tree: Tree, root: Position, target: Position, step: Step) ->
   tree.holds(root, step.state)
     and tree.is_fixed(root, target, step.state)
     and step.role.is_in_mode == tree.is_in_mode(root, step.state)
+    and step.role.can_come_back == (step.role.is_in_mode and not tree.holds(step.state, target))
     and not (step.role.resumes and tree.leads_to(step.state, target))
 }
 

@@ -13,6 +13,10 @@ pub type Runner {
   // The current player's memory. It's the chart's links, but with each exclusive state's pointing
   // at the child that was last left.
   pub links: List<u32>,
+
+  // What each timer goes on with if memory brings its state back for the current player. That's the
+  // time that it had left, or else its length.
+  pub times: List<u32>,
   pub readonly player: Player = 0,
   places: List<Place>,
 
@@ -25,9 +29,9 @@ pub type Runner {
   command_count: Size = 0,
 }
 
-// Where a player's links and variables wait during other players' turns. The current player's are
+// Where a player's memory and variables wait during other players' turns. The current player's are
 // swapped out of theirs, so that a hit reads them with no offset.
-type Place { links: List<u32>, variables: List<Int> }
+type Place { links: List<u32>, times: List<u32>, variables: List<Int> }
 
 pub fn Runner.new(chart: Chart, players: Size) -> Runner {
   proved require chart.is_sound(), 1 <= players <= 255
@@ -36,12 +40,18 @@ pub fn Runner.new(chart: Chart, players: Size) -> Runner {
 
   place = Place {
     links: chart.links,
+    times: chart.lengths,
     variables: chart.player_variables.map(register => chart.registers[register]),
   }
 
   var registers = chart.registers
   registers.grow_to(near_count, 0)
-  Runner { registers, links: chart.links, places: List.filled(players, place) }
+  Runner {
+    registers,
+    links: chart.links,
+    times: chart.lengths,
+    places: List.filled(players, place),
+  }
 }
 
 // Sets every variable and every player's memory back to how they began.
@@ -216,12 +226,19 @@ fn Runner.run_code(edit self, chart: Chart, code: Span) {
       :score(points) => @send(:score(@player, @registers[points]))
       :raise(event) => @raised.push(event)
       :set(to, from) => @registers[to] = @registers[from]
-      :forget(states) =>
+      :forget(states) => {
         @links[states.start..states.end].copy_from(chart.links[states.start..states.end])
+        @forget_times(chart, chart.timers_inside(states))
+      }
       :set_player(number) => @set_player(chart, @registers[number])
       :new_game => @clear_players(chart)
     }
   }
+}
+
+// Makes some timers start afresh for the current player, even if memory brings their states back.
+pub inline fn Runner.forget_times(edit self, chart: Chart, timers: Span) {
+  for timer in timers.start..timers.end { @times[timer] = chart.lengths[timer] }
 }
 
 fn Runner.set_player(edit self, chart: Chart, number: Int) {
@@ -268,6 +285,7 @@ fn Runner.swap_with_place(edit self, chart: Chart) {
 
   edit place = @places[@player]
   swap(edit @links, edit place.links)
+  swap(edit @times, edit place.times)
   for index, register in chart.player_variables {
     invariant every at, each in chart.player_variables {
       spec was = ((old @registers)[each], (old @places)[@player].variables[at])
@@ -293,6 +311,7 @@ fn Runner.clear_players(edit self, chart: Chart) {
   @player = 0
   @registers[current_player] = 0
   @links.copy_from(chart.links)
+  @times.copy_from(chart.lengths)
   for index, register in chart.player_variables {
     invariant @registers[current_player] == 0
     invariant every done in chart.player_variables[..index] {
@@ -316,6 +335,7 @@ inline fn Place.clear(edit self, chart: Chart) {
   }
 
   @links.copy_from(chart.links)
+  @times.copy_from(chart.lengths)
   for index, register in chart.player_variables { @variables[index] = chart.registers[register] }
 }
 

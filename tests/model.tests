@@ -115,6 +115,12 @@ pub data Model {
 
   // The time left on each timer that's running, by its index.
   countdowns: Map<Int, Int> = Map(),
+
+  // For each player, what each timer had left when they last left its state. A spent one has none.
+  times_left: Map<(Int, Int), Int?> = Map(),
+
+  // Each player and state that was last left by its own timer's move.
+  timed_out: Set<(Int, Int)> = Set(),
   commands: List<Command> = [],
 }
 
@@ -159,7 +165,11 @@ fn Model.fire(edit self, index: Int) {
   PlannedTimer { ms, repeats, transition, .. } = copy @plan.timers[index]
   if repeats { @countdowns[index] = ms } else { _ = @countdowns.swap_remove(index) }
   if not transition.when.is_empty() and @evaluate(transition.when) == 0 { return }
-  if transition.target is none { @run(transition.action) } else { @make(transition) }
+  if transition.target is none {
+    @run(transition.action)
+  } else {
+    @make(transition, is_timers: true)
+  }
 }
 
 fn Model.finish(edit self) -> List<Command> {
@@ -216,9 +226,10 @@ fn Model.parent(self, state: Int) -> Int {
   @plan.states[state].parent else panic("the top has no parent")
 }
 
-fn Model.make(edit self, move: PlannedTransition) {
+fn Model.make(edit self, move: PlannedTransition, is_timers: Bool = false) {
   target = move.target else panic("a move has a target")
   @leave(@outermost_left(move))
+  if is_timers and not @active.has(move.source) { _ = @timed_out.add((@player, move.source)) }
   @run(move.action)
   var outermost = target
   while outermost != 0 and not @active.has(@parent(outermost)) { outermost = @parent(outermost) }
@@ -236,14 +247,26 @@ fn Model.leave(edit self, state: Int) {
   for child in @active_children(state) { @leave(child) }
   @run(@plan.states[state].exit)
   _ = @active.swap_remove(state)
-  for timer in @plan.timers_of(state) { _ = @countdowns.swap_remove(timer) }
+  _ = @timed_out.swap_remove((@player, state))
+  for timer in @plan.timers_of(state) {
+    @times_left[(@player, timer)] = @countdowns.swap_remove(timer).map(left => max(left, 1))
+  }
 }
 
 // `recalled` has the states that a plain return to any mode that this move has entered would enter.
-// The target only chooses the way down to itself.
+// The target only chooses the way down to itself. A state that's forgotten is in no snapshot, so
+// its time is forgotten too.
 fn Model.enter(edit self, state: Int, target: Int, recalled: [Int]) {
   @active.add(state)
-  for timer in @plan.timers_of(state) { @countdowns[timer] = @plan.timers[timer].ms }
+  is_brought_back = recalled.has(state) and not @plan.holds(state, target)
+  for timer in @plan.timers_of(state) {
+    if not is_brought_back or @timed_out.has((@player, state)) {
+      @countdowns[timer] = @plan.timers[timer].ms
+    } else if @times_left[(@player, timer)] is some(left) {
+      @countdowns[timer] = left
+    }
+  }
+
   @run(@plan.states[state].entry)
   var wanted = copy recalled
   if @snapshots.get((@player, state)) is some(own) { wanted.extend(own) }

@@ -1,0 +1,178 @@
+import statechart { Command, Event, Machine, Op, Rules, State, Timer }
+import ./steps { readings, score, scores, started }
+
+const scoop = Event(0)
+const drain = Event(1)
+const leave = Event(2)
+const come_back = Event(3)
+const raised = Event(4)
+
+// A ball with a saver and a timed mode. Its timers are the saver's, the rush's and the warning.
+data Mine { rules: Rules, states: Map<Text, State>, timers: List<Timer> }
+
+fn Mine.new(after_rush: Str = "shaft") -> Mine {
+  var rules = Rules()
+  ball = rules.parallel(rules.top(), "ball", remembers: :everything)
+  var states: Map<Text, State> =
+    Map.of_pairs([("ball", ball), ("away", rules.state(rules.top(), "away"))])
+  for (region, first, second) in [("saver", "armed", "spent"), ("mine", "shaft", "rush")] {
+    states[region] = rules.state(ball, region)
+    for name in [first, second] { states[name] = rules.state(states[region], name) }
+  }
+
+  timers: List<Timer> = [
+    rules.move_after(states["armed"], 10_000, states["spent"]),
+    rules.move_after(states["rush"], 30_000, states[after_rush]),
+    rules.react_after(states["rush"], 5000, score(1)),
+  ]
+
+  rules.move(states["shaft"], scoop, states["rush"])
+  rules.move(ball, drain, states["armed"], [:push(1), :player, :subtract, :set_player])
+  rules.move(ball, leave, states["away"])
+  Mine { rules, states, timers }
+}
+
+test "each player comes back to their own time" {
+  mine = Mine()
+  var machine = started(mine.rules)
+  _ = machine.hit(scoop)
+  expect machine.step(8000) == scores([1])
+  _ = machine.hit(drain)
+  expect machine.is_active(mine.states["shaft"])
+    and readings(machine, mine.timers) == [10_000, 0, 0]
+  _ = machine.hit(scoop)
+  expect machine.step(20_000) == [:score(1, 1)]
+  _ = machine.hit(drain)
+  expect readings(machine, mine.timers) == [10_000, 22_000, 0]
+  expect machine.step(21_999).is_empty() and machine.is_active(mine.states["rush"])
+  expect machine.step(1).is_empty() and machine.is_active(mine.states["shaft"])
+  _ = machine.hit(drain)
+  expect machine.player() == 1 and readings(machine, mine.timers) == [10_000, 10_000, 0]
+}
+
+test "a state that's named or forgotten starts afresh, and time away doesn't count" {
+  (target, forgotten, times) = each(
+    ("ball", "away", [2000, 22_000, 0]),
+    ("rush", "away", [2000, 30_000, 5000]),
+    ("mine", "away", [2000, 22_000, 0]),
+    ("ball", "saver", [10_000, 22_000, 0]),
+    ("ball", "rush", [2000, 22_000, 0]),
+    ("ball", "ball", [10_000, 0, 0]),
+  )
+  var mine = Mine()
+  mine.rules.move(mine.states["away"], come_back, mine.states[target], [
+    :forget(mine.states[forgotten]),
+  ])
+  var machine = started(mine.rules)
+  _ = machine.hit(scoop)
+  _ = machine.step(8000)
+  _ = machine.hit(leave)
+  expect machine.step(60_000).is_empty()
+  _ = machine.hit(come_back)
+  expect readings(machine, mine.timers) == times
+}
+
+test "a mode that timed out doesn't come back endless" {
+  var mine = Mine(after_rush: "away")
+  mine.rules.move(mine.states["away"], come_back, mine.states["ball"])
+  var machine = started(mine.rules)
+  _ = machine.hit(scoop)
+  _ = machine.step(30_000)
+  _ = machine.hit(come_back)
+  expect machine.is_active(mine.states["spent"])
+    and readings(machine, mine.timers) == [0, 30_000, 5000]
+}
+
+test "nor does one whose timer goes straight back to it, or changes the player" {
+  var mine = Mine()
+  action: List<Op> = each([], [:push(1), :player, :subtract, :set_player])
+  short = mine.rules.move_after(mine.states["armed"], 4000, mine.states["ball"], action)
+  var machine = started(mine.rules)
+  for _ in 0..3 {
+    _ = machine.step(4000)
+    expect readings(machine, [mine.timers[0], short]) == [10_000, 4000]
+  }
+}
+
+test "a new game and a new start clear every player's time" {
+  var mine = Mine()
+  mine.rules.move(mine.states["ball"], come_back, mine.states["ball"], [:new_game])
+  mine.rules.move(mine.states["ball"], raised, mine.states["ball"], [:push(1), :set_player])
+  var machine = started(mine.rules)
+  _ = machine.step(3000)
+  _ = machine.hit(raised)
+  _ = machine.step(4000)
+  _ = if each(true, false) { machine.hit(come_back).size } else { machine.start().size }
+  expect machine.time_left(mine.timers[0]) == 10_000
+  _ = machine.hit(raised)
+  expect machine.time_left(mine.timers[0]) == 10_000
+}
+
+test "forgetting and a new game don't touch a timer whose state stays active" {
+  var rules = Rules()
+  timer = rules.react_after(rules.state(rules.top(), "attract"), 100, [])
+  rules.react(rules.top(), scoop, [each(Op.forget(rules.top()), :new_game)])
+  var machine = started(rules)
+  _ = machine.step(30)
+  _ = machine.hit(scoop)
+  expect machine.time_left(timer) == 70
+}
+
+test "timers that are due together go from the inside out, and one that missed its turn has 1 ms" {
+  var rules = Rules()
+  ball = rules.parallel(rules.top(), "ball", remembers: :everything)
+  away = rules.state(rules.top(), "away")
+  (left, right) = (rules.state(ball, "left"), rules.state(ball, "right"))
+  inner = rules.state(left, "inner")
+  var timers: List<Timer> = [
+    rules.react_after(ball, 1000, score(5)),
+    rules.react_after(right, 1000, score(4)),
+    rules.react_after(left, 1000, score(3)),
+    rules.react_after(inner, 1000, score(1) + [:raise(raised)]),
+  ]
+
+  rules.react(rules.top(), raised, score(9))
+  rules.move(away, come_back, ball)
+  var staying = copy rules
+  _ = staying.react_after(inner, 1000, score(2))
+  var machine = started(staying)
+  expect machine.step(1000) == scores([1, 9, 2, 3, 4, 5])
+
+  timers.push(rules.move_after(inner, 1000, away, score(2)))
+  machine = started(rules)
+  expect machine.step(1000) == scores([1, 9, 2])
+  _ = machine.hit(come_back)
+  expect readings(machine, timers) == [1000, 1, 1, 1000, 1000]
+  expect machine.step(1) == scores([3, 4])
+}
+
+test "a mode that remembers its child brings back just that child's time" {
+  var rules = Rules()
+  ball = rules.parallel(rules.top(), "ball")
+  mode = rules.state(ball, "mode", remembers: :child)
+  child = rules.state(mode, "child")
+  grandchild = rules.state(child, "grandchild", remembers: :child)
+  states = [mode, child, grandchild, rules.state(ball, "beside")]
+  timers = states.map(state => rules.react_after(state, 100, []))
+  rules.move(ball, drain, ball)
+  var machine = started(rules)
+  _ = machine.step(30)
+  _ = machine.hit(drain)
+  expect readings(machine, timers) == [100, 70, 100, 100]
+}
+
+// Memory has no child to choose here, so without the timer this move would be a hop.
+test "a region with no children comes back with its time, beside one that's named" {
+  var rules = Rules()
+  away = rules.state(rules.top(), "away")
+  ball = rules.parallel(rules.top(), "ball", remembers: :everything)
+  named = rules.state(ball, "named")
+  timer = rules.react_after(rules.state(ball, "beside"), 100, [])
+  rules.move(away, come_back, named)
+  rules.move(ball, leave, away)
+  var machine = started(rules)
+  _ = machine.hit(come_back)
+  _ = machine.step(30)
+  for event in [leave, come_back] { _ = machine.hit(event) }
+  expect machine.time_left(timer) == 70
+}
