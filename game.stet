@@ -106,7 +106,7 @@ fn Game.fire(edit self, chart: Chart, timer: u32) {
 
   match outcome % conditions.defers {
     conditions.reacts => @runner.run(chart, target)
-    conditions.moves => @make_move(chart, chart.routes.moves[target], is_timed_out: true)
+    conditions.moves => @make_timed_move(chart, chart.routes.moves[target], is_timed_out: true)
     else => {}
   }
 }
@@ -167,7 +167,7 @@ simd fn Game.make_moves(edit self, chart: Chart, choice: Choice) {
   claim if succeeds { makes_sense(chart.tree, @active) }
 
   // Each is made once, in order.
-  claim before Game.make_move(_, _, move, _) {
+  claim before Game.make_move(_, _, move, _, _) {
     choice.moves.get(Game.make_move.calls.size) is some(index)
       and chart.routes.moves.get(index) == move
   }
@@ -178,12 +178,23 @@ simd fn Game.make_moves(edit self, chart: Chart, choice: Choice) {
     // A move changes only its own scope, so the later moves' sources are still active.
     invariant choice.has_moves(chart, @active, index, choice.move_count)
 
-    @make_move(chart, chart.routes.moves[choice.moves[index]], is_timed_out: false)
+    move = chart.routes.moves[choice.moves[index]]
+    if chart.timers.is_empty() {
+      @make_move(chart, move, is_timed: false, is_timed_out: false)
+    } else {
+      @make_timed_move(chart, move, is_timed_out: false)
+    }
   }
 }
 
+// Asking each state whether it has timers would slow a long move by a sixth. So `is_timed` is
+// always a constant, and rules without timers get a copy of the code that never asks.
+simd fn Game.make_timed_move(edit self, chart: Chart, move: Move, is_timed_out: Bool) {
+  @make_move(chart, move, is_timed: true, is_timed_out: is_timed_out)
+}
+
 // If one of its source's own timers makes the move, that source will start afresh.
-inline fn Game.make_move(edit self, chart: Chart, move: Move, is_timed_out: Bool) {
+inline fn Game.make_move(edit self, chart: Chart, move: Move, is_timed: Bool, is_timed_out: Bool) {
   spec scope = move.scope_states()
   proved require @fits(chart), routes.is_ready(chart.tree, @active, move.source)
   proved require chart.routes.has_route(chart.tree, move.source, move.target, scope, move.route)
@@ -218,7 +229,7 @@ inline fn Game.make_move(edit self, chart: Chart, move: Move, is_timed_out: Bool
     }
     :paths(exit_path, entry_path) => {
       spec steps = chart.routes.steps[entry_path.start..entry_path.end]
-      @leave(chart, chart.routes.exits[exit_path.start..exit_path.end], proof_only(move))
+      @leave(chart, chart.routes.exits[exit_path.start..exit_path.end], proof_only(move), is_timed)
       proof sense.leaving_opens(
         chart.tree,
         old @active,
@@ -231,7 +242,7 @@ inline fn Game.make_move(edit self, chart: Chart, move: Move, is_timed_out: Bool
       // This comes before the action, which may change the player.
       if is_timed_out { @runner.forget_times(chart, chart.timers_of(move.source)) }
       @runner.run(chart, move.action)
-      @enter(chart, entry_path, proof_only(scope), move.target)
+      @enter(chart, entry_path, proof_only(scope), move.target, is_timed)
     }
   }
 }
@@ -251,16 +262,22 @@ fn Game.begin(edit self, chart: Chart) {
   claim if succeeds { makes_sense(chart.tree, @active) }
 
   // No state is entered until every variable and every player's memory is as it began.
-  claim before Game.enter(game, _, _, _, _) { game.runner.is_reset(chart) }
+  claim before Game.enter(game, _, _, _, _, _) { game.runner.is_reset(chart) }
 
   @halt()
   @runner.reset(chart)
   spec everything = Scope { first: 0, end: chart.tree.nodes.size }
 
-  @enter(chart, chart.routes.first_path, proof_only(everything), proof_only(chart.tree.top()))
+  @enter(
+    chart,
+    chart.routes.first_path,
+    proof_only(everything),
+    proof_only(chart.tree.top()),
+    is_timed: true,
+  )
 }
 
-inline fn Game.leave(edit self, chart: Chart, path: [Mask], move: ProofOnly<Move>) {
+inline fn Game.leave(edit self, chart: Chart, path: [Mask], move: ProofOnly<Move>, is_timed: Bool) {
   spec scope = move.scope_states()
   proved require @fits(chart), routes.is_ready(chart.tree, @active, move.source)
   proved require chart.tree.is_scope(scope),
@@ -302,11 +319,17 @@ inline fn Game.leave(edit self, chart: Chart, path: [Mask], move: ProofOnly<Move
       if is_in(@active, state) { mask.has(state) == scope.has(state) }
     }
 
-    @leave_word(chart, mask, proof_only(scope))
+    @leave_word(chart, mask, proof_only(scope), is_timed)
   }
 }
 
-inline fn Game.leave_word(edit self, chart: Chart, mask: Mask, scope: ProofOnly<Scope>) {
+inline fn Game.leave_word(
+  edit self,
+  chart: Chart,
+  mask: Mask,
+  scope: ProofOnly<Scope>,
+  is_timed: Bool,
+) {
   spec base = 64 * Int(mask.word)
   proved require @fits(chart), chart.tree.is_scope(scope), base < scope.end
   proved require has_lone_children(chart.tree, @active)
@@ -356,11 +379,11 @@ inline fn Game.leave_word(edit self, chart: Chart, mask: Mask, scope: ProofOnly<
       }
     }
 
-    @leave_state(chart, state)
+    @leave_state(chart, state, is_timed)
   }
 }
 
-inline fn Game.leave_state(edit self, chart: Chart, state: Position) {
+inline fn Game.leave_state(edit self, chart: Chart, state: Position, is_timed: Bool) {
   proved require @fits(chart), state < chart.states.size
 
   // A state is only left if it's active, and once everything inside it has been left.
@@ -390,7 +413,7 @@ inline fn Game.leave_state(edit self, chart: Chart, state: Position) {
 
   row = chart.states[state]
   @runner.run_state_action(chart, row.exit)
-  if row.has_timers { timers.stop(edit @alarms, chart, state, edit @runner.times) }
+  if is_timed and row.has_timers { timers.stop(edit @alarms, chart, state, edit @runner.times) }
   @runner.links[row.link] = u32(state)
   bits.remove(edit @active, state)
 }
@@ -401,6 +424,7 @@ inline fn Game.enter(
   path: Span,
   scope: ProofOnly<Scope>,
   target: ProofOnly<Position>,
+  is_timed: Bool,
 ) {
   spec steps = chart.routes.steps[path.start..path.end]
   spec root = steps[0].state
@@ -445,7 +469,7 @@ inline fn Game.enter(
     )
 
     spec next = routes.state_at(chart.tree, steps, index + 1)
-    @take_step(chart, step, proof_only(root), target, proof_only(next))
+    @take_step(chart, step, proof_only(root), target, proof_only(next), is_timed)
   }
 
   proof sense.entering_stands(
@@ -464,6 +488,7 @@ inline fn Game.take_step(
   root: ProofOnly<Position>,
   target: ProofOnly<Position>,
   next: ProofOnly<Position>,
+  is_timed: Bool,
 ) {
   spec tree = chart.tree
   proved require @fits(chart), root < tree.nodes.size, routes.is_step(tree, root, target, step)
@@ -492,7 +517,7 @@ inline fn Game.take_step(
   // Most steps are plain, and need none of what follows.
   if step.role is :plain {
     proof recall.noting_advances(tree, links, root, step, @is_recalled, @is_recalled, next)
-    @enter_state(chart, step.state, step.entry, comes_back: false)
+    @enter_state(chart, step.state, step.entry, is_timed, comes_back: false)
     proof {
       recall.entering_is_due(tree, links, root, target, old @active, @active, step.state)
       sense.entering_advances(tree, old @active, @active, root, step.state, next)
@@ -506,7 +531,13 @@ inline fn Game.take_step(
 
   // The note agrees with a plain return to the modes around this state.
   prove is_recalled == recall.is_recalled(tree, links, root, step.state)
-  @enter_state(chart, step.state, step.entry, comes_back: is_recalled and step.role.can_come_back)
+  @enter_state(
+    chart,
+    step.state,
+    step.entry,
+    is_timed,
+    comes_back: is_recalled and step.role.can_come_back,
+  )
   spec entered = @active
   proof {
     recall.entering_is_due(tree, links, root, target, old @active, entered, step.state)
@@ -517,7 +548,7 @@ inline fn Game.take_step(
 
   if step.role.resumes {
     proof tree.nests(root, step.state)
-    @resume(chart, step.state, is_recalled, root, proof_only(old @active))
+    @resume(chart, step.state, is_recalled, root, proof_only(old @active), is_timed)
     proof recall.resuming_is_due(tree, links, root, target, entered, @active, step.state)
   }
 }
@@ -548,6 +579,7 @@ inline fn Game.resume(
   is_recalled: Bool,
   root: ProofOnly<Position>,
   before: ProofOnly<List<u64>>,
+  is_timed: Bool,
 ) {
   spec tree = chart.tree
   proved require @fits(chart), mode <= root < tree.nodes.size, is_entering(tree, before, root, mode)
@@ -641,12 +673,19 @@ inline fn Game.resume(
 
     // A state with no children links onward to a later region, which isn't its remembered child.
     comes_back = state < recalling or (remembers is :child and state < entered)
-    @enter_state(chart, state, chart.states[state].entry, comes_back)
+    @enter_state(chart, state, chart.states[state].entry, is_timed, comes_back)
   }
 }
 
 // A state that memory brings back goes on with this player's time, and any other starts afresh.
-inline fn Game.enter_state(edit self, chart: Chart, state: u32, entry: u32, comes_back: Bool) {
+inline fn Game.enter_state(
+  edit self,
+  chart: Chart,
+  state: u32,
+  entry: u32,
+  is_timed: Bool,
+  comes_back: Bool,
+) {
   proved require @fits(chart), state < chart.states.size, entry == chart.states[state].entry
 
   // A state is only entered if it isn't active, its parent is, and no sibling has its place.
@@ -663,7 +702,7 @@ inline fn Game.enter_state(edit self, chart: Chart, state: u32, entry: u32, come
   claim Runner.run_state_action.calls.size == 1
 
   bits.add(edit @active, state)
-  if chart.states[state].has_timers {
+  if is_timed and chart.states[state].has_timers {
     timers.start(edit @alarms, chart, state, if comes_back { @runner.times } else { chart.lengths })
   }
 
