@@ -3,6 +3,8 @@
 // Each has an alarm on one clock, so time passes for them all in one addition. The alarms are the
 // leaves of a tree in which each node has the earlier of its two children, and the root the next.
 
+part proofs/alarms
+
 pub type Alarms {
   pub readonly count: u32,
 
@@ -12,7 +14,17 @@ pub type Alarms {
 
   // The root is at 1, a node's children are from twice its index, and the leaves are from `count`.
   nodes: List<Alarm?>,
+
+  // For the proofs: all the time that has passed, and the lowest timer that may still be due now.
+  pub readonly elapsed: ProofOnly<Elapsed> = proof_only(Elapsed { ms: 0 }),
+  pub readonly turn: ProofOnly<u32> = proof_only(0),
 }
+  claim is_tree(@nodes, @count, @now)
+  claim every timer in 0..@count {
+    if left_at(@nodes, @count, @now, timer) == 0 { timer >= @turn }
+  }
+
+pub spec data Elapsed { ms: Int }
 
 data Alarm { time: u32, timer: u32 }
 
@@ -20,12 +32,17 @@ data Alarm { time: u32, timer: u32 }
 pub data Due { timer: u32, waited: u16 }
 
 pub fn Alarms.new(count: u32) -> Alarms {
+  claim result.count == count and result.is_idle()
+
   Alarms { count, nodes: List.filled(2 * Int(count), none) }
 }
 
 // Returns a timer's time left, or none if it isn't running.
 pub fn Alarms.left(self, timer: Size) -> u32? {
   require timer < @count
+
+  claim never panics
+  claim result == @time_of(timer)
 
   @nodes[@count + timer].map(alarm => alarm.time -% @now)
 }
@@ -34,34 +51,119 @@ pub fn Alarms.left(self, timer: Size) -> u32? {
 pub fn Alarms.set(edit self, timer: u32, ms: u32) {
   require timer < @count
 
-  var node = Int(@count) + timer
-  @nodes[node] = if ms == 0 { none } else { Alarm { time: @now +% ms, timer } }
-  while node > 1 {
-    node /= 2
-    first = earlier(@nodes[2 * node], @nodes[2 * node + 1], @now)
-    if @nodes[node] == first { return }
-    @nodes[node] = first
+  claim never panics
+  claim terminates
+  claim @has_clock_of(old self)
+  claim @time_of(timer) == if ms == 0 { none } else { ms }
+  claim every other in 0..@count {
+    other == timer or @time_of(other) == (old self).time_of(other)
   }
+
+  alarm: Alarm? = if ms == 0 { none } else { Alarm { time: @now +% ms, timer } }
+  set_leaf(edit @nodes, @count, @now, timer, alarm)
 }
 
-pub fn Alarms.stop_all(edit self) { @nodes.fill(none) }
+pub fn Alarms.stop_all(edit self) {
+  claim never panics
+  claim @has_clock_of(old self) and @is_idle()
+
+  @nodes.fill(none)
+}
 
 // Lets time pass until a timer is due, and stops and returns that timer. Of several, it's the one
 // with the lowest number. If none is due in that time, all of the time passes.
 pub inline fn Alarms.wait(edit self, ms: u16) -> Due? {
+  spec waited = if result is some(due) { due.waited } else { ms }
+  claim never panics
+  claim terminates
+  claim @count == old @count and waited <= ms and @elapsed.ms == old @elapsed.ms + waited
+
+  // The timer that's returned has had just its time.
+  claim if result is some(due) {
+    due.timer < @count
+      and (old self).time_of(due.timer) == u32(waited)
+      and @time_of(due.timer) is none
+  }
+
+  // Every other has that much less, and none is overdue. One that's due has a later turn.
+  claim every timer in 0..@count {
+    if result?.timer != timer {
+      match (old self).time_of(timer) {
+        some(before) => @time_of(timer) is some(after)
+          and after == before - waited
+          and (after > 0 or (result is some(due) and due.timer < timer))
+        none => @time_of(timer) is none
+      }
+    }
+  }
+
+  // No timer has two turns in one millisecond.
+  claim if result is some(due) {
+    @turn == due.timer + 1 and (waited > 0 or due.timer >= old @turn)
+  }
+
+  proof root_is_first(@nodes, @count, @now)
   if @count > 0 and @nodes[1] is some(alarm) and alarm.time -% @now <= ms {
     due = Due { timer: alarm.timer, waited: u16(alarm.time -% @now) }
+    set_leaf(edit @nodes, @count, @now, alarm.timer, none)
+    proof keeps_order(@nodes, @count, @now, due.waited)
     @now = alarm.time
-    @set(alarm.timer, 0)
+    @elapsed = proof_only(Elapsed { ms: @elapsed.ms + due.waited })
+    @turn = proof_only(due.timer + 1)
     return due
   }
 
+  proof keeps_order(@nodes, @count, @now, ms)
   @now +%= u32(ms)
+  @elapsed = proof_only(Elapsed { ms: @elapsed.ms + ms })
   none
+}
+
+// Changes a leaf, and the nodes above it as far as that makes a difference.
+fn set_leaf(edit nodes: [Alarm?], count: u32, now: u32, timer: u32, alarm: Alarm?) {
+  proved require is_tree(nodes, count, now), timer < count, alarm is none or alarm?.timer == timer
+
+  claim never panics
+  claim terminates
+  claim is_tree(nodes, count, now) and nodes[count + timer] == alarm
+  claim every leaf in count..2 * count { leaf == count + timer or nodes[leaf] == (old nodes)[leaf] }
+
+  var node = Int(count) + timer
+  nodes[node] = alarm
+  while node > 1 {
+    invariant 1 <= node < 2 * count and nodes[count + timer] == alarm
+    invariant every leaf in count..2 * count {
+      leaf == count + timer or nodes[leaf] == (old nodes)[leaf]
+    }
+
+    invariant every other in 1..count { other == node / 2 or has_earlier_child(nodes, now, other) }
+
+    node /= 2
+    first = earlier(nodes[2 * node], nodes[2 * node + 1], now)
+    if nodes[node] == first { return }
+    nodes[node] = first
+  }
 }
 
 inline fn earlier(a: Alarm?, b: Alarm?, now: u32) -> Alarm? {
   first = a else return b
   second = b else return a
   if (first.time -% now, first.timer) <= (second.time -% now, second.timer) { a } else { b }
+}
+
+// A timer's time left, or none if it isn't running.
+pub spec fn Alarms.time_of(self, timer: Int) -> u32? { left_at(@nodes, @count, @now, timer) }
+
+pub spec fn Alarms.is_idle(self) -> Bool {
+  every timer in 0..@count { @time_of(timer) is none }
+}
+
+// No time has passed, and no timer has had a turn.
+pub spec fn Alarms.has_clock_of(self, earlier: Alarms) -> Bool {
+  @count == earlier.count and @elapsed == earlier.elapsed and @turn == earlier.turn
+}
+
+spec fn left_at(nodes: [Alarm?], count: u32, now: u32, timer: Int) -> u32? {
+  opaque
+  if nodes.get(count + timer) is some(some(alarm)) { alarm.time -% now } else { none }
 }
