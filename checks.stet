@@ -101,6 +101,7 @@ fn is_sound_row(chart: Chart, tree: Tree, state: Size) -> Bool {
 
   row.link == link
     and row.remembers == node.remembers
+    and (node.kind is :exclusive or node.remembers is not :child)
     and max(row.entry, row.exit) < chart.program.state_actions.size
 }
 

@@ -13,6 +13,7 @@ import ./faults { calculated, remainder }
 import ./meaning { value_after }
 import ./routes
 import ./sense { makes_sense }
+import ./timers { has_same_timed_states }
 import ./tree { Position, Tree }
 
 pub type Choice {
@@ -76,6 +77,9 @@ pub inline fn Choice.settle_moves(edit self, chart: Chart, edit active: [u64]) {
   claim @has_room(chart) and @has_actions(chart) and makes_sense(chart.tree, active)
   claim @has_moves(chart, active, 0, @move_count)
 
+  // No state that has timers is left or entered here.
+  claim has_same_timed_states(chart, old active, active)
+
   // No reaction is dropped, and nor is a move unless two of them clash.
   claim @action_count == old @action_count + routes.hop.calls.size
   claim @actions[..old @action_count] == (old @actions)[..old @action_count]
@@ -86,6 +90,8 @@ pub inline fn Choice.settle_moves(edit self, chart: Chart, edit active: [u64]) {
   var moved_up_to = u32(0), kept = 0
   for index in 0..@move_count {
     invariant 0 <= kept <= index and @action_count <= old @action_count + index
+
+    invariant has_same_timed_states(chart, old active, active)
 
     // Each hop adds one action after the reactions.
     invariant @action_count == old @action_count + routes.hop.calls.size
@@ -113,6 +119,7 @@ pub inline fn Choice.settle_moves(edit self, chart: Chart, edit active: [u64]) {
     prove is_in(active, move.source)
     moved_up_to = move.scope.end
     if kept == 0 and move.route is :hop(flips) {
+      proof timers.hop_keeps_timed_states(chart, active, flips)
       routes.hop(chart.tree, proof_only(move), flips, edit active)
       @actions[@action_count] = move.action
       @action_count += 1

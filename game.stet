@@ -1,8 +1,9 @@
 // Handles events and timers, by leaving and entering states.
-import ./alarms { Alarms }
+import ./alarms { Alarms, Due }
 import ./bits { Mask, is_in }
 import ./bytecode { Span }
 import ./chart { Chart, window_size }
+import ./checks
 import ./choice { Choice, can_offer, try_alternatives }
 import ./commands { Event }
 import ./conditions
@@ -30,7 +31,7 @@ pub data Game {
 pub fn Game.new(chart: Chart, players: Size) -> Game {
   proved require chart.is_sound(), 1 <= players <= 255
 
-  claim result.fits(chart) and every word in result.active { word == 0 }
+  claim result.fits(chart) and result.alarms.is_idle() and every word in result.active { word == 0 }
 
   // A window that starts in the last word is still read whole.
   active = List.filled(bits.words_for(chart.states.size) + window_size - 1, u64(0))
@@ -82,9 +83,38 @@ pub inline fn Game.handle_all(
 
 // Lets time pass, and fires each timer that falls due. Its events finish before the next one fires.
 pub inline fn Game.step(edit self, chart: Chart, edit choice: Choice, ms: u16, max_raised: Size) {
+  proved require @has_room(chart), choice.has_room(chart), makes_sense(chart.tree, @active)
+
+  claim never panics
+  claim terminates
+  claim @fits(chart) and choice.has_room(chart)
+  claim if succeeds { makes_sense(chart.tree, @active) }
+
+  // Just that much time passes, and no timer is left due.
+  claim if succeeds { @alarms.elapsed.ms == old @alarms.elapsed.ms + ms }
+  claim if succeeds {
+    every timer in 0..chart.timers.size { @alarms.time_of(timer) != 0 }
+  }
+
+  // A timer fires only when its time is up, and each whose time is up does.
+  claim before Game.fire(_, _, timer) {
+    last Alarms.wait returned some(Due { timer: due, .. }) and due == timer
+  }
+
+  claim if succeeds { Game.fire.calls.size == Alarms.wait.calls.size - 1 }
+
+  // Each firing starts with an empty queue.
+  claim before Game.fire(game, _, _) { game.runner.raised.is_empty() }
+
   @runner.clear_output()
   var remaining = ms
-  while @alarms.wait(remaining) is some(due) {
+  loop {
+    invariant @fits(chart) and choice.has_room(chart) and makes_sense(chart.tree, @active)
+    invariant @alarms.elapsed.ms + remaining == old @alarms.elapsed.ms + ms
+    invariant Game.fire.calls.size == Alarms.wait.calls.size
+    decreases (remaining, u32.max_value() - @alarms.turn)
+
+    due = @alarms.wait(remaining) else return
     remaining -= due.waited
     @runner.clear_queue()
     @fire(chart, due.timer)
@@ -93,7 +123,17 @@ pub inline fn Game.step(edit self, chart: Chart, edit choice: Choice, ms: u16, m
 }
 
 // Takes the transition of a timer whose time is up, if its condition holds.
-fn Game.fire(edit self, chart: Chart, timer: u32) {
+simd fn Game.fire(edit self, chart: Chart, timer: u32) {
+  proved require @fits(chart), makes_sense(chart.tree, @active), timer < chart.timers.size
+
+  // A timer fires only while its state is active.
+  proved require is_in(@active, chart.timers[timer].state)
+
+  claim never panics
+  claim terminates
+  claim @fits(chart) and @follows(old self)
+  claim if succeeds { makes_sense(chart.tree, @active) }
+
   row = chart.timers[timer]
   if row.repeats { @alarms.set(timer, chart.lengths[timer]) }
   (outcome, target) = try_alternatives(
@@ -106,12 +146,27 @@ fn Game.fire(edit self, chart: Chart, timer: u32) {
 
   match outcome % conditions.defers {
     conditions.reacts => @runner.run(chart, target)
-    conditions.moves => @make_timed_move(chart, chart.routes.moves[target], is_timed_out: true)
+    conditions.moves =>
+      @make_move(chart, chart.routes.moves[target], is_timed: true, is_timed_out: true)
     else => {}
   }
 }
 
 inline fn Game.handle_raised(edit self, chart: Chart, edit choice: Choice, max_raised: Size) {
+  proved require @fits(chart), choice.has_room(chart), makes_sense(chart.tree, @active)
+
+  claim never panics
+  claim terminates
+  claim @fits(chart) and @follows(old self) and choice.has_room(chart)
+  claim if succeeds { makes_sense(chart.tree, @active) }
+
+  // Each is handled once, in the order of the queue, with none left.
+  claim before Game.handle(game, _, _, event) {
+    event == game.runner.raised.get(Game.handle.calls.size)
+  }
+
+  claim if succeeds { Game.handle.calls.size == @runner.raised.size }
+
   var handled = 0
   while handled < @runner.raised.size {
     // Each event has finished, and left a state that makes sense, before the next is taken.
@@ -133,7 +188,7 @@ simd fn Game.handle(edit self, chart: Chart, edit choice: Choice, event: Event) 
 
   claim never panics
   claim terminates
-  claim @fits(chart) and @runner.has_queue_of(old @runner) and choice.has_room(chart)
+  claim @fits(chart) and @follows(old self) and choice.has_room(chart)
   claim if succeeds { makes_sense(chart.tree, @active) }
 
   // No event that has listeners is ignored.
@@ -163,7 +218,7 @@ simd fn Game.make_moves(edit self, chart: Chart, choice: Choice) {
 
   claim never panics
   claim terminates
-  claim @fits(chart) and @runner.has_queue_of(old @runner)
+  claim @fits(chart) and @follows(old self)
   claim if succeeds { makes_sense(chart.tree, @active) }
 
   // Each is made once, in order.
@@ -178,19 +233,15 @@ simd fn Game.make_moves(edit self, chart: Chart, choice: Choice) {
     // A move changes only its own scope, so the later moves' sources are still active.
     invariant choice.has_moves(chart, @active, index, choice.move_count)
 
+    // Asking each state whether it has timers would slow a long move by a sixth. So `is_timed` is a
+    // constant in each call, and rules without timers get a copy of the code that never asks.
     move = chart.routes.moves[choice.moves[index]]
     if chart.timers.is_empty() {
       @make_move(chart, move, is_timed: false, is_timed_out: false)
     } else {
-      @make_timed_move(chart, move, is_timed_out: false)
+      @make_move(chart, move, is_timed: true, is_timed_out: false)
     }
   }
-}
-
-// Asking each state whether it has timers would slow a long move by a sixth. So `is_timed` is
-// always a constant, and rules without timers get a copy of the code that never asks.
-simd fn Game.make_timed_move(edit self, chart: Chart, move: Move, is_timed_out: Bool) {
-  @make_move(chart, move, is_timed: true, is_timed_out: is_timed_out)
 }
 
 // If one of its source's own timers makes the move, that source will start afresh.
@@ -199,10 +250,12 @@ inline fn Game.make_move(edit self, chart: Chart, move: Move, is_timed: Bool, is
   proved require @fits(chart), routes.is_ready(chart.tree, @active, move.source)
   proved require chart.routes.has_route(chart.tree, move.source, move.target, scope, move.route)
   proved require move.action < chart.program.blocks.size
+  proved require if move.route is :hop(flips) { checks.has_no_timers(chart, flips) }
+  proved require is_timed or chart.timers.is_empty()
 
   claim never panics
   claim terminates
-  claim @fits(chart) and @runner.has_queue_of(old @runner)
+  claim @fits(chart) and @follows(old self)
   claim if succeeds {
     makes_sense(chart.tree, @active) and agree_outside(old @active, @active, scope)
   }
@@ -225,6 +278,7 @@ inline fn Game.make_move(edit self, chart: Chart, move: Move, is_timed: Bool, is
   match move.route {
     :hop(flips) => {
       routes.hop(chart.tree, proof_only(move), flips, edit @active)
+      proof timers.hop_keeps_timed_states(chart, old @active, flips)
       @runner.run(chart, move.action)
     }
     :paths(exit_path, entry_path) => {
@@ -239,6 +293,8 @@ inline fn Game.make_move(edit self, chart: Chart, move: Move, is_timed: Bool, is
         steps[0].state,
       )
 
+      proof timers.are_in_range(chart, move.source)
+
       // This comes before the action, which may change the player.
       if is_timed_out { @runner.forget_times(chart, chart.timers_of(move.source)) }
       @runner.run(chart, move.action)
@@ -248,7 +304,12 @@ inline fn Game.make_move(edit self, chart: Chart, move: Move, is_timed: Bool, is
 }
 
 // Leaves no state active, and no timer running.
-pub fn Game.halt(edit self) {
+pub fn Game.halt(edit self, chart: ProofOnly<Chart>) {
+  proved require @fits(chart)
+
+  claim never panics
+  claim @fits(chart) and @alarms.is_idle() and every word in @active { word == 0 }
+
   @active.fill(0)
   @alarms.stop_all()
 }
@@ -264,7 +325,7 @@ fn Game.begin(edit self, chart: Chart) {
   // No state is entered until every variable and every player's memory is as it began.
   claim before Game.enter(game, _, _, _, _, _) { game.runner.is_reset(chart) }
 
-  @halt()
+  @halt(proof_only(chart))
   @runner.reset(chart)
   spec everything = Scope { first: 0, end: chart.tree.nodes.size }
 
@@ -282,10 +343,11 @@ inline fn Game.leave(edit self, chart: Chart, path: [Mask], move: ProofOnly<Move
   proved require @fits(chart), routes.is_ready(chart.tree, @active, move.source)
   proved require chart.tree.is_scope(scope),
     routes.is_exit_path(chart.tree, path, move.source, scope)
+  proved require is_timed or chart.timers.is_empty()
 
   claim never panics
   claim terminates
-  claim @fits(chart) and @runner.has_queue_of(old @runner)
+  claim @fits(chart) and @follows(old self)
 
   // It leaves all of the scope, and nothing else.
   claim if succeeds { has_left(old @active, @active, scope.first, scope.end) }
@@ -303,9 +365,7 @@ inline fn Game.leave(edit self, chart: Chart, path: [Mask], move: ProofOnly<Move
   }
 
   for index, mask in path {
-    invariant @fits(chart)
-      and @runner.has_queue_of(old @runner)
-      and @has_recorded(chart.tree, old self)
+    invariant @fits(chart) and @follows(old self) and @has_recorded(chart.tree, old self)
     invariant has_left(
       old @active,
       @active,
@@ -333,6 +393,7 @@ inline fn Game.leave_word(
   spec base = 64 * Int(mask.word)
   proved require @fits(chart), chart.tree.is_scope(scope), base < scope.end
   proved require has_lone_children(chart.tree, @active)
+  proved require is_timed or chart.timers.is_empty()
   proved require every state in scope.first..min(scope.end, base) { not is_in(@active, state) }
   proved require every state in base..base + 64 {
     if is_in(@active, state) { mask.has(state) == scope.has(state) }
@@ -340,7 +401,7 @@ inline fn Game.leave_word(
 
   claim never panics
   claim terminates
-  claim @fits(chart) and @runner.has_queue_of(old @runner)
+  claim @fits(chart) and @follows(old self)
   claim if succeeds { @has_recorded(chart.tree, old self) }
   claim if succeeds {
     has_left(old @active, @active, scope.first, min(scope.end, base + 64))
@@ -354,9 +415,7 @@ inline fn Game.leave_word(
   }
 
   while leaving != 0 {
-    invariant @fits(chart)
-      and @runner.has_queue_of(old @runner)
-      and @has_recorded(chart.tree, old self)
+    invariant @fits(chart) and @follows(old self) and @has_recorded(chart.tree, old self)
     invariant every offset in 0..64 {
       bits.is_set(leaving, offset) == (is_in(@active, base + offset) and scope.has(base + offset))
     }
@@ -385,6 +444,7 @@ inline fn Game.leave_word(
 
 inline fn Game.leave_state(edit self, chart: Chart, state: Position, is_timed: Bool) {
   proved require @fits(chart), state < chart.states.size
+  proved require is_timed or chart.timers.is_empty()
 
   // A state is only left if it's active, and once everything inside it has been left.
   proved require is_in(@active, state)
@@ -392,7 +452,7 @@ inline fn Game.leave_state(edit self, chart: Chart, state: Position, is_timed: B
 
   claim never panics
   claim terminates
-  claim @fits(chart) and @runner.has_queue_of(old @runner)
+  claim @fits(chart) and @follows(old self)
   claim @runner.has_same_turn(old @runner)
   claim if succeeds {
     every outer in 0..chart.states.size {
@@ -405,6 +465,11 @@ inline fn Game.leave_state(edit self, chart: Chart, state: Position, is_timed: B
     every other: Position {
       is_in(@active, other) == (other != state and is_in(old @active, other))
     }
+  }
+
+  // Its timers stop, and the time that they had left is recorded for this player.
+  claim if succeeds {
+    timers.has_stopped(old @alarms, @alarms, chart, state, old @runner.times, @runner.times)
   }
 
   // Its own exit action runs, once.
@@ -431,10 +496,11 @@ inline fn Game.enter(
   proved require @fits(chart), chart.tree.is_scope(scope)
   proved require routes.has_entry_path(chart.tree, chart.routes.steps, path, scope, target)
   proved require steps.size > 0 and is_entering(chart.tree, @active, root, root)
+  proved require is_timed or chart.timers.is_empty()
 
   claim never panics
   claim terminates
-  claim @fits(chart) and @runner.has_queue_of(old @runner)
+  claim @fits(chart) and @follows(old self)
   claim @runner.has_same_memory(old @runner)
   claim if succeeds {
     makes_sense(chart.tree, @active) and agree_outside(old @active, @active, scope)
@@ -454,9 +520,7 @@ inline fn Game.enter(
   }
 
   for index, step in chart.routes.steps[path.start..path.end] {
-    invariant @fits(chart)
-      and @runner.has_queue_of(old @runner)
-      and agree_outside(old @active, @active, scope)
+    invariant @fits(chart) and @follows(old self) and agree_outside(old @active, @active, scope)
     invariant @runner.has_same_memory(old @runner)
     invariant is_entering(chart.tree, @active, root, routes.state_at(chart.tree, steps, index))
     invariant has_due_states(chart.tree, @runner.links, root, target, @active)
@@ -497,10 +561,11 @@ inline fn Game.take_step(
   proved require is_entering(tree, @active, root, step.state)
   proved require has_due_states(tree, @runner.links, root, target, @active)
   proved require has_notes(tree, @runner.links, root, @is_recalled, step.state)
+  proved require is_timed or chart.timers.is_empty()
 
   claim never panics
   claim terminates
-  claim @fits(chart) and @runner.has_queue_of(old @runner)
+  claim @fits(chart) and @follows(old self)
   claim @runner.has_same_memory(old @runner)
   claim if succeeds {
     is_entering(tree, @active, root, next)
@@ -510,6 +575,15 @@ inline fn Game.take_step(
       })
       and has_due_states(tree, @runner.links, root, target, @active)
       and has_notes(tree, @runner.links, root, @is_recalled, next)
+  }
+
+  // The state comes back with its time just if a mode recalls it, and it's off the way to the
+  // target.
+  claim before Game.enter_state(_, _, state, _, _, comes_back) {
+    state != step.state
+      or comes_back
+        == (recall.is_recalled(tree, old @runner.links, root, state)
+          and not tree.holds(state, target))
   }
 
   spec links = @runner.links
@@ -584,11 +658,12 @@ inline fn Game.resume(
   spec tree = chart.tree
   proved require @fits(chart), mode <= root < tree.nodes.size, is_entering(tree, before, root, mode)
   proved require has_entered(before, @active, mode)
+  proved require is_timed or chart.timers.is_empty()
 
   spec contents = Scope { first: tree.nodes[mode].first, end: mode }
   claim never panics
   claim terminates
-  claim @fits(chart) and @runner.has_queue_of(old @runner)
+  claim @fits(chart) and @follows(old self)
   claim @runner.has_same_memory(old @runner) and @is_recalled == old @is_recalled
 
   // Each state that remembers, or is inside one that remembers everything, goes back to the child
@@ -605,6 +680,11 @@ inline fn Game.resume(
       and agree_outside(old @active, @active, contents)
   }
 
+  // Just the states that memory chose, and the regions that it covers, come back with their time.
+  claim before Game.enter_state(_, _, inner, _, _, comes_back) {
+    inner < mode and comes_back == recall.is_brought_back(tree, mode, is_recalled, inner)
+  }
+
   // This is the outermost state so far that remembers everything. What's entered later is inside it
   // exactly if its position is lower.
   var recalling = if is_recalled { Int(mode) } else { -1 }, state = mode
@@ -616,7 +696,7 @@ inline fn Game.resume(
 
   loop {
     invariant @fits(chart)
-      and @runner.has_queue_of(old @runner)
+      and @follows(old self)
       and tree.holds(mode, state)
       and agree_outside(old @active, @active, contents)
     invariant is_entering(tree, earlier, root, state) and has_entered(earlier, @active, state)
@@ -673,6 +753,13 @@ inline fn Game.resume(
 
     // A state with no children links onward to a later region, which isn't its remembered child.
     comes_back = state < recalling or (remembers is :child and state < entered)
+    prove (state < recalling) == (is_recalled or tree.is_in_mode(mode, state)) by {
+      prove is_recalled or state >= recalling or tree.passes_memory(recalling, state)
+    }
+
+    proof tree.goes_down_or_across(entered, state)
+    prove state > entered or remembers is not :child or not tree.is_region(state)
+    prove comes_back == recall.is_brought_back(tree, mode, is_recalled, state)
     @enter_state(chart, state, chart.states[state].entry, is_timed, comes_back)
   }
 }
@@ -687,15 +774,25 @@ inline fn Game.enter_state(
   comes_back: Bool,
 ) {
   proved require @fits(chart), state < chart.states.size, entry == chart.states[state].entry
+  proved require is_timed or chart.timers.is_empty()
 
   // A state is only entered if it isn't active, its parent is, and no sibling has its place.
   proved require sense.is_vacant(chart.tree, @active, state)
 
   claim never panics
   claim terminates
-  claim @fits(chart) and @runner.has_queue_of(old @runner)
+  claim @fits(chart) and @follows(old self)
   claim @runner.has_same_memory(old @runner) and @is_recalled == old @is_recalled
   claim has_entered(old @active, @active, state)
+
+  // Its timers start, with this player's time or with their whole lengths.
+  claim timers.has_started(
+    old @alarms,
+    @alarms,
+    chart,
+    state,
+    if comes_back { @runner.times } else { chart.lengths },
+  )
 
   // Its own entry action runs, once.
   claim before Runner.run_state_action(_, _, action) { action == chart.states[state].entry }
@@ -718,6 +815,13 @@ pub spec fn Game.has_room(self, chart: Chart) -> Bool {
   @runner.has_room(chart)
     and can_offer(chart, @active, @runner.registers)
     and @is_recalled.size == chart.states.size
+    and @alarms.count == chart.timers.size
+    and timers.are_active(@alarms, chart, @active)
+}
+
+// Whether this is a later stage of the same event, in which no time passes.
+spec fn Game.follows(self, earlier: Game) -> Bool {
+  @runner.has_queue_of(earlier.runner) and @alarms.has_clock_of(earlier.alarms)
 }
 
 spec fn has_left(before: [u64], after: [u64], first: Int, end: Int) -> Bool {

@@ -125,7 +125,7 @@ inline fn Machine.run_to_completion(edit self, hit: Event?) {
   @game.handle_all(@chart, edit @choice, hit, @options.max_raised) catch stop {
     // A fault can come halfway through a move, so nothing is left for a later hit to build on.
     @is_running = false
-    @game.halt()
+    @game.halt(proof_only(@chart))
     fail stop.fault
   }
 
@@ -133,17 +133,24 @@ inline fn Machine.run_to_completion(edit self, hit: Event?) {
 }
 
 inline fn Machine.pass_time(edit self, ms: u16) {
+  claim never panics
+  claim terminates
+  claim (fails Fault.not_running) == not old @is_running
+  claim if not old @is_running { identical(self, old self) }
+  claim @is_running == succeeds
+  claim if succeeds { @game.fits(@chart) }
+
   if not @is_running { fail Fault.not_running }
   @game.step(@chart, edit @choice, ms, @options.max_raised) catch stop {
     @is_running = false
-    @game.halt()
+    @game.halt(proof_only(@chart))
     fail stop.fault
   }
 }
 
 pub spec fn Machine.makes_sense(self) -> Bool { makes_sense(@chart.tree, @game.active) }
 
-// No state is active.
+// No state is active, and no timer is running.
 pub spec fn Machine.is_idle(self) -> Bool {
-  every word in @game.active { word == 0 }
+  @game.alarms.is_idle() and every word in @game.active { word == 0 }
 }

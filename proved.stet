@@ -1,5 +1,5 @@
-// What a caller can rely on. `start` and `hit` lend their commands, and a function that lends a
-// place can't have claims, so these make the real calls and carry the claims for them.
+// What a caller can rely on. `start`, `hit` and `step` lend their commands, and a function that
+// lends a place can't have claims, so these make the real calls and carry the claims for them.
 import ./blocks { are_releases }
 import ./commands { Command, Event }
 import ./faults { Fault }
@@ -54,6 +54,33 @@ pub fn hit(edit machine: Machine, event: Event) -> List<Command> fails Fault {
   claim machine.releases() == (old machine).releases()
 
   machine.hit(event).list()
+}
+
+pub fn step(edit machine: Machine, ms: u16) -> List<Command> fails Fault {
+  // It always comes to an end, and never panics.
+  claim never panics
+  claim terminates
+
+  // It leaves the table in a state that makes sense.
+  claim if succeeds { machine.makes_sense() }
+
+  // A stopped machine refuses steps and doesn't change, and a running one refuses none.
+  claim (fails Fault.not_running) == not old machine.is_running
+  claim if not old machine.is_running { identical(machine, old machine) }
+
+  // A running one lets that very time pass, once.
+  claim before Game.step(_, _, _, given, _) { given == ms }
+  claim Game.step.calls.size == Int(old machine.is_running)
+
+  // Any other fault stops the machine, and leaves no state active and no timer running.
+  claim machine.is_running == succeeds
+  claim if fails and old machine.is_running { machine.is_idle() }
+
+  // Each coil that it holds is among the releases, which stay the same even after a fault.
+  claim if succeeds { lets_go(machine.releases(), result) }
+  claim machine.releases() == (old machine).releases()
+
+  machine.step(ms).list()
 }
 
 pub fn releases(machine: Machine) -> [Command] {

@@ -89,3 +89,18 @@ pub spec fn has_recalled(
     or not is_in(active, state)
     or is_in(active, if recalls { links[state] } else { node.next })
 }
+
+// Whether memory brings back a state that's entered inside a resumed mode. It does if a mode that
+// remembers everything is around it, or if it's the child that its parent remembers.
+pub spec fn is_brought_back(
+  tree: Tree,
+  mode: Position,
+  is_mode_recalled: Bool,
+  state: Int,
+) -> Bool {
+  require 0 <= state < mode < tree.nodes.size
+
+  is_mode_recalled
+    or tree.is_in_mode(mode, state)
+    or (not tree.is_region(state) and tree.nodes[tree.parent(state)].remembers is :child)
+}

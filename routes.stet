@@ -397,7 +397,7 @@ pub spec fn is_entry_path(tree: Tree, path: [Step], scope: Scope) -> Bool {
 
 // The state that a path has got to after that many steps.
 pub spec fn state_at(tree: Tree, path: [Step], index: Int) -> Position {
-  require index >= 0, path.size > 0, path[path.size - 1].state < tree.nodes.size
+  require index >= 0, path.last() is some(last) and last.state < tree.nodes.size
 
   if index < path.size { path[index].state } else { tree.nodes[path[path.size - 1].state].after }
 }

@@ -208,14 +208,16 @@ fn Runner.run_code(edit self, chart: Chart, code: Span) {
   // Code that doesn't change the player can't touch another's memory, and nor this one's unless it
   // forgets.
   claim if keeps_player(instructions) { @has_same_turn(old self) }
-  claim if keeps_player(instructions) and forgets_nothing(instructions) { @links == old @links }
+  claim if keeps_player(instructions) and forgets_nothing(instructions) {
+    @links == old @links and @times == old @times
+  }
 
   for instruction in chart.program.code[code.start..code.end] {
     invariant @fits(chart) and @has_queue_of(old self)
 
-    // Only `forget` and a change of player write to the links.
+    // Only `forget` and a change of player write to the links and the times.
     invariant if keeps_player(instructions) and forgets_nothing(instructions) {
-      @links == old @links
+      @links == old @links and @times == old @times
     }
 
     match instruction {
@@ -238,6 +240,14 @@ fn Runner.run_code(edit self, chart: Chart, code: Span) {
 
 // Makes some timers start afresh for the current player, even if memory brings their states back.
 pub inline fn Runner.forget_times(edit self, chart: Chart, timers: Span) {
+  proved require timers.end <= @times.size == chart.lengths.size
+
+  claim never panics
+  claim @times.size == old @times.size and every timer in 0..@times.size {
+    @times[timer]
+      == if timers.start <= timer < timers.end { chart.lengths[timer] } else { (old @times)[timer] }
+  }
+
   for timer in timers.start..timers.end { @times[timer] = chart.lengths[timer] }
 }
 
@@ -250,9 +260,10 @@ fn Runner.set_player(edit self, chart: Chart, number: Int) {
   claim succeeds == (0 <= number < @places.size)
   claim if succeeds { @player == number and @registers[current_player] == number }
 
-  // Every player, coming or going, has just the memory and the variables that they had.
+  // Every player, coming or going, has just the memory, the times and the variables that they had.
   claim @places.size == old @places.size and every player in 0..@places.size {
     @memory_of(player) == (old self).memory_of(player)
+      and @times_of(player) == (old self).times_of(player)
       and every index in 0..chart.player_variables.size {
         @variable_of(chart, player, index) == (old self).variable_of(chart, player, index)
       }
@@ -277,6 +288,7 @@ fn Runner.swap_with_place(edit self, chart: Chart) {
   }
 
   claim @links == (old @places)[@player].links and @places[@player].links == old @links
+  claim @times == (old @places)[@player].times and @places[@player].times == old @times
   claim @registers[current_player] == (old @registers)[current_player]
   claim every index, register in chart.player_variables {
     @registers[register] == (old @places)[@player].variables[index]
@@ -325,11 +337,13 @@ fn Runner.clear_players(edit self, chart: Chart) {
 }
 
 inline fn Place.clear(edit self, chart: Chart) {
-  proved require chart.is_sound(), @links.size == chart.links.size
+  proved require chart.is_sound(),
+    @links.size == chart.links.size,
+    @times.size == chart.lengths.size
   proved require @variables.size == chart.player_variables.size
 
   claim never panics
-  claim @links == chart.links and @variables.size == old @variables.size
+  claim @links == chart.links and @times == chart.lengths and @variables.size == old @variables.size
   claim every index, register in chart.player_variables {
     @variables[index] == chart.registers[register]
   }
@@ -353,8 +367,11 @@ pub spec fn Runner.has_room(self, chart: Chart) -> Bool {
     and @command_count <= @commands.size
     and @player < @places.size <= 255
     and are_links(chart.tree, @links)
+    and @times.size == chart.lengths.size
     and every place in @places {
-      are_links(chart.tree, place.links) and place.variables.size == chart.player_variables.size
+      are_links(chart.tree, place.links)
+        and place.times.size == chart.lengths.size
+        and place.variables.size == chart.player_variables.size
     }
 }
 
@@ -369,6 +386,12 @@ spec fn Runner.memory_of(self, player: Int) -> [u32] {
   require 0 <= player < @places.size
 
   if player == @player { @links } else { @places[player].links }
+}
+
+spec fn Runner.times_of(self, player: Int) -> [u32] {
+  require 0 <= player < @places.size
+
+  if player == @player { @times } else { @places[player].times }
 }
 
 spec fn Runner.variable_of(self, chart: Chart, player: Int, index: Int) -> Int {
@@ -390,9 +413,11 @@ spec fn Runner.has_new_players(self, chart: Chart) -> Bool {
   require @fits(chart)
 
   @player == 0 and every player in 0..@places.size {
-    @memory_of(player) == chart.links and every index, register in chart.player_variables {
-      @variable_of(chart, player, index) == chart.registers[register]
-    }
+    @memory_of(player) == chart.links
+      and @times_of(player) == chart.lengths
+      and every index, register in chart.player_variables {
+        @variable_of(chart, player, index) == chart.registers[register]
+      }
   }
 }
 
@@ -410,7 +435,7 @@ pub spec fn Runner.has_queue_of(self, earlier: Runner) -> Bool {
 pub spec fn Runner.has_no_output(self) -> Bool { @raised.is_empty() and @command_count == 0 }
 
 pub spec fn Runner.has_same_memory(self, earlier: Runner) -> Bool {
-  @has_same_turn(earlier) and @links == earlier.links
+  @has_same_turn(earlier) and @links == earlier.links and @times == earlier.times
 }
 
 spec fn keeps_player(code: [Instruction]) -> Bool {

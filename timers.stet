@@ -1,19 +1,134 @@
 // Starts and stops a state's timers. `times` has a number of milliseconds for each of a chart's
 // timers, with 0 for one that's spent.
 import ./alarms { Alarms }
+import ./bits { Mask, is_in }
 import ./chart { Chart }
+import ./checks
 import ./tree { Position }
 
 pub fn start(edit alarms: Alarms, chart: Chart, state: Position, times: [u32]) {
+  proved require checks.has_sound_timers(chart), state < chart.states.size
+  proved require alarms.count == times.size == chart.timers.size
+
+  claim never panics
+  claim terminates
+  claim has_started(old alarms, alarms, chart, state, times)
+
   own = chart.timers_of(state)
-  for timer in own.start..own.end { alarms.set(timer, times[timer]) }
+  for timer in own.start..own.end {
+    invariant alarms.has_clock_of(old alarms)
+    invariant every other in 0..chart.timers.size {
+      if own.start <= other < timer {
+        has_time(alarms, other, times[other])
+      } else {
+        alarms.time_of(other) == (old alarms).time_of(other)
+      }
+    }
+
+    alarms.set(timer, times[timer])
+  }
 }
 
 // Records the time that each had left. One that was due but hadn't fired still has to, so it has 1.
 pub fn stop(edit alarms: Alarms, chart: Chart, state: Position, edit times: [u32]) {
+  proved require checks.has_sound_timers(chart), state < chart.states.size
+  proved require alarms.count == times.size == chart.timers.size
+
+  claim never panics
+  claim terminates
+  claim has_stopped(old alarms, alarms, chart, state, old times, times)
+
   own = chart.timers_of(state)
   for timer in own.start..own.end {
+    invariant alarms.has_clock_of(old alarms)
+    invariant every other in 0..chart.timers.size {
+      if own.start <= other < timer {
+        alarms.time_of(other) is none and is_record_of(old alarms, other, times[other])
+      } else {
+        alarms.time_of(other) == (old alarms).time_of(other) and times[other] == (old times)[other]
+      }
+    }
+
     times[timer] = if alarms.left(timer) is some(left) { max(left, 1) } else { 0 }
     alarms.set(timer, 0)
   }
+}
+
+// Whether each timer that's running belongs to an active state.
+pub spec fn are_active(alarms: Alarms, chart: Chart, active: [u64]) -> Bool {
+  opaque
+  every timer, row in chart.timers { alarms.time_of(timer) is none or is_in(active, row.state) }
+}
+
+// Whether two sets agree about each state that has timers.
+pub spec fn has_same_timed_states(chart: Chart, before: [u64], after: [u64]) -> Bool {
+  opaque
+  every row in chart.timers { is_in(after, row.state) == is_in(before, row.state) }
+}
+
+// Whether a state's timers have been given those times, and no other timer has been touched.
+pub spec fn has_started(
+  before: Alarms,
+  after: Alarms,
+  chart: Chart,
+  state: Int,
+  times: [u32],
+) -> Bool {
+  after.has_clock_of(before)
+    and times.size == chart.timers.size
+    and every timer, row in chart.timers {
+      if row.state == state {
+        has_time(after, timer, times[timer])
+      } else {
+        after.time_of(timer) == before.time_of(timer)
+      }
+    }
+}
+
+// Whether a state's timers have been stopped and recorded, and no other timer has.
+pub spec fn has_stopped(
+  before: Alarms,
+  after: Alarms,
+  chart: Chart,
+  state: Int,
+  old_times: [u32],
+  times: [u32],
+) -> Bool {
+  after.has_clock_of(before)
+    and old_times.size == times.size == chart.timers.size
+    and every timer, row in chart.timers {
+      if row.state == state {
+        after.time_of(timer) is none and is_record_of(before, timer, times[timer])
+      } else {
+        after.time_of(timer) == before.time_of(timer) and times[timer] == old_times[timer]
+      }
+    }
+}
+
+spec fn has_time(alarms: Alarms, timer: Int, ms: u32) -> Bool {
+  if ms == 0 { alarms.time_of(timer) is none } else { alarms.time_of(timer) == ms }
+}
+
+spec fn is_record_of(alarms: Alarms, timer: Int, ms: u32) -> Bool {
+  match alarms.time_of(timer) {
+    none => ms == 0
+    some(0) => ms == 1
+    some(left) => ms == left
+  }
+}
+
+pub proof fn hop_keeps_timed_states(chart: Chart, active: [u64], flips: Mask) {
+  require checks.has_sound_timers(chart), checks.has_no_timers(chart, flips)
+
+  claim has_same_timed_states(chart, active, bits.flipped(active, flips))
+
+  prove every row in chart.timers {
+    chart.states[row.state].has_timers and not flips.has(row.state)
+  }
+}
+
+pub proof fn are_in_range(chart: Chart, state: Position) {
+  require checks.has_sound_timers(chart), state < chart.states.size
+
+  claim chart.timers_of(state).end <= chart.timers.size
 }

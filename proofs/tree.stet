@@ -119,6 +119,15 @@ pub proof fn Tree.follows_inside(self, outer: Position, state: Position, next: P
   if next < @nodes.size { @later_from_after(state, next) }
 }
 
+// A step goes to one of a state's children, or else to a later region.
+pub proof fn Tree.goes_down_or_across(self, state: Position, next: Position) {
+  require state < @nodes.size, next < @nodes.size, @can_follow(state, next)
+
+  claim if next < state { @parent(next) == state } else { next > state and @is_region(next) }
+
+  @skips_outward(state)
+}
+
 // The states around a state are its parent, and those around that.
 pub proof fn Tree.holders_of_parent(self, state: Position) {
   require state < @nodes.size - 1
