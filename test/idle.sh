@@ -1,5 +1,6 @@
 #!/bin/sh
-# Checks, in an optimized build, that a hit isn't slowed by rules that have nothing to do with it.
+# Checks, in an optimized build, that a hit or a step isn't slowed by rules that have nothing to do
+# with it.
 set -eu
 work=$(mktemp -d)
 trap 'rm -rf "$work"' EXIT

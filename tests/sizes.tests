@@ -182,3 +182,22 @@ test "so does any other long calculation, in an action or a condition" {
   rules.react(rules.top(), again, ops + [:score], when: ops)
   expect Machine(rules) succeeds
 }
+
+test "twenty thousand timers that are due together fire from the inside out, and come back" {
+  depth = 20_000
+  var rules = Rules()
+  outermost = rules.state(rules.top(), "outermost", remembers: :everything)
+  var state = outermost
+  for level in 0..depth {
+    state = rules.state(state, "inner")
+    _ = rules.react_after(state, 65_536, [:lamp(Lamp(level), :on)])
+  }
+
+  rules.move(state, again, outermost)
+  var machine = Machine(rules)
+  _ = machine.start()
+  expect machine.step(65_535).is_empty() and machine.hit(again).is_empty()
+  expect machine.step(1)
+    == List.filled_by(depth, level => Command.lamp(Lamp(depth - 1 - level), :on))
+  expect machine.hit(again).is_empty() and machine.step(65_535).is_empty()
+}
