@@ -1,7 +1,8 @@
 # statechart
 Nested and parallel state machines for the rules of a pinball table. You build states by calls, and
 write conditions and actions in a small bytecode. The package compiles those to flat tables, and
-turns each switch hit into lamp, coil and score commands. It does no input or output of its own.
+turns each switch hit or step of time into lamp, coil and score commands. It does no input or output
+of its own, and reads no clock.
 
 Add it to a Stet project with `stet add PATH pinball/statechart`. This is a whole program:
 
@@ -55,13 +56,15 @@ it, name the switches that are hit:
 | `light(state, lamp)` | A lamp that goes on at entry, and off at exit. |
 | `move(from, event, to, action, when)` | A transition to a state. The last two are optional. |
 | `react(state, event, action, when)` | A transition that leaves no state. `when` is optional. |
+| `move_after(from, ms, to, action, when, repeats)` | A timer that makes a move. The last three are optional. |
+| `react_after(state, ms, action, when, repeats)` | A timer that leaves no state. The last two are optional. |
 | `variable(initial)`, `player_variable(initial)` | A number for the table, or one for each player. |
 
 **A hit** goes to the innermost active states first. Each takes its first transition whose `when`
 holds, and a state only gets the hit if nothing inside it took it. Then the reactions run, and then
 each move: its exits, its action and its entries. Regions always go in the order they were declared.
 If two moves would leave the same state, the later one is dropped. Raised events come afterward, in
-turn. For a timer, send an event from your own clock, as the demo's `second` does.
+turn.
 
 **A tilt** mustn't be the move that's dropped. Give it a switch that no other state listens for, as
 the demo does. If others have to listen too, put the tilt on a region of its own that has no children,
@@ -94,17 +97,18 @@ isn't 0. In an action, each effect has to leave the stack empty.
 | `store(variable)`, `score` | Take a number, and store it or give it to the current player. |
 | `lamp(lamp, light)`, `pulse(coil, ms)`, `hold(coil)`, `release(coil)` | Send that command. |
 | `raise(event)` | Queues an event. |
-| `forget(state)` | Clears the current player's memory of what's inside a state. |
+| `forget(state)` | Clears the current player's memory of what's inside a state, and of those states' time. |
 | `set_player` | Takes a number, and makes it that player's turn. |
-| `new_game` | Clears every player's memory and variables, and goes to player 0. |
+| `new_game` | Clears every player's memory, remembered time and variables, and goes to player 0. |
 
-The last three are only for a transition's action.
+The last three are only for a transition's or a timer's action.
 
 ## Running them
 `Machine(rules, options)` compiles the rules, or fails with a `BadRule` that says what's wrong and
-where. The options are `players` (4) and `max_raised` (1,000 events for one hit). Call `start()` once,
-and `hit(event)` for each switch. For a display, there are `is_active(state)`, `active_names()`,
-`player()`, `value(variable)` and `value_for(player, variable)`.
+where. The options are `players` (4) and `max_raised` (1,000 events for one hit, or one firing of a
+timer). Call `start()` once, `hit(event)` for each switch, and `step(ms)` as time passes. For a
+display, there are `is_active(state)`, `active_names()`, `player()`, `value(variable)`,
+`value_for(player, variable)` and `time_left(timer)`.
 
 If the rules overflow, divide by zero, choose a player who has no place or raise too many events, the
 call fails with a `Fault`, and the machine stops until it's started again. **Send `releases()` when
@@ -126,6 +130,102 @@ fn on_switch(edit machine: Machine, switch: Event) {
 `releases()` has a `release` for each coil that a `hold` anywhere in the rules names, lowest number
 first, whether or not it's held now. It can't fail, and its answer never changes. Send it too before
 you start again in the middle of a game.
+
+## Timers
+A timer is a move or a reaction that happens after 1 to 86,400,000 ms. Entering its state starts it,
+and leaving stops it. It fires once, unless you say `repeats: true`. Its `when` is tested when its
+turn comes, and whether or not that holds, it's then spent or starts over. `time_left(timer)` is 0
+if it's spent, or its state isn't active.
+
+Here is a 30-second mode that each player comes back to, and its host:
+
+```stet
+import pinball/statechart { Event, Lamp, Machine, Rules }
+
+const scoop = Event(12)
+const drain = Event(40)
+
+// `played` is how much time the machine has been given since it started.
+type Host { machine: Machine, played: Duration = 0s }
+
+// Call this every few milliseconds, and before each hit, with the time since the start. Any part of
+// a millisecond is kept for the next call, so the timers don't drift.
+fn Host.catch_up(edit self, now: Duration) {
+  while now - @played >= 1ms {
+    ms = u16(min((now - @played).ms(), 65_535))
+    @played += Duration.from_ms(ms)
+    commands = @machine.step(ms) catch fault {
+      for release in @machine.releases() { Console.print("{release}") }
+      fail fault
+    }
+
+    for command in commands { Console.print("{command}") }
+  }
+}
+
+fn Host.on_switch(edit self, now: Duration, switch: Event) {
+  @catch_up(now)
+  commands = @machine.hit(switch) catch fault {
+    for release in @machine.releases() { Console.print("{release}") }
+    fail fault
+  }
+
+  for command in commands { Console.print("{command}") }
+}
+
+fn main() {
+  var rules = Rules()
+  mine = rules.state(rules.top(), "mine", remembers: :child)
+  shaft = rules.state(mine, "shaft")
+  rush = rules.state(mine, "rush")
+  rules.light(rush, Lamp(7))
+  rules.move(shaft, scoop, rush)
+  rules.move(mine, drain, mine, [:push(1), :player, :subtract, :set_player])
+
+  // The rush scores every 12 seconds, and ends after 30.
+  _ = rules.react_after(rush, 12_000, [:push(1000), :score], repeats: true)
+  countdown = rules.move_after(rush, 30_000, shaft)
+
+  var host = Host { machine: Machine(rules) }
+  for command in host.machine.start() { Console.print("{command}") }
+
+  // On a real table, these times are `Clock.monotonic() - began`.
+  host.on_switch(2s, scoop)
+  host.on_switch(10s, drain)
+  host.on_switch(90s, drain)
+  Console.print("player 0 is back, with {host.machine.time_left(countdown)} ms")
+  host.catch_up(120s)
+}
+```
+```text
+lamp(7, on)
+lamp(7, off)
+lamp(7, on)
+player 0 is back, with 22000 ms
+score(0, 1000)
+score(0, 1000)
+lamp(7, off)
+```
+
+**A step** is 0 to 65,535 ms, and how you slice the time between two hits makes no difference. Hits
+take no time. Timers fire in the order that they fall due, up to and including the step's last
+millisecond, and one that starts during a step may fire in it. Of those that are due together, inner
+states' go first, regions go in the order they were declared, and one state's go in the order they
+were added. One that's been stopped or restarted meanwhile doesn't fire then. Each firing is an event
+that no other state can take, and it and the events that it raises finish before the next. A step
+faults as a hit does, and then gives none of its commands.
+
+**Remembered time.** A state that memory brings back goes on with the time that this player had left
+on each of its timers. Spent ones stay spent, and one that was due but hadn't fired has 1 ms. Memory
+brings back a mode's remembered child and, when a move enters an `:everything` mode, each state inside
+it that a plain return would have entered. All others start afresh, and so do:
+
+- The state that a move names, and those on the way down to it.
+- A state that was last left by its own timer's move. **So end a timed mode with `move_after`.** If
+  its timer just raises an event that leaves it, it can come back with that timer spent.
+- The states inside one that this player has had forgotten, and all states after `new_game` or `start`.
+
+A change of player, `new_game` and `forget` don't touch a timer whose state stays active.
 
 ## Speed
 The active states are a set of bits. A hit tests them against its switch's listeners 1,024 at a time,
