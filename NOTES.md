@@ -65,4 +65,4 @@ None.
 - Tables don't have thousands of modes, so it's fine that hits and compiling slow down among that
   many. So does starting or stopping a timer, a little, among thousands of timers. README.md has the
   figures.
-- A state or a variable from other rules is the caller's mistake.
+- A state, a variable or a timer from other rules is the caller's mistake.

@@ -265,8 +265,10 @@ cache. But it takes longer with each of these, some of which may be idle:
   leaves and enters, and the events that it raises.
 - Each run of 1,024 states in which any state listens for the switch, **even if none is active**.
 - Every 64 states inside a move's source, or in the other regions that it leaves, **active or not**.
-- For `set_player`, every player variable. For `forget`, every state inside that state. For
-  `new_game`, every state and player variable, for each player who has a place.
+- For `set_player`, every player variable. For `forget`, every state and timer inside that state. For
+  `new_game`, every state, timer and player variable, for each player who has a place.
+- The timers of the states that it leaves and enters. Each takes up to one more comparison for every
+  doubling of the rules' timers, **running or not**, and such a move is never a single flip of bits.
 
 bench/idle.stet measures that. Each mode here has nine states:
 
@@ -276,6 +278,20 @@ bench/idle.stet measures that. Each mode here has nine states:
 | A switch that they all listen for, with one active | 41 ns | 320 ns |
 | A drain that leaves the state around them all, with one active | 100 ns | 1,200 ns |
 | That drain, with 2,000 player variables | 3,500 ns | |
+
+### What a step's time depends on
+The running timers are in a tree that has the next one due at its root, so a step with nothing due
+reads just that. Here each mode has a timer running:
+
+| A call | 40 modes | 10,000 modes |
+|-|-|-|
+| A step with nothing due | 2 ns | 2 ns |
+| A step that fires one timer | 35 ns | 65 ns |
+| A hit that restarts two | 90 ns | 140 ns |
+
+A step keeps all of its commands until it ends. One of 65,535 ms takes 3 ms with one timer that scores
+every millisecond, and 7 s and 630 MB with a thousand. Rules with no timers make their moves by a copy
+of the code that never looks for any.
 
 ### What compiling depends on
 Paths are worked out beforehand, so each move costs time and memory for all the states that it can
@@ -290,40 +306,46 @@ their size.** Here the modes are side by side, and each has nine states:
 
 ## What's proved, and what isn't
 The proofs are about the compiled tables, and hold for every machine that `Machine(rules)` returns,
-through any hits. **That the tables say what your rules said is only tested.** proved.stet has the
-claims on `start`, `hit` and `releases`, and `stet prove --list-claims` lists them all.
+through any hits and steps. **That the tables say what your rules said is only tested.** proved.stet
+has the claims on `start`, `hit`, `step` and `releases`, and `stet prove --list-claims` lists them all.
 
 | Proved | Where the proof stops |
 |-|-|
-| **`start` and `hit` always end, and never panic.** | It doesn't cover running out of memory, or say how long they take. Nor does it cover compiling, or the calls for a display. |
-| **Faults.** A fault stops the machine and leaves no state active. A hit fails with `not_running` just if the machine is stopped, and then changes nothing. | That a hit only faults when its rules should is tested. The arithmetic's part of that is proved, below. |
-| **Releases.** Every coil that `start` or `hit` tells you to hold is among the `releases()`, and neither call changes them, even if it faults. They're just the coils that the compiled actions can hold, once each and lowest first, and asking for them never panics. | That the compiled actions have each `hold` in your rules, even one that's never reached, is tested. |
+| **`start`, `hit` and `step` always end, and never panic.** | It doesn't cover running out of memory, or say how long they take. Nor does it cover compiling, or the calls for a display. |
+| **Faults.** A fault stops the machine and leaves no state active and no timer running. A hit or a step fails with `not_running` just if the machine is stopped, and then changes nothing. | That a call only faults when its rules should is tested. The arithmetic's part of that is proved, below. |
+| **Releases.** Every coil that `start`, `hit` or `step` tells you to hold is among the `releases()`, and none of those calls changes them, even if it faults. They're just the coils that the compiled actions can hold, once each and lowest first, and asking for them never panics. | That the compiled actions have each `hold` in your rules, even one that's never reached, is tested. |
 | **The active states make sense** after every event. The top is active, with one child of each active ordinary state, all the children of an active parallel one, and nothing else. | That a move ends in the target that you named is tested. |
 | **An inner state beats its parent.** Only active states take an event, and never one that holds another that does. An active listener is only passed over if a state inside it took the event, even where a mask skips its ancestors. Each chosen reaction is run, and each chosen move is made unless two of them clash. | That the listeners are those in your rules, that a state takes its first transition that holds, and that the action is that transition's are tested. |
 | **One event at a time.** The hit goes first, and then each raised event once, in the order of the queue, with none lost. None begins halfway through a move, and no event or command is left from an earlier call. | That `raise` puts the right event in the queue is tested. |
 | **Exits and entries.** A move leaves a state only if it's active and all inside it has been left, and enters one only if it isn't active and its parent is. It leaves all that's active in its part of the tree, and changes nothing outside. No two such moves of an event share a part, so none is left or entered twice. The step that leaves or enters a state runs that state's own action, once. | That nothing goes around that step is tested, as is that a move's action comes between its exits and its entries. A short move, or hop, flips its bits at once. It's proved to leave the same states active as leaving its source and entering each state would, but the order of its actions is tested, as is that no later move of the event leaves its states. So is which of two clashing moves is dropped. |
 | **Memory.** Leaving states records them for the current player, and for no other. `set_player` keeps every player's memory and variables. A move chooses only the way down to its target. Each other state that it enters goes to its recorded child if it remembers, or if the move enters an `:everything` mode whose plain return would have entered it, and otherwise to its first. A hop is only made where memory has no say. Clearing for `new_game` resets every player. `start` resets them and every variable, before it enters any state. | These steps are proved one at a time, and the whole round trip is tested. So are that a move's target is the one that you named, that a hop has nothing to record, what `forget` clears, and the refusal to change player inside a mode. |
+| **Timers.** A timer runs and fires only while its state is active. Entering a state starts just its own timers, and leaving it stops just those. A step that doesn't fault passes exactly its time, and takes that off every running timer alike. A timer fires only when it has none left, and none is left due. Those that are due together go by their numbers, which follow their states from the inside out. | That a timer has the length, the condition and the action that you gave it, that one state's are numbered as they were added, and that a repeating one starts over are tested. So are that nothing else touches a timer, that a firing's raised events finish before the next firing, and that slicing the time makes no difference. |
+| **Remembered time.** Leaving a state records its timers for the current player, and for no other: what was left, 0 if spent, and 1 ms if due. A state is entered with the current player's record if memory brings it back, and otherwise afresh, as is any on the way to the move's target. `set_player` keeps every player's records, and `start` and the clearing for `new_game` reset them all. | These steps are proved one at a time, and the whole round trip is tested. So are what `forget` clears, and that a state starts afresh after its own timer's move. |
 | **Conditions and formulas.** A condition's table gives the answer and the faults that its plain instructions would. So does each formula in a block, and a block is given a place where its fixed commands are. The operators give the exact answer, or a fault just when there's none that fits. | These suppose that nothing overwrites the registers that hold 0 and 1. That's tested, as are compiling bytecode to instructions, that a formula's skipped temporaries aren't read later, and putting formulas and commands together into blocks. |
 
 **What an action does when it runs is only tested:** that it sends its commands, stores its numbers
 and carries out each op. So nothing proves that a lamp, a coil or a score is the right one.
 
-**Checked when a machine is made:** Bytecode and changes of player, which fail with a `BadRule`. The
-proofs also rest on checks of the tree's numbering (tree.stet) and of the tables' indexes, links and
-handlers (checks.stet). Those panic if the compiler has slipped, and that valid rules always pass
-them is only tested. Exit paths, entry paths and hops are proved as they're made, with no check.
+**Checked when a machine is made:** Bytecode, changes of player and timers' lengths, which fail with
+a `BadRule`. The proofs also rest on checks of the tree's numbering (tree.stet) and of the tables'
+indexes, links, handlers and timers (checks.stet). Those panic if the compiler has slipped, and that
+valid rules always pass them is only tested. Exit paths, entry paths and hops are proved as they're
+made, with no check.
 
-A `State` or a `Variable` from other rules is a caller's mistake, which panics if it's out of range
-and otherwise isn't noticed.
+A `State`, a `Variable` or a `Timer` from other rules is a caller's mistake, which panics if it's
+out of range and otherwise isn't noticed.
 
 **How the rest is tested:**
 - Random rules, and whole games of the benchmark's, are compared command by command with a plain
   model that walks the tree (tests/model.tests). Some are deep, some have thousands of variables,
-  and some are spread over thousands of states.
+  some are spread over thousands of states, and some have timers, which the model counts down a
+  millisecond at a time.
 - Other tests don't use the model's answers. They watch the order of exits and entries, that each
   raised event finishes before the next, and what a returning player gets back. tests/naming.tests
-  compares each move that names a state with plain returns, in random trees.
+  compares each move that names a state with plain returns, in random trees, and tests/timing.tests
+  compares whole steps with sliced ones.
 - test/games.sh checks the benchmark's totals in an optimized build, and test/windows.sh runs the
-  tests of large rules in one.
+  tests of large rules in one. test/readme.sh runs the timed mode above.
 - That unrelated rules don't slow a hit isn't proved. draft.tests counts the rows that a hit has to
-  read, and test/idle.sh fails if a hit takes three times as long among 10,000 modes as among 40.
+  read, and test/idle.sh fails if a hit, or a step with nothing due, takes three times as long among
+  10,000 modes as among 40.
