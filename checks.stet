@@ -69,10 +69,14 @@ fn is_sound_instruction(chart: Chart, instruction: Instruction) -> Bool {
       operands.to < count and operands.left < count and operands.right < count
     :wrap(to, from, _) | :set(to, from) => to < count and from < count
     :score(from) | :set_player(from) => from < count
-    :forget(states) => states.start < states.end <= min(chart.links.size, chart.first_timers.size)
-      and chart.timers_inside(states).start <= chart.timers_inside(states).end <= chart.lengths.size
+    :forget(states) => can_forget(chart, states)
     :send(_) | :raise(_) | :new_game => true
   }
+}
+
+pub fn can_forget(chart: Chart, states: Span) -> Bool {
+  states.start < states.end <= min(chart.links.size, chart.first_timers.size)
+    and chart.timers_inside(states).start <= chart.timers_inside(states).end <= chart.lengths.size
 }
 
 // Each state's row, parent and link say what the tree does.

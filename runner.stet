@@ -228,14 +228,24 @@ fn Runner.run_code(edit self, chart: Chart, code: Span) {
       :score(points) => @send(:score(@player, @registers[points]))
       :raise(event) => @raised.push(event)
       :set(to, from) => @registers[to] = @registers[from]
-      :forget(states) => {
-        @links[states.start..states.end].copy_from(chart.links[states.start..states.end])
-        @forget_times(chart, chart.timers_inside(states))
-      }
+      :forget(states) => @forget(chart, states)
       :set_player(number) => @set_player(chart, @registers[number])
       :new_game => @clear_players(chart)
     }
   }
+}
+
+// Clears the current player's memory of what's inside a state, given the run of it and its
+// contents.
+fn Runner.forget(edit self, chart: Chart, states: Span) {
+  proved require @fits(chart), checks.can_forget(chart, states)
+
+  claim never panics
+  claim terminates
+  claim @fits(chart)
+
+  @links[states.start..states.end].copy_from(chart.links[states.start..states.end])
+  @forget_times(chart, chart.timers_inside(states))
 }
 
 // Makes some timers start afresh for the current player, even if memory brings their states back.
