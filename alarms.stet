@@ -113,6 +113,7 @@ pub inline fn Alarms.wait(edit self, ms: u16) -> Due? {
     return due
   }
 
+  // No alarm is passed, so the tree needs no change.
   proof keeps_order(@nodes, @count, @now, ms)
   @now +%= u32(ms)
   @elapsed = proof_only(Elapsed { ms: @elapsed.ms + ms })
@@ -131,11 +132,6 @@ fn set_leaf(edit nodes: [Alarm?], count: u32, now: u32, timer: u32, alarm: Alarm
   var node = Int(count) + timer
   nodes[node] = alarm
   while node > 1 {
-    invariant 1 <= node < 2 * count and nodes[count + timer] == alarm
-    invariant every leaf in count..2 * count {
-      leaf == count + timer or nodes[leaf] == (old nodes)[leaf]
-    }
-
     invariant every other in 1..count { other == node / 2 or has_earlier_child(nodes, now, other) }
 
     node /= 2

@@ -89,8 +89,10 @@ pub inline fn Choice.settle_moves(edit self, chart: Chart, edit active: [u64]) {
 
   var moved_up_to = u32(0), kept = 0
   for index in 0..@move_count {
+    // Without this, the proof needs a long search.
     invariant 0 <= kept <= index and @action_count <= old @action_count + index
 
+    // A hop flips no state that has timers.
     invariant has_same_timed_states(chart, old active, active)
 
     // Each hop adds one action after the reactions.

@@ -109,9 +109,11 @@ pub inline fn Game.step(edit self, chart: Chart, edit choice: Choice, ms: u16, m
   @runner.clear_output()
   var remaining = ms
   loop {
-    invariant @fits(chart) and choice.has_room(chart) and makes_sense(chart.tree, @active)
+    // No time is lost or counted twice.
     invariant @alarms.elapsed.ms + remaining == old @alarms.elapsed.ms + ms
     invariant Game.fire.calls.size == Alarms.wait.calls.size
+
+    // Each firing takes some time, or is of a later timer in the same millisecond.
     decreases (remaining, u32.max_value() - @alarms.turn)
 
     due = @alarms.wait(remaining) else return

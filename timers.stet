@@ -16,7 +16,6 @@ pub fn start(edit alarms: Alarms, chart: Chart, state: Position, times: [u32]) {
 
   own = chart.timers_of(state)
   for timer in own.start..own.end {
-    invariant alarms.has_clock_of(old alarms)
     invariant every other in 0..chart.timers.size {
       if own.start <= other < timer {
         has_time(alarms, other, times[other])
@@ -40,7 +39,6 @@ pub fn stop(edit alarms: Alarms, chart: Chart, state: Position, edit times: [u32
 
   own = chart.timers_of(state)
   for timer in own.start..own.end {
-    invariant alarms.has_clock_of(old alarms)
     invariant every other in 0..chart.timers.size {
       if own.start <= other < timer {
         alarms.time_of(other) is none and is_record_of(old alarms, other, times[other])

@@ -33,7 +33,6 @@ proof fn is_a_leaf(nodes: [Alarm?], count: u32, now: u32, node: Int) {
   }
 
   if node < count {
-    prove has_earlier_child(nodes, now, node)
     is_a_leaf(nodes, count, now, 2 * node)
     is_a_leaf(nodes, count, now, 2 * node + 1)
   }
@@ -46,10 +45,7 @@ proof fn follows_root(nodes: [Alarm?], count: u32, now: u32, node: Int) {
 
   claim is_no_later(nodes[1], nodes[node], now)
 
-  if node > 1 {
-    prove has_earlier_child(nodes, now, node / 2)
-    follows_root(nodes, count, now, node / 2)
-  }
+  if node > 1 { follows_root(nodes, count, now, node / 2) }
 }
 
 proof fn root_is_first(nodes: [Alarm?], count: u32, now: u32) {
@@ -76,7 +72,7 @@ proof fn keeps_order(nodes: [Alarm?], count: u32, now: u32, ms: u32) {
   claim is_tree(nodes, count, now +% ms)
 
   prove every node in 1..count { has_earlier_child(nodes, now +% ms, node) } by {
-    prove has_earlier_child(nodes, now, node)
+    // Each child has some leaf's alarm, so the clock passes neither.
     is_a_leaf(nodes, count, now, 2 * node)
     is_a_leaf(nodes, count, now, 2 * node + 1)
   }
