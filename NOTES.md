@@ -1,7 +1,12 @@
 # Notes
 
 ## Open questions
-None.
+- **Is a fault right for timers that keep making each other due?** A timer that's left with no time
+  fires at once, and the ticket for `add_time` gives that no limit. But a repeating timer whose firing
+  takes its own time away would then fire forever, against rules 6 and 11. So the machine faults with
+  `too_many_firings` if one call has more firings in one millisecond than the rules have timers, plus
+  `max_raised`. A chain that long faults even if it would have ended. Rules that change no timer can't
+  reach the limit.
 
 ## Rules that must always hold
 1. An inner state's transition beats its parent's.
@@ -22,6 +27,10 @@ None.
 10. A returning player never gets another player's time.
 11. A step never hangs the table. One with nothing due takes a few table reads, however many timers
     are running, and rules without timers pay nothing for them.
+12. A change of time affects only the timer that it names, and never the time remembered for a state
+    that isn't active.
+13. A timer that's left with no time fires in that same hit, step or start, unless it's put off or its
+    state is left first. Rules that change no timer are no slower for that.
 
 ## Other rules
 - All of an event's conditions are tested before any of its actions run. A condition has no short
@@ -55,7 +64,17 @@ None.
   time, and so does a state that's left on an event that its timer raised.
 - A state that memory brings back gets its time back even if it's the first child, or a region.
 - `forget` clears the time of the states inside a state, and not that state's own.
-- There's no limit on how long a machine runs, or on how many timers fire in one step.
+- A timer is already spent, or has already started over, when its own action runs. So its firing can't
+  give more time to a timer that fires once, and changes the next round of one that repeats.
+- A move's action runs between its exits and its entries, so it can't change the timers of the states
+  that the move leaves or enters. An entry action changes its state's time on every entry, even if
+  memory brought that time back.
+- A timer that's left with no time, and whose state is left before its turn, doesn't fire. If memory
+  brings it back, it has 1 ms.
+- Each change is held between 0 and 86,400,000 by itself. So taking away more than is left and then
+  adding 5,000 leaves 5,000.
+- There's no limit on how long a machine runs, or on how many timers fire in one step, apart from the
+  limit for one millisecond in the open question.
 - The releases are one for each coil that a `hold` anywhere in the rules names, whether or not it's
   held, lowest number first. Asking for them can't fail and changes nothing, and they're the same
   before the start, during play and after a fault.
