@@ -21,7 +21,6 @@ pub data Game {
   // One bit for each position.
   active: List<u64>,
   runner: Runner,
-  alarms: Alarms,
 
   // For each position that an entry path goes through inside a mode that remembers everything,
   // whether a plain return would have entered it too. A move reads only what it has just written.
@@ -31,14 +30,15 @@ pub data Game {
 pub fn Game.new(chart: Chart, players: Size) -> Game {
   proved require chart.is_sound(), 1 <= players <= 255
 
-  claim result.fits(chart) and result.alarms.is_idle() and every word in result.active { word == 0 }
+  claim result.fits(chart)
+    and result.runner.alarms.is_idle()
+    and every word in result.active { word == 0 }
 
   // A window that starts in the last word is still read whole.
   active = List.filled(bits.words_for(chart.states.size) + window_size - 1, u64(0))
   Game {
     active,
     runner: Runner(chart, players),
-    alarms: Alarms(u32(chart.timers.size)),
     is_recalled: List.filled(chart.states.size, false),
   }
 }
@@ -91,9 +91,12 @@ pub inline fn Game.step(edit self, chart: Chart, edit choice: Choice, ms: u16, m
   claim if succeeds { makes_sense(chart.tree, @active) }
 
   // Just that much time passes, and no timer is left due.
-  claim if succeeds { @alarms.elapsed.ms == old @alarms.elapsed.ms + ms }
   claim if succeeds {
-    every timer in 0..chart.timers.size { @alarms.time_of(timer) != 0 }
+    @runner.alarms.elapsed.ms == old @runner.alarms.elapsed.ms + ms
+  }
+
+  claim if succeeds {
+    every timer in 0..chart.timers.size { @runner.alarms.time_of(timer) != 0 }
   }
 
   // A timer fires only when its time is up, and each whose time is up does.
@@ -110,13 +113,13 @@ pub inline fn Game.step(edit self, chart: Chart, edit choice: Choice, ms: u16, m
   var remaining = ms
   loop {
     // No time is lost or counted twice.
-    invariant @alarms.elapsed.ms + remaining == old @alarms.elapsed.ms + ms
+    invariant @runner.alarms.elapsed.ms + remaining == old @runner.alarms.elapsed.ms + ms
     invariant Game.fire.calls.size == Alarms.wait.calls.size
 
     // Each firing takes some time, or is of a later timer in the same millisecond.
-    decreases (remaining, u32.max_value() - @alarms.turn)
+    decreases (remaining, u32.max_value() - @runner.alarms.turn)
 
-    due = @alarms.wait(remaining) else return
+    due = @runner.alarms.wait(remaining) else return
     remaining -= due.waited
     @runner.clear_queue()
     @fire(chart, due.timer)
@@ -137,7 +140,7 @@ simd fn Game.fire(edit self, chart: Chart, timer: u32) {
   claim if succeeds { makes_sense(chart.tree, @active) }
 
   row = chart.timers[timer]
-  if row.repeats { @alarms.set(timer, chart.lengths[timer]) }
+  if row.repeats { @runner.alarms.set(timer, chart.lengths[timer]) }
   (outcome, target) = try_alternatives(
     chart,
     proof_only(row.state),
@@ -310,10 +313,10 @@ pub fn Game.halt(edit self, chart: ProofOnly<Chart>) {
   proved require @fits(chart)
 
   claim never panics
-  claim @fits(chart) and @alarms.is_idle() and every word in @active { word == 0 }
+  claim @fits(chart) and @runner.alarms.is_idle() and every word in @active { word == 0 }
 
   @active.fill(0)
-  @alarms.stop_all()
+  @runner.alarms.stop_all()
 }
 
 fn Game.begin(edit self, chart: Chart) {
@@ -471,7 +474,14 @@ inline fn Game.leave_state(edit self, chart: Chart, state: Position, is_timed: B
 
   // Its timers stop, and the time that they had left is recorded for this player.
   claim if succeeds {
-    timers.has_stopped(old @alarms, @alarms, chart, state, old @runner.times, @runner.times)
+    timers.has_stopped(
+      old @runner.alarms,
+      @runner.alarms,
+      chart,
+      state,
+      old @runner.times,
+      @runner.times,
+    )
   }
 
   // Its own exit action runs, once.
@@ -480,7 +490,10 @@ inline fn Game.leave_state(edit self, chart: Chart, state: Position, is_timed: B
 
   row = chart.states[state]
   @runner.run_state_action(chart, row.exit)
-  if is_timed and row.has_timers { timers.stop(edit @alarms, chart, state, edit @runner.times) }
+  if is_timed and row.has_timers {
+    timers.stop(edit @runner.alarms, chart, state, edit @runner.times)
+  }
+
   @runner.links[row.link] = u32(state)
   bits.remove(edit @active, state)
 }
@@ -789,8 +802,8 @@ inline fn Game.enter_state(
 
   // Its timers start, with this player's time or with their whole lengths.
   claim timers.has_started(
-    old @alarms,
-    @alarms,
+    old @runner.alarms,
+    @runner.alarms,
     chart,
     state,
     if comes_back { @runner.times } else { chart.lengths },
@@ -802,7 +815,12 @@ inline fn Game.enter_state(
 
   bits.add(edit @active, state)
   if is_timed and chart.states[state].has_timers {
-    timers.start(edit @alarms, chart, state, if comes_back { @runner.times } else { chart.lengths })
+    timers.start(
+      edit @runner.alarms,
+      chart,
+      state,
+      if comes_back { @runner.times } else { chart.lengths },
+    )
   }
 
   @runner.run_state_action(chart, entry)
@@ -817,13 +835,12 @@ pub spec fn Game.has_room(self, chart: Chart) -> Bool {
   @runner.has_room(chart)
     and can_offer(chart, @active, @runner.registers)
     and @is_recalled.size == chart.states.size
-    and @alarms.count == chart.timers.size
-    and timers.are_active(@alarms, chart, @active)
+    and timers.are_active(@runner.alarms, chart, @active)
 }
 
 // Whether this is a later stage of the same event, in which no time passes.
 spec fn Game.follows(self, earlier: Game) -> Bool {
-  @runner.has_queue_of(earlier.runner) and @alarms.has_clock_of(earlier.alarms)
+  @runner.has_queue_of(earlier.runner) and @runner.alarms.has_clock_of(earlier.runner.alarms)
 }
 
 spec fn has_left(before: [u64], after: [u64], first: Int, end: Int) -> Bool {

@@ -98,7 +98,7 @@ pub fn Machine.is_active(self, state: State) -> Bool {
 // Returns how many milliseconds a timer has left, which is 0 if it's spent or its state isn't
 // active.
 pub fn Machine.time_left(self, timer: Timer) -> Int {
-  @game.alarms.left(@chart.timer_numbers[timer.index]) else 0
+  @game.runner.alarms.left(@chart.timer_numbers[timer.index]) else 0
 }
 
 // Returns the names of the active states, in the order that they were declared.
@@ -152,5 +152,5 @@ pub spec fn Machine.makes_sense(self) -> Bool { makes_sense(@chart.tree, @game.a
 
 // No state is active, and no timer is running.
 pub spec fn Machine.is_idle(self) -> Bool {
-  @game.alarms.is_idle() and every word in @game.active { word == 0 }
+  @game.runner.alarms.is_idle() and every word in @game.active { word == 0 }
 }

@@ -1,4 +1,5 @@
 // Runs actions, and holds all that they can change.
+import ./alarms { Alarms }
 import ./blocks { Action, Block, commands_in_block, formulas_in_block }
 import ./bytecode { Instruction, Register, Span, current_player, near_count }
 import ./chart { Chart }
@@ -9,6 +10,7 @@ import ./tree { Tree }
 
 pub type Runner {
   pub registers: List<Int>,
+  pub alarms: Alarms,
 
   // The current player's memory. It's the chart's links, but with each exclusive state's pointing
   // at the child that was last left.
@@ -36,7 +38,7 @@ type Place { links: List<u32>, times: List<u32>, variables: List<Int> }
 pub fn Runner.new(chart: Chart, players: Size) -> Runner {
   proved require chart.is_sound(), 1 <= players <= 255
 
-  claim result.fits(chart)
+  claim result.fits(chart) and result.alarms.is_idle()
 
   place = Place {
     links: chart.links,
@@ -48,6 +50,7 @@ pub fn Runner.new(chart: Chart, players: Size) -> Runner {
   registers.grow_to(near_count, 0)
   Runner {
     registers,
+    alarms: Alarms(u32(chart.timers.size)),
     links: chart.links,
     times: chart.lengths,
     places: List.filled(players, place),
@@ -374,6 +377,7 @@ pub spec fn Runner.has_own_holds(self, chart: Chart) -> Bool {
 pub spec fn Runner.has_room(self, chart: Chart) -> Bool {
   chart.is_sound()
     and @registers.size >= max(near_count, chart.registers.size)
+    and @alarms.count == chart.timers.size
     and @command_count <= @commands.size
     and @player < @places.size <= 255
     and are_links(chart.tree, @links)
