@@ -5,6 +5,8 @@
 
 part proofs/alarms
 
+import ./rules { longest_timer }
+
 pub type Alarms {
   pub readonly count: u32,
 
@@ -61,6 +63,18 @@ pub fn Alarms.set(edit self, timer: u32, ms: u32) {
 
   alarm: Alarm? = if ms == 0 { none } else { Alarm { time: @now +% ms, timer } }
   set_leaf(edit @nodes, @count, @now, timer, alarm)
+}
+
+// Adds to a running timer's time left, which stays between 0 and a day. With 0, it's due.
+pub fn Alarms.add(edit self, timer: u32, ms: Int) {
+  require timer < @count
+
+  left = @left(timer) else return
+
+  // The excess is dropped before the sum, so that no number can overflow it.
+  changed = u32(left + ms.clamp(-Int(left), longest_timer - Int(left)))
+  set_leaf(edit @nodes, @count, @now, timer, Alarm { time: @now +% changed, timer })
+  if changed == 0 { @turn = proof_only(min(@turn, timer)) }
 }
 
 pub fn Alarms.stop_all(edit self) {

@@ -1,4 +1,4 @@
-type Call = set(u8, u8) | wait(u8) | stop_all
+type Call = set(u8, u8) | add(u8, i8) | wait(u8) | stop_all
 type SmallCount = u32 where 1 <= it <= 20
 
 // The plain version counts each timer down, and searches them all for the next.
@@ -22,6 +22,11 @@ test "alarms do what a list of countdowns does" (count: SmallCount, calls: List<
         alarms.set(timer, ms)
         left[timer] = if ms == 0 { none } else { ms }
       }
+      :add(number, time) => {
+        (timer, ms) = (u32(number) % count, Int(time % 8))
+        alarms.add(timer, ms)
+        left[timer] = left[timer].map(before => u32(max(Int(before) + ms, 0)))
+      }
       :wait(ms) => expect alarms.wait(u16(ms % 8)) == plain_wait(edit left, u16(ms % 8))
       :stop_all => {
         alarms.stop_all()
@@ -31,6 +36,22 @@ test "alarms do what a list of countdowns does" (count: SmallCount, calls: List<
 
     expect List.filled_by(count, timer => alarms.left(timer)) == left
   }
+}
+
+test "any number can be added, and the time left stays between 0 and a day" {
+  (ms, left) = each(
+    (Int.min_value(), 0),
+    (-1001, 0),
+    (-999, 1),
+    (86_398_999, 86_399_999),
+    (86_399_001, 86_400_000),
+    (1 << 32, 86_400_000),
+    (Int.max_value(), 86_400_000),
+  )
+  var alarms = Alarms(1)
+  alarms.set(0, 1000)
+  alarms.add(0, ms)
+  expect alarms.left(0) == u32(left)
 }
 
 test "with no timers, nothing is ever due" {
