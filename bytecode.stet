@@ -4,7 +4,7 @@
 // compiler uses that to check the code once, and to turn it into instructions that name registers.
 // A constant or a variable is already in a register, so pushing one costs nothing at run time.
 import ./commands { Coil, Command, Event, Lamp, Light }
-import ./rules { State, Variable, longest_timer }
+import ./rules { State, Timer, Variable, longest_timer }
 import ./tree { Tree }
 
 pub type Op =
@@ -30,6 +30,9 @@ pub type Op =
   // The rest are effects, which only an action can have. These take the stack's one number.
   | store(Variable)
   | score
+  // Adds that many milliseconds to a running timer's time left, which stays from 0 to 86,400,000.
+  // One that's left with none fires once the current event and those that it raises have finished.
+  | add_time(Timer)
   // These need the stack to be empty.
   | lamp(Lamp, Light)
   | pulse(Coil, u16)
@@ -102,6 +105,8 @@ pub type Instruction =
   | score(Register)
   | raise(Event)
   | set(Register, Register)
+  // Has the timer's number in the chart, and then the milliseconds' register.
+  | add_time(u32, Register)
   | forget(Span)
   | set_player(Register)
   | new_game
@@ -145,6 +150,9 @@ pub type Compiler {
   pub readonly first_temporary: Register,
   variable_count: Size,
   tree: read Tree,
+
+  // Each Timer's number in the chart.
+  timer_numbers: List<u32>,
   constants: Map<Int, Register> = Map.of_pairs([(0, zero), (1, one)]),
 
   // Each state that bytecode asks about has a register, which is 1 while it's active. So a block
@@ -159,12 +167,24 @@ pub type Compiler {
 }
 
 // `watched` has the index of each state that an `active` op names.
-pub fn Compiler.new(variables: [Int], take watched: Set<Size>, tree: Tree) -> Compiler {
+pub fn Compiler.new(
+  variables: [Int],
+  take watched: Set<Size>,
+  tree: Tree,
+  timer_numbers: [u32],
+) -> Compiler {
   var registers: List<Int> = [0, 1, 0, 0], flags = Map<Size, Register>()
   registers.extend(variables)
   for state in watched { flags[state] = allocate(edit registers, 0) }
   first_temporary = u32(registers.size)
-  Compiler { registers, first_temporary, variable_count: variables.size, tree, flags }
+  Compiler {
+    registers,
+    first_temporary,
+    variable_count: variables.size,
+    tree,
+    timer_numbers,
+    flags,
+  }
 }
 
 pub fn Compiler.entry_action(edit self, state: Size, ops: [Op]) -> List<Instruction> {
@@ -240,6 +260,7 @@ fn Compiler.translate(edit self, op: Op) -> Instruction? {
     }
     :store(variable) => :set(@variable(variable), @pop())
     :score => :score(@pop())
+    :add_time(timer) => :add_time(@timer_numbers[timer.index], @pop())
     :lamp(lamp, light) => :send(:lamp(lamp, light))
     :pulse(coil, ms) => :send(:pulse(coil, ms))
     :hold(coil) => :send(:hold(coil))

@@ -127,13 +127,14 @@ fn Draft.new(rules: Rules, tree: Tree) -> Draft {
     tree: proof_only(tree),
     positions: tree.positions.map(position => u32(position)),
     names: rules.names,
+    timer_numbers: timer_numbers(rules, tree),
     first_timers: first_timers(rules, tree),
     variable_count: rules.variables.size,
     player_variables: rules.player_variables.map(bytecode.register_of),
   }
 
   // A list that grows leaves its old memory behind, so the largest get their room at the start.
-  compiler = Compiler(rules.variables, watched_states(rules), tree)
+  compiler = Compiler(rules.variables, watched_states(rules), tree, empty.timer_numbers)
   packer = Packer(compiler.first_temporary, rules.transitions.size + rules.state_ops.size)
   empty.states.reserve_exact(rules.states.size)
   empty.handlers.reserve_exact(rules.transitions.size)
@@ -147,6 +148,21 @@ fn Draft.new(rules: Rules, tree: Tree) -> Draft {
 // Returns the index of each state that an `active` op names.
 fn watched_states(rules: Rules) -> Set<Size> {
   Set.of(rules.distinct_ops.filter_map(op => if op is :active(state) { state.index } else { none }))
+}
+
+// Returns the index of each of the rules' timers, in the order that the chart numbers them.
+fn timer_order(rules: Rules, tree: Tree) -> List<Int> {
+  // The sort is stable, so one state's timers stay in the order they were added.
+  var order = List.filled_by(rules.timers.size, index => index)
+  order.sort_by(index => tree.positions[rules.timers[index].source])
+  order
+}
+
+// Any action can name any timer, so they're all numbered before the first is compiled.
+fn timer_numbers(rules: Rules, tree: Tree) -> List<u32> {
+  var numbers = List.filled(rules.timers.size, u32(0))
+  for number, index in timer_order(rules, tree) { numbers[index] = u32(number) }
+  numbers
 }
 
 // Returns how many timers come before each position's, and then how many there are in all.
@@ -203,15 +219,7 @@ fn Draft.add_events(edit self) {
 }
 
 fn Draft.add_timers(edit self) {
-  // The sort is stable, so one state's timers stay in the order they were added.
-  timers = @rules.timers
-  var order = List.filled_by(timers.size, index => index)
-  order.sort_by(index => @tree.positions[timers[index].source])
-  @chart.timer_numbers.grow_to(timers.size, 0)
-  for number, index in order {
-    @chart.timer_numbers[index] = u32(number)
-    @add_timer(timers[index])
-  }
+  for index in timer_order(@rules, @tree) { @add_timer(@rules.timers[index]) }
 }
 
 fn Draft.add_timer(edit self, rule: TimerRule) {

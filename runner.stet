@@ -231,6 +231,7 @@ fn Runner.run_code(edit self, chart: Chart, code: Span) {
       :score(points) => @send(:score(@player, @registers[points]))
       :raise(event) => @raised.push(event)
       :set(to, from) => @registers[to] = @registers[from]
+      :add_time(timer, ms) => @alarms.add(timer, @registers[ms])
       :forget(states) => @forget(chart, states)
       :set_player(number) => @set_player(chart, @registers[number])
       :new_game => @clear_players(chart)

@@ -1,0 +1,142 @@
+import statechart { BadRule, Event, Flaw, Lamp, Machine, Op, Rules, State, Timer }
+import ./steps { readings, score, scores, started }
+
+const scoop = Event(0)
+const bonus = Event(1)
+const penalty = Event(2)
+const drain = Event(3)
+const target = Event(4)
+
+pub fn add_time(timer: Timer, ms: Int) -> List<Op> { [:push(ms), :add_time(timer)] }
+
+// A timed mode, with a shot that adds to its time and one that takes from it.
+data Mine { rules: Rules, shaft: State, rush: State, countdown: Timer }
+
+fn Mine.new(remembers: Bool = false) -> Mine {
+  var rules = Rules()
+  mine = if remembers { rules.state(rules.top(), "mine", remembers: :child) } else { rules.top() }
+  (shaft, rush) = (rules.state(mine, "shaft"), rules.state(mine, "rush"))
+  rules.light(rush, Lamp(7))
+  countdown = rules.move_after(rush, 30_000, shaft, score(7))
+  rules.move(shaft, scoop, rush)
+  rules.move(mine, drain, mine, [:push(1), :player, :subtract, :set_player])
+  rules.react(rules.top(), bonus, add_time(countdown, 5000))
+  rules.react(rules.top(), penalty, add_time(countdown, -5000))
+  Mine { rules, shaft, rush, countdown }
+}
+
+test "a shot adds to a running timer, and a penalty takes from it" {
+  mine = Mine()
+  var machine = started(mine.rules)
+  expect machine.hit(bonus).is_empty() and machine.time_left(mine.countdown) == 0
+  _ = machine.hit(scoop)
+  expect machine.time_left(mine.countdown) == 30_000
+  _ = machine.step(8000)
+  expect machine.hit(bonus).is_empty() and machine.time_left(mine.countdown) == 27_000
+  for _ in 0..2 { _ = machine.hit(penalty) }
+  expect machine.time_left(mine.countdown) == 17_000
+  expect machine.step(16_999).is_empty() and machine.is_active(mine.rush)
+  expect machine.step(1) == [:lamp(Lamp(7), :off), :score(0, 7)] and machine.is_active(mine.shaft)
+
+  // Its length is as it was.
+  _ = machine.hit(scoop)
+  expect machine.time_left(mine.countdown) == 30_000
+}
+
+test "a player comes back to the changed time, which another player's shots don't touch" {
+  mine = Mine(remembers: true)
+  var machine = started(mine.rules)
+  _ = machine.hit(scoop)
+  _ = machine.step(8000)
+  for event in [bonus, drain] { _ = machine.hit(event) }
+  expect machine.player() == 1 and machine.is_active(mine.shaft)
+  for event in [bonus, scoop] { _ = machine.hit(event) }
+  expect machine.time_left(mine.countdown) == 30_000
+  _ = machine.hit(drain)
+  expect machine.player() == 0 and machine.is_active(mine.rush)
+  expect machine.time_left(mine.countdown) == 27_000
+}
+
+test "nor do their own shots, while the mode isn't active" {
+  var rules = Rules()
+  mode = rules.state(rules.top(), "mode", remembers: :child)
+  away = rules.state(rules.top(), "away")
+  timer = rules.react_after(rules.state(mode, "rush"), 100, score(1))
+  change = add_time(timer, each(50, -50, -500))
+  rules.move(mode, drain, away, change)
+  rules.react(away, bonus, change)
+  rules.move(away, scoop, mode, change)
+
+  // The mode is active during these, but its child isn't.
+  rules.on_entry(mode, change)
+  rules.on_exit(mode, change)
+  var machine = started(rules)
+  _ = machine.step(30)
+  for event in [drain, bonus, scoop] { expect machine.hit(event).is_empty() }
+  expect machine.time_left(timer) == 70
+}
+
+test "a state's entry and exit actions can change its own timers" {
+  var rules = Rules()
+  mode = rules.state(rules.top(), "mode", remembers: :child)
+  rush = rules.state(mode, "rush")
+  timers = [rules.react_after(rush, 100, []), rules.react_after(rush, 100, [])]
+  rules.on_entry(rush, add_time(timers[0], 20))
+  rules.on_exit(rush, add_time(timers[1], -3))
+  rules.move(mode, drain, mode)
+  var machine = started(rules)
+  expect readings(machine, timers) == [120, 100]
+  _ = machine.hit(drain)
+  expect readings(machine, timers) == [140, 97]
+}
+
+// The child's timer scores 1 and changes the top's, which scores 2.
+fn nested_timers(childs_length: Int, change: Int) -> (Machine, Timer) {
+  var rules = Rules()
+  outer = rules.react_after(rules.top(), 1000, score(2))
+  child = rules.state(rules.top(), "child")
+  _ = rules.react_after(child, childs_length, score(1) + add_time(outer, change))
+  (started(rules), outer)
+}
+
+test "adding to a timer that's due puts it off" {
+  var (machine, outer) = nested_timers(1000, 300)
+  expect machine.step(1000) == scores([1]) and machine.time_left(outer) == 300
+  expect machine.step(300) == scores([2])
+}
+
+test "a timer that another leaves with no time fires in the same step" {
+  var (machine, _) = nested_timers(800, -300)
+  expect machine.step(800) == scores([1, 2])
+}
+
+test "a short move's actions change just the timer that they name" {
+  var rules = Rules()
+  (dark, lit) = (rules.state(rules.top(), "dark"), rules.state(rules.top(), "lit"))
+  timers = [rules.react_after(rules.top(), 100, []), rules.react_after(rules.top(), 100, [])]
+  rules.on_exit(dark, add_time(timers[1], 1))
+  rules.move(dark, target, lit, [:push(4), :push(5), :multiply, :add_time(timers[1])])
+  rules.on_entry(lit, add_time(timers[1], 300))
+  var machine = started(rules)
+  _ = machine.hit(target)
+  expect readings(machine, timers) == [100, 421]
+}
+
+test "a condition can't change a timer" {
+  var rules = Rules()
+  timer = rules.react_after(rules.top(), 1000, score(1))
+  when = add_time(timer, 5) + [:push(1)]
+  var timed = copy rules
+  rules.react(rules.top(), target, [], when)
+  expect Machine(rules) fails BadRule { part: :condition(_), flaw: :effect_in_condition, .. }
+  _ = timed.react_after(timed.top(), 10, [], when)
+  expect Machine(timed) fails BadRule { part: :timer_condition(10), flaw: :effect_in_condition, .. }
+}
+
+test "a change takes the stack's one number" {
+  var rules = Rules()
+  timer = rules.react_after(rules.top(), 1000, [])
+  (pushes, flaw) = each((0, Flaw.missing_value), (2, :unused_value))
+  rules.react(rules.top(), target, List.filled(pushes, Op.push(5)) + [:add_time(timer)])
+  expect Machine(rules) fails BadRule { state: "top", part: :action(target), flaw }
+}
