@@ -4,7 +4,13 @@ import ./meaning
 
 // Why a machine has stopped. The call that meets a fault gives no commands, and leaves no state
 // active. Each later hit or step fails with `not_running`, as one before `start` does.
-pub type Fault = not_running | overflow | division_by_zero | too_many_raised | no_such_player(Int)
+pub type Fault =
+  | not_running
+  | overflow
+  | division_by_zero
+  | too_many_raised
+  | no_such_player(Int)
+  | too_many_firings
 
 Fault is Shown {
   fn text(self) -> Text {
@@ -14,6 +20,7 @@ Fault is Shown {
       :division_by_zero => "the rules divided by zero"
       :too_many_raised => "the rules raised more than max_raised events for one hit or timer"
       :no_such_player(number) => "the rules chose player {number}, who has no place at this table"
+      :too_many_firings => "timers made each other due more than max_raised times in 1 ms"
     }
   }
 }

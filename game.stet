@@ -110,17 +110,22 @@ pub inline fn Game.step(edit self, chart: Chart, edit choice: Choice, ms: u16, m
   claim before Game.fire(game, _, _) { game.runner.raised.is_empty() }
 
   @runner.clear_output()
-  var remaining = ms
+  var remaining = ms, fired = 0
   loop {
     // No time is lost or counted twice.
     invariant @runner.alarms.elapsed.ms + remaining == old @runner.alarms.elapsed.ms + ms
     invariant Game.fire.calls.size == Alarms.wait.calls.size
 
-    // Each firing takes some time, or is of a later timer in the same millisecond.
-    decreases (remaining, u32.max_value() - @runner.alarms.turn)
+    // Each firing takes some time, or is one of the few that a millisecond can have.
+    decreases (remaining, chart.timers.size + max_raised - fired)
 
     due = @runner.alarms.wait(remaining) else return
     remaining -= due.waited
+
+    // The count starts again whenever time passes, so it doesn't depend on how the time is sliced.
+    if due.waited > 0 { fired = 0 }
+    if fired >= chart.timers.size + max_raised { fail Stop { fault: :too_many_firings } }
+    fired += 1
     @runner.clear_queue()
     @fire(chart, due.timer)
     @handle_raised(chart, edit choice, max_raised)

@@ -18,7 +18,8 @@ pub data Options {
   players: PlayerCount = 4,
 
   // The most events that the rules may raise for one hit, or one firing of a timer. Without a
-  // limit, events that raised each other would hang the table.
+  // limit, events that raised each other would hang the table. So would timers that made each other
+  // due, so one millisecond can have only this many more firings than the rules have timers.
   max_raised: Size = 1000,
 }
 
