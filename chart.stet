@@ -82,6 +82,9 @@ pub data Chart {
   // Each Timer's number, and each position's first. The last of those is how many there are.
   timer_numbers: List<u32> = [],
   first_timers: List<u32> = [],
+
+  // Whether any action has an `add_time`. Without one, only a step can make a timer due.
+  changes_timers: Bool,
   routes: Routes = Routes {},
   program: Program = Program {},
   registers: List<Int> = [],

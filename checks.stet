@@ -69,7 +69,7 @@ fn is_sound_instruction(chart: Chart, instruction: Instruction) -> Bool {
       operands.to < count and operands.left < count and operands.right < count
     :wrap(to, from, _) | :set(to, from) => to < count and from < count
     :score(from) | :set_player(from) => from < count
-    :add_time(timer, from) => timer < chart.timers.size and from < count
+    :add_time(timer, from) => chart.changes_timers and timer < chart.timers.size and from < count
     :forget(states) => can_forget(chart, states)
     :send(_) | :raise(_) | :new_game => true
   }

@@ -54,13 +54,18 @@ test "the checks refuse timers that would break a rule" {
   expect not has_sound_timers(chart)
 }
 
-test "the checks refuse a change of time that would read past a table" {
+test "the checks refuse a change of time that would read past a table, or go unnoticed" {
   var rules = Rules()
   timer = rules.react_after(rules.top(), 10, [])
   rules.react(rules.top(), Event(0), [:push(1), :add_time(timer)])
   var chart = draft.compile(rules)
   expect has_sound_actions(chart)
 
-  chart.program.code[0] = each(:add_time(1, 0), :add_time(0, 99))
+  match each(0..3) {
+    0 => chart.program.code[0] = :add_time(1, 0)
+    1 => chart.program.code[0] = :add_time(0, 99)
+    else => chart.changes_timers = false
+  }
+
   expect not has_sound_actions(chart)
 }

@@ -129,6 +129,7 @@ fn Draft.new(rules: Rules, tree: Tree) -> Draft {
     names: rules.names,
     timer_numbers: timer_numbers(rules, tree),
     first_timers: first_timers(rules, tree),
+    changes_timers: rules.distinct_ops.any(op => op is :add_time(_)),
     variable_count: rules.variables.size,
     player_variables: rules.player_variables.map(bytecode.register_of),
   }

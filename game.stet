@@ -81,8 +81,26 @@ pub inline fn Game.handle_all(
   @handle_raised(chart, edit choice, max_raised)
 }
 
-// Lets time pass, and fires each timer that falls due. Its events finish before the next one fires.
+// Lets time pass, with no command left over from an earlier call.
 pub inline fn Game.step(edit self, chart: Chart, edit choice: Choice, ms: u16, max_raised: Size) {
+  @runner.clear_output()
+  @fire_within(chart, edit choice, ms, max_raised)
+}
+
+// Fires the timers that a hit or the start has left with no time. It's a call of its own, so that
+// other rules' hits don't carry its code.
+pub fn Game.fire_due(edit self, chart: Chart, edit choice: Choice, max_raised: Size) {
+  @fire_within(chart, edit choice, 0, max_raised)
+}
+
+// Lets time pass, and fires each timer that falls due. Its events finish before the next one fires.
+inline fn Game.fire_within(
+  edit self,
+  chart: Chart,
+  edit choice: Choice,
+  ms: u16,
+  max_raised: Size,
+) {
   proved require @has_room(chart), choice.has_room(chart), makes_sense(chart.tree, @active)
 
   claim never panics
@@ -109,7 +127,6 @@ pub inline fn Game.step(edit self, chart: Chart, edit choice: Choice, ms: u16, m
   // Each firing starts with an empty queue.
   claim before Game.fire(game, _, _) { game.runner.raised.is_empty() }
 
-  @runner.clear_output()
   var remaining = ms, fired = 0
   loop {
     // No time is lost or counted twice.

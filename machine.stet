@@ -58,8 +58,8 @@ pub fn Machine.start(edit self) -> edit [Command] fails Fault {
   @game.runner.sent()
 }
 
-// Handles a switch hit and the events that it raises, and returns their commands in order. An event
-// that no active state has a transition for does nothing.
+// Handles a switch hit, the events that it raises and any timers that those leave with no time, and
+// returns their commands in order. An event that no active state has a transition for does nothing.
 pub fn Machine.hit(edit self, event: Event) -> edit [Command] fails Fault {
   @run_to_completion(event)
   @game.runner.sent()
@@ -123,7 +123,10 @@ inline fn Machine.run_to_completion(edit self, hit: Event?) {
   claim if succeeds { @game.fits(@chart) }
 
   if hit is not none and not @is_running { fail Fault.not_running }
-  @game.handle_all(@chart, edit @choice, hit, @options.max_raised) catch stop {
+  {
+    @game.handle_all(@chart, edit @choice, hit, @options.max_raised)
+    if @chart.changes_timers { @game.fire_due(@chart, edit @choice, @options.max_raised) }
+  } catch stop {
     // A fault can come halfway through a move, so nothing is left for a later hit to build on.
     @is_running = false
     @game.halt(proof_only(@chart))

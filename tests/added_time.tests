@@ -1,4 +1,4 @@
-import statechart { BadRule, Event, Flaw, Lamp, Machine, Op, Rules, State, Timer }
+import statechart { BadRule, Event, Flaw, Lamp, Machine, Op, Options, Rules, State, Timer }
 import ./steps { readings, score, scores, started }
 
 const scoop = Event(0)
@@ -6,6 +6,7 @@ const bonus = Event(1)
 const penalty = Event(2)
 const drain = Event(3)
 const target = Event(4)
+const raised = Event(5)
 
 pub fn add_time(timer: Timer, ms: Int) -> List<Op> { [:push(ms), :add_time(timer)] }
 
@@ -120,6 +121,95 @@ test "a short move's actions change just the timer that they name" {
   var machine = started(rules)
   _ = machine.hit(target)
   expect readings(machine, timers) == [100, 421]
+}
+
+test "a timer that a hit leaves with no time fires in that hit, after its raised events" {
+  var mine = Mine()
+  mine.rules.react(
+    mine.rush,
+    target,
+    add_time(mine.countdown, -40_000) + score(1) + [:raise(raised)],
+  )
+  mine.rules.react(mine.rules.top(), raised, score(2))
+  var machine = started(mine.rules)
+  _ = machine.hit(scoop)
+  expect machine.hit(target) == scores([1, 2]) + [:lamp(Lamp(7), :off), :score(0, 7)]
+  expect machine.is_active(mine.shaft) and machine.time_left(mine.countdown) == 0
+}
+
+test "a repeating timer starts over with its usual length, and can fire twice with no step" {
+  var rules = Rules()
+  timer = rules.react_after(rules.top(), 1000, score(1), repeats: true)
+  rules.react(rules.top(), bonus, add_time(timer, 500))
+  rules.react(rules.top(), penalty, add_time(timer, -5000))
+  var machine = started(rules)
+  expect machine.hit(bonus).is_empty() and machine.step(1499).is_empty()
+  expect machine.step(1) == scores([1]) and machine.time_left(timer) == 1000
+  for _ in 0..2 {
+    expect machine.hit(penalty) == scores([1]) and machine.time_left(timer) == 1000
+  }
+}
+
+test "the start can add to a timer, or fire it" {
+  (change, left, state) = each((5000, 15_000, "armed"), (-10_000, 0, "spent"))
+  var rules = Rules()
+  (armed, spent) = (rules.state(rules.top(), "armed"), rules.state(rules.top(), "spent"))
+  timer = rules.move_after(armed, 10_000, spent)
+  rules.on_entry(armed, [:load(rules.variable(change)), :add_time(timer)])
+  machine = started(rules)
+  expect machine.time_left(timer) == left and machine.active_names() == ["top", state]
+}
+
+test "any number is accepted, and a spent timer stays spent" {
+  var rules = Rules()
+  timer = rules.react_after(rules.top(), 1000, score(1))
+  rules.react(rules.top(), bonus, add_time(timer, Int.max_value()))
+  rules.react(rules.top(), penalty, add_time(timer, Int.min_value()))
+  var machine = started(rules)
+  expect machine.hit(bonus).is_empty() and machine.time_left(timer) == 86_400_000
+  expect machine.hit(penalty) == scores([1])
+  expect machine.hit(each(bonus, penalty)).is_empty() and machine.time_left(timer) == 0
+}
+
+test "a raised event can put off a timer that the hit made due, and the excess is gone" {
+  var mine = Mine()
+  mine.rules.react(mine.rush, target, add_time(mine.countdown, -40_000) + [:raise(bonus)])
+  var machine = started(mine.rules)
+  _ = machine.hit(scoop)
+  expect machine.hit(target).is_empty() and machine.time_left(mine.countdown) == 5000
+}
+
+test "a timer that's made due and then left doesn't fire, and comes back with 1 ms" {
+  var mine = Mine(remembers: true)
+  mine.rules.react(mine.rush, target, add_time(mine.countdown, -40_000) + [:raise(drain)])
+  var machine = started(mine.rules)
+  _ = machine.hit(scoop)
+  expect machine.hit(target) == [:lamp(Lamp(7), :off)]
+  expect machine.hit(drain) == [:lamp(Lamp(7), :on)] and machine.time_left(mine.countdown) == 1
+}
+
+test "timers that are made due go in the usual order, each with its own raised events" {
+  var rules = Rules()
+  child = rules.state(rules.top(), "child")
+  inner = rules.react_after(child, 900, score(2) + [:raise(raised)])
+  last = rules.react_after(child, 700, score(1) + [:raise(raised)], when: [:push(0)])
+  first = rules.react_after(rules.top(), 500, score(3) + add_time(inner, -900))
+  second = rules.react_after(rules.top(), 100, score(4) + [:raise(raised)])
+  cuts = [second, last, first].flat_map(timer => add_time(timer, -1000))
+  rules.react(rules.top(), penalty, cuts + [:raise(raised)])
+  rules.react(rules.top(), raised, score(9))
+  var machine = started(rules, Options { max_raised: 1 })
+  expect machine.hit(penalty) == scores([9, 3, 2, 9, 4, 9])
+  expect readings(machine, [inner, last, first, second]) == [0, 0, 0, 0]
+}
+
+test "a fault in such a firing is the hit's" {
+  var rules = Rules()
+  timer = rules.react_after(rules.top(), 1000, [:push(9), :set_player])
+  rules.react(rules.top(), penalty, score(1) + add_time(timer, -1000))
+  var machine = started(rules)
+  expect machine.hit(penalty) fails :no_such_player(9)
+  expect not machine.is_running and machine.active_names().is_empty()
 }
 
 test "a condition can't change a timer" {

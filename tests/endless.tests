@@ -15,14 +15,37 @@ fn volleys(extra: Int) -> Rules {
   rules
 }
 
-test "a timer that keeps making itself due faults, and doesn't hang a step" {
+test "a timer that keeps making itself due faults, and doesn't hang a step or a hit" {
   var rules = Rules()
   timer = rules.react_after(rules.top(), 10, [:hold(Coil(4)), :raise(again)], repeats: true)
   rules.react(rules.top(), again, add_time(timer, -10))
   var machine = started(rules)
-  expect machine.step(10) fails :too_many_firings
+  if each(true, false) {
+    expect machine.step(10) fails :too_many_firings
+  } else {
+    expect machine.hit(again) fails :too_many_firings
+  }
+
   expect not machine.is_running and machine.time_left(timer) == 0
   expect machine.releases() == [:release(Coil(4))]
+}
+
+test "nor does a state that times out as it's entered hang the start" {
+  var rules = Rules()
+  armed = rules.state(rules.top(), "armed")
+  timer = rules.move_after(armed, 10, armed)
+  rules.on_entry(armed, add_time(timer, -10))
+  var machine = Machine(rules)
+  expect machine.start() fails :too_many_firings
+  expect machine.active_names().is_empty()
+}
+
+test "hits with no step between them don't share the limit" {
+  var rules = Rules()
+  timer = rules.react_after(rules.top(), 10, score(1), repeats: true)
+  rules.react(rules.top(), again, add_time(timer, -10))
+  var machine = started(rules, Options { max_raised: 0 })
+  for _ in 0..5 { expect machine.hit(again) == scores([1]) }
 }
 
 test "the limit is for each millisecond, however the time is sliced" {
