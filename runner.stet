@@ -200,7 +200,8 @@ fn Runner.send(edit self, command: Command) {
   @command_count += 1
 }
 
-fn Runner.run_code(edit self, chart: Chart, code: Span) {
+// If this were left as a call, `finish_action` would be inlined instead, which slows each detour.
+inline fn Runner.run_code(edit self, chart: Chart, code: Span) {
   proved require @fits(chart), checks.is_code(chart.program, code)
 
   spec instructions = chart.program.code[code.start..code.end]
