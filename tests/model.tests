@@ -97,6 +97,10 @@ fn Plan.variable(self, handle: Variable) -> Int {
   @variables.find_where(each => each.handle == handle) else panic("a variable is in its plan")
 }
 
+fn Plan.timer(self, handle: Timer) -> Int {
+  @timers.find_where(each => each.handle == handle) else panic("a timer is in its plan")
+}
+
 pub const player_count = 3
 
 pub data Model {
@@ -133,12 +137,12 @@ pub fn Model.start(edit self) -> List<Command> {
   @countdowns.clear()
   @player = 0
   @enter(0, 0, [])
-  @finish()
+  @finish() + @fire_due()
 }
 
 pub fn Model.hit(edit self, event: Event) -> List<Command> {
   @handle(event)
-  @finish()
+  @finish() + @fire_due()
 }
 
 // Time passes a millisecond at a time.
@@ -146,10 +150,20 @@ pub fn Model.step(edit self, ms: Int) -> List<Command> {
   var sent = List<Command>()
   for _ in 0..ms {
     for _, edit left in @countdowns { left -= 1 }
-    while @countdowns.any((_, left) => left == 0) {
-      @fire(@due_in(0)[0])
-      sent.append(@finish())
-    }
+    sent.append(@fire_due())
+  }
+
+  sent
+}
+
+// Fires each timer that has no time left, with no time passing.
+fn Model.fire_due(edit self) -> List<Command> {
+  var sent = List<Command>(), fired = 0
+  while @countdowns.any((_, left) => left == 0) {
+    fired += 1
+    if fired > @plan.timers.size + @max_raised { fail Fault.too_many_firings }
+    @fire(@due_in(0)[0])
+    sent.append(@finish())
   }
 
   sent
@@ -311,6 +325,12 @@ fn Model.run(edit self, ops: [Op]) {
       :forget(state) => @forget(@plan.state(state))
       :score => @commands.push(:score(u8(@player), @evaluate(sum)))
       :store(variable) => @values[@key(@player, variable)] = @evaluate(sum)
+      :add_time(timer) => {
+        ms = @evaluate(sum)
+        if edit @countdowns.get(@plan.timer(timer)) is some(left) {
+          left = Int(max(0, min(i128(left) + ms, 86_400_000)))
+        }
+      }
       :set_player => {
         number = @evaluate(sum)
         if number < 0 or number >= @players { fail Fault.no_such_player(number) }

@@ -41,6 +41,9 @@ pub data Style {
   // How many timers there are. They're at most `longest_timer` long, so many fall due together.
   timer_count: Int = 0,
   longest_timer: Int = 8,
+
+  // The chance that an action changes a timer's time, and then that it changes another.
+  change_chance: F64 = 0.0,
 }
 
 const edges = [Int.min_value(), Int.max_value(), Int.max_value() - 1, 1 << 62, 1 << 31, -1 << 31]
@@ -58,9 +61,13 @@ pub fn Table.random(edit rng: Rng, state_count: Int, style: Style = Style {}) ->
   for _ in 1..state_count { table.add_state(edit rng) }
   for _ in 0..style.spare_variables { _ = table.rules.variable() }
   for _ in 0..3 { table.add_variable(edit rng) }
+
+  // An action can only name a timer that has been added.
+  early_count = if style.change_chance > 0.0 { style.timer_count } else { 0 }
+  for _ in 0..early_count { table.add_timer(edit rng) }
   for state in 0..state_count { table.add_actions(edit rng, state) }
   for _ in 0..state_count * rng.between(1, 3) { table.add(table.random_transition(edit rng)) }
-  for _ in 0..style.timer_count { table.add_timer(edit rng) }
+  for _ in early_count..style.timer_count { table.add_timer(edit rng) }
   table
 }
 
@@ -195,12 +202,29 @@ fn Table.random_action(self, edit rng: Rng, marker: Op) -> List<Op> {
     ops = if rng.chance(0.8) { ops + effect } else { effect + ops }
   }
 
+  while @style.change_chance > 0.0
+      and not @plan.timers.is_empty()
+      and rng.chance(@style.change_chance) {
+    change = @random_change(edit rng)
+    ops = if rng.chance(0.5) { ops + change } else { change + ops }
+  }
+
   if rng.chance(@style.raise_chance) {
     event = rng.below(event_count)
     ops.push(if @style.raises { :raise(Event(event)) } else { :pulse(Coil(event), 0) })
   }
 
   ops
+}
+
+fn Table.random_change(self, edit rng: Rng) -> List<Op> {
+  ms: List<Op> = match rng.below(20) {
+    0 => [:push(pick(edit rng, edges))]
+    1..=4 => @random_number(edit rng)
+    else => [:push(rng.between(-@style.longest_timer, @style.longest_timer))]
+  }
+
+  ms + [:add_time(pick(edit rng, @plan.timers).handle)]
 }
 
 // Most real conditions are comparisons and logic, which have a quick form of their own.

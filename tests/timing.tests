@@ -43,6 +43,30 @@ test "so do rules that are spread over many words" {
   agrees_with_model(u64(each(0..10)), 16, Style { timer_count: 20, most_idle: 200 })
 }
 
+test "so do small rules whose actions change the timers" (
+  seed: u64,
+  state_count: SmallCount,
+  timer_count: SmallCount,
+  is_irregular: Bool,
+) {
+  agrees_with_model(seed, state_count, Style { timer_count, is_irregular, change_chance: 0.4 })
+}
+
+// With few states and many raised events, timers often make each other due without end.
+test "so do hundreds more of those, and ones that are spread over many words" {
+  (state_count, most_idle, raise_chance) = each((3, 0, 0.2), (14, 0, 0.04), (8, 200, 0.04))
+  style = Style {
+    timer_count: 10,
+    longest_timer: each(4, 40),
+    change_chance: 0.5,
+    most_idle,
+    raise_chance,
+  }
+
+  first = each(0..3) * 20
+  for seed in first..first + 20 { agrees_with_model(u64(seed), state_count, style) }
+}
+
 fn step_in_slices(edit machine: Machine, edit rng: Rng, ms: Int) -> Outcome {
   var sent = List<Command>(), remaining = ms
   loop {
@@ -58,7 +82,8 @@ fn step_in_slices(edit machine: Machine, edit rng: Rng, ms: Int) -> Outcome {
 // This asks nothing of the model, so it would still notice a mistake that the two shared.
 test "it makes no difference how the time between hits is sliced" (seed: u64, count: SmallCount) {
   var rng = random.new(seed)
-  table = Table.random(edit rng, count, Style { timer_count: count, longest_timer: 20 })
+  style = Style { timer_count: count, longest_timer: 20, change_chance: each(0.0, 0.4) }
+  table = Table.random(edit rng, count, style)
   var whole = Machine(table.rules, options), sliced = Machine(table.rules, options)
   for _ in 0..40 {
     (event, ms) = (Event(rng.below(event_count)), rng.below(30))
