@@ -19,7 +19,7 @@ pub type Alarms {
 
   // For the proofs: all the time that has passed, and the lowest timer that may still be due now.
   pub readonly elapsed: ProofOnly<Elapsed> = proof_only(Elapsed { ms: 0 }),
-  pub readonly turn: ProofOnly<u32> = proof_only(0),
+  pub readonly turn: ProofOnly<u32>,
 }
   claim is_tree(@nodes, @count, @now)
   claim every timer in 0..@count {
@@ -34,9 +34,9 @@ data Alarm { time: u32, timer: u32 }
 pub data Due { timer: u32, waited: u16 }
 
 pub fn Alarms.new(count: u32) -> Alarms {
-  claim result.count == count and result.is_idle()
+  claim result.count == count and result.is_idle() and result.is_settled()
 
-  Alarms { count, nodes: List.filled(2 * Int(count), none) }
+  Alarms { count, nodes: List.filled(2 * Int(count), none), turn: proof_only(count) }
 }
 
 // Returns a timer's time left, or none if it isn't running.
@@ -69,6 +69,18 @@ pub fn Alarms.set(edit self, timer: u32, ms: u32) {
 pub fn Alarms.add(edit self, timer: u32, ms: Int) {
   require timer < @count
 
+  claim never panics
+  claim terminates
+  claim @count == old @count and @elapsed == old @elapsed
+  claim match (old self).time_of(timer) {
+    some(before) => @time_of(timer) is some(after) and after == max(0, min(before + ms, 86_400_000))
+    none => @time_of(timer) is none
+  }
+
+  claim every other in 0..@count {
+    other == timer or @time_of(other) == (old self).time_of(other)
+  }
+
   left = @left(timer) else return
 
   // The excess is dropped before the sum, so that no number can overflow it.
@@ -79,9 +91,10 @@ pub fn Alarms.add(edit self, timer: u32, ms: Int) {
 
 pub fn Alarms.stop_all(edit self) {
   claim never panics
-  claim @has_clock_of(old self) and @is_idle()
+  claim @count == old @count and @elapsed == old @elapsed and @is_idle() and @is_settled()
 
   @nodes.fill(none)
+  @turn = proof_only(@count)
 }
 
 // Lets time pass until a timer is due, and stops and returns that timer. Of several, it's the one
@@ -111,10 +124,12 @@ pub inline fn Alarms.wait(edit self, ms: u16) -> Due? {
     }
   }
 
-  // No timer has two turns in one millisecond.
+  // No timer has two turns in one millisecond, unless `add` makes it due again.
   claim if result is some(due) {
     @turn == due.timer + 1 and (waited > 0 or due.timer >= old @turn)
   }
+
+  claim if result is none { @is_settled() }
 
   proof root_is_first(@nodes, @count, @now)
   if @count > 0 and @nodes[1] is some(alarm) and alarm.time -% @now <= ms {
@@ -131,6 +146,7 @@ pub inline fn Alarms.wait(edit self, ms: u16) -> Due? {
   proof keeps_order(@nodes, @count, @now, ms)
   @now +%= u32(ms)
   @elapsed = proof_only(Elapsed { ms: @elapsed.ms + ms })
+  @turn = proof_only(@count)
   none
 }
 
@@ -167,6 +183,9 @@ pub spec fn Alarms.time_of(self, timer: Int) -> u32? { left_at(@nodes, @count, @
 pub spec fn Alarms.is_idle(self) -> Bool {
   every timer in 0..@count { @time_of(timer) is none }
 }
+
+// This millisecond's turns are over, so no timer is due.
+pub spec fn Alarms.is_settled(self) -> Bool { @turn >= @count }
 
 // No time has passed, and no timer has had a turn.
 pub spec fn Alarms.has_clock_of(self, earlier: Alarms) -> Bool {

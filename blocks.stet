@@ -100,6 +100,11 @@ pub spec fn Program.can_send(self, command: Command) -> Bool {
     or @code.has(:send(command))
 }
 
+// Whether an `add_time` anywhere in the actions names a timer.
+pub spec fn Program.can_change(self, timer: Int) -> Bool {
+  any instruction in @code { instruction is :add_time(named, _) and named == timer }
+}
+
 // Whether each hold among the first `count` commands is one of the program's.
 pub spec fn Program.has_holds(self, commands: [Command], count: Size) -> Bool {
   opaque

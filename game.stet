@@ -30,6 +30,7 @@ pub data Game {
 pub fn Game.new(chart: Chart, players: Size) -> Game {
   proved require chart.is_sound(), 1 <= players <= 255
 
+  claim result.runner.alarms.is_settled()
   claim result.fits(chart)
     and result.runner.alarms.is_idle()
     and every word in result.active { word == 0 }
@@ -60,6 +61,12 @@ pub inline fn Game.handle_all(
   claim @fits(chart) and choice.has_room(chart)
   claim if succeeds { makes_sense(chart.tree, @active) }
 
+  // It takes no time, and only a change of time can leave a timer due.
+  claim @runner.alarms.elapsed == old @runner.alarms.elapsed
+  claim if succeeds and old @runner.alarms.is_settled() {
+    chart.changes_timers or @runner.alarms.is_settled()
+  }
+
   // The hit goes first, and then each raised event once, in the order of the queue, with none left.
   spec hits = Int(hit is not none)
   claim before Game.handle(game, _, _, event) {
@@ -83,24 +90,6 @@ pub inline fn Game.handle_all(
 
 // Lets time pass, with no command left over from an earlier call.
 pub inline fn Game.step(edit self, chart: Chart, edit choice: Choice, ms: u16, max_raised: Size) {
-  @runner.clear_output()
-  @fire_within(chart, edit choice, ms, max_raised)
-}
-
-// Fires the timers that a hit or the start has left with no time. It's a call of its own, so that
-// other rules' hits don't carry its code.
-pub fn Game.fire_due(edit self, chart: Chart, edit choice: Choice, max_raised: Size) {
-  @fire_within(chart, edit choice, 0, max_raised)
-}
-
-// Lets time pass, and fires each timer that falls due. Its events finish before the next one fires.
-inline fn Game.fire_within(
-  edit self,
-  chart: Chart,
-  edit choice: Choice,
-  ms: u16,
-  max_raised: Size,
-) {
   proved require @has_room(chart), choice.has_room(chart), makes_sense(chart.tree, @active)
 
   claim never panics
@@ -117,6 +106,50 @@ inline fn Game.fire_within(
     every timer in 0..chart.timers.size { @runner.alarms.time_of(timer) != 0 }
   }
 
+  claim if succeeds { @runner.alarms.is_settled() }
+
+  @runner.clear_output()
+  @fire_within(chart, edit choice, ms, max_raised)
+}
+
+// Fires the timers that a hit or the start has left with no time. It's a call of its own, so that
+// other rules' hits don't carry its code.
+pub fn Game.fire_due(edit self, chart: Chart, edit choice: Choice, max_raised: Size) {
+  proved require @fits(chart), choice.has_room(chart), makes_sense(chart.tree, @active)
+
+  claim never panics
+  claim terminates
+  claim @fits(chart) and choice.has_room(chart)
+  claim if succeeds { makes_sense(chart.tree, @active) }
+  claim if succeeds {
+    @runner.alarms.elapsed == old @runner.alarms.elapsed and @runner.alarms.is_settled()
+  }
+
+  @fire_within(chart, edit choice, 0, max_raised)
+}
+
+// Lets time pass, and fires each timer that falls due. Its events finish before the next one fires.
+inline fn Game.fire_within(
+  edit self,
+  chart: Chart,
+  edit choice: Choice,
+  ms: u16,
+  max_raised: Size,
+) {
+  proved require @fits(chart), choice.has_room(chart), makes_sense(chart.tree, @active)
+
+  claim never panics
+  claim terminates
+  claim @fits(chart) and choice.has_room(chart)
+  claim if succeeds { makes_sense(chart.tree, @active) }
+
+  // Just that much time passes, and no timer is left due.
+  claim if succeeds {
+    @runner.alarms.elapsed.ms == old @runner.alarms.elapsed.ms + ms
+  }
+
+  claim if succeeds { @runner.alarms.is_settled() }
+
   // A timer fires only when its time is up, and each whose time is up does.
   claim before Game.fire(_, _, timer) {
     last Alarms.wait returned some(Due { timer: due, .. }) and due == timer
@@ -132,6 +165,7 @@ inline fn Game.fire_within(
     // No time is lost or counted twice.
     invariant @runner.alarms.elapsed.ms + remaining == old @runner.alarms.elapsed.ms + ms
     invariant Game.fire.calls.size == Alarms.wait.calls.size
+    invariant 0 <= fired and (chart.changes_timers or fired <= @runner.alarms.turn)
 
     // Each firing takes some time, or is one of the few that a millisecond can have.
     decreases (remaining, chart.timers.size + max_raised - fired)
@@ -141,12 +175,23 @@ inline fn Game.fire_within(
 
     // The count starts again whenever time passes, so it doesn't depend on how the time is sliced.
     if due.waited > 0 { fired = 0 }
-    if fired >= chart.timers.size + max_raised { fail Stop { fault: :too_many_firings } }
+    limit_firings(chart, fired, max_raised)
     fired += 1
     @runner.clear_queue()
     @fire(chart, due.timer)
     @handle_raised(chart, edit choice, max_raised)
   }
+}
+
+// Faults if a millisecond has had all its firings. Timers that made each other due could otherwise
+// fire forever.
+inline fn limit_firings(chart: Chart, fired: Int, max_raised: Size) {
+  // Rules that change no timer never reach the limit.
+  proved require chart.changes_timers or fired < chart.timers.size
+
+  claim if fails { chart.changes_timers }
+
+  if fired >= chart.timers.size + max_raised { fail Stop { fault: :too_many_firings } }
 }
 
 // Takes the transition of a timer whose time is up, if its condition holds.
@@ -158,7 +203,7 @@ simd fn Game.fire(edit self, chart: Chart, timer: u32) {
 
   claim never panics
   claim terminates
-  claim @fits(chart) and @follows(old self)
+  claim @fits(chart) and @follows(chart, old self)
   claim if succeeds { makes_sense(chart.tree, @active) }
 
   row = chart.timers[timer]
@@ -184,7 +229,7 @@ inline fn Game.handle_raised(edit self, chart: Chart, edit choice: Choice, max_r
 
   claim never panics
   claim terminates
-  claim @fits(chart) and @follows(old self) and choice.has_room(chart)
+  claim @fits(chart) and @follows(chart, old self) and choice.has_room(chart)
   claim if succeeds { makes_sense(chart.tree, @active) }
 
   // Each is handled once, in the order of the queue, with none left.
@@ -215,7 +260,7 @@ simd fn Game.handle(edit self, chart: Chart, edit choice: Choice, event: Event) 
 
   claim never panics
   claim terminates
-  claim @fits(chart) and @follows(old self) and choice.has_room(chart)
+  claim @fits(chart) and @follows(chart, old self) and choice.has_room(chart)
   claim if succeeds { makes_sense(chart.tree, @active) }
 
   // No event that has listeners is ignored.
@@ -245,7 +290,7 @@ simd fn Game.make_moves(edit self, chart: Chart, choice: Choice) {
 
   claim never panics
   claim terminates
-  claim @fits(chart) and @follows(old self)
+  claim @fits(chart) and @follows(chart, old self)
   claim if succeeds { makes_sense(chart.tree, @active) }
 
   // Each is made once, in order.
@@ -282,7 +327,7 @@ inline fn Game.make_move(edit self, chart: Chart, move: Move, is_timed: Bool, is
 
   claim never panics
   claim terminates
-  claim @fits(chart) and @follows(old self)
+  claim @fits(chart) and @follows(chart, old self)
   claim if succeeds {
     makes_sense(chart.tree, @active) and agree_outside(old @active, @active, scope)
   }
@@ -336,6 +381,7 @@ pub fn Game.halt(edit self, chart: ProofOnly<Chart>) {
 
   claim never panics
   claim @fits(chart) and @runner.alarms.is_idle() and every word in @active { word == 0 }
+  claim @runner.alarms.elapsed == old @runner.alarms.elapsed and @runner.alarms.is_settled()
 
   @active.fill(0)
   @runner.alarms.stop_all()
@@ -349,11 +395,15 @@ fn Game.begin(edit self, chart: Chart) {
   claim @fits(chart)
   claim if succeeds { makes_sense(chart.tree, @active) }
 
+  claim @runner.alarms.elapsed == old @runner.alarms.elapsed
+  claim chart.changes_timers or @runner.alarms.is_settled()
+
   // No state is entered until every variable and every player's memory is as it began.
   claim before Game.enter(game, _, _, _, _, _) { game.runner.is_reset(chart) }
 
   @halt(proof_only(chart))
   @runner.reset(chart)
+  prove timers.are_active(@runner.alarms, chart, @active)
   spec everything = Scope { first: 0, end: chart.tree.nodes.size }
 
   @enter(
@@ -374,7 +424,7 @@ inline fn Game.leave(edit self, chart: Chart, path: [Mask], move: ProofOnly<Move
 
   claim never panics
   claim terminates
-  claim @fits(chart) and @follows(old self)
+  claim @fits(chart) and @follows(chart, old self)
 
   // It leaves all of the scope, and nothing else.
   claim if succeeds { has_left(old @active, @active, scope.first, scope.end) }
@@ -392,7 +442,7 @@ inline fn Game.leave(edit self, chart: Chart, path: [Mask], move: ProofOnly<Move
   }
 
   for index, mask in path {
-    invariant @fits(chart) and @follows(old self) and @has_recorded(chart.tree, old self)
+    invariant @fits(chart) and @follows(chart, old self) and @has_recorded(chart.tree, old self)
     invariant has_left(
       old @active,
       @active,
@@ -428,7 +478,7 @@ inline fn Game.leave_word(
 
   claim never panics
   claim terminates
-  claim @fits(chart) and @follows(old self)
+  claim @fits(chart) and @follows(chart, old self)
   claim if succeeds { @has_recorded(chart.tree, old self) }
   claim if succeeds {
     has_left(old @active, @active, scope.first, min(scope.end, base + 64))
@@ -442,7 +492,7 @@ inline fn Game.leave_word(
   }
 
   while leaving != 0 {
-    invariant @fits(chart) and @follows(old self) and @has_recorded(chart.tree, old self)
+    invariant @fits(chart) and @follows(chart, old self) and @has_recorded(chart.tree, old self)
     invariant every offset in 0..64 {
       bits.is_set(leaving, offset) == (is_in(@active, base + offset) and scope.has(base + offset))
     }
@@ -479,7 +529,7 @@ inline fn Game.leave_state(edit self, chart: Chart, state: Position, is_timed: B
 
   claim never panics
   claim terminates
-  claim @fits(chart) and @follows(old self)
+  claim @fits(chart) and @follows(chart, old self)
   claim @runner.has_same_turn(old @runner)
   claim if succeeds {
     every outer in 0..chart.states.size {
@@ -496,7 +546,7 @@ inline fn Game.leave_state(edit self, chart: Chart, state: Position, is_timed: B
 
   // Its timers stop, and the time that they had left is recorded for this player.
   claim if succeeds {
-    timers.has_stopped(
+    timers.has_left(
       old @runner.alarms,
       @runner.alarms,
       chart,
@@ -506,7 +556,8 @@ inline fn Game.leave_state(edit self, chart: Chart, state: Position, is_timed: B
     )
   }
 
-  // Its own exit action runs, once.
+  // Its own exit action runs, once, while its timers are still running.
+  claim before timers.stop(_, _, _, _) { Runner.run_state_action returned _ }
   claim before Runner.run_state_action(_, _, action) { action == chart.states[state].exit }
   claim Runner.run_state_action.calls.size == 1
 
@@ -537,7 +588,7 @@ inline fn Game.enter(
 
   claim never panics
   claim terminates
-  claim @fits(chart) and @follows(old self)
+  claim @fits(chart) and @follows(chart, old self)
   claim @runner.has_same_memory(old @runner)
   claim if succeeds {
     makes_sense(chart.tree, @active) and agree_outside(old @active, @active, scope)
@@ -557,7 +608,9 @@ inline fn Game.enter(
   }
 
   for index, step in chart.routes.steps[path.start..path.end] {
-    invariant @fits(chart) and @follows(old self) and agree_outside(old @active, @active, scope)
+    invariant @fits(chart)
+      and @follows(chart, old self)
+      and agree_outside(old @active, @active, scope)
     invariant @runner.has_same_memory(old @runner)
     invariant is_entering(chart.tree, @active, root, routes.state_at(chart.tree, steps, index))
     invariant has_due_states(chart.tree, @runner.links, root, target, @active)
@@ -602,7 +655,7 @@ inline fn Game.take_step(
 
   claim never panics
   claim terminates
-  claim @fits(chart) and @follows(old self)
+  claim @fits(chart) and @follows(chart, old self)
   claim @runner.has_same_memory(old @runner)
   claim if succeeds {
     is_entering(tree, @active, root, next)
@@ -700,7 +753,7 @@ inline fn Game.resume(
   spec contents = Scope { first: tree.nodes[mode].first, end: mode }
   claim never panics
   claim terminates
-  claim @fits(chart) and @follows(old self)
+  claim @fits(chart) and @follows(chart, old self)
   claim @runner.has_same_memory(old @runner) and @is_recalled == old @is_recalled
 
   // Each state that remembers, or is inside one that remembers everything, goes back to the child
@@ -733,7 +786,7 @@ inline fn Game.resume(
 
   loop {
     invariant @fits(chart)
-      and @follows(old self)
+      and @follows(chart, old self)
       and tree.holds(mode, state)
       and agree_outside(old @active, @active, contents)
     invariant is_entering(tree, earlier, root, state) and has_entered(earlier, @active, state)
@@ -818,18 +871,29 @@ inline fn Game.enter_state(
 
   claim never panics
   claim terminates
-  claim @fits(chart) and @follows(old self)
+  claim @fits(chart) and @follows(chart, old self)
   claim @runner.has_same_memory(old @runner) and @is_recalled == old @is_recalled
   claim has_entered(old @active, @active, state)
 
   // Its timers start, with this player's time or with their whole lengths.
-  claim timers.has_started(
+  claim timers.has_entered(
     old @runner.alarms,
     @runner.alarms,
     chart,
     state,
     if comes_back { @runner.times } else { chart.lengths },
   )
+
+  // They have just that time when its entry action begins.
+  claim before Runner.run_state_action(runner, _, _) {
+    timers.has_started(
+      old @runner.alarms,
+      runner.alarms,
+      chart,
+      state,
+      if comes_back { runner.times } else { chart.lengths },
+    )
+  }
 
   // Its own entry action runs, once.
   claim before Runner.run_state_action(_, _, action) { action == chart.states[state].entry }
@@ -861,8 +925,9 @@ pub spec fn Game.has_room(self, chart: Chart) -> Bool {
 }
 
 // Whether this is a later stage of the same event, in which no time passes.
-spec fn Game.follows(self, earlier: Game) -> Bool {
-  @runner.has_queue_of(earlier.runner) and @runner.alarms.has_clock_of(earlier.runner.alarms)
+spec fn Game.follows(self, chart: Chart, earlier: Game) -> Bool {
+  @runner.has_queue_of(earlier.runner)
+    and timers.is_same_moment(earlier.runner.alarms, @runner.alarms, chart)
 }
 
 spec fn has_left(before: [u64], after: [u64], first: Int, end: Int) -> Bool {

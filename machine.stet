@@ -34,6 +34,7 @@ pub type Machine {
   claim @game.has_room(@chart) and @choice.has_room(@chart)
   // Between calls, the active states of a running machine make sense, and a stopped one has none.
   claim if @is_running { @makes_sense() } else { @is_idle() }
+  claim @game.runner.alarms.is_settled()
   claim blocks.are_releases(@coil_releases)
   claim every coil: Coil {
     @coil_releases.has(:release(coil)) == @chart.program.can_send(:hold(coil))
@@ -122,6 +123,13 @@ inline fn Machine.run_to_completion(edit self, hit: Event?) {
   claim @is_running == succeeds
   claim if succeeds { @game.fits(@chart) }
 
+  // It takes no time, and no timer fires until the hit and the events that it raises have finished.
+  claim if succeeds {
+    @game.runner.alarms.elapsed == old @game.runner.alarms.elapsed
+  }
+
+  claim before Game.fire_due(_, _, _, _) { Game.handle_all returned _ }
+
   if hit is not none and not @is_running { fail Fault.not_running }
   {
     @game.handle_all(@chart, edit @choice, hit, @options.max_raised)
@@ -153,6 +161,11 @@ inline fn Machine.pass_time(edit self, ms: u16) {
 }
 
 pub spec fn Machine.makes_sense(self) -> Bool { makes_sense(@chart.tree, @game.active) }
+
+// No timer is running with no time left.
+pub spec fn Machine.has_none_due(self) -> Bool {
+  every timer in 0..@chart.timers.size { @game.runner.alarms.time_of(timer) != 0 }
+}
 
 // No state is active, and no timer is running.
 pub spec fn Machine.is_idle(self) -> Bool {

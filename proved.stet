@@ -14,6 +14,9 @@ pub fn start(edit machine: Machine) -> List<Command> fails Fault {
   // It leaves the table in a state that makes sense.
   claim if succeeds { machine.makes_sense() }
 
+  // No timer that has run out of time is left waiting for a later call.
+  claim machine.has_none_due()
+
   // The machine runs afterward unless there was a fault, which leaves no state active.
   claim machine.is_running == succeeds
   claim if fails { machine.is_idle() }
@@ -36,6 +39,9 @@ pub fn hit(edit machine: Machine, event: Event) -> List<Command> fails Fault {
 
   // It leaves the table in a state that makes sense.
   claim if succeeds { machine.makes_sense() }
+
+  // No timer that has run out of time is left waiting for a later call.
+  claim machine.has_none_due()
 
   // A stopped machine refuses hits and doesn't change, and a running one refuses none.
   claim (fails Fault.not_running) == not old machine.is_running
@@ -63,6 +69,9 @@ pub fn step(edit machine: Machine, ms: u16) -> List<Command> fails Fault {
 
   // It leaves the table in a state that makes sense.
   claim if succeeds { machine.makes_sense() }
+
+  // No timer that has run out of time is left waiting for a later call.
+  claim machine.has_none_due()
 
   // A stopped machine refuses steps and doesn't change, and a running one refuses none.
   claim (fails Fault.not_running) == not old machine.is_running

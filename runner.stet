@@ -6,6 +6,7 @@ import ./chart { Chart }
 import ./checks
 import ./commands { Command, Event, Player }
 import ./faults { Stop, calculated, remainder }
+import ./timers as timing
 import ./tree { Tree }
 
 pub type Runner {
@@ -38,7 +39,7 @@ type Place { links: List<u32>, times: List<u32>, variables: List<Int> }
 pub fn Runner.new(chart: Chart, players: Size) -> Runner {
   proved require chart.is_sound(), 1 <= players <= 255
 
-  claim result.fits(chart) and result.alarms.is_idle()
+  claim result.fits(chart) and result.alarms.is_idle() and result.alarms.is_settled()
 
   place = Place {
     links: chart.links,
@@ -64,7 +65,7 @@ pub fn Runner.reset(edit self, chart: Chart) {
   claim never panics
   claim terminates
   claim @fits(chart)
-  claim @is_reset(chart)
+  claim @is_reset(chart) and identical(@alarms, old @alarms)
 
   @registers[..chart.registers.size].copy_from(chart.registers)
   @clear_players(chart)
@@ -94,6 +95,7 @@ pub inline fn Runner.run_state_action(edit self, chart: Chart, index: u32) {
   claim never panics
   claim terminates
   claim @fits(chart) and @has_queue_of(old self)
+  claim timing.has_only_changes(old @alarms, @alarms, chart)
   claim @has_same_memory(old self)
 
   action = chart.program.state_actions[index]
@@ -109,6 +111,7 @@ pub inline fn Runner.run_each(edit self, chart: Chart, actions: [Action]) {
   claim never panics
   claim terminates
   claim @fits(chart) and @has_queue_of(old self)
+  claim timing.has_only_changes(old @alarms, @alarms, chart)
 
   // Each runs once, in order.
   claim before Runner.run(_, _, action) { action == actions.get(Runner.run.calls.size) }
@@ -123,6 +126,7 @@ pub inline fn Runner.run(edit self, chart: Chart, action: Action) {
   claim never panics
   claim terminates
   claim @fits(chart) and @has_queue_of(old self)
+  claim timing.has_only_changes(old @alarms, @alarms, chart)
   claim if action < chart.program.state_block_count { @has_same_memory(old self) }
 
   block = chart.program.blocks[action]
@@ -137,12 +141,14 @@ fn Runner.finish_action(edit self, chart: Chart, action: Action) {
   claim never panics
   claim terminates
   claim @fits(chart) and @has_queue_of(old self)
+  claim timing.has_only_changes(old @alarms, @alarms, chart)
   claim if action < chart.program.state_block_count { @has_same_memory(old self) }
 
   var index = action
   loop {
     // Without this, the search for a proof can reach its limit.
     invariant @fits(chart) and @has_queue_of(old self)
+    invariant timing.has_only_changes(old @alarms, @alarms, chart)
     invariant if action < chart.program.state_block_count {
       index < chart.program.state_block_count and @has_same_memory(old self)
     }
@@ -208,6 +214,7 @@ inline fn Runner.run_code(edit self, chart: Chart, code: Span) {
   claim never panics
   claim terminates
   claim @fits(chart) and @has_queue_of(old self)
+  claim timing.has_only_changes(old @alarms, @alarms, chart)
 
   // Code that doesn't change the player can't touch another's memory, and nor this one's unless it
   // forgets.
@@ -218,6 +225,7 @@ inline fn Runner.run_code(edit self, chart: Chart, code: Span) {
 
   for instruction in chart.program.code[code.start..code.end] {
     invariant @fits(chart) and @has_queue_of(old self)
+    invariant timing.has_only_changes(old @alarms, @alarms, chart)
 
     // Only `forget` and a change of player write to the links and the times.
     invariant if keeps_player(instructions) and forgets_nothing(instructions) {

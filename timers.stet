@@ -103,6 +103,65 @@ pub spec fn has_stopped(
     }
 }
 
+// Whether no time has passed. Only a change of time can give a timer another turn.
+pub spec fn is_same_moment(before: Alarms, after: Alarms, chart: Chart) -> Bool {
+  after.count == before.count
+    and after.elapsed == before.elapsed
+    and (chart.changes_timers or after.turn == before.turn)
+}
+
+// Whether the timers are as they were, but for what an action may do.
+pub spec fn has_only_changes(before: Alarms, after: Alarms, chart: Chart) -> Bool {
+  is_same_moment(before, after, chart) and every timer in 0..chart.timers.size {
+    may_become(chart, timer, before.time_of(timer), after.time_of(timer))
+  }
+}
+
+// This is `has_started`, once the state's entry action has run too.
+pub spec fn has_entered(
+  before: Alarms,
+  after: Alarms,
+  chart: Chart,
+  state: Int,
+  times: [u32],
+) -> Bool {
+  times.size == chart.timers.size and every timer, row in chart.timers {
+    spec given: u32? = if times[timer] == 0 { none } else { times[timer] }
+    may_become(
+      chart,
+      timer,
+      if row.state == state { given } else { before.time_of(timer) },
+      after.time_of(timer),
+    )
+  }
+}
+
+// This is `has_stopped`, from before the state's exit action.
+pub spec fn has_left(
+  before: Alarms,
+  after: Alarms,
+  chart: Chart,
+  state: Int,
+  old_times: [u32],
+  times: [u32],
+) -> Bool {
+  old_times.size == times.size == chart.timers.size and every timer, row in chart.timers {
+    if row.state == state {
+      after.time_of(timer) is none
+        and (times[timer] == 0) == (before.time_of(timer) is none)
+        and (chart.program.can_change(timer) or is_record_of(before, timer, times[timer]))
+    } else {
+      may_become(chart, timer, before.time_of(timer), after.time_of(timer))
+        and times[timer] == old_times[timer]
+    }
+  }
+}
+
+// An action neither starts a timer nor stops one, and leaves alone any that no `add_time` names.
+spec fn may_become(chart: Chart, timer: Int, before: u32?, after: u32?) -> Bool {
+  (after is none) == (before is none) and (after == before or chart.program.can_change(timer))
+}
+
 spec fn has_time(alarms: Alarms, timer: Int, ms: u32) -> Bool {
   if ms == 0 { alarms.time_of(timer) is none } else { alarms.time_of(timer) == ms }
 }
