@@ -432,10 +432,7 @@ inline fn Game.leave(edit self, chart: Chart, path: [Mask], move: ProofOnly<Move
   // This player now remembers each child that was left, and nobody else's memory has changed.
   claim if succeeds { @has_recorded(chart.tree, old self) }
 
-  proof {
-    unfold routes.is_exit_path(chart.tree, path, move.source, scope)
-    unfold makes_sense(chart.tree, @active)
-  }
+  proof { unfold makes_sense(chart.tree, @active) }
 
   prove every state in scope.first..scope.end {
     if is_in(@active, state) { bits.covers(path, state) }
@@ -485,11 +482,6 @@ inline fn Game.leave_word(
   }
 
   var leaving = @active[mask.word] & mask.bits
-  prove every offset in 0..64 {
-    bits.is_set(leaving, offset) == (is_in(@active, base + offset) and mask.has(base + offset))
-  } by {
-    unfold is_in(@active, base + offset)
-  }
 
   while leaving != 0 {
     invariant @fits(chart) and @follows(chart, old self) and @has_recorded(chart.tree, old self)

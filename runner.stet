@@ -148,6 +148,8 @@ fn Runner.finish_action(edit self, chart: Chart, action: Action) {
   loop {
     // Without this, the search for a proof can reach its limit.
     invariant @fits(chart) and @has_queue_of(old self)
+
+    // However many changes of time an action has, they start no timer and stop none.
     invariant timing.has_only_changes(old @alarms, @alarms, chart)
     invariant if action < chart.program.state_block_count {
       index < chart.program.state_block_count and @has_same_memory(old self)
