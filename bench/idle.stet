@@ -80,6 +80,20 @@ fn all_timed(mode_count: Int, beat: Int) -> Rules {
   rules
 }
 
+// Returns the same modes, but with a switch that takes a second from the next timer due and then
+// gives it back.
+fn with_changes(mode_count: Int) -> Rules {
+  var rules = all_timed(mode_count, 1_000_000)
+  timer = rules.react_after(rules.top(), 30_000, [])
+  rules.react(rules.top(), reaction, [
+    :push(-1000),
+    :add_time(timer),
+    :push(1000),
+    :add_time(timer),
+  ])
+  rules
+}
+
 fn nanoseconds(edit machine: Machine, call: Call) -> F64 {
   count = 2000
   before = Clock.monotonic()
@@ -138,6 +152,12 @@ fn main() -> u8 {
   (few_timed, many_timed) = (all_timed(few, 1), all_timed(many, 1))
   _ = slowdown("a step that fires one of those timers", few_timed, many_timed, :step(1))
   _ = slowdown("a move that restarts two of them", few_timed, many_timed, :hit(short_move))
+  _ = slowdown(
+    "a reaction that changes a timer twice",
+    with_changes(few),
+    with_changes(many),
+    :hit(reaction),
+  )
   Console.print("With no player variables, and with 2000:")
   _ = slowdown("a drain", small, one_at_a_time(few, 2000), :hit(drain))
   if unrelated.all(ratio => ratio <= most_slowdown) { return 0 }

@@ -201,3 +201,18 @@ test "twenty thousand timers that are due together fire from the inside out, and
     == List.filled_by(depth, level => Command.lamp(Lamp(depth - 1 - level), :on))
   expect machine.hit(again).is_empty() and machine.step(65_535).is_empty()
 }
+
+test "one hit can leave twenty thousand timers with no time, together or each by the last" {
+  (count, is_chain) = (20_000, each(false, true))
+  var rules = Rules(), cuts = List<Op>()
+  for number in 0..count {
+    action = [Op.lamp(Lamp(number), :on)] + if is_chain { replace(edit cuts, []) } else { [] }
+    cuts.extend([:push(-1000), :add_time(rules.react_after(rules.top(), 1000, action))])
+  }
+
+  rules.react(rules.top(), again, cuts)
+  var machine = Machine(rules)
+  _ = machine.start()
+  lamps = List.filled_by(count, number => Command.lamp(Lamp(number), :on))
+  expect machine.hit(again) == if is_chain { lamps.reversed() } else { lamps }
+}
