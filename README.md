@@ -95,6 +95,7 @@ isn't 0. In an action, each effect has to leave the stack empty.
 | `add`, `subtract`, `multiply`, `divide`, `remainder` | Replace two numbers with one. |
 | `equal`, `less`, `at_least`, `both`, `either`, `is_zero` | Replace two, or for the last one, with 1 or 0. |
 | `store(variable)`, `score` | Take a number, and store it or give it to the current player. |
+| `add_time(timer)` | Takes a number, and adds that many milliseconds to a running timer. |
 | `lamp(lamp, light)`, `pulse(coil, ms)`, `hold(coil)`, `release(coil)` | Send that command. |
 | `raise(event)` | Queues an event. |
 | `forget(state)` | Clears the current player's memory of what's inside a state, and of those states' time. |
@@ -110,10 +111,10 @@ timer). Call `start()` once, `hit(event)` for each switch, and `step(ms)` as tim
 display, there are `is_active(state)`, `active_names()`, `player()`, `value(variable)`,
 `value_for(player, variable)` and `time_left(timer)`.
 
-If the rules overflow, divide by zero, choose a player who has no place or raise too many events, the
-call fails with a `Fault`, and the machine stops until it's started again. **Send `releases()` when
-that happens,** or a held coil will burn, since no exit action runs. Here `send` is your own code that
-drives the table:
+If the rules overflow, divide by zero, choose a player who has no place, raise too many events or keep
+making timers due, the call fails with a `Fault`, and the machine stops until it's started again.
+**Send `releases()` when that happens,** or a held coil will burn, since no exit action runs. Here
+`send` is your own code that drives the table:
 
 ```stet
 fn on_switch(edit machine: Machine, switch: Event) {
@@ -137,12 +138,13 @@ and leaving stops it. It fires once, unless you say `repeats: true`. Its `when` 
 turn comes, and whether or not that holds, it's then spent or starts over. `time_left(timer)` is 0
 if it's spent, or its state isn't active.
 
-Here is a 30-second mode that each player comes back to, and its host:
+Here is a 30-second mode that each player comes back to, with an "add time" shot, and its host:
 
 ```stet
 import pinball/statechart { Event, Lamp, Machine, Rules }
 
 const scoop = Event(12)
+const ramp = Event(13)
 const drain = Event(40)
 
 // `played` is how much time the machine has been given since it started.
@@ -186,11 +188,15 @@ fn main() {
   _ = rules.react_after(rush, 12_000, [:push(1000), :score], repeats: true)
   countdown = rules.move_after(rush, 30_000, shaft)
 
+  // The ramp adds 5 seconds.
+  rules.react(rush, ramp, [:push(5000), :add_time(countdown)])
+
   var host = Host { machine: Machine(rules) }
   for command in host.machine.start() { Console.print("{command}") }
 
   // On a real table, these times are `Clock.monotonic() - began`.
   host.on_switch(2s, scoop)
+  host.on_switch(6s, ramp)
   host.on_switch(10s, drain)
   host.on_switch(90s, drain)
   Console.print("player 0 is back, with {host.machine.time_left(countdown)} ms")
@@ -201,7 +207,7 @@ fn main() {
 lamp(7, on)
 lamp(7, off)
 lamp(7, on)
-player 0 is back, with 22000 ms
+player 0 is back, with 27000 ms
 score(0, 1000)
 score(0, 1000)
 lamp(7, off)
@@ -214,6 +220,19 @@ states' go first, regions go in the order they were declared, and one state's go
 were added. One that's been stopped or restarted meanwhile doesn't fire then. Each firing is an event
 that no other state can take, and it and the events that it raises finish before the next. A step
 faults as a hit does, and then gives none of its commands.
+
+**Adding time.** `add_time` changes a timer's time left, and a negative number takes time away. It
+accepts any number, and the time left stays from 0 to 86,400,000. It does nothing if the timer is spent
+or its state isn't active, and a state's timers are running during its own entry and exit actions. The
+timer's length doesn't change, so it starts over or afresh as usual, but memory keeps the changed time.
+
+A timer that's left with no time is due. It fires in that same hit, step or start, in the usual order,
+once the current event and those that it raises have finished. Adding time before then puts it off.
+A timer's action can only name timers that were added before it. To change itself or a later one, have
+it raise an event whose reaction does that.
+
+Timers that kept making each other due would hang the table. So a call faults with `too_many_firings`
+if it has more firings in one millisecond than the rules have timers, plus `max_raised`.
 
 **Remembered time.** A state that memory brings back goes on with the time that this player had left
 on each of its timers. Spent ones stay spent, and one that was due but hadn't fired has 1 ms. Memory
@@ -236,8 +255,8 @@ a short one is a single flip of bits. Only the inside of a remembered mode is lo
 entered.
 
 Some rules take a slower path, with the same answers: a condition that has arithmetic or more than
-two comparisons, an action that divides or compares, and code that uses a variable or a constant past
-the first 4,000 or so.
+two comparisons, an action that divides, compares or changes a timer, and code that uses a variable or
+a constant past the first 4,000 or so.
 
 bench/games.stet plays whole four-player games under deep rules, with 1,000 states and 3,000
 transitions, and reads every command. On one core of a shared server, a hit takes about 140 ns, of
@@ -269,6 +288,8 @@ cache. But it takes longer with each of these, some of which may be idle:
   `new_game`, every state, timer and player variable, for each player who has a place.
 - The timers of the states that it leaves and enters. Each takes up to one more comparison for every
   doubling of the rules' timers, **running or not**, and such a move is never a single flip of bits.
+  An `add_time` costs about what starting one timer does.
+- The timers that it leaves with no time, and all that their firings do.
 
 bench/idle.stet measures that. Each mode here has nine states:
 
@@ -288,10 +309,12 @@ reads just that. Here each mode has a timer running:
 | A step with nothing due | 2 ns | 2 ns |
 | A step that fires one timer | 35 ns | 65 ns |
 | A hit that restarts two | 90 ns | 140 ns |
+| A hit that changes one twice | 80 ns | 115 ns |
 
 A step keeps all of its commands until it ends. One of 65,535 ms takes 3 ms with one timer that scores
 every millisecond, and 7 s and 630 MB with a thousand. Rules with no timers make their moves by a copy
-of the code that never looks for any.
+of the code that never looks for any, and a hit looks for timers that are due only if the rules have an
+`add_time`.
 
 ### What compiling depends on
 Paths are worked out beforehand, so each move costs time and memory for all the states that it can
@@ -319,8 +342,9 @@ has the claims on `start`, `hit`, `step` and `releases`, and `stet prove --list-
 | **One event at a time.** The hit goes first, and then each raised event once, in the order of the queue, with none lost. None begins halfway through a move, and no event or command is left from an earlier call. | That `raise` puts the right event in the queue is tested. |
 | **Exits and entries.** A move leaves a state only if it's active and all inside it has been left, and enters one only if it isn't active and its parent is. It leaves all that's active in its part of the tree, and changes nothing outside. No two such moves of an event share a part, so none is left or entered twice. The step that leaves or enters a state runs that state's own action, once. | That nothing goes around that step is tested, as is that a move's action comes between its exits and its entries. A short move, or hop, flips its bits at once. It's proved to leave the same states active as leaving its source and entering each state would, but the order of its actions is tested, as is that no later move of the event leaves its states. So is which of two clashing moves is dropped. |
 | **Memory.** Leaving states records them for the current player, and for no other. `set_player` keeps every player's memory and variables. A move chooses only the way down to its target. Each other state that it enters goes to its recorded child if it remembers, or if the move enters an `:everything` mode whose plain return would have entered it, and otherwise to its first. A hop is only made where memory has no say. Clearing for `new_game` resets every player. `start` resets them and every variable, before it enters any state. | These steps are proved one at a time, and the whole round trip is tested. So are that a move's target is the one that you named, that a hop has nothing to record, what `forget` clears, and the refusal to change player inside a mode. |
-| **Timers.** A timer runs and fires only while its state is active. Entering a state starts just its own timers, and leaving it stops just those. A step that doesn't fault passes exactly its time, and takes that off every running timer alike. A timer fires only when it has none left, and none is left due. Those that are due together go by their numbers, which follow their states from the inside out. | That a timer has the length, the condition and the action that you gave it, that one state's are numbered as they were added, and that a repeating one starts over are tested. So are that nothing else touches a timer, that a firing's raised events finish before the next firing, and that slicing the time makes no difference. |
-| **Remembered time.** Leaving a state records its timers for the current player, and for no other: what was left, 0 if spent, and 1 ms if due. A state is entered with the current player's record if memory brings it back, and otherwise afresh, as is any on the way to the move's target. `set_player` keeps every player's records, and `start` and the clearing for `new_game` reset them all. | These steps are proved one at a time, and the whole round trip is tested. So are what `forget` clears, and that a state starts afresh after its own timer's move. |
+| **Timers.** A timer runs and fires only while its state is active. Entering a state starts just its own timers, before its entry action, and leaving it stops just those, after its exit action. A step that doesn't fault passes exactly its time, and takes that off every running timer alike. A hit or a start that doesn't fault passes none. A timer fires only when it has none left, and no start, hit or step leaves one due. Those that are due together go by their numbers, which follow their states from the inside out. | That a timer has the length, the condition and the action that you gave it, that one state's are numbered as they were added, and that a repeating one starts over are tested. So are that nothing else touches a timer, that a firing's raised events finish before the next firing, and that slicing the time makes no difference. |
+| **Changes of time.** A change adds just its number to a running timer, held between 0 and 86,400,000, and touches no other. It does nothing to one that isn't running. No action starts or stops a timer, or changes one that no `add_time` names. An action can't touch remembered time unless it forgets or changes the player. The timers that a hit makes due wait for its raised events. Rules that change no timer never reach the limit on firings. | That an `add_time` makes its change, with the timer and the number that you gave it, is tested. So is just where the limit falls for other rules. |
+| **Remembered time.** Leaving a state records its timers for the current player, and for no other: what was left, 0 if spent, and 1 ms if due. A state's entry action begins with the current player's record if memory brings it back, and otherwise afresh, as for any on the way to the move's target. `set_player` keeps every player's records, and `start` and the clearing for `new_game` reset them all. | These steps are proved one at a time, and the whole round trip is tested. So are what `forget` clears, that a state starts afresh after its own timer's move, and how much is recorded for a timer that an `add_time` names. |
 | **Conditions and formulas.** A condition's table gives the answer and the faults that its plain instructions would. So does each formula in a block, and a block is given a place where its fixed commands are. The operators give the exact answer, or a fault just when there's none that fits. | These suppose that nothing overwrites the registers that hold 0 and 1. That's tested, as are compiling bytecode to instructions, that a formula's skipped temporaries aren't read later, and putting formulas and commands together into blocks. |
 
 **What an action does when it runs is only tested:** that it sends its commands, stores its numbers
@@ -339,7 +363,7 @@ out of range and otherwise isn't noticed.
 - Random rules, and whole games of the benchmark's, are compared command by command with a plain
   model that walks the tree (tests/model.tests). Some are deep, some have thousands of variables,
   some are spread over thousands of states, and some have timers, which the model counts down a
-  millisecond at a time.
+  millisecond at a time, and actions that change them.
 - Other tests don't use the model's answers. They watch the order of exits and entries, that each
   raised event finishes before the next, and what a returning player gets back. tests/naming.tests
   compares each move that names a state with plain returns, in random trees, and tests/timing.tests
