@@ -108,6 +108,16 @@ pub inline fn Game.step(edit self, chart: Chart, edit choice: Choice, ms: u16, m
 
   claim if succeeds { @runner.alarms.is_settled() }
 
+  // A timer fires only when its time is up, and each whose time is up does.
+  claim before Game.fire(_, _, timer) {
+    last Alarms.wait returned some(Due { timer: due, .. }) and due == timer
+  }
+
+  claim if succeeds { Game.fire.calls.size == Alarms.wait.calls.size - 1 }
+
+  // Each firing starts with an empty queue.
+  claim before Game.fire(game, _, _) { game.runner.raised.is_empty() }
+
   @runner.clear_output()
   @fire_within(chart, edit choice, ms, max_raised)
 }
@@ -536,7 +546,8 @@ inline fn Game.leave_state(edit self, chart: Chart, state: Position, is_timed: B
     }
   }
 
-  // Its timers stop, and the time that they had left is recorded for this player.
+  // Its timers stop, and the time that they had left is recorded for this player. Its exit action
+  // may have changed that time.
   claim if succeeds {
     timers.has_left(
       old @runner.alarms,
