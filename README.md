@@ -328,33 +328,38 @@ their size.** Here the modes are side by side, and each has nine states:
 | Each has a move to a state inside it, from outside them all | 20 ms | 2 s and 870 MB |
 
 ## What's proved, and what isn't
-The proofs are about the compiled tables, and hold for every machine that `Machine(rules)` returns,
-through any hits and steps. **That the tables say what your rules said is only tested.** proved.stet
-has the claims on `start`, `hit`, `step` and `releases`, and `stet prove --list-claims` lists them all.
+The proofs hold for every machine that `Machine(rules)` returns, through any hits and steps.
+proved.stet has the claims on `start`, `hit`, `step` and `releases`, and `stet prove --list-claims`
+lists them all.
 
-| Proved | Where the proof stops |
+**These are only tested, and limit every rule below:**
+- **Compiling.** The proofs are about the compiled tables. Nothing proves that those have the states,
+  switches, targets, conditions, actions and timers that you wrote, in your order.
+- **What an action does:** that it carries out each op with the number that you gave it, and that its
+  commands all reach you, in order. So nothing proves that a lamp, a coil or a score is right.
+- **The calls for a display,** such as `is_active` and `time_left`.
+- **That a call faults just when its rules should,** apart from the arithmetic below.
+
+The first three rules hold for any call, and the rest are about calls that don't fault.
+
+| Proved | Only tested |
 |-|-|
-| **`start`, `hit` and `step` always end, and never panic.** | It doesn't cover running out of memory, or say how long they take. Nor does it cover compiling, or the calls for a display. |
-| **Faults.** A fault stops the machine and leaves no state active and no timer running. A hit or a step fails with `not_running` just if the machine is stopped, and then changes nothing. | That a call only faults when its rules should is tested. The arithmetic's part of that is proved, below. |
-| **Releases.** Every coil that `start`, `hit` or `step` tells you to hold is among the `releases()`, and none of those calls changes them, even if it faults. They're just the coils that the compiled actions can hold, once each and lowest first, and asking for them never panics. | That the compiled actions have each `hold` in your rules, even one that's never reached, is tested. |
-| **The active states make sense** after every event. The top is active, with one child of each active ordinary state, all the children of an active parallel one, and nothing else. | That a move ends in the target that you named is tested. |
-| **An inner state beats its parent.** Only active states take an event, and never one that holds another that does. An active listener is only passed over if a state inside it took the event, even where a mask skips its ancestors. Each chosen reaction is run, and each chosen move is made unless two of them clash. | That the listeners are those in your rules, that a state takes its first transition that holds, and that the action is that transition's are tested. |
-| **One event at a time.** The hit goes first, and then each raised event once, in the order of the queue, with none lost. None begins halfway through a move, and no event or command is left from an earlier call. | That `raise` puts the right event in the queue is tested. |
-| **Exits and entries.** A move leaves a state only if it's active and all inside it has been left, and enters one only if it isn't active and its parent is. It leaves all that's active in its part of the tree, and changes nothing outside. No two such moves of an event share a part, so none is left or entered twice. The step that leaves or enters a state runs that state's own action, once. | That nothing goes around that step is tested, as is that a move's action comes between its exits and its entries. A short move, or hop, flips its bits at once. It's proved to leave the same states active as leaving its source and entering each state would, but the order of its actions is tested, as is that no later move of the event leaves its states. So is which of two clashing moves is dropped. |
-| **Memory.** Leaving states records them for the current player, and for no other. `set_player` keeps every player's memory and variables. A move chooses only the way down to its target. Each other state that it enters goes to its recorded child if it remembers, or if the move enters an `:everything` mode whose plain return would have entered it, and otherwise to its first. A hop is only made where memory has no say. Clearing for `new_game` resets every player. `start` resets them and every variable, before it enters any state. | These steps are proved one at a time, and the whole round trip is tested. So are that a move's target is the one that you named, that a hop has nothing to record, what `forget` clears, and the refusal to change player inside a mode. |
-| **Timers.** A timer runs and fires only while its state is active. Entering a state starts just its own timers, before its entry action, and leaving it stops just those, after its exit action. A step that doesn't fault passes exactly its time, and takes that off every running timer alike. A hit or a start that doesn't fault passes none. A timer fires only when it has none left, and no start, hit or step leaves one due. Those that are due together go by their numbers, which follow their states from the inside out. | That a timer has the length, the condition and the action that you gave it, that one state's are numbered as they were added, and that a repeating one starts over are tested. So are that nothing else touches a timer, that a firing's raised events finish before the next firing, and that slicing the time makes no difference. |
-| **Changes of time.** A change adds just its number to a running timer, held between 0 and 86,400,000, and touches no other. It does nothing to one that isn't running. No action starts or stops a timer, or changes one that no `add_time` names. An action can't touch remembered time unless it forgets or changes the player. The timers that a hit makes due wait for its raised events. Rules that change no timer never reach the limit on firings. | That an `add_time` makes its change, with the timer and the number that you gave it, is tested. So is just where the limit falls for other rules. |
-| **Remembered time.** Leaving a state records its timers for the current player, and for no other: what was left, 0 if spent, and 1 ms if due. A state's entry action begins with the current player's record if memory brings it back, and otherwise afresh, as for any on the way to the move's target. `set_player` keeps every player's records, and `start` and the clearing for `new_game` reset them all. | These steps are proved one at a time, and the whole round trip is tested. So are what `forget` clears, that a state starts afresh after its own timer's move, and how much is recorded for a timer that an `add_time` names. |
-| **Conditions and formulas.** A condition's table gives the answer and the faults that its plain instructions would. So does each formula in a block, and a block is given a place where its fixed commands are. The operators give the exact answer, or a fault just when there's none that fits. | These suppose that nothing overwrites the registers that hold 0 and 1. That's tested, as are compiling bytecode to instructions, that a formula's skipped temporaries aren't read later, and putting formulas and commands together into blocks. |
-
-**What an action does when it runs is only tested:** that it sends its commands, stores its numbers
-and carries out each op. So nothing proves that a lamp, a coil or a score is the right one.
+| **`start`, `hit` and `step` always end, and never panic,** unless memory runs out. Rules that would go on forever are stopped by a fault. | How long a call takes, and just where the limits on raised events and firings fall. |
+| **Faults.** A fault stops the machine, with no state active and no timer running. A hit or a step fails with `not_running` just if the machine is stopped, and then changes nothing. | |
+| **Releases.** Every coil that you're told to hold is among the `releases()`. They're just the coils that the compiled actions can hold, once each and lowest first. They never change, even after a fault, and asking for them never panics. | |
+| **The active states make sense** after every event. The top is active, with one child of each active ordinary state, all the children of an active parallel one, and nothing else. | |
+| **An inner state beats its parent.** Only active states take an event, and never both a state and one inside it. An active state that listens is only passed over if one inside it took the event. Each chosen reaction is run, and so is each chosen move if none clash. | That a state takes its first transition that holds, and which moves are made when some clash. |
+| **One event at a time.** A hit goes first, and then each event that it raises, once and in order. None begins halfway through a move. A hit or a start has no event or command left from an earlier call. | That the events which a timer raises are handled at all, and finish before the next timer fires. That a step has no command left from an earlier call. |
+| **Exits and entries.** A state is left only after all that's inside it, and entered only after its parent. Its exit or entry action runs once as that happens. A move leaves all that's active in its part of the tree and changes no state outside, and one event's moves leave or enter no state twice. | That a move's action comes between its exits and its entries, and that nothing else runs a state's actions. Also this whole rule for most short moves, from a state with no children or timers. They take a short cut, which is only proved to end in the right states. |
+| **Memory.** Leaving states records them for the current player alone. A move chooses only the way down to its target, and elsewhere enters the recorded child where memory applies, or else the first. Changing player keeps everyone's memory and variables. The clearing for `new_game` resets every player's, and `start` resets those and the table's variables. | The whole round trip, from leaving a mode to getting it back, since its parts are proved separately. What `forget` clears, that a short move has nothing to record, and the refusal to change player inside a mode. |
+| **Timers.** A timer runs only while its state is active. Entering a state starts just its own timers, before its entry action, and leaving stops just those, after its exit action. A step takes exactly its time off every running timer, and a hit or a start takes none. A timer gets its turn just when its time is up, inner states' first, and no call leaves one due. | What a timer does in its turn: that it tests its condition, makes its move or runs its action, and starts over if it repeats. That nothing else touches a timer, and that slicing the time makes no difference. |
+| **Changes of time.** A change adds its number to one running timer, held between 0 and 86,400,000, and touches no other timer and no remembered time. It does nothing to one that isn't running. No action starts or stops a timer, or changes one that no `add_time` names. Timers that a hit makes due wait for its raised events. Rules with no `add_time` never reach the limit on firings. | That running an `add_time` makes that change. |
+| **Remembered time.** Leaving a state records its timers for the current player alone: the time left, 0 if spent, or 1 ms if due. A state that memory brings back starts with this player's record, and any other starts afresh, as do a move's target and those on the way to it. Changing player keeps everyone's records, and entry and exit actions can't touch them. `start` and the clearing for `new_game` reset them all. | The whole round trip, and that nothing else changes a record meanwhile. What `forget` clears, that a state starts afresh after its own timer's move, and how much is recorded for a timer that an `add_time` names. |
+| **Arithmetic.** Each operator gives the exact answer, or faults just when there's none that fits. The quick forms of a condition and of a multiply-add give the same answers and faults as the plain ones. | Joining the quick forms into a whole action, and that nothing overwrites the constants 0 and 1 that they rely on. |
 
 **Checked when a machine is made:** Bytecode, changes of player and timers' lengths, which fail with
-a `BadRule`. The proofs also rest on checks of the tree's numbering (tree.stet) and of the tables'
-indexes, links, handlers and timers (checks.stet). Those panic if the compiler has slipped, and that
-valid rules always pass them is only tested. Exit paths, entry paths and hops are proved as they're
-made, with no check.
+a `BadRule`. The proofs also rest on checks of the compiled tables (tree.stet and checks.stet). Those
+panic if the compiler has slipped, and that valid rules always pass them is only tested.
 
 A `State`, a `Variable` or a `Timer` from other rules is a caller's mistake, which panics if it's
 out of range and otherwise isn't noticed.
