@@ -50,6 +50,13 @@ fn Plan.timers_of(self, state: Int) -> List<Int> {
   found
 }
 
+// Whether a timer's action releases a coil that its state's entry action holds.
+fn Plan.lets_go(self, timer: Int) -> Bool {
+  transition = @timers[timer].transition
+  entry = @states[transition.source].entry
+  transition.action.any(op => op is :release(coil) and entry.has(:hold(coil)))
+}
+
 // Whether `inner` is `outer` or is inside it.
 pub fn Plan.holds(self, outer: Int, inner: Int) -> Bool {
   inner == outer or (@states[inner].parent is some(parent) and @holds(outer, parent))
@@ -278,6 +285,8 @@ fn Model.enter(edit self, state: Int, target: Int, recalled: [Int]) {
       @countdowns[timer] = @plan.timers[timer].ms
     } else if @times_left[(@player, timer)] is some(left) {
       @countdowns[timer] = left
+    } else if @plan.lets_go(timer) {
+      @countdowns[timer] = @plan.timers[timer].ms
     }
   }
 

@@ -67,6 +67,13 @@ test "so do hundreds more of those, and ones that are spread over many words" {
   for seed in first..first + 20 { agrees_with_model(u64(seed), state_count, style) }
 }
 
+// With long actions and few coils, a timer often releases one that its state holds.
+test "so do rules whose timers let go of their states' coils" {
+  style = Style { timer_count: 12, more_effects: 0.8, coil_count: 3, change_chance: each(0.0, 0.4) }
+  first = each(0..3) * 20
+  for seed in first..first + 20 { agrees_with_model(u64(seed), 8, style) }
+}
+
 fn step_in_slices(edit machine: Machine, edit rng: Rng, ms: Int) -> Outcome {
   var sent = List<Command>(), remaining = ms
   loop {

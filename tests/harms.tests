@@ -1,0 +1,54 @@
+// What must never happen to a table or a player, whatever else its rules do. Each test adds
+// something to random rules, and asks nothing of the model.
+import random
+import statechart { Coil, Command, Event, Machine, Options }
+import ./compare { play, step }
+import ./model { player_count }
+import ./tables { Style, Table, event_count }
+
+type SmallCount = Int where 1 <= it <= 16
+
+const options = Options { players: player_count, max_raised: 20 }
+const busy = Style { timer_count: 6, raise_chance: 0.1, change_chance: 0.2 }
+
+// The random rules hold no coil from here up.
+const first_magnet = 100
+
+// Notes when each magnet that's on was last told to hold.
+fn watch_magnets(edit held_at: Map<Int, Int>, commands: [Command], now: Int) {
+  for command in commands {
+    match command {
+      :hold(coil) if Int(coil) >= first_magnet => held_at[Int(coil) - first_magnet] = now
+      :release(coil) => _ = held_at.swap_remove(Int(coil) - first_magnet)
+      else => {}
+    }
+  }
+}
+
+test "no magnet stays on for longer than its state's timer allows" (seed: u64, count: SmallCount) {
+  var rng = random.new(seed)
+  var table = Table.random(edit rng, count, busy)
+  lengths = List.filled_by(count, _ => rng.between(1, 6))
+  for index, state in table.plan.states {
+    magnet = Coil(first_magnet + index)
+    table.rules.on_entry(state.handle, [:hold(magnet)])
+    table.rules.on_exit(state.handle, [:release(magnet)])
+    _ = table.rules.react_after(state.handle, lengths[index], [:release(magnet)])
+  }
+
+  var machine = Machine(table.rules, options), held_at = Map<Int, Int>(), now = 0
+  for _ in 0..200 {
+    is_hit = not machine.is_running or rng.chance(0.3)
+    if not is_hit { now += 1 }
+    match if is_hit {
+      play(edit machine, Event(rng.below(event_count)))
+    } else {
+      step(edit machine, 1)
+    } {
+      :commands(commands) => watch_magnets(edit held_at, commands, now)
+      :fault(_) => held_at.clear()
+    }
+
+    expect held_at.all((state, since) => now - since < lengths[state])
+  }
+}
