@@ -31,6 +31,8 @@
     that isn't active.
 13. A timer that's left with no time fires in that same hit, step or start, unless it's put off or its
     state is left first. Rules that change no timer are no slower for that.
+14. When memory brings a state back, a spent timer of that state starts afresh if its action releases
+    a coil that the same state's entry action holds.
 
 ## Other rules
 - All of an event's conditions are tested before any of its actions run. A condition has no short
@@ -64,6 +66,8 @@
   time, and so does a state that's left on an event that its timer raised.
 - A state that memory brings back gets its time back even if it's the first child, or a region.
 - `forget` clears the time of the states inside a state, and not that state's own.
+- For rule 14, any `hold` in the entry action and any `release` in the timer's own action count, whatever
+  follows them. The timer's condition still has to hold when its turn comes.
 - A timer is already spent, or has already started over, when its own action runs. So its firing can't
   give more time to a timer that fires once, and changes the next round of one that repeats.
 - A move's action runs between its exits and its entries, so it can't change the timers of the states

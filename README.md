@@ -244,6 +244,11 @@ it that a plain return would have entered. All others start afresh, and so do:
   its timer just raises an event that leaves it, it can come back with that timer spent.
 - The states inside one that this player has had forgotten, and all states after `new_game` or `start`.
 
+**A coil that's held again is let go again.** When memory brings a state back, a spent timer of that
+state starts afresh if its action releases a coil that the same state's entry action holds. It then
+fires as usual, with its whole action. **A release by another state's timer, or by a raised event, isn't
+covered,** so put the `release` in a timer of the state that holds the coil.
+
 A change of player, `new_game` and `forget` don't touch a timer whose state stays active.
 
 ## Speed

@@ -47,8 +47,9 @@ pub data Handler {
 // A transition whose code runs before its test. If that defers, the next alternative is tried.
 pub data Alternative { code: Span, test: Test, target: u32 }
 
-// A timer's move or reaction is an alternative that doesn't defer.
-pub data TimerRow { state: u32, repeats: Bool, alternative: u32 }
+// A timer's move or reaction is an alternative that doesn't defer. It lets go if its action
+// releases a coil that its state's entry action holds.
+pub data TimerRow { state: u32, repeats: Bool, lets_go: Bool, alternative: u32 }
 
 pub data Chart {
   tree: ProofOnly<Tree>,

@@ -4,7 +4,7 @@ import ./blocks { Packer }
 import ./bytecode { Compiler, Condition, Flaw, Instruction, Op, Span }
 import ./chart { Alternative, Chart, Handler, StateRow, TimerRow, Window, window_size }
 import ./checks
-import ./commands { Event }
+import ./commands { Coil, Event }
 import ./conditions { Outcome, Test }
 import ./routes { Router }
 import ./rules { Rules, StateOps, TimerRule, TransitionRule, longest_timer }
@@ -220,17 +220,24 @@ fn Draft.add_events(edit self) {
 }
 
 fn Draft.add_timers(edit self) {
-  for index in timer_order(@rules, @tree) { @add_timer(@rules.timers[index]) }
+  timers = timer_order(@rules, @tree).map(index => @rules.timers[index])
+  for of_state in timers.chunks_by(rule => rule.source) {
+    entry = @ops_of(@tree.positions[of_state[0].source], is_exit: false)
+    held = Set.of(entry.filter_map(op => if op is :hold(coil) { coil } else { none }))
+    for rule in of_state { @add_timer(rule, held) }
+  }
 }
 
-fn Draft.add_timer(edit self, rule: TimerRule) {
+// `held` has the coils that its state's entry action holds.
+fn Draft.add_timer(edit self, rule: TimerRule, held: Set<Coil>) {
   if not 1 <= rule.ms <= longest_timer {
     fail BadRule { state: @rules.names.at(rule.source), part: :timer(rule.ms), flaw: :bad_length }
   }
 
   source = @tree.positions[rule.source]
   alternative = @add_alternatives([@transition(source, Transition.of_timer(rule))])
-  @chart.timers.push(TimerRow { state: u32(source), repeats: rule.repeats, alternative })
+  lets_go = @rules.ops(rule.action).any(op => op is :release(coil) and held.has(coil))
+  @chart.timers.push(TimerRow { state: u32(source), repeats: rule.repeats, lets_go, alternative })
   @chart.lengths.push(u32(rule.ms))
 }
 

@@ -887,6 +887,11 @@ inline fn Game.enter_state(
     if comes_back { @runner.times } else { chart.lengths },
   )
 
+  // Whatever is remembered, a timer that lets go of a coil is running once that has been held.
+  claim every timer, row in chart.timers {
+    if row.state == state and row.lets_go { @runner.alarms.time_of(timer) is not none }
+  }
+
   // They have just that time when its entry action begins.
   claim before Runner.run_state_action(runner, _, _) {
     timers.has_started(

@@ -6,6 +6,7 @@ import ./chart { Chart }
 import ./checks
 import ./tree { Position }
 
+// A timer that lets go of a coil is never left spent, since the entry action will hold that again.
 pub fn start(edit alarms: Alarms, chart: Chart, state: Position, times: [u32]) {
   proved require checks.has_sound_timers(chart), state < chart.states.size
   proved require alarms.count == times.size == chart.timers.size
@@ -18,13 +19,14 @@ pub fn start(edit alarms: Alarms, chart: Chart, state: Position, times: [u32]) {
   for timer in own.start..own.end {
     invariant every other in 0..chart.timers.size {
       if own.start <= other < timer {
-        has_time(alarms, other, times[other])
+        alarms.time_of(other) == given(chart, other, times[other])
       } else {
         alarms.time_of(other) == (old alarms).time_of(other)
       }
     }
 
-    alarms.set(timer, times[timer])
+    starts_afresh = times[timer] == 0 and chart.timers[timer].lets_go
+    alarms.set(timer, if starts_afresh { chart.lengths[timer] } else { times[timer] })
   }
 }
 
@@ -76,7 +78,7 @@ pub spec fn has_started(
     and times.size == chart.timers.size
     and every timer, row in chart.timers {
       if row.state == state {
-        has_time(after, timer, times[timer])
+        after.time_of(timer) == given(chart, timer, times[timer])
       } else {
         after.time_of(timer) == before.time_of(timer)
       }
@@ -126,11 +128,10 @@ pub spec fn has_entered(
   times: [u32],
 ) -> Bool {
   times.size == chart.timers.size and every timer, row in chart.timers {
-    spec given: u32? = if times[timer] == 0 { none } else { times[timer] }
     may_become(
       chart,
       timer,
-      if row.state == state { given } else { before.time_of(timer) },
+      if row.state == state { given(chart, timer, times[timer]) } else { before.time_of(timer) },
       after.time_of(timer),
     )
   }
@@ -162,8 +163,15 @@ spec fn may_become(chart: Chart, timer: Int, before: u32?, after: u32?) -> Bool 
   (after is none) == (before is none) and (after == before or chart.program.can_change(timer))
 }
 
-spec fn has_time(alarms: Alarms, timer: Int, ms: u32) -> Bool {
-  if ms == 0 { alarms.time_of(timer) is none } else { alarms.time_of(timer) == ms }
+// The time that a timer has when it's started with `ms`.
+spec fn given(chart: Chart, timer: Int, ms: u32) -> u32? {
+  if ms > 0 {
+    ms
+  } else if chart.timers.get(timer)?.lets_go == true {
+    chart.lengths.get(timer)
+  } else {
+    none
+  }
 }
 
 spec fn is_record_of(alarms: Alarms, timer: Int, ms: u32) -> Bool {
