@@ -4,6 +4,10 @@ import ./steps { readings, score, scores, started }
 
 const scoop = Event(0)
 const drain = Event(1)
+const plain_return = Event(2)
+const unheard = Event(3)
+const relay = Event(8)
+const time_up = Event(9)
 
 const magnet = Coil(5)
 
@@ -66,11 +70,101 @@ test "a timer that hasn't let go yet goes on with its time" {
 test "a timer stays spent unless its own action releases what its own state's entry holds" {
   var mine = Mine()
   other = Coil(6)
-  timers = mine.add_magnet([each(Op.release(other), :hold(magnet), :raise(Event(2)))])
-  mine.rules.react(mine.rush, Event(2), [:release(magnet)])
+  timers = mine.add_magnet([each(Op.release(other), :hold(magnet), :raise(relay))])
+  mine.rules.react(mine.rush, relay, [:release(magnet)])
   mine.rules.on_entry(mine.mine, [:hold(other)])
   mine.rules.on_exit(mine.rush, [:hold(other)])
   var machine = mine.in_rush()
   _ = come_back_after(edit machine, 3000)
   expect readings(machine, timers) == [0, 0, 27_000]
+}
+
+// Has the rush end on an event. Returns a timer that raises the given one, and a warning.
+fn Mine.add_ending(edit self, raised: Event) -> List<Timer> {
+  @rules.move(@mine, time_up, @away)
+  @rules.move(@away, plain_return, @mine)
+  @rules.react(@rules.top(), relay, [:raise(time_up)])
+  [
+    @rules.react_after(@rush, 30_000, [:raise(raised)]),
+    @rules.react_after(@rush, 5000, score(1) + [:raise(unheard)]),
+  ]
+}
+
+test "a mode that's ended by an event that its timer raised starts afresh" {
+  var mine = Mine()
+  timers = mine.add_ending(each(time_up, relay))
+  var machine = mine.in_rush()
+  expect machine.step(30_000) == scores([1]) and machine.is_active(mine.away)
+  _ = machine.hit(plain_return)
+  expect machine.is_active(mine.rush) and readings(machine, timers) == [30_000, 5000]
+  expect machine.step(29_999) == scores([1]) and machine.is_active(mine.rush)
+  expect machine.step(1).is_empty() and machine.is_active(mine.away)
+}
+
+test "one that a hit ends keeps its time, even just after its warning" {
+  (played, left) = each((u16(8000), 22_000), (5000, 25_000))
+  var mine = Mine()
+  timers = mine.add_ending(time_up)
+  var machine = mine.in_rush()
+  _ = machine.step(played)
+  for event in [time_up, plain_return] { _ = machine.hit(event) }
+  expect readings(machine, timers) == [left, 0]
+}
+
+test "so does one that another state's timer ends, in the same millisecond as its warning" {
+  var mine = Mine()
+  timers = mine.add_ending(time_up)
+  _ = mine.rules.react_after(mine.rules.top(), 5000, [:raise(time_up)])
+  var machine = mine.in_rush()
+  expect machine.step(5000) == scores([1]) and machine.is_active(mine.away)
+  _ = machine.hit(plain_return)
+  expect readings(machine, timers) == [25_000, 0]
+}
+
+test "a warning counts too, if its event leaves the state" {
+  var mine = Mine()
+  timers = mine.add_ending(time_up)
+  mine.rules.move(mine.mine, unheard, mine.away)
+  var machine = mine.in_rush()
+  _ = machine.step(5000)
+  _ = machine.hit(plain_return)
+  expect readings(machine, timers) == [30_000, 5000]
+}
+
+test "the states inside, beside and around the one that timed out are as they were" {
+  var rules = Rules()
+  ball = rules.parallel(rules.top(), "ball", remembers: :everything)
+  away = rules.state(rules.top(), "away")
+  (saver, rush) = (rules.state(ball, "saver"), rules.state(ball, "rush"))
+  timers = [
+    rules.react_after(rush, 30_000, [:raise(time_up)]),
+    rules.react_after(rules.state(rush, "slow"), 45_000, []),
+    rules.react_after(saver, 50_000, []),
+    rules.react_after(ball, 60_000, []),
+  ]
+
+  rules.move(ball, time_up, away)
+  rules.move(away, plain_return, ball)
+  var machine = started(rules)
+  _ = machine.step(30_000)
+  _ = machine.hit(plain_return)
+  expect readings(machine, timers) == [30_000, 15_000, 20_000, 60_000]
+}
+
+// The exit action takes 100 from each stay, so only a stay that's remembered comes back with less.
+test "only the stay in which the timer fired starts afresh" {
+  var mine = Mine()
+  timer = if each(true, false) {
+    mine.rules.react_after(mine.rush, 1000, [:raise(scoop), :raise(time_up)])
+  } else {
+    mine.rules.move_after(mine.rush, 1000, mine.rush, [:raise(time_up)])
+  }
+
+  mine.rules.on_exit(mine.rush, [:push(-100), :add_time(timer)])
+  mine.rules.move(mine.rush, scoop, mine.rush)
+  _ = mine.add_ending(time_up)
+  var machine = mine.in_rush()
+  _ = machine.step(1000)
+  _ = machine.hit(plain_return)
+  expect machine.time_left(timer) == 900
 }
