@@ -1,7 +1,7 @@
 // What must never happen to a table or a player, whatever else its rules do. Each test adds
 // something to random rules, and asks nothing of the model.
-import random
-import statechart { Coil, Command, Event, Machine, Options }
+import random { Rng }
+import statechart { Coil, Command, Event, Machine, Options, Timer }
 import ./compare { play, step }
 import ./model { player_count }
 import ./tables { Style, Table, event_count }
@@ -50,5 +50,38 @@ test "no magnet stays on for longer than its state's timer allows" (seed: u64, c
     }
 
     expect held_at.all((state, since) => now - since < lengths[state])
+  }
+}
+
+// Has a state end itself, by a timer that sets off a chain of events that only it listens for.
+fn add_ending(edit table: Table, edit rng: Rng, index: Int) -> Timer {
+  state = table.plan.states[index].handle
+  first = event_count + 3 * index
+  last = first + rng.below(3)
+  for event in first..last {
+    table.rules.react(state, Event(event), [:raise(Event(event + 1))])
+  }
+
+  drawn = rng.below(table.plan.states.size)
+  target = if table.plan.holds(index, drawn) { index } else { drawn }
+  table.rules.move(state, Event(last), table.plan.states[target].handle)
+  table.rules.react_after(state, rng.between(1, 12), [:raise(Event(first))])
+}
+
+test "no timed mode is ever active with no end" (seed: u64, count: SmallCount) {
+  var rng = random.new(seed)
+  var table = Table.random(edit rng, count, busy)
+  endings = List.filled_by(count, index => add_ending(edit table, edit rng, index))
+  var machine = Machine(table.rules, options)
+  for _ in 0..200 {
+    _ = if machine.is_running and rng.chance(0.6) {
+      step(edit machine, u16(rng.below(4)))
+    } else {
+      play(edit machine, Event(rng.below(event_count)))
+    }
+
+    for index, state in table.plan.states {
+      expect machine.is_active(state.handle) == (machine.time_left(endings[index]) > 0)
+    }
   }
 }

@@ -110,6 +110,8 @@ fn Plan.timer(self, handle: Timer) -> Int {
 
 pub const player_count = 3
 
+data Stay { state: Int, number: Int }
+
 pub data Model {
   plan: Plan,
   max_raised: Int,
@@ -130,8 +132,12 @@ pub data Model {
   // For each player, what each timer had left when they last left its state. A spent one has none.
   times_left: Map<(Int, Int), Int?> = Map(),
 
-  // Each player and state that was last left by its own timer's move.
+  // Each player and state that was last left by its own timer's move, or on an event that the same
+  // stay's timer raised.
   timed_out: Set<(Int, Int)> = Set(),
+
+  // How many times each state has been entered, which tells its stays apart.
+  stays: Map<Int, Int> = Map(),
   commands: List<Command> = [],
 }
 
@@ -169,12 +175,16 @@ fn Model.fire_due(edit self) -> List<Command> {
   while @countdowns.any((_, left) => left == 0) {
     fired += 1
     if fired > @plan.timers.size + @max_raised { fail Fault.too_many_firings }
-    @fire(@due_in(0)[0])
-    sent.append(@finish())
+    timer = @due_in(0)[0]
+    stay = @stay_of(@plan.timers[timer].transition.source)
+    @fire(timer)
+    sent.append(@finish(stay))
   }
 
   sent
 }
+
+fn Model.stay_of(self, state: Int) -> Stay { Stay { state, number: @stays[state] } }
 
 // Returns the timers that are due in a state and inside it, in the order of their turns.
 fn Model.due_in(self, state: Int) -> List<Int> {
@@ -189,22 +199,24 @@ fn Model.fire(edit self, index: Int) {
   if transition.target is none {
     @run(transition.action)
   } else {
-    @make(transition, is_timers: true)
+    @make(transition, @stay_of(transition.source))
   }
 }
 
-fn Model.finish(edit self) -> List<Command> {
+// Handles the raised events. If a timer's firing set them off, `fired_in` is the stay that it was
+// in.
+fn Model.finish(edit self, fired_in: Stay? = none) -> List<Command> {
   var handled = 0
   while not @queue.is_empty() {
     if handled + @queue.size > @max_raised { fail Fault.too_many_raised }
-    @handle(@queue.pop_front() else panic("the queue isn't empty"))
+    @handle(@queue.pop_front() else panic("the queue isn't empty"), fired_in)
     handled += 1
   }
 
   replace(edit @commands, [])
 }
 
-fn Model.handle(edit self, event: Event) {
+fn Model.handle(edit self, event: Event, fired_in: Stay? = none) {
   takers = @offer(0, event)
   var moves = List<PlannedTransition>(), leaving = Set<Int>()
   for taker in takers {
@@ -220,7 +232,7 @@ fn Model.handle(edit self, event: Event) {
     if taker.target is none { @run(taker.action) }
   }
 
-  for move in moves { @make(move) }
+  for move in moves { @make(move, fired_in) }
 }
 
 // A state only gets an event that nothing inside it takes.
@@ -247,17 +259,16 @@ fn Model.parent(self, state: Int) -> Int {
   @plan.states[state].parent else panic("the top has no parent")
 }
 
-fn Model.make(edit self, move: PlannedTransition, is_timers: Bool = false) {
+fn Model.make(edit self, move: PlannedTransition, fired_in: Stay?) {
   target = move.target else panic("a move has a target")
-  @leave(@outermost_left(move))
-  if is_timers and not @active.has(move.source) { _ = @timed_out.add((@player, move.source)) }
+  @leave(@outermost_left(move), fired_in)
   @run(move.action)
   var outermost = target
   while outermost != 0 and not @active.has(@parent(outermost)) { outermost = @parent(outermost) }
   @enter(outermost, target, [])
 }
 
-fn Model.leave(edit self, state: Int) {
+fn Model.leave(edit self, state: Int, fired_in: Stay?) {
   match @plan.states[state].remembers {
     :nothing => {}
     :child => @snapshots[(@player, state)] = @active_children(state)
@@ -265,10 +276,11 @@ fn Model.leave(edit self, state: Int) {
       @snapshots[(@player, state)] = @active.keys().filter(other => @plan.has_inside(state, other))
   }
 
-  for child in @active_children(state) { @leave(child) }
+  for child in @active_children(state) { @leave(child, fired_in) }
   @run(@plan.states[state].exit)
   _ = @active.swap_remove(state)
   _ = @timed_out.swap_remove((@player, state))
+  if fired_in == @stay_of(state) { _ = @timed_out.add((@player, state)) }
   for timer in @plan.timers_of(state) {
     @times_left[(@player, timer)] = @countdowns.swap_remove(timer).map(left => max(left, 1))
   }
@@ -279,6 +291,7 @@ fn Model.leave(edit self, state: Int) {
 // its time is forgotten too.
 fn Model.enter(edit self, state: Int, target: Int, recalled: [Int]) {
   @active.add(state)
+  @stays.increment(state)
   is_brought_back = recalled.has(state) and not @plan.holds(state, target)
   for timer in @plan.timers_of(state) {
     if not is_brought_back or @timed_out.has((@player, state)) {
