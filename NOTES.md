@@ -33,6 +33,8 @@
     state is left first. Rules that change no timer are no slower for that.
 14. When memory brings a state back, a spent timer of that state starts afresh if its action releases
     a coil that the same state's entry action holds.
+15. A state that's left by its own timer's move, or on an event that the firing raised, directly or
+    not, starts afresh. That covers only the stay in which the timer fired.
 
 ## Other rules
 - All of an event's conditions are tested before any of its actions run. A condition has no short
@@ -62,8 +64,9 @@
 - A timer's move is like any other for memory and for changes of player. Since each firing is an
   event of its own, it's never dropped for another region's, and its condition sees what earlier
   firings did.
-- Only the timer's own state starts afresh after its move. The states inside and around it keep their
-  time, and so does a state that's left on an event that its timer raised.
+- Only the timer's own state starts afresh by rule 15. The states inside and around it keep their time.
+  An event counts as the firing's even if an exit or entry action of its move raised it, but not if it
+  came from another timer that the firing left with no time.
 - A state that memory brings back gets its time back even if it's the first child, or a region.
 - `forget` clears the time of the states inside a state, and not that state's own.
 - For rule 14, any `hold` in the entry action and any `release` in the timer's own action count, whatever

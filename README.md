@@ -240,8 +240,11 @@ brings back a mode's remembered child and, when a move enters an `:everything` m
 it that a plain return would have entered. All others start afresh, and so do:
 
 - The state that a move names, and those on the way down to it.
-- A state that was last left by its own timer's move. **So end a timed mode with `move_after`.** If
-  its timer just raises an event that leaves it, it can come back with that timer spent.
+- A state that timed out. That's one that was last left by its own timer's move, or on an event that
+  its own timer's firing raised, directly or through other raised events. All its timers start afresh,
+  and no other state's. It covers only the stay in which the timer fired, and only until that firing
+  and its raised events have finished. **A timer that's only a warning counts too,** if its event leaves
+  the state.
 - The states inside one that this player has had forgotten, and all states after `new_game` or `start`.
 
 **A coil that's held again is let go again.** When memory brings a state back, a spent timer of that

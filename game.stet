@@ -25,12 +25,16 @@ pub data Game {
   // For each position that an entry path goes through inside a mode that remembers everything,
   // whether a plain return would have entered it too. A move reads only what it has just written.
   is_recalled: List<Bool>,
+
+  // The state whose timer is firing, until it's left or the firing and its events have finished.
+  // If it's left in that time, it has timed out, and will start afresh.
+  firing_in: u32? = none,
 }
 
 pub fn Game.new(chart: Chart, players: Size) -> Game {
   proved require chart.is_sound(), 1 <= players <= 255
 
-  claim result.runner.alarms.is_settled()
+  claim result.runner.alarms.is_settled() and result.firing_in is none
   claim result.fits(chart)
     and result.runner.alarms.is_idle()
     and every word in result.active { word == 0 }
@@ -66,6 +70,9 @@ pub inline fn Game.handle_all(
   claim if succeeds and old @runner.alarms.is_settled() {
     chart.changes_timers or @runner.alarms.is_settled()
   }
+
+  // No state can time out on it.
+  claim if old @firing_in is none { @firing_in is none }
 
   // The hit goes first, and then each raised event once, in the order of the queue, with none left.
   spec hits = Int(hit is not none)
@@ -107,6 +114,7 @@ pub inline fn Game.step(edit self, chart: Chart, edit choice: Choice, ms: u16, m
   }
 
   claim if succeeds { @runner.alarms.is_settled() }
+  claim if succeeds and old @firing_in is none { @firing_in is none }
 
   // A timer fires only when its time is up, and each whose time is up does.
   claim before Game.fire(_, _, timer) {
@@ -135,6 +143,8 @@ pub fn Game.fire_due(edit self, chart: Chart, edit choice: Choice, max_raised: S
     @runner.alarms.elapsed == old @runner.alarms.elapsed and @runner.alarms.is_settled()
   }
 
+  claim if succeeds and old @firing_in is none { @firing_in is none }
+
   @fire_within(chart, edit choice, 0, max_raised)
 }
 
@@ -159,6 +169,7 @@ inline fn Game.fire_within(
   }
 
   claim if succeeds { @runner.alarms.is_settled() }
+  claim if succeeds and old @firing_in is none { @firing_in is none }
 
   // A timer fires only when its time is up, and each whose time is up does.
   claim before Game.fire(_, _, timer) {
@@ -167,8 +178,9 @@ inline fn Game.fire_within(
 
   claim if succeeds { Game.fire.calls.size == Alarms.wait.calls.size - 1 }
 
-  // Each firing starts with an empty queue.
+  // Each firing starts with an empty queue, and only its own state can time out on it.
   claim before Game.fire(game, _, _) { game.runner.raised.is_empty() }
+  claim before Game.fire(game, _, timer) { game.firing_in == chart.timers.get(timer)?.state }
 
   var remaining = ms, fired = 0
   loop {
@@ -188,8 +200,10 @@ inline fn Game.fire_within(
     limit_firings(chart, fired, max_raised)
     fired += 1
     @runner.clear_queue()
+    @firing_in = chart.timers[due.timer].state
     @fire(chart, due.timer)
     @handle_raised(chart, edit choice, max_raised)
+    @firing_in = none
   }
 }
 
@@ -228,8 +242,7 @@ simd fn Game.fire(edit self, chart: Chart, timer: u32) {
 
   match outcome % conditions.defers {
     conditions.reacts => @runner.run(chart, target)
-    conditions.moves =>
-      @make_move(chart, chart.routes.moves[target], is_timed: true, is_timed_out: true)
+    conditions.moves => @make_move(chart, chart.routes.moves[target], is_timed: true)
     else => {}
   }
 }
@@ -304,7 +317,7 @@ simd fn Game.make_moves(edit self, chart: Chart, choice: Choice) {
   claim if succeeds { makes_sense(chart.tree, @active) }
 
   // Each is made once, in order.
-  claim before Game.make_move(_, _, move, _, _) {
+  claim before Game.make_move(_, _, move, _) {
     choice.moves.get(Game.make_move.calls.size) is some(index)
       and chart.routes.moves.get(index) == move
   }
@@ -319,15 +332,14 @@ simd fn Game.make_moves(edit self, chart: Chart, choice: Choice) {
     // constant in each call, and rules without timers get a copy of the code that never asks.
     move = chart.routes.moves[choice.moves[index]]
     if chart.timers.is_empty() {
-      @make_move(chart, move, is_timed: false, is_timed_out: false)
+      @make_move(chart, move, is_timed: false)
     } else {
-      @make_move(chart, move, is_timed: true, is_timed_out: false)
+      @make_move(chart, move, is_timed: true)
     }
   }
 }
 
-// If one of its source's own timers makes the move, that source will start afresh.
-inline fn Game.make_move(edit self, chart: Chart, move: Move, is_timed: Bool, is_timed_out: Bool) {
+inline fn Game.make_move(edit self, chart: Chart, move: Move, is_timed: Bool) {
   spec scope = move.scope_states()
   proved require @fits(chart), routes.is_ready(chart.tree, @active, move.source)
   proved require chart.routes.has_route(chart.tree, move.source, move.target, scope, move.route)
@@ -375,10 +387,6 @@ inline fn Game.make_move(edit self, chart: Chart, move: Move, is_timed: Bool, is
         steps[0].state,
       )
 
-      proof timers.are_in_range(chart, move.source)
-
-      // This comes before the action, which may change the player.
-      if is_timed_out { @runner.forget_times(chart, chart.timers_of(move.source)) }
       @runner.run(chart, move.action)
       @enter(chart, entry_path, proof_only(scope), move.target, is_timed)
     }
@@ -392,8 +400,10 @@ pub fn Game.halt(edit self, chart: ProofOnly<Chart>) {
   claim never panics
   claim @fits(chart) and @runner.alarms.is_idle() and every word in @active { word == 0 }
   claim @runner.alarms.elapsed == old @runner.alarms.elapsed and @runner.alarms.is_settled()
+  claim @firing_in is none
 
   @active.fill(0)
+  @firing_in = none
   @runner.alarms.stop_all()
 }
 
@@ -407,6 +417,7 @@ fn Game.begin(edit self, chart: Chart) {
 
   claim @runner.alarms.elapsed == old @runner.alarms.elapsed
   claim chart.changes_timers or @runner.alarms.is_settled()
+  claim @firing_in is none
 
   // No state is entered until every variable and every player's memory is as it began.
   claim before Game.enter(game, _, _, _, _, _) { game.runner.is_reset(chart) }
@@ -547,16 +558,22 @@ inline fn Game.leave_state(edit self, chart: Chart, state: Position, is_timed: B
   }
 
   // Its timers stop, and the time that they had left is recorded for this player. Its exit action
-  // may have changed that time.
+  // may have changed that time. If it has timed out, they'll start afresh instead.
   claim if succeeds {
     timers.has_left(
       old @runner.alarms,
       @runner.alarms,
       chart,
       state,
+      old @firing_in == state,
       old @runner.times,
       @runner.times,
     )
+  }
+
+  // A later stay can't time out on the same firing, and leaving another state makes no difference.
+  claim if succeeds and chart.states[state].has_timers {
+    @firing_in == if old @firing_in == state { none } else { old @firing_in }
   }
 
   // Its own exit action runs, once, while its timers are still running.
@@ -568,6 +585,11 @@ inline fn Game.leave_state(edit self, chart: Chart, state: Position, is_timed: B
   @runner.run_state_action(chart, row.exit)
   if is_timed and row.has_timers {
     timers.stop(edit @runner.alarms, chart, state, edit @runner.times)
+    if @firing_in == state {
+      proof timers.are_in_range(chart, state)
+      @runner.forget_times(chart, chart.timers_of(state))
+      @firing_in = none
+    }
   }
 
   @runner.links[row.link] = u32(state)
@@ -936,6 +958,7 @@ pub spec fn Game.has_room(self, chart: Chart) -> Bool {
 spec fn Game.follows(self, chart: Chart, earlier: Game) -> Bool {
   @runner.has_queue_of(earlier.runner)
     and timers.is_same_moment(earlier.runner.alarms, @runner.alarms, chart)
+    and (@firing_in == earlier.firing_in or @firing_in is none)
 }
 
 spec fn has_left(before: [u64], after: [u64], first: Int, end: Int) -> Bool {

@@ -34,7 +34,7 @@ pub type Machine {
   claim @game.has_room(@chart) and @choice.has_room(@chart)
   // Between calls, the active states of a running machine make sense, and a stopped one has none.
   claim if @is_running { @makes_sense() } else { @is_idle() }
-  claim @game.runner.alarms.is_settled()
+  claim @game.runner.alarms.is_settled() and @game.firing_in is none
   claim blocks.are_releases(@coil_releases)
   claim every coil: Coil {
     @coil_releases.has(:release(coil)) == @chart.program.can_send(:hold(coil))

@@ -137,20 +137,25 @@ pub spec fn has_entered(
   }
 }
 
-// This is `has_stopped`, from before the state's exit action.
+// This is `has_stopped`, from before the state's exit action, unless the state has timed out.
 pub spec fn has_left(
   before: Alarms,
   after: Alarms,
   chart: Chart,
   state: Int,
+  is_timed_out: Bool,
   old_times: [u32],
   times: [u32],
 ) -> Bool {
   old_times.size == times.size == chart.timers.size and every timer, row in chart.timers {
     if row.state == state {
       after.time_of(timer) is none
-        and (times[timer] == 0) == (before.time_of(timer) is none)
-        and (chart.program.can_change(timer) or is_record_of(before, timer, times[timer]))
+        and if is_timed_out {
+          times[timer] == chart.lengths.get(timer)
+        } else {
+          (times[timer] == 0) == (before.time_of(timer) is none)
+            and (chart.program.can_change(timer) or is_record_of(before, timer, times[timer]))
+        }
     } else {
       may_become(chart, timer, before.time_of(timer), after.time_of(timer))
         and times[timer] == old_times[timer]
