@@ -88,7 +88,7 @@ test "a state's entry and exit actions can change its own timers" {
   var machine = started(rules)
   expect readings(machine, timers) == [120, 100]
   _ = machine.hit(drain)
-  expect readings(machine, timers) == [140, 97]
+  expect readings(machine, timers) == [120, 97]
 }
 
 // The child's timer scores 1 and changes the top's, which scores 2.

@@ -1,5 +1,6 @@
 // What a timed mode's timers do when a player drains, and memory brings the mode back.
 import statechart { Coil, Command, Event, Machine, Op, Options, Rules, State, Timer }
+import ./added_time { add_time }
 import ./steps { readings, score, scores, started }
 
 const scoop = Event(0)
@@ -160,11 +161,128 @@ test "only the stay in which the timer fired starts afresh" {
     mine.rules.move_after(mine.rush, 1000, mine.rush, [:raise(time_up)])
   }
 
-  mine.rules.on_exit(mine.rush, [:push(-100), :add_time(timer)])
+  mine.rules.on_exit(mine.rush, add_time(timer, -100))
   mine.rules.move(mine.rush, scoop, mine.rush)
   _ = mine.add_ending(time_up)
   var machine = mine.in_rush()
   _ = machine.step(1000)
   _ = machine.hit(plain_return)
   expect machine.time_left(timer) == 900
+}
+
+// Has the rush end after 30,000, with that much added as it's entered.
+fn Mine.add_countdown(edit self, added: Int) -> Timer {
+  countdown = @rules.move_after(@rush, 30_000, @shaft)
+  @rules.on_entry(@rush, add_time(countdown, added))
+  countdown
+}
+
+test "an entry action adds its time once for each player, and not on every ball" {
+  var mine = Mine()
+  countdown = mine.add_countdown(5000)
+  mine.rules.on_entry(mine.rush, score(1))
+  var machine = mine.in_rush()
+  expect machine.time_left(countdown) == 35_000
+  _ = machine.step(8000)
+  for event in [drain, scoop] { _ = machine.hit(event) }
+  expect machine.player() == 1 and machine.time_left(countdown) == 35_000
+
+  // The rest of the action still runs.
+  expect machine.hit(drain) == scores([1]) and machine.time_left(countdown) == 27_000
+  _ = come_back_after(edit machine, 0)
+  expect machine.time_left(countdown) == 27_000
+
+  _ = machine.step(27_000)
+  _ = machine.hit(scoop)
+  expect machine.time_left(countdown) == 35_000
+}
+
+test "a player comes back with what they had, even if that's just the timer's length" {
+  (added, played, left) = each((5000, u16(5000), 30_000), (-15_000, 8000, 7000))
+  var mine = Mine()
+  countdown = mine.add_countdown(added)
+  var machine = mine.in_rush()
+  _ = come_back_after(edit machine, played)
+  expect machine.is_active(mine.rush) and machine.time_left(countdown) == left
+}
+
+test "an inner state's entry action can't change that time, but an event that it raises can" {
+  (is_raised, left) = each((false, 27_000), (true, 32_000))
+  var mine = Mine()
+  countdown = mine.rules.move_after(mine.rush, 30_000, mine.shaft)
+  if is_raised {
+    mine.rules.on_entry(mine.rush, [:raise(relay)])
+    mine.rules.react(mine.rules.top(), relay, add_time(countdown, 5000))
+  } else {
+    mine.rules.on_entry(mine.rules.state(mine.rush, "slow"), add_time(countdown, 5000))
+  }
+
+  var machine = mine.in_rush()
+  expect machine.time_left(countdown) == 35_000
+  _ = come_back_after(edit machine, 8000)
+  expect machine.time_left(countdown) == left
+}
+
+test "an entry action still changes a timer whose state stayed active" {
+  var mine = Mine()
+  _ = mine.rules.move_after(mine.rush, 30_000, mine.shaft)
+  timer = mine.rules.react_after(mine.rules.top(), 60_000, [])
+  mine.rules.on_entry(mine.rush, add_time(timer, 5000))
+  var machine = mine.in_rush()
+  expect machine.time_left(timer) == 65_000
+  _ = come_back_after(edit machine, 8000)
+  expect machine.time_left(timer) == 62_000
+}
+
+test "it changes a magnet's timer that starts afresh, and not one that goes on" {
+  (played, left) = each((u16(3000), 2500), (1500, 1000))
+  var mine = Mine()
+  timers = mine.add_magnet([:release(magnet)])
+  mine.rules.on_entry(mine.rush, add_time(timers[0], 500))
+  var machine = mine.in_rush()
+  expect machine.time_left(timers[0]) == 2500
+  _ = come_back_after(edit machine, played)
+  expect machine.time_left(timers[0]) == left
+}
+
+test "it changes the timers of a state that timed out" {
+  var mine = Mine()
+  timers = mine.add_ending(time_up)
+  mine.rules.on_entry(mine.rush, add_time(timers[0], 5000))
+  var machine = mine.in_rush()
+  _ = machine.step(35_000)
+  _ = machine.hit(plain_return)
+  expect readings(machine, timers) == [35_000, 5000]
+}
+
+test "it changes a mode's first child's, for a player who has nothing remembered" {
+  var mine = Mine()
+  timer = mine.rules.react_after(mine.shaft, 100, [])
+  mine.rules.on_entry(mine.shaft, add_time(timer, 20))
+  mine.rules.move(mine.mine, relay, mine.mine, [each(Op.forget(mine.mine), :new_game)])
+  var machine = started(mine.rules)
+  for event in [drain, relay] {
+    _ = machine.step(30)
+    _ = machine.hit(event)
+    expect machine.time_left(timer) == 120
+  }
+}
+
+test "it changes a timer that an earlier move on the same hit brought back" {
+  var rules = Rules()
+  ball = rules.parallel(rules.top(), "ball")
+  mode = rules.state(rules.state(ball, "left"), "mode", remembers: :child)
+  timer = rules.react_after(rules.state(mode, "rush"), 100, [])
+  right = rules.state(ball, "right")
+  (dark, lit) = (rules.state(right, "dark"), rules.state(right, "lit"))
+  rules.on_entry(lit, add_time(timer, 5))
+  rules.move(mode, scoop, mode)
+  rules.move(dark, scoop, lit)
+
+  // With a timer, the second move is no longer a short one.
+  if each(false, true) { _ = rules.react_after(lit, 100, []) }
+  var machine = started(rules)
+  _ = machine.step(30)
+  _ = machine.hit(scoop)
+  expect machine.time_left(timer) == 75
 }
