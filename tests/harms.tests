@@ -2,8 +2,10 @@
 // something to random rules, and asks nothing of the model.
 import random { Rng }
 import statechart { Coil, Command, Event, Machine, Options, Timer }
+import ./added_time { add_time }
 import ./compare { play, step }
 import ./model { player_count }
+import ./steps { readings }
 import ./tables { Style, Table, event_count }
 
 type SmallCount = Int where 1 <= it <= 16
@@ -53,6 +55,15 @@ test "no magnet stays on for longer than its state's timer allows" (seed: u64, c
   }
 }
 
+// Gives a machine a short step or a hit, or starts it if it isn't running.
+fn play_on(edit machine: Machine, edit rng: Rng) {
+  _ = if machine.is_running and rng.chance(0.6) {
+    step(edit machine, u16(rng.below(4)))
+  } else {
+    play(edit machine, Event(rng.below(event_count)))
+  }
+}
+
 // Has a state end itself, by a timer that sets off a chain of events that only it listens for.
 fn add_ending(edit table: Table, edit rng: Rng, index: Int) -> Timer {
   state = table.plan.states[index].handle
@@ -74,14 +85,40 @@ test "no timed mode is ever active with no end" (seed: u64, count: SmallCount) {
   endings = List.filled_by(count, index => add_ending(edit table, edit rng, index))
   var machine = Machine(table.rules, options)
   for _ in 0..200 {
-    _ = if machine.is_running and rng.chance(0.6) {
-      step(edit machine, u16(rng.below(4)))
-    } else {
-      play(edit machine, Event(rng.below(event_count)))
-    }
-
+    play_on(edit machine, edit rng)
     for index, state in table.plan.states {
       expect machine.is_active(state.handle) == (machine.time_left(endings[index]) > 0)
     }
+  }
+}
+
+test "nobody gains or loses time by leaving and coming straight back" (
+  seed: u64,
+  count: SmallCount,
+) {
+  var rng = random.new(seed)
+  style = Style { timer_count: 2 * count, longest_timer: 30, more_effects: 0.0, raise_chance: 0.0 }
+  var table = Table.random(edit rng, count, style)
+  mode = table.plan.states.find_where(state => state.remembers is :everything) else return
+  inside = table.plan.timers
+    .filter(
+      timer => timer.transition.source != mode and table.plan.holds(mode, timer.transition.source)
+    )
+    .map(timer => timer.handle)
+  for state in table.plan.states {
+    if rng.choice(inside) is some(timer) {
+      table.rules.on_entry(state.handle, add_time(timer, rng.between(-10, 10)))
+    }
+  }
+
+  (handle, drain) = (table.plan.states[mode].handle, Event(event_count))
+  table.rules.move(handle, drain, handle)
+  var machine = Machine(table.rules, options)
+  for _ in 0..100 {
+    play_on(edit machine, edit rng)
+    if not machine.is_running { continue }
+    before = readings(machine, inside)
+    _ = machine.hit(drain)
+    expect readings(machine, inside) == before
   }
 }

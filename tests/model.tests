@@ -138,6 +138,9 @@ pub data Model {
 
   // How many times each state has been entered, which tells its stays apart.
   stays: Map<Int, Int> = Map(),
+
+  // The timers that the move under way has brought back with remembered time.
+  brought_back: Set<Int> = Set(),
   commands: List<Command> = [],
 }
 
@@ -148,6 +151,7 @@ pub fn Model.start(edit self) -> List<Command> {
   @snapshots.clear()
   @values.clear()
   @countdowns.clear()
+  @brought_back.clear()
   @player = 0
   @enter(0, 0, [])
   @finish() + @fire_due()
@@ -266,6 +270,7 @@ fn Model.make(edit self, move: PlannedTransition, fired_in: Stay?) {
   var outermost = target
   while outermost != 0 and not @active.has(@parent(outermost)) { outermost = @parent(outermost) }
   @enter(outermost, target, [])
+  @brought_back.clear()
 }
 
 fn Model.leave(edit self, state: Int, fired_in: Stay?) {
@@ -298,6 +303,7 @@ fn Model.enter(edit self, state: Int, target: Int, recalled: [Int]) {
       @countdowns[timer] = @plan.timers[timer].ms
     } else if @times_left[(@player, timer)] is some(left) {
       @countdowns[timer] = left
+      @brought_back.add(timer)
     } else if @plan.lets_go(timer) {
       @countdowns[timer] = @plan.timers[timer].ms
     }
@@ -348,8 +354,8 @@ fn Model.run(edit self, ops: [Op]) {
       :score => @commands.push(:score(u8(@player), @evaluate(sum)))
       :store(variable) => @values[@key(@player, variable)] = @evaluate(sum)
       :add_time(timer) => {
-        ms = @evaluate(sum)
-        if edit @countdowns.get(@plan.timer(timer)) is some(left) {
+        (index, ms) = (@plan.timer(timer), @evaluate(sum))
+        if not @brought_back.has(index) and edit @countdowns.get(index) is some(left) {
           left = Int(max(0, min(i128(left) + ms, 86_400_000)))
         }
       }
