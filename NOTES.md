@@ -24,7 +24,8 @@
 8. However the host slices the time between two hits, the table gives the same commands in the same
    order and ends up the same, unless it faults.
 9. A timer fires only while its state is active, and just when its time is up.
-10. A returning player never gets another player's time.
+10. A returning player's timers go on from the time remembered, or start afresh, and never get another
+    player's.
 11. A step never hangs the table. One with nothing due takes a few table reads, however many timers
     are running, and rules without timers pay nothing for them.
 12. A change of time affects only the timer that it names, and never the time remembered for a state
@@ -35,6 +36,8 @@
     a coil that the same state's entry action holds.
 15. A state that's left by its own timer's move, or on an event that the firing raised, directly or
     not, starts afresh. That covers only the stay in which the timer fired.
+16. An entry action's change of time does nothing to a timer that the same move has brought back with
+    remembered time.
 
 ## Other rules
 - All of an event's conditions are tested before any of its actions run. A condition has no short
@@ -74,8 +77,8 @@
 - A timer is already spent, or has already started over, when its own action runs. So its firing can't
   give more time to a timer that fires once, and changes the next round of one that repeats.
 - A move's action runs between its exits and its entries, so it can't change the timers of the states
-  that the move leaves or enters. An entry action changes its state's time on every entry, even if
-  memory brought that time back.
+  that the move leaves or enters.
+- Rule 16 is about one move. On the same hit, a later region's move can change that timer.
 - A timer that's left with no time, and whose state is left before its turn, doesn't fire. If memory
   brings it back, it has 1 ms.
 - Each change is held between 0 and 86,400,000 by itself. So taking away more than is left and then

@@ -225,6 +225,7 @@ faults as a hit does, and then gives none of its commands.
 accepts any number, and the time left stays from 0 to 86,400,000. It does nothing if the timer is spent
 or its state isn't active, and a state's timers are running during its own entry and exit actions. The
 timer's length doesn't change, so it starts over or afresh as usual, but memory keeps the changed time.
+An entry action can't change remembered time, as explained below.
 
 A timer that's left with no time is due. It fires in that same hit, step or start, in the usual order,
 once the current event and those that it raises have finished. Adding time before then puts it off.
@@ -251,6 +252,12 @@ it that a plain return would have entered. All others start afresh, and so do:
 state starts afresh if its action releases a coil that the same state's entry action holds. It then
 fires as usual, with its whole action. **A release by another state's timer, or by a raised event, isn't
 covered,** so put the `release` in a timer of the state that holds the coil.
+
+**A player comes back with the time that they had.** An entry action's `add_time` does nothing to a timer
+that the same move has brought back with remembered time, whichever state's entry action it is. The rest
+of the action runs. It still changes a timer that starts afresh, for any of the reasons above, or whose
+state stayed active. **A change made on an event that the entry action raises still applies each time,**
+and so does an exit action's.
 
 A change of player, `new_game` and `forget` don't touch a timer whose state stays active.
 

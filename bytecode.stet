@@ -32,6 +32,7 @@ pub type Op =
   | score
   // Adds that many milliseconds to a running timer's time left, which stays from 0 to 86,400,000.
   // One that's left with none fires once the current event and those that it raises have finished.
+  // In an entry action, it does nothing to a timer that the same move brought back with its time.
   | add_time(Timer)
   // These need the stack to be empty.
   | lamp(Lamp, Light)

@@ -26,6 +26,10 @@ pub data Game {
   // whether a plain return would have entered it too. A move reads only what it has just written.
   is_recalled: List<Bool>,
 
+  // The states with timers that the latest move has brought back. Their remembered time only starts
+  // to run once all the move's entry actions have, so none of those can change it.
+  brought_back: List<u32> = [],
+
   // The state whose timer is firing, until it's left or the firing and its events have finished.
   // If it's left in that time, it has timed out, and will start afresh.
   firing_in: u32? = none,
@@ -587,7 +591,7 @@ inline fn Game.leave_state(edit self, chart: Chart, state: Position, is_timed: B
     timers.stop(edit @runner.alarms, chart, state, edit @runner.times)
     if @firing_in == state {
       proof timers.are_in_range(chart, state)
-      @runner.forget_times(chart, chart.timers_of(state))
+      @runner.forget_times(chart.timers_of(state))
       @firing_in = none
     }
   }
@@ -625,6 +629,16 @@ inline fn Game.enter(
       and has_due_states(chart.tree, @runner.links, root, target, @active)
   }
 
+  // A timer that it brings back has just the time remembered, whatever the entry actions did.
+  claim if succeeds {
+    every timer, row in chart.timers {
+      if @brought_back.has(row.state) and @runner.times[timer] is :left(ms) {
+        @runner.alarms.time_of(timer) == ms
+      }
+    }
+  }
+
+  if is_timed { @brought_back.clear() }
   proof {
     unfold routes.is_entry_path(chart.tree, steps, scope)
     unfold routes.heads_for(chart.tree, steps, target)
@@ -637,6 +651,7 @@ inline fn Game.enter(
       and @follows(chart, old self)
       and agree_outside(old @active, @active, scope)
     invariant @runner.has_same_memory(old @runner)
+    invariant if is_timed { are_among(@brought_back, chart, @active) }
     invariant is_entering(chart.tree, @active, root, routes.state_at(chart.tree, steps, index))
     invariant has_due_states(chart.tree, @runner.links, root, target, @active)
     invariant has_notes(
@@ -657,6 +672,29 @@ inline fn Game.enter(
     root,
     routes.state_at(chart.tree, steps, steps.size),
   )
+
+  if is_timed { @resume_timers(chart) }
+}
+
+inline fn Game.resume_timers(edit self, chart: Chart) {
+  proved require @fits(chart), are_among(@brought_back, chart, @active)
+
+  claim never panics
+  claim terminates
+  claim @fits(chart)
+  claim timers.has_resumed(old @runner.alarms, @runner.alarms, chart, @brought_back, @runner.times)
+
+  for index, state in @brought_back {
+    invariant timers.has_resumed(
+      old @runner.alarms,
+      @runner.alarms,
+      chart,
+      @brought_back[..index],
+      @runner.times,
+    )
+
+    timers.resume(edit @runner.alarms, chart, state, @runner.times)
+  }
 }
 
 // Enters one state of an entry path, and its contents if they're left to memory.
@@ -681,7 +719,7 @@ inline fn Game.take_step(
   claim never panics
   claim terminates
   claim @fits(chart) and @follows(chart, old self)
-  claim @runner.has_same_memory(old @runner)
+  claim @runner.has_same_memory(old @runner) and @has_returns_of(chart, old self)
   claim if succeeds {
     is_entering(tree, @active, root, next)
       and agree_outside(old @active, @active, Scope {
@@ -780,6 +818,7 @@ inline fn Game.resume(
   claim terminates
   claim @fits(chart) and @follows(chart, old self)
   claim @runner.has_same_memory(old @runner) and @is_recalled == old @is_recalled
+  claim @has_returns_of(chart, old self)
 
   // Each state that remembers, or is inside one that remembers everything, goes back to the child
   // that this player left it in, as they all do if this one is recalled. Each other starts in its
@@ -816,6 +855,7 @@ inline fn Game.resume(
       and agree_outside(old @active, @active, contents)
     invariant is_entering(tree, earlier, root, state) and has_entered(earlier, @active, state)
     invariant @runner.has_same_memory(old @runner) and @is_recalled == old @is_recalled
+    invariant @has_returns_of(chart, old self)
     invariant every outer in state + 1..=mode {
       if tree.passes_memory(outer, state) { outer <= recalling }
     }
@@ -898,31 +938,37 @@ inline fn Game.enter_state(
   claim terminates
   claim @fits(chart) and @follows(chart, old self)
   claim @runner.has_same_memory(old @runner) and @is_recalled == old @is_recalled
+  claim @has_returns_of(chart, old self)
   claim has_entered(old @active, @active, state)
 
-  // Its timers start, with this player's time or with their whole lengths.
+  // Its timers start with their whole lengths, apart from those that this player has a record of.
   claim timers.has_entered(
     old @runner.alarms,
     @runner.alarms,
     chart,
     state,
-    if comes_back { @runner.times } else { chart.lengths },
+    comes_back,
+    @runner.times,
   )
-
-  // Whatever is remembered, a timer that lets go of a coil is running once that has been held.
-  claim every timer, row in chart.timers {
-    if row.state == state and row.lets_go { @runner.alarms.time_of(timer) is not none }
-  }
 
   // They have just that time when its entry action begins.
   claim before Runner.run_state_action(runner, _, _) {
-    timers.has_started(
-      old @runner.alarms,
-      runner.alarms,
-      chart,
-      state,
-      if comes_back { runner.times } else { chart.lengths },
-    )
+    timers.has_started(old @runner.alarms, runner.alarms, chart, state, comes_back, runner.times)
+  }
+
+  // The others get theirs at the end of the move.
+  claim if comes_back and chart.states[state].has_timers {
+    @brought_back == old @brought_back + [state]
+  } else {
+    @brought_back == old @brought_back
+  }
+
+  // Whatever is remembered, a timer that lets go of a coil is running or has time to go on with.
+  claim every timer, row in chart.timers {
+    if row.state == state and row.lets_go {
+      @runner.alarms.time_of(timer) is not none
+        or (@brought_back.has(state) and @runner.times[timer] is :left(_))
+    }
   }
 
   // Its own entry action runs, once.
@@ -931,12 +977,8 @@ inline fn Game.enter_state(
 
   bits.add(edit @active, state)
   if is_timed and chart.states[state].has_timers {
-    timers.start(
-      edit @runner.alarms,
-      chart,
-      state,
-      if comes_back { @runner.times } else { chart.lengths },
-    )
+    timers.start(edit @runner.alarms, chart, state, comes_back, @runner.times)
+    if comes_back { @brought_back.push(state) }
   }
 
   @runner.run_state_action(chart, entry)
@@ -959,6 +1001,20 @@ spec fn Game.follows(self, chart: Chart, earlier: Game) -> Bool {
   @runner.has_queue_of(earlier.runner)
     and timers.is_same_moment(earlier.runner.alarms, @runner.alarms, chart)
     and (@firing_in == earlier.firing_in or @firing_in is none)
+}
+
+// Whether this is a later stage of the same entry, which has lost none of the states brought back.
+spec fn Game.has_returns_of(self, chart: Chart, earlier: Game) -> Bool {
+  earlier.brought_back.is_prefix_of(@brought_back)
+    and if are_among(earlier.brought_back, chart, earlier.active) {
+      are_among(@brought_back, chart, @active)
+    } else {
+      true
+    }
+}
+
+spec fn are_among(states: [u32], chart: Chart, active: [u64]) -> Bool {
+  every state in states { state < chart.states.size and is_in(active, state) }
 }
 
 spec fn has_left(before: [u64], after: [u64], first: Int, end: Int) -> Bool {

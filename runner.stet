@@ -6,7 +6,7 @@ import ./chart { Chart }
 import ./checks
 import ./commands { Command, Event, Player }
 import ./faults { Stop, calculated, remainder }
-import ./timers as timing
+import ./timers as timing { Record }
 import ./tree { Tree }
 
 pub type Runner {
@@ -17,9 +17,8 @@ pub type Runner {
   // at the child that was last left.
   pub links: List<u32>,
 
-  // What each timer goes on with if memory brings its state back for the current player. That's the
-  // time that it had left, or else its length.
-  pub times: List<u32>,
+  // What each timer goes on with if memory brings its state back for the current player.
+  pub times: List<Record>,
   pub readonly player: Player = 0,
   places: List<Place>,
 
@@ -34,7 +33,7 @@ pub type Runner {
 
 // Where a player's memory and variables wait during other players' turns. The current player's are
 // swapped out of theirs, so that a hit reads them with no offset.
-type Place { links: List<u32>, times: List<u32>, variables: List<Int> }
+type Place { links: List<u32>, times: List<Record>, variables: List<Int> }
 
 pub fn Runner.new(chart: Chart, players: Size) -> Runner {
   proved require chart.is_sound(), 1 <= players <= 255
@@ -43,7 +42,7 @@ pub fn Runner.new(chart: Chart, players: Size) -> Runner {
 
   place = Place {
     links: chart.links,
-    times: chart.lengths,
+    times: List.filled(chart.timers.size, :nothing),
     variables: chart.player_variables.map(register => chart.registers[register]),
   }
 
@@ -53,7 +52,7 @@ pub fn Runner.new(chart: Chart, players: Size) -> Runner {
     registers,
     alarms: Alarms(u32(chart.timers.size)),
     links: chart.links,
-    times: chart.lengths,
+    times: place.times,
     places: List.filled(players, place),
   }
 }
@@ -260,20 +259,19 @@ fn Runner.forget(edit self, chart: Chart, states: Span) {
   claim @fits(chart)
 
   @links[states.start..states.end].copy_from(chart.links[states.start..states.end])
-  @forget_times(chart, chart.timers_inside(states))
+  @forget_times(chart.timers_inside(states))
 }
 
 // Makes some timers start afresh for the current player, even if memory brings their states back.
-pub inline fn Runner.forget_times(edit self, chart: Chart, timers: Span) {
-  proved require timers.end <= @times.size == chart.lengths.size
+pub inline fn Runner.forget_times(edit self, timers: Span) {
+  proved require timers.end <= @times.size
 
   claim never panics
   claim @times.size == old @times.size and every timer in 0..@times.size {
-    @times[timer]
-      == if timers.start <= timer < timers.end { chart.lengths[timer] } else { (old @times)[timer] }
+    @times[timer] == if timers.start <= timer < timers.end { :nothing } else { (old @times)[timer] }
   }
 
-  for timer in timers.start..timers.end { @times[timer] = chart.lengths[timer] }
+  for timer in timers.start..timers.end { @times[timer] = :nothing }
 }
 
 fn Runner.set_player(edit self, chart: Chart, number: Int) {
@@ -348,7 +346,7 @@ fn Runner.clear_players(edit self, chart: Chart) {
   @player = 0
   @registers[current_player] = 0
   @links.copy_from(chart.links)
-  @times.copy_from(chart.lengths)
+  @times.fill(:nothing)
   for index, register in chart.player_variables {
     invariant @registers[current_player] == 0
     invariant every done in chart.player_variables[..index] {
@@ -362,19 +360,18 @@ fn Runner.clear_players(edit self, chart: Chart) {
 }
 
 inline fn Place.clear(edit self, chart: Chart) {
-  proved require chart.is_sound(),
-    @links.size == chart.links.size,
-    @times.size == chart.lengths.size
+  proved require chart.is_sound(), @links.size == chart.links.size
   proved require @variables.size == chart.player_variables.size
 
   claim never panics
-  claim @links == chart.links and @times == chart.lengths and @variables.size == old @variables.size
+  claim @links == chart.links and @variables.size == old @variables.size
+  claim @times.size == old @times.size and has_no_records(@times)
   claim every index, register in chart.player_variables {
     @variables[index] == chart.registers[register]
   }
 
   @links.copy_from(chart.links)
-  @times.copy_from(chart.lengths)
+  @times.fill(:nothing)
   for index, register in chart.player_variables { @variables[index] = chart.registers[register] }
 }
 
@@ -414,7 +411,7 @@ spec fn Runner.memory_of(self, player: Int) -> [u32] {
   if player == @player { @links } else { @places[player].links }
 }
 
-spec fn Runner.times_of(self, player: Int) -> [u32] {
+spec fn Runner.times_of(self, player: Int) -> [Record] {
   require 0 <= player < @places.size
 
   if player == @player { @times } else { @places[player].times }
@@ -440,11 +437,15 @@ spec fn Runner.has_new_players(self, chart: Chart) -> Bool {
 
   @player == 0 and every player in 0..@places.size {
     @memory_of(player) == chart.links
-      and @times_of(player) == chart.lengths
+      and has_no_records(@times_of(player))
       and every index, register in chart.player_variables {
         @variable_of(chart, player, index) == chart.registers[register]
       }
   }
+}
+
+spec fn has_no_records(times: [Record]) -> Bool {
+  every record in times { record is :nothing }
 }
 
 // It's the same player's turn, and the other players' places are as they were.

@@ -1,37 +1,75 @@
-// Starts and stops a state's timers. `times` has a number of milliseconds for each of a chart's
-// timers, with 0 for one that's spent.
+// Starts and stops a state's timers. `times` has a player's record for each of a chart's timers.
 import ./alarms { Alarms }
 import ./bits { Mask, is_in }
-import ./chart { Chart }
+import ./chart { Chart, TimerRow }
 import ./checks
 import ./tree { Position }
 
-// A timer that lets go of a coil is never left spent, since the entry action will hold that again.
-pub fn start(edit alarms: Alarms, chart: Chart, state: Position, times: [u32]) {
+// What a player remembers of a timer. With nothing, it starts afresh.
+pub type Record = nothing | spent | left(TimeLeft)
+pub type TimeLeft = u32 where it > 0
+
+// Starts those of a state's timers that start afresh. Any with remembered time wait for `resume`.
+pub fn start(
+  edit alarms: Alarms,
+  chart: Chart,
+  state: Position,
+  comes_back: Bool,
+  times: [Record],
+) {
   proved require checks.has_sound_timers(chart), state < chart.states.size
   proved require alarms.count == times.size == chart.timers.size
 
   claim never panics
   claim terminates
-  claim has_started(old alarms, alarms, chart, state, times)
+  claim has_started(old alarms, alarms, chart, state, comes_back, times)
 
   own = chart.timers_of(state)
   for timer in own.start..own.end {
-    invariant every other in 0..chart.timers.size {
-      if own.start <= other < timer {
-        alarms.time_of(other) == given(chart, other, times[other])
+    invariant every other, row in chart.timers {
+      if own.start <= other < timer and starts_afresh(row, comes_back, times[other]) {
+        alarms.time_of(other) == chart.lengths[other]
       } else {
         alarms.time_of(other) == (old alarms).time_of(other)
       }
     }
 
-    starts_afresh = times[timer] == 0 and chart.timers[timer].lets_go
-    alarms.set(timer, if starts_afresh { chart.lengths[timer] } else { times[timer] })
+    is_fresh = not comes_back or match times[timer] {
+      :nothing => true
+      // The entry action is about to hold the coil again.
+      :spent => chart.timers[timer].lets_go
+      :left(_) => false
+    }
+
+    if is_fresh { alarms.set(timer, chart.lengths[timer]) }
+  }
+}
+
+// Has each of a state's timers that has remembered time go on with that.
+pub fn resume(edit alarms: Alarms, chart: Chart, state: u32, times: [Record]) {
+  proved require checks.has_sound_timers(chart), state < chart.states.size
+  proved require alarms.count == times.size == chart.timers.size
+
+  claim never panics
+  claim terminates
+  claim has_resumed(old alarms, alarms, chart, [state], times)
+
+  own = chart.timers_of(state)
+  for timer in own.start..own.end {
+    invariant every other in 0..chart.timers.size {
+      if own.start <= other < timer and times[other] is :left(ms) {
+        alarms.time_of(other) == ms
+      } else {
+        alarms.time_of(other) == (old alarms).time_of(other)
+      }
+    }
+
+    if times[timer] is :left(ms) { alarms.set(timer, ms) }
   }
 }
 
 // Records the time that each had left. One that was due but hadn't fired still has to, so it has 1.
-pub fn stop(edit alarms: Alarms, chart: Chart, state: Position, edit times: [u32]) {
+pub fn stop(edit alarms: Alarms, chart: Chart, state: Position, edit times: [Record]) {
   proved require checks.has_sound_timers(chart), state < chart.states.size
   proved require alarms.count == times.size == chart.timers.size
 
@@ -49,7 +87,7 @@ pub fn stop(edit alarms: Alarms, chart: Chart, state: Position, edit times: [u32
       }
     }
 
-    times[timer] = if alarms.left(timer) is some(left) { max(left, 1) } else { 0 }
+    times[timer] = if alarms.left(timer) is some(left) { :left(max(left, 1)) } else { :spent }
     alarms.set(timer, 0)
   }
 }
@@ -66,19 +104,45 @@ pub spec fn has_same_timed_states(chart: Chart, before: [u64], after: [u64]) -> 
   every row in chart.timers { is_in(after, row.state) == is_in(before, row.state) }
 }
 
-// Whether a state's timers have been given those times, and no other timer has been touched.
+// Whether a timer has its whole length as its state is entered.
+spec fn starts_afresh(row: TimerRow, comes_back: Bool, record: Record) -> Bool {
+  not comes_back or record is :nothing or (record is :spent and row.lets_go)
+}
+
+// Whether a state's timers that start afresh have, and no other timer has been touched.
 pub spec fn has_started(
   before: Alarms,
   after: Alarms,
   chart: Chart,
   state: Int,
-  times: [u32],
+  comes_back: Bool,
+  times: [Record],
 ) -> Bool {
   after.has_clock_of(before)
     and times.size == chart.timers.size
     and every timer, row in chart.timers {
-      if row.state == state {
-        after.time_of(timer) == given(chart, timer, times[timer])
+      if row.state == state and starts_afresh(row, comes_back, times[timer]) {
+        after.time_of(timer) == chart.lengths.get(timer)
+      } else {
+        after.time_of(timer) == before.time_of(timer)
+      }
+    }
+}
+
+// Whether some states' timers have just the time that's remembered for them, if any is, and no
+// other timer has been touched.
+pub spec fn has_resumed(
+  before: Alarms,
+  after: Alarms,
+  chart: Chart,
+  states: [u32],
+  times: [Record],
+) -> Bool {
+  after.has_clock_of(before)
+    and times.size == chart.timers.size
+    and every timer, row in chart.timers {
+      if states.has(row.state) and times[timer] is :left(ms) {
+        after.time_of(timer) == ms
       } else {
         after.time_of(timer) == before.time_of(timer)
       }
@@ -91,8 +155,8 @@ pub spec fn has_stopped(
   after: Alarms,
   chart: Chart,
   state: Int,
-  old_times: [u32],
-  times: [u32],
+  old_times: [Record],
+  times: [Record],
 ) -> Bool {
   after.has_clock_of(before)
     and old_times.size == times.size == chart.timers.size
@@ -125,13 +189,15 @@ pub spec fn has_entered(
   after: Alarms,
   chart: Chart,
   state: Int,
-  times: [u32],
+  comes_back: Bool,
+  times: [Record],
 ) -> Bool {
   times.size == chart.timers.size and every timer, row in chart.timers {
+    spec is_fresh = row.state == state and starts_afresh(row, comes_back, times[timer])
     may_become(
       chart,
       timer,
-      if row.state == state { given(chart, timer, times[timer]) } else { before.time_of(timer) },
+      if is_fresh { chart.lengths.get(timer) } else { before.time_of(timer) },
       after.time_of(timer),
     )
   }
@@ -144,16 +210,17 @@ pub spec fn has_left(
   chart: Chart,
   state: Int,
   is_timed_out: Bool,
-  old_times: [u32],
-  times: [u32],
+  old_times: [Record],
+  times: [Record],
 ) -> Bool {
   old_times.size == times.size == chart.timers.size and every timer, row in chart.timers {
     if row.state == state {
       after.time_of(timer) is none
         and if is_timed_out {
-          times[timer] == chart.lengths.get(timer)
+          times[timer] is :nothing
         } else {
-          (times[timer] == 0) == (before.time_of(timer) is none)
+          times[timer] is not :nothing
+            and (times[timer] is :spent) == (before.time_of(timer) is none)
             and (chart.program.can_change(timer) or is_record_of(before, timer, times[timer]))
         }
     } else {
@@ -168,22 +235,11 @@ spec fn may_become(chart: Chart, timer: Int, before: u32?, after: u32?) -> Bool 
   (after is none) == (before is none) and (after == before or chart.program.can_change(timer))
 }
 
-// The time that a timer has when it's started with `ms`.
-spec fn given(chart: Chart, timer: Int, ms: u32) -> u32? {
-  if ms > 0 {
-    ms
-  } else if chart.timers.get(timer)?.lets_go == true {
-    chart.lengths.get(timer)
-  } else {
-    none
-  }
-}
-
-spec fn is_record_of(alarms: Alarms, timer: Int, ms: u32) -> Bool {
+spec fn is_record_of(alarms: Alarms, timer: Int, record: Record) -> Bool {
   match alarms.time_of(timer) {
-    none => ms == 0
-    some(0) => ms == 1
-    some(left) => ms == left
+    none => record is :spent
+    some(0) => record is :left(1)
+    some(left) => record is :left(ms) and ms == left
   }
 }
 
