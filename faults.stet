@@ -11,6 +11,7 @@ pub type Fault =
   | too_many_raised
   | no_such_player(Int)
   | too_many_firings
+  | too_many_events
 
 Fault is Shown {
   fn text(self) -> Text {
@@ -21,6 +22,7 @@ Fault is Shown {
       :too_many_raised => "the rules raised more than max_raised events for one hit or timer"
       :no_such_player(number) => "the rules chose player {number}, who has no place at this table"
       :too_many_firings => "timers made each other due more than max_raised times in 1 ms"
+      :too_many_events => "one step needed more than max_step_events events"
     }
   }
 }
