@@ -21,10 +21,14 @@ pub data Options {
   // limit, events that raised each other would hang the table. So would timers that made each other
   // due, so one millisecond can have only this many more firings than the rules have timers.
   max_raised: Size = 1000,
+
+  // The most events that one step may handle in all. Each timer's turn is one, and so is each
+  // raised event. Hits and the start have no such limit.
+  max_step_events: Size = 1_000_000,
 }
 
 pub type Machine {
-  options: Options,
+  internal readonly options: Options,
   chart: Chart,
   game: Game,
   choice: Choice,

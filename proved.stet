@@ -81,6 +81,9 @@ pub fn step(edit machine: Machine, ms: u16) -> List<Command> fails Fault {
   claim before Game.step(_, _, _, given, _) { given == ms }
   claim Game.step.calls.size == Int(old machine.is_running)
 
+  // Whether or not it faults, it handles no more events than the host's limit.
+  claim Game.fire.calls.size + Game.handle.calls.size <= (old machine).options.max_step_events
+
   // Any other fault stops the machine, and leaves no state active and no timer running.
   claim machine.is_running == succeeds
   claim if fails and old machine.is_running { machine.is_idle() }

@@ -115,7 +115,11 @@ data Stay { state: Int, number: Int }
 pub data Model {
   plan: Plan,
   max_raised: Int,
+  max_step_events: Int = 1_000_000,
   players: Int = player_count,
+
+  // How many events the step under way has had. A hit or the start has no count.
+  step_events: Int? = none,
   queue: Deque<Event> = Deque(),
   active: Set<Int> = Set(),
   player: Int = 0,
@@ -145,6 +149,7 @@ pub data Model {
 }
 
 pub fn Model.start(edit self) -> List<Command> {
+  @step_events = none
   @active = Set()
   @commands.clear()
   @queue.clear()
@@ -158,12 +163,14 @@ pub fn Model.start(edit self) -> List<Command> {
 }
 
 pub fn Model.hit(edit self, event: Event) -> List<Command> {
+  @step_events = none
   @handle(event)
   @finish() + @fire_due()
 }
 
 // Time passes a millisecond at a time.
 pub fn Model.step(edit self, ms: Int) -> List<Command> {
+  @step_events = 0
   var sent = List<Command>()
   for _ in 0..ms {
     for _, edit left in @countdowns { left -= 1 }
@@ -179,6 +186,7 @@ fn Model.fire_due(edit self) -> List<Command> {
   while @countdowns.any((_, left) => left == 0) {
     fired += 1
     if fired > @plan.timers.size + @max_raised { fail Fault.too_many_firings }
+    @count_event()
     timer = @due_in(0)[0]
     stay = @stay_of(@plan.timers[timer].transition.source)
     @fire(timer)
@@ -186,6 +194,11 @@ fn Model.fire_due(edit self) -> List<Command> {
   }
 
   sent
+}
+
+fn Model.count_event(edit self) {
+  @step_events = @step_events.map(count => count + 1)
+  if @step_events is some(count) and count > @max_step_events { fail Fault.too_many_events }
 }
 
 fn Model.stay_of(self, state: Int) -> Stay { Stay { state, number: @stays[state] } }
@@ -213,6 +226,7 @@ fn Model.finish(edit self, fired_in: Stay? = none) -> List<Command> {
   var handled = 0
   while not @queue.is_empty() {
     if handled + @queue.size > @max_raised { fail Fault.too_many_raised }
+    @count_event()
     @handle(@queue.pop_front() else panic("the queue isn't empty"), fired_in)
     handled += 1
   }

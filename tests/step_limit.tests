@@ -37,3 +37,36 @@ test "rules that stay inside the other limits can't hang a step" {
   expect machine.step(1).is_empty()
   expect machine.step(2) fails :too_many_events
 }
+
+test "each timer's turn and each raised event counts, in its own step and not in a hit" {
+  (raised, target) = (Event(0), Event(1))
+  var rules = Rules()
+  _ = rules.react_after(rules.top(), 10, [:raise(raised)], repeats: true)
+  _ = rules.react_after(rules.top(), 25, score(9), when: [:push(0)], repeats: true)
+  rules.react(rules.top(), raised, score(1))
+  rules.react(rules.top(), target, List.filled(6, Op.raise(raised)))
+  var machine = started(rules, Options { max_step_events: 5 })
+  expect machine.step(29) == scores([1, 1]) and machine.step(1) == scores([1])
+  _ = machine.start()
+  expect machine.step(30) fails :too_many_events
+  _ = machine.start()
+  expect machine.hit(target) == scores(List.filled(6, 1))
+
+  machine = started(rules, Options { max_step_events: 4 })
+  expect machine.step(24) == scores([1, 1])
+  _ = machine.start()
+  expect machine.step(25) fails :too_many_events
+}
+
+test "with a limit of 0, a hit or the start can still fire a timer, but a step can't" {
+  raised = Event(0)
+  var rules = Rules()
+  timer = rules.react_after(rules.top(), 10, [:raise(raised)], repeats: true)
+  rules.react(rules.top(), raised, score(1))
+  rules.on_entry(rules.top(), add_time(timer, -10))
+  rules.react(rules.top(), Event(1), add_time(timer, -10))
+  var machine = Machine(rules, Options { max_step_events: 0 })
+  expect machine.start() == scores([1]) and machine.hit(Event(1)) == scores([1])
+  expect machine.step(9).is_empty()
+  expect machine.step(1) fails :too_many_events
+}

@@ -9,10 +9,11 @@ type SmallCount = Int where 1 <= it <= 24
 
 const options = Options { players: player_count, max_raised: 20 }
 
-fn agrees_with_model(seed: u64, state_count: Int, style: Style) {
+fn agrees_with_model(seed: u64, state_count: Int, style: Style, max_step_events: Size = 1_000_000) {
   var rng = random.new(seed)
   table = Table.random(edit rng, state_count, style)
-  var machine = Machine(table.rules, options), model = Model { plan: table.plan, max_raised: 20 }
+  var machine = Machine(table.rules, Options { ..options, max_step_events })
+  var model = Model { plan: table.plan, max_raised: 20, max_step_events }
   expect machine.releases() == table.plan.releases()
   for turn in 0..50 {
     // Nothing of the first game may show in the second.
@@ -72,6 +73,13 @@ test "so do rules whose timers let go of their states' coils" {
   style = Style { timer_count: 12, more_effects: 0.8, coil_count: 3, change_chance: each(0.0, 0.4) }
   first = each(0..3) * 20
   for seed in first..first + 20 { agrees_with_model(u64(seed), 8, style) }
+}
+
+// These limits are low enough to be met often, and sometimes at the same event as another limit.
+test "so do rules whose steps may have few events" {
+  style = Style { timer_count: 10, raise_chance: 0.15, change_chance: each(0.0, 0.5) }
+  max_step_events = each(0, 1, 3, 8, 30)
+  for seed in 0..20 { agrees_with_model(u64(seed), 5, style, max_step_events) }
 }
 
 fn step_in_slices(edit machine: Machine, edit rng: Rng, ms: Int) -> Outcome {
