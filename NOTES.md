@@ -1,12 +1,7 @@
 # Notes
 
 ## Open questions
-- **Is a fault right for timers that keep making each other due?** A timer that's left with no time
-  fires at once, and the ticket for `add_time` gives that no limit. But a repeating timer whose firing
-  takes its own time away would then fire forever, against rules 6 and 11. So the machine faults with
-  `too_many_firings` if one call has more firings in one millisecond than the rules have timers, plus
-  `max_raised`. A chain that long faults even if it would have ended. Rules that change no timer can't
-  reach the limit.
+None.
 
 ## Rules that must always hold
 1. An inner state's transition beats its parent's.
@@ -38,6 +33,11 @@
     not, starts afresh. That covers only the stay in which the timer fired.
 16. An entry action's change of time does nothing to a timer that the same move has brought back with
     remembered time.
+17. No step handles more events than its limit, counting each timer's turn and each raised event. Hits
+    and the start have no such limit.
+18. A call faults with `too_many_firings` if it has more firings in one millisecond than the rules have
+    timers, plus `max_raised`, even if that chain would have ended. Rules that change no timer can't
+    reach that limit.
 
 ## Other rules
 - All of an event's conditions are tested before any of its actions run. A condition has no short
@@ -83,8 +83,9 @@
   brings it back, it has 1 ms.
 - Each change is held between 0 and 86,400,000 by itself. So taking away more than is left and then
   adding 5,000 leaves 5,000.
-- There's no limit on how long a machine runs, or on how many timers fire in one step, apart from the
-  limit for one millisecond in the open question.
+- There's no limit on how long a machine runs.
+- If the same event would pass both a step's limit and another, the fault is `too_many_raised` or
+  `too_many_firings`, and not `too_many_events`. With a limit of 0, a step faults if any timer is due in it.
 - The releases are one for each coil that a `hold` anywhere in the rules names, whether or not it's
   held, lowest number first. Asking for them can't fail and changes nothing, and they're the same
   before the start, during play and after a fault.

@@ -106,13 +106,14 @@ The last three are only for a transition's or a timer's action.
 
 ## Running them
 `Machine(rules, options)` compiles the rules, or fails with a `BadRule` that says what's wrong and
-where. The options are `players` (4) and `max_raised` (1,000 events for one hit, or one firing of a
-timer). Call `start()` once, `hit(event)` for each switch, and `step(ms)` as time passes. For a
-display, there are `is_active(state)`, `active_names()`, `player()`, `value(variable)`,
-`value_for(player, variable)` and `time_left(timer)`.
+where. The options are `players` (4), `max_raised` (1,000 events for one hit, or one firing of a timer)
+and `max_step_events` (1,000,000 events in all for one step). Call `start()` once, `hit(event)` for each
+switch, and `step(ms)` as time passes. For a display, there are `is_active(state)`, `active_names()`,
+`player()`, `value(variable)`, `value_for(player, variable)` and `time_left(timer)`.
 
-If the rules overflow, divide by zero, choose a player who has no place, raise too many events or keep
-making timers due, the call fails with a `Fault`, and the machine stops until it's started again.
+If the rules overflow, divide by zero, choose a player who has no place, raise too many events, keep
+making timers due or do too much in one step, the call fails with a `Fault`, and the machine stops until
+it's started again.
 **Send `releases()` when that happens,** or a held coil will burn, since no exit action runs. Here
 `send` is your own code that drives the table:
 
@@ -220,6 +221,11 @@ states' go first, regions go in the order they were declared, and one state's go
 were added. One that's been stopped or restarted meanwhile doesn't fire then. Each firing is an event
 that no other state can take, and it and the events that it raises finish before the next. A step
 faults as a hit does, and then gives none of its commands.
+
+**A step may handle `max_step_events` events in all.** Each timer's turn counts as one, whether or not
+its condition holds, and so does each raised event as it's handled. A step that needs one more faults
+with `too_many_events`. Each step has its own count, so a long step can fault where the same time in
+short ones wouldn't. **Hits and the start have no such count,** even for the timers that they fire.
 
 **Adding time.** `add_time` changes a timer's time left, and a negative number takes time away. It
 accepts any number, and the time left stays from 0 to 86,400,000. It does nothing if the timer is spent

@@ -35,6 +35,9 @@ pub data Game {
   firing_in: u32? = none,
 }
 
+// How many more events a step may handle. A hit or the start has none, and so no limit.
+type Allowance = Size?
+
 pub fn Game.new(chart: Chart, players: Size) -> Game {
   proved require chart.is_sound(), 1 <= players <= 255
 
@@ -96,11 +99,19 @@ pub inline fn Game.handle_all(
 
   @runner.clear_output()
   if hit is some(event) { @handle(chart, edit choice, event) } else { @begin(chart) }
-  @handle_raised(chart, edit choice, max_raised)
+  var unlimited: Allowance = none
+  @handle_raised(chart, edit choice, max_raised, edit unlimited)
 }
 
 // Lets time pass, with no command left over from an earlier call.
-pub inline fn Game.step(edit self, chart: Chart, edit choice: Choice, ms: u16, max_raised: Size) {
+pub inline fn Game.step(
+  edit self,
+  chart: Chart,
+  edit choice: Choice,
+  ms: u16,
+  max_raised: Size,
+  max_events: Size,
+) {
   proved require @has_room(chart), choice.has_room(chart), makes_sense(chart.tree, @active)
 
   claim never panics
@@ -130,8 +141,11 @@ pub inline fn Game.step(edit self, chart: Chart, edit choice: Choice, ms: u16, m
   // Each firing starts with an empty queue.
   claim before Game.fire(game, _, _) { game.runner.raised.is_empty() }
 
+  // It handles no more events than its limit.
+  claim Game.fire.calls.size + Game.handle.calls.size <= max_events
+
   @runner.clear_output()
-  @fire_within(chart, edit choice, ms, max_raised)
+  @fire_within(chart, edit choice, ms, max_raised, max_events)
 }
 
 // Fires the timers that a hit or the start has left with no time. It's a call of its own, so that
@@ -149,7 +163,7 @@ pub fn Game.fire_due(edit self, chart: Chart, edit choice: Choice, max_raised: S
 
   claim if succeeds and old @firing_in is none { @firing_in is none }
 
-  @fire_within(chart, edit choice, 0, max_raised)
+  @fire_within(chart, edit choice, 0, max_raised, max_events: none)
 }
 
 // Lets time pass, and fires each timer that falls due. Its events finish before the next one fires.
@@ -159,6 +173,7 @@ inline fn Game.fire_within(
   edit choice: Choice,
   ms: u16,
   max_raised: Size,
+  max_events: Allowance,
 ) {
   proved require @fits(chart), choice.has_room(chart), makes_sense(chart.tree, @active)
 
@@ -186,11 +201,15 @@ inline fn Game.fire_within(
   claim before Game.fire(game, _, _) { game.runner.raised.is_empty() }
   claim before Game.fire(game, _, timer) { game.firing_in == chart.timers.get(timer)?.state }
 
-  var remaining = ms, fired = 0
+  // Each timer's turn and each raised event counts toward the limit.
+  claim if max_events is some(most) { Game.fire.calls.size + Game.handle.calls.size <= most }
+
+  var remaining = ms, fired = 0, allowance = max_events
   loop {
     // No time is lost or counted twice.
     invariant @runner.alarms.elapsed.ms + remaining == old @runner.alarms.elapsed.ms + ms
     invariant Game.fire.calls.size == Alarms.wait.calls.size
+    invariant has_spent(max_events, allowance, Game.fire.calls.size + Game.handle.calls.size)
     invariant 0 <= fired and (chart.changes_timers or fired <= @runner.alarms.turn)
 
     // Each firing takes some time, or is one of the few that a millisecond can have.
@@ -203,10 +222,11 @@ inline fn Game.fire_within(
     if due.waited > 0 { fired = 0 }
     limit_firings(chart, fired, max_raised)
     fired += 1
+    count_event(edit allowance)
     @runner.clear_queue()
     @firing_in = chart.timers[due.timer].state
     @fire(chart, due.timer)
-    @handle_raised(chart, edit choice, max_raised)
+    @handle_raised(chart, edit choice, max_raised, edit allowance)
     @firing_in = none
   }
 }
@@ -220,6 +240,17 @@ inline fn limit_firings(chart: Chart, fired: Int, max_raised: Size) {
   claim if fails { chart.changes_timers }
 
   if fired >= chart.timers.size + max_raised { fail Stop { fault: :too_many_firings } }
+}
+
+// Faults if a step has had all its events. The other two limits multiply, so they can't stop one
+// from taking an hour.
+inline fn count_event(edit allowance: Allowance) {
+  claim fails == (old allowance == 0)
+  claim has_spent(old allowance, allowance, Int(succeeds))
+
+  left = allowance else return
+  if left == 0 { fail Stop { fault: :too_many_events } }
+  allowance = left - 1
 }
 
 // Takes the transition of a timer whose time is up, if its condition holds.
@@ -251,7 +282,13 @@ simd fn Game.fire(edit self, chart: Chart, timer: u32) {
   }
 }
 
-inline fn Game.handle_raised(edit self, chart: Chart, edit choice: Choice, max_raised: Size) {
+inline fn Game.handle_raised(
+  edit self,
+  chart: Chart,
+  edit choice: Choice,
+  max_raised: Size,
+  edit allowance: Allowance,
+) {
   proved require @fits(chart), choice.has_room(chart), makes_sense(chart.tree, @active)
 
   claim never panics
@@ -265,15 +302,18 @@ inline fn Game.handle_raised(edit self, chart: Chart, edit choice: Choice, max_r
   }
 
   claim if succeeds { Game.handle.calls.size == @runner.raised.size }
+  claim has_spent(old allowance, allowance, Game.handle.calls.size)
 
   var handled = 0
   while handled < @runner.raised.size {
     // Each event has finished, and left a state that makes sense, before the next is taken.
     invariant makes_sense(chart.tree, @active)
     invariant Game.handle.calls.size == handled and 0 <= handled <= @runner.raised.size
+    invariant has_spent(old allowance, allowance, handled)
     decreases max_raised - handled
 
     if @runner.raised.size > max_raised { fail Stop { fault: :too_many_raised } }
+    count_event(edit allowance)
     @handle(chart, edit choice, @runner.raised[handled])
     handled += 1
   }
@@ -1015,6 +1055,13 @@ spec fn Game.has_returns_of(self, chart: Chart, earlier: Game) -> Bool {
 
 spec fn are_among(states: [u32], chart: Chart, active: [u64]) -> Bool {
   every state in states { state < chart.states.size and is_in(active, state) }
+}
+
+spec fn has_spent(before: Allowance, after: Allowance, events: Int) -> Bool {
+  match before {
+    some(most) => after is some(left) and left == most - events
+    none => after is none
+  }
 }
 
 spec fn has_left(before: [u64], after: [u64], first: Int, end: Int) -> Bool {

@@ -157,7 +157,7 @@ inline fn Machine.pass_time(edit self, ms: u16) {
   claim if succeeds { @game.fits(@chart) }
 
   if not @is_running { fail Fault.not_running }
-  @game.step(@chart, edit @choice, ms, @options.max_raised) catch stop {
+  @game.step(@chart, edit @choice, ms, @options.max_raised, @options.max_step_events) catch stop {
     @is_running = false
     @game.halt(proof_only(@chart))
     fail stop.fault

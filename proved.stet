@@ -78,7 +78,7 @@ pub fn step(edit machine: Machine, ms: u16) -> List<Command> fails Fault {
   claim if not old machine.is_running { identical(machine, old machine) }
 
   // A running one lets that very time pass, once.
-  claim before Game.step(_, _, _, given, _) { given == ms }
+  claim before Game.step(_, _, _, given, _, _) { given == ms }
   claim Game.step.calls.size == Int(old machine.is_running)
 
   // Whether or not it faults, it handles no more events than the host's limit.

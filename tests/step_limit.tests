@@ -1,5 +1,6 @@
 // The limit on all the events of one step.
 import statechart { Coil, Event, Machine, Op, Options, Rules }
+import ../bench/storm { storm }
 import ./added_time { add_time }
 import ./steps { score, scores, started }
 
@@ -18,24 +19,10 @@ test "a step can have a million events, and no more" {
   expect machine.releases() == [:release(Coil(4))]
 }
 
-// Returns rules whose timer fires 999 times in each millisecond, and raises 999 events each time.
-fn storm() -> Rules {
-  var rules = Rules()
-  fired = rules.variable()
-  count: List<Op> = [:load(fired), :push(1), :add, :push(999), :remainder, :store(fired)]
-  timer = rules.react_after(rules.top(), 1, count + [:raise(Event(1))], repeats: true)
-  for event in 1..999 {
-    rules.react(rules.top(), Event(event), [:raise(Event(event + 1))])
-  }
-
-  rules.react(rules.top(), Event(999), add_time(timer, -1), when: [:load(fired)])
-  rules
-}
-
 test "rules that stay inside the other limits can't hang a step" {
   var machine = started(storm())
   expect machine.step(1).is_empty()
-  expect machine.step(2) fails :too_many_events
+  expect machine.step(each(2, 65_535)) fails :too_many_events
 }
 
 test "each timer's turn and each raised event counts, in its own step and not in a hit" {
