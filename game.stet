@@ -206,6 +206,9 @@ inline fn Game.fire_within(
 
   var remaining = ms, fired = 0, allowance = max_events
   loop {
+    invariant @fits(chart) and choice.has_room(chart) and makes_sense(chart.tree, @active)
+    invariant if old @firing_in is none { @firing_in is none }
+
     // No time is lost or counted twice.
     invariant @runner.alarms.elapsed.ms + remaining == old @runner.alarms.elapsed.ms + ms
     invariant Game.fire.calls.size == Alarms.wait.calls.size
