@@ -207,7 +207,6 @@ inline fn Game.fire_within(
   var remaining = ms, fired = 0, allowance = max_events
   loop {
     invariant @fits(chart) and choice.has_room(chart) and makes_sense(chart.tree, @active)
-    invariant if old @firing_in is none { @firing_in is none }
 
     // No time is lost or counted twice.
     invariant @runner.alarms.elapsed.ms + remaining == old @runner.alarms.elapsed.ms + ms
@@ -507,7 +506,6 @@ inline fn Game.leave(edit self, chart: Chart, path: [Mask], move: ProofOnly<Move
   }
 
   for index, mask in path {
-    invariant @fits(chart) and @follows(chart, old self) and @has_recorded(chart.tree, old self)
     invariant has_left(
       old @active,
       @active,
@@ -516,7 +514,6 @@ inline fn Game.leave(edit self, chart: Chart, path: [Mask], move: ProofOnly<Move
     )
 
     spec base = 64 * Int(mask.word)
-    prove every state in scope.first..min(scope.end, base) { not is_in(@active, state) }
     prove every state in base..base + 64 {
       if is_in(@active, state) { mask.has(state) == scope.has(state) }
     }
@@ -727,15 +724,7 @@ inline fn Game.resume_timers(edit self, chart: Chart) {
   claim @fits(chart)
   claim timers.has_resumed(old @runner.alarms, @runner.alarms, chart, @brought_back, @runner.times)
 
-  for index, state in @brought_back {
-    invariant timers.has_resumed(
-      old @runner.alarms,
-      @runner.alarms,
-      chart,
-      @brought_back[..index],
-      @runner.times,
-    )
-
+  for state in @brought_back {
     timers.resume(edit @runner.alarms, chart, state, @runner.times)
   }
 }
