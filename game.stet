@@ -2,7 +2,7 @@
 import ./alarms { Alarms, Due }
 import ./bits { Mask, is_in }
 import ./bytecode { Span }
-import ./chart { Chart, window_size }
+import ./chart { Chart, TimerRow, window_size }
 import ./checks
 import ./choice { Choice, can_offer, try_alternatives }
 import ./commands { Event }
@@ -35,7 +35,7 @@ pub data Game {
   firing_in: u32? = none,
 }
 
-// How many more events a step may handle. A hit or the start has none, and so no limit.
+// How many more events a step may handle. It's none for a hit or the start, which have no limit.
 type Allowance = Size?
 
 pub fn Game.new(chart: Chart, players: Size) -> Game {
@@ -678,7 +678,15 @@ inline fn Game.enter(
     }
   }
 
+  // Each timer of a state that it enters is running, unless it was spent and lets go of no coil.
+  claim if succeeds {
+    every timer, row in chart.timers {
+      if @is_owed(row, timer, old @active) { @runner.alarms.time_of(timer) is not none }
+    }
+  }
+
   if is_timed { @brought_back.clear() }
+  spec cleared = self
   proof {
     unfold routes.is_entry_path(chart.tree, steps, scope)
     unfold routes.heads_for(chart.tree, steps, target)
@@ -691,7 +699,7 @@ inline fn Game.enter(
       and @follows(chart, old self)
       and agree_outside(old @active, @active, scope)
     invariant @runner.has_same_memory(old @runner)
-    invariant if is_timed { are_among(@brought_back, chart, @active) }
+    invariant @keeps_timers_of(chart, cleared)
     invariant is_entering(chart.tree, @active, root, routes.state_at(chart.tree, steps, index))
     invariant has_due_states(chart.tree, @runner.links, root, target, @active)
     invariant has_notes(
@@ -751,7 +759,7 @@ inline fn Game.take_step(
   claim never panics
   claim terminates
   claim @fits(chart) and @follows(chart, old self)
-  claim @runner.has_same_memory(old @runner) and @has_returns_of(chart, old self)
+  claim @runner.has_same_memory(old @runner) and @keeps_timers_of(chart, old self)
   claim if succeeds {
     is_entering(tree, @active, root, next)
       and agree_outside(old @active, @active, Scope {
@@ -850,7 +858,7 @@ inline fn Game.resume(
   claim terminates
   claim @fits(chart) and @follows(chart, old self)
   claim @runner.has_same_memory(old @runner) and @is_recalled == old @is_recalled
-  claim @has_returns_of(chart, old self)
+  claim @keeps_timers_of(chart, old self)
 
   // Each state that remembers, or is inside one that remembers everything, goes back to the child
   // that this player left it in, as they all do if this one is recalled. Each other starts in its
@@ -887,7 +895,7 @@ inline fn Game.resume(
       and agree_outside(old @active, @active, contents)
     invariant is_entering(tree, earlier, root, state) and has_entered(earlier, @active, state)
     invariant @runner.has_same_memory(old @runner) and @is_recalled == old @is_recalled
-    invariant @has_returns_of(chart, old self)
+    invariant @keeps_timers_of(chart, old self)
     invariant every outer in state + 1..=mode {
       if tree.passes_memory(outer, state) { outer <= recalling }
     }
@@ -970,10 +978,10 @@ inline fn Game.enter_state(
   claim terminates
   claim @fits(chart) and @follows(chart, old self)
   claim @runner.has_same_memory(old @runner) and @is_recalled == old @is_recalled
-  claim @has_returns_of(chart, old self)
+  claim @keeps_timers_of(chart, old self)
   claim has_entered(old @active, @active, state)
 
-  // Its timers start with their whole lengths, apart from those that this player has a record of.
+  // Those of its timers that start afresh have their whole lengths.
   claim timers.has_entered(
     old @runner.alarms,
     @runner.alarms,
@@ -988,19 +996,11 @@ inline fn Game.enter_state(
     timers.has_started(old @runner.alarms, runner.alarms, chart, state, comes_back, runner.times)
   }
 
-  // The others get theirs at the end of the move.
+  // Any remembered time is given back at the end of the move.
   claim if comes_back and chart.states[state].has_timers {
     @brought_back == old @brought_back + [state]
   } else {
     @brought_back == old @brought_back
-  }
-
-  // Whatever is remembered, a timer that lets go of a coil is running or has time to go on with.
-  claim every timer, row in chart.timers {
-    if row.state == state and row.lets_go {
-      @runner.alarms.time_of(timer) is not none
-        or (@brought_back.has(state) and @runner.times[timer] is :left(_))
-    }
   }
 
   // Its own entry action runs, once.
@@ -1035,14 +1035,27 @@ spec fn Game.follows(self, chart: Chart, earlier: Game) -> Bool {
     and (@firing_in == earlier.firing_in or @firing_in is none)
 }
 
-// Whether this is a later stage of the same entry, which has lost none of the states brought back.
-spec fn Game.has_returns_of(self, chart: Chart, earlier: Game) -> Bool {
+// Whether this is a later stage of the same entry. No timer has stopped, and each that a state
+// entered since then is owed is either running or waiting for the end of the move.
+spec fn Game.keeps_timers_of(self, chart: Chart, earlier: Game) -> Bool {
   earlier.brought_back.is_prefix_of(@brought_back)
-    and if are_among(earlier.brought_back, chart, earlier.active) {
-      are_among(@brought_back, chart, @active)
-    } else {
-      true
+    and (not are_among(earlier.brought_back, chart, earlier.active)
+      or are_among(@brought_back, chart, @active))
+    and every timer, row in chart.timers {
+      if earlier.runner.alarms.time_of(timer) is not none {
+        @runner.alarms.time_of(timer) is not none
+      } else if @is_owed(row, timer, earlier.active) {
+        @runner.alarms.time_of(timer) is not none
+          or (@brought_back.has(row.state) and @runner.times.get(timer) is some(:left(_)))
+      }
     }
+}
+
+// Whether a timer's state has just been entered, and the timer isn't one that may stay spent.
+spec fn Game.is_owed(self, row: TimerRow, timer: Int, before: [u64]) -> Bool {
+  is_in(@active, row.state)
+    and not is_in(before, row.state)
+    and (row.lets_go or @runner.times.get(timer) is not some(:spent))
 }
 
 spec fn are_among(states: [u32], chart: Chart, active: [u64]) -> Bool {
