@@ -85,7 +85,8 @@ None.
   adding 5,000 leaves 5,000.
 - There's no limit on how long a machine runs.
 - If the same event would pass both a step's limit and another, the fault is `too_many_raised` or
-  `too_many_firings`, and not `too_many_events`. With a limit of 0, a step faults if any timer is due in it.
+  `too_many_firings`, and not `too_many_events`. With a limit of 0, a step faults if any timer is due
+  in it.
 - The releases are one for each coil that a `hold` anywhere in the rules names, whether or not it's
   held, lowest number first. Asking for them can't fail and changes nothing, and they're the same
   before the start, during play and after a fault.

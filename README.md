@@ -113,9 +113,8 @@ switch, and `step(ms)` as time passes. For a display, there are `is_active(state
 
 If the rules overflow, divide by zero, choose a player who has no place, raise too many events, keep
 making timers due or do too much in one step, the call fails with a `Fault`, and the machine stops until
-it's started again.
-**Send `releases()` when that happens,** or a held coil will burn, since no exit action runs. Here
-`send` is your own code that drives the table:
+it's started again. **Send `releases()` when that happens,** or a held coil will burn, since no exit
+action runs. Here `send` is your own code that drives the table:
 
 ```stet
 fn on_switch(edit machine: Machine, switch: Event) {
@@ -239,12 +238,14 @@ A timer's action can only name timers that were added before it. To change itsel
 it raise an event whose reaction does that.
 
 Timers that kept making each other due would hang the table. So a call faults with `too_many_firings`
-if it has more firings in one millisecond than the rules have timers, plus `max_raised`.
+if it has more firings in one millisecond than the rules have timers, plus `max_raised`. A chain that long
+faults even if it would have ended.
 
 **Remembered time.** A state that memory brings back goes on with the time that this player had left
-on each of its timers. Spent ones stay spent, and one that was due but hadn't fired has 1 ms. Memory
-brings back a mode's remembered child and, when a move enters an `:everything` mode, each state inside
-it that a plain return would have entered. All others start afresh, and so do:
+on each of its timers. Spent ones stay spent, unless they release a coil as below, and one that was due
+but hadn't fired has 1 ms. Memory brings back a mode's remembered child and, when a move enters an
+`:everything` mode, each state inside it that a plain return would have entered. All others start afresh,
+and so do:
 
 - The state that a move names, and those on the way down to it.
 - A state that timed out. That's one that was last left by its own timer's move, or on an event that
@@ -333,9 +334,10 @@ reads just that. Here each mode has a timer running:
 | A hit that changes one twice | 80 ns | 115 ns |
 
 A step keeps all of its commands until it ends. One of 65,535 ms takes 3 ms with one timer that scores
-every millisecond, and 7 s and 630 MB with a thousand. Rules with no timers make their moves by a copy
-of the code that never looks for any, and a hit looks for timers that are due only if the rules have an
-`add_time`.
+every millisecond. With a thousand, it meets the usual limit on a step's events after about 90 ms and
+12 MB, and with that limit lifted it takes 6 s and 640 MB. Rules with no timers make their moves by a
+copy of the code that never looks for any, and a hit looks for timers that are due only if the rules have
+an `add_time`.
 
 ### What compiling depends on
 Paths are worked out beforehand, so each move costs time and memory for all the states that it can
@@ -361,11 +363,12 @@ lists them all.
 - **The calls for a display,** such as `is_active` and `time_left`.
 - **That a call faults just when its rules should,** apart from the arithmetic below.
 
-The first three rules hold for any call, and the rest are about calls that don't fault.
+The first four rules hold for any call, and the rest are about calls that don't fault.
 
 | Proved | Only tested |
 |-|-|
 | **`start`, `hit` and `step` always end, and never panic,** unless memory runs out. Rules that would go on forever are stopped by a fault. | How long a call takes, and just where the limits on raised events and firings fall. |
+| **A step handles no more events than `max_step_events`,** counting timers' turns and raised events. | That it isn't stopped any sooner, that it then faults with `too_many_events`, and that hits and the start have no such limit. |
 | **Faults.** A fault stops the machine, with no state active and no timer running. A hit or a step fails with `not_running` just if the machine is stopped, and then changes nothing. | |
 | **Releases.** Every coil that you're told to hold is among the `releases()`. They're just the coils that the compiled actions can hold, once each and lowest first. They never change, even after a fault, and asking for them never panics. | |
 | **The active states make sense** after every event. The top is active, with one child of each active ordinary state, all the children of an active parallel one, and nothing else. | |
@@ -373,9 +376,10 @@ The first three rules hold for any call, and the rest are about calls that don't
 | **One event at a time.** A hit goes first, and then each event that it raises, once and in order. None begins halfway through a move. A hit or a start has no event or command left from an earlier call. | That the events which a timer raises are handled at all, and finish before the next timer fires. That a step has no command left from an earlier call. |
 | **Exits and entries.** A state is left only after all that's inside it, and entered only after its parent. Its exit or entry action runs once as that happens. A move leaves all that's active in its part of the tree and changes no state outside, and one event's moves leave or enter no state twice. | That a move's action comes between its exits and its entries, and that nothing else runs a state's actions. Also this whole rule for most short moves, from a state with no children or timers. They take a short cut, which is only proved to end in the right states. |
 | **Memory.** Leaving states records them for the current player alone. A move chooses only the way down to its target, and elsewhere enters the recorded child where memory applies, or else the first. Changing player keeps everyone's memory and variables. The clearing for `new_game` resets every player's, and `start` resets those and the table's variables. | The whole round trip, from leaving a mode to getting it back, since its parts are proved separately. What `forget` clears, that a short move has nothing to record, and the refusal to change player inside a mode. |
-| **Timers.** A timer runs only while its state is active. Entering a state starts just its own timers, before its entry action, and leaving stops just those, after its exit action. A step takes exactly its time off every running timer, and a hit or a start takes none. A timer gets its turn just when its time is up, inner states' first, and no call leaves one due. | What a timer does in its turn: that it tests its condition, makes its move or runs its action, and starts over if it repeats. That nothing else touches a timer, and that slicing the time makes no difference. |
+| **Timers.** A timer runs only while its state is active. Entering a state starts just its own timers, and those that start afresh do so before its entry action. Leaving stops just those, after its exit action. A step takes exactly its time off every running timer, and a hit or a start takes none. A timer gets its turn just when its time is up, inner states' first, and no call leaves one due. | What a timer does in its turn: that it tests its condition, makes its move or runs its action, and starts over if it repeats. That nothing else touches a timer, and that slicing the time makes no difference. |
 | **Changes of time.** A change adds its number to one running timer, held between 0 and 86,400,000, and touches no other timer and no remembered time. It does nothing to one that isn't running. No action starts or stops a timer, or changes one that no `add_time` names. Timers that a hit makes due wait for its raised events. Rules with no `add_time` never reach the limit on firings. | That running an `add_time` makes that change. |
-| **Remembered time.** Leaving a state records its timers for the current player alone: the time left, 0 if spent, or 1 ms if due. A state that memory brings back starts with this player's record, and any other starts afresh, as do a move's target and those on the way to it. Changing player keeps everyone's records, and entry and exit actions can't touch them. `start` and the clearing for `new_game` reset them all. | The whole round trip, and that nothing else changes a record meanwhile. What `forget` clears, that a state starts afresh after its own timer's move, and how much is recorded for a timer that an `add_time` names. |
+| **Remembered time.** Leaving a state records its timers for the current player alone: the time left, that it's spent, or 1 ms if due. One that's found to have timed out has its records cleared instead. A state that memory brings back ends the move with just the time in this player's record, whatever the entry actions do. Any other starts afresh, as do a move's target and those on the way to it. Changing player keeps everyone's records, and entry and exit actions can't touch them. `start` and the clearing for `new_game` reset them all. | The whole round trip, and that nothing else changes a record meanwhile. What `forget` clears, finding that a state has timed out, and how much is recorded for a timer that an `add_time` names. |
+| **Coils that are held again.** After a move, every timer of the states that it entered is running, unless it's remembered as spent. Even then it starts afresh if it was found to release a coil that its state's entry action holds. | Finding those timers, which is part of compiling. |
 | **Arithmetic.** Each operator gives the exact answer, or faults just when there's none that fits. The quick forms of a condition and of a multiply-add give the same answers and faults as the plain ones. | Joining the quick forms into a whole action, and that nothing overwrites the constants 0 and 1 that they rely on. |
 
 **Checked when a machine is made:** Bytecode, changes of player and timers' lengths, which fail with
@@ -393,9 +397,11 @@ out of range and otherwise isn't noticed.
 - Other tests don't use the model's answers. They watch the order of exits and entries, that each
   raised event finishes before the next, and what a returning player gets back. tests/naming.tests
   compares each move that names a state with plain returns, in random trees, and tests/timing.tests
-  compares whole steps with sliced ones.
+  compares whole steps with sliced ones. tests/harms.tests checks, under random rules, that no magnet
+  outlasts its timer, that no timed mode is left with no end, and that coming back changes no time.
 - test/games.sh checks the benchmark's totals in an optimized build, and test/windows.sh runs the
-  tests of large rules in one. test/readme.sh runs the timed mode above.
+  tests of large rules in one. test/readme.sh runs the timed mode above, and test/storm.sh checks that
+  a runaway step is stopped within a second.
 - That unrelated rules don't slow a hit isn't proved. draft.tests counts the rows that a hit has to
   read, and test/idle.sh fails if a hit, or a step with nothing due, takes three times as long among
   10,000 modes as among 40.
