@@ -499,8 +499,6 @@ inline fn Game.leave(edit self, chart: Chart, path: [Mask], move: ProofOnly<Move
   // This player now remembers each child that was left, and nobody else's memory has changed.
   claim if succeeds { @has_recorded(chart.tree, old self) }
 
-  proof { unfold makes_sense(chart.tree, @active) }
-
   prove every state in scope.first..scope.end {
     if is_in(@active, state) { bits.covers(path, state) }
   }
@@ -512,11 +510,6 @@ inline fn Game.leave(edit self, chart: Chart, path: [Mask], move: ProofOnly<Move
       scope.first,
       if index == 0 { 0 } else { min(scope.end, 64 * path[index - 1].word + 64) },
     )
-
-    spec base = 64 * Int(mask.word)
-    prove every state in base..base + 64 {
-      if is_in(@active, state) { mask.has(state) == scope.has(state) }
-    }
 
     @leave_word(chart, mask, proof_only(scope), is_timed)
   }
