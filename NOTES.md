@@ -12,32 +12,27 @@ None.
    itself names, and never another player's.
 5. The table is always in a state that makes sense: one child of each active ordinary state is
    active, all the children of an active parallel one are, and nothing else is.
-6. A hit takes a few table reads and bit operations, however many rules have nothing to do with it,
-   and it never hangs the table. Idle states that listen for the switch or lie inside a state that's
-   left have something to do with it, as do player variables when the player changes.
+6. A hit takes a few table reads and bit operations, however many rules have nothing to do with it.
+   Idle states that listen for the switch or lie inside a state that's left have something to do with
+   it, as do player variables when the player changes. A step with nothing due takes a few table reads,
+   however many timers are running. Rules pay nothing for timers, or for `add_time`, unless they use
+   them.
 7. Every coil that the machine has told the host to hold is among the releases.
 8. However the host slices the time between two hits, the table gives the same commands in the same
    order and ends up the same, unless it faults.
-9. A timer fires only while its state is active, and just when its time is up.
+9. A timer fires only while its state is active, and just when its time is up. One that's left with no
+   time fires in that same hit, step or start, unless it's put off or its state is left first.
 10. A returning player's timers go on from the time remembered, or start afresh, and never get another
-    player's.
-11. A step never hangs the table. One with nothing due takes a few table reads, however many timers
-    are running, and rules without timers pay nothing for them.
+    player's. The entry actions of the move that brings that time back can't change it. A spent timer
+    starts afresh if its action releases a coil that its state's entry action holds. A state starts
+    afresh if that stay's own timer ended it, by its move or on an event that its firing raised,
+    directly or not.
+11. No call hangs the table. A call faults if one hit or firing raises more than `max_raised` events, or
+    if one millisecond has more firings than the rules have timers plus `max_raised`, even if that chain
+    would have ended. A step, unlike a hit or the start, also faults if it needs more than
+    `max_step_events` events, counting each timer's turn and each raised event.
 12. A change of time affects only the timer that it names, and never the time remembered for a state
     that isn't active.
-13. A timer that's left with no time fires in that same hit, step or start, unless it's put off or its
-    state is left first. Rules that change no timer are no slower for that.
-14. When memory brings a state back, a spent timer of that state starts afresh if its action releases
-    a coil that the same state's entry action holds.
-15. A state that's left by its own timer's move, or on an event that the firing raised, directly or
-    not, starts afresh. That covers only the stay in which the timer fired.
-16. An entry action's change of time does nothing to a timer that the same move has brought back with
-    remembered time.
-17. No step handles more events than its limit, counting each timer's turn and each raised event. Hits
-    and the start have no such limit.
-18. A call faults with `too_many_firings` if it has more firings in one millisecond than the rules have
-    timers, plus `max_raised`, even if that chain would have ended. Rules that change no timer can't
-    reach that limit.
 
 ## Other rules
 - All of an event's conditions are tested before any of its actions run. A condition has no short
@@ -67,18 +62,19 @@ None.
 - A timer's move is like any other for memory and for changes of player. Since each firing is an
   event of its own, it's never dropped for another region's, and its condition sees what earlier
   firings did.
-- Only the timer's own state starts afresh by rule 15. The states inside and around it keep their time.
+- When a timer ends its state, only that state starts afresh. The states inside and around it keep their time.
   An event counts as the firing's even if an exit or entry action of its move raised it, but not if it
   came from another timer that the firing left with no time.
 - A state that memory brings back gets its time back even if it's the first child, or a region.
 - `forget` clears the time of the states inside a state, and not that state's own.
-- For rule 14, any `hold` in the entry action and any `release` in the timer's own action count, whatever
-  follows them. The timer's condition still has to hold when its turn comes.
+- For the coil in rule 10, any `hold` in the entry action and any `release` in the timer's own action
+  count, whatever follows them. The timer's condition still has to hold when its turn comes.
 - A timer is already spent, or has already started over, when its own action runs. So its firing can't
   give more time to a timer that fires once, and changes the next round of one that repeats.
 - A move's action runs between its exits and its entries, so it can't change the timers of the states
   that the move leaves or enters.
-- Rule 16 is about one move. On the same hit, a later region's move can change that timer.
+- Remembered time is only safe from the move that brings it back. On the same hit, a later region's move
+  can change that timer.
 - A timer that's left with no time, and whose state is left before its turn, doesn't fire. If memory
   brings it back, it has 1 ms.
 - Each change is held between 0 and 86,400,000 by itself. So taking away more than is left and then
