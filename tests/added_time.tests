@@ -150,6 +150,16 @@ test "a repeating timer starts over with its usual length, and can fire twice wi
   }
 }
 
+test "a repeating timer can add to its own next round, by an event that it raises" {
+  var rules = Rules()
+  timer = rules.react_after(rules.top(), 1000, score(1) + [:raise(raised)], repeats: true)
+  rules.react(rules.top(), raised, add_time(timer, 500))
+  var machine = started(rules)
+  expect machine.step(1000) == scores([1]) and machine.time_left(timer) == 1500
+  expect machine.step(1499).is_empty()
+  expect machine.step(1) == scores([1])
+}
+
 test "the start can add to a timer, or fire it" {
   (change, left, state) = each((5000, 15_000, "armed"), (-10_000, 0, "spent"))
   var rules = Rules()

@@ -1,4 +1,4 @@
-import statechart { BadRule, Coil, Command, Event, Flaw, Lamp, Machine, Op, Rules }
+import statechart { BadRule, Coil, Command, Event, Fault, Flaw, Lamp, Machine, Op, Rules }
 import ./story { Story }
 
 const target = Event(1)
@@ -56,6 +56,34 @@ test "arithmetic that has no answer is a fault" {
   expect applied(highest, :multiply, 2) fails :overflow
   expect applied(lowest, :divide, -1) fails :overflow
   expect applied(1, each(Op.divide, Op.remainder), 0) fails :division_by_zero
+}
+
+test "both and either work out their second side, even if the first settles the answer" {
+  (first, op) = each((0, Op.both), (1, :either))
+  var rules = Rules()
+  divisor = rules.variable()
+  rules.react(rules.top(), target, [], when: [
+    :push(first),
+    :push(100),
+    :load(divisor),
+    :divide,
+    op,
+  ])
+  var machine = Machine(rules)
+  _ = machine.start()
+  expect machine.hit(target) fails :division_by_zero
+}
+
+fn fault_text(fault: Fault) -> Text { "{fault}" }
+
+test fault_text {
+  :not_running       => "the machine isn't running"
+  :overflow          => "a number in the rules doesn't fit in 64 bits"
+  :division_by_zero  => "the rules divided by zero"
+  :too_many_raised   => "the rules raised more than max_raised events for one hit or timer"
+  :no_such_player(9) => "the rules chose player 9, who has no place at this table"
+  :too_many_firings  => "timers made each other due more than max_raised times in 1 ms"
+  :too_many_events   => "one step needed more than max_step_events events"
 }
 
 test "a fault stops the machine until it's started again" {

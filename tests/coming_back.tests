@@ -68,6 +68,20 @@ test "a timer that hasn't let go yet goes on with its time" {
   expect readings(machine, timers) == [500, 0, 28_500]
 }
 
+test "a magnet's timer that was spent on a failed condition starts afresh too" {
+  var mine = Mine()
+  is_ready = mine.rules.variable()
+  mine.rules.on_entry(mine.rush, [:hold(magnet)])
+  timer = mine.rules.react_after(mine.rush, 2000, [:release(magnet)], when: [:load(is_ready)])
+  mine.rules.react(mine.rules.top(), relay, [:push(1), :store(is_ready)])
+  var machine = mine.in_rush()
+  expect machine.step(3000).is_empty() and machine.time_left(timer) == 0
+  _ = machine.hit(relay)
+  expect come_back_after(edit machine, 0) == [:hold(magnet)] and machine.time_left(timer) == 2000
+  expect machine.step(1999).is_empty()
+  expect machine.step(1) == [:release(magnet)]
+}
+
 test "a timer stays spent unless its own action releases what its own state's entry holds" {
   var mine = Mine()
   other = Coil(6)
@@ -120,6 +134,23 @@ test "so does one that another state's timer ends, in the same millisecond as it
   expect machine.step(5000) == scores([1]) and machine.is_active(mine.away)
   _ = machine.hit(plain_return)
   expect readings(machine, timers) == [25_000, 0]
+}
+
+test "a mode keeps its time if it's ended by another state's timer that its own made due" {
+  var mine = Mine()
+  mine.rules.move(mine.mine, time_up, mine.away)
+  mine.rules.move(mine.away, plain_return, mine.mine)
+  outer = mine.rules.react_after(mine.rules.top(), 60_000, [:raise(time_up)])
+  timers = [
+    mine.rules.react_after(mine.rush, 5000, add_time(outer, -60_000)),
+    mine.rules.react_after(mine.rush, 30_000, []),
+  ]
+
+  var machine = mine.in_rush()
+  _ = machine.step(5000)
+  expect machine.is_active(mine.away)
+  _ = machine.hit(plain_return)
+  expect machine.is_active(mine.rush) and readings(machine, timers) == [0, 25_000]
 }
 
 test "a warning counts too, if its event leaves the state" {

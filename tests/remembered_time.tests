@@ -1,4 +1,4 @@
-import statechart { Command, Event, Machine, Op, Rules, State, Timer }
+import statechart { Coil, Command, Event, Machine, Op, Rules, State, Timer }
 import ./steps { readings, score, scores, started }
 
 const scoop = Event(0)
@@ -92,6 +92,27 @@ test "nor does one whose timer goes straight back to it, or changes the player" 
     _ = machine.step(4000)
     expect readings(machine, [mine.timers[0], short]) == [10_000, 4000]
   }
+}
+
+test "a spent timer inside a mode that timed out stays spent, unless it's forgotten" {
+  pulse = Command.pulse(Coil(4), 30)
+  (forgets, left, pulse_count) = each((false, 0, 0), (true, 5000, 1))
+  var rules = Rules()
+  shaft = rules.state(rules.top(), "shaft")
+  rush = rules.state(rules.top(), "rush", remembers: :everything)
+  timers = [
+    rules.move_after(rush, 30_000, shaft),
+    rules.react_after(rules.state(rush, "slow"), 5000, [:pulse(Coil(4), 30)]),
+  ]
+
+  action: List<Op> = if forgets { [:forget(rush)] } else { [] }
+  rules.move(shaft, scoop, rush, action)
+  var machine = started(rules)
+  _ = machine.hit(scoop)
+  expect machine.step(30_000) == [pulse]
+  _ = machine.hit(scoop)
+  expect readings(machine, timers) == [30_000, left]
+  expect machine.step(8000) == List.filled(pulse_count, pulse)
 }
 
 test "a new game and a new start clear every player's time" {

@@ -1,5 +1,5 @@
 // The limit on all the events of one step.
-import statechart { Coil, Event, Machine, Op, Options, Rules }
+import statechart { Coil, Command, Event, Machine, Op, Options, Rules }
 import ../bench/storm { storm }
 import ./added_time { add_time }
 import ./steps { score, scores, started }
@@ -56,4 +56,17 @@ test "with a limit of 0, a hit or the start can still fire a timer, but a step c
   expect machine.start() == scores([1]) and machine.hit(Event(1)) == scores([1])
   expect machine.step(9).is_empty()
   expect machine.step(1) fails :too_many_events
+}
+
+fn step_with_two_raised(max_raised: Size, max_step_events: Size) -> List<Command> {
+  var rules = Rules()
+  _ = rules.react_after(rules.top(), 10, [:raise(Event(0)), :raise(Event(1))])
+  var machine = started(rules, Options { max_raised, max_step_events })
+  machine.step(10).list()
+}
+
+test "an event that passes both limits faults for too many raised, and one nobody takes counts" {
+  expect step_with_two_raised(1, 1) fails :too_many_raised
+  expect step_with_two_raised(2, each(1, 2)) fails :too_many_events
+  expect step_with_two_raised(2, 3).is_empty()
 }

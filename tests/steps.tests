@@ -81,6 +81,21 @@ test "a timer whose condition fails is spent or starts over, and a change of pla
   expect machine.step(300) == [:score(1, 2)]
 }
 
+test "a timer's move to a state inside its own enters that again, if it's parallel" {
+  (is_parallel, pulse_count, left) = each((true, 6, 10_000), (false, 0, 0))
+  var rules = Rules()
+  top = rules.top()
+  ball = if is_parallel { rules.parallel(top, "ball") } else { rules.state(top, "ball") }
+  saver = rules.state(ball, "saver")
+  (_, spent) = (rules.state(saver, "armed"), rules.state(saver, "spent"))
+  rules.on_entry(ball, [:pulse(Coil(1), 30)])
+  timer = rules.move_after(ball, 10_000, spent)
+  var machine = Machine(rules)
+  expect machine.start() == [:pulse(Coil(1), 30)]
+  expect machine.step(60_000) == List.filled(pulse_count, Command.pulse(Coil(1), 30))
+  expect machine.time_left(timer) == left and machine.is_active(spent)
+}
+
 test "the limit on raised events is for each firing" {
   var rules = Rules()
   _ = rules.react_after(rules.top(), 1, [:raise(raised)], repeats: true)
