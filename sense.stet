@@ -96,3 +96,23 @@ pub spec fn has_entered(before: [u64], after: [u64], state: Int) -> Bool {
     is_in(after, other) == (other == state or is_in(before, other))
   }
 }
+
+// Whether the states from `first` up to `end` are no longer active, and nothing else has changed.
+pub spec fn has_left(before: [u64], after: [u64], first: Int, end: Int) -> Bool {
+  every state: Position {
+    is_in(after, state) == (is_in(before, state) and not first <= state < end)
+  }
+}
+
+// Only regions have active siblings.
+pub spec fn has_lone_children(tree: Tree, active: [u64]) -> Bool {
+  every state in 0..tree.top() {
+    every other in 0..tree.top() {
+      if is_in(active, state)
+          and is_in(active, other)
+          and tree.parent(other) == tree.parent(state) {
+        other == state or tree.is_region(state)
+      }
+    }
+  }
+}

@@ -1,0 +1,226 @@
+// Enters the states of a move's entry path from the outside in, and starts their timers.
+part of game
+
+inline fn Game.enter(
+  edit self,
+  chart: Chart,
+  path: Span,
+  scope: ProofOnly<Scope>,
+  target: ProofOnly<Position>,
+  is_timed: Bool,
+) {
+  spec steps = chart.routes.steps[path.start..path.end]
+  spec root = steps[0].state
+  proved require @fits(chart), chart.tree.is_scope(scope)
+  proved require routes.has_entry_path(chart.tree, chart.routes.steps, path, scope, target)
+  proved require steps.size > 0 and is_entering(chart.tree, @active, root, root)
+  proved require is_timed or chart.timers.is_empty()
+
+  claim never panics
+  claim terminates
+  claim @fits(chart) and @follows(chart, old self)
+  claim @runner.has_same_memory(old @runner)
+  claim if succeeds {
+    makes_sense(chart.tree, @active) and agree_outside(old @active, @active, scope)
+  }
+
+  // It goes the way of its target, and everywhere else gives this player what they left.
+  claim if succeeds {
+    chart.tree.holds(root, target)
+      and has_due_states(chart.tree, @runner.links, root, target, @active)
+  }
+
+  // A timer that it brings back has just the time remembered, whatever the entry actions did.
+  claim if succeeds {
+    every timer, row in chart.timers {
+      if @brought_back.has(row.state) and @runner.times[timer] is :left(ms) {
+        @runner.alarms.time_of(timer) == ms
+      }
+    }
+  }
+
+  // Each timer of a state that it enters is running, unless it was spent and lets go of no coil.
+  claim if succeeds {
+    every timer, row in chart.timers {
+      if @is_owed(row, timer, old @active) { @runner.alarms.time_of(timer) is not none }
+    }
+  }
+
+  if is_timed { @brought_back.clear() }
+  spec cleared = self
+  proof {
+    unfold routes.is_entry_path(chart.tree, steps, scope)
+    unfold routes.heads_for(chart.tree, steps, target)
+    chart.tree.scope_has(scope, root)
+    recall.nothing_is_entered(chart.tree, @runner.links, root, target, @active, @is_recalled)
+  }
+
+  for index, step in chart.routes.steps[path.start..path.end] {
+    invariant @fits(chart)
+      and @follows(chart, old self)
+      and agree_outside(old @active, @active, scope)
+    invariant @runner.has_same_memory(old @runner)
+    invariant @keeps_timers_of(chart, cleared)
+    invariant is_entering(chart.tree, @active, root, routes.state_at(chart.tree, steps, index))
+    invariant has_due_states(chart.tree, @runner.links, root, target, @active)
+    invariant has_notes(
+      chart.tree,
+      @runner.links,
+      root,
+      @is_recalled,
+      routes.state_at(chart.tree, steps, index),
+    )
+
+    spec next = routes.state_at(chart.tree, steps, index + 1)
+    @take_step(chart, step, proof_only(root), target, proof_only(next), is_timed)
+  }
+
+  proof sense.entering_stands(
+    chart.tree,
+    @active,
+    root,
+    routes.state_at(chart.tree, steps, steps.size),
+  )
+
+  if is_timed { @resume_timers(chart) }
+}
+
+// Enters one state of an entry path, and its contents if they're left to memory.
+inline fn Game.take_step(
+  edit self,
+  chart: Chart,
+  step: Step,
+  root: ProofOnly<Position>,
+  target: ProofOnly<Position>,
+  next: ProofOnly<Position>,
+  is_timed: Bool,
+) {
+  spec tree = chart.tree
+  proved require @fits(chart), root < tree.nodes.size, routes.is_step(tree, root, target, step)
+  proved require step.entry == chart.states[step.state].entry
+  proved require tree.can_step(step.state, step.role.resumes, next)
+  proved require is_entering(tree, @active, root, step.state)
+  proved require has_due_states(tree, @runner.links, root, target, @active)
+  proved require has_notes(tree, @runner.links, root, @is_recalled, step.state)
+  proved require is_timed or chart.timers.is_empty()
+
+  claim never panics
+  claim terminates
+  claim @fits(chart) and @follows(chart, old self)
+  claim @runner.has_same_memory(old @runner) and @keeps_timers_of(chart, old self)
+  claim if succeeds {
+    is_entering(tree, @active, root, next)
+      and agree_outside(old @active, @active, Scope {
+        first: tree.nodes[root].first,
+        end: root + 1,
+      })
+      and has_due_states(tree, @runner.links, root, target, @active)
+      and has_notes(tree, @runner.links, root, @is_recalled, next)
+  }
+
+  // The state comes back with its time just if a mode recalls it, and it's off the way to the
+  // target.
+  claim before Game.enter_state(_, _, state, _, _, comes_back) {
+    state != step.state
+      or comes_back
+        == (recall.is_recalled(tree, old @runner.links, root, state)
+          and not tree.holds(state, target))
+  }
+
+  spec links = @runner.links
+
+  // Most steps are plain, and need none of what follows.
+  if step.role is :plain {
+    proof recall.noting_advances(tree, links, root, step, @is_recalled, @is_recalled, next)
+    @enter_state(chart, step.state, step.entry, is_timed, comes_back: false)
+    proof {
+      recall.entering_is_due(tree, links, root, target, old @active, @active, step.state)
+      sense.entering_advances(tree, old @active, @active, root, step.state, next)
+    }
+
+    return
+  }
+
+  is_recalled = step.role.is_in_mode and @note_recall(chart, step.state)
+  proof recall.noting_advances(tree, links, root, step, old @is_recalled, @is_recalled, next)
+
+  // The note agrees with a plain return to the modes around this state.
+  prove is_recalled == recall.is_recalled(tree, links, root, step.state)
+  @enter_state(
+    chart,
+    step.state,
+    step.entry,
+    is_timed,
+    comes_back: is_recalled and step.role.can_come_back,
+  )
+  spec entered = @active
+  proof {
+    recall.entering_is_due(tree, links, root, target, old @active, entered, step.state)
+    if not step.role.resumes {
+      sense.entering_advances(tree, old @active, entered, root, step.state, next)
+    }
+  }
+
+  if step.role.resumes {
+    proof tree.nests(root, step.state)
+    @resume(chart, step.state, is_recalled, root, proof_only(old @active), is_timed)
+    proof recall.resuming_is_due(tree, links, root, target, entered, @active, step.state)
+  }
+}
+
+// A state that memory brings back goes on with this player's time, and any other starts afresh.
+inline fn Game.enter_state(
+  edit self,
+  chart: Chart,
+  state: u32,
+  entry: u32,
+  is_timed: Bool,
+  comes_back: Bool,
+) {
+  proved require @fits(chart), state < chart.states.size, entry == chart.states[state].entry
+  proved require is_timed or chart.timers.is_empty()
+
+  // A state is only entered if it isn't active, its parent is, and no sibling has its place.
+  proved require sense.is_vacant(chart.tree, @active, state)
+
+  claim never panics
+  claim terminates
+  claim @fits(chart) and @follows(chart, old self)
+  claim @runner.has_same_memory(old @runner) and @is_recalled == old @is_recalled
+  claim @keeps_timers_of(chart, old self)
+  claim has_entered(old @active, @active, state)
+
+  // Those of its timers that start afresh have their whole lengths.
+  claim timers.has_entered(
+    old @runner.alarms,
+    @runner.alarms,
+    chart,
+    state,
+    comes_back,
+    @runner.times,
+  )
+
+  // They have just that time when its entry action begins.
+  claim before Runner.run_state_action(runner, _, _) {
+    timers.has_started(old @runner.alarms, runner.alarms, chart, state, comes_back, runner.times)
+  }
+
+  // Any remembered time is given back at the end of the move.
+  claim if comes_back and chart.states[state].has_timers {
+    @brought_back == old @brought_back + [state]
+  } else {
+    @brought_back == old @brought_back
+  }
+
+  // Its own entry action runs, once.
+  claim before Runner.run_state_action(_, _, action) { action == chart.states[state].entry }
+  claim Runner.run_state_action.calls.size == 1
+
+  bits.add(edit @active, state)
+  if is_timed and chart.states[state].has_timers {
+    timers.start(edit @runner.alarms, chart, state, comes_back, @runner.times)
+    if comes_back { @brought_back.push(state) }
+  }
+
+  @runner.run_state_action(chart, entry)
+}

@@ -1,0 +1,154 @@
+// Gives a returning player back the states that they left, and the time that those had.
+part of game
+
+// Returns whether a plain return to a mode around a state would have entered it, and notes that for
+// its children. Links can't say so alone, since a state that had already ended still has its own.
+inline fn Game.note_recall(edit self, chart: Chart, state: u32) -> Bool {
+  proved require @fits(chart), state < chart.tree.top()
+
+  claim never panics
+  claim @fits(chart)
+  claim result == recall.note_for(chart.tree, @runner.links, old @is_recalled, state)
+  claim @is_recalled == (old @is_recalled).with_item_at(state, result)
+
+  parent = chart.parents[state]
+  is_region = chart.states[state].link != parent
+  @is_recalled[state] = (chart.states[parent].remembers is :everything or @is_recalled[parent])
+    and (is_region or @runner.links[parent] == state)
+  @is_recalled[state]
+}
+
+// Enters the contents of a state that has just been entered, by following links until they lead
+// out. If it's recalled by a mode around it, that's as if it remembered everything itself.
+inline fn Game.resume(
+  edit self,
+  chart: Chart,
+  mode: u32,
+  is_recalled: Bool,
+  root: ProofOnly<Position>,
+  before: ProofOnly<List<u64>>,
+  is_timed: Bool,
+) {
+  spec tree = chart.tree
+  proved require @fits(chart), mode <= root < tree.nodes.size, is_entering(tree, before, root, mode)
+  proved require has_entered(before, @active, mode)
+  proved require is_timed or chart.timers.is_empty()
+
+  spec contents = Scope { first: tree.nodes[mode].first, end: mode }
+  claim never panics
+  claim terminates
+  claim @fits(chart) and @follows(chart, old self)
+  claim @runner.has_same_memory(old @runner) and @is_recalled == old @is_recalled
+  claim @keeps_timers_of(chart, old self)
+
+  // Each state that remembers, or is inside one that remembers everything, goes back to the child
+  // that this player left it in, as they all do if this one is recalled. Each other starts in its
+  // first.
+  claim if succeeds {
+    every state in contents.first..=mode {
+      has_recalled(tree, @runner.links, @active, mode, is_recalled, state)
+    }
+  }
+
+  claim if succeeds {
+    is_entering(tree, @active, root, tree.nodes[mode].after)
+      and agree_outside(old @active, @active, contents)
+  }
+
+  // Just the states that memory chose, and the regions that it covers, come back with their time.
+  claim before Game.enter_state(_, _, inner, _, _, comes_back) {
+    inner < mode and comes_back == recall.is_brought_back(tree, mode, is_recalled, inner)
+  }
+
+  // This is the outermost state so far that remembers everything. What's entered later is inside it
+  // exactly if its position is lower.
+  var recalling = if is_recalled { Int(mode) } else { -1 }, state = mode
+  spec var earlier = before
+  proof sense.entering_stands(tree, before, root, mode)
+  prove every inner in contents.first..mode { not is_in(before, inner) } by {
+    sense.ancestor_is_active(tree, before, mode, inner)
+  }
+
+  loop {
+    invariant @fits(chart)
+      and @follows(chart, old self)
+      and tree.holds(mode, state)
+      and agree_outside(old @active, @active, contents)
+    invariant is_entering(tree, earlier, root, state) and has_entered(earlier, @active, state)
+    invariant @runner.has_same_memory(old @runner) and @is_recalled == old @is_recalled
+    invariant @keeps_timers_of(chart, old self)
+    invariant every outer in state + 1..=mode {
+      if tree.passes_memory(outer, state) { outer <= recalling }
+    }
+
+    invariant if is_recalled {
+      recalling == mode
+    } else {
+      recalling == -1
+        or (0 <= recalling <= mode
+          and tree.nodes[recalling].remembers is :everything
+          and tree.nodes[recalling].first <= tree.nodes[state].first)
+    }
+
+    invariant every other in contents.first..=mode {
+      other == state or has_recalled(tree, @runner.links, @active, mode, is_recalled, other)
+    }
+
+    decreases (tree.nodes.size - tree.nodes[state].first, state)
+
+    entered = state
+    remembers = chart.states[state].remembers
+
+    // Without this, the proof needs a long search.
+    prove remembers == tree.nodes[state].remembers
+    if remembers is :everything { recalling = max(recalling, Int(state)) }
+    prove (state <= recalling)
+        == (is_recalled or any outer in state..=mode { tree.passes_memory(outer, state) }) by {
+      prove is_recalled or state > recalling or tree.passes_memory(recalling, state)
+      prove tree.passes_memory(state, state) == (remembers is :everything)
+    }
+
+    state = if state <= recalling or remembers is :child {
+      @runner.links[state]
+    } else {
+      chart.links[state]
+    }
+
+    proof {
+      sense.entering_advances(tree, earlier, @active, root, entered, state)
+      tree.follows_inside(mode, entered, state)
+    }
+
+    if state > mode { return }
+
+    // Each link leads to the right, or down to a first child, so the walk ends.
+    spec (was, now) = (tree.nodes[entered].first, tree.nodes[state].first)
+    prove now <= state < tree.nodes.size and (was < now or (was == now and state < entered))
+    spec earlier = @active
+    proof sense.entering_stands(tree, @active, root, state)
+
+    // A state with no children links onward to a later region, which isn't its remembered child.
+    comes_back = state < recalling or (remembers is :child and state < entered)
+    prove (state < recalling) == (is_recalled or tree.is_in_mode(mode, state)) by {
+      prove is_recalled or state >= recalling or tree.passes_memory(recalling, state)
+    }
+
+    proof tree.goes_down_or_across(entered, state)
+    prove state > entered or remembers is not :child or not tree.is_region(state)
+    prove comes_back == recall.is_brought_back(tree, mode, is_recalled, state)
+    @enter_state(chart, state, chart.states[state].entry, is_timed, comes_back)
+  }
+}
+
+inline fn Game.resume_timers(edit self, chart: Chart) {
+  proved require @fits(chart), are_among(@brought_back, chart, @active)
+
+  claim never panics
+  claim terminates
+  claim @fits(chart)
+  claim timers.has_resumed(old @runner.alarms, @runner.alarms, chart, @brought_back, @runner.times)
+
+  for state in @brought_back {
+    timers.resume(edit @runner.alarms, chart, state, @runner.times)
+  }
+}

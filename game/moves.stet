@@ -1,0 +1,88 @@
+// Makes the moves that an event or a timer has chosen: the exits, the action and then the entries.
+part of game
+
+simd fn Game.make_moves(edit self, chart: Chart, choice: Choice) {
+  proved require @fits(chart), makes_sense(chart.tree, @active)
+  proved require choice.has_moves(chart, @active, 0, choice.move_count)
+
+  claim never panics
+  claim terminates
+  claim @fits(chart) and @follows(chart, old self)
+  claim if succeeds { makes_sense(chart.tree, @active) }
+
+  // Each is made once, in order.
+  claim before Game.make_move(_, _, move, _) {
+    choice.moves.get(Game.make_move.calls.size) is some(index)
+      and chart.routes.moves.get(index) == move
+  }
+
+  claim if succeeds { Game.make_move.calls.size == choice.move_count }
+
+  for index in 0..choice.move_count {
+    // A move changes only its own scope, so the later moves' sources are still active.
+    invariant choice.has_moves(chart, @active, index, choice.move_count)
+
+    // Asking each state whether it has timers would slow a long move by a sixth. So `is_timed` is a
+    // constant in each call, and rules without timers get a copy of the code that never asks.
+    move = chart.routes.moves[choice.moves[index]]
+    if chart.timers.is_empty() {
+      @make_move(chart, move, is_timed: false)
+    } else {
+      @make_move(chart, move, is_timed: true)
+    }
+  }
+}
+
+inline fn Game.make_move(edit self, chart: Chart, move: Move, is_timed: Bool) {
+  spec scope = move.scope_states()
+  proved require @fits(chart), routes.is_ready(chart.tree, @active, move.source)
+  proved require chart.routes.has_route(chart.tree, move.source, move.target, scope, move.route)
+  proved require move.action < chart.program.blocks.size
+  proved require if move.route is :hop(flips) { checks.has_no_timers(chart, flips) }
+  proved require is_timed or chart.timers.is_empty()
+
+  claim never panics
+  claim terminates
+  claim @fits(chart) and @follows(chart, old self)
+  claim if succeeds {
+    makes_sense(chart.tree, @active) and agree_outside(old @active, @active, scope)
+  }
+
+  // It takes its route, and runs its action.
+  claim if succeeds {
+    Runner.run(_, _, move.action) called and match move.route {
+      :hop(flips) => @active == bits.flipped(old @active, flips)
+      :paths(_, _) => Game.leave.calls.size == 1 and Game.enter.calls.size == 1
+    }
+  }
+
+  // What it enters is due to the player whose turn it is after that action.
+  claim if succeeds and move.route is :paths(_, path) {
+    spec root = chart.routes.steps[path.start].state
+    chart.tree.holds(root, move.target)
+      and has_due_states(chart.tree, @runner.links, root, move.target, @active)
+  }
+
+  match move.route {
+    :hop(flips) => {
+      routes.hop(chart.tree, proof_only(move), flips, edit @active)
+      proof timers.hop_keeps_timed_states(chart, old @active, flips)
+      @runner.run(chart, move.action)
+    }
+    :paths(exit_path, entry_path) => {
+      spec steps = chart.routes.steps[entry_path.start..entry_path.end]
+      @leave(chart, chart.routes.exits[exit_path.start..exit_path.end], proof_only(move), is_timed)
+      proof sense.leaving_opens(
+        chart.tree,
+        old @active,
+        @active,
+        move.source,
+        scope,
+        steps[0].state,
+      )
+
+      @runner.run(chart, move.action)
+      @enter(chart, entry_path, proof_only(scope), move.target, is_timed)
+    }
+  }
+}
