@@ -93,6 +93,13 @@ pub data Chart {
   player_variables: List<Register>,
 }
 
+pub inline fn Chart.has_timers(self) -> Bool { not @timers.is_empty() }
+
+// This asks about the whole chart first, so that `Game.make_moves` can settle it once for a move.
+pub inline fn Chart.state_has_timers(self, state: Position) -> Bool {
+  @has_timers() and @states[state].has_timers
+}
+
 // Returns the numbers of a state's own timers.
 pub inline fn Chart.timers_of(self, state: Position) -> Span {
   Span { start: @first_timers[state], end: @first_timers[state + 1] }

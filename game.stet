@@ -86,20 +86,14 @@ fn Game.begin(edit self, chart: Chart) {
   claim @firing_in is none
 
   // No state is entered until every variable and every player's memory is as it began.
-  claim before Game.enter(game, _, _, _, _, _) { game.runner.is_reset(chart) }
+  claim before Game.enter(game, _, _, _, _) { game.runner.is_reset(chart) }
 
   @halt(proof_only(chart))
   @runner.reset(chart)
   prove timers.are_active(@runner.alarms, chart, @active)
   spec everything = Scope { first: 0, end: chart.tree.nodes.size }
 
-  @enter(
-    chart,
-    chart.routes.first_path,
-    proof_only(everything),
-    proof_only(chart.tree.top()),
-    is_timed: true,
-  )
+  @enter(chart, chart.routes.first_path, proof_only(everything), proof_only(chart.tree.top()))
 }
 
 pub spec fn Game.fits(self, chart: Chart) -> Bool {

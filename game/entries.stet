@@ -7,14 +7,12 @@ inline fn Game.enter(
   path: Span,
   scope: ProofOnly<Scope>,
   target: ProofOnly<Position>,
-  is_timed: Bool,
 ) {
   spec steps = chart.routes.steps[path.start..path.end]
   spec root = steps[0].state
   proved require @fits(chart), chart.tree.is_scope(scope)
   proved require routes.has_entry_path(chart.tree, chart.routes.steps, path, scope, target)
   proved require steps.size > 0 and is_entering(chart.tree, @active, root, root)
-  proved require is_timed or chart.timers.is_empty()
 
   claim never panics
   claim terminates
@@ -46,7 +44,7 @@ inline fn Game.enter(
     }
   }
 
-  if is_timed { @brought_back.clear() }
+  if chart.has_timers() { @brought_back.clear() }
   spec cleared = self
   proof {
     unfold routes.is_entry_path(chart.tree, steps, scope)
@@ -72,7 +70,7 @@ inline fn Game.enter(
     )
 
     spec next = routes.state_at(chart.tree, steps, index + 1)
-    @take_step(chart, step, proof_only(root), target, proof_only(next), is_timed)
+    @take_step(chart, step, proof_only(root), target, proof_only(next))
   }
 
   proof sense.entering_stands(
@@ -82,7 +80,7 @@ inline fn Game.enter(
     routes.state_at(chart.tree, steps, steps.size),
   )
 
-  if is_timed { @resume_timers(chart) }
+  if chart.has_timers() { @resume_timers(chart) }
 }
 
 // Enters one state of an entry path, and its contents if they're left to memory.
@@ -93,7 +91,6 @@ inline fn Game.take_step(
   root: ProofOnly<Position>,
   target: ProofOnly<Position>,
   next: ProofOnly<Position>,
-  is_timed: Bool,
 ) {
   spec tree = chart.tree
   proved require @fits(chart), root < tree.nodes.size, routes.is_step(tree, root, target, step)
@@ -102,7 +99,6 @@ inline fn Game.take_step(
   proved require is_entering(tree, @active, root, step.state)
   proved require has_due_states(tree, @runner.links, root, target, @active)
   proved require has_notes(tree, @runner.links, root, @is_recalled, step.state)
-  proved require is_timed or chart.timers.is_empty()
 
   claim never panics
   claim terminates
@@ -120,7 +116,7 @@ inline fn Game.take_step(
 
   // The state comes back with its time just if a mode recalls it, and it's off the way to the
   // target.
-  claim before Game.enter_state(_, _, state, _, _, comes_back) {
+  claim before Game.enter_state(_, _, state, _, comes_back) {
     state != step.state
       or comes_back
         == (recall.is_recalled(tree, old @runner.links, root, state)
@@ -132,7 +128,7 @@ inline fn Game.take_step(
   // Most steps are plain, and need none of what follows.
   if step.role is :plain {
     proof recall.noting_advances(tree, links, root, step, @is_recalled, @is_recalled, next)
-    @enter_state(chart, step.state, step.entry, is_timed, comes_back: false)
+    @enter_state(chart, step.state, step.entry, comes_back: false)
     proof {
       recall.entering_is_due(tree, links, root, target, old @active, @active, step.state)
       sense.entering_advances(tree, old @active, @active, root, step.state, next)
@@ -146,13 +142,7 @@ inline fn Game.take_step(
 
   // The note agrees with a plain return to the modes around this state.
   prove is_recalled == recall.is_recalled(tree, links, root, step.state)
-  @enter_state(
-    chart,
-    step.state,
-    step.entry,
-    is_timed,
-    comes_back: is_recalled and step.role.can_come_back,
-  )
+  @enter_state(chart, step.state, step.entry, comes_back: is_recalled and step.role.can_come_back)
   spec entered = @active
   proof {
     recall.entering_is_due(tree, links, root, target, old @active, entered, step.state)
@@ -163,22 +153,14 @@ inline fn Game.take_step(
 
   if step.role.resumes {
     proof tree.nests(root, step.state)
-    @resume(chart, step.state, is_recalled, root, proof_only(old @active), is_timed)
+    @resume(chart, step.state, is_recalled, root, proof_only(old @active))
     proof recall.resuming_is_due(tree, links, root, target, entered, @active, step.state)
   }
 }
 
 // A state that memory brings back goes on with this player's time, and any other starts afresh.
-inline fn Game.enter_state(
-  edit self,
-  chart: Chart,
-  state: u32,
-  entry: u32,
-  is_timed: Bool,
-  comes_back: Bool,
-) {
+inline fn Game.enter_state(edit self, chart: Chart, state: u32, entry: u32, comes_back: Bool) {
   proved require @fits(chart), state < chart.states.size, entry == chart.states[state].entry
-  proved require is_timed or chart.timers.is_empty()
 
   // A state is only entered if it isn't active, its parent is, and no sibling has its place.
   proved require sense.is_vacant(chart.tree, @active, state)
@@ -217,7 +199,7 @@ inline fn Game.enter_state(
   claim Runner.run_state_action.calls.size == 1
 
   bits.add(edit @active, state)
-  if is_timed and chart.states[state].has_timers {
+  if chart.state_has_timers(state) {
     timers.start(edit @runner.alarms, chart, state, comes_back, @runner.times)
     if comes_back { @brought_back.push(state) }
   }

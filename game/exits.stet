@@ -1,12 +1,11 @@
 // Leaves the states of a move's scope from the inside out, and records them for the current player.
 part of game
 
-inline fn Game.leave(edit self, chart: Chart, path: [Mask], move: ProofOnly<Move>, is_timed: Bool) {
+inline fn Game.leave(edit self, chart: Chart, path: [Mask], move: ProofOnly<Move>) {
   spec scope = move.scope_states()
   proved require @fits(chart), routes.is_ready(chart.tree, @active, move.source)
   proved require chart.tree.is_scope(scope),
     routes.is_exit_path(chart.tree, path, move.source, scope)
-  proved require is_timed or chart.timers.is_empty()
 
   claim never panics
   claim terminates
@@ -30,21 +29,14 @@ inline fn Game.leave(edit self, chart: Chart, path: [Mask], move: ProofOnly<Move
       if index == 0 { 0 } else { min(scope.end, 64 * path[index - 1].word + 64) },
     )
 
-    @leave_word(chart, mask, proof_only(scope), is_timed)
+    @leave_word(chart, mask, proof_only(scope))
   }
 }
 
-inline fn Game.leave_word(
-  edit self,
-  chart: Chart,
-  mask: Mask,
-  scope: ProofOnly<Scope>,
-  is_timed: Bool,
-) {
+inline fn Game.leave_word(edit self, chart: Chart, mask: Mask, scope: ProofOnly<Scope>) {
   spec base = 64 * Int(mask.word)
   proved require @fits(chart), chart.tree.is_scope(scope), base < scope.end
   proved require has_lone_children(chart.tree, @active)
-  proved require is_timed or chart.timers.is_empty()
   proved require every state in scope.first..min(scope.end, base) { not is_in(@active, state) }
   proved require every state in base..base + 64 {
     if is_in(@active, state) { mask.has(state) == scope.has(state) }
@@ -84,13 +76,12 @@ inline fn Game.leave_word(
       }
     }
 
-    @leave_state(chart, state, is_timed)
+    @leave_state(chart, state)
   }
 }
 
-inline fn Game.leave_state(edit self, chart: Chart, state: Position, is_timed: Bool) {
+inline fn Game.leave_state(edit self, chart: Chart, state: Position) {
   proved require @fits(chart), state < chart.states.size
-  proved require is_timed or chart.timers.is_empty()
 
   // A state is only left if it's active, and once everything inside it has been left.
   proved require is_in(@active, state)
@@ -139,7 +130,7 @@ inline fn Game.leave_state(edit self, chart: Chart, state: Position, is_timed: B
 
   row = chart.states[state]
   @runner.run_state_action(chart, row.exit)
-  if is_timed and row.has_timers {
+  if chart.state_has_timers(state) {
     timers.stop(edit @runner.alarms, chart, state, edit @runner.times)
     if @firing_in == state {
       proof timers.are_in_range(chart, state)

@@ -155,7 +155,7 @@ simd fn Game.fire(edit self, chart: Chart, timer: u32) {
 
   match outcome % conditions.defers {
     conditions.reacts => @runner.run(chart, target)
-    conditions.moves => @make_move(chart, chart.routes.moves[target], is_timed: true)
+    conditions.moves => @make_move(chart, chart.routes.moves[target])
     else => {}
   }
 }

@@ -27,12 +27,10 @@ inline fn Game.resume(
   is_recalled: Bool,
   root: ProofOnly<Position>,
   before: ProofOnly<List<u64>>,
-  is_timed: Bool,
 ) {
   spec tree = chart.tree
   proved require @fits(chart), mode <= root < tree.nodes.size, is_entering(tree, before, root, mode)
   proved require has_entered(before, @active, mode)
-  proved require is_timed or chart.timers.is_empty()
 
   spec contents = Scope { first: tree.nodes[mode].first, end: mode }
   claim never panics
@@ -56,7 +54,7 @@ inline fn Game.resume(
   }
 
   // Just the states that memory chose, and the regions that it covers, come back with their time.
-  claim before Game.enter_state(_, _, inner, _, _, comes_back) {
+  claim before Game.enter_state(_, _, inner, _, comes_back) {
     inner < mode and comes_back == recall.is_brought_back(tree, mode, is_recalled, inner)
   }
 
@@ -136,7 +134,7 @@ inline fn Game.resume(
     proof tree.goes_down_or_across(entered, state)
     prove state > entered or remembers is not :child or not tree.is_region(state)
     prove comes_back == recall.is_brought_back(tree, mode, is_recalled, state)
-    @enter_state(chart, state, chart.states[state].entry, is_timed, comes_back)
+    @enter_state(chart, state, chart.states[state].entry, comes_back)
   }
 }
 

@@ -11,7 +11,7 @@ simd fn Game.make_moves(edit self, chart: Chart, choice: Choice) {
   claim if succeeds { makes_sense(chart.tree, @active) }
 
   // Each is made once, in order.
-  claim before Game.make_move(_, _, move, _) {
+  claim before Game.make_move(_, _, move) {
     choice.moves.get(Game.make_move.calls.size) is some(index)
       and chart.routes.moves.get(index) == move
   }
@@ -22,24 +22,20 @@ simd fn Game.make_moves(edit self, chart: Chart, choice: Choice) {
     // A move changes only its own scope, so the later moves' sources are still active.
     invariant choice.has_moves(chart, @active, index, choice.move_count)
 
-    // Asking each state whether it has timers would slow a long move by a sixth. So `is_timed` is a
-    // constant in each call, and rules without timers get a copy of the code that never asks.
+    // The two branches are alike on purpose. Each gets its own copy of the code for a move, and the
+    // compiler drops every question about timers from the copy for rules that have none. Asking
+    // them would slow a long move by a sixth.
     move = chart.routes.moves[choice.moves[index]]
-    if chart.timers.is_empty() {
-      @make_move(chart, move, is_timed: false)
-    } else {
-      @make_move(chart, move, is_timed: true)
-    }
+    if chart.has_timers() { @make_move(chart, move) } else { @make_move(chart, move) }
   }
 }
 
-inline fn Game.make_move(edit self, chart: Chart, move: Move, is_timed: Bool) {
+inline fn Game.make_move(edit self, chart: Chart, move: Move) {
   spec scope = move.scope_states()
   proved require @fits(chart), routes.is_ready(chart.tree, @active, move.source)
   proved require chart.routes.has_route(chart.tree, move.source, move.target, scope, move.route)
   proved require move.action < chart.program.blocks.size
   proved require if move.route is :hop(flips) { checks.has_no_timers(chart, flips) }
-  proved require is_timed or chart.timers.is_empty()
 
   claim never panics
   claim terminates
@@ -71,7 +67,7 @@ inline fn Game.make_move(edit self, chart: Chart, move: Move, is_timed: Bool) {
     }
     :paths(exit_path, entry_path) => {
       spec steps = chart.routes.steps[entry_path.start..entry_path.end]
-      @leave(chart, chart.routes.exits[exit_path.start..exit_path.end], proof_only(move), is_timed)
+      @leave(chart, chart.routes.exits[exit_path.start..exit_path.end], proof_only(move))
       proof sense.leaving_opens(
         chart.tree,
         old @active,
@@ -82,7 +78,7 @@ inline fn Game.make_move(edit self, chart: Chart, move: Move, is_timed: Bool) {
       )
 
       @runner.run(chart, move.action)
-      @enter(chart, entry_path, proof_only(scope), move.target, is_timed)
+      @enter(chart, entry_path, proof_only(scope), move.target)
     }
   }
 }
