@@ -49,20 +49,28 @@ pub fn Alarms.left(self, timer: Size) -> u32? {
   @nodes[@count + timer].map(alarm => alarm.time -% @now)
 }
 
-// Gives a timer that much time left. With 0, it's stopped.
-pub fn Alarms.set(edit self, timer: u32, ms: u32) {
+// Has a timer run with that much time left, whether or not it was running.
+pub fn Alarms.start(edit self, timer: u32, ms: u32) {
+  require timer < @count
+
+  // Only `add` and the passing of time make a timer due.
+  proved require ms > 0
+
+  claim never panics
+  claim terminates
+  claim @time_of(timer) == ms and @has_others_of(old self, timer) and @has_clock_of(old self)
+
+  set_leaf(edit @nodes, @count, @now, timer, Alarm { time: @now +% ms, timer })
+}
+
+pub fn Alarms.stop(edit self, timer: u32) {
   require timer < @count
 
   claim never panics
   claim terminates
-  claim @has_clock_of(old self)
-  claim @time_of(timer) == if ms == 0 { none } else { ms }
-  claim every other in 0..@count {
-    other == timer or @time_of(other) == (old self).time_of(other)
-  }
+  claim @time_of(timer) is none and @has_others_of(old self, timer) and @has_clock_of(old self)
 
-  alarm: Alarm? = if ms == 0 { none } else { Alarm { time: @now +% ms, timer } }
-  set_leaf(edit @nodes, @count, @now, timer, alarm)
+  set_leaf(edit @nodes, @count, @now, timer, none)
 }
 
 // Adds to a running timer's time left, which stays between 0 and a day. With 0, it's due.
@@ -77,9 +85,7 @@ pub fn Alarms.add(edit self, timer: u32, ms: Int) {
     none => @time_of(timer) is none
   }
 
-  claim every other in 0..@count {
-    other == timer or @time_of(other) == (old self).time_of(other)
-  }
+  claim @has_others_of(old self, timer)
 
   left = @left(timer) else return
 
@@ -190,6 +196,11 @@ pub spec fn Alarms.is_settled(self) -> Bool { @turn >= @count }
 // No time has passed, and no timer has had a turn.
 pub spec fn Alarms.has_clock_of(self, earlier: Alarms) -> Bool {
   @count == earlier.count and @elapsed == earlier.elapsed and @turn == earlier.turn
+}
+
+// Every timer but one has the time that it had.
+pub spec fn Alarms.has_others_of(self, earlier: Alarms, timer: Int) -> Bool {
+  every other in 0..@count { other == timer or @time_of(other) == earlier.time_of(other) }
 }
 
 spec fn left_at(nodes: [Alarm?], count: u32, now: u32, timer: Int) -> u32? {

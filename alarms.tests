@@ -1,5 +1,5 @@
-type Call = set(u8, u8) | add(u8, i8) | wait(u8) | stop_all
-type SmallCount = u32 where 1 <= it <= 20
+type Call = start(u8, u8) | stop(u8) | add(u8, i8) | wait(u8) | stop_all
+type TimerCount = u32 where 1 <= it <= 20
 
 // The plain version counts each timer down, and searches them all for the next.
 fn plain_wait(edit left: List<u32?>, ms: u16) -> Due? {
@@ -12,15 +12,20 @@ fn plain_wait(edit left: List<u32?>, ms: u16) -> Due? {
 }
 
 // The times are short, so that there are many ties, and the clock may be about to go round.
-test "alarms do what a list of countdowns does" (count: SmallCount, calls: List<Call>, lead: u8) {
+test "alarms do what a list of countdowns does" (count: TimerCount, calls: List<Call>, lead: u8) {
   var alarms = Alarms(count), left = List<u32?>.filled(count, none)
   alarms.now = u32(0) -% u32(lead % 16)
   for call in calls {
     match call {
-      :set(number, time) => {
-        (timer, ms) = (u32(number) % count, u32(time % 8))
-        alarms.set(timer, ms)
-        left[timer] = if ms == 0 { none } else { ms }
+      :start(number, time) => {
+        (timer, ms) = (u32(number) % count, u32(1 + time % 7))
+        alarms.start(timer, ms)
+        left[timer] = ms
+      }
+      :stop(number) => {
+        timer = u32(number) % count
+        alarms.stop(timer)
+        left[timer] = none
       }
       :add(number, time) => {
         (timer, ms) = (u32(number) % count, Int(time % 8))
@@ -49,7 +54,7 @@ test "any number can be added, and the time left stays between 0 and a day" {
     (Int.max_value(), 86_400_000),
   )
   var alarms = Alarms(1)
-  alarms.set(0, 1000)
+  alarms.start(0, 1000)
   alarms.add(0, ms)
   expect alarms.left(0) == u32(left)
 }

@@ -1,4 +1,4 @@
-// Packs actions into blocks, which all take the same steps to run.
+// Packs actions into blocks, which all run the same instructions.
 //
 // Actions are short and all different, so a processor that ran them an instruction at a time would
 // keep guessing wrongly what comes next. One wrong guess costs more than a whole block does, even

@@ -5,7 +5,7 @@ const counter: Register = 4
 const temporary: Register = 5
 const ten: Register = 6
 
-fn step(operator: Operator, left: Register, right: Register) -> Instruction {
+fn calculation(operator: Operator, left: Register, right: Register) -> Instruction {
   :calculate(operator, Operands { to: temporary, left, right })
 }
 
@@ -17,8 +17,16 @@ fn cost(code: [Instruction]) -> (Int, Int) {
 }
 
 test "a usual action takes one block, and no detour" {
-  count = [step(:add, counter, one), :wrap(temporary, temporary, 8), :set(counter, temporary)]
-  score = [step(:multiply, counter, ten), step(:add, ten, temporary), :score(temporary)]
+  count = [
+    calculation(:add, counter, one),
+    :wrap(temporary, temporary, 8),
+    :set(counter, temporary),
+  ]
+  score = [
+    calculation(:multiply, counter, ten),
+    calculation(:add, ten, temporary),
+    :score(temporary),
+  ]
   expect cost(count + [:send(:hold(Coil(1)))] + score + [:score(ten)]) == (1, 0)
 }
 
@@ -42,6 +50,6 @@ test "blocks share their commands, and scores at either end take no room" {
 
 // The compiler reads each temporary once, so only code that's written by hand is like this.
 test "a formula doesn't add a register that it has changed" {
-  doubled = [step(:multiply, counter, ten), step(:add, temporary, temporary)]
+  doubled = [calculation(:multiply, counter, ten), calculation(:add, temporary, temporary)]
   expect leading_formula(doubled, temporary)?.length == 1
 }

@@ -110,13 +110,13 @@ fn is_sound_row(chart: Chart, tree: Tree, state: Size) -> Bool {
     and max(row.entry, row.exit) < chart.program.state_actions.size
 }
 
-// Each move has an action, and each step runs its own state's entry action. routes.stet proves the
-// rest of what a move needs.
+// Each move has an action, and each waypoint runs its own state's entry action. routes.stet proves
+// the rest of what a move needs.
 pub fn has_sound_moves(chart: Chart) -> Bool {
   routes = chart.routes
   (every index in 0..routes.moves.size { routes.moves[index].action < chart.program.blocks.size })
-    and every index in 0..routes.steps.size {
-      chart.states.get(routes.steps[index].state)?.entry == routes.steps[index].entry
+    and every index in 0..routes.waypoints.size {
+      chart.states.get(routes.waypoints[index].state)?.entry == routes.waypoints[index].entry
     }
 }
 

@@ -173,7 +173,8 @@ fn pop_logic(edit code: List<Instruction>, answer: Register) -> Logic? {
   }
 
   last = pop_comparison(edit code, answer)
-  (operator, operands) = last_step(code, last) else return Logic { first: last, second: last }
+  (operator, operands) = last_calculation(code, last)
+    else return Logic { first: last, second: last }
   if operator is not (:both | :either) { return Logic { first: last, second: last } }
   spec joined = code
   _ = code.pop()
@@ -224,7 +225,7 @@ fn pop_comparison(edit code: List<Instruction>, answer: Register) -> Comparison 
   }
 
   var found = Comparison { left: answer, right: zero, holds: unequal }
-  while last_step(code, found) is some((operator, operands)) {
+  while last_calculation(code, found) is some((operator, operands)) {
     invariant code.is_prefix_of(old code)
     invariant every registers: List<Int> {
       if keeps_constants(old code, registers) {
@@ -255,7 +256,7 @@ fn pop_comparison(edit code: List<Instruction>, answer: Register) -> Comparison 
 }
 
 // Returns the last instruction of some code, if a comparison just asks whether its result is 0.
-fn last_step(code: [Instruction], comparison: Comparison) -> (Operator, Operands)? {
+fn last_calculation(code: [Instruction], comparison: Comparison) -> (Operator, Operands)? {
   :calculate(operator, operands) = try code.last() else return none
   asks_if_zero =
     comparison.right == zero and (comparison.holds == equal or comparison.holds == unequal)

@@ -2,7 +2,7 @@ import ./bytecode { one }
 
 const temporary: Register = 6
 
-fn step(operator: Operator, to: Register, left: Register, right: Register) -> Instruction {
+fn calculation(operator: Operator, to: Register, left: Register, right: Register) -> Instruction {
   :calculate(operator, Operands { to, left, right })
 }
 
@@ -11,10 +11,10 @@ test "two comparisons need no code, and give the right outcome in every order" {
   (code, test) = split(
     Condition {
       code: [
-        step(:less, temporary, 4, 5),
-        step(:equal, temporary + 1, 4, one),
-        step(:either, temporary, temporary, temporary + 1),
-        step(:equal, temporary, temporary, zero),
+        calculation(:less, temporary, 4, 5),
+        calculation(:equal, temporary + 1, 4, one),
+        calculation(:either, temporary, temporary, temporary + 1),
+        calculation(:equal, temporary, temporary, zero),
       ],
       answer: temporary,
     },
@@ -30,9 +30,9 @@ test "two comparisons need no code, and give the right outcome in every order" {
 }
 
 test "arithmetic stays as code, since it can fault" {
-  remainder = step(:remainder, temporary, 4, 5)
+  remainder = calculation(:remainder, temporary, 4, 5)
   condition = Condition {
-    code: [remainder, step(:equal, temporary, temporary, zero)],
+    code: [remainder, calculation(:equal, temporary, temporary, zero)],
     answer: temporary,
   }
 
@@ -42,6 +42,6 @@ test "arithmetic stays as code, since it can fault" {
 // The compiler gives each side a register of its own, so only code that's written by hand is like
 // this.
 test "sides that share a register stay as code" {
-  code = [step(:less, temporary, 4, 5), step(:both, temporary, temporary, temporary)]
+  code = [calculation(:less, temporary, 4, 5), calculation(:both, temporary, temporary, temporary)]
   expect split(Condition { code, answer: temporary }, reacts, declines).0.starts_with(code)
 }

@@ -20,11 +20,11 @@ fn windows_read(chart: Chart, event: Event) -> Int {
   count
 }
 
-// Returns how many exit masks and entry steps the first event's first move reads.
+// Returns how many exit masks and waypoints the first event's first move reads.
 fn path_sizes(chart: Chart) -> (Int, Int) {
   match chart.routes.moves[0].route {
     :hop(_) => (0, 0)
-    :paths(exits, steps) => (exits.end - exits.start, steps.end - steps.start)
+    :paths(exits, waypoints) => (exits.end - exits.start, waypoints.end - waypoints.start)
   }
 }
 
@@ -65,7 +65,7 @@ test "a move's paths leave out other regions, and the siblings that can't be act
   expect path_sizes(compile(rules)) == (2, 1)
 }
 
-test "an entry path has one step for a mode that remembers, however much is inside it" {
+test "an entry path has one waypoint for a mode that remembers, however much is inside it" {
   var rules = Rules()
   attract = rules.state(rules.top(), "attract")
   game = rules.parallel(rules.top(), "game", remembers: :everything)

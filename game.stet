@@ -16,7 +16,7 @@ import ./commands { Event }
 import ./conditions
 import ./limits { Allowance, has_spent }
 import ./recall { has_due_states, has_notes, has_recalled }
-import ./routes { Move, Step }
+import ./routes { Move, Waypoint }
 import ./runner { Runner }
 import ./sense { agree_outside, has_entered, has_left, has_lone_children, is_entering, makes_sense }
 import ./timers

@@ -4,7 +4,7 @@
 part proofs/recall
 
 import ./bits { is_in }
-import ./routes { Step }
+import ./routes { Waypoint }
 import ./runner { are_links }
 import ./sense { agree_outside, has_entered, has_no_extras, is_entering }
 import ./tree { Position, Scope, Tree }

@@ -17,15 +17,15 @@ pub data Move {
 
 // A hop goes from a state with no children to states that are always the same, so its paths are
 // worked out in full. It flips their bits, and their actions are part of its own. Any other move
-// has an exit path in `exits`, and an entry path in `steps`.
+// has an exit path in `exits`, and an entry path in `waypoints`.
 pub type Route = hop(Mask) | paths(Span, Span)
 
-// A state on an entry path. Steps are most of a large chart, so their flags share a byte.
-pub data Step { state: u32, entry: u32, role: Role }
+// A state on an entry path. Waypoints are most of a large chart, so their flags share a byte.
+pub data Waypoint { state: u32, entry: u32, role: Role }
 
-// If a step resumes, memory says what to enter inside it. If it's in a mode, the path has entered a
-// state around it that remembers everything. That mode can only bring it back, with its time, if
-// it's off the way, which means that it isn't the target and doesn't hold it.
+// If a waypoint resumes, memory says what to enter inside it. If it's in a mode, the path has
+// entered a state around it that remembers everything. That mode can only bring it back, with its
+// time, if it's off the way, which means that it isn't the target and doesn't hold it.
 pub table Role    | resumes: Bool | is_in_mode: Bool | can_come_back: Bool {
   plain           | false         | false            | false
   resumed         | true          | false            | false
@@ -47,9 +47,9 @@ table role_of(resumes: Bool, is_in_mode: Bool, is_on_way: Bool) -> Role {
 pub data Routes {
   moves: List<Move> = [],
   exits: List<Mask> = [],
-  steps: List<Step> = [],
+  waypoints: List<Waypoint> = [],
 
-  // The steps that start the machine.
+  // The waypoints that start the machine.
   first_path: Span = Span {},
 }
 
@@ -73,7 +73,9 @@ pub type Router {
   entry_paths: Map<(Scope, Position), Span> = Map(),
 }
   claim @routes.fit(@tree)
-  claim every key, span in @entry_paths { has_entry_path(@tree, @routes.steps, span, key.0, key.1) }
+  claim every key, span in @entry_paths {
+    has_entry_path(@tree, @routes.waypoints, span, key.0, key.1)
+  }
 
 pub fn Router.new(tree: Tree, move_count: Size) -> Router {
   var routes = Routes {}
@@ -170,12 +172,12 @@ fn Router.add(
 fn Router.entry_path(edit self, scope: Scope, target: Position, states: [StateRow]) -> Span {
   proved require @tree.is_scope(scope), scope.has(target)
 
-  claim has_entry_path(@tree, @routes.steps, result, scope, target)
+  claim has_entry_path(@tree, @routes.waypoints, result, scope, target)
 
   if @entry_paths.get((scope, target)) is some(known) { return known }
-  steps = entry_steps(@tree, scope, target, states)
-  path = append(edit @routes.steps, steps)
-  if steps.size > 4 { @entry_paths[(scope, target)] = path }
+  waypoints = entry_waypoints(@tree, scope, target, states)
+  path = append(edit @routes.waypoints, waypoints)
+  if waypoints.size > 4 { @entry_paths[(scope, target)] = path }
   path
 }
 
@@ -246,13 +248,18 @@ fn exit_masks(tree: Tree, source: Position, scope: Scope) -> List<Mask> {
   masks
 }
 
-fn entry_steps(tree: Tree, scope: Scope, target: Position, states: [StateRow]) -> List<Step> {
+fn entry_waypoints(
+  tree: Tree,
+  scope: Scope,
+  target: Position,
+  states: [StateRow],
+) -> List<Waypoint> {
   proved require tree.is_scope(scope), scope.has(target)
 
   claim is_entry_path(tree, result, scope) and heads_for(tree, result, target)
 
   goal = tree.goal(scope, target)
-  tree.entry_path(scope, goal).map(state => Step {
+  tree.entry_path(scope, goal).map(state => Waypoint {
     state: u32(state),
     entry: states[state].entry,
     role: role_of(tree.resumes(state, goal), goal.remembered.has(state), tree.holds(state, target)),
@@ -274,7 +281,13 @@ pub spec fn Routes.fit(self, tree: Tree) -> Bool {
 }
 
 pub spec fn Routes.can_start(self, tree: Tree) -> Bool {
-  has_entry_path(tree, @steps, @first_path, Scope { first: 0, end: tree.nodes.size }, tree.top())
+  has_entry_path(
+    tree,
+    @waypoints,
+    @first_path,
+    Scope { first: 0, end: tree.nodes.size },
+    tree.top(),
+  )
 }
 
 pub spec fn Move.scope_states(self) -> Scope { Scope { first: @scope.start, end: @scope.end } }
@@ -289,9 +302,9 @@ pub spec fn Routes.has_route(
 ) -> Bool {
   tree.is_scope(scope) and tree.is_source(source, scope) and match route {
     :hop(flips) => is_hop(tree, flips, source, scope)
-    :paths(exits, steps) => exits.start <= exits.end <= @exits.size
+    :paths(exits, waypoints) => exits.start <= exits.end <= @exits.size
       and is_exit_path(tree, @exits[exits.start..exits.end], source, scope)
-      and has_entry_path(tree, @steps, steps, scope, target)
+      and has_entry_path(tree, @waypoints, waypoints, scope, target)
   }
 }
 
@@ -354,49 +367,50 @@ pub spec fn is_exit_path(tree: Tree, path: [Mask], source: Position, scope: Scop
 
 pub spec fn has_entry_path(
   tree: Tree,
-  steps: [Step],
+  waypoints: [Waypoint],
   span: Span,
   scope: Scope,
   target: Position,
 ) -> Bool {
-  span.start <= span.end <= steps.size
-    and is_entry_path(tree, steps[span.start..span.end], scope)
-    and heads_for(tree, steps[span.start..span.end], target)
+  span.start <= span.end <= waypoints.size
+    and is_entry_path(tree, waypoints[span.start..span.end], scope)
+    and heads_for(tree, waypoints[span.start..span.end], target)
 }
 
 // A path chooses the way to its target, and leaves to memory all that memory could have a say in.
-pub spec fn heads_for(tree: Tree, path: [Step], target: Position) -> Bool {
+pub spec fn heads_for(tree: Tree, path: [Waypoint], target: Position) -> Bool {
   opaque
   root = path.first()?.state else return false
   root < tree.nodes.size
     and tree.holds(root, target)
-    and every step in path { is_step(tree, root, target, step) }
+    and every waypoint in path { is_waypoint(tree, root, target, waypoint) }
 }
 
-pub spec fn is_step(tree: Tree, root: Position, target: Position, step: Step) -> Bool {
+pub spec fn is_waypoint(tree: Tree, root: Position, target: Position, waypoint: Waypoint) -> Bool {
   require root < tree.nodes.size
 
-  tree.holds(root, step.state)
-    and tree.is_fixed(root, target, step.state)
-    and step.role.is_in_mode == tree.is_in_mode(root, step.state)
-    and step.role.can_come_back == (step.role.is_in_mode and not tree.holds(step.state, target))
-    and not (step.role.resumes and tree.leads_to(step.state, target))
+  tree.holds(root, waypoint.state)
+    and tree.is_fixed(root, target, waypoint.state)
+    and waypoint.role.is_in_mode == tree.is_in_mode(root, waypoint.state)
+    and waypoint.role.can_come_back
+      == (waypoint.role.is_in_mode and not tree.holds(waypoint.state, target))
+    and not (waypoint.role.resumes and tree.leads_to(waypoint.state, target))
 }
 
-// An entry path starts at one of its scope's roots, and goes a step at a time until it leads out.
-pub spec fn is_entry_path(tree: Tree, path: [Step], scope: Scope) -> Bool {
+// An entry path starts at one of its scope's roots, and goes a state at a time until it leads out.
+pub spec fn is_entry_path(tree: Tree, path: [Waypoint], scope: Scope) -> Bool {
   opaque
   path.size > 0
     and tree.is_root(path[0].state, scope)
-    and (every step in path { tree.holds(path[0].state, step.state) })
-    and (every index, step in path {
-      tree.can_step(step.state, step.role.resumes, state_at(tree, path, index + 1))
+    and (every waypoint in path { tree.holds(path[0].state, waypoint.state) })
+    and (every index, waypoint in path {
+      tree.can_come_next(waypoint.state, waypoint.role.resumes, state_at(tree, path, index + 1))
     })
     and state_at(tree, path, path.size) > path[0].state
 }
 
-// The state that a path has got to after that many steps.
-pub spec fn state_at(tree: Tree, path: [Step], index: Int) -> Position {
+// The state that a path has got to after that many waypoints.
+pub spec fn state_at(tree: Tree, path: [Waypoint], index: Int) -> Position {
   require index >= 0, path.last() is some(last) and last.state < tree.nodes.size
 
   if index < path.size { path[index].state } else { tree.nodes[path[path.size - 1].state].after }

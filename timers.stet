@@ -9,7 +9,7 @@ import ./tree { Position }
 pub type Record = nothing | spent | left(TimeLeft)
 pub type TimeLeft = u32 where it > 0
 
-// Starts those of a state's timers that start afresh. Any with remembered time wait for `resume`.
+// Starts those of a state's timers that start afresh. Any with remembered time wait for `restore`.
 pub fn start(
   edit alarms: Alarms,
   chart: Chart,
@@ -41,18 +41,18 @@ pub fn start(
       :left(_) => false
     }
 
-    if is_fresh { alarms.set(timer, chart.lengths[timer]) }
+    if is_fresh { alarms.start(timer, chart.lengths[timer]) }
   }
 }
 
 // Has each of a state's timers that has remembered time go on with that.
-pub fn resume(edit alarms: Alarms, chart: Chart, state: u32, times: [Record]) {
+pub fn restore(edit alarms: Alarms, chart: Chart, state: u32, times: [Record]) {
   proved require checks.has_sound_timers(chart), state < chart.states.size
   proved require alarms.count == times.size == chart.timers.size
 
   claim never panics
   claim terminates
-  claim has_resumed(old alarms, alarms, chart, [state], times)
+  claim has_restored(old alarms, alarms, chart, [state], times)
 
   own = chart.timers_of(state)
   for timer in own.start..own.end {
@@ -64,7 +64,7 @@ pub fn resume(edit alarms: Alarms, chart: Chart, state: u32, times: [Record]) {
       }
     }
 
-    if times[timer] is :left(ms) { alarms.set(timer, ms) }
+    if times[timer] is :left(ms) { alarms.start(timer, ms) }
   }
 }
 
@@ -88,7 +88,7 @@ pub fn stop(edit alarms: Alarms, chart: Chart, state: Position, edit times: [Rec
     }
 
     times[timer] = if alarms.left(timer) is some(left) { :left(max(left, 1)) } else { :spent }
-    alarms.set(timer, 0)
+    alarms.stop(timer)
   }
 }
 
@@ -131,7 +131,7 @@ pub spec fn has_started(
 
 // Whether some states' timers have just the time that's remembered for them, if any is, and no
 // other timer has been touched.
-pub spec fn has_resumed(
+pub spec fn has_restored(
   before: Alarms,
   after: Alarms,
   chart: Chart,
@@ -184,7 +184,7 @@ pub spec fn has_only_changes(before: Alarms, after: Alarms, chart: Chart) -> Boo
 }
 
 // This is `has_started`, once the state's entry action has run too.
-pub spec fn has_entered(
+pub spec fn has_started_on_entry(
   before: Alarms,
   after: Alarms,
   chart: Chart,
@@ -204,7 +204,7 @@ pub spec fn has_entered(
 }
 
 // This is `has_stopped`, from before the state's exit action, unless the state has timed out.
-pub spec fn has_left(
+pub spec fn has_stopped_on_exit(
   before: Alarms,
   after: Alarms,
   chart: Chart,

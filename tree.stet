@@ -389,7 +389,11 @@ pub fn Tree.entry_path(self, scope: Scope, goal: Goal) -> List<Position> {
   claim result.size > 0 and @is_root(result[0], scope)
   claim every index, state in result {
     @holds(result[0], state)
-      and @can_step(state, @resumes(state, goal), result.get(index + 1) else @nodes[state].after)
+      and @can_come_next(
+        state,
+        @resumes(state, goal),
+        result.get(index + 1) else @nodes[state].after,
+      )
   }
 
   claim @nodes[result[result.size - 1]].after > result[0]
@@ -431,7 +435,7 @@ pub fn Tree.entry_path(self, scope: Scope, goal: Goal) -> List<Position> {
     invariant (path.first() else state) == outermost
     invariant every index, entered in path {
       @holds(outermost, entered)
-        and @can_step(entered, @resumes(entered, goal), path.get(index + 1) else state)
+        and @can_come_next(entered, @resumes(entered, goal), path.get(index + 1) else state)
     }
 
     invariant every entered in path {
@@ -475,7 +479,7 @@ pub spec fn Tree.is_fixed(self, root: Position, target: Position, state: Positio
 
 // Whether an entry path can go from one state to the next. It skips the contents of one that
 // resumes.
-pub spec fn Tree.can_step(self, state: Position, resumes: Bool, next: Position) -> Bool {
+pub spec fn Tree.can_come_next(self, state: Position, resumes: Bool, next: Position) -> Bool {
   require state < @nodes.size
 
   if resumes { next == @nodes[state].after } else { @can_follow(state, next) }

@@ -8,11 +8,11 @@ inline fn Game.enter(
   scope: ProofOnly<Scope>,
   target: ProofOnly<Position>,
 ) {
-  spec steps = chart.routes.steps[path.start..path.end]
-  spec root = steps[0].state
+  spec waypoints = chart.routes.waypoints[path.start..path.end]
+  spec root = waypoints[0].state
   proved require @fits(chart), chart.tree.is_scope(scope)
-  proved require routes.has_entry_path(chart.tree, chart.routes.steps, path, scope, target)
-  proved require steps.size > 0 and is_entering(chart.tree, @active, root, root)
+  proved require routes.has_entry_path(chart.tree, chart.routes.waypoints, path, scope, target)
+  proved require waypoints.size > 0 and is_entering(chart.tree, @active, root, root)
 
   claim never panics
   claim terminates
@@ -47,58 +47,60 @@ inline fn Game.enter(
   if chart.has_timers() { @brought_back.clear() }
   spec cleared = self
   proof {
-    unfold routes.is_entry_path(chart.tree, steps, scope)
-    unfold routes.heads_for(chart.tree, steps, target)
+    unfold routes.is_entry_path(chart.tree, waypoints, scope)
+    unfold routes.heads_for(chart.tree, waypoints, target)
     chart.tree.scope_has(scope, root)
     recall.nothing_is_entered(chart.tree, @runner.links, root, target, @active, @is_recalled)
   }
 
-  for index, step in chart.routes.steps[path.start..path.end] {
+  for index, waypoint in chart.routes.waypoints[path.start..path.end] {
     invariant @fits(chart)
       and @follows(chart, old self)
       and agree_outside(old @active, @active, scope)
     invariant @runner.has_same_memory(old @runner)
     invariant @keeps_timers_of(chart, cleared)
-    invariant is_entering(chart.tree, @active, root, routes.state_at(chart.tree, steps, index))
+    invariant is_entering(chart.tree, @active, root, routes.state_at(chart.tree, waypoints, index))
     invariant has_due_states(chart.tree, @runner.links, root, target, @active)
     invariant has_notes(
       chart.tree,
       @runner.links,
       root,
       @is_recalled,
-      routes.state_at(chart.tree, steps, index),
+      routes.state_at(chart.tree, waypoints, index),
     )
 
-    spec next = routes.state_at(chart.tree, steps, index + 1)
-    @take_step(chart, step, proof_only(root), target, proof_only(next))
+    spec next = routes.state_at(chart.tree, waypoints, index + 1)
+    @enter_waypoint(chart, waypoint, proof_only(root), target, proof_only(next))
   }
 
   proof sense.entering_stands(
     chart.tree,
     @active,
     root,
-    routes.state_at(chart.tree, steps, steps.size),
+    routes.state_at(chart.tree, waypoints, waypoints.size),
   )
 
-  if chart.has_timers() { @resume_timers(chart) }
+  if chart.has_timers() { @restore_timers(chart) }
 }
 
 // Enters one state of an entry path, and its contents if they're left to memory.
-inline fn Game.take_step(
+inline fn Game.enter_waypoint(
   edit self,
   chart: Chart,
-  step: Step,
+  waypoint: Waypoint,
   root: ProofOnly<Position>,
   target: ProofOnly<Position>,
   next: ProofOnly<Position>,
 ) {
   spec tree = chart.tree
-  proved require @fits(chart), root < tree.nodes.size, routes.is_step(tree, root, target, step)
-  proved require step.entry == chart.states[step.state].entry
-  proved require tree.can_step(step.state, step.role.resumes, next)
-  proved require is_entering(tree, @active, root, step.state)
+  proved require @fits(chart),
+    root < tree.nodes.size,
+    routes.is_waypoint(tree, root, target, waypoint)
+  proved require waypoint.entry == chart.states[waypoint.state].entry
+  proved require tree.can_come_next(waypoint.state, waypoint.role.resumes, next)
+  proved require is_entering(tree, @active, root, waypoint.state)
   proved require has_due_states(tree, @runner.links, root, target, @active)
-  proved require has_notes(tree, @runner.links, root, @is_recalled, step.state)
+  proved require has_notes(tree, @runner.links, root, @is_recalled, waypoint.state)
 
   claim never panics
   claim terminates
@@ -117,7 +119,7 @@ inline fn Game.take_step(
   // The state comes back with its time just if a mode recalls it, and it's off the way to the
   // target.
   claim before Game.enter_state(_, _, state, _, comes_back) {
-    state != step.state
+    state != waypoint.state
       or comes_back
         == (recall.is_recalled(tree, old @runner.links, root, state)
           and not tree.holds(state, target))
@@ -125,36 +127,41 @@ inline fn Game.take_step(
 
   spec links = @runner.links
 
-  // Most steps are plain, and need none of what follows.
-  if step.role is :plain {
-    proof recall.noting_advances(tree, links, root, step, @is_recalled, @is_recalled, next)
-    @enter_state(chart, step.state, step.entry, comes_back: false)
+  // Most waypoints are plain, and need none of what follows.
+  if waypoint.role is :plain {
+    proof recall.noting_advances(tree, links, root, waypoint, @is_recalled, @is_recalled, next)
+    @enter_state(chart, waypoint.state, waypoint.entry, comes_back: false)
     proof {
-      recall.entering_is_due(tree, links, root, target, old @active, @active, step.state)
-      sense.entering_advances(tree, old @active, @active, root, step.state, next)
+      recall.entering_is_due(tree, links, root, target, old @active, @active, waypoint.state)
+      sense.entering_advances(tree, old @active, @active, root, waypoint.state, next)
     }
 
     return
   }
 
-  is_recalled = step.role.is_in_mode and @note_recall(chart, step.state)
-  proof recall.noting_advances(tree, links, root, step, old @is_recalled, @is_recalled, next)
+  is_recalled = waypoint.role.is_in_mode and @note_recall(chart, waypoint.state)
+  proof recall.noting_advances(tree, links, root, waypoint, old @is_recalled, @is_recalled, next)
 
   // The note agrees with a plain return to the modes around this state.
-  prove is_recalled == recall.is_recalled(tree, links, root, step.state)
-  @enter_state(chart, step.state, step.entry, comes_back: is_recalled and step.role.can_come_back)
+  prove is_recalled == recall.is_recalled(tree, links, root, waypoint.state)
+  @enter_state(
+    chart,
+    waypoint.state,
+    waypoint.entry,
+    comes_back: is_recalled and waypoint.role.can_come_back,
+  )
   spec entered = @active
   proof {
-    recall.entering_is_due(tree, links, root, target, old @active, entered, step.state)
-    if not step.role.resumes {
-      sense.entering_advances(tree, old @active, entered, root, step.state, next)
+    recall.entering_is_due(tree, links, root, target, old @active, entered, waypoint.state)
+    if not waypoint.role.resumes {
+      sense.entering_advances(tree, old @active, entered, root, waypoint.state, next)
     }
   }
 
-  if step.role.resumes {
-    proof tree.nests(root, step.state)
-    @resume(chart, step.state, is_recalled, root, proof_only(old @active))
-    proof recall.resuming_is_due(tree, links, root, target, entered, @active, step.state)
+  if waypoint.role.resumes {
+    proof tree.nests(root, waypoint.state)
+    @resume(chart, waypoint.state, is_recalled, root, proof_only(old @active))
+    proof recall.resuming_is_due(tree, links, root, target, entered, @active, waypoint.state)
   }
 }
 
@@ -173,7 +180,7 @@ inline fn Game.enter_state(edit self, chart: Chart, state: u32, entry: u32, come
   claim has_entered(old @active, @active, state)
 
   // Those of its timers that start afresh have their whole lengths.
-  claim timers.has_entered(
+  claim timers.has_started_on_entry(
     old @runner.alarms,
     @runner.alarms,
     chart,

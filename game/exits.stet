@@ -107,7 +107,7 @@ inline fn Game.leave_state(edit self, chart: Chart, state: Position) {
   // Its timers stop, and the time that they had left is recorded for this player. Its exit action
   // may have changed that time. If it has timed out, they'll start afresh instead.
   claim if succeeds {
-    timers.has_left(
+    timers.has_stopped_on_exit(
       old @runner.alarms,
       @runner.alarms,
       chart,

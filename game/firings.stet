@@ -144,7 +144,7 @@ simd fn Game.fire(edit self, chart: Chart, timer: u32) {
   claim if succeeds { makes_sense(chart.tree, @active) }
 
   row = chart.timers[timer]
-  if row.repeats { @runner.alarms.set(timer, chart.lengths[timer]) }
+  if row.repeats { @runner.alarms.start(timer, chart.lengths[timer]) }
   (outcome, target) = try_alternatives(
     chart,
     proof_only(row.state),

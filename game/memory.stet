@@ -138,15 +138,15 @@ inline fn Game.resume(
   }
 }
 
-inline fn Game.resume_timers(edit self, chart: Chart) {
+inline fn Game.restore_timers(edit self, chart: Chart) {
   proved require @fits(chart), are_among(@brought_back, chart, @active)
 
   claim never panics
   claim terminates
   claim @fits(chart)
-  claim timers.has_resumed(old @runner.alarms, @runner.alarms, chart, @brought_back, @runner.times)
+  claim timers.has_restored(old @runner.alarms, @runner.alarms, chart, @brought_back, @runner.times)
 
   for state in @brought_back {
-    timers.resume(edit @runner.alarms, chart, state, @runner.times)
+    timers.restore(edit @runner.alarms, chart, state, @runner.times)
   }
 }

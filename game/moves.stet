@@ -54,7 +54,7 @@ inline fn Game.make_move(edit self, chart: Chart, move: Move) {
 
   // What it enters is due to the player whose turn it is after that action.
   claim if succeeds and move.route is :paths(_, path) {
-    spec root = chart.routes.steps[path.start].state
+    spec root = chart.routes.waypoints[path.start].state
     chart.tree.holds(root, move.target)
       and has_due_states(chart.tree, @runner.links, root, move.target, @active)
   }
@@ -66,7 +66,7 @@ inline fn Game.make_move(edit self, chart: Chart, move: Move) {
       @runner.run(chart, move.action)
     }
     :paths(exit_path, entry_path) => {
-      spec steps = chart.routes.steps[entry_path.start..entry_path.end]
+      spec waypoints = chart.routes.waypoints[entry_path.start..entry_path.end]
       @leave(chart, chart.routes.exits[exit_path.start..exit_path.end], proof_only(move))
       proof sense.leaving_opens(
         chart.tree,
@@ -74,7 +74,7 @@ inline fn Game.make_move(edit self, chart: Chart, move: Move) {
         @active,
         move.source,
         scope,
-        steps[0].state,
+        waypoints[0].state,
       )
 
       @runner.run(chart, move.action)

@@ -121,7 +121,7 @@ pub proof fn resuming_is_due(
   }
 }
 
-// Whether the notes say what's recalled, for each state in a mode that's around the next step.
+// Whether the notes say what's recalled, for each state in a mode that's around the next waypoint.
 pub spec fn has_notes(
   tree: Tree,
   links: [u32],
@@ -147,34 +147,35 @@ pub spec fn note_for(tree: Tree, links: [u32], notes: [Bool], state: Position) -
   (tree.nodes[parent].remembers is :everything or notes[parent]) and is_linked(tree, links, state)
 }
 
-// A step's note is right if its parent's is, and the next step's parent is this state or around it.
+// A waypoint's note is right if its parent's is, and the next waypoint's parent is this state or
+// around it.
 pub proof fn noting_advances(
   tree: Tree,
   links: [u32],
   root: Position,
-  step: Step,
+  waypoint: Waypoint,
   before: [Bool],
   after: [Bool],
   next: Position,
 ) {
-  spec state = step.state
+  spec state = waypoint.state
 
   require root < tree.nodes.size < links.size, before.size == tree.nodes.size
-  require tree.holds(root, state), tree.can_step(state, step.role.resumes, next)
-  require step.role.is_in_mode == tree.is_in_mode(root, state),
+  require tree.holds(root, state), tree.can_come_next(state, waypoint.role.resumes, next)
+  require waypoint.role.is_in_mode == tree.is_in_mode(root, state),
     has_notes(tree, links, root, before, state)
   require after
-    == if step.role.is_in_mode {
+    == if waypoint.role.is_in_mode {
       before.with_item_at(state, note_for(tree, links, before, state))
     } else {
       before
     }
 
-  claim is_recalled(tree, links, root, state) == (step.role.is_in_mode and after[state])
+  claim is_recalled(tree, links, root, state) == (waypoint.role.is_in_mode and after[state])
   claim has_notes(tree, links, root, after, next)
 
-  prove is_recalled(tree, links, root, state) == (step.role.is_in_mode and after[state]) by {
-    if step.role.is_in_mode {
+  prove is_recalled(tree, links, root, state) == (waypoint.role.is_in_mode and after[state]) by {
+    if waypoint.role.is_in_mode {
       by_parent(tree, links, root, state)
       tree.holders_of_parent(state)
       prove tree.nodes[tree.parent(state)].remembers is :everything
@@ -183,5 +184,5 @@ pub proof fn noting_advances(
   }
 
   tree.skips_outward(state)
-  if not step.role.resumes { tree.follows_inside(root, state, next) }
+  if not waypoint.role.resumes { tree.follows_inside(root, state, next) }
 }

@@ -95,7 +95,8 @@ pub proof fn Tree.scope_has(self, scope: Scope, state: Position) {
   if @is_contents(scope) { @nests(scope.end, state) } else { @nests(scope.end - 1, state) }
 }
 
-// A step from a state in `outer` goes down, or to the right, or out to the `after` of `outer`.
+// What follows a state in `outer` is further down, or to the right, or out to the `after` of
+// `outer`.
 pub proof fn Tree.follows_inside(self, outer: Position, state: Position, next: Position) {
   require outer < @nodes.size, @holds(outer, state), @can_follow(state, next)
 
@@ -119,7 +120,7 @@ pub proof fn Tree.follows_inside(self, outer: Position, state: Position, next: P
   if next < @nodes.size { @later_from_after(state, next) }
 }
 
-// A step goes to one of a state's children, or else to a later region.
+// What follows a state is one of its children, or else a later region.
 pub proof fn Tree.goes_down_or_across(self, state: Position, next: Position) {
   require state < @nodes.size, next < @nodes.size, @can_follow(state, next)
 
@@ -195,7 +196,7 @@ proof fn Tree.knows_modes(self, scope: Scope, root: Position, goal: Goal, state:
 proof fn Tree.stays_on_path(self, root: Position, goal: Goal, state: Position, next: Position) {
   require root < @nodes.size, @holds(root, state), @is_on_path(root, goal, state)
   require goal.remembered.has(state) == @is_in_mode(root, state)
-  require @can_step(state, @resumes(state, goal), next)
+  require @can_come_next(state, @resumes(state, goal), next)
   require @resumes(state, goal)
     or if @leads_to(state, goal.target) and @nodes[state].kind is :exclusive {
       @holds(next, goal.target)
