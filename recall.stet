@@ -1,7 +1,7 @@
 // What it means for a move to enter the right states, given what the player remembers. `root` is
 // the outermost state that it enters, and `links` has the child that each state was last left in.
 // None of this is compiled.
-part proofs/recall
+part proofs/recall, proofs/walk
 
 import ./bits { is_in }
 import ./routes { Waypoint }

@@ -1,6 +1,7 @@
 // Enters the states of a move's entry path from the outside in, and starts their timers.
 part of game
 
+// Enters the states of a path, and then gives back the time of those that memory has brought back.
 inline fn Game.enter(
   edit self,
   chart: Chart,
@@ -16,8 +17,7 @@ inline fn Game.enter(
 
   claim never panics
   claim terminates
-  claim @fits(chart) and @follows(chart, old self)
-  claim @runner.has_same_memory(old @runner)
+  claim @fits(chart) and @follows(chart, old self) and @runner.has_same_memory(old @runner)
   claim if succeeds {
     makes_sense(chart.tree, @active) and agree_outside(old @active, @active, scope)
   }
@@ -44,41 +44,19 @@ inline fn Game.enter(
     }
   }
 
+  spec (tree, links) = (chart.tree, @runner.links)
+  proof recall.path_begins(tree, links, @active, @is_recalled, waypoints, scope, target)
+
   if chart.has_timers() { @brought_back.clear() }
   spec cleared = self
-  proof {
-    unfold routes.is_entry_path(chart.tree, waypoints, scope)
-    unfold routes.heads_for(chart.tree, waypoints, target)
-    chart.tree.scope_has(scope, root)
-    recall.nothing_is_entered(chart.tree, @runner.links, root, target, @active, @is_recalled)
-  }
 
   for index, waypoint in chart.routes.waypoints[path.start..path.end] {
-    invariant @fits(chart)
-      and @follows(chart, old self)
-      and agree_outside(old @active, @active, scope)
-    invariant @runner.has_same_memory(old @runner)
-    invariant @keeps_timers_of(chart, cleared)
-    invariant is_entering(chart.tree, @active, root, routes.state_at(chart.tree, waypoints, index))
-    invariant has_due_states(chart.tree, @runner.links, root, target, @active)
-    invariant has_notes(
-      chart.tree,
-      @runner.links,
-      root,
-      @is_recalled,
-      routes.state_at(chart.tree, waypoints, index),
-    )
+    invariant @follows_in_entry(chart, cleared) and agree_outside(old @active, @active, scope)
+    invariant @has_come_to(chart, root, target, routes.state_at(tree, waypoints, index))
 
-    spec next = routes.state_at(chart.tree, waypoints, index + 1)
+    spec next = routes.state_at(tree, waypoints, index + 1)
     @enter_waypoint(chart, waypoint, proof_only(root), target, proof_only(next))
   }
-
-  proof sense.entering_stands(
-    chart.tree,
-    @active,
-    root,
-    routes.state_at(chart.tree, waypoints, waypoints.size),
-  )
 
   if chart.has_timers() { @restore_timers(chart) }
 }
@@ -98,22 +76,14 @@ inline fn Game.enter_waypoint(
     routes.is_waypoint(tree, root, target, waypoint)
   proved require waypoint.entry == chart.states[waypoint.state].entry
   proved require tree.can_come_next(waypoint.state, waypoint.role.resumes, next)
-  proved require is_entering(tree, @active, root, waypoint.state)
-  proved require has_due_states(tree, @runner.links, root, target, @active)
-  proved require has_notes(tree, @runner.links, root, @is_recalled, waypoint.state)
+  proved require @has_come_to(chart, root, target, waypoint.state)
 
   claim never panics
   claim terminates
-  claim @fits(chart) and @follows(chart, old self)
-  claim @runner.has_same_memory(old @runner) and @keeps_timers_of(chart, old self)
+  claim @follows_in_entry(chart, old self)
+  claim if succeeds { @has_come_to(chart, root, target, next) }
   claim if succeeds {
-    is_entering(tree, @active, root, next)
-      and agree_outside(old @active, @active, Scope {
-        first: tree.nodes[root].first,
-        end: root + 1,
-      })
-      and has_due_states(tree, @runner.links, root, target, @active)
-      and has_notes(tree, @runner.links, root, @is_recalled, next)
+    agree_outside(old @active, @active, Scope { first: tree.nodes[root].first, end: root + 1 })
   }
 
   // The state comes back with its time just if a mode recalls it, and it's off the way to the
@@ -126,43 +96,21 @@ inline fn Game.enter_waypoint(
   }
 
   spec links = @runner.links
+  proof recall.waypoint_begins(tree, links, @active, @is_recalled, root, waypoint, next)
 
-  // Most waypoints are plain, and need none of what follows.
+  // Most waypoints are plain, and have nothing to do with memory.
   if waypoint.role is :plain {
-    proof recall.noting_advances(tree, links, root, waypoint, @is_recalled, @is_recalled, next)
     @enter_state(chart, waypoint.state, waypoint.entry, comes_back: false)
-    proof {
-      recall.entering_is_due(tree, links, root, target, old @active, @active, waypoint.state)
-      sense.entering_advances(tree, old @active, @active, root, waypoint.state, next)
-    }
-
-    return
-  }
-
-  is_recalled = waypoint.role.is_in_mode and @note_recall(chart, waypoint.state)
-  proof recall.noting_advances(tree, links, root, waypoint, old @is_recalled, @is_recalled, next)
-
-  // The note agrees with a plain return to the modes around this state.
-  prove is_recalled == recall.is_recalled(tree, links, root, waypoint.state)
-  @enter_state(
-    chart,
-    waypoint.state,
-    waypoint.entry,
-    comes_back: is_recalled and waypoint.role.can_come_back,
-  )
-  spec entered = @active
-  proof {
-    recall.entering_is_due(tree, links, root, target, old @active, entered, waypoint.state)
-    if not waypoint.role.resumes {
-      sense.entering_advances(tree, old @active, entered, root, waypoint.state, next)
+  } else {
+    is_recalled = waypoint.role.is_in_mode and @note_recall(chart, waypoint.state)
+    comes_back = is_recalled and waypoint.role.can_come_back
+    @enter_state(chart, waypoint.state, waypoint.entry, comes_back)
+    if waypoint.role.resumes {
+      @resume(chart, waypoint.state, is_recalled, root, proof_only(old @active))
     }
   }
 
-  if waypoint.role.resumes {
-    proof tree.nests(root, waypoint.state)
-    @resume(chart, waypoint.state, is_recalled, root, proof_only(old @active))
-    proof recall.resuming_is_due(tree, links, root, target, entered, @active, waypoint.state)
-  }
+  proof recall.waypoint_ends(tree, links, old @active, @active, root, target, waypoint, next)
 }
 
 // A state that memory brings back goes on with this player's time, and any other starts afresh.
@@ -174,9 +122,7 @@ inline fn Game.enter_state(edit self, chart: Chart, state: u32, entry: u32, come
 
   claim never panics
   claim terminates
-  claim @fits(chart) and @follows(chart, old self)
-  claim @runner.has_same_memory(old @runner) and @is_recalled == old @is_recalled
-  claim @keeps_timers_of(chart, old self)
+  claim @follows_in_entry(chart, old self) and @is_recalled == old @is_recalled
   claim has_entered(old @active, @active, state)
 
   // Those of its timers that start afresh have their whole lengths.

@@ -35,9 +35,7 @@ inline fn Game.resume(
   spec contents = Scope { first: tree.nodes[mode].first, end: mode }
   claim never panics
   claim terminates
-  claim @fits(chart) and @follows(chart, old self)
-  claim @runner.has_same_memory(old @runner) and @is_recalled == old @is_recalled
-  claim @keeps_timers_of(chart, old self)
+  claim @follows_in_entry(chart, old self) and @is_recalled == old @is_recalled
 
   // Each state that remembers, or is inside one that remembers everything, goes back to the child
   // that this player left it in, as they all do if this one is recalled. Each other starts in its
@@ -62,82 +60,38 @@ inline fn Game.resume(
   // exactly if its position is lower.
   var recalling = if is_recalled { Int(mode) } else { -1 }, state = mode
   spec var earlier = before
-  proof sense.entering_stands(tree, before, root, mode)
-  prove every inner in contents.first..mode { not is_in(before, inner) } by {
-    sense.ancestor_is_active(tree, before, mode, inner)
-  }
+  spec walk = recall.Walk { root, mode, is_recalled }
+  proof walk.begins(tree, @runner.links, before, @active)
 
   loop {
-    invariant @fits(chart)
-      and @follows(chart, old self)
-      and tree.holds(mode, state)
-      and agree_outside(old @active, @active, contents)
-    invariant is_entering(tree, earlier, root, state) and has_entered(earlier, @active, state)
-    invariant @runner.has_same_memory(old @runner) and @is_recalled == old @is_recalled
-    invariant @keeps_timers_of(chart, old self)
-    invariant every outer in state + 1..=mode {
-      if tree.passes_memory(outer, state) { outer <= recalling }
-    }
-
-    invariant if is_recalled {
-      recalling == mode
-    } else {
-      recalling == -1
-        or (0 <= recalling <= mode
-          and tree.nodes[recalling].remembers is :everything
-          and tree.nodes[recalling].first <= tree.nodes[state].first)
-    }
-
-    invariant every other in contents.first..=mode {
-      other == state or has_recalled(tree, @runner.links, @active, mode, is_recalled, other)
-    }
-
+    invariant @follows_in_entry(chart, old self) and @is_recalled == old @is_recalled
+    invariant tree.holds(mode, state) and agree_outside(old @active, @active, contents)
+    invariant walk.has_come_to(tree, @runner.links, earlier, @active, recalling, state)
     decreases (tree.nodes.size - tree.nodes[state].first, state)
 
-    entered = state
-    remembers = chart.states[state].remembers
+    (entered, remembers) = (state, chart.states[state].remembers)
+    proof walk.advances(tree, @runner.links, earlier, @active, recalling, entered)
+    spec earlier = @active
 
-    // Without this, the proof needs a long search.
-    prove remembers == tree.nodes[state].remembers
-    if remembers is :everything { recalling = max(recalling, Int(state)) }
-    prove (state <= recalling)
-        == (is_recalled or any outer in state..=mode { tree.passes_memory(outer, state) }) by {
-      prove is_recalled or state > recalling or tree.passes_memory(recalling, state)
-      prove tree.passes_memory(state, state) == (remembers is :everything)
-    }
-
-    state = if state <= recalling or remembers is :child {
-      @runner.links[state]
+    if remembers is :everything { recalling = max(recalling, Int(entered)) }
+    state = if entered <= recalling or remembers is :child {
+      @runner.links[entered]
     } else {
-      chart.links[state]
-    }
-
-    proof {
-      sense.entering_advances(tree, earlier, @active, root, entered, state)
-      tree.follows_inside(mode, entered, state)
+      chart.links[entered]
     }
 
     if state > mode { return }
 
     // Each link leads to the right, or down to a first child, so the walk ends.
-    spec (was, now) = (tree.nodes[entered].first, tree.nodes[state].first)
-    prove now <= state < tree.nodes.size and (was < now or (was == now and state < entered))
-    spec earlier = @active
-    proof sense.entering_stands(tree, @active, root, state)
+    prove recall.is_further_on(tree, entered, state)
 
     // A state with no children links onward to a later region, which isn't its remembered child.
     comes_back = state < recalling or (remembers is :child and state < entered)
-    prove (state < recalling) == (is_recalled or tree.is_in_mode(mode, state)) by {
-      prove is_recalled or state >= recalling or tree.passes_memory(recalling, state)
-    }
-
-    proof tree.goes_down_or_across(entered, state)
-    prove state > entered or remembers is not :child or not tree.is_region(state)
-    prove comes_back == recall.is_brought_back(tree, mode, is_recalled, state)
     @enter_state(chart, state, chart.states[state].entry, comes_back)
   }
 }
 
+// Gives the states that a move has brought back their remembered time.
 inline fn Game.restore_timers(edit self, chart: Chart) {
   proved require @fits(chart), are_among(@brought_back, chart, @active)
 

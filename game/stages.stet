@@ -29,8 +29,31 @@ spec fn Game.has_recorded(self, tree: Tree, earlier: Game) -> Bool {
     }
 }
 
-// Whether this is a later stage of the same entry. No timer has stopped, and each that a state
-// entered since then is owed is either running or waiting for the end of the move.
+// Whether this is a later stage of the same entry, in which nobody's memory changes.
+spec fn Game.follows_in_entry(self, chart: Chart, earlier: Game) -> Bool {
+  @fits(chart)
+    and @follows(chart, earlier)
+    and @runner.has_same_memory(earlier.runner)
+    and @keeps_timers_of(chart, earlier)
+}
+
+// Whether a move has entered just the states that are due on its way from `root` to `next`.
+spec fn Game.has_come_to(
+  self,
+  chart: Chart,
+  root: Position,
+  target: Position,
+  next: Position,
+) -> Bool {
+  require @fits(chart), root < chart.tree.nodes.size
+
+  is_entering(chart.tree, @active, root, next)
+    and has_due_states(chart.tree, @runner.links, root, target, @active)
+    and has_notes(chart.tree, @runner.links, root, @is_recalled, next)
+}
+
+// Whether no timer has stopped, and each that a state entered since then is owed is either running
+// or waiting for the end of the move.
 spec fn Game.keeps_timers_of(self, chart: Chart, earlier: Game) -> Bool {
   earlier.brought_back.is_prefix_of(@brought_back)
     and (not are_among(earlier.brought_back, chart, earlier.active)

@@ -57,27 +57,35 @@ proof fn resumed_is_due(
   }
 }
 
-pub proof fn nothing_is_entered(
+// Before a move follows its entry path, nothing inside the path's first state is active.
+pub proof fn path_begins(
   tree: Tree,
   links: [u32],
-  root: Position,
-  target: Position,
   active: [u64],
   notes: [Bool],
+  path: [Waypoint],
+  scope: Scope,
+  target: Position,
 ) {
-  require root < tree.nodes.size < links.size, notes.size == tree.nodes.size
-  require is_entering(tree, active, root, root)
+  spec root = path[0].state
 
+  require path.size > 0, tree.nodes.size < links.size, notes.size == tree.nodes.size
+  require routes.is_entry_path(tree, path, scope), routes.heads_for(tree, path, target)
+  require tree.is_scope(scope), is_entering(tree, active, root, root)
+
+  claim tree.is_root(root, scope) and scope.first <= tree.nodes[root].first
   claim has_due_states(tree, links, root, target, active)
     and has_notes(tree, links, root, notes, root)
 
+  unfold routes.is_entry_path(tree, path, scope)
+  tree.scope_has(scope, root)
   prove every inner in tree.nodes[root].first..root { not is_in(active, inner) } by {
     sense.ancestor_is_active(tree, active, root, inner)
   }
 }
 
 // Only a state inside a mode is recalled, so a fixed state is due whatever the links are.
-pub proof fn entering_is_due(
+proof fn entering_is_due(
   tree: Tree,
   links: [u32],
   root: Position,
@@ -94,30 +102,46 @@ pub proof fn entering_is_due(
   claim has_due_states(tree, links, root, target, after)
 }
 
-// Resuming a state that's off the way to the target enters just what's due inside it.
-pub proof fn resuming_is_due(
+// Entering a waypoint, and resuming it if memory has a say, enters just what's due before the next.
+pub proof fn waypoint_ends(
   tree: Tree,
   links: [u32],
-  root: Position,
-  target: Position,
   before: [u64],
   after: [u64],
-  mode: Position,
+  root: Position,
+  target: Position,
+  waypoint: Waypoint,
+  next: Position,
 ) {
-  require root < tree.nodes.size, are_links(tree, links), has_no_extras(tree, after)
-  require tree.holds(root, mode), not tree.leads_to(mode, target)
-  require has_due_states(tree, links, root, target, before)
-  require agree_outside(before, after, Scope { first: tree.nodes[mode].first, end: mode })
-  require every inner in tree.nodes[mode].first..=mode {
-    has_recalled(tree, links, after, mode, is_recalled(tree, links, root, mode), inner)
+  spec state = waypoint.state
+
+  require root < tree.nodes.size, are_links(tree, links)
+  require routes.is_waypoint(tree, root, target, waypoint)
+  require tree.can_come_next(state, waypoint.role.resumes, next)
+  require is_entering(tree, before, root, state), has_due_states(tree, links, root, target, before)
+  require if waypoint.role.resumes {
+    is_entering(tree, after, root, next)
+      and agree_outside(before, after, Scope { first: tree.nodes[state].first, end: state + 1 })
+      and every inner in tree.nodes[state].first..=state {
+        has_recalled(tree, links, after, state, is_recalled(tree, links, root, state), inner)
+      }
+  } else {
+    has_entered(before, after, state)
   }
 
-  claim has_due_states(tree, links, root, target, after)
+  claim is_entering(tree, after, root, next) and has_due_states(tree, links, root, target, after)
 
-  prove every inner in tree.nodes[mode].first..mode {
-    if is_in(after, inner) { is_due(tree, links, root, target, inner) }
-  } by {
-    resumed_is_due(tree, links, after, root, target, mode, inner)
+  if waypoint.role.resumes {
+    sense.entering_stands(tree, after, root, next)
+    prove state == root or is_due(tree, links, root, target, state)
+    prove every inner in tree.nodes[state].first..state {
+      if is_in(after, inner) { is_due(tree, links, root, target, inner) }
+    } by {
+      resumed_is_due(tree, links, after, root, target, state, inner)
+    }
+  } else {
+    entering_is_due(tree, links, root, target, before, after, state)
+    sense.entering_advances(tree, before, after, root, state, next)
   }
 }
 
@@ -149,31 +173,34 @@ pub spec fn note_for(tree: Tree, links: [u32], notes: [Bool], state: Position) -
 
 // A waypoint's note is right if its parent's is, and the next waypoint's parent is this state or
 // around it.
-pub proof fn noting_advances(
+pub proof fn waypoint_begins(
   tree: Tree,
   links: [u32],
+  active: [u64],
+  notes: [Bool],
   root: Position,
   waypoint: Waypoint,
-  before: [Bool],
-  after: [Bool],
   next: Position,
 ) {
   spec state = waypoint.state
 
-  require root < tree.nodes.size < links.size, before.size == tree.nodes.size
+  require root < tree.nodes.size < links.size, notes.size == tree.nodes.size
   require tree.holds(root, state), tree.can_come_next(state, waypoint.role.resumes, next)
-  require waypoint.role.is_in_mode == tree.is_in_mode(root, state),
-    has_notes(tree, links, root, before, state)
-  require after
-    == if waypoint.role.is_in_mode {
-      before.with_item_at(state, note_for(tree, links, before, state))
-    } else {
-      before
-    }
+  require waypoint.role.is_in_mode == tree.is_in_mode(root, state)
+  require is_entering(tree, active, root, state), has_notes(tree, links, root, notes, state)
 
+  spec after = if waypoint.role.is_in_mode {
+    notes.with_item_at(state, note_for(tree, links, notes, state))
+  } else {
+    notes
+  }
+
+  claim sense.is_vacant(tree, active, state) and tree.nodes[root].first <= tree.nodes[state].first
   claim is_recalled(tree, links, root, state) == (waypoint.role.is_in_mode and after[state])
   claim has_notes(tree, links, root, after, next)
 
+  sense.entering_stands(tree, active, root, state)
+  tree.nests(root, state)
   prove is_recalled(tree, links, root, state) == (waypoint.role.is_in_mode and after[state]) by {
     if waypoint.role.is_in_mode {
       by_parent(tree, links, root, state)
