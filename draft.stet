@@ -7,7 +7,7 @@ import ./checks
 import ./commands { Coil, Event }
 import ./conditions { Outcome, Test }
 import ./routes { Router }
-import ./rules { Rules, StateOps, TimerRule, TransitionRule, longest_timer }
+import ./rules { EventRule, Rules, StateOps, TimerRule, Transition, longest_timer }
 import ./tree { Declared, Position, Scope, Tree }
 
 // Why some rules can't be compiled: the name of a state, the part of it that's wrong, and how.
@@ -41,29 +41,6 @@ BadRule is Shown {
 
 // A hop has its own copy of its states' actions, so it's only made if they have this few ops.
 const most_ops_copied = 24
-
-// A switch's transition or a timer's, with the parts to blame for a flaw in its code.
-type Transition { target: u32?, action: Span, when: Span, action_part: Part, when_part: Part }
-
-fn Transition.of_switch(rule: TransitionRule) -> Transition {
-  Transition {
-    target: rule.target,
-    action: rule.action,
-    when: rule.when,
-    action_part: :action(rule.event),
-    when_part: :condition(rule.event),
-  }
-}
-
-fn Transition.of_timer(rule: TimerRule) -> Transition {
-  Transition {
-    target: rule.target,
-    action: rule.action,
-    when: rule.when,
-    action_part: :timer_action(rule.ms),
-    when_part: :timer_condition(rule.ms),
-  }
-}
 
 // A transition that's compiled, apart from its condition.
 type Compiled { when: Condition, outcome: Outcome, target: u32 }
@@ -136,11 +113,11 @@ fn Draft.new(rules: Rules, tree: Tree) -> Draft {
 
   // A list that grows leaves its old memory behind, so the largest get their room at the start.
   compiler = Compiler(rules.variables, watched_states(rules), tree, empty.timer_numbers)
-  packer = Packer(compiler.first_temporary, rules.transitions.size + rules.state_ops.size)
+  packer = Packer(compiler.first_temporary, rules.event_rules.size + rules.state_ops.size)
   empty.states.reserve_exact(rules.states.size)
-  empty.handlers.reserve_exact(rules.transitions.size)
-  move_count = rules.transitions.count(rule => rule.target is not none)
-    + rules.timers.count(rule => rule.target is not none)
+  empty.handlers.reserve_exact(rules.event_rules.size)
+  move_count = rules.event_rules.count(rule => rule.transition.target is not none)
+    + rules.timers.count(rule => rule.transition.target is not none)
   router = Router(tree, move_count)
   state_ops = rules.state_ops.sorted_by(part => (part.state, part.is_exit))
   Draft { rules, tree, indexes, state_ops, chart: empty, compiler, packer, router }
@@ -155,7 +132,7 @@ fn watched_states(rules: Rules) -> Set<Size> {
 fn timer_order(rules: Rules, tree: Tree) -> List<Int> {
   // The sort is stable, so one state's timers stay in the order they were added.
   var order = List.filled_by(rules.timers.size, index => index)
-  order.sort_by(index => tree.positions[rules.timers[index].source])
+  order.sort_by(index => tree.positions[rules.timers[index].transition.source])
   order
 }
 
@@ -169,7 +146,7 @@ fn timer_numbers(rules: Rules, tree: Tree) -> List<u32> {
 // Returns how many timers come before each position's, and then how many there are in all.
 fn first_timers(rules: Rules, tree: Tree) -> List<u32> {
   var counts = List.filled(tree.nodes.size + 1, u32(0))
-  for rule in rules.timers { counts[tree.positions[rule.source] + 1] += 1 }
+  for rule in rules.timers { counts[tree.positions[rule.transition.source] + 1] += 1 }
   for position in 1..counts.size { counts[position] += counts[position - 1] }
   counts
 }
@@ -205,13 +182,13 @@ fn Draft.add_states(edit self) {
 
 fn Draft.add_events(edit self) {
   // The sort is stable, so one state's transitions for an event stay in the order they were added.
-  transitions = @rules.transitions
-  var order = List.filled_by(transitions.size, index => u32(index))
-  order.sort_by(index => (transitions[index].event, @tree.positions[transitions[index].source]))
-  @chart.event_count = order.last().map(index => Int(transitions[index].event) + 1) else 0
+  written = @rules.event_rules
+  var order = List.filled_by(written.size, index => u32(index))
+  order.sort_by(index => (written[index].event, @tree.positions[written[index].transition.source]))
+  @chart.event_count = order.last().map(index => Int(written[index].event) + 1) else 0
   @chart.windows.grow_to(@chart.event_count, Window {})
-  for of_event in order.chunks_by(index => transitions[index].event) {
-    @add_event(of_event.map(index => transitions[index]))
+  for of_event in order.chunks_by(index => written[index].event) {
+    @add_event(of_event.map(index => written[index]))
   }
 
   // The last window is read whole too.
@@ -221,8 +198,8 @@ fn Draft.add_events(edit self) {
 
 fn Draft.add_timers(edit self) {
   timers = timer_order(@rules, @tree).map(index => @rules.timers[index])
-  for of_state in timers.chunks_by(rule => rule.source) {
-    entry = @ops_of(@tree.positions[of_state[0].source], is_exit: false)
+  for of_state in timers.chunks_by(rule => rule.transition.source) {
+    entry = @ops_of(@tree.positions[of_state[0].transition.source], is_exit: false)
     held = Set.of(entry.filter_map(op => if op is :hold(coil) { coil } else { none }))
     for rule in of_state { @add_timer(rule, held) }
   }
@@ -230,32 +207,35 @@ fn Draft.add_timers(edit self) {
 
 // `held` has the coils that its state's entry action holds.
 fn Draft.add_timer(edit self, rule: TimerRule, held: Set<Coil>) {
-  if not 1 <= rule.ms <= longest_timer {
-    fail BadRule { state: @rules.names.at(rule.source), part: :timer(rule.ms), flaw: :bad_length }
+  TimerRule { ms, repeats, transition } = rule
+  if not 1 <= ms <= longest_timer {
+    fail BadRule { state: @rules.names.at(transition.source), part: :timer(ms), flaw: :bad_length }
   }
 
-  source = @tree.positions[rule.source]
-  alternative = @add_alternatives([@transition(source, Transition.of_timer(rule))])
-  lets_go = @rules.ops(rule.action).any(op => op is :release(coil) and held.has(coil))
-  @chart.timers.push(TimerRow { state: u32(source), repeats: rule.repeats, lets_go, alternative })
-  @chart.lengths.push(u32(rule.ms))
+  state = u32(@tree.positions[transition.source])
+  compiled = @transition(transition, :timer_condition(ms), :timer_action(ms))
+  alternative = @add_alternatives([compiled])
+  lets_go = @rules.ops(transition.action).any(op => op is :release(coil) and held.has(coil))
+  @chart.timers.push(TimerRow { state, repeats, lets_go, alternative })
+  @chart.lengths.push(u32(ms))
 }
 
 // Adds all the transitions of one event, which come in the order of their sources' positions.
-fn Draft.add_event(edit self, transitions: [TransitionRule]) {
+fn Draft.add_event(edit self, of_event: [EventRule]) {
   first_handler = @chart.handlers.size
   var sources = List<Mask>()
-  for of_state in transitions.chunks_by(rule => rule.source) {
-    source = @tree.positions[of_state[0].source]
+  for of_state in of_event.chunks_by(rule => rule.transition.source) {
+    source = @tree.positions[of_state[0].transition.source]
     bits.append_run(edit sources, source, source + 1)
     @add_handler(source, of_state)
   }
 
-  @add_windows(transitions[0].event, sources, first_handler)
+  @add_windows(of_event[0].event, sources, first_handler)
 }
 
-fn Draft.add_handler(edit self, source: Position, transitions: [TransitionRule]) {
-  compiled = transitions.map(rule => @transition(source, Transition.of_switch(rule)))
+fn Draft.add_handler(edit self, source: Position, of_state: [EventRule]) {
+  compiled =
+    of_state.map(rule => @transition(rule.transition, :condition(rule.event), :action(rule.event)))
   (test, targets) = @quick_test(compiled)
   beats = if compiled.any(each => each.is_certain()) { @ancestors_in_word(source) } else { 0 }
   @chart.handlers.push(Handler {
@@ -331,11 +311,12 @@ fn Draft.empty_window(self, first_word: u32) -> Window {
   Window { first_word, first_mask: u32(@chart.listeners.size) }
 }
 
-fn Draft.transition(edit self, source: Position, rule: Transition) -> Compiled {
-  name = @rules.names.at(@indexes[source])
+// The two parts are the ones to blame for a flaw in its code.
+fn Draft.transition(edit self, rule: Transition, when_part: Part, action_part: Part) -> Compiled {
+  (source, name) = (@tree.positions[rule.source], @rules.names.at(rule.source))
   ops = @rules.ops(rule.action)
-  when = in_part(name, rule.when_part, () => @compiler.condition(@rules.ops(rule.when)))
-  code = in_part(name, rule.action_part, () => @compiler.action(ops))
+  when = in_part(name, when_part, () => @compiler.condition(@rules.ops(rule.when)))
+  code = in_part(name, action_part, () => @compiler.action(ops))
   goal = rule.target.map(state => @tree.positions[state])
   scope = goal.map(target => @tree.scope(source, target)) else Scope { first: 0, end: 0 }
 
@@ -343,7 +324,7 @@ fn Draft.transition(edit self, source: Position, rule: Transition) -> Compiled {
   if ops.any(bytecode.changes_player) and @tree.mode_outside(source, scope) is some(mode) {
     fail BadRule {
       state: name,
-      part: rule.action_part,
+      part: action_part,
       flaw: :mode_stays_active(@rules.names.at(@indexes[mode])),
     }
   }

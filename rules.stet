@@ -22,30 +22,23 @@ pub Timer is Equal
 // A timer can run for a day, in milliseconds.
 pub const longest_timer = 86_400_000
 
-// In these four, a state is its index, and a Span is a run of the rules' ops.
+// In all of these, a state is its index, and a Span is a run of the rules' ops.
 internal data StateRule { parent: u32?, kind: Kind, remembers: Memory = :nothing }
 
 // What one call added to a state's entry or exit action.
 internal data StateOps { state: u32, is_exit: Bool, ops: Span }
 
-// A transition with no target is a reaction.
-internal data TransitionRule { source: u32, event: Event, target: u32?, action: Span, when: Span }
+// What a state does on an event, or when a timer fires. With no target, it's a reaction.
+internal data Transition { source: u32, target: u32?, action: Span, when: Span }
 
-// So is a timer with none.
-internal data TimerRule {
-  source: u32,
-  ms: Int,
-  repeats: Bool,
-  target: u32?,
-  action: Span,
-  when: Span,
-}
+internal data EventRule { event: Event, transition: Transition }
+internal data TimerRule { ms: Int, repeats: Bool, transition: Transition }
 
 pub type Rules {
   internal readonly states: List<StateRule> = [],
   internal readonly names: Names = Names(),
   internal readonly state_ops: List<StateOps> = [],
-  internal readonly transitions: List<TransitionRule> = [],
+  internal readonly event_rules: List<EventRule> = [],
   internal readonly timers: List<TimerRule> = [],
   internal readonly variables: List<Int> = [],
   internal readonly player_variables: List<Variable> = [],
@@ -133,32 +126,17 @@ pub fn Rules.move(
   action: [Op] = [],
   when: [Op] = [],
 ) {
-  @add_transition(from, on, u32(to.index), action, when)
+  @add_event_rule(on, @transition(from, to, action, when))
 }
 
 // Adds a transition that runs an action, and leaves no state. Like any other, it keeps the event
 // from the states around it, so one with an empty action makes them ignore a switch.
 pub fn Rules.react(edit self, state: State, on: Event, action: [Op], when: [Op] = []) {
-  @add_transition(state, on, none, action, when)
+  @add_event_rule(on, @transition(state, none, action, when))
 }
 
-fn Rules.add_transition(
-  edit self,
-  source: State,
-  event: Event,
-  target: u32?,
-  action: [Op],
-  when: [Op],
-) {
-  rule = TransitionRule {
-    source: u32(source.index),
-    event,
-    target,
-    action: @keep(action),
-    when: @keep(when),
-  }
-
-  @transitions.push(rule)
+fn Rules.add_event_rule(edit self, event: Event, transition: Transition) {
+  @event_rules.push(EventRule { event, transition })
 }
 
 // Adds a timer that starts whenever `from` is entered, and makes a move after 1 to 86,400,000 ms
@@ -172,7 +150,7 @@ pub fn Rules.move_after(
   when: [Op] = [],
   repeats: Bool = false,
 ) -> Timer {
-  @add_timer(from, ms, u32(to.index), action, when, repeats)
+  @add_timer(ms, repeats, @transition(from, to, action, when))
 }
 
 // Adds a timer that runs an action, and leaves no state.
@@ -184,29 +162,21 @@ pub fn Rules.react_after(
   when: [Op] = [],
   repeats: Bool = false,
 ) -> Timer {
-  @add_timer(state, ms, none, action, when, repeats)
+  @add_timer(ms, repeats, @transition(state, none, action, when))
 }
 
-fn Rules.add_timer(
-  edit self,
-  source: State,
-  ms: Int,
-  target: u32?,
-  action: [Op],
-  when: [Op],
-  repeats: Bool,
-) -> Timer {
-  rule = TimerRule {
-    source: u32(source.index),
-    ms,
-    repeats,
-    target,
+fn Rules.add_timer(edit self, ms: Int, repeats: Bool, transition: Transition) -> Timer {
+  @timers.push(TimerRule { ms, repeats, transition })
+  Timer { index: @timers.size - 1 }
+}
+
+fn Rules.transition(edit self, from: State, to: State?, action: [Op], when: [Op]) -> Transition {
+  Transition {
+    source: u32(from.index),
+    target: to.map(state => u32(state.index)),
     action: @keep(action),
     when: @keep(when),
   }
-
-  @timers.push(rule)
-  Timer { index: @timers.size - 1 }
 }
 
 fn Rules.keep(edit self, ops: [Op]) -> Span {

@@ -14,10 +14,11 @@ test "the rules are as large as the benchmark needs" {
   expect names.count(name => name == "mode" or name == "multiball") == 40
   expect table.variables.size == 60 and table.player_variables.size == 30
 
-  count = table.transitions.size
+  transitions = table.event_rules.map(rule => rule.transition)
+  count = transitions.size
   expect 2900 <= count <= 3100
-  expect 30 <= 100 * table.transitions.count(rule => not rule.when.is_empty()) / count <= 36
-  expect 100 * table.transitions.count(rule => 3 <= table.ops(rule.action).size <= 15) / count >= 90
+  expect 30 <= 100 * transitions.count(rule => not rule.when.is_empty()) / count <= 36
+  expect 100 * transitions.count(rule => 3 <= table.ops(rule.action).size <= 15) / count >= 90
 }
 
 fn ops_of(table: Rules, state: Int, is_exit: Bool) -> List<Op> {
@@ -35,12 +36,12 @@ fn plan_of(table: Rules) -> Plan {
       entry: ops_of(table, index, is_exit: false),
       exit: ops_of(table, index, is_exit: true),
     }),
-    transitions: table.transitions.map(rule => PlannedTransition {
-      source: rule.source,
+    transitions: table.event_rules.map(rule => PlannedTransition {
+      source: rule.transition.source,
       event: rule.event,
-      target: rule.target.map(target => Int(target)),
-      action: table.ops(rule.action),
-      when: table.ops(rule.when),
+      target: rule.transition.target.map(target => Int(target)),
+      action: table.ops(rule.transition.action),
+      when: table.ops(rule.transition.when),
     }),
     variables: List.filled_by(table.variables.size, index => PlannedVariable {
       handle: Variable { index },
