@@ -5,7 +5,7 @@
 // A constant or a variable is already in a register, so pushing one costs nothing at run time.
 import ./commands { Coil, Command, Event, Lamp, Light }
 import ./rules { State, Timer, Variable, longest_timer }
-import ./tree { Tree }
+import ./tree { Scope, Tree }
 
 pub type Op =
   // These push a number. `active` gives 1 if the state is active, and 0 if it isn't.
@@ -108,7 +108,8 @@ pub type Instruction =
   | set(Register, Register)
   // Has the timer's number in the chart, and then the milliseconds' register.
   | add_time(u32, Register)
-  | forget(Span)
+  // Has the run of a state and all that's inside it.
+  | forget(Scope)
   | set_player(Register)
   | new_game
 
@@ -269,10 +270,7 @@ fn Compiler.translate(edit self, op: Op) -> Instruction? {
     :raise(event) => :raise(event)
     :set_player => :set_player(@pop())
     :new_game => :new_game
-    :forget(state) => {
-      position = @tree.positions[state.index]
-      :forget(Span { start: u32(@tree.nodes[position].first), end: u32(position + 1) })
-    }
+    :forget(state) => :forget(@tree.whole(@tree.positions[state.index]))
   }
 }
 

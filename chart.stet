@@ -6,7 +6,7 @@ import ./checks
 import ./conditions { Test }
 import ./names { Names }
 import ./routes { Routes }
-import ./tree { Memory, Position, Tree }
+import ./tree { Memory, Position, Scope, Tree }
 
 // What a machine needs to enter or leave a state.
 pub data StateRow {
@@ -106,8 +106,8 @@ pub inline fn Chart.timers_of(self, state: Position) -> Span {
 }
 
 // Returns the numbers of the timers inside a state, given the run of it and its contents.
-pub fn Chart.timers_inside(self, states: Span) -> Span {
-  Span { start: @first_timers[states.start], end: @first_timers[states.end - 1] }
+pub fn Chart.timers_inside(self, states: Scope) -> Span {
+  Span { start: @first_timers[states.first], end: @first_timers[states.end - 1] }
 }
 
 // All that a machine relies on in its chart.

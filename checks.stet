@@ -5,7 +5,7 @@ import ./blocks { Block, Program, commands_in_block }
 import ./bytecode { Instruction, Span, current_player }
 import ./chart { Alternative, Chart, Handler, Window, window_size }
 import ./conditions { Outcome, Test }
-import ./tree { Position, Tree }
+import ./tree { Position, Scope, Tree }
 
 pub fn passes(chart: Chart, tree: Tree) -> Bool {
   has_sound_actions(chart)
@@ -75,8 +75,8 @@ fn is_sound_instruction(chart: Chart, instruction: Instruction) -> Bool {
   }
 }
 
-pub fn can_forget(chart: Chart, states: Span) -> Bool {
-  states.start < states.end <= min(chart.links.size, chart.first_timers.size)
+pub fn can_forget(chart: Chart, states: Scope) -> Bool {
+  states.first < states.end <= min(chart.links.size, chart.first_timers.size)
     and chart.timers_inside(states).start <= chart.timers_inside(states).end <= chart.lengths.size
 }
 

@@ -117,7 +117,7 @@ pub inline fn Choice.settle_moves(edit self, chart: Chart, edit active: [u64]) {
     }
 
     move = chart.routes.moves[@moves[index]]
-    if move.scope.start < moved_up_to { continue }
+    if move.scope.first < moved_up_to { continue }
     prove is_in(active, move.source)
     moved_up_to = move.scope.end
     if kept == 0 and move.route is :hop(flips) {
@@ -462,7 +462,7 @@ pub spec fn Choice.has_moves(self, chart: Chart, active: [u64], first: Size, end
     and every later in first..end {
       every earlier in first..later {
         chart.routes.moves[@moves[earlier]].scope.end
-          <= chart.routes.moves[@moves[later]].scope.start
+          <= chart.routes.moves[@moves[later]].scope.first
       }
     }
 }

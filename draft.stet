@@ -318,7 +318,7 @@ fn Draft.transition(edit self, rule: Transition, when_part: Part, action_part: P
   when = in_part(name, when_part, () => @compiler.condition(@rules.ops(rule.when)))
   code = in_part(name, action_part, () => @compiler.action(ops))
   goal = rule.target.map(state => @tree.positions[state])
-  scope = goal.map(target => @tree.scope(source, target)) else Scope { first: 0, end: 0 }
+  scope = goal.map(target => @tree.scope(source, target)) else Scope(0, 0)
 
   // A mode that one player entered and another left would be remembered for the wrong one.
   if ops.any(bytecode.changes_player) and @tree.mode_outside(source, scope) is some(mode) {

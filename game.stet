@@ -91,7 +91,7 @@ fn Game.begin(edit self, chart: Chart) {
   @halt(proof_only(chart))
   @runner.reset(chart)
   prove timers.are_active(@runner.alarms, chart, @active)
-  spec everything = Scope { first: 0, end: chart.tree.nodes.size }
+  spec everything = chart.tree.all()
 
   @enter(chart, chart.routes.first_path, proof_only(everything), proof_only(chart.tree.top()))
 }

@@ -6,11 +6,10 @@ import ./chart { StateRow }
 import ./sense { agree_outside, is_entering, makes_sense }
 import ./tree { Position, Scope, Tree, any_has }
 
-// `scope` is a run of positions.
 pub data Move {
   source: u32,
   target: ProofOnly<Position>,
-  scope: Span,
+  scope: Scope,
   action: Action,
   route: Route,
 }
@@ -56,11 +55,11 @@ pub data Routes {
 // Changes the active states as a hop does.
 pub inline fn hop(tree: ProofOnly<Tree>, move: ProofOnly<Move>, flips: Mask, edit active: [u64]) {
   proved require is_ready(tree, active, move.source)
-  proved require is_hop(tree, flips, move.source, move.scope_states())
+  proved require is_hop(tree, flips, move.source, move.scope)
 
   claim never panics
   claim active == bits.flipped(old active, flips)
-  claim makes_sense(tree, active) and agree_outside(old active, active, move.scope_states())
+  claim makes_sense(tree, active) and agree_outside(old active, active, move.scope)
 
   active[flips.word] ^= flips.bits
 }
@@ -86,8 +85,7 @@ pub fn Router.new(tree: Tree, move_count: Size) -> Router {
 pub fn Router.finish(take self, states: [StateRow]) -> Routes {
   claim result.fit(@tree) and result.can_start(@tree)
 
-  top = @tree.top()
-  first_path = @entry_path(Scope { first: 0, end: top + 1 }, top, states)
+  first_path = @entry_path(@tree.all(), @tree.top(), states)
   Routes { ..take @routes, first_path }
 }
 
@@ -157,15 +155,7 @@ fn Router.add(
 
   claim @routes.moves.get(result)?.route == route
 
-  span = Span { start: u32(scope.first), end: u32(scope.end) }
-  @routes.moves.push(Move {
-    source: u32(source),
-    target: proof_only(target),
-    scope: span,
-    action,
-    route,
-  })
-
+  @routes.moves.push(Move { source: u32(source), target: proof_only(target), scope, action, route })
   u32(@routes.moves.size - 1)
 }
 
@@ -276,21 +266,13 @@ fn append<Row: Plain>(edit table: List<Row>, rows: [Row]) -> Span {
 // Whether each move takes active states that make sense to others that do.
 pub spec fn Routes.fit(self, tree: Tree) -> Bool {
   every move in @moves {
-    @has_route(tree, move.source, move.target, move.scope_states(), move.route)
+    @has_route(tree, move.source, move.target, move.scope, move.route)
   }
 }
 
 pub spec fn Routes.can_start(self, tree: Tree) -> Bool {
-  has_entry_path(
-    tree,
-    @waypoints,
-    @first_path,
-    Scope { first: 0, end: tree.nodes.size },
-    tree.top(),
-  )
+  has_entry_path(tree, @waypoints, @first_path, tree.all(), tree.top())
 }
-
-pub spec fn Move.scope_states(self) -> Scope { Scope { first: @scope.start, end: @scope.end } }
 
 pub spec fn Routes.has_route(
   self,

@@ -7,7 +7,7 @@ import ./checks
 import ./commands { Command, Event, Player }
 import ./faults { Stop, calculated, remainder }
 import ./timers as timing { Record }
-import ./tree { Tree }
+import ./tree { Scope, Tree }
 
 pub type Runner {
   pub registers: List<Int>,
@@ -251,14 +251,14 @@ inline fn Runner.run_code(edit self, chart: Chart, code: Span) {
 
 // Clears the current player's memory of what's inside a state, given the run of it and its
 // contents.
-fn Runner.forget(edit self, chart: Chart, states: Span) {
+fn Runner.forget(edit self, chart: Chart, states: Scope) {
   proved require @fits(chart), checks.can_forget(chart, states)
 
   claim never panics
   claim terminates
   claim @fits(chart)
 
-  @links[states.start..states.end].copy_from(chart.links[states.start..states.end])
+  @links[states.first..states.end].copy_from(chart.links[states.first..states.end])
   @forget_times(chart.timers_inside(states))
 }
 

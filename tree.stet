@@ -23,8 +23,13 @@ pub type Memory = nothing | child | everything
 // A state as it was declared. Its parent is an index among the declarations.
 pub data Declared { parent: Size?, kind: Kind, remembers: Memory = :nothing }
 
-// The states from `first` up to `end`, which isn't included.
-pub data Scope { first: Position, end: Position }
+// The states from `first` up to `end`, which isn't included. Each move of a chart keeps one, so its
+// numbers are no wider than the chart's others.
+pub data Scope { first: u32, end: u32 }
+
+pub fn Scope.new(first: Position, end: Position) -> Scope {
+  Scope { first: u32(first), end: u32(end) }
+}
 
 pub fn Scope.has(self, state: Int) -> Bool { @first <= state < @end }
 
@@ -96,7 +101,7 @@ pub fn Tree.new(states: [Declared]) -> Tree {
 // The proofs rest on this check, and not on how the numbers were worked out. It only compares each
 // state with its neighbors, and proofs/tree.stet has what follows for the whole tree.
 fn is_numbered(nodes: [Node]) -> Bool {
-  nodes.size > 0
+  0 < nodes.size <= u32.max_value()
     and every state in 0..nodes.size { fits_children(nodes, state) and fits_parent(nodes, state) }
 }
 
@@ -128,6 +133,22 @@ fn fits_parent(nodes: [Node], state: Position) -> Bool {
 }
 
 pub fn Tree.top(self) -> Position { @nodes.size - 1 }
+
+// Returns the run of a state and all that's inside it.
+pub fn Tree.whole(self, state: Position) -> Scope {
+  require state < @nodes.size
+
+  Scope(@nodes[state].first, state + 1)
+}
+
+// Returns the run of just what's inside a state.
+pub fn Tree.contents(self, state: Position) -> Scope {
+  require state < @nodes.size
+
+  Scope(@nodes[state].first, state)
+}
+
+pub fn Tree.all(self) -> Scope { Scope(0, @nodes.size) }
 
 // A state's parent. The top's is a position past the end of the tree.
 pub spec fn Tree.parent(self, state: Int) -> Int {
@@ -231,7 +252,7 @@ pub fn Tree.scope(self, source: Position, target: Position) -> Scope {
 
   // An exclusive state can swap one child for another and stay active. A parallel one can't.
   stays = ancestor != target and @nodes[ancestor].kind is :exclusive
-  Scope { first: @nodes[ancestor].first, end: if stays { ancestor } else { ancestor + 1 } }
+  if stays { @contents(ancestor) } else { @whole(ancestor) }
 }
 
 // Returns the runs of states in a scope that can be active while `source` is, from the inside out.
@@ -245,9 +266,9 @@ pub fn Tree.exit_path(self, source: Position, scope: Scope) -> List<Scope> {
   }
 
   var runs = Deque<Scope>(), state = source
-  runs.push_back(Scope { first: @nodes[source].first, end: min(source + 1, scope.end) })
+  runs.push_back(Scope(@nodes[source].first, min(source + 1, scope.end)))
   while @nodes[state].parent is some(parent) and parent < scope.end {
-    spec done = Scope { first: @nodes[state].first, end: min(state + 1, scope.end) }
+    spec done = Scope(@nodes[state].first, min(state + 1, scope.end))
 
     invariant @is_source(state, scope) and are_in_order(runs.items(), done)
     invariant every active: List<u64> {
@@ -258,11 +279,11 @@ pub fn Tree.exit_path(self, source: Position, scope: Scope) -> List<Scope> {
 
     spec earlier = runs.items()
     match @nodes[parent].kind {
-      :exclusive => runs.push_back(Scope { first: parent, end: parent + 1 })
+      :exclusive => runs.push_back(Scope(parent, parent + 1))
       :parallel => {
-        before = Scope { first: @nodes[parent].first, end: @nodes[state].first }
+        before = Scope(@nodes[parent].first, @nodes[state].first)
         if before.first < before.end { runs.push_front(before) }
-        runs.push_back(Scope { first: state + 1, end: parent + 1 })
+        runs.push_back(Scope(state + 1, parent + 1))
       }
     }
 
@@ -278,8 +299,7 @@ pub fn Tree.exit_path(self, source: Position, scope: Scope) -> List<Scope> {
 
     prove every active: List<u64> {
       if makes_sense(self, active) and is_in(active, source) {
-        is_in(active, parent)
-          and have_all(runs.items(), active, Scope { first: @nodes[parent].first, end: parent + 1 })
+        is_in(active, parent) and have_all(runs.items(), active, @whole(parent))
       }
     } by {
       sense.around_active_child(self, active, state)
@@ -322,7 +342,7 @@ pub spec fn any_has(runs: [Scope], state: Int) -> Bool {
 pub fn Tree.mode_outside(self, source: Position, scope: Scope) -> Position? {
   require source < @nodes.size
 
-  for run in @exit_path(source, Scope { first: 0, end: @nodes.size }) {
+  for run in @exit_path(source, @all()) {
     for state in run.first..run.end {
       is_left = scope.first <= state < scope.end
       if @nodes[state].remembers is not :nothing and not is_left { return state }
@@ -341,15 +361,13 @@ pub fn Tree.goal(self, scope: Scope, target: Position) -> Goal {
 
   claim result.target == target and @is_goal(result, scope.end)
 
-  var remembered = Scope { first: 0, end: 0 }, state = target
+  var remembered = Scope(0, 0), state = target
   while @nodes[state].parent is some(parent) and parent < scope.end {
     invariant @holds(state, target) and (state == target or state < scope.end)
     invariant @is_goal(Goal { target, remembered }, state + 1)
 
     proof @holders_of_parent(state)
-    if @nodes[parent].remembers is :everything {
-      remembered = Scope { first: @nodes[parent].first, end: parent }
-    }
+    if @nodes[parent].remembers is :everything { remembered = @contents(parent) }
 
     state = parent
   }

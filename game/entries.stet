@@ -82,9 +82,7 @@ inline fn Game.enter_waypoint(
   claim terminates
   claim @follows_in_entry(chart, old self)
   claim if succeeds { @has_come_to(chart, root, target, next) }
-  claim if succeeds {
-    agree_outside(old @active, @active, Scope { first: tree.nodes[root].first, end: root + 1 })
-  }
+  claim if succeeds { agree_outside(old @active, @active, tree.whole(root)) }
 
   // The state comes back with its time just if a mode recalls it, and it's off the way to the
   // target.

@@ -2,7 +2,7 @@
 part of game
 
 inline fn Game.leave(edit self, chart: Chart, path: [Mask], move: ProofOnly<Move>) {
-  spec scope = move.scope_states()
+  spec scope = move.scope
   proved require @fits(chart), routes.is_ready(chart.tree, @active, move.source)
   proved require chart.tree.is_scope(scope),
     routes.is_exit_path(chart.tree, path, move.source, scope)

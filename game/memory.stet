@@ -32,7 +32,7 @@ inline fn Game.resume(
   proved require @fits(chart), mode <= root < tree.nodes.size, is_entering(tree, before, root, mode)
   proved require has_entered(before, @active, mode)
 
-  spec contents = Scope { first: tree.nodes[mode].first, end: mode }
+  spec contents = tree.contents(mode)
   claim never panics
   claim terminates
   claim @follows_in_entry(chart, old self) and @is_recalled == old @is_recalled

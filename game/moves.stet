@@ -31,7 +31,7 @@ simd fn Game.make_moves(edit self, chart: Chart, choice: Choice) {
 }
 
 inline fn Game.make_move(edit self, chart: Chart, move: Move) {
-  spec scope = move.scope_states()
+  spec scope = move.scope
   proved require @fits(chart), routes.is_ready(chart.tree, @active, move.source)
   proved require chart.routes.has_route(chart.tree, move.source, move.target, scope, move.route)
   proved require move.action < chart.program.blocks.size

@@ -121,7 +121,7 @@ pub proof fn waypoint_ends(
   require is_entering(tree, before, root, state), has_due_states(tree, links, root, target, before)
   require if waypoint.role.resumes {
     is_entering(tree, after, root, next)
-      and agree_outside(before, after, Scope { first: tree.nodes[state].first, end: state + 1 })
+      and agree_outside(before, after, tree.whole(state))
       and every inner in tree.nodes[state].first..=state {
         has_recalled(tree, links, after, state, is_recalled(tree, links, root, state), inner)
       }
