@@ -59,20 +59,20 @@ pub fn Machine.new(rules: Rules, options: Options = Options {}) -> Machine fails
 // Starts from the beginning, as at power-on, and returns the commands of the states that it enters.
 // It runs no exit actions, so if the machine has run before, turn the table's outputs off first.
 pub fn Machine.start(edit self) -> edit [Command] fails Fault {
-  @run_to_completion(none)
+  @run(:start)
   @game.runner.sent()
 }
 
 // Handles a switch hit, the events that it raises and any timers that those leave with no time, and
 // returns their commands in order. An event that no active state has a transition for does nothing.
 pub fn Machine.hit(edit self, event: Event) -> edit [Command] fails Fault {
-  @run_to_completion(event)
+  @run(:hit(event))
   @game.runner.sent()
 }
 
 // Lets that many milliseconds pass, and returns the commands of the timers that fire, in order.
 pub fn Machine.step(edit self, ms: u16) -> edit [Command] fails Fault {
-  @pass_time(ms)
+  @run(:step(ms))
   @game.runner.sent()
 }
 
@@ -117,9 +117,11 @@ pub fn Machine.active_names(self) -> List<Text> {
   names
 }
 
-// Handles a hit, or starts if there's none.
-inline fn Machine.run_to_completion(edit self, hit: Event?) {
-  spec is_refused = hit is not none and not old @is_running
+type Call = start | hit(Event) | step(u16)
+
+// Carries out one of the host's calls, and stops the machine if that faults.
+inline fn Machine.run(edit self, call: Call) {
+  spec is_refused = call is not :start and not old @is_running
   claim never panics
   claim terminates
   claim (fails Fault.not_running) == is_refused
@@ -127,41 +129,35 @@ inline fn Machine.run_to_completion(edit self, hit: Event?) {
   claim @is_running == succeeds
   claim if succeeds { @game.fits(@chart) }
 
-  // It takes no time, and no timer fires until the hit and the events that it raises have finished.
-  claim if succeeds {
+  // Only a step takes any time.
+  claim if succeeds and call is not :step(_) {
     @game.runner.alarms.elapsed == old @game.runner.alarms.elapsed
   }
 
-  claim before Game.fire_due(_, _, _, _) { Game.handle_all returned _ }
+  // No timer fires until a hit or the start has finished, along with the events that it raises.
+  claim before Game.fire_due(_, _, _, _) { Game.start returned _ or Game.hit returned _ }
 
-  if hit is not none and not @is_running { fail Fault.not_running }
+  if call is not :start and not @is_running { fail Fault.not_running }
   {
-    @game.handle_all(@chart, edit @choice, hit, @options.max_raised)
-    if @chart.changes_timers { @game.fire_due(@chart, edit @choice, @options.max_raised) }
+    match call {
+      :start => @game.start(@chart, edit @choice, @options.max_raised)
+      :hit(event) => @game.hit(@chart, edit @choice, event, @options.max_raised)
+      :step(ms) =>
+        @game.step(@chart, edit @choice, ms, @options.max_raised, @options.max_step_events)
+    }
+
+    // A step leaves no timer due, but the others may.
+    if call is not :step(_) and @chart.changes_timers {
+      @game.fire_due(@chart, edit @choice, @options.max_raised)
+    }
   } catch stop {
-    // A fault can come halfway through a move, so nothing is left for a later hit to build on.
+    // A fault can come halfway through a move, so nothing is left for a later call to build on.
     @is_running = false
     @game.halt(proof_only(@chart))
     fail stop.fault
   }
 
-  @is_running = true
-}
-
-inline fn Machine.pass_time(edit self, ms: u16) {
-  claim never panics
-  claim terminates
-  claim (fails Fault.not_running) == not old @is_running
-  claim if not old @is_running { identical(self, old self) }
-  claim @is_running == succeeds
-  claim if succeeds { @game.fits(@chart) }
-
-  if not @is_running { fail Fault.not_running }
-  @game.step(@chart, edit @choice, ms, @options.max_raised, @options.max_step_events) catch stop {
-    @is_running = false
-    @game.halt(proof_only(@chart))
-    fail stop.fault
-  }
+  if call is :start { @is_running = true }
 }
 
 pub spec fn Machine.makes_sense(self) -> Bool { makes_sense(@chart.tree, @game.active) }

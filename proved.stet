@@ -23,7 +23,7 @@ pub fn start(edit machine: Machine) -> List<Command> fails Fault {
   claim never fails Fault.not_running
 
   // It goes back to the beginning, even in the middle of a game.
-  claim Game.handle_all(_, _, _, none, _) called
+  claim Game.start(_, _, _, _) called
 
   // Each coil that it holds is among the releases, which stay the same even after a fault.
   claim if succeeds { lets_go(machine.releases(), result) }
@@ -47,9 +47,10 @@ pub fn hit(edit machine: Machine, event: Event) -> List<Command> fails Fault {
   claim (fails Fault.not_running) == not old machine.is_running
   claim if not old machine.is_running { identical(machine, old machine) }
 
-  // A running one handles that very event, once.
-  claim before Game.handle_all(_, _, _, given, _) { given == event }
-  claim Game.handle_all.calls.size == Int(old machine.is_running)
+  // A running one handles that very event, once, and doesn't start again.
+  claim before Game.hit(_, _, _, given, _) { given == event }
+  claim Game.hit.calls.size == Int(old machine.is_running)
+  claim Game.start never called
 
   // Any other fault stops the machine, and leaves no state active.
   claim machine.is_running == succeeds

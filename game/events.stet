@@ -1,50 +1,69 @@
 // Handles a hit or the start, and the queue of events that it raises.
 part of game
 
-// Handles a hit or the start, and then each raised event in turn.
-pub inline fn Game.handle_all(
-  edit self,
-  chart: Chart,
-  edit choice: Choice,
-  hit: Event?,
-  max_raised: Size,
-) {
-  proved require @has_room(chart),
-    choice.has_room(chart),
-    hit is none or makes_sense(chart.tree, @active)
+// Goes back to the beginning, and then handles each event that the entry actions raise.
+pub inline fn Game.start(edit self, chart: Chart, edit choice: Choice, max_raised: Size) {
+  proved require @has_room(chart), choice.has_room(chart)
 
   claim never panics
   claim terminates
   claim @fits(chart) and choice.has_room(chart)
   claim if succeeds { makes_sense(chart.tree, @active) }
 
-  // It takes no time, and only a change of time can leave a timer due.
+  // It takes no time, only a change of time can leave a timer due, and no state can time out on it.
+  claim @runner.alarms.elapsed == old @runner.alarms.elapsed
+  claim if succeeds { chart.changes_timers or @runner.alarms.is_settled() }
+  claim @firing_in is none
+
+  // It begins once, with no event or command left over from an earlier call.
+  claim Game.begin.calls.size == 1
+  claim before Game.begin(game, _) { game.runner.has_no_output() }
+
+  // Each raised event is handled once, in the order of the queue, with none left.
+  claim before Game.handle(game, _, _, event) {
+    event == game.runner.raised.get(Game.handle.calls.size)
+  }
+
+  claim if succeeds { Game.handle.calls.size == @runner.raised.size }
+
+  @runner.clear_output()
+  @begin(chart)
+  var unlimited: Allowance = none
+  @handle_raised(chart, edit choice, max_raised, edit unlimited)
+}
+
+// Handles a switch's event, and then each raised event in turn.
+pub inline fn Game.hit(edit self, chart: Chart, edit choice: Choice, hit: Event, max_raised: Size) {
+  proved require @has_room(chart), choice.has_room(chart), makes_sense(chart.tree, @active)
+
+  claim never panics
+  claim terminates
+  claim @fits(chart) and choice.has_room(chart)
+  claim if succeeds { makes_sense(chart.tree, @active) }
+
+  // It takes no time, only a change of time can leave a timer due, and no state can time out on it.
   claim @runner.alarms.elapsed == old @runner.alarms.elapsed
   claim if succeeds and old @runner.alarms.is_settled() {
     chart.changes_timers or @runner.alarms.is_settled()
   }
 
-  // No state can time out on it.
   claim if old @firing_in is none { @firing_in is none }
 
-  // The hit goes first, and then each raised event once, in the order of the queue, with none left.
-  spec hits = Int(hit is not none)
+  // The hit goes first, with no event or command left over from an earlier call. Then each raised
+  // event is handled once, in the order of the queue, with none left.
   claim before Game.handle(game, _, _, event) {
-    spec turn = Game.handle.calls.size - hits
-    event == if turn < 0 { hit } else { game.runner.raised.get(turn) }
+    if Game.handle.calls.size == 0 {
+      event == hit and game.runner.has_no_output()
+    } else {
+      event == game.runner.raised.get(Game.handle.calls.size - 1)
+    }
   }
 
-  claim if succeeds { Game.handle.calls.size == hits + @runner.raised.size }
-  claim Game.begin.calls.size == 1 - hits
-
-  // No event or command is left over from an earlier call.
-  claim before Game.begin(game, _) { game.runner.has_no_output() }
-  claim before Game.handle(game, _, _, _) {
-    Game.handle.calls.size >= hits or game.runner.has_no_output()
-  }
+  claim if succeeds { Game.handle.calls.size == 1 + @runner.raised.size }
+  claim Game.begin never called
 
   @runner.clear_output()
-  if hit is some(event) { @handle(chart, edit choice, event) } else { @begin(chart) }
+  @handle(chart, edit choice, hit)
   var unlimited: Allowance = none
   @handle_raised(chart, edit choice, max_raised, edit unlimited)
 }
