@@ -138,7 +138,9 @@ pub inline fn Alarms.wait(edit self, ms: u16) -> Due? {
   claim if result is none { @is_settled() }
 
   proof root_is_first(@nodes, @count, @now)
-  if @count > 0 and @nodes[1] is some(alarm) and alarm.time -% @now <= ms {
+
+  // With no timers, the tree has no root.
+  if @nodes.get(1) is some(some(alarm)) and alarm.time -% @now <= ms {
     due = Due { timer: alarm.timer, waited: u16(alarm.time -% @now) }
     set_leaf(edit @nodes, @count, @now, alarm.timer, none)
     proof keeps_order(@nodes, @count, @now, due.waited)

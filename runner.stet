@@ -29,7 +29,7 @@ pub type Runner {
 
   // How many of `commands` are real. The rest are room for a block to write in.
   command_count: Size = 0,
-}
+} where command_count <= commands.size
 
 // Where a player's memory and variables wait during other players' turns. The current player's are
 // swapped out of theirs, so that a hit reads them with no offset.
@@ -387,7 +387,6 @@ pub spec fn Runner.has_room(self, chart: Chart) -> Bool {
   chart.is_sound()
     and @registers.size >= max(near_count, chart.registers.size)
     and @alarms.count == chart.timers.size
-    and @command_count <= @commands.size
     and @player < @places.size <= 255
     and are_links(chart.tree, @links)
     and @times.size == chart.lengths.size

@@ -95,9 +95,8 @@ inline fn Game.fire_within(
 
   claim if succeeds { Game.fire.calls.size == Alarms.wait.calls.size - 1 }
 
-  // Each firing starts with an empty queue, and only its own state can time out on it.
+  // Each firing starts with an empty queue.
   claim before Game.fire(game, _, _) { game.runner.raised.is_empty() }
-  claim before Game.fire(game, _, timer) { game.firing_in == chart.timers.get(timer)?.state }
 
   // Each timer's turn and each raised event counts toward the limit.
   claim if max_events is some(most) { Game.fire.calls.size + Game.handle.calls.size <= most }
@@ -124,7 +123,6 @@ inline fn Game.fire_within(
     fired += 1
     limits.count_event(edit allowance)
     @runner.clear_queue()
-    @firing_in = chart.timers[due.timer].state
     @fire(chart, due.timer)
     @handle_raised(chart, edit choice, max_raised, edit allowance)
     @firing_in = none
@@ -136,14 +134,20 @@ simd fn Game.fire(edit self, chart: Chart, timer: u32) {
   proved require @fits(chart), makes_sense(chart.tree, @active), timer < chart.timers.size
 
   // A timer fires only while its state is active.
-  proved require is_in(@active, chart.timers[timer].state)
+  spec state = chart.timers[timer].state
+  proved require is_in(@active, state)
 
   claim never panics
   claim terminates
-  claim @fits(chart) and @follows(chart, old self)
+  claim @fits(chart) and @follows(chart, Game { ..old self, firing_in: state })
   claim if succeeds { makes_sense(chart.tree, @active) }
 
+  // Only its own state can time out on it, by its move or on the events that it raises.
+  claim before Game.make_move(game, _, _) { game.firing_in == state }
+  claim if Game.make_move.calls.size == 0 { @firing_in == state }
+
   row = chart.timers[timer]
+  @firing_in = row.state
   if row.repeats { @runner.alarms.start(timer, chart.lengths[timer]) }
   (outcome, target) = try_alternatives(
     chart,
