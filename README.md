@@ -391,7 +391,7 @@ out of range and otherwise isn't noticed.
 
 **How the rest is tested:**
 - Random rules, and whole games of the benchmark's, are compared command by command with a plain
-  model that walks the tree (tests/model.tests). Some are deep, some have thousands of variables,
+  model that walks the tree (tests/support/model.tests). Some are deep, some have thousands of variables,
   some are spread over thousands of states, and some have timers, which the model counts down a
   millisecond at a time, and actions that change them.
 - Other tests don't use the model's answers. They watch the order of exits and entries, that each

@@ -1,5 +1,5 @@
 import statechart { BadRule, Event, Flaw, Lamp, Machine, Op, Options, Rules, State, Timer }
-import ./steps { readings, score, scores, started }
+import ./support/helpers { add_time, other_player, readings, score, scores, started }
 
 const scoop = Event(0)
 const bonus = Event(1)
@@ -7,8 +7,6 @@ const penalty = Event(2)
 const drain = Event(3)
 const target = Event(4)
 const raised = Event(5)
-
-pub fn add_time(timer: Timer, ms: Int) -> List<Op> { [:push(ms), :add_time(timer)] }
 
 // A timed mode, with a shot that adds to its time and one that takes from it.
 data Mine { rules: Rules, shaft: State, rush: State, countdown: Timer }
@@ -20,7 +18,7 @@ fn Mine.new(remembers: Bool = false) -> Mine {
   rules.light(rush, Lamp(7))
   countdown = rules.move_after(rush, 30_000, shaft, score(7))
   rules.move(shaft, scoop, rush)
-  rules.move(mine, drain, mine, [:push(1), :player, :subtract, :set_player])
+  rules.move(mine, drain, mine, other_player)
   rules.react(rules.top(), bonus, add_time(countdown, 5000))
   rules.react(rules.top(), penalty, add_time(countdown, -5000))
   Mine { rules, shaft, rush, countdown }

@@ -1,5 +1,6 @@
-import statechart { BadRule, Coil, Command, Event, Fault, Flaw, Lamp, Machine, Op, Rules }
-import ./story { Story }
+import statechart { BadRule, Coil, Event, Fault, Flaw, Machine, Op, Rules }
+import ./support/helpers { started }
+import ./support/story { Story }
 
 const target = Event(1)
 const drain = Event(2)
@@ -11,9 +12,7 @@ fn calculated(ops: [Op]) -> Int {
   answer = rules.variable()
   rules.on_entry(rules.top(), ops)
   rules.on_entry(rules.top(), [:store(answer)])
-  var machine = Machine(rules)
-  _ = machine.start()
-  machine.value(answer)
+  started(rules).value(answer)
 }
 
 fn applied(left: Int, op: Op, right: Int) -> Int { calculated([:push(left), :push(right), op]) }
@@ -69,8 +68,7 @@ test "both and either work out their second side, even if the first settles the 
     :divide,
     op,
   ])
-  var machine = Machine(rules)
-  _ = machine.start()
+  var machine = started(rules)
   expect machine.hit(target) fails :division_by_zero
 }
 

@@ -1,7 +1,6 @@
 // What a timed mode's timers do when a player drains, and memory brings the mode back.
 import statechart { Coil, Command, Event, Machine, Op, Options, Rules, State, Timer }
-import ./added_time { add_time }
-import ./steps { readings, score, scores, started }
+import ./support/helpers { add_time, other_player, readings, score, scores, started }
 
 const scoop = Event(0)
 const drain = Event(1)
@@ -20,7 +19,7 @@ fn Mine.new() -> Mine {
   away = rules.state(rules.top(), "away")
   (shaft, rush) = (rules.state(mine, "shaft"), rules.state(mine, "rush"))
   rules.move(shaft, scoop, rush)
-  rules.move(mine, drain, mine, [:push(1), :player, :subtract, :set_player])
+  rules.move(mine, drain, mine, other_player)
   Mine { rules, mine, away, shaft, rush }
 }
 

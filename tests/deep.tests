@@ -4,8 +4,8 @@ import ../bench/wizard_hall
 import ../bytecode { Op }
 import ../machine { Machine }
 import ../rules { Rules, State, Variable }
-import ./compare { play_both }
-import ./model { Model, Plan, PlannedState, PlannedTransition, PlannedVariable }
+import ./support/compare { play_both }
+import ./support/model { Model, Plan, PlannedState, PlannedTransition, PlannedVariable }
 
 test "the rules are as large as the benchmark needs" {
   table = wizard_hall.rules()

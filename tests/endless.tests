@@ -1,7 +1,6 @@
 // Timers that make each other due, with no time passing.
 import statechart { Coil, Event, Machine, Op, Options, Rules }
-import ./added_time { add_time }
-import ./steps { score, scores, started }
+import ./support/helpers { add_time, score, scores, started }
 
 const again = Event(0)
 

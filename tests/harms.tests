@@ -2,11 +2,10 @@
 // something to random rules, and asks nothing of the model.
 import random { Rng }
 import statechart { Coil, Command, Event, Machine, Options, Timer }
-import ./added_time { add_time }
-import ./compare { play, step }
-import ./model { player_count }
-import ./steps { readings }
-import ./tables { Style, Table, event_count }
+import ./support/compare { play, step }
+import ./support/helpers { add_time, readings }
+import ./support/model { player_count }
+import ./support/tables { Style, Table, event_count }
 
 type SmallCount = Int where 1 <= it <= 16
 

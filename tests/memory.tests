@@ -1,5 +1,5 @@
 import statechart { BadRule, Event, Machine, Memory, Rules, State }
-import ./story { Story }
+import ./support/story { Story }
 
 const advance = Event(1)
 const pause = Event(2)

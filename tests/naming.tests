@@ -2,7 +2,8 @@
 // This asks nothing of the model, so it would still notice a mistake that the two shared.
 import random { Rng }
 import statechart { Command, Event, Lamp, Machine, Memory, Op, Rules }
-import ./model { Plan, PlannedState, player_count }
+import ./support/helpers { started }
+import ./support/model { Plan, PlannedState, player_count }
 
 // The plan's state 0 is a ball that remembers everything, and the players wait outside it.
 data Arcade { rules: Rules, plan: Plan }
@@ -89,8 +90,7 @@ fn Arcade.due(self, waiting: Machine, target: Int, around: [Int], state: Int) ->
 fn check_returns(seed: u64, state_count: Int) {
   var rng = random.new(seed), left = Map<Int, List<Int>>()
   arcade = Arcade.random(edit rng, state_count)
-  var machine = Machine(arcade.rules)
-  _ = machine.start()
+  var machine = started(arcade.rules)
   for _ in 0..20 {
     player = Int(machine.player())
     if left.get(player) is some(states) { expect arcade.plain_return(machine, 0) == states }

@@ -1,13 +1,14 @@
 import statechart { BadRule, Event, Machine, Op, Options, Rules }
+import ./support/helpers { started }
 
 const drain = Event(10)
 const start_button = Event(11)
 
 type Few = Int where 0 <= it < 3
-type Step = advance(Few) | pass_to(Few) | new_game
+type Play = advance(Few) | pass_to(Few) | new_game
 
 // There are three ladders side by side, and only the first two remember. A hit climbs a rung.
-test "a returning player gets back exactly what they left" (steps: List<Step>) {
+test "a returning player gets back exactly what they left" (plays: List<Play>) {
   var rules = Rules()
   ball = rules.parallel(rules.top(), "ball")
   hits = rules.player_variable(100)
@@ -29,11 +30,10 @@ test "a returning player gets back exactly what they left" (steps: List<Step>) {
   }
 
   rules.move(ball, start_button, ball, [:new_game])
-  var machine = Machine(rules, Options { players: 3 })
-  _ = machine.start()
+  var machine = started(rules, Options { players: 3 })
   var player = 0, heights = [[0; 3]; 3], counts = [100; 3], total = 0
-  for step in steps {
-    match step {
+  for next_play in plays {
+    match next_play {
       :advance(ladder) => {
         _ = machine.hit(Event(ladder))
         heights[player][ladder] += 1
@@ -119,8 +119,7 @@ test "a region after the one that changes the player acts for the incoming playe
   rules.react(rules.state(game, "turn"), drain, [:push(1), :set_player])
   rules.react(rules.state(game, "after"), drain, [:push(500), :score], when: [:player, :is_zero])
 
-  var machine = Machine(rules)
-  _ = machine.start()
+  var machine = started(rules)
   expect machine.hit(drain) == [:score(0, 100), :score(1, 500)]
 }
 
@@ -131,7 +130,6 @@ test "so does an event that the outgoing player's exit action raised" {
   rules.react(rules.top(), count_bonus, [:push(500), :score])
   rules.move(ball, drain, ball, [:push(1), :set_player])
 
-  var machine = Machine(rules)
-  _ = machine.start()
+  var machine = started(rules)
   expect machine.hit(drain) == [:score(1, 500)]
 }

@@ -1,5 +1,6 @@
 import statechart { Event, Machine, Options, Rules }
-import ./story { Story }
+import ./support/helpers { started }
+import ./support/story { Story }
 
 const target = Event(1)
 const first = Event(100)
@@ -56,9 +57,7 @@ fn countdown(count: Int, options: Options) -> Machine {
     when: [:load(left)],
   )
 
-  var machine = Machine(rules, options)
-  _ = machine.start()
-  machine
+  started(rules, options)
 }
 
 test "a hit may raise max_raised events, and no more" {

@@ -1,8 +1,8 @@
 import random
 import statechart { BadRule, Event, Machine, Options }
-import ./compare { play_both, restart_both }
-import ./model { Model, PlannedTransition, player_count }
-import ./tables { Style, Table, event_count }
+import ./support/compare { play_both, restart_both }
+import ./support/model { Model, PlannedTransition, player_count }
+import ./support/tables { Style, Table, event_count }
 
 type SmallCount = Int where 1 <= it <= 24
 

@@ -1,7 +1,8 @@
 import random
 import statechart { Coil, Command, Event, Machine, Op, Rules }
-import ./compare { play }
-import ./tables { Style, Table, event_count }
+import ./support/compare { play }
+import ./support/helpers { started }
+import ./support/tables { Style, Table, event_count }
 
 const target = Event(1)
 const mistake = Event(2)
@@ -53,8 +54,7 @@ test "a host lets go of a magnet when a hit faults" {
   var rules = Rules()
   rules.react(rules.top(), target, [:hold(Coil(4))])
   rules.react(rules.top(), mistake, division_by_zero)
-  var machine = Machine(rules), sent = List<Command>()
-  _ = machine.start()
+  var machine = started(rules), sent = List<Command>()
   for switch in [target, mistake] { on_switch(edit machine, switch, edit sent) }
   expect sent == [:hold(Coil(4)), :release(Coil(4))]
 }

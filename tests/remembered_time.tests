@@ -1,5 +1,5 @@
-import statechart { Coil, Command, Event, Machine, Op, Rules, State, Timer }
-import ./steps { readings, score, scores, started }
+import statechart { Coil, Command, Event, Op, Rules, State, Timer }
+import ./support/helpers { other_player, readings, score, scores, started }
 
 const scoop = Event(0)
 const drain = Event(1)
@@ -27,7 +27,7 @@ fn Mine.new(after_rush: Str = "shaft") -> Mine {
   ]
 
   rules.move(states["shaft"], scoop, states["rush"])
-  rules.move(ball, drain, states["armed"], [:push(1), :player, :subtract, :set_player])
+  rules.move(ball, drain, states["armed"], other_player)
   rules.move(ball, leave, states["away"])
   Mine { rules, states, timers }
 }
@@ -85,7 +85,7 @@ test "a mode that timed out doesn't come back endless" {
 
 test "nor does one whose timer goes straight back to it, or changes the player" {
   var mine = Mine()
-  action: List<Op> = each([], [:push(1), :player, :subtract, :set_player])
+  action: List<Op> = each([], other_player)
   short = mine.rules.move_after(mine.states["armed"], 4000, mine.states["ball"], action)
   var machine = started(mine.rules)
   for _ in 0..3 {

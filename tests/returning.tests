@@ -1,6 +1,7 @@
 // Moves that enter a mode that remembers everything, and name a state inside it.
-import statechart { Event, Machine, Memory, Op, State }
-import ./story { Story }
+import statechart { Event, Machine, Memory, State }
+import ./support/helpers { other_player }
+import ./support/story { Story }
 
 const drain = Event(100)
 const start_afresh = Event(101)
@@ -50,7 +51,6 @@ fn gold_mine(rush: Memory = :nothing) -> Mine {
   var mine = Mine {}
   mine.add_ball("top", :everything, rush)
   (ball, armed) = (mine.at("ball"), mine.at("armed"))
-  other_player: List<Op> = [:push(1), :player, :subtract, :set_player]
   mine.story.rules.move(ball, drain, armed, other_player)
   mine.story.rules.move(ball, start_afresh, armed, other_player + [:forget(ball)])
   mine.story.rules.move(mine.at("spent"), cross, mine.at("seam"))

@@ -1,5 +1,6 @@
 // Rules have no limit on their size, and random ones never get this large.
 import statechart { Command, Event, Lamp, Machine, Op, Options, Rules }
+import ./support/helpers { started }
 
 const again = Event(65_535)
 
@@ -38,8 +39,7 @@ test "a move that names the deepest of thousands of levels brings back all that'
   }
 
   rules.move(outermost, again, level)
-  var machine = Machine(rules)
-  _ = machine.start()
+  var machine = started(rules)
   _ = machine.hit(dig)
   left = machine.active_names()
   expect left.count(name => name == "lit") == 2 * depth
@@ -58,8 +58,7 @@ test "five thousand regions all move on one hit, in order" {
     rules.move(dark, again, lit)
   }
 
-  var machine = Machine(rules)
-  _ = machine.start()
+  var machine = started(rules)
   expect machine.hit(again) == List.filled_by(5000, number => Command.lamp(Lamp(number), :on))
   expect machine.hit(again).is_empty()
 }
@@ -75,8 +74,7 @@ test "the stack has no fixed depth" {
 fn score_as(player: Int) -> Int {
   var rules = Rules()
   rules.react(rules.top(), again, [:push(player), :set_player, :player, :score])
-  var machine = Machine(rules, Options { players: 255 })
-  _ = machine.start()
+  var machine = started(rules, Options { players: 255 })
   [:score(scorer, points)] = machine.hit(again) else panic("the hit scores once")
   expect scorer == points
   points
@@ -102,8 +100,7 @@ test "an inner state beats its parent, however many states lie between them" {
   }
 
   rules.react(game, again, [:push(1), :score])
-  var machine = Machine(rules)
-  _ = machine.start()
+  var machine = started(rules)
   expect machine.hit(again) == List.filled_by(3, number => Command.lamp(Lamp(number), :on))
   expect machine.hit(again) == List.filled_by(3, number => Command.lamp(Lamp(number), :off))
   expect machine.hit(Event(1)) == [:lamp(Lamp(1), :flashing)]
@@ -144,8 +141,7 @@ test "a short move enters its target's child, wherever the words divide them" {
   rules.move(region, Event(0), source)
   rules.move(source, again, target)
 
-  var machine = Machine(rules)
-  _ = machine.start()
+  var machine = started(rules)
   for event in [Event(0), again] { _ = machine.hit(event) }
   expect machine.active_names() == ["top", "region", "target", "child"]
 }
@@ -154,8 +150,7 @@ test "a condition can be the largest number, in a variable that a test can't nam
   var rules = Rules()
   variables = List.filled_by(5000, _ => rules.variable(Int.max_value()))
   rules.react(rules.top(), again, [:push(1), :score], when: [:load(variables[4999])])
-  var machine = Machine(rules)
-  _ = machine.start()
+  var machine = started(rules)
   expect machine.hit(again) == [:score(0, 1)]
 }
 
@@ -173,12 +168,12 @@ test "so does any other long calculation, in an action or a condition" {
   var rules = Rules()
   for _ in 0..each(0, 5000) { _ = rules.variable() }
   number = rules.variable(1)
-  step: List<Op> = [
+  stage: List<Op> = [
     each(Op.push(0), :push(1), :load(number)),
     each(Op.add, :subtract, :multiply, :divide, :remainder, :less, :both),
   ]
 
-  ops = [Op.load(number)] + step.repeat(100_000)
+  ops = [Op.load(number)] + stage.repeat(100_000)
   rules.react(rules.top(), again, ops + [:score], when: ops)
   expect Machine(rules) succeeds
 }
@@ -194,8 +189,7 @@ test "twenty thousand timers that are due together fire from the inside out, and
   }
 
   rules.move(state, again, outermost)
-  var machine = Machine(rules)
-  _ = machine.start()
+  var machine = started(rules)
   expect machine.step(65_535).is_empty() and machine.hit(again).is_empty()
   expect machine.step(1)
     == List.filled_by(depth, level => Command.lamp(Lamp(depth - 1 - level), :on))
@@ -211,8 +205,7 @@ test "one hit can leave twenty thousand timers with no time, together or each by
   }
 
   rules.react(rules.top(), again, cuts)
-  var machine = Machine(rules)
-  _ = machine.start()
+  var machine = started(rules)
   lamps = List.filled_by(count, number => Command.lamp(Lamp(number), :on))
   expect machine.hit(again) == if is_chain { lamps.reversed() } else { lamps }
 }

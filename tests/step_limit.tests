@@ -1,8 +1,7 @@
 // The limit on all the events of one step.
 import statechart { Coil, Command, Event, Machine, Op, Options, Rules }
 import ../bench/storm { storm }
-import ./added_time { add_time }
-import ./steps { score, scores, started }
+import ./support/helpers { add_time, score, scores, started }
 
 test "a step can have a million events, and no more" {
   var rules = Rules()

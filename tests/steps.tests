@@ -1,23 +1,9 @@
-import statechart { Coil, Command, Event, Lamp, Machine, Op, Options, Rules, Timer }
+import statechart { Coil, Command, Event, Lamp, Machine, Options, Rules }
+import ./support/helpers { readings, score, scores, started }
 
 const target = Event(0)
 const drain = Event(1)
 const raised = Event(2)
-
-pub fn score(points: Int) -> List<Op> { [:push(points), :score] }
-
-// Returns the commands that give player 0 each of those scores.
-pub fn scores(points: [Int]) -> List<Command> { points.map(each => Command.score(0, each)) }
-
-pub fn started(rules: Rules, options: Options = Options {}) -> Machine {
-  var machine = Machine(rules, options)
-  _ = machine.start()
-  machine
-}
-
-pub fn readings(machine: Machine, timers: [Timer]) -> List<Int> {
-  timers.map(timer => machine.time_left(timer))
-}
 
 test "a timer fires on its last millisecond, counted from its state's latest entry" {
   var rules = Rules()

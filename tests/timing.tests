@@ -1,9 +1,9 @@
 // Random rules that have timers.
 import random { Rng }
 import statechart { Command, Event, Machine, Options }
-import ./compare { Outcome, play, play_both, restart_both, step, step_both }
-import ./model { Model, player_count }
-import ./tables { Style, Table, event_count }
+import ./support/compare { Outcome, play, play_both, restart_both, step, step_both }
+import ./support/model { Model, player_count }
+import ./support/tables { Style, Table, event_count }
 
 type SmallCount = Int where 1 <= it <= 24
 

@@ -1,5 +1,5 @@
 import statechart { Event }
-import ./story { Story }
+import ./support/story { Story }
 
 const target = Event(1)
 const drain = Event(2)
@@ -49,9 +49,9 @@ test "each region takes the same hit, and a state that it enters doesn't" {
   game = story.parallel(story.top(), "game")
   for name in ["a", "b"] {
     region = story.state(game, name)
-    steps = [1, 2, 3].map(n => story.state(region, "{name}{n}"))
-    story.rules.move(steps[0], target, steps[1])
-    story.rules.move(steps[1], target, steps[2])
+    stages = [1, 2, 3].map(n => story.state(region, "{name}{n}"))
+    story.rules.move(stages[0], target, stages[1])
+    story.rules.move(stages[1], target, stages[2])
   }
 
   var machine = story.started()

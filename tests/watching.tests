@@ -1,9 +1,9 @@
 // These ask nothing of the model, so they would still notice a mistake that the two shared.
 import random
 import statechart { Command, Event, Fault, Machine, Options }
-import ./compare { Outcome, play }
-import ./model { Plan }
-import ./tables { Style, Table, event_count }
+import ./support/compare { Outcome, play }
+import ./support/model { Plan }
+import ./support/tables { Style, Table, event_count }
 
 type SmallCount = Int where 1 <= it <= 24
 
@@ -34,9 +34,9 @@ fn watch(plan: Plan, edit lit: Set<Int>, commands: [Command]) {
 
 // A machine whose rules only report the events that they would raise. Its host gives it those one
 // call at a time, so each has to finish before the next begins, and can be watched by itself.
-type Stepper { plan: Plan, machine: Machine, lit: Set<Int> = Set(), raised_count: Int = 0 }
+type Relay { plan: Plan, machine: Machine, lit: Set<Int> = Set(), raised_count: Int = 0 }
 
-fn Stepper.play(edit self, hit: Event) -> Outcome {
+fn Relay.play(edit self, hit: Event) -> Outcome {
   var events: List<Event> = [hit], sent = List<Command>(), handled = 0
   while handled < events.size {
     if events.size - 1 > max_raised { return :fault(Fault.too_many_raised) }
@@ -62,14 +62,14 @@ fn watch_game(seed: u64, state_count: Int) -> Int {
   twin = Table.random(edit same_rng, state_count, Style { ..style, raises: false })
   unstarted = Machine(twin.rules)
   var machine = Machine(table.rules, Options { max_raised })
-  var stepper = Stepper { plan: twin.plan, machine: unstarted }
+  var relay = Relay { plan: twin.plan, machine: unstarted }
   for _ in 0..60 {
     hit = Event(rng.below(event_count))
-    expect play(edit machine, hit) == stepper.play(hit)
-    if not machine.is_running { (stepper.machine, stepper.lit) = (unstarted, Set()) }
+    expect play(edit machine, hit) == relay.play(hit)
+    if not machine.is_running { (relay.machine, relay.lit) = (unstarted, Set()) }
   }
 
-  stepper.raised_count
+  relay.raised_count
 }
 
 test "states are left inside out and entered outside in, once" (seed: u64, count: SmallCount) {

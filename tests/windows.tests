@@ -5,9 +5,9 @@ import ../chart { window_size }
 import ../commands { Event }
 import ../draft
 import ../machine { Machine, Options }
-import ./compare { play_both }
-import ./model { Model, player_count }
-import ./tables { Style, Table, event_count }
+import ./support/compare { play_both }
+import ./support/model { Model, player_count }
+import ./support/tables { Style, Table, event_count }
 
 // Returns whether any event's listeners took more than one window.
 fn agrees_when_spread(seed: u64, state_count: Int, most_idle: Int) -> Bool {

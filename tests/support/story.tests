@@ -1,5 +1,6 @@
 // Rules whose commands tell which states were left and entered, and which actions ran.
 import statechart { Command, Event, Lamp, Machine, Memory, Op, Rules, State }
+import ./helpers { started }
 
 pub data Story { rules: Rules = Rules(), words: List<Text> = [] }
 
@@ -25,11 +26,7 @@ fn Story.narrate(edit self, state: State, name: Str) -> State {
   state
 }
 
-pub fn Story.started(self) -> Machine {
-  var machine = Machine(@rules)
-  _ = machine.start()
-  machine
-}
+pub fn Story.started(self) -> Machine { started(@rules) }
 
 // Gives the machine a hit, and returns the words for what happened.
 pub fn Story.tell(self, edit machine: Machine, event: Event) -> Text {
