@@ -1,59 +1,53 @@
-import statechart { BadRule, Event, Flaw, Lamp, Machine, Op, Options, Rules, State, Timer }
-import ./support/helpers { add_time, other_player, readings, score, scores, started }
+import statechart { BadRule, Event, Flaw, Lamp, Machine, Op, Options, Rules, Timer }
+import ./support/helpers { add_time, readings, score, scores, started }
+import ./support/mine { Mine, drain, scoop }
 
-const scoop = Event(0)
 const bonus = Event(1)
 const penalty = Event(2)
-const drain = Event(3)
 const target = Event(4)
 const raised = Event(5)
 
-// A timed mode, with a shot that adds to its time and one that takes from it.
-data Mine { rules: Rules, shaft: State, rush: State, countdown: Timer }
-
-fn Mine.new(remembers: Bool = false) -> Mine {
-  var rules = Rules()
-  mine = if remembers { rules.state(rules.top(), "mine", remembers: :child) } else { rules.top() }
-  (shaft, rush) = (rules.state(mine, "shaft"), rules.state(mine, "rush"))
-  rules.light(rush, Lamp(7))
-  countdown = rules.move_after(rush, 30_000, shaft, score(7))
-  rules.move(shaft, scoop, rush)
-  rules.move(mine, drain, mine, other_player)
-  rules.react(rules.top(), bonus, add_time(countdown, 5000))
-  rules.react(rules.top(), penalty, add_time(countdown, -5000))
-  Mine { rules, shaft, rush, countdown }
+// Has the rush light a lamp and end on a timer, with a shot that adds to that and one that takes
+// from it.
+fn Mine.add_shots(edit self) -> Timer {
+  @rules.light(@rush, Lamp(7))
+  countdown = @rules.move_after(@rush, 30_000, @shaft, score(7))
+  @rules.react(@rules.top(), bonus, add_time(countdown, 5000))
+  @rules.react(@rules.top(), penalty, add_time(countdown, -5000))
+  countdown
 }
 
 test "a shot adds to a running timer, and a penalty takes from it" {
-  mine = Mine()
+  var mine = Mine(remembers: :nothing)
+  countdown = mine.add_shots()
   var machine = started(mine.rules)
-  expect machine.hit(bonus).is_empty() and machine.time_left(mine.countdown) == 0
+  expect machine.hit(bonus).is_empty() and machine.time_left(countdown) == 0
   _ = machine.hit(scoop)
-  expect machine.time_left(mine.countdown) == 30_000
+  expect machine.time_left(countdown) == 30_000
   _ = machine.step(8000)
-  expect machine.hit(bonus).is_empty() and machine.time_left(mine.countdown) == 27_000
+  expect machine.hit(bonus).is_empty() and machine.time_left(countdown) == 27_000
   for _ in 0..2 { _ = machine.hit(penalty) }
-  expect machine.time_left(mine.countdown) == 17_000
+  expect machine.time_left(countdown) == 17_000
   expect machine.step(16_999).is_empty() and machine.is_active(mine.rush)
   expect machine.step(1) == [:lamp(Lamp(7), :off), :score(0, 7)] and machine.is_active(mine.shaft)
 
   // Its length is as it was.
   _ = machine.hit(scoop)
-  expect machine.time_left(mine.countdown) == 30_000
+  expect machine.time_left(countdown) == 30_000
 }
 
 test "a player comes back to the changed time, which another player's shots don't touch" {
-  mine = Mine(remembers: true)
-  var machine = started(mine.rules)
-  _ = machine.hit(scoop)
+  var mine = Mine()
+  countdown = mine.add_shots()
+  var machine = mine.in_rush()
   _ = machine.step(8000)
   for event in [bonus, drain] { _ = machine.hit(event) }
   expect machine.player() == 1 and machine.is_active(mine.shaft)
   for event in [bonus, scoop] { _ = machine.hit(event) }
-  expect machine.time_left(mine.countdown) == 30_000
+  expect machine.time_left(countdown) == 30_000
   _ = machine.hit(drain)
   expect machine.player() == 0 and machine.is_active(mine.rush)
-  expect machine.time_left(mine.countdown) == 27_000
+  expect machine.time_left(countdown) == 27_000
 }
 
 test "nor do their own shots, while the mode isn't active" {
@@ -122,17 +116,13 @@ test "a short move's actions change just the timer that they name" {
 }
 
 test "a timer that a hit leaves with no time fires in that hit, after its raised events" {
-  var mine = Mine()
-  mine.rules.react(
-    mine.rush,
-    target,
-    add_time(mine.countdown, -40_000) + score(1) + [:raise(raised)],
-  )
+  var mine = Mine(remembers: :nothing)
+  countdown = mine.add_shots()
+  mine.rules.react(mine.rush, target, add_time(countdown, -40_000) + score(1) + [:raise(raised)])
   mine.rules.react(mine.rules.top(), raised, score(2))
-  var machine = started(mine.rules)
-  _ = machine.hit(scoop)
+  var machine = mine.in_rush()
   expect machine.hit(target) == scores([1, 2]) + [:lamp(Lamp(7), :off), :score(0, 7)]
-  expect machine.is_active(mine.shaft) and machine.time_left(mine.countdown) == 0
+  expect machine.is_active(mine.shaft) and machine.time_left(countdown) == 0
 }
 
 test "a repeating timer starts over with its usual length, and can fire twice with no step" {
@@ -180,20 +170,20 @@ test "any number is accepted, and a spent timer stays spent" {
 }
 
 test "a raised event can put off a timer that the hit made due, and the excess is gone" {
-  var mine = Mine()
-  mine.rules.react(mine.rush, target, add_time(mine.countdown, -40_000) + [:raise(bonus)])
-  var machine = started(mine.rules)
-  _ = machine.hit(scoop)
-  expect machine.hit(target).is_empty() and machine.time_left(mine.countdown) == 5000
+  var mine = Mine(remembers: :nothing)
+  countdown = mine.add_shots()
+  mine.rules.react(mine.rush, target, add_time(countdown, -40_000) + [:raise(bonus)])
+  var machine = mine.in_rush()
+  expect machine.hit(target).is_empty() and machine.time_left(countdown) == 5000
 }
 
 test "a timer that's made due and then left doesn't fire, and comes back with 1 ms" {
-  var mine = Mine(remembers: true)
-  mine.rules.react(mine.rush, target, add_time(mine.countdown, -40_000) + [:raise(drain)])
-  var machine = started(mine.rules)
-  _ = machine.hit(scoop)
+  var mine = Mine()
+  countdown = mine.add_shots()
+  mine.rules.react(mine.rush, target, add_time(countdown, -40_000) + [:raise(drain)])
+  var machine = mine.in_rush()
   expect machine.hit(target) == [:lamp(Lamp(7), :off)]
-  expect machine.hit(drain) == [:lamp(Lamp(7), :on)] and machine.time_left(mine.countdown) == 1
+  expect machine.hit(drain) == [:lamp(Lamp(7), :on)] and machine.time_left(countdown) == 1
 }
 
 test "timers that are made due go in the usual order, each with its own raised events" {

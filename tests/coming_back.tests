@@ -1,41 +1,14 @@
 // What a timed mode's timers do when a player drains, and memory brings the mode back.
-import statechart { Coil, Command, Event, Machine, Op, Options, Rules, State, Timer }
-import ./support/helpers { add_time, other_player, readings, score, scores, started }
+import statechart { Coil, Command, Event, Op, Rules, Timer }
+import ./support/helpers { add_time, readings, score, scores, started }
+import ./support/mine { Mine, come_back_after, drain, scoop }
 
-const scoop = Event(0)
-const drain = Event(1)
 const plain_return = Event(2)
 const unheard = Event(3)
 const relay = Event(8)
 const time_up = Event(9)
 
 const magnet = Coil(5)
-
-data Mine { rules: Rules, mine: State, away: State, shaft: State, rush: State }
-
-fn Mine.new() -> Mine {
-  var rules = Rules()
-  mine = rules.state(rules.top(), "mine", remembers: :child)
-  away = rules.state(rules.top(), "away")
-  (shaft, rush) = (rules.state(mine, "shaft"), rules.state(mine, "rush"))
-  rules.move(shaft, scoop, rush)
-  rules.move(mine, drain, mine, other_player)
-  Mine { rules, mine, away, shaft, rush }
-}
-
-// Returns a machine whose first player has just entered the rush.
-fn Mine.in_rush(self) -> Machine {
-  var machine = started(@rules, Options { players: 2 })
-  _ = machine.hit(scoop)
-  machine
-}
-
-// Plays for a while, drains, and has the other player drain at once. Returns the last commands.
-fn come_back_after(edit machine: Machine, ms: u16) -> List<Command> {
-  _ = machine.step(ms)
-  _ = machine.hit(drain)
-  machine.hit(drain).list()
-}
 
 // Has the rush hold the magnet, and returns its three timers. The first has the given action.
 fn Mine.add_magnet(edit self, action: [Op]) -> List<Timer> {

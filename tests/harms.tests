@@ -1,15 +1,11 @@
 // What must never happen to a table or a player, whatever else its rules do. Each test adds
 // something to random rules, and asks nothing of the model.
 import random { Rng }
-import statechart { Coil, Command, Event, Machine, Options, Timer }
+import statechart { Coil, Command, Event, Machine, Timer }
 import ./support/compare { play, step }
 import ./support/helpers { add_time, readings }
-import ./support/model { player_count }
-import ./support/tables { Style, Table, event_count }
+import ./support/tables { SmallCount, Style, Table, event_count, random_options }
 
-type SmallCount = Int where 1 <= it <= 16
-
-const options = Options { players: player_count, max_raised: 20 }
 const busy = Style { timer_count: 6, raise_chance: 0.1, change_chance: 0.2 }
 
 // The random rules hold no coil from here up.
@@ -37,7 +33,7 @@ test "no magnet stays on for longer than its state's timer allows" (seed: u64, c
     _ = table.rules.react_after(state.handle, lengths[index], [:release(magnet)])
   }
 
-  var machine = Machine(table.rules, options), held_at = Map<Int, Int>(), now = 0
+  var machine = Machine(table.rules, random_options), held_at = Map<Int, Int>(), now = 0
   for _ in 0..200 {
     is_hit = not machine.is_running or rng.chance(0.3)
     if not is_hit { now += 1 }
@@ -82,7 +78,7 @@ test "no timed mode is ever active with no end" (seed: u64, count: SmallCount) {
   var rng = random.new(seed)
   var table = Table.random(edit rng, count, busy)
   endings = List.filled_by(count, index => add_ending(edit table, edit rng, index))
-  var machine = Machine(table.rules, options)
+  var machine = Machine(table.rules, random_options)
   for _ in 0..200 {
     play_on(edit machine, edit rng)
     for index, state in table.plan.states {
@@ -112,7 +108,7 @@ test "nobody gains or loses time by leaving and coming straight back" (
 
   (handle, drain) = (table.plan.states[mode].handle, Event(event_count))
   table.rules.move(handle, drain, handle)
-  var machine = Machine(table.rules, options)
+  var machine = Machine(table.rules, random_options)
   for _ in 0..100 {
     play_on(edit machine, edit rng)
     if not machine.is_running { continue }

@@ -8,9 +8,9 @@ const come_back = Event(3)
 const raised = Event(4)
 
 // A ball with a saver and a timed mode. Its timers are the saver's, the rush's and the warning.
-data Mine { rules: Rules, states: Map<Text, State>, timers: List<Timer> }
+data TimedBall { rules: Rules, states: Map<Text, State>, timers: List<Timer> }
 
-fn Mine.new(after_rush: Str = "shaft") -> Mine {
+fn TimedBall.new(after_rush: Str = "shaft") -> TimedBall {
   var rules = Rules()
   ball = rules.parallel(rules.top(), "ball", remembers: :everything)
   var states: Map<Text, State> =
@@ -29,25 +29,25 @@ fn Mine.new(after_rush: Str = "shaft") -> Mine {
   rules.move(states["shaft"], scoop, states["rush"])
   rules.move(ball, drain, states["armed"], other_player)
   rules.move(ball, leave, states["away"])
-  Mine { rules, states, timers }
+  TimedBall { rules, states, timers }
 }
 
 test "each player comes back to their own time" {
-  mine = Mine()
-  var machine = started(mine.rules)
+  table = TimedBall()
+  var machine = started(table.rules)
   _ = machine.hit(scoop)
   expect machine.step(8000) == scores([1])
   _ = machine.hit(drain)
-  expect machine.is_active(mine.states["shaft"])
-    and readings(machine, mine.timers) == [10_000, 0, 0]
+  expect machine.is_active(table.states["shaft"])
+    and readings(machine, table.timers) == [10_000, 0, 0]
   _ = machine.hit(scoop)
   expect machine.step(20_000) == [:score(1, 1)]
   _ = machine.hit(drain)
-  expect readings(machine, mine.timers) == [10_000, 22_000, 0]
-  expect machine.step(21_999).is_empty() and machine.is_active(mine.states["rush"])
-  expect machine.step(1).is_empty() and machine.is_active(mine.states["shaft"])
+  expect readings(machine, table.timers) == [10_000, 22_000, 0]
+  expect machine.step(21_999).is_empty() and machine.is_active(table.states["rush"])
+  expect machine.step(1).is_empty() and machine.is_active(table.states["shaft"])
   _ = machine.hit(drain)
-  expect machine.player() == 1 and readings(machine, mine.timers) == [10_000, 10_000, 0]
+  expect machine.player() == 1 and readings(machine, table.timers) == [10_000, 10_000, 0]
 }
 
 test "a state that's named or forgotten starts afresh, and time away doesn't count" {
@@ -59,38 +59,38 @@ test "a state that's named or forgotten starts afresh, and time away doesn't cou
     ("ball", "rush", [2000, 22_000, 0]),
     ("ball", "ball", [10_000, 0, 0]),
   )
-  var mine = Mine()
-  mine.rules.move(mine.states["away"], come_back, mine.states[target], [
-    :forget(mine.states[forgotten]),
+  var table = TimedBall()
+  table.rules.move(table.states["away"], come_back, table.states[target], [
+    :forget(table.states[forgotten]),
   ])
-  var machine = started(mine.rules)
+  var machine = started(table.rules)
   _ = machine.hit(scoop)
   _ = machine.step(8000)
   _ = machine.hit(leave)
   expect machine.step(60_000).is_empty()
   _ = machine.hit(come_back)
-  expect readings(machine, mine.timers) == times
+  expect readings(machine, table.timers) == times
 }
 
 test "a mode that timed out doesn't come back endless" {
-  var mine = Mine(after_rush: "away")
-  mine.rules.move(mine.states["away"], come_back, mine.states["ball"])
-  var machine = started(mine.rules)
+  var table = TimedBall(after_rush: "away")
+  table.rules.move(table.states["away"], come_back, table.states["ball"])
+  var machine = started(table.rules)
   _ = machine.hit(scoop)
   _ = machine.step(30_000)
   _ = machine.hit(come_back)
-  expect machine.is_active(mine.states["spent"])
-    and readings(machine, mine.timers) == [0, 30_000, 5000]
+  expect machine.is_active(table.states["spent"])
+    and readings(machine, table.timers) == [0, 30_000, 5000]
 }
 
 test "nor does one whose timer goes straight back to it, or changes the player" {
-  var mine = Mine()
+  var table = TimedBall()
   action: List<Op> = each([], other_player)
-  short = mine.rules.move_after(mine.states["armed"], 4000, mine.states["ball"], action)
-  var machine = started(mine.rules)
+  short = table.rules.move_after(table.states["armed"], 4000, table.states["ball"], action)
+  var machine = started(table.rules)
   for _ in 0..3 {
     _ = machine.step(4000)
-    expect readings(machine, [mine.timers[0], short]) == [10_000, 4000]
+    expect readings(machine, [table.timers[0], short]) == [10_000, 4000]
   }
 }
 
@@ -116,17 +116,17 @@ test "a spent timer inside a mode that timed out stays spent, unless it's forgot
 }
 
 test "a new game and a new start clear every player's time" {
-  var mine = Mine()
-  mine.rules.move(mine.states["ball"], come_back, mine.states["ball"], [:new_game])
-  mine.rules.move(mine.states["ball"], raised, mine.states["ball"], [:push(1), :set_player])
-  var machine = started(mine.rules)
+  var table = TimedBall()
+  table.rules.move(table.states["ball"], come_back, table.states["ball"], [:new_game])
+  table.rules.move(table.states["ball"], raised, table.states["ball"], [:push(1), :set_player])
+  var machine = started(table.rules)
   _ = machine.step(3000)
   _ = machine.hit(raised)
   _ = machine.step(4000)
   _ = if each(true, false) { machine.hit(come_back).size } else { machine.start().size }
-  expect machine.time_left(mine.timers[0]) == 10_000
+  expect machine.time_left(table.timers[0]) == 10_000
   _ = machine.hit(raised)
-  expect machine.time_left(mine.timers[0]) == 10_000
+  expect machine.time_left(table.timers[0]) == 10_000
 }
 
 test "forgetting and a new game don't touch a timer whose state stays active" {

@@ -1,27 +1,8 @@
 // Random rules that have timers.
 import random { Rng }
-import statechart { Command, Event, Machine, Options }
-import ./support/compare { Outcome, play, play_both, restart_both, step, step_both }
-import ./support/model { Model, player_count }
-import ./support/tables { Style, Table, event_count }
-
-type SmallCount = Int where 1 <= it <= 24
-
-const options = Options { players: player_count, max_raised: 20 }
-
-fn agrees_with_model(seed: u64, state_count: Int, style: Style, max_step_events: Size = 1_000_000) {
-  var rng = random.new(seed)
-  table = Table.random(edit rng, state_count, style)
-  var machine = Machine(table.rules, Options { ..options, max_step_events })
-  var model = Model { plan: table.plan, max_raised: 20, max_step_events }
-  expect machine.releases() == table.plan.releases()
-  for turn in 0..50 {
-    // Nothing of the first game may show in the second.
-    if turn == 40 { restart_both(edit machine, edit model) }
-    play_both(edit machine, edit model, Event(rng.below(event_count)))
-    step_both(edit machine, edit model, u16(rng.below(6)))
-  }
-}
+import statechart { Command, Event, Machine }
+import ./support/compare { Outcome, Trial, play, step }
+import ./support/tables { SmallCount, Style, Table, event_count, random_options }
 
 test "small rules with timers do what the plain model does" (
   seed: u64,
@@ -29,19 +10,20 @@ test "small rules with timers do what the plain model does" (
   timer_count: SmallCount,
   is_irregular: Bool,
 ) {
-  agrees_with_model(seed, state_count, Style { timer_count, is_irregular, coil_count: 40 })
+  Trial(seed, state_count, Style { timer_count, is_irregular, coil_count: 40 }).agrees_with_model()
 }
 
 // Short timers often fall due together, and long ones are often left with time to run.
 test "so do hundreds of middling ones, and deep ones" {
   (longest_timer, latest_parents, first) = (each(4, 40), each(3, 14), each(0..5) * 20)
   for seed in first..first + 20 {
-    agrees_with_model(u64(seed), 14, Style { timer_count: 14, longest_timer, latest_parents })
+    Trial(u64(seed), 14, Style { timer_count: 14, longest_timer, latest_parents })
+      .agrees_with_model()
   }
 }
 
 test "so do rules that are spread over many words" {
-  agrees_with_model(u64(each(0..10)), 16, Style { timer_count: 20, most_idle: 200 })
+  Trial(u64(each(0..10)), 16, Style { timer_count: 20, most_idle: 200 }).agrees_with_model()
 }
 
 test "so do small rules whose actions change the timers" (
@@ -50,7 +32,8 @@ test "so do small rules whose actions change the timers" (
   timer_count: SmallCount,
   is_irregular: Bool,
 ) {
-  agrees_with_model(seed, state_count, Style { timer_count, is_irregular, change_chance: 0.4 })
+  Trial(seed, state_count, Style { timer_count, is_irregular, change_chance: 0.4 })
+    .agrees_with_model()
 }
 
 // With few states and many raised events, timers often make each other due without end.
@@ -65,21 +48,23 @@ test "so do hundreds more of those, and ones that are spread over many words" {
   }
 
   first = each(0..3) * 20
-  for seed in first..first + 20 { agrees_with_model(u64(seed), state_count, style) }
+  for seed in first..first + 20 { Trial(u64(seed), state_count, style).agrees_with_model() }
 }
 
 // With long actions and few coils, a timer often releases one that its state holds.
 test "so do rules whose timers let go of their states' coils" {
   style = Style { timer_count: 12, more_effects: 0.8, coil_count: 3, change_chance: each(0.0, 0.4) }
   first = each(0..3) * 20
-  for seed in first..first + 20 { agrees_with_model(u64(seed), 8, style) }
+  for seed in first..first + 20 { Trial(u64(seed), 8, style).agrees_with_model() }
 }
 
 // These limits are low enough to be met often, and sometimes at the same event as another limit.
 test "so do rules whose steps may have few events" {
   style = Style { timer_count: 10, raise_chance: 0.15, change_chance: each(0.0, 0.5) }
   max_step_events = each(0, 1, 3, 8, 30)
-  for seed in 0..20 { agrees_with_model(u64(seed), 5, style, max_step_events) }
+  for seed in 0..20 {
+    Trial(u64(seed), 5, style).agrees_with_model(max_step_events: max_step_events)
+  }
 }
 
 fn step_in_slices(edit machine: Machine, edit rng: Rng, ms: Int) -> Outcome {
@@ -99,7 +84,7 @@ test "it makes no difference how the time between hits is sliced" (seed: u64, co
   var rng = random.new(seed)
   style = Style { timer_count: count, longest_timer: 20, change_chance: each(0.0, 0.4) }
   table = Table.random(edit rng, count, style)
-  var whole = Machine(table.rules, options), sliced = Machine(table.rules, options)
+  var whole = Machine(table.rules, random_options), sliced = Machine(table.rules, random_options)
   for _ in 0..40 {
     (event, ms) = (Event(rng.below(event_count)), rng.below(30))
     expect play(edit whole, event) == play(edit sliced, event)

@@ -3,9 +3,7 @@ import random
 import statechart { Command, Event, Fault, Machine, Options }
 import ./support/compare { Outcome, play }
 import ./support/model { Plan }
-import ./support/tables { Style, Table, event_count }
-
-type SmallCount = Int where 1 <= it <= 24
+import ./support/tables { SmallCount, Style, Table, event_count }
 
 const max_raised = 20
 

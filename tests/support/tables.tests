@@ -3,13 +3,19 @@
 // Each state has the lamp with its own index, which is on while it's active. Each transition
 // or timer pulses a coil of its own. So the commands tell all that happened, in order.
 import random { Rng }
-import statechart { Coil, Event, Lamp, Memory, Op, Rules }
+import statechart { Coil, Event, Lamp, Memory, Op, Options, Rules }
 import ./model {
   Plan, PlannedState, PlannedTimer, PlannedTransition, PlannedVariable, player_count,
 }
 
 // With so few, most events interest several active states at once.
 pub const event_count = 4
+
+// A number of states or timers, for a test to generate.
+pub type SmallCount = Int where 1 <= it <= 24
+
+// Random rules are run with these, so that events which raise each other soon fault.
+pub const random_options = Options { players: player_count, max_raised: 20 }
 
 pub data Style {
   // If this is false, each `raise` is replaced by a pulse of 0 ms on the coil with the event's
