@@ -395,9 +395,9 @@ out of range and otherwise isn't noticed.
   some are spread over thousands of states, and some have timers, which the model counts down a
   millisecond at a time, and actions that change them.
 - Other tests don't use the model's answers. They watch the order of exits and entries, that each
-  raised event finishes before the next, and what a returning player gets back. tests/naming.tests
-  compares each move that names a state with plain returns, in random trees, and tests/timing.tests
-  compares whole steps with sliced ones. tests/harms.tests checks, under random rules, that no magnet
+  raised event finishes before the next, and what a returning player gets back. tests/random/plain_returns.tests
+  compares each move that names a state with plain returns, in random trees, and tests/random/slicing.tests
+  compares whole steps with sliced ones. tests/random/harms.tests checks, under random rules, that no magnet
   outlasts its timer, that no timed mode is left with no end, and that coming back changes no time.
 - test/games.sh checks the benchmark's totals in an optimized build, and test/windows.sh runs the
   tests of large rules in one. test/readme.sh runs the timed mode above, and test/storm.sh checks that

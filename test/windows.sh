@@ -2,5 +2,5 @@
 # Runs the tests of rules that take several windows in an optimized build, where the further windows
 # have vector code of their own.
 set -eu
-stet test --optimized tests/windows.tests
+stet test --optimized tests/random/windows.tests
 stet test --optimized tests/sizes.tests

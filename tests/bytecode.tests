@@ -1,4 +1,5 @@
-import statechart { BadRule, Coil, Event, Fault, Flaw, Machine, Op, Rules }
+// What conditions and actions work out, and which are refused.
+import statechart { BadRule, Coil, Event, Flaw, Machine, Op, Rules }
 import ./support/helpers { started }
 import ./support/story { Story }
 
@@ -70,41 +71,6 @@ test "both and either work out their second side, even if the first settles the 
   ])
   var machine = started(rules)
   expect machine.hit(target) fails :division_by_zero
-}
-
-fn fault_text(fault: Fault) -> Text { "{fault}" }
-
-test fault_text {
-  :not_running       => "the machine isn't running"
-  :overflow          => "a number in the rules doesn't fit in 64 bits"
-  :division_by_zero  => "the rules divided by zero"
-  :too_many_raised   => "the rules raised more than max_raised events for one hit or timer"
-  :no_such_player(9) => "the rules chose player 9, who has no place at this table"
-  :too_many_firings  => "timers made each other due more than max_raised times in 1 ms"
-  :too_many_events   => "one step needed more than max_step_events events"
-}
-
-test "a fault stops the machine until it's started again" {
-  var rules = Rules()
-  jackpot = rules.variable(1 << 61)
-  rules.react(rules.top(), target, [
-    :load(jackpot),
-    :score,
-    :load(jackpot),
-    :push(2),
-    :multiply,
-    :store(jackpot),
-  ])
-
-  var machine = Machine(rules)
-  expect machine.hit(target) fails :not_running
-  for _ in 0..2 {
-    _ = machine.start()
-    expect machine.hit(target) == [:score(0, 1 << 61)]
-    expect machine.hit(target) fails :overflow
-    expect not machine.is_running and machine.active_names().is_empty()
-    expect machine.hit(drain) fails :not_running
-  }
 }
 
 test "a state takes its first transition that holds, and its parent's if none does" {

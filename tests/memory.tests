@@ -1,3 +1,4 @@
+// Which states a mode goes back to, and how it forgets them.
 import statechart { BadRule, Event, Machine, Memory, Rules, State }
 import ./support/story { Story }
 
@@ -93,22 +94,4 @@ test "an exit action can't forget" {
   var rules = Rules()
   rules.on_exit(rules.top(), [:forget(rules.top())])
   expect Machine(rules) fails BadRule { state: "top", part: :exit, flaw: :outside_transition }
-}
-
-// Tells of a move back to one region of a remembered state.
-fn mine_after_named_target(mine_remembers: Memory) -> Text {
-  var story = Story {}
-  ball = story.parallel(story.top(), "ball", :everything)
-  armed = story.state(story.state(ball, "saver"), "armed")
-  mine = story.state(ball, "mine", mine_remembers)
-  story.rules.move(story.state(mine, "shaft"), advance, story.state(mine, "seam"))
-  away = story.state(story.top(), "away")
-  story.rules.move(ball, pause, away)
-  story.rules.move(away, resume, armed)
-  after_pause(story, [resume])
-}
-
-test mine_after_named_target {
-  :nothing => "-away +ball +saver +armed +mine +seam"
-  :child   => "-away +ball +saver +armed +mine +seam"
 }

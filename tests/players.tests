@@ -1,5 +1,9 @@
+// Changes of player: when they're allowed, and whose memory and points are whose.
+import random
 import statechart { BadRule, Event, Machine, Op, Options, Rules }
 import ./support/helpers { started }
+import ./support/model { PlannedTransition }
+import ./support/tables { SmallCount, Table }
 
 const drain = Event(10)
 const start_button = Event(11)
@@ -132,4 +136,20 @@ test "so does an event that the outgoing player's exit action raised" {
 
   var machine = started(rules)
   expect machine.hit(drain) == [:score(1, 500)]
+}
+
+test "a change of player is refused only if a mode could stay active" (
+  seed: u64,
+  count: SmallCount,
+) {
+  var rng = random.new(seed)
+  var table = Table.random(edit rng, count)
+  source = rng.below(count)
+  target = table.random_target(edit rng, source)
+  table.add(PlannedTransition { source, event: Event(0), target, action: [:new_game], when: [] })
+  if table.plan.leaves_every_mode(source, target) {
+    expect Machine(table.rules) succeeds
+  } else {
+    expect Machine(table.rules) fails BadRule { flaw: :mode_stays_active(_), .. }
+  }
 }

@@ -1,5 +1,5 @@
-import statechart { Event, Machine, Options, Rules }
-import ./support/helpers { started }
+// When raised events are handled, and in what order.
+import statechart { Event, Machine, Rules }
 import ./support/story { Story }
 
 const target = Event(1)
@@ -44,32 +44,4 @@ test "starting handles the events that entry actions raise" {
 
   var machine = Machine(rules)
   expect machine.start() == [:score(0, 10)]
-}
-
-// Returns a machine in which a hit raises that many events, one after another.
-fn countdown(count: Int, options: Options) -> Machine {
-  var rules = Rules()
-  left = rules.variable(count)
-  rules.react(
-    rules.top(),
-    target,
-    [:load(left), :push(1), :subtract, :store(left), :raise(target)],
-    when: [:load(left)],
-  )
-
-  started(rules, options)
-}
-
-test "a hit may raise max_raised events, and no more" {
-  limit = each(0, 1, 1000)
-  var within = countdown(limit, Options { max_raised: limit })
-  var over = countdown(limit + 1, Options { max_raised: limit })
-  expect within.hit(target).is_empty()
-  expect over.hit(target) fails :too_many_raised
-}
-
-test "events that raise each other without end are a fault, and not a hang" {
-  var machine = countdown(-1, Options {})
-  expect machine.hit(target) fails :too_many_raised
-  expect machine.start().is_empty()
 }

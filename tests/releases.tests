@@ -1,3 +1,4 @@
+// The releases that a host sends after a fault.
 import random
 import statechart { Coil, Command, Event, Machine, Op, Rules }
 import ./support/compare { play }

@@ -1,3 +1,4 @@
+// What a start enters, and what it resets.
 import statechart { Coil, Event, Lamp, Machine, Op, Rules }
 
 test "a machine starts in each first child and every region, from the outside in" {

@@ -1,3 +1,4 @@
+// Which transitions a hit takes, and the order of their exits, actions and entries.
 import statechart { Event }
 import ./support/story { Story }
 

@@ -1,11 +1,11 @@
-// Tests on the deep rules that bench/games.stet times.
+// Whole games of the deep rules that bench/games.stet times, against the plain model.
 import random
-import ../bench/wizard_hall
-import ../bytecode { Op }
-import ../machine { Machine }
-import ../rules { Rules, State, Variable }
-import ./support/compare { play_both }
-import ./support/model { Model, Plan, PlannedState, PlannedTransition, PlannedVariable }
+import ../../bench/wizard_hall
+import ../../bytecode { Op }
+import ../../machine { Machine }
+import ../../rules { Rules, State, Variable }
+import ../support/compare { play_both }
+import ../support/model { Model, Plan, PlannedState, PlannedTransition, PlannedVariable }
 
 test "the rules are as large as the benchmark needs" {
   table = wizard_hall.rules()

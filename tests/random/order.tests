@@ -1,9 +1,10 @@
-// These ask nothing of the model, so they would still notice a mistake that the two shared.
+// Watches the order of exits, entries and raised events, under random rules. These ask nothing of
+// the model, so they would still notice a mistake that the two shared.
 import random
 import statechart { Command, Event, Fault, Machine, Options }
-import ./support/compare { Outcome, play }
-import ./support/model { Plan }
-import ./support/tables { SmallCount, Style, Table, event_count }
+import ../support/compare { Outcome, play }
+import ../support/model { Plan }
+import ../support/tables { SmallCount, Style, Table, event_count }
 
 const max_raised = 20
 

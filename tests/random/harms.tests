@@ -2,9 +2,9 @@
 // something to random rules, and asks nothing of the model.
 import random { Rng }
 import statechart { Coil, Command, Event, Machine, Timer }
-import ./support/compare { play, step }
-import ./support/helpers { add_time, readings }
-import ./support/tables { SmallCount, Style, Table, event_count, random_options }
+import ../support/compare { play, step }
+import ../support/helpers { add_time, readings }
+import ../support/tables { SmallCount, Style, Table, event_count, random_options }
 
 const busy = Style { timer_count: 6, raise_chance: 0.1, change_chance: 0.2 }
 

@@ -2,8 +2,8 @@
 // This asks nothing of the model, so it would still notice a mistake that the two shared.
 import random { Rng }
 import statechart { Command, Event, Lamp, Machine, Memory, Op, Rules }
-import ./support/helpers { started }
-import ./support/model { Plan, PlannedState, player_count }
+import ../support/helpers { started }
+import ../support/model { Plan, PlannedState, player_count }
 
 // The plan's state 0 is a ball that remembers everything, and the players wait outside it.
 data Arcade { rules: Rules, plan: Plan }

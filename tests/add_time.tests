@@ -1,3 +1,4 @@
+// How `add_time` changes a running timer, and when one that's left with no time fires.
 import statechart { BadRule, Event, Flaw, Lamp, Machine, Op, Options, Rules, Timer }
 import ./support/helpers { add_time, readings, score, scores, started }
 import ./support/mine { Mine, drain, scoop }
@@ -199,15 +200,6 @@ test "timers that are made due go in the usual order, each with its own raised e
   var machine = started(rules, Options { max_raised: 1 })
   expect machine.hit(penalty) == scores([9, 3, 2, 9, 4, 9])
   expect readings(machine, [inner, last, first, second]) == [0, 0, 0, 0]
-}
-
-test "a fault in such a firing is the hit's" {
-  var rules = Rules()
-  timer = rules.react_after(rules.top(), 1000, [:push(9), :set_player])
-  rules.react(rules.top(), penalty, score(1) + add_time(timer, -1000))
-  var machine = started(rules)
-  expect machine.hit(penalty) fails :no_such_player(9)
-  expect not machine.is_running and machine.active_names().is_empty()
 }
 
 test "a condition can't change a timer" {

@@ -129,3 +129,24 @@ test "a mode's memory reaches a parallel state inside it, unless that had ended"
   expect tour.last_move("spent seam bonus away armed")
     == "-away +game +ball +saver +armed +mine +shaft"
 }
+
+// Tells of a move back to one region of a remembered state.
+fn mine_after_named_target(mine_remembers: Memory) -> Text {
+  (advance, pause, resume) = (Event(1), Event(2), Event(3))
+  var story = Story {}
+  ball = story.parallel(story.top(), "ball", :everything)
+  armed = story.state(story.state(ball, "saver"), "armed")
+  mine = story.state(ball, "mine", mine_remembers)
+  story.rules.move(story.state(mine, "shaft"), advance, story.state(mine, "seam"))
+  away = story.state(story.top(), "away")
+  story.rules.move(ball, pause, away)
+  story.rules.move(away, resume, armed)
+  var machine = story.started()
+  for event in [advance, advance, pause] { _ = machine.hit(event) }
+  story.tell(edit machine, resume)
+}
+
+test mine_after_named_target {
+  :nothing => "-away +ball +saver +armed +mine +seam"
+  :child   => "-away +ball +saver +armed +mine +seam"
+}

@@ -1,36 +1,11 @@
-import statechart { Coil, Command, Event, Op, Rules, State, Timer }
-import ./support/helpers { other_player, readings, score, scores, started }
+// Which states get back the time that a player had left, and which start afresh.
+import statechart { Event, Op, Rules, Timer }
+import ../support/helpers { readings, score, scores, started }
+import ../support/mine { drain, scoop }
+import ../support/timed_ball { TimedBall, leave }
 
-const scoop = Event(0)
-const drain = Event(1)
-const leave = Event(2)
-const come_back = Event(3)
-const raised = Event(4)
-
-// A ball with a saver and a timed mode. Its timers are the saver's, the rush's and the warning.
-data TimedBall { rules: Rules, states: Map<Text, State>, timers: List<Timer> }
-
-fn TimedBall.new(after_rush: Str = "shaft") -> TimedBall {
-  var rules = Rules()
-  ball = rules.parallel(rules.top(), "ball", remembers: :everything)
-  var states: Map<Text, State> =
-    Map.of_pairs([("ball", ball), ("away", rules.state(rules.top(), "away"))])
-  for (region, first, second) in [("saver", "armed", "spent"), ("mine", "shaft", "rush")] {
-    states[region] = rules.state(ball, region)
-    for name in [first, second] { states[name] = rules.state(states[region], name) }
-  }
-
-  timers: List<Timer> = [
-    rules.move_after(states["armed"], 10_000, states["spent"]),
-    rules.move_after(states["rush"], 30_000, states[after_rush]),
-    rules.react_after(states["rush"], 5000, score(1)),
-  ]
-
-  rules.move(states["shaft"], scoop, states["rush"])
-  rules.move(ball, drain, states["armed"], other_player)
-  rules.move(ball, leave, states["away"])
-  TimedBall { rules, states, timers }
-}
+const come_back = Event(0)
+const raised = Event(1)
 
 test "each player comes back to their own time" {
   table = TimedBall()
@@ -70,49 +45,6 @@ test "a state that's named or forgotten starts afresh, and time away doesn't cou
   expect machine.step(60_000).is_empty()
   _ = machine.hit(come_back)
   expect readings(machine, table.timers) == times
-}
-
-test "a mode that timed out doesn't come back endless" {
-  var table = TimedBall(after_rush: "away")
-  table.rules.move(table.states["away"], come_back, table.states["ball"])
-  var machine = started(table.rules)
-  _ = machine.hit(scoop)
-  _ = machine.step(30_000)
-  _ = machine.hit(come_back)
-  expect machine.is_active(table.states["spent"])
-    and readings(machine, table.timers) == [0, 30_000, 5000]
-}
-
-test "nor does one whose timer goes straight back to it, or changes the player" {
-  var table = TimedBall()
-  action: List<Op> = each([], other_player)
-  short = table.rules.move_after(table.states["armed"], 4000, table.states["ball"], action)
-  var machine = started(table.rules)
-  for _ in 0..3 {
-    _ = machine.step(4000)
-    expect readings(machine, [table.timers[0], short]) == [10_000, 4000]
-  }
-}
-
-test "a spent timer inside a mode that timed out stays spent, unless it's forgotten" {
-  pulse = Command.pulse(Coil(4), 30)
-  (forgets, left, pulse_count) = each((false, 0, 0), (true, 5000, 1))
-  var rules = Rules()
-  shaft = rules.state(rules.top(), "shaft")
-  rush = rules.state(rules.top(), "rush", remembers: :everything)
-  timers = [
-    rules.move_after(rush, 30_000, shaft),
-    rules.react_after(rules.state(rush, "slow"), 5000, [:pulse(Coil(4), 30)]),
-  ]
-
-  action: List<Op> = if forgets { [:forget(rush)] } else { [] }
-  rules.move(shaft, scoop, rush, action)
-  var machine = started(rules)
-  _ = machine.hit(scoop)
-  expect machine.step(30_000) == [pulse]
-  _ = machine.hit(scoop)
-  expect readings(machine, timers) == [30_000, left]
-  expect machine.step(8000) == List.filled(pulse_count, pulse)
 }
 
 test "a new game and a new start clear every player's time" {

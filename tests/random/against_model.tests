@@ -1,8 +1,52 @@
-// Random rules that have timers.
-import random { Rng }
-import statechart { Command, Event, Machine }
-import ./support/compare { Outcome, Trial, play, step }
-import ./support/tables { SmallCount, Style, Table, event_count, random_options }
+// Plays random rules of many styles on a machine and on the plain model.
+import ../support/compare { Trial }
+import ../support/tables { SmallCount, Style }
+
+test "small random rules do what the plain model does" (seed: u64, state_count: SmallCount) {
+  Trial(seed, state_count).agrees_with_model()
+}
+
+// Nested memories seldom meet in random rules, so this tries more of them than a generated test
+// does.
+test "so do hundreds of middling ones" {
+  first = each(0..20) * 30
+  for seed in first..first + 30 { Trial(u64(seed), 14).agrees_with_model() }
+}
+
+test "so do rules whose states fill one word or spill over several" {
+  Trial(u64(each(0..4)), each(63, 64, 65, 128, 200)).agrees_with_model(hit_count: 40)
+}
+
+test "so do rules with long actions, and numbers at the edges of what fits" {
+  first = each(0..10) * 40
+  for seed in first..first + 40 {
+    Trial(u64(seed), 5, Style { more_effects: 0.7, edge_numbers: 0.06 })
+      .agrees_with_model(hit_count: 40)
+  }
+}
+
+test "so do rules whose actions are empty, or go on after a change of player" (
+  seed: u64,
+  state_count: SmallCount,
+) {
+  Trial(seed, state_count, Style { is_irregular: true }).agrees_with_model()
+}
+
+test "so do deep rules, where many memories lie inside one another" {
+  (latest_parents, first) = (each(2, 4), each(0..5) * 20)
+  for seed in first..first + 20 {
+    Trial(u64(seed), 20, Style { latest_parents, is_irregular: true }).agrees_with_model()
+  }
+}
+
+// Blocks and tests can name only the first 4,096 registers, so these have some on each side of
+// that.
+test "so do rules with thousands of variables" {
+  spare_variables = each(4070, 4080, 4086, 4089, 4091, 4096)
+  for seed in 0..20 {
+    Trial(u64(seed), 8, Style { spare_variables }).agrees_with_model(hit_count: 40)
+  }
+}
 
 test "small rules with timers do what the plain model does" (
   seed: u64,
@@ -64,34 +108,5 @@ test "so do rules whose steps may have few events" {
   max_step_events = each(0, 1, 3, 8, 30)
   for seed in 0..20 {
     Trial(u64(seed), 5, style).agrees_with_model(max_step_events: max_step_events)
-  }
-}
-
-fn step_in_slices(edit machine: Machine, edit rng: Rng, ms: Int) -> Outcome {
-  var sent = List<Command>(), remaining = ms
-  loop {
-    slice = rng.between(0, min(remaining, 7))
-    outcome = step(edit machine, u16(slice))
-    :commands(commands) = outcome else return outcome
-    sent.extend(commands)
-    remaining -= slice
-    if remaining == 0 { return :commands(sent) }
-  }
-}
-
-// This asks nothing of the model, so it would still notice a mistake that the two shared.
-test "it makes no difference how the time between hits is sliced" (seed: u64, count: SmallCount) {
-  var rng = random.new(seed)
-  style = Style { timer_count: count, longest_timer: 20, change_chance: each(0.0, 0.4) }
-  table = Table.random(edit rng, count, style)
-  var whole = Machine(table.rules, random_options), sliced = Machine(table.rules, random_options)
-  for _ in 0..40 {
-    (event, ms) = (Event(rng.below(event_count)), rng.below(30))
-    expect play(edit whole, event) == play(edit sliced, event)
-    expect step(edit whole, u16(ms)) == step_in_slices(edit sliced, edit rng, ms)
-    expect whole.active_names() == sliced.active_names() and whole.player() == sliced.player()
-    for timer in table.plan.timers {
-      expect whole.time_left(timer.handle) == sliced.time_left(timer.handle)
-    }
   }
 }

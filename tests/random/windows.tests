@@ -1,9 +1,9 @@
 // Random rules whose states are spread over several of the windows that a hit tests at once.
 // test/windows.sh runs these again in an optimized build, which does that with vectors.
-import ../chart { window_size }
-import ../draft
-import ./support/compare { Trial }
-import ./support/tables { Style }
+import ../../chart { window_size }
+import ../../draft
+import ../support/compare { Trial }
+import ../support/tables { Style }
 
 // Whether any event's listeners take more than one window.
 fn is_spread(trial: Trial) -> Bool {
