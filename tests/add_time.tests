@@ -51,7 +51,7 @@ test "a player comes back to the changed time, which another player's shots don'
   expect machine.time_left(countdown) == 27_000
 }
 
-test "nor do their own shots, while the mode isn't active" {
+test "a player's own shots don't change a mode's remembered time while it isn't active" {
   var rules = Rules()
   mode = rules.state(rules.top(), "mode", remembers: :child)
   away = rules.state(rules.top(), "away")
@@ -159,7 +159,7 @@ test "the start can add to a timer, or fire it" {
   expect machine.time_left(timer) == left and machine.active_names() == ["top", state]
 }
 
-test "any number is accepted, and a spent timer stays spent" {
+test "add_time accepts any number, and a spent timer stays spent" {
   var rules = Rules()
   timer = rules.react_after(rules.top(), 1000, score(1))
   rules.react(rules.top(), bonus, add_time(timer, Int.max_value()))
@@ -213,7 +213,7 @@ test "a condition can't change a timer" {
   expect Machine(timed) fails BadRule { part: :timer_condition(10), flaw: :effect_in_condition, .. }
 }
 
-test "a change takes the stack's one number" {
+test "add_time takes the stack's one number" {
   var rules = Rules()
   timer = rules.react_after(rules.top(), 1000, [])
   (pushes, flaw) = each((0, Flaw.missing_value), (2, :unused_value))

@@ -58,7 +58,7 @@ test "arithmetic that has no answer is a fault" {
   expect applied(1, each(Op.divide, Op.remainder), 0) fails :division_by_zero
 }
 
-test "both and either work out their second side, even if the first settles the answer" {
+test "`both` and `either` work out their second side, even if the first settles the answer" {
   (first, op) = each((0, Op.both), (1, :either))
   var rules = Rules()
   divisor = rules.variable()

@@ -57,7 +57,7 @@ test "a step faults as a hit does, and a stopped machine refuses steps" {
   expect readings(machine, timers) == [10, 20, 30]
 }
 
-test "a fault in such a firing is the hit's" {
+test "a hit faults if a timer that it leaves with no time does" {
   var rules = Rules()
   timer = rules.react_after(rules.top(), 1000, [:push(9), :set_player])
   rules.react(rules.top(), penalty, score(1) + add_time(timer, -1000))

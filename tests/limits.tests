@@ -7,7 +7,7 @@ const target = Event(0)
 const raised = Event(1)
 const again = Event(2)
 
-// The limit on the events that one hit or firing raises.
+// First comes the limit on the events that one hit or firing raises.
 
 // Returns a machine in which a hit raises that many events, one after another.
 fn countdown(count: Int, options: Options) -> Machine {
@@ -49,7 +49,7 @@ test "the limit on raised events is for each firing" {
   expect machine.step(5) fails :too_many_raised
 }
 
-// The limit on the firings in one millisecond, for timers that make each other due.
+// Next is the limit on the firings in one millisecond, for timers that make each other due.
 
 // Returns rules with a timer that repeats every 10 ms, and then fires that many more times at once.
 fn volleys(extra: Int) -> Rules {
@@ -76,7 +76,7 @@ test "a timer that keeps making itself due faults, and doesn't hang a step or a 
   expect machine.releases() == [:release(Coil(4))]
 }
 
-test "nor does a state that times out as it's entered hang the start" {
+test "a state that times out as it's entered faults, and doesn't hang the start" {
   var rules = Rules()
   armed = rules.state(rules.top(), "armed")
   timer = rules.move_after(armed, 10, armed)
@@ -86,7 +86,7 @@ test "nor does a state that times out as it's entered hang the start" {
   expect machine.active_names().is_empty()
 }
 
-test "hits with no step between them don't share the limit" {
+test "hits with no step between them don't share the limit on firings" {
   var rules = Rules()
   timer = rules.react_after(rules.top(), 10, score(1), repeats: true)
   rules.react(rules.top(), again, add_time(timer, -10))
@@ -94,7 +94,7 @@ test "hits with no step between them don't share the limit" {
   for _ in 0..5 { expect machine.hit(again) == scores([1]) }
 }
 
-test "the limit is for each millisecond, however the time is sliced" {
+test "the limit on firings is for each millisecond, however the time is sliced" {
   (max_raised, slice) = (each(1, 5, 1000), each(u16(1), 10, 30))
   var machine = started(volleys(max_raised), Options { max_raised }), fired = 0
   for _ in 0..30 / slice { fired += machine.step(slice).size }
@@ -104,7 +104,7 @@ test "the limit is for each millisecond, however the time is sliced" {
   expect machine.step(10) fails :too_many_firings
 }
 
-test "every timer can fire once in a millisecond, whatever the limit" {
+test "every timer can fire once in a millisecond, whatever max_raised is" {
   var rules = Rules()
   for number in 0..50 {
     _ = rules.react_after(rules.top(), 1, score(number), repeats: true)
@@ -114,7 +114,7 @@ test "every timer can fire once in a millisecond, whatever the limit" {
   expect machine.step(3) == scores(List.filled_by(150, index => index % 50))
 }
 
-// The limit on all the events of one step.
+// Last is the limit on all the events of one step.
 
 test "a step can have a million events, and no more" {
   var rules = Rules()
@@ -131,13 +131,13 @@ test "a step can have a million events, and no more" {
   expect machine.releases() == [:release(Coil(4))]
 }
 
-test "rules that stay inside the other limits can't hang a step" {
+test "rules that stay inside the limits on raised events and firings can't hang a step" {
   var machine = started(storm())
   expect machine.step(1).is_empty()
   expect machine.step(each(2, 65_535)) fails :too_many_events
 }
 
-test "each timer's turn and each raised event counts, in its own step and not in a hit" {
+test "each timer's turn and raised event counts toward its own step's limit, and a hit has none" {
   var rules = Rules()
   _ = rules.react_after(rules.top(), 10, [:raise(raised)], repeats: true)
   _ = rules.react_after(rules.top(), 25, score(9), when: [:push(0)], repeats: true)
@@ -156,7 +156,7 @@ test "each timer's turn and each raised event counts, in its own step and not in
   expect machine.step(25) fails :too_many_events
 }
 
-test "with a limit of 0, a hit or the start can still fire a timer, but a step can't" {
+test "with max_step_events at 0, a hit or the start can still fire a timer, but a step can't" {
   var rules = Rules()
   timer = rules.react_after(rules.top(), 10, [:raise(raised)], repeats: true)
   rules.react(rules.top(), raised, score(1))
@@ -175,7 +175,7 @@ fn step_with_two_raised(max_raised: Size, max_step_events: Size) -> List<Command
   machine.step(10).list()
 }
 
-test "an event that passes both limits faults for too many raised, and one nobody takes counts" {
+test "max_raised faults before a step's limit does, and events that nothing takes count for both" {
   expect step_with_two_raised(1, 1) fails :too_many_raised
   expect step_with_two_raised(2, each(1, 2)) fails :too_many_events
   expect step_with_two_raised(2, 3).is_empty()

@@ -127,7 +127,7 @@ test "a region after the one that changes the player acts for the incoming playe
   expect machine.hit(drain) == [:score(0, 100), :score(1, 500)]
 }
 
-test "so does an event that the outgoing player's exit action raised" {
+test "an event that the outgoing player's exit action raised acts for the incoming player" {
   var rules = Rules()
   (ball, count_bonus) = (rules.state(rules.top(), "ball"), Event(100))
   rules.on_exit(ball, [:raise(count_bonus)])

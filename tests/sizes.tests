@@ -164,7 +164,7 @@ test "a sum of thousands of zeros compiles without a long wait" {
 }
 
 // Work that grew with the square of the length would run past the limit on a test's steps.
-test "so does any other long calculation, in an action or a condition" {
+test "any long calculation, in an action or a condition, compiles without a long wait" {
   var rules = Rules()
   for _ in 0..each(0, 5000) { _ = rules.variable() }
   number = rules.variable(1)

@@ -23,13 +23,16 @@ test "rules that are spread over several windows do what the plain model does" {
   expect spread_count >= 5
 }
 
-test "so do rules whose windows have listeners in many words" {
+test "rules whose windows have listeners in many words do what the plain model does" {
   set_time_limit(120s)
   trial = Trial(u64(each(0..6)), 90, Style { most_idle: 150 })
   trial.agrees_with_model()
   expect is_spread(trial)
 }
 
-test "so do any others" (seed: u64, most_idle: u8) {
+test "rules with any number of idle states between their own do what the plain model does" (
+  seed: u64,
+  most_idle: u8,
+) {
   Trial(seed, 12, Style { most_idle: 4 * Int(most_idle) }).agrees_with_model()
 }

@@ -41,7 +41,7 @@ test "a player comes back with what they had, even if that's just the timer's le
   expect machine.is_active(mine.rush) and machine.time_left(countdown) == left
 }
 
-test "an inner state's entry action can't change that time, but an event that it raises can" {
+test "an inner state's entry action can't change remembered time, but an event it raises can" {
   (is_raised, left) = each((false, 27_000), (true, 32_000))
   var mine = Mine()
   countdown = mine.rules.move_after(mine.rush, 30_000, mine.shaft)
@@ -69,7 +69,7 @@ test "an entry action still changes a timer whose state stayed active" {
   expect machine.time_left(timer) == 62_000
 }
 
-test "it changes a mode's first child's, for a player who has nothing remembered" {
+test "an entry action changes a first child's timer, for a player who has nothing remembered" {
   var mine = Mine()
   timer = mine.rules.react_after(mine.shaft, 100, [])
   mine.rules.on_entry(mine.shaft, add_time(timer, 20))
@@ -82,7 +82,7 @@ test "it changes a mode's first child's, for a player who has nothing remembered
   }
 }
 
-test "it changes a timer that an earlier move on the same hit brought back" {
+test "an entry action changes a timer that an earlier move on the same hit brought back" {
   var rules = Rules()
   ball = rules.parallel(rules.top(), "ball")
   mode = rules.state(rules.state(ball, "left"), "mode", remembers: :child)

@@ -28,7 +28,7 @@ test "a magnet that's held again is let go again, with all of that timer's actio
   expect machine.step(1) == [Command.release(magnet)] + scored
 }
 
-test "a timer that hasn't let go yet goes on with its time" {
+test "a magnet's timer that hasn't let go yet goes on with its time" {
   var mine = Mine()
   timers = mine.add_magnet([:release(magnet)])
   var machine = mine.in_rush()
@@ -36,7 +36,7 @@ test "a timer that hasn't let go yet goes on with its time" {
   expect readings(machine, timers) == [500, 0, 28_500]
 }
 
-test "a magnet's timer that was spent on a failed condition starts afresh too" {
+test "a magnet's timer that was spent on a failed condition starts afresh" {
   var mine = Mine()
   is_ready = mine.rules.variable()
   mine.rules.on_entry(mine.rush, [:hold(magnet)])
@@ -62,7 +62,7 @@ test "a timer stays spent unless its own action releases what its own state's en
   expect readings(machine, timers) == [0, 0, 27_000]
 }
 
-test "it changes a magnet's timer that starts afresh, and not one that goes on" {
+test "an entry action changes a magnet's timer that starts afresh, and not one that goes on" {
   (played, left) = each((u16(3000), 2500), (1500, 1000))
   var mine = Mine()
   timers = mine.add_magnet([:release(magnet)])

@@ -20,7 +20,7 @@ test "a mode that timed out doesn't come back endless" {
     and readings(machine, table.timers) == [0, 30_000, 5000]
 }
 
-test "nor does one whose timer goes straight back to it, or changes the player" {
+test "a state starts afresh if its timer goes straight back to it, even for another player" {
   var table = TimedBall()
   action: List<Op> = each([], other_player)
   short = table.rules.move_after(table.states["armed"], 4000, table.states["ball"], action)
@@ -74,7 +74,7 @@ test "a mode that's ended by an event that its timer raised starts afresh" {
   expect machine.step(1).is_empty() and machine.is_active(mine.away)
 }
 
-test "one that a hit ends keeps its time, even just after its warning" {
+test "a mode that a hit ends keeps its time, even just after its warning" {
   (played, left) = each((u16(8000), 22_000), (5000, 25_000))
   var mine = Mine()
   timers = mine.add_ending(time_up)
@@ -84,7 +84,7 @@ test "one that a hit ends keeps its time, even just after its warning" {
   expect readings(machine, timers) == [left, 0]
 }
 
-test "so does one that another state's timer ends, in the same millisecond as its warning" {
+test "a mode that another state's timer ends keeps its time, even as its warning fires" {
   var mine = Mine()
   timers = mine.add_ending(time_up)
   _ = mine.rules.react_after(mine.rules.top(), 5000, [:raise(time_up)])
@@ -111,7 +111,7 @@ test "a mode keeps its time if it's ended by another state's timer that its own 
   expect machine.is_active(mine.rush) and readings(machine, timers) == [0, 25_000]
 }
 
-test "a warning counts too, if its event leaves the state" {
+test "a timer that's only a warning times its state out, if its event leaves the state" {
   var mine = Mine()
   timers = mine.add_ending(time_up)
   mine.rules.move(mine.mine, unheard, mine.away)
@@ -159,7 +159,7 @@ test "only the stay in which the timer fired starts afresh" {
   expect machine.time_left(timer) == 900
 }
 
-test "it changes the timers of a state that timed out" {
+test "an entry action changes the timers of a state that timed out" {
   var mine = Mine()
   timers = mine.add_ending(time_up)
   mine.rules.on_entry(mine.rush, add_time(timers[0], 5000))
