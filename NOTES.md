@@ -35,61 +35,73 @@ None.
     that isn't active.
 
 ## Other rules
-- All of an event's conditions are tested before any of its actions run. A condition has no short
-  cut, so `both` and `either` work out both sides, and a division by zero in either is a fault.
-- Of two moves on one hit that would leave the same state, the first declared region's wins, and the
-  other is dropped.
+### Moves
+- All of an event's conditions are tested before any of its actions run.
 - A move that's dropped for another region's still keeps the hit from the states around it.
-- A move to its own source, or to a state around the source, leaves and re-enters just that state.
-- A move to a state inside its source doesn't leave the source, unless the source is parallel.
-- A move from one region to another leaves and re-enters the parallel state that holds both.
-- A state counts as active during its own entry and exit actions.
-- A move's exit actions see the outgoing player, and its entry actions the incoming one.
-- The rest of a hit that changes the player is the incoming player's. That includes later actions in
-  other regions, and all raised events, even those that the outgoing player's exit actions raised.
-- Rules that could change the player while a mode that remembers is still active are refused when
-  they're built.
+- A move to its own source, or to a state around the source, leaves and re-enters just that state. A move
+  to a state inside its source doesn't leave the source, unless the source is parallel.
+- A state counts as active, and its timers as running, during its own entry and exit actions. So a move's
+  action, which runs between those, can't change the timers of the states that it leaves either.
+
+### Memory and players
 - Of two nested memories, an outer `:everything` decides for the states that a plain return to it
   would enter, and the inner one for the rest. An outer `:child` leaves all below that child to the
   inner one. A parallel state can't remember just `:child`, and asking for that panics.
-- A move that names a state inside a mode that remembers just its `:child` gets nothing from that
-  memory.
-- `forget` doesn't move an active state, which is remembered again when it's left.
+- A move gets nothing from a mode's memory if it stays inside that mode, or if it names a state inside a
+  mode that remembers just its `:child`.
+- `forget` doesn't move an active state, which is remembered again when it's left. It clears the time of
+  the states inside a state, and not that state's own.
 - `new_game` leaves the table's own variables alone, and `start` resets them too.
-- A fault stops the machine and its timers. It gives none of that hit's or step's commands, even
-  those of timers that fired earlier in the step, and says why. The host then sends the releases.
-- A timer of less than 1 ms or more than 86,400,000 is refused with a `BadRule`, as other flaws are.
-- A timer's move is like any other for memory and for changes of player. Since each firing is an
-  event of its own, it's never dropped for another region's, and its condition sees what earlier
-  firings did.
-- When a timer ends its state, only that state starts afresh. The states inside and around it keep their time.
-  An event counts as the firing's even if an exit or entry action of its move raised it, but not if it
-  came from another timer that the firing left with no time.
-- A state that memory brings back gets its time back even if it's the first child, or a region.
-- `forget` clears the time of the states inside a state, and not that state's own.
-- For the coil in rule 10, any `hold` in the entry action and any `release` in the timer's own action
-  count, whatever follows them. The timer's condition still has to hold when its turn comes.
+- A change of player, `new_game` and `forget` don't touch a timer whose state stays active.
+- A move's exit actions see the outgoing player, and its entry actions the incoming one. Later actions in
+  other regions see the incoming one too.
+
+### Timers
+- A timer's move is like any other for memory and for changes of player. Each firing is an event of its
+  own that no other state can take, so it's never dropped for another region's, and its condition sees
+  what earlier firings did.
+- A step includes its last millisecond, and a timer that starts during a step may fire in it.
+- Of timers that are due together, regions' go in the order they were declared, and one state's in the
+  order they were added. One that's stopped, restarted or given more time meanwhile doesn't fire then.
 - A timer is already spent, or has already started over, when its own action runs. So its firing can't
   give more time to a timer that fires once, and changes the next round of one that repeats.
-- A move's action runs between its exits and its entries, so it can't change the timers of the states
-  that the move leaves or enters.
-- Remembered time is only safe from the move that brings it back. On the same hit, a later region's move
-  can change that timer.
-- A timer that's left with no time, and whose state is left before its turn, doesn't fire. If memory
-  brings it back, it has 1 ms.
-- Each change is held between 0 and 86,400,000 by itself. So taking away more than is left and then
-  adding 5,000 leaves 5,000.
+- A timer's action can only name timers that were added before it. To change itself or a later one, it
+  has to raise an event.
+- `add_time` accepts any number, and does nothing to a timer that's spent or whose state isn't active.
+  `time_left` is 0 for those. Each change is held between 0 and a day by itself, so taking away more than
+  is left and then adding 5,000 leaves 5,000.
 - There's no limit on how long a machine runs.
+
+### Remembered time
+- A state that memory brings back gets its time back even if it's the first child, or a region.
+- A state times out only in the stay in which its timer fired, and only until that firing and its raised
+  events have finished. The states inside and around it keep their time. An event counts as the firing's
+  even if an exit or entry action of its move raised it, but not if it came from another timer that the
+  firing left with no time.
+- For the coil in rule 10, any `hold` in the entry action and any `release` in the timer's own action
+  count, whatever follows them. The timer then runs its whole action, if its condition holds.
+- When an entry action's `add_time` does nothing, the rest of that action still runs. A later region's move
+  on the same hit can change that timer, since remembered time is only safe from the move that brings it
+  back.
+
+### Faults and limits
+- A step that faults gives none of its commands, even those of timers that fired earlier in it.
+- Each step has its own count of events, and a timer's turn counts even if its condition fails. So a long
+  step can fault where the same time in short ones wouldn't. With a limit of 0, a step faults if any timer
+  is due in it.
 - If the same event would pass both a step's limit and another, the fault is `too_many_raised` or
-  `too_many_firings`, and not `too_many_events`. With a limit of 0, a step faults if any timer is due
-  in it.
-- The releases are one for each coil that a `hold` anywhere in the rules names, whether or not it's
-  held, lowest number first. Asking for them can't fail and changes nothing, and they're the same
-  before the start, during play and after a fault.
-- The machine keeps no scores and no lamp states. It reports each command, even a repeated one, and
-  the last command for a lamp that two states share is the one that shows.
-- Switches, lamps and coils are numbered up to 65,535, and there can be up to 255 players.
-- Tables don't have thousands of modes, so it's fine that hits and compiling slow down among that
-  many. So does starting or stopping a timer, a little, among thousands of timers. README.md has the
-  figures.
-- A state, a variable or a timer from other rules is the caller's mistake.
+  `too_many_firings`, and not `too_many_events`. Only rules with an `add_time` can have too many firings.
+- The releases come lowest number first, whether or not each coil is held. Asking for them can't fail and
+  changes nothing, and they're the same before the start, during play and after a fault.
+- A timer's length that's out of range, and a change of player that could leave a mode active, are refused
+  with a `BadRule`.
+- A state, a variable or a timer from other rules is the caller's mistake. It panics if it's out of range,
+  and otherwise isn't noticed.
+
+### Commands and sizes
+- The machine keeps no scores and no lamp states. It reports each command, even a repeated one.
+- Switches, lamps and coils are numbered up to 65,535.
+- A step keeps all of its commands in memory until it ends.
+- Tables don't have thousands of modes, so it's fine that some things slow down among that many. `forget`
+  and `new_game` take time for all that they clear, and starting or stopping a timer slows a little among
+  thousands. Compiling grows with the square of the rules' size if many moves each cross most of them.

@@ -40,7 +40,7 @@ test "rules with no hold give no releases" {
   expect Machine(rules).releases().is_empty()
 }
 
-// This is the host in README.md, with a list in place of the table.
+// This is a host with a list in place of the table.
 fn on_switch(edit machine: Machine, switch: Event, edit sent: List<Command>) {
   commands = machine.hit(switch) catch fault {
     for release in machine.releases() { sent.push(release) }
