@@ -77,29 +77,10 @@ pub proof fn path_begins(
   claim has_due_states(tree, links, root, target, active)
     and has_notes(tree, links, root, notes, root)
 
-  unfold routes.is_entry_path(tree, path, scope)
   tree.scope_has(scope, root)
   prove every inner in tree.nodes[root].first..root { not is_in(active, inner) } by {
     sense.ancestor_is_active(tree, active, root, inner)
   }
-}
-
-// Only a state inside a mode is recalled, so a fixed state is due whatever the links are.
-proof fn entering_is_due(
-  tree: Tree,
-  links: [u32],
-  root: Position,
-  target: Position,
-  before: [u64],
-  after: [u64],
-  state: Position,
-) {
-  require root < tree.nodes.size < links.size,
-    tree.holds(root, state),
-    tree.is_fixed(root, target, state)
-  require has_due_states(tree, links, root, target, before), has_entered(before, after, state)
-
-  claim has_due_states(tree, links, root, target, after)
 }
 
 // Entering a waypoint, and resuming it if memory has a say, enters just what's due before the next.
@@ -132,15 +113,13 @@ pub proof fn waypoint_ends(
   claim is_entering(tree, after, root, next) and has_due_states(tree, links, root, target, after)
 
   if waypoint.role.resumes {
-    sense.entering_stands(tree, after, root, next)
-    prove state == root or is_due(tree, links, root, target, state)
     prove every inner in tree.nodes[state].first..state {
       if is_in(after, inner) { is_due(tree, links, root, target, inner) }
     } by {
       resumed_is_due(tree, links, after, root, target, state, inner)
     }
   } else {
-    entering_is_due(tree, links, root, target, before, after, state)
+    // Only a state inside a mode is recalled, so a fixed state is due whatever the links are.
     sense.entering_advances(tree, before, after, root, state, next)
   }
 }

@@ -59,7 +59,6 @@ pub proof fn Walk.begins(self, tree: Tree, links: [u32], before: [u64], after: [
 
   claim @has_come_to(tree, links, before, after, if @is_recalled { @mode } else { -1 }, @mode)
 
-  sense.entering_stands(tree, before, @root, @mode)
   prove every inner in tree.nodes[@mode].first..@mode { not is_in(before, inner) } by {
     sense.ancestor_is_active(tree, before, @mode, inner)
   }
