@@ -73,6 +73,7 @@ pub fn Game.halt(edit self, chart: ProofOnly<Chart>) {
   @runner.alarms.stop_all()
 }
 
+// Clears all that an earlier game left, and enters the first states.
 fn Game.begin(edit self, chart: Chart) {
   proved require @fits(chart)
 

@@ -129,7 +129,8 @@ inline fn Game.fire_within(
   }
 }
 
-// Takes the transition of a timer whose time is up, if its condition holds.
+// Takes the transition of a timer whose time is up, if its condition holds. This sets `firing_in`,
+// and the caller clears that once the raised events have been handled.
 simd fn Game.fire(edit self, chart: Chart, timer: u32) {
   proved require @fits(chart), makes_sense(chart.tree, @active), timer < chart.timers.size
 
